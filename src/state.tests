@@ -1,0 +1,26 @@
+// These tests break each rule in `State.rules` on purpose. The routes never do, so nothing else
+// would notice if a rule were weakened or removed.
+
+fn staffed() -> State {
+  var state = State {}
+  state.roles.put("elena", :engineer)
+  state.roles.put("pablo", :planner)
+  state
+}
+
+// Returns the rule that `member` would break by this edit, if any.
+fn broken_rule(before: State, member: Str, make_edit: fn(edit State)) -> Text? {
+  role = if member == "admin" { admin_role } else { 0 }
+  var after = copy before, tx = saved_state.fake_tx(member, Moment.epoch(), role)
+  make_edit(edit after)
+  saved_state.run_rules(before, after, edit tx)
+  tx.broken_rule.map(rule => "{rule.text()}")
+}
+
+test "only an admin gives a role or takes someone else's" {
+  rule = "only an admin gives a role or takes someone else's"
+  expect broken_rule(staffed(), "admin", state => state.roles.put("pablo", :engineer)) is none
+  expect broken_rule(staffed(), "pablo", state => state.roles.remove("pablo")) is none
+  expect broken_rule(staffed(), "pablo", state => state.roles.put("pablo", :engineer)) == rule
+  expect broken_rule(staffed(), "pablo", state => state.roles.remove("elena")) == rule
+}
