@@ -9,13 +9,15 @@ import server/config
 import server/http
 import server/members
 import server/saved_state
-import ./accounts
-import ./staff
+import ./api/accounts
+import ./api/junctions
+import ./api/staff
 import ./state { admin_role, database }
 
 fn add_routes(edit router: http.Router<Text>) {
   accounts.add_routes(edit router)
   staff.add_routes(edit router)
+  junctions.add_routes(edit router)
   router.health("/healthz", () => true)
 }
 

@@ -1,6 +1,6 @@
 // These tests run the real server on a simulated network, disk and clock.
 import server/scenarios { anonymous }
-import ./scenes { hire, log_in, sign_up }
+import ./scenes { at, hire, junction_form, log_in, sign_up }
 
 with scenarios
 
@@ -13,5 +13,38 @@ test "only the admin appoints staff" {
     expect anonymous().put("/staff/pablo", `{"role":"engineer"}`).status() == 401
     expect log_in("admin").put("/staff/nobody", `{"role":"engineer"}`).status() == 404
     expect log_in("admin").put("/staff/pablo", `{"role":"mayor"}`).status() == 400
+  })
+}
+
+test "an engineer enters a junction, which staff can read" {
+  with_server(() => {
+    (elena, pablo) = (hire("elena", "engineer"), hire("pablo", "planner"))
+    expect pablo.put("/junctions/calle-45", junction_form()).status() == 403
+    expect elena.put("/junctions/calle-45", junction_form()).int_at("cycle_seconds") == 60
+    expect pablo.get("/junctions/calle-45").text_at("cycle_starts_at") == at("00:00:00")
+    expect pablo.get("/junctions").text_at("items.0.name") == "calle-45"
+    expect sign_up("stranger").get("/junctions").status() == 403
+
+    expect log_in("admin").put("/staff/elena", `{"role":null}`).status() == 204
+    expect elena.put("/junctions/calle-45", junction_form()).status() == 403
+  })
+}
+
+test "a junction that would hurry pedestrians or never repay is refused" {
+  with_server(() => {
+    elena = hire("elena", "engineer")
+    expect elena.put("/junctions/a", junction_form(lendable: 13)).text_at("error")
+      == "shortens_walk"
+    for (good, bad) in [
+      (`"walk":20`, `"walk":31`),
+      (`"walk":12`, `"walk":0`),
+      (`"repay_within_cycles":2`, `"repay_within_cycles":0`),
+      ("00:00:00-", "00:00:00.5-"),
+      ("2027-03-01T00:00:00-05:00", "0000-01-01T00:00:00Z"),
+    ] {
+      expect elena.put("/junctions/a", junction_form().replace(good, bad)).status() == 400
+    }
+
+    expect elena.put("/junctions/a", junction_form(lendable: 12)).status() == 200
   })
 }

@@ -1,5 +1,7 @@
 // Helpers for the tests that run the real server on a simulated network, disk and clock.
+import json
 import server/scenarios { TestClient, anonymous, as_user }
+import ./samples { minute_junction }
 
 pub const settings: List<Text> = ["ADMIN_NAME=admin", "ADMIN_PASSWORD=admin password"]
 
@@ -12,6 +14,21 @@ fn enter(path: Str, name: Str) -> TestClient {
 
 pub fn hire(name: Str, role: Str) -> TestClient {
   member = sign_up(name)
-  expect log_in("admin").put("/staff/{name}", "\{\"role\":\"{role}\"}").status() == 204
+  expect log_in("admin").put("/staff/{name}", json.object().put("role", role).finish()).status()
+    == 204
   member
+}
+
+// A time of day in Bogotá, on the day when a scene runs. Each begins just after 04:00.
+pub fn at(time_of_day: Str) -> Text { "2027-03-01T{time_of_day}-05:00" }
+
+// The body that enters `minute_junction`, with a cycle that starts on each minute.
+pub fn junction_form(lendable: Int = 8) -> Text {
+  json.object()
+    .put("cycle_starts_at", at("00:00:00"))
+    .put("corridor", minute_junction.corridor)
+    .put("cross", minute_junction.cross)
+    .put("lendable_seconds", lendable)
+    .put("repay_within_cycles", 2)
+    .finish()
 }

@@ -1,6 +1,7 @@
 // The stored data, and the rules that every change to it has to pass.
 import server/saved_state { Tx }
 import server/store
+import ./junction { Junction }
 
 // The role that the accounts library gives the admin.
 pub const admin_role = 1
@@ -8,8 +9,13 @@ pub const admin_role = 1
 // The library's roles each include the lower ones, and these two don't, so they have a table.
 pub type Role = engineer | planner
 
+// The name of a junction or a route, as it appears in a path.
+pub type Name = Text
+  where 1 <= it.size <= 64 and it.bytes.all(b => b.is_letter() or b.is_digit() or b == '-')
+
 pub type State {
   pub roles: store.Table<Text, Role> = store.Table(),  // by member id
+  pub junctions: store.Table<Text, Junction> = store.Table(),
 }
 
 pub State is store.Tables
@@ -23,12 +29,16 @@ pub State is saved_state.Stored {
   keeps_members = true
 
   fn rules(before: State, after: State, edit tx: Tx) {
-    State { roles } = after  // A new table won't compile until it's listed here.
+    State { roles, junctions } = after  // A new table won't compile until it's listed here.
 
-    by_admin = roles.all_changes(before.roles, (member, _, role) => {
-      tx.role >= admin_role or (member == tx.user_id and role is none)
+    by_admin = roles.all_changes(before.roles, (member, _, given) => {
+      tx.role >= admin_role or (member == tx.user_id and given is none)
     })
 
     tx.guard_rule("only an admin gives a role or takes someone else's", by_admin)
+
+    role = before.roles.get(tx.user_id)
+    by_engineer = junctions.all_changes(before.junctions, (_, _, _) => role == :engineer)
+    tx.guard_rule("only an engineer changes a junction", by_engineer)
   }
 }

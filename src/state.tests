@@ -1,5 +1,6 @@
 // These tests break each rule in `State.rules` on purpose. The routes never do, so nothing else
 // would notice if a rule were weakened or removed.
+import ./samples { minute_junction }
 
 fn staffed() -> State {
   var state = State {}
@@ -23,4 +24,10 @@ test "only an admin gives a role or takes someone else's" {
   expect broken_rule(staffed(), "pablo", state => state.roles.remove("pablo")) is none
   expect broken_rule(staffed(), "pablo", state => state.roles.put("pablo", :engineer)) == rule
   expect broken_rule(staffed(), "pablo", state => state.roles.remove("elena")) == rule
+}
+
+test "only an engineer changes a junction" {
+  member = each("elena", "pablo", "admin", "")
+  broken = broken_rule(staffed(), member, state => state.junctions.put("a", minute_junction))
+  expect broken == if member == "elena" { none } else { "only an engineer changes a junction" }
 }

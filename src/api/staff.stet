@@ -3,7 +3,7 @@ import error
 import json { Json }
 import server/http { Request, Response, Staff }
 import server/verbs { Verbs }
-import ./state { database, Role }
+import ../state { database, Role }
 
 pub fn add_routes(edit router: http.Router<Text>) { router.write("PUT /staff/:name", set_role) }
 

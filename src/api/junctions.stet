@@ -1,0 +1,85 @@
+// Engineers enter each junction's cycle, and the seconds that it can lend.
+import error
+import json { Json }
+import time { Timestamp }
+import server/http { Request, Response, SignedIn }
+import server/verbs { Verbs }
+import ../junction { Junction, Phase, RepaymentCycles, Seconds }
+import ../state { database, Name }
+import ./access
+import ./paging { Page, Wanted }
+import ./times
+
+pub fn add_routes(edit router: http.Router<Text>) {
+  router.read("GET /junctions", list)
+  router.read("GET /junctions/:name", show)
+  router.write("PUT /junctions/:name", set)
+}
+
+data JunctionForm is Json {
+  cycle_starts_at: Timestamp,
+  corridor: Phase,
+  cross: Phase,
+  lendable_seconds: Seconds,
+  repay_within_cycles: RepaymentCycles,
+}
+
+fn JunctionForm.junction(self) -> Junction {
+  if @lendable_seconds > @cross.spare() {
+    fail error.bad_request("lending that much would shorten the walk", code: "shortens_walk")
+  }
+
+  Junction {
+    first_cycle: times.from_field("cycle_starts_at", @cycle_starts_at),
+    corridor: @corridor,
+    cross: @cross,
+    lendable: @lendable_seconds,
+    repay_within: @repay_within_cycles,
+  }
+}
+
+data JunctionView is Json {
+  name: Text,
+  cycle_starts_at: Text,
+  cycle_seconds: Int,
+  corridor: Phase,
+  cross: Phase,
+  lendable_seconds: Int,
+  repay_within_cycles: Int,
+}
+
+fn view(name: Str, junction: Junction) -> JunctionView {
+  JunctionView {
+    name,
+    cycle_starts_at: times.in_bogota(junction.first_cycle),
+    cycle_seconds: junction.cycle_length(),
+    corridor: junction.corridor,
+    cross: junction.cross,
+    lendable_seconds: junction.lendable,
+    repay_within_cycles: junction.repay_within,
+  }
+}
+
+fn list(caller: SignedIn<Text>, request: Request, wanted: Wanted) -> Page<JunctionView> {
+  database.read(request, state => {
+    access.permit(state, caller.id, :look)
+    page = state.junctions.all().page(wanted.from, wanted.limit, (name, row) => view(name, row))
+    Page { items: page.items, next: page.next }
+  })
+}
+
+fn show(caller: SignedIn<Text>, request: Request, name: Name) -> JunctionView {
+  database.read(request, state => {
+    access.permit(state, caller.id, :look)
+    view(name, error.found(state.junctions.get(name)))
+  })
+}
+
+fn set(caller: SignedIn<Text>, request: Request, name: Name, form: JunctionForm) -> Response {
+  database.write(request, caller, (state, tx) => {
+    access.permit(state, tx.user_id, :set_junctions)
+    junction = form.junction()
+    state.junctions.put(name, junction)
+    http.json_of(200, view(name, junction))
+  })
+}

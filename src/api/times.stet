@@ -1,0 +1,20 @@
+// Times as the API reads and writes them.
+import error
+import time { Timestamp }
+import ../junction { Time }
+
+// Bogotá is five hours behind UTC all year.
+const bogota_offset_minutes = -300
+
+// Signals run on whole seconds, so a fraction is refused rather than rounded.
+pub fn from_field(field: Str, given: Timestamp) -> Time {
+  (seconds, nanoseconds) = given.to_parts()
+  whole: Time? = if seconds >= 0 and nanoseconds == 0 { seconds } else { none }
+  error.check_field(field, whole, "must be a whole second, in 1970 or later")
+}
+
+pub fn in_bogota(at: Time) -> Text {
+  Timestamp.of(Moment.from_seconds(at)).format_with_offset(bogota_offset_minutes)
+}
+
+expect in_bogota(0) == "1969-12-31T19:00:00-05:00"

@@ -1,0 +1,42 @@
+// A junction as the engineers describe it. Each cycle serves the corridor and then the cross
+// street:
+//
+//     | corridor green | clearance | cross green | clearance |
+import json { Json }
+
+// A time, in whole seconds since 1970.
+pub type Time = Int
+
+pub type Seconds = Int where 0 <= it <= 600
+pub type Walk = Int where 1 <= it <= 600
+pub type RepaymentCycles = Int where 1 <= it <= 10
+
+// One street's turn. `walk` is the least green that the pedestrians who cross alongside this
+// street's traffic need, and `clearance` is the amber and all-red that follow the green.
+pub data Phase { green: Seconds, walk: Walk, clearance: Seconds }
+  where walk <= green, "walk can't be longer than green"
+
+pub Phase is Json
+
+// The seconds of green that this street can give up without hurrying a pedestrian.
+pub fn Phase.spare(self) -> Int { @green - @walk }
+
+pub data Junction {
+  first_cycle: Time,  // When cycle 0 starts. Earlier cycles have negative numbers.
+  corridor: Phase,
+  cross: Phase,
+  lendable: Seconds,  // The most that the cross street lends in one cycle.
+  repay_within: RepaymentCycles,
+} where lendable <= cross.spare()
+
+pub fn Junction.cycle_length(self) -> Int {
+  @corridor.green + @corridor.clearance + @cross.green + @cross.clearance
+}
+
+pub fn Junction.start_of(self, cycle: Int) -> Time { @first_cycle + cycle * @cycle_length() }
+
+pub fn Junction.cycle_at(self, time: Time) -> Int {
+  claim @start_of(result) <= time < @start_of(result) + @cycle_length()
+
+  (time - @first_cycle).floor_div(@cycle_length())
+}
