@@ -1,0 +1,96 @@
+// One junction's cycles, with what each lends and repays. All lending goes through this module.
+import ./junction { Junction, Time }
+
+// Either way the seconds come from the cycle's cross green: a longer corridor green takes them from
+// its start, and an earlier one from its end.
+pub type Kind = longer_green | earlier_green
+
+pub data Loan {
+  cycle: Int,
+  kind: Kind,
+  seconds: Int,
+  repayments: List<Int>,  // The seconds repaid in the next cycle, the one after it, and so on.
+}
+
+// How a cycle differs from the usual one. It can't both lend and repay, so a debt is never paid
+// with another loan. A repayment ends the corridor green early and gives the cross street the time.
+type Shift = usual | lends(Kind, Int) | repays(Int)
+
+data Cycle {
+  shift: Shift = :usual,
+  promised: Int = 0,  // How long the corridor green has to last for the buses planned so far.
+}
+
+// When a cycle's lights change, in seconds from its usual start.
+pub data Lights { corridor_ends: Int, cross_starts: Int, cross_ends: Int, corridor_returns: Int }
+
+pub type Signal { pub readonly junction: Junction, cycles: Map<Int, Cycle> }
+
+pub fn Signal.new(junction: Junction) -> Signal { Signal { junction, cycles: Map() } }
+
+fn Signal.cycle(self, number: Int) -> Cycle { @cycles.get(number) else Cycle {} }
+
+pub fn Signal.lights(self, cycle: Int) -> Lights {
+  (later_end, earlier_return) = match @cycle(cycle).shift {
+    :usual => (0, 0)
+    :lends(:longer_green, seconds) => (seconds, 0)
+    :lends(:earlier_green, seconds) => (0, seconds)
+    :repays(seconds) => (-seconds, 0)
+  }
+
+  corridor_ends = @junction.corridor.green + later_end
+  corridor_returns = @junction.cycle_length() - earlier_return
+  Lights {
+    corridor_ends,
+    cross_starts: corridor_ends + @junction.corridor.clearance,
+    cross_ends: corridor_returns - @junction.cross.clearance,
+    corridor_returns,
+  }
+}
+
+pub fn Signal.lent(self, cycle: Int) -> Int {
+  if @cycle(cycle).shift is :lends(_, seconds) { seconds } else { 0 }
+}
+
+pub fn Signal.repaid(self, cycle: Int) -> Int {
+  if @cycle(cycle).shift is :repays(seconds) { seconds } else { 0 }
+}
+
+// How much more this cycle can repay without cutting off a pedestrian or a planned bus.
+fn Signal.room_to_repay(self, number: Int) -> Int {
+  cycle = @cycle(number)
+  room = @junction.corridor.green - max(@junction.corridor.walk, cycle.promised)
+  match cycle.shift {
+    :usual => room
+    :repays(seconds) => room - seconds
+    :lends(_, _) => 0
+  }
+}
+
+fn Signal.can_take(self, loan: Loan) -> Bool {
+  if @cycle(loan.cycle).shift is not :usual { return false }
+  if not (1 <= loan.seconds <= @junction.cross.spare()) { return false }
+  if loan.repayments.size > @junction.repay_within { return false }
+  for after, seconds in loan.repayments {
+    if not (0 <= seconds <= @room_to_repay(loan.cycle + 1 + after)) { return false }
+  }
+
+  loan.repayments.sum() == loan.seconds
+}
+
+// Enters a loan along with its repayments. Returns false, and changes nothing, if it isn't safe or
+// isn't repaid in full.
+pub fn Signal.enter(edit self, loan: Loan) -> Bool {
+  if not @can_take(loan) { return false }
+
+  for after, seconds in loan.repayments {
+    if seconds > 0 { @repay(loan.cycle + 1 + after, seconds) }
+  }
+
+  @cycles[loan.cycle] = Cycle { ..@cycle(loan.cycle), shift: :lends(loan.kind, loan.seconds) }
+  true
+}
+
+fn Signal.repay(edit self, cycle: Int, seconds: Int) {
+  @cycles[cycle] = Cycle { ..@cycle(cycle), shift: :repays(@repaid(cycle) + seconds) }
+}
