@@ -94,3 +94,85 @@ pub fn Signal.enter(edit self, loan: Loan) -> Bool {
 fn Signal.repay(edit self, cycle: Int, seconds: Int) {
   @cycles[cycle] = Cycle { ..@cycle(cycle), shift: :repays(@repaid(cycle) + seconds) }
 }
+
+// The first second, from `ready` on, at which the corridor has green.
+fn Signal.next_green(self, ready: Time) -> Time {
+  cycle = @junction.cycle_at(ready)
+  (start, lights) = (@junction.start_of(cycle), @lights(cycle))
+  if ready < start + lights.corridor_ends {
+    ready
+  } else {
+    max(ready, start + lights.corridor_returns)
+  }
+}
+
+// The most that this cycle can lend and still be repaid in time.
+fn Signal.credit(self, cycle: Int) -> Int {
+  if @cycle(cycle).shift is not :usual { return 0 }
+
+  var room = 0
+  for after in 0..@junction.repay_within {
+    room += @room_to_repay(cycle + 1 + after)
+    if room >= @junction.lendable { return @junction.lendable }
+  }
+
+  room
+}
+
+// Spreads a debt over the cycles after this one, as early as they have room.
+fn Signal.repayments(self, cycle: Int, debt: Int) -> List<Int> {
+  var repayments = List<Int>(), owed = debt
+  while owed > 0 and repayments.size < @junction.repay_within {
+    seconds = min(owed, @room_to_repay(cycle + 1 + repayments.size))
+    repayments.push(seconds)
+    owed -= seconds
+  }
+
+  repayments
+}
+
+// The loan that gets a bus across soonest, and the smaller if two would. It's none if none helps.
+fn Signal.best_loan(self, ready: Time) -> Loan? {
+  cycle = @junction.cycle_at(ready)
+  position = ready - @junction.start_of(cycle)
+  if position < @junction.corridor.green { return none }
+
+  credit = @credit(cycle)
+  if credit == 0 { return none }
+
+  // A longer green is no use unless it lasts until the bus comes, but any earlier one cuts its
+  // wait.
+  to_hold = position + 1 - @junction.corridor.green
+  to_advance = @junction.cycle_length() - position
+  (kind, seconds) = if to_hold <= min(credit, to_advance) {
+    (Kind.longer_green, to_hold)
+  } else {
+    (Kind.earlier_green, min(credit, to_advance))
+  }
+
+  Loan { cycle, kind, seconds, repayments: @repayments(cycle, seconds) }
+}
+
+// Keeps later repayments from taking away this second of green.
+fn Signal.promise(edit self, time: Time) {
+  number = @junction.cycle_at(time)
+  position = time - @junction.start_of(number)
+  if position < @junction.corridor.green {
+    cycle = @cycle(number)
+    @cycles[number] = Cycle { ..cycle, promised: max(cycle.promised, position + 1) }
+  }
+}
+
+pub data Crossing { at: Time, loan: Loan? }
+
+// Gets a bus that reaches the stop line at `ready` across as soon as it can, without delaying any
+// bus that was let through before it. A cycle that has begun by `now` makes no new loan.
+pub fn Signal.let_through(edit self, ready: Time, now: Time) -> Crossing {
+  has_begun = @junction.start_of(@junction.cycle_at(ready)) <= now
+  loan = if has_begun { none } else { @best_loan(ready) }
+  if loan is some(wanted) and not @enter(wanted) { panic("a loan within the credit was refused") }
+
+  at = @next_green(ready)
+  @promise(at)
+  Crossing { at, loan }
+}

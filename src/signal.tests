@@ -46,3 +46,46 @@ test "a loan that's unsafe or isn't repaid is refused" {
   expect not signal.enter(loan)
   expect signal == before
 }
+
+const long_ago = -1000
+
+fn lone_bus(ready: Time, junction: Junction = minute_junction) -> Crossing {
+  var signal = Signal(junction)
+  signal.let_through(ready, long_ago)
+}
+
+test "a bus borrows only what helps it" {
+  expect lone_bus(29) == Crossing { at: 29, loan: none }
+  expect lone_bus(30) == Crossing { at: 30, loan: longer(0, 1, [1]) }
+  expect lone_bus(37) == Crossing { at: 37, loan: longer(0, 8, [8]) }
+  expect lone_bus(38) == Crossing { at: 52, loan: earlier(0, 8, [8]) }
+  expect lone_bus(59) == Crossing { at: 59, loan: earlier(0, 1, [1]) }
+  expect lone_bus(30, Junction { ..minute_junction, lendable: 0 })
+    == Crossing { at: 60, loan: none }
+}
+
+test "a cycle lends once, and later buses may use that green" {
+  var signal = Signal(minute_junction)
+  _ = signal.let_through(33, long_ago)
+  expect signal.let_through(31, long_ago) == Crossing { at: 31, loan: none }
+  expect signal.let_through(34, long_ago) == Crossing { at: 60, loan: none }
+}
+
+test "a repayment leaves a planned bus its green, and the loan shrinks to fit" {
+  var signal = Signal(minute_junction)
+  _ = signal.let_through(60 + 27, long_ago)
+  _ = signal.let_through(120 + 26, long_ago)
+  expect signal.let_through(36, long_ago) == Crossing { at: 55, loan: earlier(0, 5, [2, 3]) }
+}
+
+test "a bus that meets a repayment waits" {
+  var signal = Signal(minute_junction)
+  _ = signal.let_through(37, long_ago)
+  expect signal.let_through(60 + 22, long_ago) == Crossing { at: 120, loan: none }
+}
+
+test "a cycle that has begun doesn't lend" {
+  var signal = Signal(minute_junction)
+  expect signal.let_through(30, now: 0) == Crossing { at: 60, loan: none }
+  expect signal.let_through(30, now: -1).at == 30
+}
