@@ -11,6 +11,7 @@ import server/members
 import server/saved_state
 import ./api/accounts
 import ./api/junctions
+import ./api/routes
 import ./api/staff
 import ./state { admin_role, database }
 
@@ -18,6 +19,7 @@ fn add_routes(edit router: http.Router<Text>) {
   accounts.add_routes(edit router)
   staff.add_routes(edit router)
   junctions.add_routes(edit router)
+  routes.add_routes(edit router)
   router.health("/healthz", () => true)
 }
 

@@ -1,6 +1,6 @@
 // These tests run the real server on a simulated network, disk and clock.
 import server/scenarios { anonymous }
-import ./scenes { at, hire, junction_form, log_in, sign_up }
+import ./scenes { at, hire, junction_form, log_in, open_corridor, route_form, sign_up }
 
 with scenarios
 
@@ -46,5 +46,22 @@ test "a junction that would hurry pedestrians or never repay is refused" {
     }
 
     expect elena.put("/junctions/a", junction_form(lendable: 12)).status() == 200
+  })
+}
+
+test "a planner enters a route through known junctions" {
+  with_server(() => {
+    (elena, pablo) = open_corridor()
+    expect elena.get("/routes/B10").text_at("legs.1.junction") == "calle-53"
+    expect pablo.post("/routes", route_form).text_at("error") == "route_exists"
+    expect elena.delete("/routes/B10").status() == 403
+    expect pablo.delete("/routes/B10").status() == 204
+
+    expect elena.post("/routes", route_form).status() == 403
+    expect pablo.post("/routes", route_form.replace("53", "54")).text_at("error")
+      == "unknown_junction"
+    expect pablo.post("/routes", route_form.replace("35", "0")).status() == 400
+    expect pablo.post("/routes", `{"name":"B10","legs":[]}`).status() == 400
+    expect pablo.get("/routes").int_at("items.size") == 0
   })
 }

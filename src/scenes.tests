@@ -32,3 +32,21 @@ pub fn junction_form(lendable: Int = 8) -> Text {
     .put("repay_within_cycles", 2)
     .finish()
 }
+
+pub const route_form = """
+  \{"name": "B10", "legs": [
+    \{"junction": "calle-45", "travel_seconds": 35},
+    \{"junction": "calle-53", "travel_seconds": 40}
+  ]}
+  """
+
+// Enters the route B10 and its two junctions. Returns an engineer and a planner.
+pub fn open_corridor() -> (TestClient, TestClient) {
+  (elena, pablo) = (hire("elena", "engineer"), hire("pablo", "planner"))
+  for name in ["calle-45", "calle-53"] {
+    expect elena.put("/junctions/{name}", junction_form()).status() == 200
+  }
+
+  expect pablo.post("/routes", route_form).status() == 201
+  (elena, pablo)
+}

@@ -2,6 +2,7 @@
 import server/saved_state { Tx }
 import server/store
 import ./junction { Junction }
+import ./timetable { Route }
 
 // The role that the accounts library gives the admin.
 pub const admin_role = 1
@@ -9,13 +10,10 @@ pub const admin_role = 1
 // The library's roles each include the lower ones, and these two don't, so they have a table.
 pub type Role = engineer | planner
 
-// The name of a junction or a route, as it appears in a path.
-pub type Name = Text
-  where 1 <= it.size <= 64 and it.bytes.all(b => b.is_letter() or b.is_digit() or b == '-')
-
 pub type State {
   pub roles: store.Table<Text, Role> = store.Table(),  // by member id
   pub junctions: store.Table<Text, Junction> = store.Table(),
+  pub routes: store.Table<Text, Route> = store.Table(),
 }
 
 pub State is store.Tables
@@ -29,7 +27,7 @@ pub State is saved_state.Stored {
   keeps_members = true
 
   fn rules(before: State, after: State, edit tx: Tx) {
-    State { roles, junctions } = after  // A new table won't compile until it's listed here.
+    State { roles, junctions, routes } = after  // A new table won't compile until it's listed here.
 
     by_admin = roles.all_changes(before.roles, (member, _, given) => {
       tx.role >= admin_role or (member == tx.user_id and given is none)
@@ -40,5 +38,8 @@ pub State is saved_state.Stored {
     role = before.roles.get(tx.user_id)
     by_engineer = junctions.all_changes(before.junctions, (_, _, _) => role == :engineer)
     tx.guard_rule("only an engineer changes a junction", by_engineer)
+
+    by_planner = routes.all_changes(before.routes, (_, _, _) => role == :planner)
+    tx.guard_rule("only a planner changes the timetable", by_planner)
   }
 }

@@ -1,6 +1,7 @@
 // These tests break each rule in `State.rules` on purpose. The routes never do, so nothing else
 // would notice if a rule were weakened or removed.
 import ./samples { minute_junction }
+import ./timetable { RouteLeg }
 
 fn staffed() -> State {
   var state = State {}
@@ -30,4 +31,14 @@ test "only an engineer changes a junction" {
   member = each("elena", "pablo", "admin", "")
   broken = broken_rule(staffed(), member, state => state.junctions.put("a", minute_junction))
   expect broken == if member == "elena" { none } else { "only an engineer changes a junction" }
+}
+
+fn short_route() -> Route {
+  Route { legs: [RouteLeg { junction: "a", travel_seconds: 35 }] }
+}
+
+test "only a planner changes a route" {
+  member = each("elena", "pablo", "admin", "")
+  broken = broken_rule(staffed(), member, state => state.routes.put("B10", short_route()))
+  expect broken == if member == "pablo" { none } else { "only a planner changes the timetable" }
 }

@@ -5,7 +5,8 @@ import time { Timestamp }
 import server/http { Request, Response, SignedIn }
 import server/verbs { Verbs }
 import ../junction { Junction, Phase, RepaymentCycles, Seconds }
-import ../state { database, Name }
+import ../state { database }
+import ../timetable { Name }
 import ./access
 import ./paging { Page, Wanted }
 import ./times
