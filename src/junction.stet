@@ -7,9 +7,15 @@ import json { Json }
 // A time, in whole seconds since 1970.
 pub type Time = Int
 
-pub type Seconds = Int where 0 <= it <= 600
-pub type Walk = Int where 1 <= it <= 600
-pub type RepaymentCycles = Int where 1 <= it <= 10
+const max_seconds = 600
+const max_repayment_cycles = 10
+
+pub type Seconds = Int where 0 <= it <= max_seconds
+pub type Walk = Int where 1 <= it <= max_seconds
+pub type RepaymentCycles = Int where 1 <= it <= max_repayment_cycles
+
+// No loan is still being repaid this many seconds after its cycle starts, at any junction.
+pub const longest_debt = (1 + max_repayment_cycles) * 4 * max_seconds
 
 // One street's turn. `walk` is the least green that the pedestrians who cross alongside this
 // street's traffic need, and `clearance` is the amber and all-red that follow the green.

@@ -1,8 +1,10 @@
 // The stored data, and the rules that every change to it has to pass.
 import server/saved_state { Tx }
 import server/store
-import ./junction { Junction }
-import ./timetable { Route }
+import ./grant { Grant }
+import ./junction { Junction, Time, longest_debt }
+import ./signal { Signal }
+import ./timetable { Departure, Route }
 
 // The role that the accounts library gives the admin.
 pub const admin_role = 1
@@ -10,15 +12,49 @@ pub const admin_role = 1
 // The library's roles each include the lower ones, and these two don't, so they have a table.
 pub type Role = engineer | planner
 
+pub data DepartureIndexes { finishes: store.Index<Time> }
+
+pub DepartureIndexes is store.Indexes<Text, Departure> {
+  fn add_keys(edit self, _id: Text, departure: Departure) { @finishes.add(departure.finishes()) }
+}
+
 pub type State {
   pub roles: store.Table<Text, Role> = store.Table(),  // by member id
   pub junctions: store.Table<Text, Junction> = store.Table(),
   pub routes: store.Table<Text, Route> = store.Table(),
+  pub departures: store.Table<Text, Departure, store.InMemory, DepartureIndexes> = store.Table(),
+  pub grants: store.Table<(Text, Time), Grant> = store.Table(),  // by junction and start of cycle
+
+  // When the plan was last made. Whatever had happened by then is final.
+  pub readonly now: Time = 0,
 }
 
 pub State is store.Tables
 
+pub fn State.new() -> State { State {} }
+
 pub const database = saved_state.Database<State>.new()
+
+// If the clock is set back, `now` waits for it, so that no cycle is planned again once it has run.
+pub fn State.advance_to(edit self, clock: Moment) { @now = max(@now, clock.seconds()) }
+
+// A junction's signal with its unsettled grants, for the cycles that start by `through`. It's none
+// if those grants aren't safe for the junction, which `rules` refuses to save.
+pub fn State.signal(self, name: Str, junction: Junction, through: Time) -> Signal? {
+  var signal = Signal(junction)
+  for row in @grants.all().under(name).from((name, @now - longest_debt)).through((name, through)) {
+    (_, cycle_start) = row.key()
+    grant = row.value()
+    if grant.settles(cycle_start) <= @now { continue }
+
+    cycle = junction.cycle_at(cycle_start)
+    is_in_step =
+      junction.start_of(cycle) == cycle_start and junction.cycle_length() == grant.cycle_length
+    if not (is_in_step and signal.enter(grant.loan(cycle))) { return none }
+  }
+
+  signal
+}
 
 // The library calls this as the member who left.
 pub fn State.remove_member(edit self, edit tx: Tx, _member_id: Str) { @roles.remove(tx.user_id) }
@@ -27,7 +63,8 @@ pub State is saved_state.Stored {
   keeps_members = true
 
   fn rules(before: State, after: State, edit tx: Tx) {
-    State { roles, junctions, routes } = after  // A new table won't compile until it's listed here.
+    // A new table won't compile until it's listed here.
+    State { roles, junctions, routes, departures: _, grants: _, now: _ } = after
 
     by_admin = roles.all_changes(before.roles, (member, _, given) => {
       tx.role >= admin_role or (member == tx.user_id and given is none)

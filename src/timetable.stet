@@ -1,6 +1,7 @@
 // What the planners enter.
 import json { Json }
 import ./trip { TravelSeconds }
+import ./junction { Time }
 
 // The name of a junction or a route, as it appears in a path.
 pub type Name = Text
@@ -13,3 +14,17 @@ pub type RouteLegs = List<RouteLeg> where 1 <= it.size <= 100
 
 // A route never changes, because its departures' timelines are read against it.
 pub data Route { legs: RouteLegs }
+
+pub type Passengers = Int where 0 <= it <= 1000
+
+pub data Booking { route: Text, departs: Time, passengers: Passengers }
+
+// Once it's planned, it has a crossing for each leg of its route. Arrivals aren't stored, since
+// each is the crossing before it plus the leg's travel time.
+pub data Departure { booking: Booking, crossings: List<Time> }
+
+pub fn Departure.finishes(self) -> Time { @crossings.last() else @booking.departs }
+
+pub fn Departure.crossings_made(self, now: Time) -> [Time] {
+  @crossings[..@crossings.partition_point(crossing => crossing <= now)]
+}
