@@ -1,3 +1,6 @@
+import random
+import ./junction { Junction, Phase }
+import ./model { Bus, Model }
 import ./samples { minute_junction }
 import ./timetable { Booking, Departure, Route, RouteLeg }
 
@@ -53,4 +56,73 @@ test "a cycle that has begun keeps its grant, even if the clock is set back" {
   state.advance_to(Moment.from_seconds(each(60, 5)))
   expect book(edit state, "2", departs: 62, passengers: 200) == ["2"]
   expect holders(state) == ["a@60: 1", "b@120: 2"]
+}
+
+// Short cycles and short legs, so that buses and repayments often get in each other's way.
+fn any_junction(edit rng: random.Rng) -> Junction {
+  corridor = Phase { green: 3 + rng.below(6), walk: 1 + rng.below(3), clearance: rng.below(3) }
+  cross = Phase { green: 3 + rng.below(8), walk: 1 + rng.below(3), clearance: rng.below(3) }
+  Junction {
+    first_cycle: rng.below(100),
+    corridor,
+    cross,
+    lendable: rng.below(cross.green - cross.walk + 1),
+    repay_within: 1 + rng.below(3),
+  }
+}
+
+// Books a bus on a route of its own, which may pass a junction twice.
+fn book_any(edit state: State, edit model: Model, id: Str, edit rng: random.Rng) {
+  legs = List.filled_by(1 + rng.below(5), _ => (Int(rng.below(3)), 1 + rng.below(20)))
+  booking = Booking { route: id, departs: state.now + 1 + rng.below(60), passengers: rng.below(4) }
+  route_legs = legs.map(((at, travel)) => RouteLeg { junction: "{at}", travel_seconds: travel })
+  state.routes.put(id, Route { legs: route_legs })
+  state.departures.insert(id, Departure { booking, crossings: [] })
+  model.buses.push(Bus { id, legs, departs: booking.departs, passengers: booking.passengers })
+}
+
+fn expect_same_plan(state: State, model: Model) {
+  for bus in model.buses { expect crossings(state, bus.id) == bus.crossings }
+
+  expect state.grants.size() == model.swaps.size
+  for swap in model.swaps {
+    grant = state.grants.get(("{swap.junction}", swap.cycle_start)) else panic("a grant is missing")
+    expect grant.departure == swap.bus
+    expect (grant.green_from, grant.seconds) == (swap.borrowed[0], swap.borrowed.size)
+    expect grant.repayments.sum() == swap.repaid.size
+    for after, seconds in grant.repayments {
+      cycles = swap.repaid.map(time => (time - swap.cycle_start) / grant.cycle_length)
+      expect seconds == cycles.count(cycle => cycle == after + 1)
+    }
+  }
+}
+
+test "the plan matches a slow model's through bookings, cancellations and passing time" (
+  seed: u64,
+) {
+  var rng = random.new(seed), state = State()
+  var model = Model { junctions: List.filled_by(3, _ => any_junction(edit rng)) }
+  for at, junction in model.junctions { state.junctions.put("{at}", junction) }
+
+  for step in 0..25 {
+    match rng.below(8) {
+      0 if not model.buses.is_empty() => {
+        state.departures.remove(model.buses.remove(rng.below(model.buses.size)).id)
+      }
+      1 => {
+        at = rng.below(3)
+        model.junctions[at].lendable = rng.below(model.junctions[at].cross.spare() + 1)
+        state.junctions.put("{at}", model.junctions[at])
+      }
+      else => book_any(edit state, edit model, step.zero_pad(2), edit rng)
+    }
+
+    _ = replan(edit state)
+    model.plan(state.now)
+    expect_same_plan(state, model)
+
+    // Time alone changes nothing, so a stored plan stays right until the next change.
+    state.advance_to(Moment.from_seconds(state.now + rng.below(15)))
+    expect replan(edit state).is_empty()
+  }
 }

@@ -1,0 +1,100 @@
+// A slow planner that's written from the rules in README.md, and calls none of the real one. It
+// paints the corridor's green one second at a time, and finds a grant by trying every one.
+import ./junction { Junction }
+
+pub data Bus {
+  id: Text,
+  legs: List<(Int, Int)>,  // A junction's position, and the travel time to it.
+  departs: Int,
+  passengers: Int,
+  crossings: List<Int> = [],
+}
+
+// `borrowed` is the seconds that turn green for the corridor. `repaid` has, for each of them, the
+// start of the cycle that gives it back from the end of its corridor green.
+pub data Swap { bus: Text, junction: Int, cycle_start: Int, borrowed: List<Int>, repaid: List<Int> }
+
+pub data Model { junctions: List<Junction>, buses: List<Bus> = [], swaps: List<Swap> = [] }
+
+fn length(junction: Junction) -> Int {
+  [junction.corridor, junction.cross].sum(phase => phase.green + phase.clearance)
+}
+
+fn cycle_start(junction: Junction, time: Int) -> Int {
+  var start = time
+  while (start - junction.first_cycle) % length(junction) != 0 { start -= 1 }
+  start
+}
+
+fn seconds(from: Int, count: Int) -> List<Int> { List.filled_by(count, i => from + i) }
+
+fn Model.is_green(self, at: Int, time: Int) -> Bool {
+  if @swaps.any(swap => swap.junction == at and swap.borrowed.has(time)) { return true }
+  start = cycle_start(@junctions[at], time)
+  repaid = @swaps.sum(swap => swap.repaid.count(cycle => swap.junction == at and cycle == start))
+  time - start < @junctions[at].corridor.green - repaid
+}
+
+fn Model.lends(self, at: Int, start: Int) -> Bool {
+  @swaps.any(swap => swap.junction == at and swap.cycle_start == start)
+}
+
+// The cycle's start for each second of green that could repay a loan from this one, soonest first.
+fn Model.spare_green(self, at: Int, start: Int, used: [(Int, Int)]) -> List<Int> {
+  junction = @junctions[at]
+  var spare = List<Int>()
+  for later in 1..=junction.repay_within {
+    from = start + later * length(junction)
+    if @lends(at, from) { continue }
+    for time in reverse from + junction.corridor.walk..from + junction.corridor.green {
+      if used.has((at, time)) { break }
+      if @is_green(at, time) { spare.push(from) }
+    }
+  }
+
+  spare
+}
+
+fn Model.cross(edit self, bus: Str, at: Int, ready: Int, now: Int, used: [(Int, Int)]) -> Int {
+  junction = @junctions[at]
+  start = cycle_start(junction, ready)
+  var crosses = ready
+  while not @is_green(at, crosses) { crosses += 1 }
+
+  repays = not @is_green(at, start + junction.corridor.green - 1)
+  if start <= now or repays or @lends(at, start) { return crosses }
+
+  spare = @spare_green(at, start, used)
+  var best: Swap? = none
+  for size in 1..=min(junction.lendable, spare.size) {
+    for from in [start + junction.corridor.green, start + length(junction) - size] {
+      borrowed = seconds(from, size)
+      if borrowed.first_where(time => time >= ready) is some(sooner) and sooner < crosses {
+        crosses = sooner
+        best = Swap { bus, junction: at, cycle_start: start, borrowed, repaid: spare[..size] }
+      }
+    }
+  }
+
+  if best is some(chosen) { @swaps.push(chosen) }
+  crosses
+}
+
+pub fn Model.plan(edit self, now: Int) {
+  @swaps.retain(swap => swap.cycle_start <= now)
+  var used = List<(Int, Int)>()
+  for index in seconds(0, @buses.size).sorted_by(i => -@buses[i].passengers) {
+    var bus = @buses[index], time = bus.departs
+    bus.crossings.retain(crossing => crossing <= now)
+    for leg, (at, travel) in bus.legs {
+      if leg == bus.crossings.size {
+        bus.crossings.push(@cross(bus.id, at, max(time + travel, now), now, used))
+        used.push((at, bus.crossings[leg]))
+      }
+
+      time = bus.crossings[leg]
+    }
+
+    @buses[index] = bus
+  }
+}
