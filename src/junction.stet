@@ -46,3 +46,9 @@ pub fn Junction.cycle_at(self, time: Time) -> Int {
 
   (time - @first_cycle).floor_div(@cycle_length())
 }
+
+// Whether the two differ in nothing but how much they lend.
+pub fn Junction.is_timed_like(self, other: Junction) -> Bool {
+  (@corridor, @cross, @repay_within) == (other.corridor, other.cross, other.repay_within)
+    and (@first_cycle - other.first_cycle) % @cycle_length() == 0
+}

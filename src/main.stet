@@ -10,6 +10,7 @@ import server/http
 import server/members
 import server/saved_state
 import ./api/accounts
+import ./api/departures
 import ./api/junctions
 import ./api/routes
 import ./api/staff
@@ -20,6 +21,7 @@ fn add_routes(edit router: http.Router<Text>) {
   staff.add_routes(edit router)
   junctions.add_routes(edit router)
   routes.add_routes(edit router)
+  departures.add_routes(edit router)
   router.health("/healthz", () => true)
 }
 

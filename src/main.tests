@@ -1,6 +1,10 @@
 // These tests run the real server on a simulated network, disk and clock.
-import server/scenarios { anonymous }
-import ./scenes { at, hire, junction_form, log_in, open_corridor, route_form, sign_up }
+import json
+import server/scenarios { anonymous, kill, start }
+import ./scenes {
+  at, book, booking_form, crossings, hire, junction_form, log_in, open_corridor, route_form,
+  set_clock, sign_up,
+}
 
 with scenarios
 
@@ -20,7 +24,7 @@ test "an engineer enters a junction, which staff can read" {
   with_server(() => {
     (elena, pablo) = (hire("elena", "engineer"), hire("pablo", "planner"))
     expect pablo.put("/junctions/calle-45", junction_form()).status() == 403
-    expect elena.put("/junctions/calle-45", junction_form()).int_at("cycle_seconds") == 60
+    expect elena.put("/junctions/calle-45", junction_form()).int_at("junction.cycle_seconds") == 60
     expect pablo.get("/junctions/calle-45").text_at("cycle_starts_at") == at("00:00:00")
     expect pablo.get("/junctions").text_at("items.0.name") == "calle-45"
     expect sign_up("stranger").get("/junctions").status() == 403
@@ -63,5 +67,87 @@ test "a planner enters a route through known junctions" {
     expect pablo.post("/routes", route_form.replace("35", "0")).status() == 400
     expect pablo.post("/routes", `{"name":"B10","legs":[]}`).status() == 400
     expect pablo.get("/routes").int_at("items.size") == 0
+  })
+}
+
+test "a booking gets a timeline with its grant and repayment, which outlasts a crash" {
+  with_server(() => {
+    (elena, pablo) = open_corridor()
+    booked = pablo.post("/departures", booking_form("07:00:00", 80))
+    id = booked.text_at("departure.id")
+    expect booked.status() == 201
+
+    kill()
+    start([])
+    plan = elena.get("/departures/{id}")
+    expect plan.json_at("timeline") == booked.json_at("departure.timeline")
+    expect plan.text_at("finishes_at") == at("07:01:15")
+    expect plan.text_at("timeline.0.arrives_at") == at("07:00:35")
+    expect plan.int_at("timeline.0.wait_seconds") == 0
+    expect plan.text_at("timeline.0.grant.departure") == id
+    expect plan.text_at("timeline.0.grant.kind") == "longer_green"
+    expect plan.text_at("timeline.0.grant.green_from") == at("07:00:30")
+    expect plan.int_at("timeline.0.grant.seconds") == 6
+    expect plan.text_at("timeline.0.grant.repayments.0.cycle_starts_at") == at("07:01:00")
+    expect plan.int_at("timeline.0.grant.repayments.0.seconds") == 6
+    expect not plan.json_at("timeline.1").contains("grant")
+    expect pablo.delete("/routes/B10").text_at("error") == "route_in_use"
+  })
+}
+
+test "a fuller bus takes a contested cycle, and the loser's later arrivals and grants change" {
+  with_server(() => {
+    (_, pablo) = open_corridor()
+    emptier = book(pablo, "07:00:00", 80)
+    fuller = pablo.post("/departures", booking_form("06:59:56", 160))
+    expect fuller.json_at("replanned") == json.encode([emptier])
+
+    plan = pablo.get("/departures/{emptier}")
+    expect not plan.json_at("timeline.0").contains("grant")
+    expect plan.int_at("timeline.0.wait_seconds") == 25
+    expect plan.text_at("timeline.1.arrives_at") == at("07:01:40")
+    expect plan.text_at("timeline.1.crosses_at") == at("07:01:52")
+    expect plan.text_at("timeline.1.grant.kind") == "earlier_green"
+  })
+}
+
+test "an emptier bus shares a green that a fuller one won" {
+  with_server(() => {
+    (_, pablo) = open_corridor()
+    (emptier, fuller) = (book(pablo, "06:59:56", 80), book(pablo, "07:00:00", 160))
+    expect crossings(pablo, emptier) == ["07:00:31", "07:01:11"]
+    expect pablo.get("/departures/{emptier}").text_at("timeline.0.grant.departure") == fuller
+  })
+}
+
+test "a booking needs a planner, a route and a time in the coming year" {
+  with_server(() => {
+    (elena, pablo) = open_corridor()
+    form = booking_form("07:00:00", 80)
+    expect elena.post("/departures", form).status() == 403
+    expect pablo.post("/departures", form.replace("B10", "B11")).text_at("error") == "unknown_route"
+    expect pablo.post("/departures", form.replace("T07", "T03")).text_at("error") == "too_late"
+    expect pablo.post("/departures", form.replace("2027", "9999")).text_at("error") == "too_early"
+    expect pablo.post("/departures", booking_form("07:00:00", -1)).status() == 400
+  })
+}
+
+test "retiming a junction replans its buses, once it has repaid what it owes" {
+  with_server(() => {
+    (elena, pablo) = open_corridor()
+    (first, second) = (book(pablo, "07:00:00", 80), book(pablo, "07:10:00", 80))
+    retimed = junction_form().replace("00:00:00", "00:00:10")
+
+    set_clock("07:01:58")
+    expect elena.put("/junctions/calle-45", retimed).text_at("error") == "still_repaying"
+    stopped = elena.put("/junctions/calle-45", junction_form(lendable: 0))
+    expect stopped.json_at("replanned") == json.encode([second])
+    expect crossings(pablo, second) == ["07:11:00", "07:11:52"]
+
+    set_clock("07:02:00")
+    expect elena.put("/junctions/calle-45", retimed).status() == 200
+    expect crossings(pablo, second) == ["07:10:35", "07:11:15"]
+    expect not pablo.get("/departures/{second}").contains("grant")
+    expect pablo.get("/departures/{first}").text_at("timeline.0.grant.green_from") == at("07:00:30")
   })
 }

@@ -1,5 +1,6 @@
 // Helpers for the tests that run the real server on a simulated network, disk and clock.
 import json
+import time
 import server/scenarios { TestClient, anonymous, as_user }
 import ./samples { minute_junction }
 
@@ -49,4 +50,30 @@ pub fn open_corridor() -> (TestClient, TestClient) {
 
   expect pablo.post("/routes", route_form).status() == 201
   (elena, pablo)
+}
+
+pub fn booking_form(time_of_day: Str, passengers: Int) -> Text {
+  json.object()
+    .put("route", "B10")
+    .put("departs_at", at(time_of_day))
+    .put("passengers", passengers)
+    .finish()
+}
+
+// Returns the departure's id.
+pub fn book(planner: TestClient, time_of_day: Str, passengers: Int) -> Text {
+  planner.post("/departures", booking_form(time_of_day, passengers)).text_at("departure.id")
+}
+
+// The times of day at which a departure on B10 crosses its two junctions.
+pub fn crossings(client: TestClient, id: Str) -> List<Text> {
+  plan = client.get("/departures/{id}")
+  List.filled_by(2, leg => "{plan.text_at("timeline.{leg}.crosses_at")[11..19]}")
+}
+
+// This aims at the middle of the second, since the clock only moves by whole milliseconds.
+pub fn set_clock(time_of_day: Str) {
+  scenarios.move_clock(
+    (time.parse(at(time_of_day)) else panic("it's a time")) + 500ms - Clock.now()
+  )
 }

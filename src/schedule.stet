@@ -4,6 +4,7 @@ import ./grant { Grant }
 import ./junction { Time }
 import ./signal { Signal }
 import ./state { State }
+import ./timetable { Route }
 import ./trip { Leg }
 
 // Every junction's signal, with only the loans that can no longer be taken back.
@@ -24,8 +25,7 @@ fn Corridor.new(state: State, now: Time) -> Corridor {
   corridor
 }
 
-fn Corridor.legs(self, state: State, route_name: Str) -> List<Leg> {
-  route = state.routes.get(route_name) else panic("a departure's route is stored")
+fn Corridor.legs(self, route: Route) -> List<Leg> {
   route.legs.map(leg => {
     signal = @positions.get(leg.junction) else panic("a route's junctions are stored")
     Leg { signal, travel: leg.travel_seconds }
@@ -33,8 +33,8 @@ fn Corridor.legs(self, state: State, route_name: Str) -> List<Leg> {
 }
 
 // Works out every crossing and grant after `state.now`, for the fullest bus first. Returns the ids
-// of the departures whose crossings or grants changed.
-pub fn replan(edit state: State) -> Set<Text> {
+// of the departures whose crossings or grants changed, in the order of booking.
+pub fn replan(edit state: State) -> List<Text> {
   now = state.now
   var corridor = Corridor(state, now), routes = Map<Text, List<Leg>>(), changed = Set<Text>()
   var grants = List.filled(corridor.signals.size, Map<Time, Grant>())
@@ -45,7 +45,7 @@ pub fn replan(edit state: State) -> Set<Text> {
 
   for (id, departure) in unfinished {
     booking = departure.booking
-    legs = routes.get_or_insert_by(booking.route, () => corridor.legs(state, booking.route))
+    legs = routes.get_or_insert_by(booking.route, () => corridor.legs(state.route_of(booking)))
     planned =
       trip.follow(edit corridor.signals, legs, booking.departs, departure.crossings_made(now), now)
     if planned.crossings != departure.crossings {
@@ -64,7 +64,7 @@ pub fn replan(edit state: State) -> Set<Text> {
     save_grants(edit state, name, grants[position], edit changed)
   }
 
-  changed
+  changed.keys().sorted()
 }
 
 // Makes `planned` a junction's grants for the cycles that haven't begun, writing only those that

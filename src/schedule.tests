@@ -20,7 +20,7 @@ fn two_junctions() -> State {
 fn book(edit state: State, id: Str, departs: Time, passengers: Int) -> List<Text> {
   booking = Booking { route: "B10", departs, passengers }
   state.departures.insert(id, Departure { booking, crossings: [] })
-  replan(edit state).keys().sorted()
+  replan(edit state)
 }
 
 fn crossings(state: State, id: Str) -> List<Time> {

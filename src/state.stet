@@ -4,7 +4,7 @@ import server/store
 import ./grant { Grant }
 import ./junction { Junction, Time, longest_debt }
 import ./signal { Signal }
-import ./timetable { Departure, Route }
+import ./timetable { Booking, Departure, Route }
 
 // The role that the accounts library gives the admin.
 pub const admin_role = 1
@@ -12,10 +12,13 @@ pub const admin_role = 1
 // The library's roles each include the lower ones, and these two don't, so they have a table.
 pub type Role = engineer | planner
 
-pub data DepartureIndexes { finishes: store.Index<Time> }
+pub data DepartureIndexes { route: store.Index<Text>, finishes: store.Index<Time> }
 
 pub DepartureIndexes is store.Indexes<Text, Departure> {
-  fn add_keys(edit self, _id: Text, departure: Departure) { @finishes.add(departure.finishes()) }
+  fn add_keys(edit self, _id: Text, departure: Departure) {
+    @route.add(departure.booking.route)
+    @finishes.add(departure.finishes())
+  }
 }
 
 pub type State {
@@ -37,6 +40,16 @@ pub const database = saved_state.Database<State>.new()
 
 // If the clock is set back, `now` waits for it, so that no cycle is planned again once it has run.
 pub fn State.advance_to(edit self, clock: Moment) { @now = max(@now, clock.seconds()) }
+
+pub fn State.route_of(self, booking: Booking) -> Route {
+  @routes.get(booking.route) else panic("a departure's route is stored")
+}
+
+// Whether a junction has lent seconds in a cycle that has begun, and is still to finish repaying.
+pub fn State.is_in_debt(self, name: Str) -> Bool {
+  begun = @grants.all().under(name).from((name, @now - longest_debt)).through((name, @now))
+  begun.to_list().any((((_, cycle_start), grant)) => grant.settles(cycle_start) > @now)
+}
 
 // A junction's signal with its unsettled grants, for the cycles that start by `through`. It's none
 // if those grants aren't safe for the junction, which `rules` refuses to save.

@@ -5,6 +5,7 @@ import time { Timestamp }
 import server/http { Request, Response, SignedIn }
 import server/verbs { Verbs }
 import ../junction { Junction, Phase, RepaymentCycles, Seconds }
+import ../schedule
 import ../state { database }
 import ../timetable { Name }
 import ./access
@@ -76,11 +77,25 @@ fn show(caller: SignedIn<Text>, request: Request, name: Name) -> JunctionView {
   })
 }
 
+data Outcome is Json { junction: JunctionView, replanned: List<Text> }
+
 fn set(caller: SignedIn<Text>, request: Request, name: Name, form: JunctionForm) -> Response {
   database.write(request, caller, (state, tx) => {
     access.permit(state, tx.user_id, :set_junctions)
     junction = form.junction()
+    state.advance_to(tx.now)
+
+    // A debt is repaid under the timing that it was made for. Lending can be stopped at any time.
+    is_retimed = state.junctions.get(name) is some(current) and not junction.is_timed_like(current)
+    if is_retimed and state.is_in_debt(name) {
+      fail error.conflict(
+        "the junction is still repaying, so set lendable_seconds to 0 and retime it afterward",
+        code: "still_repaying",
+      )
+    }
+
     state.junctions.put(name, junction)
-    http.json_of(200, view(name, junction))
+    replanned = schedule.replan(edit state)
+    http.json_of(200, Outcome { junction: view(name, junction), replanned })
   })
 }

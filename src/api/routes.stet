@@ -54,6 +54,9 @@ fn delete(caller: SignedIn<Text>, request: Request, name: Name) -> Response {
   database.write(request, caller, (state, tx) => {
     access.permit(state, tx.user_id, :set_timetable)
     if not state.routes.has(name) { fail error.not_found() }
+    if state.departures.count_by(it => it.route, name) > 0 {
+      fail error.conflict("the route has departures", code: "route_in_use")
+    }
 
     state.routes.remove(name)
     http.empty(204)
