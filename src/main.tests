@@ -151,3 +151,32 @@ test "retiming a junction replans its buses, once it has repaid what it owes" {
     expect pablo.get("/departures/{first}").text_at("timeline.0.grant.green_from") == at("07:00:30")
   })
 }
+
+test "a bus wins its cycle back when it fills up, or when the winner is cancelled" {
+  with_server(() => {
+    (elena, pablo) = open_corridor()
+    (loser, winner) = (book(pablo, "07:00:00", 80), book(pablo, "06:59:56", 160))
+    (method, id, body) = each(("PATCH", loser, `{"passengers":161}`), ("DELETE", winner, ""))
+    expect elena.call(method, "/departures/{id}", body).status() == 403
+    expect crossings(pablo, loser) == ["07:01:00", "07:01:52"]
+
+    expect pablo.call(method, "/departures/{id}", body).int_at("replanned.size") == 1
+    expect crossings(pablo, loser) == ["07:00:35", "07:01:15"]
+  })
+}
+
+test "a bus on its way keeps the crossings that it has made, and can lose a grant ahead" {
+  with_server(() => {
+    (_, pablo) = open_corridor()
+    (ahead, behind) = (book(pablo, "07:00:20", 80), book(pablo, "07:00:30", 40))
+    expect crossings(pablo, ahead) == ["07:00:55", "07:01:35"]
+
+    set_clock("07:00:56")
+    expect pablo.patch("/departures/{behind}", `{"passengers":160}`).status() == 200
+    expect crossings(pablo, ahead) == ["07:00:55", "07:01:52"]
+
+    set_clock("07:01:52")
+    expect pablo.patch("/departures/{ahead}", `{"passengers":1}`).text_at("error") == "finished"
+    expect pablo.delete("/departures/{ahead}").text_at("error") == "finished"
+  })
+}

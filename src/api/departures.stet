@@ -15,6 +15,8 @@ import ./times
 pub fn add_routes(edit router: http.Router<Text>) {
   router.read("GET /departures/:id", show)
   router.write("POST /departures", book)
+  router.write("PATCH /departures/:id", recount)
+  router.write("DELETE /departures/:id", cancel)
 }
 
 const booking_horizon = 24h * 366
@@ -42,11 +44,15 @@ fn add(edit state: State, edit tx: Tx, form: BookingForm) -> Text {
   id
 }
 
-// `replanned` is the other departures whose crossings or grants changed.
+// Replans after a change to one departure. Returns the others whose crossings or grants changed.
+fn replan_around(edit state: State, id: Str) -> List<Text> {
+  schedule.replan(edit state).filter(other => other != id)
+}
+
 data Outcome is Json { departure: Plan, replanned: List<Text> }
 
 fn replan_for(edit state: State, id: Str) -> Outcome {
-  replanned = schedule.replan(edit state).filter(other => other != id)
+  replanned = replan_around(edit state, id)
   departure = state.departures.get(id) else panic("planning removes no departure")
   Outcome { departure: Plan(state, id, departure), replanned }
 }
@@ -64,5 +70,36 @@ fn show(caller: SignedIn<Text>, request: Request, id: Str) -> Plan {
   database.read(request, state => {
     access.permit(state, caller.id, :look)
     Plan(state, id, error.found(state.departures.get(id)))
+  })
+}
+
+// A departure that has crossed its last junction is history, and can't be changed.
+fn check_unfinished(state: State, id: Str) {
+  if error.found(state.departures.get(id)).finishes() <= state.now {
+    fail error.conflict("that bus has finished its route", code: "finished")
+  }
+}
+
+data Recount is Json { passengers: Passengers }
+
+fn recount(caller: SignedIn<Text>, request: Request, id: Str, form: Recount) -> Response {
+  database.write(request, caller, (state, tx) => {
+    access.permit(state, tx.user_id, :set_timetable)
+    state.advance_to(tx.now)
+    check_unfinished(state, id)
+    _ = state.departures.update(id, departure => { departure.booking.passengers = form.passengers })
+    http.json_of(200, replan_for(edit state, id))
+  })
+}
+
+data Cancelled is Json { replanned: List<Text> }
+
+fn cancel(caller: SignedIn<Text>, request: Request, id: Str) -> Response {
+  database.write(request, caller, (state, tx) => {
+    access.permit(state, tx.user_id, :set_timetable)
+    state.advance_to(tx.now)
+    check_unfinished(state, id)
+    state.departures.remove(id)
+    http.json_of(200, Cancelled { replanned: replan_around(edit state, id) })
   })
 }
