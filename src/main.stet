@@ -13,6 +13,7 @@ import ./api/accounts
 import ./api/departures
 import ./api/junctions
 import ./api/routes
+import ./api/signal_plans
 import ./api/staff
 import ./state { admin_role, database }
 
@@ -22,6 +23,7 @@ fn add_routes(edit router: http.Router<Text>) {
   junctions.add_routes(edit router)
   routes.add_routes(edit router)
   departures.add_routes(edit router)
+  signal_plans.add_routes(edit router)
   router.health("/healthz", () => true)
 }
 

@@ -180,3 +180,52 @@ test "a bus on its way keeps the crossings that it has made, and can lose a gran
     expect pablo.delete("/departures/{ahead}").text_at("error") == "finished"
   })
 }
+
+test "a junction's cycles show the borrowed green and its repayment" {
+  with_server(() => {
+    (elena, pablo) = open_corridor()
+    _ = book(pablo, "07:00:20", 80)
+    shown = elena.get("/junctions/calle-45/cycles?at={at("07:00:10")}&limit=3")
+    for (field, expected) in [
+      ("corridor_green.seconds", [30, 30, 30]),
+      ("cross_green.seconds", [19, 29, 24]),
+      ("lent_seconds", [5, 0, 0]),
+      ("repaid_seconds", [0, 5, 0]),
+    ] {
+      expect List.filled_by(3, cycle => shown.int_at("cycles.{cycle}.{field}")) == expected
+    }
+
+    expect shown.text_at("cycles.1.corridor_green.from") == at("07:00:55")
+    expect shown.text_at("cycles.1.cross_green.from") == at("07:01:28")
+    expect elena.get("/junctions/calle-45/cycles?at={at("03:00:00")}").status() == 400
+  })
+}
+
+test "a cancelled bus's debt is still repaid if its cycle had begun, and its later grants go" {
+  with_server(() => {
+    (elena, pablo) = open_corridor()
+    id = book(pablo, "07:00:20", 80)
+    expect elena.get("/junctions/calle-53/grants").int_at("items.size") == 1
+
+    set_clock("07:00:56")
+    expect pablo.delete("/departures/{id}").status() == 200
+    expect elena.get("/junctions/calle-45/grants").text_at("items.0.departure") == id
+    expect elena.get("/junctions/calle-53/grants").int_at("items.size") == 0
+
+    set_clock("07:01:10")
+    expect elena.get("/junctions/calle-45/cycles").int_at("cycles.0.repaid_seconds") == 5
+  })
+}
+
+test "departures and grants are listed in order of time, a page at a time" {
+  with_server(() => {
+    (_, pablo) = open_corridor()
+    ids = ["09:00:00", "08:00:00", "07:00:00"].map(time => book(pablo, time, 80))
+    for (path, field) in [("/departures", "id"), ("/junctions/calle-45/grants", "departure")] {
+      query = "{path}?since={at("08:00:00")}&limit=1"
+      first = pablo.get(query)
+      expect first.text_at("items.0.{field}") == ids[1]
+      expect pablo.get("{query}&from={first.text_at("next")}").text_at("items.0.{field}") == ids[0]
+    }
+  })
+}

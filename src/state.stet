@@ -12,11 +12,16 @@ pub const admin_role = 1
 // The library's roles each include the lower ones, and these two don't, so they have a table.
 pub type Role = engineer | planner
 
-pub data DepartureIndexes { route: store.Index<Text>, finishes: store.Index<Time> }
+pub data DepartureIndexes {
+  route: store.Index<Text>,
+  departs: store.Index<Time>,
+  finishes: store.Index<Time>,
+}
 
 pub DepartureIndexes is store.Indexes<Text, Departure> {
   fn add_keys(edit self, _id: Text, departure: Departure) {
     @route.add(departure.booking.route)
+    @departs.add(departure.booking.departs)
     @finishes.add(departure.finishes())
   }
 }
@@ -38,8 +43,10 @@ pub fn State.new() -> State { State {} }
 
 pub const database = saved_state.Database<State>.new()
 
-// If the clock is set back, `now` waits for it, so that no cycle is planned again once it has run.
-pub fn State.advance_to(edit self, clock: Moment) { @now = max(@now, clock.seconds()) }
+// If the clock is set back, time waits for it, so that no cycle is planned again once it has run.
+pub fn State.time_at(self, clock: Moment) -> Time { max(@now, clock.seconds()) }
+
+pub fn State.advance_to(edit self, clock: Moment) { @now = @time_at(clock) }
 
 pub fn State.route_of(self, booking: Booking) -> Route {
   @routes.get(booking.route) else panic("a departure's route is stored")

@@ -9,17 +9,17 @@ import ../schedule
 import ../state { database, State }
 import ../timetable { Booking, Departure, Name, Passengers }
 import ./access
-import ./timeline { Plan }
+import ./paging { Page, WantedSince }
+import ./timeline { Plan, Summary }
 import ./times
 
 pub fn add_routes(edit router: http.Router<Text>) {
+  router.read("GET /departures", list)
   router.read("GET /departures/:id", show)
   router.write("POST /departures", book)
   router.write("PATCH /departures/:id", recount)
   router.write("DELETE /departures/:id", cancel)
 }
-
-const booking_horizon = 24h * 366
 
 data BookingForm is Json { route: Name, departs_at: Timestamp, passengers: Passengers }
 
@@ -29,15 +29,7 @@ fn add(edit state: State, edit tx: Tx, form: BookingForm) -> Text {
     fail error.bad_request("that route hasn't been entered", code: "unknown_route")
   }
 
-  departs = times.from_field("departs_at", form.departs_at)
-  if departs <= state.now {
-    fail error.bad_request("that time has passed", code: "too_late")
-  }
-
-  if departs > state.now + booking_horizon.seconds() {
-    fail error.bad_request("that's over a year away", code: "too_early")
-  }
-
+  departs = times.upcoming("departs_at", form.departs_at, state.now)
   id = tx.new_id()
   booking = Booking { route: form.route, departs, passengers: form.passengers }
   state.departures.insert(id, Departure { booking, crossings: [] })
@@ -63,6 +55,15 @@ fn book(caller: SignedIn<Text>, request: Request, form: BookingForm) -> Response
     state.advance_to(tx.now)
     id = add(edit state, edit tx, form)
     http.json_of(201, replan_for(edit state, id))
+  })
+}
+
+fn list(caller: SignedIn<Text>, request: Request, wanted: WantedSince) -> Page<Summary> {
+  database.read(request, state => {
+    access.permit(state, caller.id, :look)
+    rows = state.departures.all_by(it => it.departs).from(wanted.earliest())
+    page = rows.page(wanted.from, wanted.limit, (id, departure) => Summary(id, departure))
+    Page { items: page.items, next: page.next }
   })
 }
 

@@ -13,6 +13,21 @@ pub fn from_field(field: Str, given: Timestamp) -> Time {
   error.check_field(field, whole, "must be a whole second, in 1970 or later")
 }
 
+const horizon = 24h * 366
+
+pub fn upcoming(field: Str, given: Timestamp, now: Time) -> Time {
+  at = from_field(field, given)
+  if at <= now {
+    fail error.bad_request("that time has passed", code: "too_late")
+  }
+
+  if at > now + horizon.seconds() {
+    fail error.bad_request("that's over a year away", code: "too_early")
+  }
+
+  at
+}
+
 pub fn in_bogota(at: Time) -> Text {
   Timestamp.of(Moment.from_seconds(at)).format_with_offset(bogota_offset_minutes)
 }
