@@ -84,7 +84,7 @@ pub State is saved_state.Stored {
 
   fn rules(before: State, after: State, edit tx: Tx) {
     // A new table won't compile until it's listed here.
-    State { roles, junctions, routes, departures: _, grants: _, now: _ } = after
+    State { roles, junctions, routes, departures, grants, now } = after
 
     by_admin = roles.all_changes(before.roles, (member, _, given) => {
       tx.role >= admin_role or (member == tx.user_id and given is none)
@@ -97,6 +97,47 @@ pub State is saved_state.Stored {
     tx.guard_rule("only an engineer changes a junction", by_engineer)
 
     by_planner = routes.all_changes(before.routes, (_, _, _) => role == :planner)
+      and departures.all_changes(before.departures, (_, was, becomes) => {
+        role == :planner or was?.booking == becomes?.booking
+      })
+
     tx.guard_rule("only a planner changes the timetable", by_planner)
+
+    present = after.time_at(tx.now)
+    tx.guard_rule("time doesn't go back", now >= before.now)
+
+    only_ahead =
+      grants.all_changes(before.grants, ((_, cycle_start), _, _) => cycle_start > present)
+    tx.guard_rule("a cycle that has begun keeps its grant", only_ahead)
+
+    crossings_stay = departures.all_changes(before.departures, (_, was, becomes) => {
+      (some(earlier), some(later)) = (was, becomes) else return true
+      made = earlier.crossings_made(present)
+      later.crossings.first_items(made.size) == made
+    })
+
+    tx.guard_rule("a crossing that was made stays as it was", crossings_stay)
+
+    tx.guard_rule("grants are repaid in time and leave every walk whole", grants_fit(before, after))
   }
+}
+
+// A Signal only takes loans that are safe, so this enters the stored grants in a new one, for each
+// junction that the change touched.
+fn grants_fit(before: State, after: State) -> Bool {
+  var touched = Set<Text>()
+  _ = after.junctions.all_changes(before.junctions, (name, _, _) => {
+    touched.add(name)
+    true
+  })
+
+  _ = after.grants.all_changes(before.grants, ((name, _), _, _) => {
+    touched.add(name)
+    true
+  })
+
+  touched.all(name => {
+    junction = after.junctions.get(name) else return false
+    after.signal(name, junction, through: Int.max_value()) is not none
+  })
 }

@@ -1,6 +1,8 @@
 // These tests break each rule in `State.rules` on purpose. The routes never do, so nothing else
 // would notice if a rule were weakened or removed.
+import ./junction { Phase }
 import ./samples { minute_junction }
+import ./signal { Loan }
 import ./timetable { RouteLeg }
 
 fn staffed() -> State {
@@ -41,4 +43,54 @@ test "only a planner changes a route" {
   member = each("elena", "pablo", "admin", "")
   broken = broken_rule(staffed(), member, state => state.routes.put("B10", short_route()))
   expect broken == if member == "pablo" { none } else { "only a planner changes the timetable" }
+}
+
+fn longer_green(cycle_start: Time, seconds: Int, take repayments: List<Int>) -> Grant {
+  loan = Loan { cycle: cycle_start / 60, kind: :longer_green, seconds, repayments }
+  Grant("bus", minute_junction, loan)
+}
+
+// It's second 100, and a bus crossed at second 95 in a borrowed green.
+fn after_a_crossing() -> State {
+  var state = staffed()
+  booking = Booking { route: "B10", departs: 60, passengers: 80 }
+  state.junctions.put("a", minute_junction)
+  state.routes.put("B10", short_route())
+  state.departures.put("bus", Departure { booking, crossings: [95] })
+  state.grants.put(("a", 60), longer_green(60, 6, [6]))
+  state.now = 100
+  state
+}
+
+fn broken_by_planner(make_edit: fn(edit State)) -> Text? {
+  broken_rule(after_a_crossing(), "pablo", make_edit)
+}
+
+test "only a planner changes a booking" {
+  expect broken_rule(after_a_crossing(), each("elena", ""), state => state.departures.remove("bus"))
+    == "only a planner changes the timetable"
+}
+
+test "the past can't be changed" {
+  expect broken_by_planner(state => state.now = 99) == "time doesn't go back"
+  expect broken_by_planner(state => state.grants.remove(("a", 60)))
+    == "a cycle that has begun keeps its grant"
+  expect broken_by_planner(state => _ =
+      state.departures.update("bus", bus => { bus.crossings = [120] }))
+    == "a crossing that was made stays as it was"
+}
+
+test "stored grants are repaid in time and leave every walk whole" {
+  rule = "grants are repaid in time and leave every walk whole"
+  expect broken_by_planner(state => state.grants.put(("a", 180), longer_green(180, 6, [6]))) is none
+  expect broken_by_planner(state => state.grants.put(("a", 180), longer_green(180, 6, [5]))) == rule
+  expect broken_by_planner(state => state.grants.put(("a", 120), longer_green(120, 6, [6]))) == rule
+
+  slower_walk = Junction {
+    ..minute_junction,
+    corridor: Phase { green: 30, walk: 25, clearance: 3 },
+  }
+
+  expect broken_rule(after_a_crossing(), "elena", state => state.junctions.put("a", slower_walk))
+    == rule
 }
