@@ -1,6 +1,9 @@
 // These tests run the real server on a simulated network, disk and clock.
 import json
-import server/scenarios { anonymous, kill, start }
+import tasks
+import server/access_test { Customer }
+import server/request_search
+import server/scenarios { Reply, TestClient, anonymous, kill, start }
 import ./scenes {
   at, book, booking_form, crossings, hire, junction_form, log_in, open_corridor, route_form,
   set_clock, sign_up,
@@ -228,4 +231,80 @@ test "departures and grants are listed in order of time, a page at a time" {
       expect pablo.get("{query}&from={first.text_at("next")}").text_at("items.0.{field}") == ids[0]
     }
   })
+}
+
+// Three buses that want the same cycle at calle-45. The first to arrive is the fullest.
+fn book_rival(planner: TestClient, rival: Int) -> Reply {
+  form = booking_form("06:59:5{6 + rival}", 100 - rival)
+  planner.with_header("idempotency-key", "rival-{rival}").post("/departures", form)
+}
+
+fn expect_fullest_rival_wins(client: TestClient, replies: [Reply]) {
+  ids = replies.map(reply => reply.text_at("departure.id"))
+  expect client.get("/departures").int_at("items.size") == 3
+  expect client.get("/junctions/calle-45/grants").text_at("items.0.departure") == ids[0]
+  expect ids.map(id => crossings(client, id)[0]) == ["07:00:31", "07:01:00", "07:01:00"]
+}
+
+test "the fullest bus wins when planners book at the same time" {
+  with_server(() => {
+    planners = [open_corridor().1, hire("paula", "planner"), hire("pedro", "planner")]
+    replies = simulate(only: [], () => tasks.map_index(3, i => book_rival(planners[i], i)))
+    expect_fullest_rival_wins(planners[0], replies)
+  })
+}
+
+test "whatever fails, an acknowledged booking is kept and a retry doesn't book it twice" {
+  set_time_limit(5m)
+  with_server(() => {
+    (_, pablo) = open_corridor()
+    for reply in simulate(() => tasks.map_index(3, i => book_rival(pablo, i))) {
+      if reply.end is :status(201) {
+        expect pablo.get("/departures/{reply.text_at("departure.id")}").status() == 200
+      }
+    }
+
+    expect_fullest_rival_wins(pablo, tasks.map_index(3, i => book_rival(pablo, i)))
+  })
+}
+
+// An engineer and a planner, who send the requests that are hard to guess.
+fn set_up_team(name: Str) -> Customer {
+  (engineer, planner) = (hire("{name}-e", "engineer"), hire("{name}-p", "planner"))
+  for junction in ["calle-45", "calle-53"] {
+    _ = engineer.put("/junctions/{junction}", junction_form())
+  }
+
+  for route in ["{name}", "{name}-spare"] {
+    _ = planner.post("/routes", route_form.replace("B10", route))
+  }
+
+  booked = planner.post("/departures", booking_form("07:00:00", 80).replace("B10", name))
+  _ = planner.patch("/departures/{booked.text_at("departure.id")}", `{"passengers":90}`)
+  for query in [
+    "/departures?since", "/junctions/calle-45/grants?since", "/junctions/calle-45/cycles?at",
+  ] {
+    _ = planner.get("{query}={at("07:00:00")}")
+  }
+
+  Customer {
+    people: [engineer, planner],
+    staff: [log_in("admin")],
+    staff_only: ["/staff/*"],
+    refused: [
+      (planner, "PUT /junctions/*"),
+      (engineer, "POST DELETE /routes/*"),
+      (engineer, "POST PATCH DELETE /departures/*"),
+      (sign_up("{name}-s"), "/* except /join /login /logout /me /healthz"),
+    ],
+  }
+}
+
+test "each route refuses the roles that it isn't for" {
+  set_time_limit(5m)
+  access_test.run(with_server, set_up_team, [:shared("/*")])
+}
+
+test "no sequence of requests breaks a rule" (seed: request_search.Seed) {
+  request_search.run(with_server, seed, set_up_team)
 }
