@@ -233,6 +233,24 @@ test "departures and grants are listed in order of time, a page at a time" {
   })
 }
 
+fn timetable_form(bookings: [Text]) -> Text { `{"departures":[` + bookings.join(",") + "]}" }
+
+test "a timetable is booked whole or not at all, and its order settles ties" {
+  with_server(() => {
+    (_, pablo) = open_corridor()
+    earlier = book(pablo, "07:00:01", 10)
+    bookings: List<Text> = [booking_form("06:59:56", 80), booking_form("07:00:00", 80)]
+    late = pablo.post("/timetables", timetable_form(bookings + [booking_form("03:00:00", 80)]))
+    expect late.text_at("error") == "too_late"
+    expect pablo.get("/departures").int_at("items.size") == 1
+
+    booked = pablo.post("/timetables", timetable_form(bookings))
+    expect crossings(pablo, booked.text_at("booked.0")) == ["07:00:31", "07:01:11"]
+    expect crossings(pablo, booked.text_at("booked.1")) == ["07:01:00", "07:01:52"]
+    expect booked.json_at("replanned") == json.encode([earlier])
+  })
+}
+
 // Three buses that want the same cycle at calle-45. The first to arrive is the fullest.
 fn book_rival(planner: TestClient, rival: Int) -> Reply {
   form = booking_form("06:59:5{6 + rival}", 100 - rival)
@@ -280,6 +298,9 @@ fn set_up_team(name: Str) -> Customer {
   }
 
   booked = planner.post("/departures", booking_form("07:00:00", 80).replace("B10", name))
+  _ = planner.post("/timetables", timetable_form([
+    booking_form("06:59:56", 80).replace("B10", name),
+  ]))
   _ = planner.patch("/departures/{booked.text_at("departure.id")}", `{"passengers":90}`)
   for query in [
     "/departures?since", "/junctions/calle-45/grants?since", "/junctions/calle-45/cycles?at",
@@ -294,6 +315,7 @@ fn set_up_team(name: Str) -> Customer {
     refused: [
       (planner, "PUT /junctions/*"),
       (engineer, "POST DELETE /routes/*"),
+      (engineer, "POST /timetables"),
       (engineer, "POST PATCH DELETE /departures/*"),
       (sign_up("{name}-s"), "/* except /join /login /logout /me /healthz"),
     ],

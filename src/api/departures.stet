@@ -10,15 +10,19 @@ import ../state { database, State }
 import ../timetable { Booking, Departure, Name, Passengers }
 import ./access
 import ./paging { Page, WantedSince }
+import ./quotas { max_departures }
 import ./timeline { Plan, Summary }
 import ./times
 
 pub fn add_routes(edit router: http.Router<Text>) {
   router.read("GET /departures", list)
   router.read("GET /departures/:id", show)
-  router.write("POST /departures", book)
-  router.write("PATCH /departures/:id", recount)
-  router.write("DELETE /departures/:id", cancel)
+  router.with(quotas.replanning, group => {
+    group.write("POST /departures", book)
+    group.write("PATCH /departures/:id", recount)
+    group.write("DELETE /departures/:id", cancel)
+    group.with(http.Options { max_body: 4 << 20 }, bulk => bulk.write("POST /timetables", book_all))
+  })
 }
 
 data BookingForm is Json { route: Name, departs_at: Timestamp, passengers: Passengers }
@@ -54,7 +58,28 @@ fn book(caller: SignedIn<Text>, request: Request, form: BookingForm) -> Response
     access.permit(state, tx.user_id, :set_timetable)
     state.advance_to(tx.now)
     id = add(edit state, edit tx, form)
+    quotas.check_timetable(state)
     http.json_of(201, replan_for(edit state, id))
+  })
+}
+
+type BookingForms = List<BookingForm> where 1 <= it.size <= max_departures
+
+data TimetableForm is Json { departures: BookingForms }
+
+// `booked` has the new ids, in the order of the form.
+data Booked is Json { booked: List<Text>, replanned: List<Text> }
+
+// Books all of a timetable or none of it, and plans only once.
+fn book_all(caller: SignedIn<Text>, request: Request, form: TimetableForm) -> Response {
+  database.write(request, caller, (state, tx) => {
+    access.permit(state, tx.user_id, :set_timetable)
+    state.advance_to(tx.now)
+    booked = form.departures.map(departure => add(edit state, edit tx, departure))
+    quotas.check_timetable(state)
+    new = Set.of(booked)
+    replanned = schedule.replan(edit state).filter(id => not new.has(id))
+    http.json_of(201, Booked { booked, replanned })
   })
 }
 

@@ -11,11 +11,12 @@ import ../timetable { Name }
 import ./access
 import ./paging { Page, Wanted }
 import ./times
+import ./quotas
 
 pub fn add_routes(edit router: http.Router<Text>) {
   router.read("GET /junctions", list)
   router.read("GET /junctions/:name", show)
-  router.write("PUT /junctions/:name", set)
+  router.with(quotas.replanning, group => group.write("PUT /junctions/:name", set))
 }
 
 data JunctionForm is Json {
@@ -95,6 +96,7 @@ fn set(caller: SignedIn<Text>, request: Request, name: Name, form: JunctionForm)
     }
 
     state.junctions.put(name, junction)
+    quotas.check_network(state)
     replanned = schedule.replan(edit state)
     http.json_of(200, Outcome { junction: view(name, junction), replanned })
   })

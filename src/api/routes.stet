@@ -7,6 +7,7 @@ import ../state { database }
 import ../timetable { Name, Route, RouteLegs }
 import ./access
 import ./paging { Page, Wanted }
+import ./quotas
 
 pub fn add_routes(edit router: http.Router<Text>) {
   router.read("GET /routes", list)
@@ -46,6 +47,7 @@ fn create(caller: SignedIn<Text>, request: Request, form: RouteForm) -> Response
     }
 
     state.routes.insert(form.name, Route { legs: form.legs })
+    quotas.check_network(state)
     http.json_of(201, RouteView { name: form.name, legs: form.legs })
   })
 }
