@@ -7,6 +7,7 @@ import system
 import server/auth
 import server/config
 import server/http
+import server/jobs
 import server/members
 import server/saved_state
 import ./api/accounts
@@ -16,6 +17,7 @@ import ./api/routes
 import ./api/signal_plans
 import ./api/staff
 import ./state { admin_role, database }
+import ./history
 
 fn add_routes(edit router: http.Router<Text>) {
   accounts.add_routes(edit router)
@@ -24,6 +26,9 @@ fn add_routes(edit router: http.Router<Text>) {
   routes.add_routes(edit router)
   departures.add_routes(edit router)
   signal_plans.add_routes(edit router)
+  router.background(
+    () => jobs.every(database, "sweep", 10m, (state, _) => history.sweep(edit state))
+  )
   router.health("/healthz", () => true)
 }
 

@@ -251,6 +251,23 @@ test "a timetable is booked whole or not at all, and its order settles ties" {
   })
 }
 
+test "departures and grants are kept for 30 days" {
+  with_server(() => {
+    (_, pablo) = open_corridor()
+    _ = book(pablo, "07:00:00", 80)
+    newer = book(pablo, "09:00:00", 80)
+
+    set_clock("08:00:00")
+    scenarios.move_clock(scenarios.day * 30)
+    elena = log_in("elena")
+    expect elena.put("/junctions/calle-45", junction_form()).status() == 200
+    scenarios.wait(11m, jumps: 11)
+    for (path, field) in [("/departures", "id"), ("/junctions/calle-45/grants", "departure")] {
+      expect elena.get(path).text_at("items.0.{field}") == newer
+    }
+  })
+}
+
 // Three buses that want the same cycle at calle-45. The first to arrive is the fullest.
 fn book_rival(planner: TestClient, rival: Int) -> Reply {
   form = booking_form("06:59:5{6 + rival}", 100 - rival)

@@ -48,6 +48,11 @@ pub fn State.time_at(self, clock: Moment) -> Time { max(@now, clock.seconds()) }
 
 pub fn State.advance_to(edit self, clock: Moment) { @now = @time_at(clock) }
 
+const history_length = 24h * 30
+
+// Departures that finished before this time, and grants from before it, may be deleted.
+pub fn State.oldest_kept(self) -> Time { @now - history_length.seconds() }
+
 pub fn State.route_of(self, booking: Booking) -> Route {
   @routes.get(booking.route) else panic("a departure's route is stored")
 }
@@ -81,6 +86,7 @@ pub fn State.remove_member(edit self, edit tx: Tx, _member_id: Str) { @roles.rem
 
 pub State is saved_state.Stored {
   keeps_members = true
+  keeps_jobs = true
 
   fn rules(before: State, after: State, edit tx: Tx) {
     // A new table won't compile until it's listed here.
@@ -98,7 +104,8 @@ pub State is saved_state.Stored {
 
     by_planner = routes.all_changes(before.routes, (_, _, _) => role == :planner)
       and departures.all_changes(before.departures, (_, was, becomes) => {
-        role == :planner or was?.booking == becomes?.booking
+        is_swept = becomes is none and was is some(gone) and gone.finishes() < after.oldest_kept()
+        role == :planner or was?.booking == becomes?.booking or is_swept
       })
 
     tx.guard_rule("only a planner changes the timetable", by_planner)
@@ -106,8 +113,10 @@ pub State is saved_state.Stored {
     present = after.time_at(tx.now)
     tx.guard_rule("time doesn't go back", now >= before.now)
 
-    only_ahead =
-      grants.all_changes(before.grants, ((_, cycle_start), _, _) => cycle_start > present)
+    only_ahead = grants.all_changes(before.grants, ((_, cycle_start), _, becomes) => {
+      cycle_start > present or (becomes is none and cycle_start < after.oldest_kept())
+    })
+
     tx.guard_rule("a cycle that has begun keeps its grant", only_ahead)
 
     crossings_stay = departures.all_changes(before.departures, (_, was, becomes) => {
@@ -123,7 +132,7 @@ pub State is saved_state.Stored {
 }
 
 // A Signal only takes loans that are safe, so this enters the stored grants in a new one, for each
-// junction that the change touched.
+// junction that was changed or has a new grant.
 fn grants_fit(before: State, after: State) -> Bool {
   var touched = Set<Text>()
   _ = after.junctions.all_changes(before.junctions, (name, _, _) => {
@@ -131,8 +140,8 @@ fn grants_fit(before: State, after: State) -> Bool {
     true
   })
 
-  _ = after.grants.all_changes(before.grants, ((name, _), _, _) => {
-    touched.add(name)
+  _ = after.grants.all_changes(before.grants, ((name, _), _, becomes) => {
+    if becomes is not none { touched.add(name) }
     true
   })
 
