@@ -41,7 +41,16 @@ pub fn Junction.cycle_length(self) -> Int {
 
 pub fn Junction.start_of(self, cycle: Int) -> Time { @first_cycle + cycle * @cycle_length() }
 
+// The cycle that a time falls in, and how many seconds into that cycle it is.
+pub spec fn Junction.place(self, time: Int) -> (Int, Int) {
+  (
+    (time - @first_cycle).floor_div(@cycle_length()),
+    (time - @first_cycle).floor_mod(@cycle_length()),
+  )
+}
+
 pub fn Junction.cycle_at(self, time: Time) -> Int {
+  claim @place(time) == (result, time - @start_of(result))
   claim @start_of(result) <= time < @start_of(result) + @cycle_length()
 
   (time - @first_cycle).floor_div(@cycle_length())

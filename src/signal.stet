@@ -12,6 +12,20 @@ pub data Loan {
   repayments: List<Int>,  // The seconds repaid in the next cycle, the one after it, and so on.
 }
 
+spec fn Loan.is_repaid_within(self, cycles: Int) -> Bool {
+  @repayments.size <= cycles
+    and @repayments.sum() == @seconds
+    and every seconds in @repayments { seconds >= 0 }
+}
+
+spec fn Loan.lent_in(self, cycle: Int) -> Int {
+  if cycle == @cycle { @seconds } else { 0 }
+}
+
+spec fn Loan.repaid_in(self, cycle: Int) -> Int {
+  if @cycle < cycle <= @cycle + @repayments.size { @repayments[cycle - @cycle - 1] } else { 0 }
+}
+
 // How a cycle differs from the usual one. It can't both lend and repay, so a debt is never paid
 // with another loan. A repayment ends the corridor green early and gives the cross street the time.
 type Shift = usual | lends(Kind, Int) | repays(Int)
@@ -21,14 +35,65 @@ data Cycle {
   promised: Int = 0,  // How long the corridor green has to last for the buses planned so far.
 }
 
+fn Cycle.lent(self) -> Int {
+  if @shift is :lends(_, seconds) { seconds } else { 0 }
+}
+
+fn Cycle.repaid(self) -> Int {
+  if @shift is :repays(seconds) { seconds } else { 0 }
+}
+
+spec fn Cycle.is_safe_at(self, junction: Junction) -> Bool {
+  0 <= @promised <= junction.corridor.green and match @shift {
+    :usual => true
+    :lends(_, seconds) => 1 <= seconds <= junction.cross.green - junction.cross.walk
+    :repays(seconds) =>
+      1 <= seconds <= junction.corridor.green - max(junction.corridor.walk, @promised)
+  }
+}
+
+fn cycle_in(cycles: Map<Int, Cycle>, number: Int) -> Cycle { cycles.get(number) else Cycle {} }
+
 // When a cycle's lights change, in seconds from its usual start.
 pub data Lights { corridor_ends: Int, cross_starts: Int, cross_ends: Int, corridor_returns: Int }
 
-pub type Signal { pub readonly junction: Junction, cycles: Map<Int, Cycle> }
+pub type Signal {
+  pub readonly junction: Junction,
+  cycles: Map<Int, Cycle>,  // A cycle that isn't here is a usual one.
+  loans: ProofOnly<List<Loan>> = proof_only([]),
+}
+  claim every _, cycle in @cycles { cycle.is_safe_at(@junction) }
+  claim every loan in @loans { loan.is_repaid_within(@junction.repay_within) }
+
+  // Each cycle lends and repays exactly what the loans say.
+  claim every number: Int {
+    cycle_in(@cycles, number).lent() == @loans.sum(loan => loan.lent_in(number))
+  }
+  claim every number: Int {
+    cycle_in(@cycles, number).repaid() == @loans.sum(loan => loan.repaid_in(number))
+  }
+
+pub proof fn no_walk_or_clearance_is_shortened(signal: Signal, cycle: Int) {
+  spec lights = signal.lights(cycle)
+  spec junction = signal.junction
+  claim lights.corridor_ends >= junction.corridor.walk
+  claim lights.cross_starts - lights.corridor_ends == junction.corridor.clearance
+  claim lights.cross_ends - lights.cross_starts >= junction.cross.walk
+  claim lights.corridor_returns - lights.cross_ends == junction.cross.clearance
+  claim lights.corridor_returns <= junction.cycle_length()
+}
+
+pub proof fn the_cross_street_gets_what_it_is_owed(signal: Signal, cycle: Int) {
+  spec lights = signal.lights(cycle)
+  spec lent = signal.loans.sum(loan => loan.lent_in(cycle))
+  spec repaid = signal.loans.sum(loan => loan.repaid_in(cycle))
+  claim lights.cross_ends - lights.cross_starts == signal.junction.cross.green - lent + repaid
+  claim lent == 0 or repaid == 0
+}
 
 pub fn Signal.new(junction: Junction) -> Signal { Signal { junction, cycles: Map() } }
 
-fn Signal.cycle(self, number: Int) -> Cycle { @cycles.get(number) else Cycle {} }
+fn Signal.cycle(self, number: Int) -> Cycle { cycle_in(@cycles, number) }
 
 pub fn Signal.lights(self, cycle: Int) -> Lights {
   (later_end, earlier_return) = match @cycle(cycle).shift {
@@ -48,16 +113,14 @@ pub fn Signal.lights(self, cycle: Int) -> Lights {
   }
 }
 
-pub fn Signal.lent(self, cycle: Int) -> Int {
-  if @cycle(cycle).shift is :lends(_, seconds) { seconds } else { 0 }
-}
+pub fn Signal.lent(self, cycle: Int) -> Int { @cycle(cycle).lent() }
 
-pub fn Signal.repaid(self, cycle: Int) -> Int {
-  if @cycle(cycle).shift is :repays(seconds) { seconds } else { 0 }
-}
+pub fn Signal.repaid(self, cycle: Int) -> Int { @cycle(cycle).repaid() }
 
 // How much more this cycle can repay without cutting off a pedestrian or a planned bus.
 fn Signal.room_to_repay(self, number: Int) -> Int {
+  claim result >= 0
+
   cycle = @cycle(number)
   room = @junction.corridor.green - max(@junction.corridor.walk, cycle.promised)
   match cycle.shift {
@@ -67,7 +130,16 @@ fn Signal.room_to_repay(self, number: Int) -> Int {
   }
 }
 
+spec fn Signal.fits(self, loan: Loan) -> Bool {
+  @cycle(loan.cycle).shift is :usual
+    and 1 <= loan.seconds <= @junction.cross.spare()
+    and loan.is_repaid_within(@junction.repay_within)
+    and every number: Int { loan.repaid_in(number) <= @room_to_repay(number) }
+}
+
 fn Signal.can_take(self, loan: Loan) -> Bool {
+  claim result == @fits(loan)
+
   if @cycle(loan.cycle).shift is not :usual { return false }
   if not (1 <= loan.seconds <= @junction.cross.spare()) { return false }
   if loan.repayments.size > @junction.repay_within { return false }
@@ -81,22 +153,59 @@ fn Signal.can_take(self, loan: Loan) -> Bool {
 // Enters a loan along with its repayments. Returns false, and changes nothing, if it isn't safe or
 // isn't repaid in full.
 pub fn Signal.enter(edit self, loan: Loan) -> Bool {
+  claim result == (old self).fits(loan)
+  claim @junction == old @junction
+  claim if result { @loans == old @loans + [loan] } else { identical(self, old self) }
+
   if not @can_take(loan) { return false }
 
-  for after, seconds in loan.repayments {
-    if seconds > 0 { @repay(loan.cycle + 1 + after, seconds) }
-  }
-
   @cycles[loan.cycle] = Cycle { ..@cycle(loan.cycle), shift: :lends(loan.kind, loan.seconds) }
+  add_repayments(edit @cycles, loan)
+  @loans = proof_only(@loans + [loan])
   true
 }
 
-fn Signal.repay(edit self, cycle: Int, seconds: Int) {
-  @cycles[cycle] = Cycle { ..@cycle(cycle), shift: :repays(@repaid(cycle) + seconds) }
+fn add_repayments(edit cycles: Map<Int, Cycle>, loan: Loan) {
+  claim every number: Int {
+    cycle_in(cycles, number).repays_more_than(cycle_in(old cycles, number), loan.repaid_in(number))
+  }
+
+  for after, seconds in loan.repayments {
+    invariant every other: Int {
+      cycle_in(cycles, other).repays_more_than(
+        cycle_in(old cycles, other),
+        if other <= loan.cycle + after { loan.repaid_in(other) } else { 0 },
+      )
+    }
+
+    if seconds == 0 { continue }
+    number = loan.cycle + 1 + after
+    cycle = cycle_in(cycles, number)
+    cycles[number] = Cycle { ..cycle, shift: :repays(cycle.repaid() + seconds) }
+  }
+}
+
+spec fn Cycle.repays_more_than(self, before: Cycle, seconds: Int) -> Bool {
+  if seconds == 0 { return self == before }
+  @promised == before.promised and @shift is :repays(total) and total == before.repaid() + seconds
+}
+
+pub spec fn Signal.is_green(self, time: Int) -> Bool {
+  (cycle, position) = @junction.place(time)
+  green = @junction.corridor.green
+  match @cycle(cycle).shift {
+    :usual => position < green
+    :lends(:longer_green, seconds) => position < green + seconds
+    :lends(:earlier_green, seconds) =>
+      position < green or position >= @junction.cycle_length() - seconds
+    :repays(seconds) => position < green - seconds
+  }
 }
 
 // The first second, from `ready` on, at which the corridor has green.
 fn Signal.next_green(self, ready: Time) -> Time {
+  claim result >= ready and @is_green(result)
+
   cycle = @junction.cycle_at(ready)
   (start, lights) = (@junction.start_of(cycle), @lights(cycle))
   if ready < start + lights.corridor_ends {
@@ -155,6 +264,8 @@ fn Signal.best_loan(self, ready: Time) -> Loan? {
 
 // Keeps later repayments from taking away this second of green.
 fn Signal.promise(edit self, time: Time) {
+  proved require @is_green(time)
+
   number = @junction.cycle_at(time)
   position = time - @junction.start_of(number)
   if position < @junction.corridor.green {

@@ -44,7 +44,7 @@ test "a loan that's unsafe or isn't repaid is refused" {
     longer(-1, 1, [1]),       // It would be repaid by a cycle that lends.
   )
   expect not signal.enter(loan)
-  expect signal == before
+  expect (signal.junction, signal.cycles) == (before.junction, before.cycles)
 }
 
 const long_ago = -1000
