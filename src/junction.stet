@@ -49,6 +49,14 @@ pub spec fn Junction.place(self, time: Int) -> (Int, Int) {
   )
 }
 
+pub proof fn rest_of_cycle(junction: Junction, from: Time) {
+  spec cycle = junction.place(from).0
+  spec position = junction.place(from).1
+  claim every time in from..from - position + junction.cycle_length() {
+    junction.place(time) == (cycle, position + time - from)
+  }
+}
+
 pub fn Junction.cycle_at(self, time: Time) -> Int {
   claim @place(time) == (result, time - @start_of(result))
   claim @start_of(result) <= time < @start_of(result) + @cycle_length()

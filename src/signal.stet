@@ -1,5 +1,5 @@
 // One junction's cycles, with what each lends and repays. All lending goes through this module.
-import ./junction { Junction, Time }
+import ./junction { Junction, Time, rest_of_cycle }
 
 // Either way the seconds come from the cycle's cross green: a longer corridor green takes them from
 // its start, and an earlier one from its end.
@@ -16,6 +16,10 @@ spec fn Loan.is_repaid_within(self, cycles: Int) -> Bool {
   @repayments.size <= cycles
     and @repayments.sum() == @seconds
     and every seconds in @repayments { seconds >= 0 }
+}
+
+pub spec fn Loan.is_allowed(self, junction: Junction, now: Time) -> Bool {
+  @seconds <= junction.lendable and junction.first_cycle + @cycle * junction.cycle_length() > now
 }
 
 spec fn Loan.lent_in(self, cycle: Int) -> Int {
@@ -154,7 +158,8 @@ fn Signal.can_take(self, loan: Loan) -> Bool {
 // isn't repaid in full.
 pub fn Signal.enter(edit self, loan: Loan) -> Bool {
   claim result == (old self).fits(loan)
-  claim @junction == old @junction
+  claim @honors(old self)
+  claim if result { @cycle(loan.cycle).shift == :lends(loan.kind, loan.seconds) }
   claim if result { @loans == old @loans + [loan] } else { identical(self, old self) }
 
   if not @can_take(loan) { return false }
@@ -202,10 +207,31 @@ pub spec fn Signal.is_green(self, time: Int) -> Bool {
   }
 }
 
+pub proof fn green_is_what_the_lights_show(signal: Signal, time: Time) {
+  spec lights = signal.lights(signal.junction.cycle_at(time))
+  spec position = signal.junction.place(time).1
+  claim signal.is_green(time)
+    == (position < lights.corridor_ends or position >= lights.corridor_returns)
+}
+
+// Whether this second is green, and no later loan or repayment can turn it red.
+pub spec fn Signal.is_reserved(self, time: Int) -> Bool {
+  (cycle, position) = @junction.place(time)
+  @is_green(time) and (position < @cycle(cycle).promised or position >= @junction.corridor.green)
+}
+
+pub spec fn Signal.honors(self, earlier: Signal) -> Bool {
+  @junction == earlier.junction and every time: Int {
+    if earlier.is_reserved(time) { @is_reserved(time) }
+  }
+}
+
 // The first second, from `ready` on, at which the corridor has green.
 fn Signal.next_green(self, ready: Time) -> Time {
   claim result >= ready and @is_green(result)
+  claim every time in ready..result { not @is_green(time) }
 
+  proof rest_of_cycle(@junction, ready)
   cycle = @junction.cycle_at(ready)
   (start, lights) = (@junction.start_of(cycle), @lights(cycle))
   if ready < start + lights.corridor_ends {
@@ -215,12 +241,27 @@ fn Signal.next_green(self, ready: Time) -> Time {
   }
 }
 
+// What the `count` cycles after this one can repay between them.
+spec fn Signal.room_after(self, cycle: Int, count: Int) -> Int {
+  claim every fewer in 0..count { @room_after(cycle, fewer) <= result }
+
+  if count <= 0 { return 0 }
+  last = cycle + count
+  exists = Int.min_value() <= last <= Int.max_value()
+  @room_after(cycle, count - 1) + if exists { @room_to_repay(last) } else { 0 }
+}
+
 // The most that this cycle can lend and still be repaid in time.
 fn Signal.credit(self, cycle: Int) -> Int {
+  claim 0 <= result <= @junction.lendable
+  claim result <= @room_after(cycle, @junction.repay_within)
+
   if @cycle(cycle).shift is not :usual { return 0 }
 
   var room = 0
   for after in 0..@junction.repay_within {
+    invariant room == @room_after(cycle, after) and 0 <= room <= @junction.lendable
+
     room += @room_to_repay(cycle + 1 + after)
     if room >= @junction.lendable { return @junction.lendable }
   }
@@ -230,8 +271,16 @@ fn Signal.credit(self, cycle: Int) -> Int {
 
 // Spreads a debt over the cycles after this one, as early as they have room.
 fn Signal.repayments(self, cycle: Int, debt: Int) -> List<Int> {
+  proved require 0 <= debt <= @room_after(cycle, @junction.repay_within)
+  claim result.sum() == debt and result.size <= @junction.repay_within
+  claim every after, seconds in result { 0 <= seconds <= @room_to_repay(cycle + 1 + after) }
+
   var repayments = List<Int>(), owed = debt
   while owed > 0 and repayments.size < @junction.repay_within {
+    invariant repayments.sum() + owed == debt and repayments.size <= @junction.repay_within
+    invariant owed == max(debt - @room_after(cycle, repayments.size), 0)
+    invariant every after, paid in repayments { 0 <= paid <= @room_to_repay(cycle + 1 + after) }
+
     seconds = min(owed, @room_to_repay(cycle + 1 + repayments.size))
     repayments.push(seconds)
     owed -= seconds
@@ -242,6 +291,8 @@ fn Signal.repayments(self, cycle: Int, debt: Int) -> List<Int> {
 
 // The loan that gets a bus across soonest, and the smaller if two would. It's none if none helps.
 fn Signal.best_loan(self, ready: Time) -> Loan? {
+  claim if result is some(loan) { @fits(loan) }
+
   cycle = @junction.cycle_at(ready)
   position = ready - @junction.start_of(cycle)
   if position < @junction.corridor.green { return none }
@@ -265,6 +316,7 @@ fn Signal.best_loan(self, ready: Time) -> Loan? {
 // Keeps later repayments from taking away this second of green.
 fn Signal.promise(edit self, time: Time) {
   proved require @is_green(time)
+  claim @is_reserved(time) and @honors(old self) and @loans == old @loans
 
   number = @junction.cycle_at(time)
   position = time - @junction.start_of(number)
@@ -279,6 +331,20 @@ pub data Crossing { at: Time, loan: Loan? }
 // Gets a bus that reaches the stop line at `ready` across as soon as it can, without delaying any
 // bus that was let through before it. A cycle that has begun by `now` makes no new loan.
 pub fn Signal.let_through(edit self, ready: Time, now: Time) -> Crossing {
+  claim result.at >= ready and @is_reserved(result.at)
+  claim @honors(old self)
+
+  // The bus never sits through a green, and it only borrows if that gets it across sooner.
+  claim every time in ready..result.at { not (old self).is_green(time) }
+  claim if result.loan is not none { not (old self).is_green(result.at) }
+
+  claim if result.loan is some(made) {
+    @loans == old @loans + [made] and made.is_allowed(@junction, now)
+  } else {
+    @loans == old @loans
+  }
+
+  proof rest_of_cycle(@junction, ready)
   has_begun = @junction.start_of(@junction.cycle_at(ready)) <= now
   loan = if has_begun { none } else { @best_loan(ready) }
   if loan is some(wanted) and not @enter(wanted) { panic("a loan within the credit was refused") }
