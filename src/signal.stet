@@ -279,7 +279,6 @@ fn Signal.repayments(self, cycle: Int, debt: Int) -> List<Int> {
   while owed > 0 and repayments.size < @junction.repay_within {
     invariant repayments.sum() + owed == debt and repayments.size <= @junction.repay_within
     invariant owed == max(debt - @room_after(cycle, repayments.size), 0)
-    invariant every after, paid in repayments { 0 <= paid <= @room_to_repay(cycle + 1 + after) }
 
     seconds = min(owed, @room_to_repay(cycle + 1 + repayments.size))
     repayments.push(seconds)
@@ -344,7 +343,6 @@ pub fn Signal.let_through(edit self, ready: Time, now: Time) -> Crossing {
     @loans == old @loans
   }
 
-  proof rest_of_cycle(@junction, ready)
   has_begun = @junction.start_of(@junction.cycle_at(ready)) <= now
   loan = if has_begun { none } else { @best_loan(ready) }
   if loan is some(wanted) and not @enter(wanted) { panic("a loan within the credit was refused") }

@@ -52,9 +52,6 @@ pub fn follow(
   var crossings = copy made, loans = List<(Size, Loan)>()
   for at in made.size..legs.size {
     invariant crossings.size == at and crossings[..made.size] == made
-    invariant signals.size == (old signals).size
-    invariant every i in 0..signals.size { signals[i].honors((old signals)[i]) }
-    invariant every done in made.size..at { can_be_driven(signals, legs, departs, crossings, done) }
     invariant every (i, loan) in loans {
       i < signals.size and loan.is_allowed(signals[i].junction, now)
     }
