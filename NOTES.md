@@ -8,15 +8,40 @@
 - **May a repayment delay a bus?** For now it may delay an emptier bus, even beyond the time that
   the bus would take with no priority at all. It never cuts off a fuller one.
 - **How much notice does a signal need?** For now a cycle may change until the second it begins.
+- **How does a signal move to a new timing?** For now a retiming counts from the moment it's
+  entered. The service plans no transition, so getting the real lights there safely is left to the
+  engineers.
+- **How long must the record be kept?** For now departures and grants are deleted after 30 days,
+  because the data is held in memory.
 
 ## Rules that must always hold
 1. Pedestrians always get their full crossing time, across either street, in every cycle.
 2. Every second borrowed from a cross street is repaid within the junction's set number of cycles.
    A cycle that repays doesn't lend, so a debt is never rolled over.
-3. A cycle never lends more seconds than the engineers allow.
-4. A fuller bus never loses a cycle to an emptier one, unless that cycle has already begun.
+3. A cycle never lends more seconds than the engineers allowed when it began.
+4. A fuller bus never loses a cycle to an emptier one, unless that cycle has already begun or is
+   repaying one that has.
 5. A timeline can be driven: the bus crosses each junction on green, and each arrival follows from
    the crossing before it, whatever grants it has won or lost since it was booked.
 6. The past stays as it was. A cycle that has begun keeps its grant and is still repaid, even if
    the bus is cancelled.
 7. Only engineers change junctions, and only planners change routes and departures.
+
+## Other rules
+- `lendable_seconds` can't be more than the cross street's green less its walk (400 `shortens_walk`).
+- `lendable_seconds` may change at any time. Any other change to a junction is refused while it's
+  repaying a cycle that has begun (409 `still_repaying`). Setting it to 0 lets that debt run out.
+- A junction can't be deleted, and a route can't be edited. Enter a new route under another name.
+- A leg's travel time is fixed and includes its stations. Buses don't queue behind each other, both
+  directions share the corridor green, and a route may pass a junction twice.
+- If a longer and an earlier green would do equally well, the bus gets the longer one.
+- A departure has to be in the future (400 `too_late`), within 366 days (400 `too_early`), and on a
+  whole second.
+- Any planner may change or cancel any departure until it crosses its last junction (409 `finished`).
+  A cancelled departure is deleted, though a grant that it keeps still shows its id.
+- If the machine's clock is set back, the service's time stands still until the clock catches up.
+- The 30 days of history are counted back from the last change to a junction or a departure.
+- Sizes: a name has 1 to 64 ASCII letters, digits and hyphens. A green, walk or clearance is at most
+  600 seconds, and a debt is repaid within 1 to 10 cycles. A route has 1 to 100 legs, each of 1 to
+  7,200 seconds. A bus carries 0 to 1,000 passengers.
+- Quotas, besides those in README.md: 2,000 junctions and 10,000 routes (409 `over_quota`).

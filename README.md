@@ -1,3 +1,107 @@
 # Borrowed Seconds of Green
 
-An HTTP service that reserves extra green time for timetabled buses along a corridor.
+An HTTP service that reserves extra green time for timetabled buses along a corridor. Engineers
+enter each junction's cycle and the seconds that it can lend. Planners book departures, and get back
+a timeline that shows each borrowed green and when the cross street is repaid.
+
+## Running it
+
+    stet build
+    ADMIN_NAME=admin ADMIN_PASSWORD='a long password' tmp/main
+
+It listens on `HOST` and `PORT` (127.0.0.1:8080), and keeps its data in the folder `DATA` (data).
+In another shell, have the admin appoint an engineer and a planner:
+
+```sh
+token() { curl -s 127.0.0.1:8080/$1 -d "name=$2&password=a+long+password" | sed 's/.*"token":"\([^"]*\)".*/\1/'; }
+call() { curl -s -H "Authorization: Bearer $1" -X $2 "127.0.0.1:8080$3" --json "$4" -w '\n'; }
+
+admin=$(token login admin); elena=$(token join elena); pablo=$(token join pablo)
+call $admin PUT /staff/elena '{"role": "engineer"}'
+call $admin PUT /staff/pablo '{"role": "planner"}'
+```
+
+Then enter two junctions and a route, and book a bus for tomorrow morning:
+
+```sh
+for name in calle-45 calle-53; do
+  call $elena PUT /junctions/$name '{
+    "cycle_starts_at": "2027-01-01T00:00:00-05:00",
+    "corridor": {"green": 30, "walk": 20, "clearance": 3},
+    "cross": {"green": 24, "walk": 12, "clearance": 3},
+    "lendable_seconds": 8, "repay_within_cycles": 2}'
+done
+
+call $pablo POST /routes '{"name": "B10", "legs": [
+  {"junction": "calle-45", "travel_seconds": 35},
+  {"junction": "calle-53", "travel_seconds": 40}]}'
+
+call $pablo POST /departures \
+  '{"route": "B10", "passengers": 80, "departs_at": "'$(date -d tomorrow +%F)'T07:00:00-05:00"}'
+```
+
+The bus reaches Calle 45 at 07:00:35, just after the green would have ended. Its timeline shows a
+`longer_green` of 6 seconds there, repaid in the 07:01 cycle, and then Calle 53 on green at
+07:01:15. Book a fuller bus for 06:59:56, and that one takes the cycle. The first then waits until
+07:01:00, meets a red at Calle 53, and gets an `earlier_green` there instead.
+
+## How it plans
+
+A cycle is `corridor green | clearance | cross green | clearance`, in whole seconds. A street's
+`walk` is the least green that the pedestrians who cross alongside its traffic need.
+
+- Buses are planned one at a time, fullest first. The earlier booking wins a tie.
+- A bus that would meet a red gets a longer or an earlier green: whichever gets it across sooner, or
+  else whichever borrows less. The seconds come out of that cycle's cross green.
+- They're repaid by ending the corridor green early in the following cycles, as soon as there's room
+  without cutting off a pedestrian or a bus that's already planned. What can't be repaid within
+  `repay_within_cycles` isn't lent.
+- A cycle makes one grant at most, and none while it repays. Any bus may use the borrowed green.
+- Every change plans the whole future again. Crossings that were made, and cycles that have begun,
+  stay as they are. The reply's `replanned` lists the other departures that changed.
+
+## The API
+
+Times are RFC 3339, and replies give them in Bogotá time. Engineers and planners may read everything.
+
+| Request | Who | What it does |
+|-|-|-|
+| `POST /join`, `/login`, `/logout`, `DELETE /me` | anyone | Accounts. A new one has no role, and sees nothing |
+| `PUT /staff/:name` | admin | Sets `role` to `engineer`, `planner` or null |
+| `PUT /junctions/:name` | engineer | Enters or changes a junction |
+| `GET /junctions`, `/junctions/:name` | either | The junctions |
+| `GET /junctions/:name/cycles?at=&limit=` | either | What the lights will do, from now or from `at` |
+| `GET /junctions/:name/grants?since=` | either | What it lends, to whom, and when that's repaid |
+| `POST /routes`, `DELETE /routes/:name` | planner | Adds a route, or removes one with no departures |
+| `GET /routes`, `/routes/:name` | either | The routes |
+| `POST /departures` | planner | Books a bus, and returns its timeline |
+| `POST /timetables` | planner | Books all of `{"departures": […]}`, or none |
+| `PATCH /departures/:id`, `DELETE /departures/:id` | planner | Changes `passengers`, or cancels |
+| `GET /departures?since=`, `/departures/:id` | either | The timetable, or one bus's current timeline |
+
+A list has `items` and `next`. Pass `next` as `from` for the following page, and `limit` for its size.
+A refusal has an `error` code and a `message`. Send an `idempotency-key` header to retry a write safely.
+
+Up to 10,000 unfinished departures may be booked, with 200,000 junction crossings between them. At
+that size a change took about half a second, or just over two if it moved every grant, and the
+server used under 400 MB. So load a day's buses with `/timetables`. NOTES.md has the smaller rules.
+
+## What's checked
+
+**Proved,** for any junction and any buses. The proofs leave out times so large that they overflow,
+which the API refuses.
+- No grant or repayment takes either street's green below its walk, or changes a clearance.
+- Each second that a cross street lends comes back to its green within the set number of cycles,
+  and no cycle both lends and repays.
+- A new grant is within the lendable seconds, is in a cycle that hasn't begun, and gets its bus
+  across that junction sooner.
+- A bus is planned through each junction ahead of it on green, and no sooner than it can get there.
+- Planning a bus never turns red a second at which a bus planned before it crosses.
+
+**Checked at every save:** the stored grants keep the first two of those rules, past grants and
+crossings are unchanged, and the change was made by the right role.
+
+**Only tested:** that fuller buses are planned first, that each gets the best grant left, that a bus
+that loses one is planned again, and that the plan is stored as it was worked out. Those are compared
+with a slow, separate planner on random corridors. The replies, retiming, who may read, simultaneous
+bookings, crashes and the largest timetable are tested through the server.
