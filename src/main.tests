@@ -345,5 +345,6 @@ test "each route refuses the roles that it isn't for" {
 }
 
 test "no sequence of requests breaks a rule" (seed: request_search.Seed) {
+  set_time_limit(10m)
   request_search.run(with_server, seed, set_up_team)
 }
