@@ -5,8 +5,8 @@ import server/access_test { Customer }
 import server/request_search
 import server/scenarios { Reply, TestClient, anonymous, kill, start }
 import ./scenes {
-  at, book, booking_form, crossings, hire, junction_form, log_in, open_corridor, route_form,
-  set_clock, sign_up,
+  at, book, booking_form, crossings, cycles, hire, junction_form, log_in, open_corridor, retime,
+  route_form, set_clock, sign_up,
 }
 
 with scenarios
@@ -152,6 +152,24 @@ test "retiming a junction replans its buses, once it has repaid what it owes" {
     expect crossings(pablo, second) == ["07:10:35", "07:11:15"]
     expect not pablo.get("/departures/{second}").contains("grant")
     expect pablo.get("/departures/{first}").text_at("timeline.0.grant.green_from") == at("07:00:30")
+  })
+}
+
+test "a retiming lets the people who are crossing finish, and then holds the corridor green" {
+  with_server(() => {
+    (elena, _) = open_corridor()
+    retimed = retime(elena, now: "07:00:35", starts: "07:00:35")
+    expect retimed.status() == 200
+    expect cycles(elena, 3) == [
+      "07:00:00: corridor 07:00:00 for 30, cross 07:00:33 for 24",
+      "07:01:35: corridor 07:01:00 for 65, cross 07:02:08 for 24",
+      "07:02:35: corridor 07:02:35 for 30, cross 07:03:08 for 24",
+    ]
+
+    expect retimed.text_at("junction.takes_effect_at") == at("07:01:35")
+    shown = elena.get("/junctions/calle-45/cycles")
+    expect (shown.int_at("cycles.1.lent_seconds"), shown.int_at("cycles.1.repaid_seconds"))
+      == (0, 0)
   })
 }
 

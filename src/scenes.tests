@@ -1,7 +1,7 @@
 // Helpers for the tests that run the real server on a simulated network, disk and clock.
 import json
 import time
-import server/scenarios { TestClient, anonymous, as_user }
+import server/scenarios { Reply, TestClient, anonymous, as_user }
 import ./samples { minute_junction }
 
 pub const settings: List<Text> = ["ADMIN_NAME=admin", "ADMIN_PASSWORD=admin password"]
@@ -76,4 +76,23 @@ pub fn set_clock(time_of_day: Str) {
   scenarios.move_clock(
     (time.parse(at(time_of_day)) else panic("it's a time")) + 500ms - Clock.now()
   )
+}
+
+// Sets the clock, and enters calle-45 with a cycle that starts at another time of day.
+pub fn retime(engineer: TestClient, now: Str, starts: Str) -> Reply {
+  set_clock(now)
+  engineer.put("/junctions/calle-45", junction_form().replace("00:00:00", starts))
+}
+
+// The next cycles at calle-45, each as its start and then when each green begins and its length.
+pub fn cycles(client: TestClient, count: Int) -> List<Text> {
+  shown = client.get("/junctions/calle-45/cycles?limit={count}")
+  List.filled_by(count, cycle => {
+    greens = ["corridor", "cross"].map(street => {
+      green = "cycles.{cycle}.{street}_green"
+      "{street} {shown.text_at("{green}.from")[11..19]} for {shown.int_at("{green}.seconds")}"
+    })
+
+    "{shown.text_at("cycles.{cycle}.starts_at")[11..19]}: {greens.join(", ")}"
+  })
 }
