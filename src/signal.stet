@@ -117,9 +117,34 @@ pub fn Signal.lights(self, cycle: Int) -> Lights {
   }
 }
 
-pub fn Signal.lent(self, cycle: Int) -> Int { @cycle(cycle).lent() }
+// A cycle as the street sees it. Its corridor green may begin before it starts.
+pub data ShownCycle {
+  starts: Time,
+  corridor_starts: Time,
+  corridor_ends: Time,
+  cross_starts: Time,
+  cross_ends: Time,
+  ends: Time,
+  lent: Int = 0,
+  repaid: Int = 0,
+}
 
-pub fn Signal.repaid(self, cycle: Int) -> Int { @cycle(cycle).repaid() }
+// The cycle that a time falls in.
+pub fn Signal.shown_at(self, time: Time) -> ShownCycle {
+  cycle = @junction.cycle_at(time)
+  (starts, length, lights) = (@junction.start_of(cycle), @junction.cycle_length(), @lights(cycle))
+  ShownCycle {
+    starts,
+    // An earlier green begins in the cycle before, which is the one that lends it.
+    corridor_starts: starts - length + @lights(cycle - 1).corridor_returns,
+    corridor_ends: starts + lights.corridor_ends,
+    cross_starts: starts + lights.cross_starts,
+    cross_ends: starts + lights.cross_ends,
+    ends: starts + length,
+    lent: @cycle(cycle).lent(),
+    repaid: @cycle(cycle).repaid(),
+  }
+}
 
 // How much more this cycle can repay without cutting off a pedestrian or a planned bus.
 fn Signal.room_to_repay(self, number: Int) -> Int {

@@ -4,7 +4,8 @@ import json { Json }
 import time { Timestamp }
 import server/http { Request, SignedIn }
 import server/verbs { Verbs }
-import ../signal { Signal }
+import ../junction { Time }
+import ../signal { ShownCycle }
 import ../state { database }
 import ../timetable { Name }
 import ./access
@@ -19,6 +20,10 @@ pub fn add_routes(edit router: http.Router<Text>) {
 
 data Green { from: Text, seconds: Int }
 
+fn Green.new(starts: Time, ends: Time) -> Green {
+  Green { from: in_bogota(starts), seconds: ends - starts }
+}
+
 data CycleView {
   starts_at: Text,
   corridor_green: Green,
@@ -27,23 +32,13 @@ data CycleView {
   repaid_seconds: Int,
 }
 
-fn CycleView.new(signal: Signal, cycle: Int) -> CycleView {
-  (start, lights) = (signal.junction.start_of(cycle), signal.lights(cycle))
-
-  // An earlier green begins in the cycle before, which is the one that lends it.
-  corridor_starts = signal.junction.start_of(cycle - 1) + signal.lights(cycle - 1).corridor_returns
+fn CycleView.new(cycle: ShownCycle) -> CycleView {
   CycleView {
-    starts_at: in_bogota(start),
-    corridor_green: Green {
-      from: in_bogota(corridor_starts),
-      seconds: start + lights.corridor_ends - corridor_starts,
-    },
-    cross_green: Green {
-      from: in_bogota(start + lights.cross_starts),
-      seconds: lights.cross_ends - lights.cross_starts,
-    },
-    lent_seconds: signal.lent(cycle),
-    repaid_seconds: signal.repaid(cycle),
+    starts_at: in_bogota(cycle.starts),
+    corridor_green: Green(cycle.corridor_starts, cycle.corridor_ends),
+    cross_green: Green(cycle.cross_starts, cycle.cross_ends),
+    lent_seconds: cycle.lent,
+    repaid_seconds: cycle.repaid,
   }
 }
 
@@ -63,10 +58,17 @@ fn list_cycles(
     junction = error.found(state.junctions.get(name))
     now = state.time_at(clock)
     from = if wanted.at is some(at) { times.upcoming("at", at, now) } else { now }
-    first = junction.cycle_at(from)
-    signal = state.signal(name, junction, through: junction.start_of(first + wanted.limit))
+    signal = state.signal(name, junction, through: from + wanted.limit * junction.cycle_length())
       else panic("stored grants fit their junction")
-    Cycles { cycles: List.filled_by(wanted.limit, after => CycleView(signal, first + after)) }
+
+    var cycles = List<CycleView>(), next = from
+    for _ in 0..wanted.limit {
+      cycle = signal.shown_at(next)
+      cycles.push(CycleView(cycle))
+      next = cycle.ends
+    }
+
+    Cycles { cycles }
   })
 }
 
