@@ -1,13 +1,18 @@
 // These tests run the real server on a simulated network, disk and clock.
 import json
+import random
 import tasks
+import time
 import server/access_test { Customer }
 import server/request_search
 import server/scenarios { Reply, TestClient, anonymous, kill, start }
+import ./api/times
+import ./samples { any_junction, minute_junction }
 import ./scenes {
-  at, book, booking_form, crossings, cycles, hire, junction_form, log_in, open_corridor, retime,
-  route_form, set_clock, sign_up,
+  at, book, booking_form, crossings, cycles, form_for, hire, junction_form, log_in, open_corridor,
+  retime, route_form, set_clock, sign_up,
 }
+import ./watcher { Watcher }
 
 with scenarios
 
@@ -170,6 +175,38 @@ test "a retiming lets the people who are crossing finish, and then holds the cor
     shown = elena.get("/junctions/calle-45/cycles")
     expect (shown.int_at("cycles.1.lent_seconds"), shown.int_at("cycles.1.repaid_seconds"))
       == (0, 0)
+  })
+}
+
+test "through any retimings, every cycle runs whole and every bus crosses on green" (seed: u64) {
+  set_time_limit(5m)
+  with_server(() => {
+    (elena, pablo) = open_corridor()
+    var rng = random.new(seed), watcher = Watcher { timing: minute_junction }, buses = List<Text>()
+    set_clock("07:00:00")
+    for _ in 0..20 {
+      watcher.watch(elena, seconds: rng.below(20))
+      if rng.below(2) == 0 {
+        departs = times.in_bogota(Clock.now().seconds() + 1)
+        buses.push(book(pablo, departs[11..19], passengers: rng.below(4)))
+        continue
+      }
+
+      timing = any_junction(edit rng)
+      reply = elena.put("/junctions/calle-45", form_for(timing))
+      if reply.status() == 200 {
+        watcher.timing = timing
+      } else {
+        expect reply.text_at("error") == "still_repaying"
+      }
+    }
+
+    for _ in 0..4 { watcher.watch(elena, seconds: 30) }
+    watcher.expect_whole_walks_and_clearances()
+    for id in buses {
+      crosses = pablo.get("/departures/{id}").text_at("timeline.0.crosses_at")
+      expect watcher.saw_corridor_green(time.parse(crosses) else panic("it's a time"))
+    }
   })
 }
 

@@ -1,4 +1,5 @@
 // Values that several modules' tests share.
+import random
 import ./junction { Junction, Phase }
 
 // A cycle of 60 seconds. The corridor has green for seconds 0 to 29 and can spare 10, and the cross
@@ -9,4 +10,17 @@ pub const minute_junction = Junction {
   cross: Phase { green: 24, walk: 12, clearance: 3 },
   lendable: 8,
   repay_within: 2,
+}
+
+// Short cycles, so that buses and repayments often get in each other's way.
+pub fn any_junction(edit rng: random.Rng) -> Junction {
+  corridor = Phase { green: 3 + rng.below(6), walk: 1 + rng.below(3), clearance: rng.below(3) }
+  cross = Phase { green: 3 + rng.below(8), walk: 1 + rng.below(3), clearance: rng.below(3) }
+  Junction {
+    first_cycle: rng.below(100),
+    corridor,
+    cross,
+    lendable: rng.below(cross.green - cross.walk + 1),
+    repay_within: 1 + rng.below(3),
+  }
 }

@@ -2,6 +2,7 @@
 import json
 import time
 import server/scenarios { Reply, TestClient, anonymous, as_user }
+import ./junction { Junction }
 import ./samples { minute_junction }
 
 pub const settings: List<Text> = ["ADMIN_NAME=admin", "ADMIN_PASSWORD=admin password"]
@@ -31,6 +32,16 @@ pub fn junction_form(lendable: Int = 8) -> Text {
     .put("cross", minute_junction.cross)
     .put("lendable_seconds", lendable)
     .put("repay_within_cycles", 2)
+    .finish()
+}
+
+pub fn form_for(junction: Junction) -> Text {
+  json.object()
+    .put("cycle_starts_at", Moment.from_seconds(junction.first_cycle))
+    .put("corridor", junction.corridor)
+    .put("cross", junction.cross)
+    .put("lendable_seconds", junction.lendable)
+    .put("repay_within_cycles", junction.repay_within)
     .finish()
 }
 

@@ -1,7 +1,6 @@
 import random
-import ./junction { Junction, Phase }
 import ./model { Bus, Model }
-import ./samples { minute_junction }
+import ./samples { any_junction, minute_junction }
 import ./timetable { Booking, Departure, Route, RouteLeg }
 
 fn two_junctions() -> State {
@@ -56,19 +55,6 @@ test "a cycle that has begun keeps its grant, even if the clock is set back" {
   state.advance_to(Moment.from_seconds(each(60, 5)))
   expect book(edit state, "2", departs: 62, passengers: 200) == ["2"]
   expect holders(state) == ["a@60: 1", "b@120: 2"]
-}
-
-// Short cycles and short legs, so that buses and repayments often get in each other's way.
-fn any_junction(edit rng: random.Rng) -> Junction {
-  corridor = Phase { green: 3 + rng.below(6), walk: 1 + rng.below(3), clearance: rng.below(3) }
-  cross = Phase { green: 3 + rng.below(8), walk: 1 + rng.below(3), clearance: rng.below(3) }
-  Junction {
-    first_cycle: rng.below(100),
-    corridor,
-    cross,
-    lendable: rng.below(cross.green - cross.walk + 1),
-    repay_within: 1 + rng.below(3),
-  }
 }
 
 // Books a bus on a route of its own, which may pass a junction twice.

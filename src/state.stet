@@ -3,7 +3,7 @@ import server/saved_state { Tx }
 import server/store
 import ./grant { Grant }
 import ./junction { Junction, Time, longest_debt }
-import ./signal { Signal }
+import ./signal { ShownCycle, Signal }
 import ./timetable { Booking, Departure, Route }
 
 // The role that the accounts library gives the admin.
@@ -128,7 +128,19 @@ pub State is saved_state.Stored {
     tx.guard_rule("a crossing that was made stays as it was", crossings_stay)
 
     tx.guard_rule("grants are repaid in time and leave every walk whole", grants_fit(before, after))
+
+    lights_stay = junctions.all_changes(before.junctions, (name, _, _) => {
+      running = before.cycle_shown(name, present) else return true
+      after.cycle_shown(name, present) == running
+    })
+
+    tx.guard_rule("a cycle that has begun keeps its lights", lights_stay)
   }
+}
+
+fn State.cycle_shown(self, name: Str, time: Time) -> ShownCycle? {
+  signal = try @signal(name, try @junctions.get(name), through: time)
+  signal.shown_at(time)
 }
 
 // A Signal only takes loans that are safe, so this enters the stored grants in a new one, for each

@@ -94,3 +94,20 @@ test "stored grants are repaid in time and leave every walk whole" {
   expect broken_rule(after_a_crossing(), "elena", state => state.junctions.put("a", slower_walk))
     == rule
 }
+
+test "a cycle that has begun keeps its lights" {
+  var state = staffed()
+  state.junctions.put("a", minute_junction)
+  state.now = 35
+
+  lends_less = Junction { ..minute_junction, lendable: 0 }
+  expect broken_rule(state, "elena", after => after.junctions.put("a", lends_less)) is none
+
+  retimed = each(
+    Junction { ..minute_junction, first_cycle: 35 },
+    Junction { ..minute_junction, cross: Phase { green: 25, walk: 12, clearance: 2 } },
+    Junction { ..minute_junction, cross: Phase { green: 24, walk: 12, clearance: 2 } },
+  )
+  expect broken_rule(state, "elena", after => after.junctions.put("a", retimed))
+    == "a cycle that has begun keeps its lights"
+}
