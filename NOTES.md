@@ -8,29 +8,28 @@
 - **May a repayment delay a bus?** For now it may delay an emptier bus, even beyond the time that
   the bus would take with no priority at all. It never cuts off a fuller one.
 - **How much notice does a signal need?** For now a cycle may change until the second it begins.
-- **How does a signal move to a new timing?** For now a retiming counts from the moment it's
-  entered. The service plans no transition, so getting the real lights there safely is left to the
-  engineers.
 - **How long must the record be kept?** For now departures and grants are deleted after 30 days,
   because the data is held in memory.
 
 ## Rules that must always hold
-1. Pedestrians always get their full crossing time, across either street, in every cycle.
+1. No walk or clearance is ever cut short, on either street, even across a retiming.
 2. Every second borrowed from a cross street is repaid within the junction's set number of cycles.
    A cycle that repays doesn't lend, so a debt is never rolled over.
 3. A cycle never lends more seconds than the engineers allowed when it began.
 4. A fuller bus never loses a cycle to an emptier one, unless that cycle has already begun or is
    repaying one that has.
-5. A timeline can be driven: the bus crosses each junction on green, and each arrival follows from
-   the crossing before it, whatever grants it has won or lost since it was booked.
+5. A timeline can be driven: the bus crosses each junction on a green that the junction's cycles
+   show, and each arrival follows from the crossing before it, whatever grants it has won or lost
+   since it was booked.
 6. The past stays as it was. A cycle that has begun keeps its grant and is still repaid, even if
-   the bus is cancelled.
+   the bus is cancelled. A retiming never changes its lights.
 7. Only engineers change junctions, and only planners change routes and departures.
 
 ## Other rules
 - `lendable_seconds` can't be more than the cross street's green less its walk (400 `shortens_walk`).
-- `lendable_seconds` may change at any time. Any other change to a junction is refused while it's
-  repaying a cycle that has begun (409 `still_repaying`). Setting it to 0 lets that debt run out.
+- A retiming is refused while the junction is repaying a cycle that has begun (409
+  `still_repaying`). Setting `lendable_seconds` to 0 lets that debt run out.
+- Moving `cycle_starts_at` by a whole number of cycles names the same timing, so it's no retiming.
 - A junction can't be deleted, and a route can't be edited. Enter a new route under another name.
 - A leg's travel time is fixed and includes its stations. Buses don't queue behind each other, both
   directions share the corridor green, and a route may pass a junction twice.

@@ -60,6 +60,21 @@ A cycle is `corridor green | clearance | cross green | clearance`, in whole seco
 - Every change plans the whole future again. Crossings that were made, and cycles that have begun,
   stay as they are. The reply's `replanned` lists the other departures that changed.
 
+## Retiming a junction
+
+A new junction, or a change to `lendable_seconds` alone, counts at once. Any other change is a
+retiming, which never cuts into a cycle:
+
+- The cycle that has begun runs to its end as it was. The new timing takes effect at the first of its
+  own cycle starts that's after now and not before that end.
+- In any gap between the two, the corridor holds green. That's no loan: buses cross without a grant,
+  and nothing is repaid. The junction's cycles show the hold as an early start to the first new
+  cycle's corridor green, and during the hold they begin with that cycle.
+- A junction is always shown with its newest timing. `takes_effect_at` is that first cycle's start
+  while it's still to come, and otherwise null.
+- Another retiming before then replaces the waiting one, and the running cycle or the hold goes on
+  until the newest takes effect.
+
 ## The API
 
 Times are RFC 3339, and replies give them in Bogotá time. Engineers and planners may read everything.

@@ -27,12 +27,33 @@ pub Phase is Json
 // The seconds of green that this street can give up without hurrying a pedestrian.
 pub fn Phase.spare(self) -> Int { @green - @walk }
 
+// The cycle that had begun when a junction was retimed. It neither lends nor repays, because a
+// junction that's in debt isn't retimed.
+pub data LastCycle {
+  starts: Time,
+  corridor_starts: Time,  // Before `starts`, if the cycle followed a hold.
+  corridor: Phase,
+  cross: Phase,
+}
+
+pub fn LastCycle.corridor_ends(self) -> Time { @starts + @corridor.green }
+
+pub fn LastCycle.ends(self) -> Time {
+  @corridor_ends() + @corridor.clearance + @cross.green + @cross.clearance
+}
+
+// How the lights get to a new timing:
+//
+//     | last cycle | hold, in which the corridor has green | first cycle of the new timing |
+pub data Changeover { last: LastCycle, takes_effect: Time }
+
 pub data Junction {
   first_cycle: Time,  // When cycle 0 starts. Earlier cycles have negative numbers.
   corridor: Phase,
   cross: Phase,
   lendable: Seconds,  // The most that the cross street lends in one cycle.
   repay_within: RepaymentCycles,
+  changeover: Changeover? = none,  // From the latest retiming. It stays once it has taken effect.
 } where lendable <= cross.spare()
 
 pub fn Junction.cycle_length(self) -> Int {
@@ -68,4 +89,33 @@ pub fn Junction.cycle_at(self, time: Time) -> Int {
 pub fn Junction.is_timed_like(self, other: Junction) -> Bool {
   (@corridor, @cross, @repay_within) == (other.corridor, other.cross, other.repay_within)
     and (@first_cycle - other.first_cycle) % @cycle_length() == 0
+}
+
+// The changeover, if the junction's timing has yet to take effect at this time.
+pub fn Junction.changeover_at(self, time: Time) -> Changeover? {
+  if @changeover is some(changeover) and time < changeover.takes_effect { changeover } else { none }
+}
+
+// When the hold that leads to the cycle with this start begins, if it's a new timing's first.
+pub fn Junction.hold_before(self, cycle_start: Time) -> Time? {
+  changeover = try @changeover
+  if changeover.takes_effect == cycle_start { changeover.last.ends() } else { none }
+}
+
+// The latest cycle to have begun.
+fn Junction.last_cycle(self, now: Time) -> LastCycle {
+  if @changeover_at(now) is some(waiting) { return waiting.last }
+
+  starts = @start_of(@cycle_at(now))
+  corridor_starts = @hold_before(starts) else starts
+  LastCycle { starts, corridor_starts, corridor: @corridor, cross: @cross }
+}
+
+// What the junction becomes when an engineer enters `wanted` in its place.
+pub fn Junction.changed_to(self, wanted: Junction, now: Time) -> Junction {
+  if wanted.is_timed_like(self) { return Junction { ..wanted, changeover: @changeover } }
+
+  last = @last_cycle(now)
+  takes_effect = wanted.start_of(wanted.cycle_at(max(now, last.ends() - 1)) + 1)
+  Junction { ..wanted, changeover: Changeover { last, takes_effect } }
 }

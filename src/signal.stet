@@ -1,5 +1,5 @@
 // One junction's cycles, with what each lends and repays. All lending goes through this module.
-import ./junction { Junction, Time, rest_of_cycle }
+import ./junction { Junction, LastCycle, Time, rest_of_cycle }
 
 // Either way the seconds come from the cycle's cross green: a longer corridor green takes them from
 // its start, and an earlier one from its end.
@@ -129,14 +129,35 @@ pub data ShownCycle {
   repaid: Int = 0,
 }
 
-// The cycle that a time falls in.
+fn ShownCycle.of(last: LastCycle) -> ShownCycle {
+  ShownCycle {
+    starts: last.starts,
+    corridor_starts: last.corridor_starts,
+    corridor_ends: last.corridor_ends(),
+    cross_starts: last.corridor_ends() + last.corridor.clearance,
+    cross_ends: last.ends() - last.cross.clearance,
+    ends: last.ends(),
+  }
+}
+
+// The cycle that a time falls in, or during a hold, the one that follows it. The time mustn't be
+// from before the latest retiming, since the cycles of that time aren't kept.
 pub fn Signal.shown_at(self, time: Time) -> ShownCycle {
-  cycle = @junction.cycle_at(time)
+  changeover = @junction.changeover_at(time) else return @shown(@junction.cycle_at(time))
+  if time < changeover.last.ends() {
+    ShownCycle.of(changeover.last)
+  } else {
+    @shown(@junction.cycle_at(changeover.takes_effect))
+  }
+}
+
+fn Signal.shown(self, cycle: Int) -> ShownCycle {
   (starts, length, lights) = (@junction.start_of(cycle), @junction.cycle_length(), @lights(cycle))
   ShownCycle {
     starts,
     // An earlier green begins in the cycle before, which is the one that lends it.
-    corridor_starts: starts - length + @lights(cycle - 1).corridor_returns,
+    corridor_starts: @junction.hold_before(starts)
+      else (starts - length + @lights(cycle - 1).corridor_returns),
     corridor_ends: starts + lights.corridor_ends,
     cross_starts: starts + lights.cross_starts,
     cross_ends: starts + lights.cross_ends,
@@ -159,8 +180,13 @@ fn Signal.room_to_repay(self, number: Int) -> Int {
   }
 }
 
+// A timing's cycles from before it takes effect never run, so they have nothing to lend.
+fn Signal.may_lend(self, cycle: Int) -> Bool {
+  @cycle(cycle).shift is :usual and @junction.changeover_at(@junction.start_of(cycle)) is none
+}
+
 spec fn Signal.fits(self, loan: Loan) -> Bool {
-  @cycle(loan.cycle).shift is :usual
+  @may_lend(loan.cycle)
     and 1 <= loan.seconds <= @junction.cross.spare()
     and loan.is_repaid_within(@junction.repay_within)
     and every number: Int { loan.repaid_in(number) <= @room_to_repay(number) }
@@ -169,7 +195,7 @@ spec fn Signal.fits(self, loan: Loan) -> Bool {
 fn Signal.can_take(self, loan: Loan) -> Bool {
   claim result == @fits(loan)
 
-  if @cycle(loan.cycle).shift is not :usual { return false }
+  if not @may_lend(loan.cycle) { return false }
   if not (1 <= loan.seconds <= @junction.cross.spare()) { return false }
   if loan.repayments.size > @junction.repay_within { return false }
   for after, seconds in loan.repayments {
@@ -221,6 +247,10 @@ spec fn Cycle.repays_more_than(self, before: Cycle, seconds: Int) -> Bool {
 }
 
 pub spec fn Signal.is_green(self, time: Int) -> Bool {
+  if @junction.changeover is some(changeover) and time < changeover.takes_effect {
+    return time < changeover.last.corridor_ends() or time >= changeover.last.ends()
+  }
+
   (cycle, position) = @junction.place(time)
   green = @junction.corridor.green
   match @cycle(cycle).shift {
@@ -256,6 +286,11 @@ fn Signal.next_green(self, ready: Time) -> Time {
   claim result >= ready and @is_green(result)
   claim every time in ready..result { not @is_green(time) }
 
+  if @junction.changeover_at(ready) is some(changeover) {
+    last = changeover.last
+    return if ready < last.corridor_ends() { ready } else { max(ready, last.ends()) }
+  }
+
   proof rest_of_cycle(@junction, ready)
   cycle = @junction.cycle_at(ready)
   (start, lights) = (@junction.start_of(cycle), @lights(cycle))
@@ -281,7 +316,7 @@ fn Signal.credit(self, cycle: Int) -> Int {
   claim 0 <= result <= @junction.lendable
   claim result <= @room_after(cycle, @junction.repay_within)
 
-  if @cycle(cycle).shift is not :usual { return 0 }
+  if not @may_lend(cycle) { return 0 }
 
   var room = 0
   for after in 0..@junction.repay_within {
@@ -341,6 +376,8 @@ fn Signal.best_loan(self, ready: Time) -> Loan? {
 fn Signal.promise(edit self, time: Time) {
   proved require @is_green(time)
   claim @is_reserved(time) and @honors(old self) and @loans == old @loans
+
+  if @junction.changeover_at(time) is not none { return }  // Nothing is repaid in a changeover.
 
   number = @junction.cycle_at(time)
   position = time - @junction.start_of(number)

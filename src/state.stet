@@ -131,7 +131,11 @@ pub State is saved_state.Stored {
 
     lights_stay = junctions.all_changes(before.junctions, (name, _, _) => {
       running = before.cycle_shown(name, present) else return true
-      after.cycle_shown(name, present) == running
+      kept = after.cycle_shown(name, present) else return false
+      if running.starts <= present { return kept == running }
+
+      // The corridor is holding green for a cycle that has yet to begin, so only that has to go on.
+      kept.starts > present and kept.corridor_starts == running.corridor_starts
     })
 
     tx.guard_rule("a cycle that has begun keeps its lights", lights_stay)

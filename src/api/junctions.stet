@@ -4,7 +4,7 @@ import json { Json }
 import time { Timestamp }
 import server/http { Request, Response, SignedIn }
 import server/verbs { Verbs }
-import ../junction { Junction, Phase, RepaymentCycles, Seconds }
+import ../junction { Junction, Phase, RepaymentCycles, Seconds, Time }
 import ../schedule
 import ../state { database }
 import ../timetable { Name }
@@ -41,7 +41,7 @@ fn JunctionForm.junction(self) -> Junction {
   }
 }
 
-data JunctionView is Json {
+data JunctionView {
   name: Text,
   cycle_starts_at: Text,
   cycle_seconds: Int,
@@ -49,9 +49,12 @@ data JunctionView is Json {
   cross: Phase,
   lendable_seconds: Int,
   repay_within_cycles: Int,
+  takes_effect_at: Text?,
 }
 
-fn view(name: Str, junction: Junction) -> JunctionView {
+JunctionView is Json { writes_null = true }
+
+fn view(name: Str, junction: Junction, now: Time) -> JunctionView {
   JunctionView {
     name,
     cycle_starts_at: times.in_bogota(junction.first_cycle),
@@ -60,21 +63,26 @@ fn view(name: Str, junction: Junction) -> JunctionView {
     cross: junction.cross,
     lendable_seconds: junction.lendable,
     repay_within_cycles: junction.repay_within,
+    takes_effect_at: junction.changeover_at(now).map(it => times.in_bogota(it.takes_effect)),
   }
 }
 
 fn list(caller: SignedIn<Text>, request: Request, wanted: Wanted) -> Page<JunctionView> {
+  clock = Clock.now()
   database.read(request, state => {
     access.permit(state, caller.id, :look)
-    page = state.junctions.all().page(wanted.from, wanted.limit, (name, row) => view(name, row))
+    now = state.time_at(clock)
+    page =
+      state.junctions.all().page(wanted.from, wanted.limit, (name, row) => view(name, row, now))
     Page { items: page.items, next: page.next }
   })
 }
 
 fn show(caller: SignedIn<Text>, request: Request, name: Name) -> JunctionView {
+  clock = Clock.now()
   database.read(request, state => {
     access.permit(state, caller.id, :look)
-    view(name, error.found(state.junctions.get(name)))
+    view(name, error.found(state.junctions.get(name)), state.time_at(clock))
   })
 }
 
@@ -83,11 +91,12 @@ data Outcome is Json { junction: JunctionView, replanned: List<Text> }
 fn set(caller: SignedIn<Text>, request: Request, name: Name, form: JunctionForm) -> Response {
   database.write(request, caller, (state, tx) => {
     access.permit(state, tx.user_id, :set_junctions)
-    junction = form.junction()
+    wanted = form.junction()
     state.advance_to(tx.now)
 
     // A debt is repaid under the timing that it was made for. Lending can be stopped at any time.
-    is_retimed = state.junctions.get(name) is some(current) and not junction.is_timed_like(current)
+    stored = state.junctions.get(name)
+    is_retimed = stored is some(current) and not wanted.is_timed_like(current)
     if is_retimed and state.is_in_debt(name) {
       fail error.conflict(
         "the junction is still repaying, so set lendable_seconds to 0 and retime it afterward",
@@ -95,9 +104,10 @@ fn set(caller: SignedIn<Text>, request: Request, name: Name, form: JunctionForm)
       )
     }
 
+    junction = if stored is some(current) { current.changed_to(wanted, state.now) } else { wanted }
     state.junctions.put(name, junction)
     quotas.check_network(state)
     replanned = schedule.replan(edit state)
-    http.json_of(200, Outcome { junction: view(name, junction), replanned })
+    http.json_of(200, Outcome { junction: view(name, junction, state.now), replanned })
   })
 }

@@ -58,8 +58,9 @@ fn list_cycles(
     junction = error.found(state.junctions.get(name))
     now = state.time_at(clock)
     from = if wanted.at is some(at) { times.upcoming("at", at, now) } else { now }
-    signal = state.signal(name, junction, through: from + wanted.limit * junction.cycle_length())
-      else panic("stored grants fit their junction")
+    in_effect = junction.changeover_at(from)?.takes_effect else from
+    through = in_effect + wanted.limit * junction.cycle_length()
+    signal = state.signal(name, junction, through) else panic("stored grants fit their junction")
 
     var cycles = List<CycleView>(), next = from
     for _ in 0..wanted.limit {
