@@ -153,9 +153,11 @@ test "retiming a junction replans its buses, once it has repaid what it owes" {
     expect crossings(pablo, second) == ["07:11:00", "07:11:52"]
 
     set_clock("07:02:00")
-    expect elena.put("/junctions/calle-45", retimed).status() == 200
+    expect elena.put("/junctions/calle-45", retimed).text_at("junction.takes_effect_at")
+      == at("07:03:10")
     expect crossings(pablo, second) == ["07:10:35", "07:11:15"]
     expect not pablo.get("/departures/{second}").contains("grant")
+    expect crossings(pablo, first)[0] == "07:00:35"
     expect pablo.get("/departures/{first}").text_at("timeline.0.grant.green_from") == at("07:00:30")
   })
 }
@@ -175,6 +177,133 @@ test "a retiming lets the people who are crossing finish, and then holds the cor
     shown = elena.get("/junctions/calle-45/cycles")
     expect (shown.int_at("cycles.1.lent_seconds"), shown.int_at("cycles.1.repaid_seconds"))
       == (0, 0)
+  })
+}
+
+test "buses cross in a hold without a grant, and the first new cycle lends as usual" {
+  with_server(() => {
+    (elena, pablo) = open_corridor()
+    expect pablo.post("/routes", route_form.replace("B10", "B11").replace("35", "1")).status()
+      == 201
+    _ = retime(elena, now: "07:00:35", starts: "07:00:35")
+    plans = ["07:00:39", "07:01:31", "07:02:06"].map(departs => {
+      pablo.post("/departures", booking_form(departs, 80).replace("B10", "B11"))
+    })
+
+    first = "departure.timeline.0"
+    expect plans.map(plan => plan.text_at("{first}.crosses_at"))
+      == [at("07:01:00"), at("07:01:32"), at("07:02:07")]
+    expect plans.map(plan => plan.json_at(first).contains("grant")) == [false, false, true]
+    expect plans[2].text_at("{first}.grant.kind") == "longer_green"
+    expect plans[2].text_at("{first}.grant.green_from") == at("07:02:05")
+    expect plans[2].int_at("{first}.grant.seconds") == 3
+    expect plans[2].text_at("{first}.grant.repayments.0.cycle_starts_at") == at("07:02:35")
+    expect cycles(elena, 2)[1] == "07:01:35: corridor 07:01:00 for 68, cross 07:02:11 for 21"
+  })
+}
+
+test "a retiming during the corridor's green leaves both streets their turn" {
+  with_server(() => {
+    (elena, _) = open_corridor()
+    expect retime(elena, now: "07:00:05", starts: "06:59:32").text_at("junction.takes_effect_at")
+      == at("07:01:32")
+    expect cycles(elena, 2) == [
+      "07:00:00: corridor 07:00:00 for 30, cross 07:00:33 for 24",
+      "07:01:32: corridor 07:01:00 for 62, cross 07:02:05 for 24",
+    ]
+  })
+}
+
+test "a cycle has begun in its first second, and a timing that starts as it ends needs no hold" {
+  with_server(() => {
+    (elena, _) = open_corridor()
+    set_clock("07:00:00")
+    form = junction_form().replace("00:00:00", "07:01:00").replace(`"green":24`, `"green":54`)
+    retimed = elena.put("/junctions/calle-45", form)
+    expect retimed.text_at("junction.takes_effect_at") == at("07:01:00")
+    expect retimed.int_at("junction.cross.green") == 54
+    expect cycles(elena, 2) == [
+      "07:00:00: corridor 07:00:00 for 30, cross 07:00:33 for 24",
+      "07:01:00: corridor 07:01:00 for 30, cross 07:01:33 for 54",
+    ]
+  })
+}
+
+test "a retiming during a hold replaces the waiting one, and the hold goes on" {
+  with_server(() => {
+    (elena, _) = open_corridor()
+    _ = retime(elena, now: "07:00:35", starts: "07:00:35")
+    expect retime(elena, now: "07:01:10", starts: "07:00:10").text_at("junction.takes_effect_at")
+      == at("07:02:10")
+    expect cycles(elena, 1) == ["07:02:10: corridor 07:01:00 for 100, cross 07:02:43 for 24"]
+  })
+}
+
+test "a cycle that followed a hold keeps its early green through the next retiming" {
+  with_server(() => {
+    (elena, _) = open_corridor()
+    _ = retime(elena, now: "07:00:35", starts: "07:00:35")
+    _ = retime(elena, now: "07:01:35", starts: "07:00:00")
+    expect cycles(elena, 2) == [
+      "07:01:35: corridor 07:01:00 for 65, cross 07:02:08 for 24",
+      "07:03:00: corridor 07:02:35 for 55, cross 07:03:33 for 24",
+    ]
+  })
+}
+
+test "putting the old timing back before the cycle ends leaves every cycle as it was" {
+  with_server(() => {
+    (elena, _) = open_corridor()
+    _ = retime(elena, now: "07:00:35", starts: "07:00:35")
+    expect retime(elena, now: "07:00:45", starts: "00:00:00").text_at("junction.takes_effect_at")
+      == at("07:01:00")
+    expect elena.get("/junctions/calle-45/cycles").body
+      == elena.get("/junctions/calle-53/cycles").body
+  })
+}
+
+test "a hold outlasts a change to the lendable seconds and a restart, until the timing takes effect" {
+  with_server(() => {
+    (elena, _) = open_corridor()
+    _ = retime(elena, now: "07:00:35", starts: "07:00:35")
+    set_clock("07:01:10")
+    stopped =
+      elena.put("/junctions/calle-45", junction_form(lendable: 0).replace("00:00:00", "07:00:35"))
+    expect stopped.text_at("junction.takes_effect_at") == at("07:01:35")
+
+    kill()
+    start([])
+    (now, waiting) = each(("07:01:34", json.quote(at("07:01:35"))), ("07:01:35", "null"))
+    set_clock(now)
+    expect elena.get("/junctions/calle-45").json_at("takes_effect_at") == waiting
+    expect elena.get("/junctions").json_at("items.0.takes_effect_at") == waiting
+    expect cycles(elena, 1) == ["07:01:35: corridor 07:01:00 for 65, cross 07:02:08 for 24"]
+  })
+}
+
+test "a new junction, its lendable seconds and another start of the same cycle count at once" {
+  with_server(() => {
+    elena = hire("elena", "engineer")
+    for form in [
+      junction_form(),
+      junction_form(lendable: 0),
+      junction_form().replace("T00", "T05"),
+    ] {
+      expect elena.put("/junctions/calle-45", form).json_at("junction.takes_effect_at") == "null"
+    }
+  })
+}
+
+test "cycles are listed from any time in a changeover, with the grants that come after it" {
+  with_server(() => {
+    (elena, pablo) = open_corridor()
+    _ = retime(elena, now: "07:00:05", starts: "07:00:59")
+    _ = book(pablo, "07:01:54", 80)
+    (from, count) = each(("07:00:06", 2), ("07:00:59", 2), ("07:01:00", 1), ("07:01:59", 1))
+    shown = elena.get("/junctions/calle-45/cycles?at={at(from)}&limit={count}")
+    expect shown.int_at("cycles.size") == count
+    expect shown.text_at("cycles.{count - 1}.starts_at") == at("07:01:59")
+    expect shown.int_at("cycles.{count - 1}.lent_seconds") == 1
   })
 }
 

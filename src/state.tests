@@ -111,3 +111,16 @@ test "a cycle that has begun keeps its lights" {
   expect broken_rule(state, "elena", after => after.junctions.put("a", retimed))
     == "a cycle that has begun keeps its lights"
 }
+
+test "a hold goes on until a cycle begins" {
+  holding = minute_junction.changed_to(Junction { ..minute_junction, first_cycle: 35 }, now: 35)
+  var state = staffed()
+  state.junctions.put("a", holding)
+  state.now = 70
+
+  wanted = Junction { ..minute_junction, first_cycle: each(10, 30) }
+  replaced = holding.changed_to(wanted, now: 70)
+  expect broken_rule(state, "elena", after => after.junctions.put("a", replaced)) is none
+  expect broken_rule(state, "elena", after => after.junctions.put("a", wanted))
+    == "a cycle that has begun keeps its lights"
+}
