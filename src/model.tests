@@ -14,7 +14,15 @@ pub data Bus {
 // start of the cycle that gives it back from the end of its corridor green.
 pub data Swap { bus: Text, junction: Int, cycle_start: Int, borrowed: List<Int>, repaid: List<Int> }
 
-pub data Model { junctions: List<Junction>, buses: List<Bus> = [], swaps: List<Swap> = [] }
+// Until a new timing takes effect, the corridor has green at every second but those in `red`.
+pub data Wait { red: List<Int>, cycle_ends: Int, until: Int }
+
+pub data Model {
+  junctions: List<Junction>,
+  buses: List<Bus> = [],
+  swaps: List<Swap> = [],
+  waits: Map<Int, Wait> = Map(),  // by the junction's position
+}
 
 fn length(junction: Junction) -> Int {
   [junction.corridor, junction.cross].sum(phase => phase.green + phase.clearance)
@@ -28,7 +36,12 @@ fn cycle_start(junction: Junction, time: Int) -> Int {
 
 fn seconds(from: Int, count: Int) -> List<Int> { List.filled_by(count, i => from + i) }
 
+fn Model.wait(self, at: Int, time: Int) -> Wait? {
+  if @waits.get(at) is some(wait) and time < wait.until { wait } else { none }
+}
+
 fn Model.is_green(self, at: Int, time: Int) -> Bool {
+  if @wait(at, time) is some(wait) { return not wait.red.has(time) }
   if @swaps.any(swap => swap.junction == at and swap.borrowed.has(time)) { return true }
   start = cycle_start(@junctions[at], time)
   repaid = @swaps.sum(swap => swap.repaid.count(cycle => swap.junction == at and cycle == start))
@@ -60,6 +73,7 @@ fn Model.cross(edit self, bus: Str, at: Int, ready: Int, now: Int, used: [(Int, 
   start = cycle_start(junction, ready)
   var crosses = ready
   while not @is_green(at, crosses) { crosses += 1 }
+  if @wait(at, ready) is not none { return crosses }
 
   repays = not @is_green(at, start + junction.corridor.green - 1)
   if start <= now or repays or @lends(at, start) { return crosses }
@@ -78,6 +92,23 @@ fn Model.cross(edit self, bus: Str, at: Int, ready: Int, now: Int, used: [(Int, 
 
   if best is some(chosen) { @swaps.push(chosen) }
   crosses
+}
+
+pub fn Model.change(edit self, at: Int, junction: Junction, now: Int) {
+  before = @junctions[at]
+  is_same = cycle_start(junction, now) == cycle_start(before, now)
+    and Junction { ..junction, first_cycle: before.first_cycle, lendable: before.lendable }
+      == before
+
+  if not is_same {
+    ends = @wait(at, now)?.cycle_ends else (cycle_start(before, now) + length(before))
+    red = seconds(now, max(ends - now, 0)).filter(time => not @is_green(at, time))
+    var until = now + 1
+    while until < ends or cycle_start(junction, until) != until { until += 1 }
+    @waits[at] = Wait { red, cycle_ends: ends, until }
+  }
+
+  @junctions[at] = junction
 }
 
 pub fn Model.plan(edit self, now: Int) {

@@ -1,4 +1,5 @@
 import random
+import ./junction { Junction }
 import ./model { Bus, Model }
 import ./samples { any_junction, minute_junction }
 import ./timetable { Booking, Departure, Route, RouteLeg }
@@ -67,6 +68,12 @@ fn book_any(edit state: State, edit model: Model, id: Str, edit rng: random.Rng)
   model.buses.push(Bus { id, legs, departs: booking.departs, passengers: booking.passengers })
 }
 
+fn change(edit state: State, edit model: Model, at: Int, wanted: Junction) {
+  current = state.junctions.get("{at}") else panic("it's entered")
+  state.junctions.put("{at}", current.changed_to(wanted, state.now))
+  model.change(at, wanted, state.now)
+}
+
 fn expect_same_plan(state: State, model: Model) {
   for bus in model.buses { expect crossings(state, bus.id) == bus.crossings }
 
@@ -83,22 +90,28 @@ fn expect_same_plan(state: State, model: Model) {
   }
 }
 
-test "the plan matches a slow model's through bookings, cancellations and passing time" (
+test "the plan matches a slow model's through bookings, cancellations, retimings and passing time" (
   seed: u64,
 ) {
   var rng = random.new(seed), state = State()
   var model = Model { junctions: List.filled_by(3, _ => any_junction(edit rng)) }
   for at, junction in model.junctions { state.junctions.put("{at}", junction) }
 
-  for step in 0..25 {
-    match rng.below(8) {
+  for step in 0..32 {
+    match rng.below(10) {
       0 if not model.buses.is_empty() => {
         state.departures.remove(model.buses.remove(rng.below(model.buses.size)).id)
       }
       1 => {
         at = rng.below(3)
-        model.junctions[at].lendable = rng.below(model.junctions[at].cross.spare() + 1)
-        state.junctions.put("{at}", model.junctions[at])
+        lendable = rng.below(model.junctions[at].cross.spare() + 1)
+        change(edit state, edit model, at, Junction { ..model.junctions[at], lendable })
+      }
+      2 | 3 => {
+        at = rng.below(3)
+        if not state.is_in_debt("{at}") {
+          change(edit state, edit model, at, any_junction(edit rng))
+        }
       }
       else => book_any(edit state, edit model, step.zero_pad(2), edit rng)
     }
