@@ -27,6 +27,8 @@ pub Phase is Json
 // The seconds of green that this street can give up without hurrying a pedestrian.
 pub fn Phase.spare(self) -> Int { @green - @walk }
 
+fn Phase.length(self) -> Int { @green + @clearance }
+
 // The cycle that had begun when a junction was retimed. It neither lends nor repays, because a
 // junction that's in debt isn't retimed.
 pub data LastCycle {
@@ -34,18 +36,16 @@ pub data LastCycle {
   corridor_starts: Time,  // Before `starts`, if the cycle followed a hold.
   corridor: Phase,
   cross: Phase,
-}
+} where corridor_starts <= starts
 
 pub fn LastCycle.corridor_ends(self) -> Time { @starts + @corridor.green }
 
-pub fn LastCycle.ends(self) -> Time {
-  @corridor_ends() + @corridor.clearance + @cross.green + @cross.clearance
-}
+pub fn LastCycle.ends(self) -> Time { @starts + @corridor.length() + @cross.length() }
 
 // How the lights get to a new timing:
 //
 //     | last cycle | hold, in which the corridor has green | first cycle of the new timing |
-pub data Changeover { last: LastCycle, takes_effect: Time }
+pub data Changeover { last: LastCycle, takes_effect: Time } where last.ends() <= takes_effect
 
 pub data Junction {
   first_cycle: Time,  // When cycle 0 starts. Earlier cycles have negative numbers.
@@ -54,11 +54,13 @@ pub data Junction {
   lendable: Seconds,  // The most that the cross street lends in one cycle.
   repay_within: RepaymentCycles,
   changeover: Changeover? = none,  // From the latest retiming. It stays once it has taken effect.
-} where lendable <= cross.spare()
-
-pub fn Junction.cycle_length(self) -> Int {
-  @corridor.green + @corridor.clearance + @cross.green + @cross.clearance
 }
+  where lendable <= cross.spare(),
+    if changeover is some(latest) {
+      (latest.takes_effect - first_cycle).floor_mod(corridor.length() + cross.length()) == 0
+    }
+
+pub fn Junction.cycle_length(self) -> Int { @corridor.length() + @cross.length() }
 
 pub fn Junction.start_of(self, cycle: Int) -> Time { @first_cycle + cycle * @cycle_length() }
 
@@ -75,6 +77,16 @@ pub proof fn rest_of_cycle(junction: Junction, from: Time) {
   spec position = junction.place(from).1
   claim every time in from..from - position + junction.cycle_length() {
     junction.place(time) == (cycle, position + time - from)
+  }
+}
+
+// Each cycle starts as the one before it ends, and none is under way when its timing takes effect.
+pub proof fn cycles_are_in_step(junction: Junction, time: Time) {
+  spec cycle = junction.place(time).0
+  spec starts = time - junction.place(time).1
+  claim junction.place(starts + junction.cycle_length()) == (cycle + 1, 0)
+  claim if junction.changeover is some(changeover) and time >= changeover.takes_effect {
+    starts >= changeover.takes_effect
   }
 }
 
@@ -102,8 +114,17 @@ pub fn Junction.hold_before(self, cycle_start: Time) -> Time? {
   if changeover.takes_effect == cycle_start { changeover.last.ends() } else { none }
 }
 
+// The corridor's and the cross street's turns in the cycle with this start.
+pub spec fn Junction.phases_at(self, cycle_start: Int) -> (Phase, Phase) {
+  if @changeover is some(changeover) and cycle_start < changeover.takes_effect {
+    (changeover.last.corridor, changeover.last.cross)
+  } else {
+    (@corridor, @cross)
+  }
+}
+
 // The latest cycle to have begun.
-fn Junction.last_cycle(self, now: Time) -> LastCycle {
+pub fn Junction.last_cycle(self, now: Time) -> LastCycle {
   if @changeover_at(now) is some(waiting) { return waiting.last }
 
   starts = @start_of(@cycle_at(now))
@@ -113,6 +134,14 @@ fn Junction.last_cycle(self, now: Time) -> LastCycle {
 
 // What the junction becomes when an engineer enters `wanted` in its place.
 pub fn Junction.changed_to(self, wanted: Junction, now: Time) -> Junction {
+  // A new timing takes effect at the first of its cycle starts that it can.
+  claim if not wanted.is_timed_like(self) {
+    result.changeover is some(changeover)
+      and 0
+        <= changeover.takes_effect - max(now + 1, changeover.last.ends())
+        < wanted.cycle_length()
+  }
+
   if wanted.is_timed_like(self) { return Junction { ..wanted, changeover: @changeover } }
 
   last = @last_cycle(now)

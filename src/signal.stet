@@ -1,5 +1,5 @@
 // One junction's cycles, with what each lends and repays. All lending goes through this module.
-import ./junction { Junction, LastCycle, Time, rest_of_cycle }
+import ./junction { Junction, LastCycle, Time, cycles_are_in_step, rest_of_cycle }
 
 // Either way the seconds come from the cycle's cross green: a longer corridor green takes them from
 // its start, and an earlier one from its end.
@@ -143,12 +143,62 @@ fn ShownCycle.of(last: LastCycle) -> ShownCycle {
 // The cycle that a time falls in, or during a hold, the one that follows it. The time mustn't be
 // from before the latest retiming, since the cycles of that time aren't kept.
 pub fn Signal.shown_at(self, time: Time) -> ShownCycle {
+  claim match @junction.changeover_at(time) {
+    none => result.starts <= time < result.ends
+    some(changeover) if time < changeover.last.ends() => result.starts == changeover.last.starts
+    some(changeover) => result.starts == changeover.takes_effect
+  }
+
   changeover = @junction.changeover_at(time) else return @shown(@junction.cycle_at(time))
   if time < changeover.last.ends() {
     ShownCycle.of(changeover.last)
   } else {
     @shown(@junction.cycle_at(changeover.takes_effect))
   }
+}
+
+// Each green that's shown lasts for its walk, and the next one begins a whole clearance later.
+pub proof fn no_walk_or_clearance_is_cut_short_by_a_retiming(signal: Signal, time: Time) {
+  spec cycle = signal.shown_at(time)
+  spec corridor = signal.junction.phases_at(cycle.starts).0
+  spec cross = signal.junction.phases_at(cycle.starts).1
+  claim cycle.corridor_ends - cycle.corridor_starts >= corridor.walk
+  claim cycle.cross_starts - cycle.corridor_ends == corridor.clearance
+  claim cycle.cross_ends - cycle.cross_starts >= cross.walk
+  claim signal.shown_at(cycle.ends).corridor_starts - cycle.cross_ends == cross.clearance
+
+  cycles_are_in_step(signal.junction, time)
+  cycles_are_in_step(signal.junction, cycle.starts)
+}
+
+// `before` has no loans, since a junction that's in debt isn't retimed. `after` may have any.
+pub proof fn a_retiming_leaves_the_lights_that_have_begun(
+  before: Signal,
+  after: Signal,
+  wanted: Junction,
+  now: Time,
+) {
+  require before.loans.is_empty() and not wanted.is_timed_like(before.junction)
+  require after.junction == before.junction.changed_to(wanted, now)
+
+  spec running = before.shown_at(now)
+  spec kept = after.shown_at(now)
+  claim if running.starts <= now {
+    kept == running
+      and after.junction.phases_at(kept.starts) == before.junction.phases_at(running.starts)
+  } else {
+    kept.starts > now and kept.corridor_starts == running.corridor_starts
+  }
+
+  spec cycle = before.junction.cycle_at(now)
+  cycles_are_in_step(before.junction, now)
+  prove before.cycle(cycle).shift is :usual
+  prove before.cycle(cycle - 1).shift is :usual
+  prove after.junction.changeover is some(changeover) and now < changeover.takes_effect
+  prove after.junction.changeover is some(changeover)
+    and changeover.last == before.junction.last_cycle(now)
+  prove if running.starts <= now { running == ShownCycle.of(before.junction.last_cycle(now)) }
+  prove if running.starts <= now { kept == running }
 }
 
 fn Signal.shown(self, cycle: Int) -> ShownCycle {
@@ -186,7 +236,9 @@ fn Signal.may_lend(self, cycle: Int) -> Bool {
 }
 
 spec fn Signal.fits(self, loan: Loan) -> Bool {
-  @may_lend(loan.cycle)
+  starts = @junction.first_cycle + loan.cycle * @junction.cycle_length()
+  @cycle(loan.cycle).shift is :usual
+    and (if @junction.changeover is some(changeover) { starts >= changeover.takes_effect })
     and 1 <= loan.seconds <= @junction.cross.spare()
     and loan.is_repaid_within(@junction.repay_within)
     and every number: Int { loan.repaid_in(number) <= @room_to_repay(number) }
@@ -262,15 +314,28 @@ pub spec fn Signal.is_green(self, time: Int) -> Bool {
   }
 }
 
+// An earlier green or a hold is shown as the start of the next cycle's corridor green.
 pub proof fn green_is_what_the_lights_show(signal: Signal, time: Time) {
-  spec lights = signal.lights(signal.junction.cycle_at(time))
-  spec position = signal.junction.place(time).1
-  claim signal.is_green(time)
-    == (position < lights.corridor_ends or position >= lights.corridor_returns)
+  require if signal.junction.changeover is some(changeover) { time >= changeover.last.starts }
+
+  spec cycle = signal.shown_at(time)
+  spec next = signal.shown_at(cycle.ends)
+  claim signal.is_green(time) == (cycle.has_corridor_green(time) or next.has_corridor_green(time))
+
+  cycles_are_in_step(signal.junction, time)
+  cycles_are_in_step(signal.junction, cycle.starts)
+}
+
+spec fn ShownCycle.has_corridor_green(self, time: Int) -> Bool {
+  @corridor_starts <= time < @corridor_ends
 }
 
 // Whether this second is green, and no later loan or repayment can turn it red.
 pub spec fn Signal.is_reserved(self, time: Int) -> Bool {
+  if @junction.changeover is some(changeover) and time < changeover.takes_effect {
+    return @is_green(time)
+  }
+
   (cycle, position) = @junction.place(time)
   @is_green(time) and (position < @cycle(cycle).promised or position >= @junction.corridor.green)
 }
@@ -398,6 +463,9 @@ pub fn Signal.let_through(edit self, ready: Time, now: Time) -> Crossing {
   // The bus never sits through a green, and it only borrows if that gets it across sooner.
   claim every time in ready..result.at { not (old self).is_green(time) }
   claim if result.loan is not none { not (old self).is_green(result.at) }
+
+  // Nothing is lent in the last cycle of an old timing, or in the hold after it.
+  claim if @junction.changeover_at(ready) is not none { result.loan is none }
 
   claim if result.loan is some(made) {
     @loans == old @loans + [made] and made.is_allowed(@junction, now)
