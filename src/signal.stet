@@ -193,7 +193,6 @@ pub proof fn a_retiming_leaves_the_lights_that_have_begun(
   spec cycle = before.junction.cycle_at(now)
   cycles_are_in_step(before.junction, now)
   prove before.cycle(cycle).shift is :usual
-  prove before.cycle(cycle - 1).shift is :usual
   prove after.junction.changeover is some(changeover) and now < changeover.takes_effect
   prove after.junction.changeover is some(changeover)
     and changeover.last == before.junction.last_cycle(now)
