@@ -137,9 +137,8 @@ pub fn Junction.changed_to(self, wanted: Junction, now: Time) -> Junction {
   // A new timing takes effect at the first of its cycle starts that it can.
   claim if not wanted.is_timed_like(self) {
     result.changeover is some(changeover)
-      and 0
-        <= changeover.takes_effect - max(now + 1, changeover.last.ends())
-        < wanted.cycle_length()
+      and changeover.takes_effect > now
+      and changeover.takes_effect - wanted.cycle_length() < max(now + 1, changeover.last.ends())
   }
 
   if wanted.is_timed_like(self) { return Junction { ..wanted, changeover: @changeover } }

@@ -140,8 +140,24 @@ fn ShownCycle.of(last: LastCycle) -> ShownCycle {
   }
 }
 
+fn Signal.shown(self, cycle: Int) -> ShownCycle {
+  (starts, length, lights) = (@junction.start_of(cycle), @junction.cycle_length(), @lights(cycle))
+  ShownCycle {
+    starts,
+    // An earlier green begins in the cycle before, which is the one that lends it.
+    corridor_starts: @junction.hold_before(starts)
+      else (starts - length + @lights(cycle - 1).corridor_returns),
+    corridor_ends: starts + lights.corridor_ends,
+    cross_starts: starts + lights.cross_starts,
+    cross_ends: starts + lights.cross_ends,
+    ends: starts + length,
+    lent: @cycle(cycle).lent(),
+    repaid: @cycle(cycle).repaid(),
+  }
+}
+
 // The cycle that a time falls in, or during a hold, the one that follows it. The time mustn't be
-// from before the latest retiming, since the cycles of that time aren't kept.
+// from before the latest retiming, since earlier timings aren't kept.
 pub fn Signal.shown_at(self, time: Time) -> ShownCycle {
   claim match @junction.changeover_at(time) {
     none => result.starts <= time < result.ends
@@ -198,22 +214,6 @@ pub proof fn a_retiming_leaves_the_lights_that_have_begun(
     and changeover.last == before.junction.last_cycle(now)
   prove if running.starts <= now { running == ShownCycle.of(before.junction.last_cycle(now)) }
   prove if running.starts <= now { kept == running }
-}
-
-fn Signal.shown(self, cycle: Int) -> ShownCycle {
-  (starts, length, lights) = (@junction.start_of(cycle), @junction.cycle_length(), @lights(cycle))
-  ShownCycle {
-    starts,
-    // An earlier green begins in the cycle before, which is the one that lends it.
-    corridor_starts: @junction.hold_before(starts)
-      else (starts - length + @lights(cycle - 1).corridor_returns),
-    corridor_ends: starts + lights.corridor_ends,
-    cross_starts: starts + lights.cross_starts,
-    cross_ends: starts + lights.cross_ends,
-    ends: starts + length,
-    lent: @cycle(cycle).lent(),
-    repaid: @cycle(cycle).repaid(),
-  }
 }
 
 // How much more this cycle can repay without cutting off a pedestrian or a planned bus.
