@@ -1,15 +1,11 @@
 # Notes
 
 ## Open questions for the owner
-- **May two buses borrow from one cycle?** For now a cycle makes one grant, even if the winner
-  leaves some of its seconds unused. Other buses may cross in the borrowed green.
-- **Does a grant "help" if the bus then waits longer at the next red?** For now it does: a bus
-  takes any grant that gets it through that junction sooner, with no look ahead.
-- **May a repayment delay a bus?** For now it may delay an emptier bus, even beyond the time that
-  the bus would take with no priority at all. It never cuts off a fuller one.
-- **How much notice does a signal need?** For now a cycle may change until the second it begins.
-- **How long must the record be kept?** For now departures and grants are deleted after 30 days,
-  because the data is held in memory.
+- **Which walk does a hold owe, if the timing that it waits for is replaced?** For now it's the newest
+  timing's, since the hold is the start of that timing's first green. So an engineer who lowers the
+  corridor's walk during a hold can end that green sooner than the earlier walk would have allowed.
+- **Is moving `cycle_starts_at` by a whole number of cycles a retiming?** For now it isn't, since it
+  names the same timing. It's never refused as `still_repaying`, and leaves `takes_effect_at` as it was.
 
 ## Rules that must always hold
 1. No walk or clearance is ever cut short, on either street, even across a retiming.
@@ -26,10 +22,15 @@
 7. Only engineers change junctions, and only planners change routes and departures.
 
 ## Other rules
+- A cycle makes one grant, even if the winner leaves some of its seconds unused.
+- A grant helps if it gets its bus across that junction sooner, even if the bus then waits longer at
+  the next red.
+- A repayment may delay an emptier bus, even beyond the time that the bus would take with no priority
+  at all. It never cuts off a fuller one.
+- A cycle may change until the second it begins.
 - `lendable_seconds` can't be more than the cross street's green less its walk (400 `shortens_walk`).
 - A retiming is refused while the junction is repaying a cycle that has begun (409
   `still_repaying`). Setting `lendable_seconds` to 0 lets that debt run out.
-- Moving `cycle_starts_at` by a whole number of cycles names the same timing, so it's no retiming.
 - A junction can't be deleted, and a route can't be edited. Enter a new route under another name.
 - A leg's travel time is fixed and includes its stations. Buses don't queue behind each other, both
   directions share the corridor green, and a route may pass a junction twice.
@@ -39,7 +40,8 @@
 - Any planner may change or cancel any departure until it crosses its last junction (409 `finished`).
   A cancelled departure is deleted, though a grant that it keeps still shows its id.
 - If the machine's clock is set back, the service's time stands still until the clock catches up.
-- The 30 days of history are counted back from the last change to a junction or a departure.
+- Departures and grants are kept for 30 days, counted back from the last change to a junction or a
+  departure, and then deleted.
 - Sizes: a name has 1 to 64 ASCII letters, digits and hyphens. A green, walk or clearance is at most
   600 seconds, and a debt is repaid within 1 to 10 cycles. A route has 1 to 100 legs, each of 1 to
   7,200 seconds. A bus carries 0 to 1,000 passengers.
