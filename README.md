@@ -98,7 +98,7 @@ A list has `items` and `next`. Pass `next` as `from` for the following page, and
 A refusal has an `error` code and a `message`. Send an `idempotency-key` header to retry a write safely.
 
 Up to 10,000 unfinished departures may be booked, with 200,000 junction crossings between them. At
-that size a change took about half a second, or just over two if it moved every grant, and the
+that size a change took about half a second, or two to four if it moved every grant, and the
 server used under 400 MB. So load a day's buses with `/timetables`. NOTES.md has the smaller rules.
 
 ## What's checked
@@ -106,17 +106,25 @@ server used under 400 MB. So load a day's buses with `/timetables`. NOTES.md has
 **Proved,** for any junction and any buses. The proofs leave out times so large that they overflow,
 which the API refuses.
 - No grant or repayment takes either street's green below its walk, or changes a clearance.
+- Across a retiming too, each cycle's greens last for the walks of the timing that it runs in, and
+  each is followed by its whole clearance.
+- Retiming a junction that owes nothing leaves the running cycle as it was, or lets the hold go on.
+  The new timing takes effect at the first of its cycle starts that it can, and nothing is lent
+  until then.
 - Each second that a cross street lends comes back to its green within the set number of cycles,
   and no cycle both lends and repays.
 - A new grant is within the lendable seconds, is in a cycle that hasn't begun, and gets its bus
   across that junction sooner.
-- A bus is planned through each junction ahead of it on green, and no sooner than it can get there.
+- A bus is planned through each junction ahead of it on a green of that junction's cycles, which may
+  be a hold, and no sooner than it can get there.
 - Planning a bus never turns red a second at which a bus planned before it crosses.
 
-**Checked at every save:** the stored grants keep the first two of those rules, past grants and
-crossings are unchanged, and the change was made by the right role.
+**Checked at every save:** the stored grants leave every walk whole and are repaid in time, past
+grants and crossings are unchanged, a change to a junction leaves the lights of its running cycle or
+its hold alone, and the change was made by the right role.
 
 **Only tested:** that fuller buses are planned first, that each gets the best grant left, that a bus
 that loses one is planned again, and that the plan is stored as it was worked out. Those are compared
-with a slow, separate planner on random corridors. The replies, retiming, who may read, simultaneous
-bookings, crashes and the largest timetable are tested through the server.
+with a slow, separate planner on random corridors, through random retimings. Which changes count as
+a retiming, the refusal while a junction repays, the replies (including the list of cycles), who may
+read, simultaneous bookings, crashes and the largest timetable are tested through the server.
