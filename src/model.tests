@@ -97,8 +97,8 @@ fn Model.cross(edit self, bus: Str, at: Int, ready: Int, now: Int, used: [(Int, 
 pub fn Model.change(edit self, at: Int, junction: Junction, now: Int) {
   before = @junctions[at]
   is_same = cycle_start(junction, now) == cycle_start(before, now)
-    and Junction { ..junction, first_cycle: before.first_cycle, lendable: before.lendable }
-      == before
+    and Junction { ..junction, first_cycle: 0, lendable: 0 }
+      == Junction { ..before, first_cycle: 0, lendable: 0 }
 
   if not is_same {
     ends = @wait(at, now)?.cycle_ends else (cycle_start(before, now) + length(before))
