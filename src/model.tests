@@ -40,7 +40,7 @@ fn Model.wait(self, at: Int, time: Int) -> Wait? {
   if @waits.get(at) is some(wait) and time < wait.until { wait } else { none }
 }
 
-fn Model.is_green(self, at: Int, time: Int) -> Bool {
+pub fn Model.is_green(self, at: Int, time: Int) -> Bool {
   if @wait(at, time) is some(wait) { return not wait.red.has(time) }
   if @swaps.any(swap => swap.junction == at and swap.borrowed.has(time)) { return true }
   start = cycle_start(@junctions[at], time)
@@ -50,6 +50,27 @@ fn Model.is_green(self, at: Int, time: Int) -> Bool {
 
 fn Model.lends(self, at: Int, start: Int) -> Bool {
   @swaps.any(swap => swap.junction == at and swap.cycle_start == start)
+}
+
+pub fn Model.is_in_debt(self, at: Int, now: Int) -> Bool {
+  running = cycle_start(@junctions[at], now)
+  @wait(at, now) is none and @swaps.any(swap => {
+    swap.junction == at and swap.cycle_start <= now and swap.repaid.any(cycle => cycle >= running)
+  })
+}
+
+// The buses whose crossings or swaps differ from an earlier plan's, including any that have gone.
+pub fn Model.changed_since(self, earlier: Model) -> List<Text> {
+  var ids = Set<Text>()
+  for bus in @buses {
+    if not earlier.buses.has(bus) { ids.add(bus.id) }
+  }
+
+  for swap in @swaps + earlier.swaps {
+    if @swaps.has(swap) != earlier.swaps.has(swap) { ids.add(swap.bus) }
+  }
+
+  ids.keys().sorted()
 }
 
 // The cycle's start for each second of green that could repay a loan from this one, soonest first.

@@ -68,6 +68,14 @@ fn book_any(edit state: State, edit model: Model, id: Str, edit rng: random.Rng)
   model.buses.push(Bus { id, legs, departs: booking.departs, passengers: booking.passengers })
 }
 
+// Picks among the latest bookings, since the others have mostly finished.
+fn recount_any(edit state: State, edit model: Model, edit rng: random.Rng) {
+  at = model.buses.size - 1 - rng.below(min(model.buses.size, 6))
+  passengers = rng.below(4)
+  model.buses[at].passengers = passengers
+  expect state.departures.update(model.buses[at].id, row => { row.booking.passengers = passengers })
+}
+
 fn change(edit state: State, edit model: Model, at: Int, wanted: Junction) {
   current = state.junctions.get("{at}") else panic("it's entered")
   state.junctions.put("{at}", current.changed_to(wanted, state.now))
@@ -90,15 +98,27 @@ fn expect_same_plan(state: State, model: Model) {
   }
 }
 
-test "the plan matches a slow model's through bookings, cancellations, retimings and passing time" (
-  seed: u64,
-) {
+// The lights that the stored grants give each junction, for the next few cycles.
+fn expect_same_lights(state: State, model: Model) {
+  for at in 0..model.junctions.size {
+    junction = state.junctions.get("{at}") else panic("it's entered")
+    signal = state.signal("{at}", junction, through: Int.max_value()) else panic("its grants fit")
+    for time in state.now..state.now + 30 {
+      cycle = signal.shown_at(time)
+      is_green = time < cycle.corridor_ends or time >= signal.shown_at(cycle.ends).corridor_starts
+      expect is_green == model.is_green(at, time)
+    }
+  }
+}
+
+test "the plan matches a slow model's through every kind of change, as time passes" (seed: u64) {
+  set_time_limit(5m)
   var rng = random.new(seed), state = State()
   var model = Model { junctions: List.filled_by(3, _ => any_junction(edit rng)) }
   for at, junction in model.junctions { state.junctions.put("{at}", junction) }
 
-  for step in 0..32 {
-    match rng.below(10) {
+  for step in 0..40 {
+    match rng.below(12) {
       0 if not model.buses.is_empty() => {
         state.departures.remove(model.buses.remove(rng.below(model.buses.size)).id)
       }
@@ -113,15 +133,22 @@ test "the plan matches a slow model's through bookings, cancellations, retimings
           change(edit state, edit model, at, any_junction(edit rng))
         }
       }
+      4 | 5 if not model.buses.is_empty() => recount_any(edit state, edit model, edit rng)
       else => book_any(edit state, edit model, step.zero_pad(2), edit rng)
     }
 
-    _ = replan(edit state)
+    unplanned = copy model
     model.plan(state.now)
+    expect replan(edit state) == model.changed_since(unplanned)
     expect_same_plan(state, model)
 
     // Time alone changes nothing, so a stored plan stays right until the next change.
     state.advance_to(Moment.from_seconds(state.now + rng.below(15)))
+    expect_same_lights(state, model)
+    for at in 0..3 {
+      expect state.is_in_debt("{at}") == model.is_in_debt(at, state.now)
+    }
+
     expect replan(edit state).is_empty()
   }
 }
