@@ -97,8 +97,34 @@ pub fn Junction.cycle_at(self, time: Time) -> Int {
   (time - @first_cycle).floor_div(@cycle_length())
 }
 
+proof fn whole_cycles_apart(time: Int, cycles: Int, length: Int) {
+  require length > 0
+  claim (time + cycles * length).floor_div(length) == time.floor_div(length) + cycles
+  claim (time + cycles * length).floor_mod(length) == time.floor_mod(length)
+}
+
+spec fn Junction.has_phases_of(self, other: Junction) -> Bool {
+  @corridor == other.corridor and @cross == other.cross and @repay_within == other.repay_within
+}
+
 // Whether the two differ in nothing but how much they lend.
 pub fn Junction.is_timed_like(self, other: Junction) -> Bool {
+  claim result
+    == (@has_phases_of(other) and every time: Int { @place(time).1 == other.place(time).1 })
+
+  prove other.place(other.first_cycle).1 == 0 and @place(@first_cycle).1 == 0
+  prove every time: Int {
+    if @has_phases_of(other) and (@first_cycle - other.first_cycle) % @cycle_length() == 0 {
+      @place(time).1 == other.place(time).1
+    }
+  } by {
+    whole_cycles_apart(
+      time - @first_cycle,
+      (@first_cycle - other.first_cycle) / @cycle_length(),
+      @cycle_length(),
+    )
+  }
+
   (@corridor, @cross, @repay_within) == (other.corridor, other.cross, other.repay_within)
     and (@first_cycle - other.first_cycle) % @cycle_length() == 0
 }
@@ -134,6 +160,12 @@ pub fn Junction.last_cycle(self, now: Time) -> LastCycle {
 
 // What the junction becomes when an engineer enters `wanted` in its place.
 pub fn Junction.changed_to(self, wanted: Junction, now: Time) -> Junction {
+  claim result.has_phases_of(wanted)
+  claim result.first_cycle == wanted.first_cycle and result.lendable == wanted.lendable
+
+  // A change that isn't a retiming leaves a waiting timing to take effect when it would have.
+  claim if wanted.is_timed_like(self) { result.changeover == @changeover }
+
   // A new timing takes effect at the first of its cycle starts that it can.
   claim if not wanted.is_timed_like(self) {
     result.changeover is some(changeover)
