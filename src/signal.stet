@@ -22,6 +22,21 @@ pub spec fn Loan.is_allowed(self, junction: Junction, now: Time) -> Bool {
   @seconds <= junction.lendable and junction.first_cycle + @cycle * junction.cycle_length() > now
 }
 
+// Whether this is one of the seconds that the loan turns green for the corridor.
+pub spec fn Loan.covers(self, junction: Junction, time: Int) -> Bool {
+  (cycle, position) = junction.place(time)
+  cycle == @cycle and match @kind {
+    :longer_green => 0 <= position - junction.corridor.green < @seconds
+    :earlier_green => position >= junction.cycle_length() - @seconds
+  }
+}
+
+// Whether it borrows less than `other`, or as much without passing over a longer green.
+spec fn Loan.is_as_modest_as(self, other: Loan) -> Bool {
+  @seconds < other.seconds
+    or (@seconds == other.seconds and (@kind is :longer_green or other.kind is :earlier_green))
+}
+
 spec fn Loan.lent_in(self, cycle: Int) -> Int {
   if cycle == @cycle { @seconds } else { 0 }
 }
@@ -375,10 +390,27 @@ spec fn Signal.room_after(self, cycle: Int, count: Int) -> Int {
   @room_after(cycle, count - 1) + if exists { @room_to_repay(last) } else { 0 }
 }
 
+proof fn repayments_need_room(signal: Signal, loan: Loan, count: Int) {
+  require signal.fits(loan) and 0 <= count <= loan.repayments.size
+  require loan.cycle + count <= Int.max_value()
+  claim loan.repayments[..count].sum() <= signal.room_after(loan.cycle, count)
+
+  if count > 0 {
+    repayments_need_room(signal, loan, count - 1)
+    prove loan.repaid_in(loan.cycle + count) == loan.repayments[count - 1]
+  }
+}
+
 // The most that this cycle can lend and still be repaid in time.
 fn Signal.credit(self, cycle: Int) -> Int {
-  claim 0 <= result <= @junction.lendable
-  claim result <= @room_after(cycle, @junction.repay_within)
+  claim result
+    == if @may_lend(cycle) {
+      min(@junction.lendable, @room_after(cycle, @junction.repay_within))
+    } else {
+      0
+    }
+
+  claim result >= 0
 
   if not @may_lend(cycle) { return 0 }
 
@@ -463,6 +495,21 @@ pub fn Signal.let_through(edit self, ready: Time, now: Time) -> Crossing {
   claim every time in ready..result.at { not (old self).is_green(time) }
   claim if result.loan is not none { not (old self).is_green(result.at) }
 
+  // No other loan that the signal could have made gets the bus across sooner, or as soon for less.
+  claim every other: Loan {
+    if (old self).fits(other) and other.is_allowed(@junction, now) {
+      every time in ready..result.at { not other.covers(@junction, time) }
+    }
+  }
+
+  claim every other: Loan {
+    if (old self).fits(other)
+        and other.is_allowed(@junction, now)
+        and other.covers(@junction, result.at) {
+      result.loan is some(made) and made.is_as_modest_as(other)
+    }
+  }
+
   // Nothing is lent in the last cycle of an old timing, or in the hold after it.
   claim if @junction.changeover_at(ready) is not none { result.loan is none }
 
@@ -470,6 +517,15 @@ pub fn Signal.let_through(edit self, ready: Time, now: Time) -> Crossing {
     @loans == old @loans + [made] and made.is_allowed(@junction, now)
   } else {
     @loans == old @loans
+  }
+
+  spec cycle = @junction.place(ready).0
+  prove every other: Loan {
+    if @fits(other) and other.cycle == cycle and cycle + @junction.repay_within <= Int.max_value() {
+      other.seconds <= @room_after(cycle, @junction.repay_within)
+    }
+  } by {
+    repayments_need_room(self, other, other.repayments.size)
   }
 
   has_begun = @junction.start_of(@junction.cycle_at(ready)) <= now
