@@ -7,6 +7,9 @@ import json { Json }
 // A time, in whole seconds since 1970.
 pub type Time = Int
 
+// A claim's numbers have no limit, but a key's have.
+pub spec fn is_time(number: Int) -> Bool { Int.min_value() <= number <= Int.max_value() }
+
 const max_seconds = 600
 const max_repayment_cycles = 10
 
@@ -63,6 +66,13 @@ pub data Junction {
 pub fn Junction.cycle_length(self) -> Int { @corridor.length() + @cross.length() }
 
 pub fn Junction.start_of(self, cycle: Int) -> Time { @first_cycle + cycle * @cycle_length() }
+
+// `start_of` for claims, which can't overflow.
+pub spec fn Junction.start(self, cycle: Int) -> Int {
+  claim @place(result) == (cycle, 0)
+
+  @first_cycle + cycle * @cycle_length()
+}
 
 // The cycle that a time falls in, and how many seconds into that cycle it is.
 pub spec fn Junction.place(self, time: Int) -> (Int, Int) {

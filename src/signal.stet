@@ -1,5 +1,5 @@
 // One junction's cycles, with what each lends and repays. All lending goes through this module.
-import ./junction { Junction, LastCycle, Time, cycles_are_in_step, rest_of_cycle }
+import ./junction { Junction, LastCycle, Time, cycles_are_in_step, is_time, rest_of_cycle }
 
 // Either way the seconds come from the cycle's cross green: a longer corridor green takes them from
 // its start, and an earlier one from its end.
@@ -19,7 +19,7 @@ spec fn Loan.is_repaid_within(self, cycles: Int) -> Bool {
 }
 
 pub spec fn Loan.is_allowed(self, junction: Junction, now: Time) -> Bool {
-  @seconds <= junction.lendable and junction.first_cycle + @cycle * junction.cycle_length() > now
+  @seconds <= junction.lendable and junction.start(@cycle) > now
 }
 
 // Whether this is one of the seconds that the loan turns green for the corridor.
@@ -35,10 +35,6 @@ pub spec fn Loan.covers(self, junction: Junction, time: Int) -> Bool {
 spec fn Loan.is_as_modest_as(self, other: Loan) -> Bool {
   @seconds < other.seconds
     or (@seconds == other.seconds and (@kind is :longer_green or other.kind is :earlier_green))
-}
-
-spec fn Loan.lent_in(self, cycle: Int) -> Int {
-  if cycle == @cycle { @seconds } else { 0 }
 }
 
 spec fn Loan.repaid_in(self, cycle: Int) -> Int {
@@ -76,20 +72,38 @@ fn cycle_in(cycles: Map<Int, Cycle>, number: Int) -> Cycle { cycles.get(number) 
 // When a cycle's lights change, in seconds from its usual start.
 pub data Lights { corridor_ends: Int, cross_starts: Int, cross_ends: Int, corridor_returns: Int }
 
+spec fn loan_in(loans: SpecMap<Time, Loan>, junction: Junction, cycle: Int) -> Loan? {
+  if is_time(junction.start(cycle)) { loans.get(junction.start(cycle)) } else { none }
+}
+
+// What a cycle owes for the loans of the `count` cycles before it.
+spec fn owed_in(loans: SpecMap<Time, Loan>, junction: Junction, cycle: Int, count: Int) -> Int {
+  if count <= 0 { return 0 }
+  owed_in(loans, junction, cycle, count - 1)
+    + if loan_in(loans, junction, cycle - count) is some(loan) { loan.repaid_in(cycle) } else { 0 }
+}
+
 pub type Signal {
   pub readonly junction: Junction,
-  cycles: Map<Int, Cycle>,  // A cycle that isn't here is a usual one.
-  loans: ProofOnly<List<Loan>> = proof_only([]),
+  cycles: Map<Int, Cycle>,                             // A cycle that isn't here is a usual one.
+  pub readonly loans: ProofOnly<SpecMap<Time, Loan>>,  // by the start of the cycle that lends
 }
   claim every _, cycle in @cycles { cycle.is_safe_at(@junction) }
-  claim every loan in @loans { loan.is_repaid_within(@junction.repay_within) }
+  claim every start: Time {
+    if @loans.get(start) is some(loan) {
+      @junction.start(loan.cycle) == start and loan.is_repaid_within(@junction.repay_within)
+    }
+  }
 
   // Each cycle lends and repays exactly what the loans say.
   claim every number: Int {
-    cycle_in(@cycles, number).lent() == @loans.sum(loan => loan.lent_in(number))
+    match loan_in(@loans, @junction, number) {
+      some(loan) => cycle_in(@cycles, number).shift == :lends(loan.kind, loan.seconds)
+      none => cycle_in(@cycles, number).lent() == 0
+    }
   }
   claim every number: Int {
-    cycle_in(@cycles, number).repaid() == @loans.sum(loan => loan.repaid_in(number))
+    cycle_in(@cycles, number).repaid() == owed_in(@loans, @junction, number, @junction.repay_within)
   }
 
 pub proof fn no_walk_or_clearance_is_shortened(signal: Signal, cycle: Int) {
@@ -104,13 +118,21 @@ pub proof fn no_walk_or_clearance_is_shortened(signal: Signal, cycle: Int) {
 
 pub proof fn the_cross_street_gets_what_it_is_owed(signal: Signal, cycle: Int) {
   spec lights = signal.lights(cycle)
-  spec lent = signal.loans.sum(loan => loan.lent_in(cycle))
-  spec repaid = signal.loans.sum(loan => loan.repaid_in(cycle))
+  spec lent = loan_in(signal.loans, signal.junction, cycle)?.seconds else 0
+  spec repaid = owed_in(signal.loans, signal.junction, cycle, signal.junction.repay_within)
   claim lights.cross_ends - lights.cross_starts == signal.junction.cross.green - lent + repaid
   claim lent == 0 or repaid == 0
 }
 
-pub fn Signal.new(junction: Junction) -> Signal { Signal { junction, cycles: Map() } }
+pub fn Signal.new(junction: Junction) -> Signal {
+  claim result.junction == junction and result.has_no_loans()
+
+  Signal { junction, cycles: Map(), loans: proof_only(SpecMap<Time, Loan>()) }
+}
+
+pub spec fn Signal.has_no_loans(self) -> Bool {
+  every start: Time { @loans.get(start) is none }
+}
 
 fn Signal.cycle(self, number: Int) -> Cycle { cycle_in(@cycles, number) }
 
@@ -209,7 +231,7 @@ pub proof fn a_retiming_leaves_the_lights_that_have_begun(
   wanted: Junction,
   now: Time,
 ) {
-  require before.loans.is_empty() and not wanted.is_timed_like(before.junction)
+  require before.has_no_loans() and not wanted.is_timed_like(before.junction)
   require after.junction == before.junction.changed_to(wanted, now)
 
   spec running = before.shown_at(now)
@@ -250,7 +272,7 @@ fn Signal.may_lend(self, cycle: Int) -> Bool {
 }
 
 spec fn Signal.fits(self, loan: Loan) -> Bool {
-  starts = @junction.first_cycle + loan.cycle * @junction.cycle_length()
+  starts = @junction.start(loan.cycle)
   @cycle(loan.cycle).shift is :usual
     and (if @junction.changeover is some(changeover) { starts >= changeover.takes_effect })
     and 1 <= loan.seconds <= @junction.cross.spare()
@@ -271,19 +293,46 @@ fn Signal.can_take(self, loan: Loan) -> Bool {
   loan.repayments.sum() == loan.seconds
 }
 
+spec fn Signal.loans_with(self, loan: Loan) -> SpecMap<Time, Loan> {
+  start = @junction.start(loan.cycle)
+  if is_time(start) { @loans.with_entry(start, loan) } else { @loans }
+}
+
+proof fn a_loan_adds_its_repayments(signal: Signal, loan: Loan, cycle: Int, count: Int) {
+  require signal.fits(loan) and is_time(signal.junction.start(loan.cycle)) and count >= 0
+  claim owed_in(signal.loans_with(loan), signal.junction, cycle, count)
+    == owed_in(signal.loans, signal.junction, cycle, count)
+      + if cycle - count <= loan.cycle { loan.repaid_in(cycle) } else { 0 }
+
+  if count > 0 { a_loan_adds_its_repayments(signal, loan, cycle, count - 1) }
+}
+
 // Enters a loan along with its repayments. Returns false, and changes nothing, if it isn't safe or
 // isn't repaid in full.
 pub fn Signal.enter(edit self, loan: Loan) -> Bool {
   claim result == (old self).fits(loan)
   claim @honors(old self)
   claim if result { @cycle(loan.cycle).shift == :lends(loan.kind, loan.seconds) }
-  claim if result { @loans == old @loans + [loan] } else { identical(self, old self) }
+  claim if result {
+    is_time(@junction.start(loan.cycle)) and identical(@loans, (old self).loans_with(loan))
+  } else {
+    identical(self, old self)
+  }
 
   if not @can_take(loan) { return false }
 
+  spec loans = @loans_with(loan)
+  prove every number: Int {
+    owed_in(loans, @junction, number, @junction.repay_within)
+      == @cycle(number).repaid() + loan.repaid_in(number)
+  } by {
+    a_loan_adds_its_repayments(self, loan, number, @junction.repay_within)
+  }
+
   @cycles[loan.cycle] = Cycle { ..@cycle(loan.cycle), shift: :lends(loan.kind, loan.seconds) }
   add_repayments(edit @cycles, loan)
-  @loans = proof_only(@loans + [loan])
+  prove every number: Int { cycle_in(@cycles, number).is_safe_at(@junction) }
+  @loans = proof_only(loans)
   true
 }
 
@@ -364,6 +413,13 @@ pub spec fn Signal.honors(self, earlier: Signal) -> Bool {
 fn Signal.next_green(self, ready: Time) -> Time {
   claim result >= ready and @is_green(result)
   claim every time in ready..result { not @is_green(time) }
+  claim every time in ready..result {
+    if @junction.changeover is some(changeover) and ready < changeover.takes_effect {
+      @junction.start(@junction.place(time).0) < changeover.takes_effect
+    } else {
+      @junction.place(time) == (@junction.place(ready).0, @junction.place(ready).1 + time - ready)
+    }
+  }
 
   if @junction.changeover_at(ready) is some(changeover) {
     last = changeover.last
@@ -471,7 +527,7 @@ fn Signal.best_loan(self, ready: Time) -> Loan? {
 // Keeps later repayments from taking away this second of green.
 fn Signal.promise(edit self, time: Time) {
   proved require @is_green(time)
-  claim @is_reserved(time) and @honors(old self) and @loans == old @loans
+  claim @is_reserved(time) and @honors(old self) and identical(@loans, old @loans)
 
   if @junction.changeover_at(time) is not none { return }  // Nothing is repaid in a changeover.
 
@@ -514,9 +570,11 @@ pub fn Signal.let_through(edit self, ready: Time, now: Time) -> Crossing {
   claim if @junction.changeover_at(ready) is not none { result.loan is none }
 
   claim if result.loan is some(made) {
-    @loans == old @loans + [made] and made.is_allowed(@junction, now)
+    is_time(@junction.start(made.cycle))
+      and identical(@loans, (old self).loans_with(made))
+      and made.is_allowed(@junction, now)
   } else {
-    @loans == old @loans
+    identical(@loans, old @loans)
   }
 
   spec cycle = @junction.place(ready).0
