@@ -12,7 +12,7 @@ pub data Loan {
   repayments: List<Int>,  // The seconds repaid in the next cycle, the one after it, and so on.
 }
 
-spec fn Loan.is_repaid_within(self, cycles: Int) -> Bool {
+pub spec fn Loan.is_repaid_within(self, cycles: Int) -> Bool {
   @repayments.size <= cycles
     and @repayments.sum() == @seconds
     and every seconds in @repayments { seconds >= 0 }

@@ -3,6 +3,7 @@ import server/saved_state { Tx }
 import server/store
 import ./grant { Grant }
 import ./junction { Junction, Time, longest_debt }
+import ./ledger { Ledger }
 import ./signal { ShownCycle, Signal }
 import ./timetable { Booking, Departure, Route }
 
@@ -57,25 +58,62 @@ pub fn State.route_of(self, booking: Booking) -> Route {
   @routes.get(booking.route) else panic("a departure's route is stored")
 }
 
+pub spec fn State.ledger(self, name: Str) -> Ledger { Ledger { grants: @grants, name, now: @now } }
+
 // Whether a junction has lent seconds in a cycle that has begun, and is still to finish repaying.
 pub fn State.is_in_debt(self, name: Str) -> Bool {
-  begun = @grants.all().under(name).from((name, @now - longest_debt)).through((name, @now))
-  begun.to_list().any((((_, cycle_start), grant)) => grant.settles(cycle_start) > @now)
+  claim result == any start: Time { start <= @now and @ledger(name).grant(start) is not none }
+
+  begun =
+    @grants.all().under(name).from((name, @now - longest_debt)).through((name, @now)).to_list()
+  prove every ((_, start), grant) in begun {
+    @now - longest_debt <= start <= @now and @grants.row((name, start)) == grant
+  }
+
+  prove every ((_, start), grant) in begun {
+    if grant.is_unsettled(start, @now) { @ledger(name).grant(start) is not none }
+  }
+
+  prove every start: Time {
+    if @now - longest_debt <= start <= @now and @grants.row((name, start)) is some(grant) {
+      any (key, listed) in begun { key.1 == start and listed == grant }
+    }
+  }
+
+  begun.any((((_, cycle_start), grant)) => grant.settles(cycle_start) > @now)
 }
 
 // A junction's signal with its unsettled grants, for the cycles that start by `through`. It's none
 // if those grants aren't safe for the junction, which `rules` refuses to save.
 pub fn State.signal(self, name: Str, junction: Junction, through: Time) -> Signal? {
+  claim if result is some(signal) {
+    signal.junction == junction and @ledger(name).is_entered_in(signal, through)
+  }
+
   var signal = Signal(junction)
   for row in @grants.all().under(name).from((name, @now - longest_debt)).through((name, through)) {
+    invariant signal.junction == junction
+    invariant every key: (Text, Time) {
+      if _rest.rows_left().get(key) is some(stored) {
+        key.0 == name and @now - longest_debt <= key.1 <= through and @grants.row(key) == stored
+      }
+    }
+
+    invariant every start: Time {
+      is_done = start <= through and not _rest.rows_left().has((name, start))
+      ledger.is_record_of(
+        if is_done { @ledger(name).grant(start) } else { none },
+        junction,
+        signal.loans.get(start),
+      )
+    }
+
     (_, cycle_start) = row.key()
     grant = row.value()
+    prove @grants.row((name, cycle_start)) == grant
     if grant.settles(cycle_start) <= @now { continue }
 
-    cycle = junction.cycle_at(cycle_start)
-    is_in_step =
-      junction.start_of(cycle) == cycle_start and junction.cycle_length() == grant.cycle_length
-    if not (is_in_step and signal.enter(grant.loan(cycle))) { return none }
+    if not signal.enter(try grant.loan(junction, cycle_start)) { return none }
   }
 
   signal

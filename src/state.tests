@@ -95,6 +95,37 @@ test "stored grants are repaid in time and leave every walk whole" {
     == rule
 }
 
+test "a stored grant is in step with its junction" {
+  fair = longer_green(180, 6, [6])
+  (cycle_start, grant) = each(
+    (181, copy fair),
+    (180, Grant { ..fair, cycle_length: 61 }),
+    (180, Grant { ..fair, green_from: 211 }),
+    (180, Grant { ..fair, kind: :earlier_green }),
+  )
+  expect broken_by_planner(state => state.grants.put(("a", cycle_start), grant))
+    == "grants are repaid in time and leave every walk whole"
+}
+
+test "the longest debt is owed until its last second" {
+  slowest = Phase { green: 600, walk: 599, clearance: 600 }
+  junction = Junction {
+    first_cycle: 0,
+    corridor: slowest,
+    cross: slowest,
+    lendable: 1,
+    repay_within: 10,
+  }
+
+  loan = Loan { cycle: 0, kind: :longer_green, seconds: 1, repayments: List.filled(9, 0) + [1] }
+  var state = State { now: each(26_399, 26_400) }
+  state.grants.put(("a", 0), Grant("bus", junction, loan))
+
+  signal = state.signal("a", junction, through: state.now) else panic("the grant fits")
+  expect state.is_in_debt("a") == (state.now == 26_399)
+  expect signal.shown_at(state.now).repaid == if state.now == 26_399 { 1 } else { 0 }
+}
+
 test "a cycle that has begun keeps its lights" {
   var state = staffed()
   state.junctions.put("a", minute_junction)
