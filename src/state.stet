@@ -134,11 +134,13 @@ pub State is saved_state.Stored {
       tx.role >= admin_role or (member == tx.user_id and given is none)
     })
 
-    tx.guard_rule("only an admin gives a role or takes someone else's", by_admin)
+    kept_by_admin = tx.keeps_rule("only an admin gives a role or takes someone else's", by_admin)
+    proved require kept_by_admin
 
     role = before.roles.get(tx.user_id)
     by_engineer = junctions.all_changes(before.junctions, (_, _, _) => role == :engineer)
-    tx.guard_rule("only an engineer changes a junction", by_engineer)
+    kept_by_engineer = tx.keeps_rule("only an engineer changes a junction", by_engineer)
+    proved require kept_by_engineer
 
     by_planner = routes.all_changes(before.routes, (_, _, _) => role == :planner)
       and departures.all_changes(before.departures, (_, was, becomes) => {
@@ -146,10 +148,12 @@ pub State is saved_state.Stored {
         role == :planner or was?.booking == becomes?.booking or is_swept
       })
 
-    tx.guard_rule("only a planner changes the timetable", by_planner)
+    kept_by_planner = tx.keeps_rule("only a planner changes the timetable", by_planner)
+    proved require kept_by_planner
 
     present = after.time_at(tx.now)
-    tx.guard_rule("time doesn't go back", now >= before.now)
+    kept_time_order = tx.keeps_rule("time doesn't go back", now >= before.now)
+    proved require kept_time_order
 
     only_ahead = grants.all_changes(before.grants, ((_, cycle_start), _, becomes) => {
       cycle_start > present or (becomes is none and cycle_start < after.oldest_kept())
