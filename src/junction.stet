@@ -76,10 +76,19 @@ pub spec fn Junction.start(self, cycle: Int) -> Int {
 
 // The cycle that a time falls in, and how many seconds into that cycle it is.
 pub spec fn Junction.place(self, time: Int) -> (Int, Int) {
+  claim if is_time(time) { Int.min_value() <= result.0 <= Int.max_value() }
+
   (
     (time - @first_cycle).floor_div(@cycle_length()),
     (time - @first_cycle).floor_mod(@cycle_length()),
   )
+}
+
+// The start of the cycle that a time falls in.
+pub spec fn Junction.start_around(self, time: Int) -> Int {
+  claim result == time - @place(time).1 and result <= time
+
+  @start(@place(time).0)
 }
 
 pub proof fn rest_of_cycle(junction: Junction, from: Time) {

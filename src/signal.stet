@@ -136,6 +136,11 @@ pub spec fn Signal.has_no_loans(self) -> Bool {
 
 fn Signal.cycle(self, number: Int) -> Cycle { cycle_in(@cycles, number) }
 
+// The same for claims, whose numbers have no limit.
+spec fn Signal.any_cycle(self, number: Int) -> Cycle {
+  if Int.min_value() <= number <= Int.max_value() { @cycle(number) } else { Cycle {} }
+}
+
 pub fn Signal.lights(self, cycle: Int) -> Lights {
   (later_end, earlier_return) = match @cycle(cycle).shift {
     :usual => (0, 0)
@@ -311,7 +316,11 @@ proof fn a_loan_adds_its_repayments(signal: Signal, loan: Loan, cycle: Int, coun
 // isn't repaid in full.
 pub fn Signal.enter(edit self, loan: Loan) -> Bool {
   claim result == (old self).fits(loan)
-  claim @honors(old self)
+  claim @honors(old self) and @is_as_busy_as(old self)
+  claim every number: Int {
+    number == loan.cycle or @cycle(number).lent() == (old self).cycle(number).lent()
+  }
+
   claim if result { @cycle(loan.cycle).shift == :lends(loan.kind, loan.seconds) }
   claim if result {
     is_time(@junction.start(loan.cycle)) and identical(@loans, (old self).loans_with(loan))
@@ -368,7 +377,7 @@ pub spec fn Signal.is_green(self, time: Int) -> Bool {
 
   (cycle, position) = @junction.place(time)
   green = @junction.corridor.green
-  match @cycle(cycle).shift {
+  match @any_cycle(cycle).shift {
     :usual => position < green
     :lends(:longer_green, seconds) => position < green + seconds
     :lends(:earlier_green, seconds) =>
@@ -400,13 +409,64 @@ pub spec fn Signal.is_reserved(self, time: Int) -> Bool {
   }
 
   (cycle, position) = @junction.place(time)
-  @is_green(time) and (position < @cycle(cycle).promised or position >= @junction.corridor.green)
+  @is_green(time)
+    and (position < @any_cycle(cycle).promised or position >= @junction.corridor.green)
 }
 
 pub spec fn Signal.honors(self, earlier: Signal) -> Bool {
   @junction == earlier.junction and every time: Int {
     if earlier.is_reserved(time) { @is_reserved(time) }
   }
+}
+
+// Whether this cycle has nothing left to lend, and so never will have.
+spec fn Signal.is_spent(self, cycle: Int, now: Time) -> Bool {
+  @junction.start(cycle) <= now
+    or (@junction.changeover is some(changeover)
+      and @junction.start(cycle) < changeover.takes_effect)
+    or @any_cycle(cycle).shift is not :usual
+    or @junction.lendable == 0
+    or @room_after(cycle, @junction.repay_within) == 0
+}
+
+// Whether this second is red, and no later loan can turn it green.
+pub spec fn Signal.stays_red(self, time: Time, now: Time) -> Bool {
+  opaque
+
+  claim if result { not @is_green(time) }
+
+  not @is_green(time) and @is_spent(@junction.place(time).0, now)
+}
+
+// Whether each cycle has at most the room that it had, and none has gone back to being a usual one.
+spec fn Signal.is_as_busy_as(self, earlier: Signal) -> Bool {
+  @junction == earlier.junction and every number: Int {
+    @room_to_repay(number) <= earlier.room_to_repay(number)
+      and @cycle(number).repaid() >= earlier.cycle(number).repaid()
+      and if earlier.cycle(number).shift is :lends(_, _) {
+        @cycle(number).shift == earlier.cycle(number).shift
+      }
+  }
+}
+
+proof fn room_only_shrinks(signal: Signal, earlier: Signal, cycle: Int, count: Int) {
+  require signal.is_as_busy_as(earlier)
+  claim 0 <= signal.room_after(cycle, count) <= earlier.room_after(cycle, count)
+
+  if count > 0 { room_only_shrinks(signal, earlier, cycle, count - 1) }
+}
+
+proof fn red_stays_red(signal: Signal, earlier: Signal, time: Time, now: Time) {
+  spec cycle = signal.junction.place(time).0
+
+  require signal.is_as_busy_as(earlier) and earlier.stays_red(time, now)
+  require if earlier.is_spent(cycle, now) {
+    signal.any_cycle(cycle).lent() == earlier.any_cycle(cycle).lent()
+  }
+
+  claim signal.stays_red(time, now)
+
+  room_only_shrinks(signal, earlier, cycle, signal.junction.repay_within)
 }
 
 // The first second, from `ready` on, at which the corridor has green.
@@ -528,6 +588,8 @@ fn Signal.best_loan(self, ready: Time) -> Loan? {
 fn Signal.promise(edit self, time: Time) {
   proved require @is_green(time)
   claim @is_reserved(time) and @honors(old self) and identical(@loans, old @loans)
+  claim @is_as_busy_as(old self)
+  claim every number: Int { @cycle(number).shift == (old self).cycle(number).shift }
 
   if @junction.changeover_at(time) is not none { return }  // Nothing is repaid in a changeover.
 
@@ -550,6 +612,19 @@ pub fn Signal.let_through(edit self, ready: Time, now: Time) -> Crossing {
   // The bus never sits through a green, and it only borrows if that gets it across sooner.
   claim every time in ready..result.at { not (old self).is_green(time) }
   claim if result.loan is not none { not (old self).is_green(result.at) }
+
+  // A bus only waits in a cycle that has nothing left to lend, so no later bus gets that cycle.
+  claim every time in ready..result.at { @stays_red(time, now) }
+  claim every time: Time {
+    if (old self).stays_red(time, now) { @stays_red(time, now) }
+  }
+
+  claim if result.loan is some(made) { made.covers(@junction, result.at) }
+  claim if result.loan is some(made) {
+    every time: Time {
+      if (old self).stays_red(time, now) { @junction.place(time).0 != made.cycle }
+    }
+  }
 
   // No other loan that the signal could have made gets the bus across sooner, or as soon for less.
   claim every other: Loan {
@@ -590,7 +665,23 @@ pub fn Signal.let_through(edit self, ready: Time, now: Time) -> Crossing {
   loan = if has_begun { none } else { @best_loan(ready) }
   if loan is some(wanted) and not @enter(wanted) { panic("a loan within the credit was refused") }
 
+  prove if loan is some(made) { not (old self).is_spent(made.cycle, now) }
   at = @next_green(ready)
+  prove every time in ready..at { @is_spent(@junction.place(time).0, now) }
+  prove every time in ready..at { @stays_red(time, now) }
+  prove every time: Time {
+    if (old self).stays_red(time, now) { @stays_red(time, now) }
+  } by {
+    red_stays_red(self, old self, time, now)
+  }
+
+  spec unpromised = self
   @promise(at)
+  prove every time: Time {
+    if unpromised.stays_red(time, now) { @stays_red(time, now) }
+  } by {
+    red_stays_red(self, unpromised, time, now)
+  }
+
   Crossing { at, loan }
 }
