@@ -2,15 +2,15 @@
 // so the plan doesn't depend on which grants a bus happened to hold before.
 import ./grant { Grant }
 import ./junction { Time }
-import ./signal { Signal }
+import ./lender { Lender }
 import ./state { State }
 import ./timetable { Route }
-import ./trip { Leg }
+import ./trip { Leg, Trip, follow }
 
-// Every junction's signal, with only the loans that can no longer be taken back.
+// Every junction, at first with only the loans that can no longer be taken back.
 type Corridor {
-  signals: List<Signal> = [],
-  positions: Map<Text, Size> = Map(),  // of each junction in `signals`
+  lenders: List<Lender> = [],
+  positions: Map<Text, Size> = Map(),  // of each junction in `lenders`
 }
 
 fn Corridor.new(state: State, now: Time) -> Corridor {
@@ -18,8 +18,8 @@ fn Corridor.new(state: State, now: Time) -> Corridor {
   for (name, junction) in state.junctions.all().to_list() {
     signal =
       state.signal(name, junction, through: now) else panic("stored grants fit their junction")
-    corridor.positions[name] = corridor.signals.size
-    corridor.signals.push(signal)
+    corridor.positions[name] = corridor.lenders.size
+    corridor.lenders.push(Lender(signal, now))
   }
 
   corridor
@@ -27,8 +27,8 @@ fn Corridor.new(state: State, now: Time) -> Corridor {
 
 fn Corridor.legs(self, route: Route) -> List<Leg> {
   route.legs.map(leg => {
-    signal = @positions.get(leg.junction) else panic("a route's junctions are stored")
-    Leg { signal, travel: leg.travel_seconds }
+    lender = @positions.get(leg.junction) else panic("a route's junctions are stored")
+    Leg { lender, travel: leg.travel_seconds }
   })
 }
 
@@ -37,7 +37,6 @@ fn Corridor.legs(self, route: Route) -> List<Leg> {
 pub fn replan(edit state: State) -> List<Text> {
   now = state.now
   var corridor = Corridor(state, now), routes = Map<Text, List<Leg>>(), changed = Set<Text>()
-  var grants = List.filled(corridor.signals.size, Map<Time, Grant>())
 
   // Ids sort in the order of booking, which settles a tie.
   var unfinished = state.departures.all_by(it => it.finishes).after(now).to_list()
@@ -46,22 +45,16 @@ pub fn replan(edit state: State) -> List<Text> {
   for (id, departure) in unfinished {
     booking = departure.booking
     legs = routes.get_or_insert_by(booking.route, () => corridor.legs(state.route_of(booking)))
-    planned =
-      trip.follow(edit corridor.signals, legs, booking.departs, departure.crossings_made(now), now)
-    if planned.crossings != departure.crossings {
-      _ = state.departures.update(id, row => { row.crossings = planned.crossings })
+    trip = Trip { id, legs, departs: booking.departs, made: departure.crossings_made(now) }
+    crossings = follow(edit corridor.lenders, trip)
+    if crossings != departure.crossings {
+      _ = state.departures.update(id, row => { row.crossings = crossings })
       changed.add(id)
-    }
-
-    for (position, loan) in take planned.loans {
-      junction = corridor.signals[position].junction
-      cycle_start = junction.start_of(loan.cycle)
-      grants[position][cycle_start] = Grant(id, junction, loan)
     }
   }
 
   for name, position in corridor.positions {
-    save_grants(edit state, name, grants[position], edit changed)
+    save_grants(edit state, name, corridor.lenders[position].grants, edit changed)
   }
 
   changed.keys().sorted()

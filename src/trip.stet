@@ -1,67 +1,84 @@
-// Follows one bus through the signals on its route.
-import ./junction { Time }
-import ./signal { Loan, Signal }
+// Follows buses through the junctions on their routes.
+import ./grant { Grant }
+import ./junction { Time, is_time }
+import ./lender { Lender }
 
 // From the stop line before, or from the start of the route, including any stations on the way.
 pub type TravelSeconds = Int where 1 <= it <= 7200
 
-// `signal` is a position in the list of signals that the bus is followed through.
-pub data Leg { signal: Size, travel: TravelSeconds }
+// `lender` is a position in the list of lenders that the bus is followed through.
+pub data Leg { lender: Size, travel: TravelSeconds }
 
 pub data Trip {
-  crossings: List<Time>,      // One for each leg.
-  loans: List<(Size, Loan)>,  // Each with the position of the signal that made it.
+  id: Text,
+  legs: List<Leg>,
+  departs: Time,
+  made: List<Time>,  // The crossings that are already behind it.
 }
 
-spec fn can_be_driven(
-  signals: [Signal],
-  legs: [Leg],
-  departs: Time,
-  crossings: [Time],
-  at: Int,
-) -> Bool {
-  left = if at == 0 { departs } else { crossings[at - 1] }
-  crossings[at] >= left + legs[at].travel
-    and legs[at].signal < signals.size
-    and signals[legs[at].signal].is_reserved(crossings[at])
+pub spec fn Trip.arrival(self, crossings: [Time], leg: Int) -> Int {
+  require 0 <= leg < min(@legs.size, crossings.size)
+
+  @legs[leg].travel + if leg == 0 { @departs } else { crossings[leg - 1] }
 }
 
-// Plans the rest of a trip that has already made the crossings in `made`, and reserves its green.
-// Whichever bus is followed first has first call on each cycle.
-pub fn follow(
-  edit signals: List<Signal>,
-  legs: [Leg],
-  departs: Time,
-  made: [Time],
-  now: Time,
-) -> Trip {
-  require made.size <= legs.size
-  claim result.crossings.size == legs.size and result.crossings[..made.size] == made
+// Whether the bus crosses this leg's junction on the first green after it gets there.
+pub spec fn Trip.is_served(self, lenders: [Lender], crossings: [Time], leg: Int) -> Bool {
+  0 <= leg < min(@legs.size, crossings.size)
+    and is_time(@arrival(crossings, leg))
+    and @legs[leg].lender < lenders.size
+    and lenders[@legs[leg].lender].serves(@arrival(crossings, leg), crossings[leg])
+}
 
-  // The bus crosses each junction on green, and no sooner than it can get there.
-  claim every at in made.size..legs.size {
-    can_be_driven(signals, legs, departs, result.crossings, at)
+pub spec fn Trip.is_continued_by(self, crossings: [Time]) -> Bool {
+  @made.size <= crossings.size and crossings.size == @legs.size and crossings[..@made.size] == @made
+}
+
+// Whether the grant is for this bus, which is to cross in its borrowed green.
+pub spec fn Trip.holds(self, crossings: [Time], lender: Int, grant: Grant) -> Bool {
+  grant.departure == @id and any leg in 0..min(@legs.size, crossings.size) {
+    @legs[leg].lender == lender and grant.covers(crossings[leg])
   }
+}
+
+pub spec fn all_honor(lenders: [Lender], earlier: [Lender]) -> Bool {
+  lenders.size == earlier.size and every at in 0..lenders.size { lenders[at].honors(earlier[at]) }
+}
+
+// Plans the rest of a trip and reserves its green. Returns a crossing for each leg.
+pub fn follow(edit lenders: List<Lender>, trip: Trip) -> List<Time> {
+  require trip.made.size <= trip.legs.size
+  claim trip.is_continued_by(result)
+  claim every leg in trip.made.size..trip.legs.size { trip.is_served(lenders, result, leg) }
 
   // The buses that were followed before this one keep their green.
-  claim signals.size == (old signals).size
-  claim every at in 0..signals.size { signals[at].honors((old signals)[at]) }
+  claim all_honor(lenders, old lenders)
 
-  claim every (at, loan) in result.loans { loan.is_allowed(signals[at].junction, now) }
-
-  var crossings = copy made, loans = List<(Size, Loan)>()
-  for at in made.size..legs.size {
-    invariant crossings.size == at and crossings[..made.size] == made
-    invariant every (i, loan) in loans {
-      i < signals.size and loan.is_allowed(signals[i].junction, now)
+  claim every at in 0..lenders.size {
+    every start: Time {
+      if lenders[at].grants.get(start) is some(grant) {
+        (old lenders)[at].grants.get(start) == grant or trip.holds(result, at, grant)
+      }
     }
-
-    leg = legs[at]
-    arrives = (crossings.last() else departs) + leg.travel
-    crossing = signals[leg.signal].let_through(max(arrives, now), now)
-    crossings.push(crossing.at)
-    if take crossing.loan is some(loan) { loans.push((leg.signal, loan)) }
   }
 
-  Trip { crossings, loans }
+  var crossings = copy trip.made
+  for next in trip.made.size..trip.legs.size {
+    invariant crossings.size == next and crossings[..trip.made.size] == trip.made
+    invariant all_honor(lenders, old lenders)
+    invariant every done in trip.made.size..next { trip.is_served(lenders, crossings, done) }
+    invariant every at in 0..lenders.size {
+      every start: Time {
+        if lenders[at].grants.get(start) is some(grant) {
+          (old lenders)[at].grants.get(start) == grant or trip.holds(crossings, at, grant)
+        }
+      }
+    }
+
+    leg = trip.legs[next]
+    arrives = (crossings.last() else trip.departs) + leg.travel
+    crossings.push(lenders[leg.lender].let_through(trip.id, arrives))
+  }
+
+  crossings
 }
