@@ -1,54 +1,52 @@
 // Shares the signals among the booked buses. Every change ends by planning the whole future again,
 // so the plan doesn't depend on which grants a bus happened to hold before.
+import ./corridor { Corridor }
 import ./grant { Grant }
 import ./junction { Time }
-import ./lender { Lender }
 import ./state { State }
-import ./timetable { Route }
-import ./trip { Leg, Trip, follow }
+import ./timetable { Departure, outranks }
+import ./trip { follow_all }
 
-// Every junction, at first with only the loans that can no longer be taken back.
-type Corridor {
-  lenders: List<Lender> = [],
-  positions: Map<Text, Size> = Map(),  // of each junction in `lenders`
-}
-
-fn Corridor.new(state: State, now: Time) -> Corridor {
-  var corridor = Corridor {}
-  for (name, junction) in state.junctions.all().to_list() {
-    signal =
-      state.signal(name, junction, through: now) else panic("stored grants fit their junction")
-    corridor.positions[name] = corridor.lenders.size
-    corridor.lenders.push(Lender(signal, now))
+// The departures that have yet to finish, fullest first.
+fn ranked(state: State) -> List<(Text, Departure)> {
+  claim every (id, departure) in result {
+    state.departures.row(id) == departure and departure.finishes() > state.now
   }
 
-  corridor
-}
+  claim every id: Text {
+    if state.departures.row(id) is some(departure) and departure.finishes() > state.now {
+      any (listed, _) in result { listed == id }
+    }
+  }
 
-fn Corridor.legs(self, route: Route) -> List<Leg> {
-  route.legs.map(leg => {
-    lender = @positions.get(leg.junction) else panic("a route's junctions are stored")
-    Leg { lender, travel: leg.travel_seconds }
-  })
+  claim every later in 0..result.size {
+    every earlier in 0..later { outranks(result[earlier], result[later]) }
+  }
+
+  // Going through a Map tells the proof that no departure is listed twice.
+  by_id = state.departures.all_by(it => it.finishes).after(state.now).to_map()
+  var unfinished = by_id.map((id, departure) => (copy id, copy departure))
+  prove every (id, departure) in unfinished { state.departures.row(id) == departure }
+  prove every (_, departure) in unfinished {
+    (departure.crossings.last() else departure.booking.departs) > state.now
+  }
+
+  // Ids sort in the order of booking, which settles a tie.
+  unfinished.sort_by(((id, departure)) => (-departure.booking.passengers, id[..]))
+  unfinished
 }
 
 // Works out every crossing and grant after `state.now`, for the fullest bus first. Returns the ids
 // of the departures whose crossings or grants changed, in the order of booking.
 pub fn replan(edit state: State) -> List<Text> {
-  now = state.now
-  var corridor = Corridor(state, now), routes = Map<Text, List<Leg>>(), changed = Set<Text>()
+  var corridor = Corridor(state), changed = Set<Text>()
+  unfinished = ranked(state)
+  trips = corridor.trips(state, unfinished)
+  timelines = follow_all(edit corridor.lenders, trips)
 
-  // Ids sort in the order of booking, which settles a tie.
-  var unfinished = state.departures.all_by(it => it.finishes).after(now).to_list()
-  unfinished.sort_by(((id, departure)) => (-departure.booking.passengers, id[..]))
-
-  for (id, departure) in unfinished {
-    booking = departure.booking
-    legs = routes.get_or_insert_by(booking.route, () => corridor.legs(state.route_of(booking)))
-    trip = Trip { id, legs, departs: booking.departs, made: departure.crossings_made(now) }
-    crossings = follow(edit corridor.lenders, trip)
-    if crossings != departure.crossings {
-      _ = state.departures.update(id, row => { row.crossings = crossings })
+  for bus, (id, departure) in unfinished {
+    if timelines[bus] != departure.crossings {
+      _ = state.departures.update(id, row => { row.crossings = timelines[bus] })
       changed.add(id)
     }
   }

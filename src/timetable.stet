@@ -28,3 +28,9 @@ pub fn Departure.finishes(self) -> Time { @crossings.last() else @booking.depart
 pub fn Departure.crossings_made(self, now: Time) -> [Time] {
   @crossings[..@crossings.partition_point(crossing => crossing <= now)]
 }
+
+// Whether the first of two departures, each with its id, wins a cycle that both want.
+pub spec fn outranks(first: (Text, Departure), second: (Text, Departure)) -> Bool {
+  (fuller, emptier) = (first.1.booking.passengers, second.1.booking.passengers)
+  fuller > emptier or (fuller == emptier and first.0 < second.0)
+}

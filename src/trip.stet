@@ -46,7 +46,7 @@ pub spec fn all_honor(lenders: [Lender], earlier: [Lender]) -> Bool {
 }
 
 // Plans the rest of a trip and reserves its green. Returns a crossing for each leg.
-pub fn follow(edit lenders: List<Lender>, trip: Trip) -> List<Time> {
+fn follow(edit lenders: List<Lender>, trip: Trip) -> List<Time> {
   require trip.made.size <= trip.legs.size
   claim trip.is_continued_by(result)
   claim every leg in trip.made.size..trip.legs.size { trip.is_served(lenders, result, leg) }
@@ -81,4 +81,54 @@ pub fn follow(edit lenders: List<Lender>, trip: Trip) -> List<Time> {
   }
 
   crossings
+}
+
+// The grant of the cycle in which the bus has to wait on this leg, if it waits and there is one.
+pub spec fn Trip.grant_waited_for(self, lenders: [Lender], crossings: [Time], leg: Int) -> Grant? {
+  if not @is_served(lenders, crossings, leg) { return none }
+  arrives = @arrival(crossings, leg)
+  if crossings[leg] > arrives { lenders[@legs[leg].lender].grant_around(arrives) } else { none }
+}
+
+// Whether `timelines` is a plan for the first few trips, in which each has first call on a cycle
+// over those that come after it.
+pub spec fn is_plan(lenders: [Lender], trips: [Trip], timelines: [List<Time>]) -> Bool {
+  timelines.size <= trips.size
+    and (every bus in 0..timelines.size { trips[bus].is_continued_by(timelines[bus]) })
+    and (every bus in 0..timelines.size {
+      every leg in trips[bus].made.size..trips[bus].legs.size {
+        trips[bus].is_served(lenders, timelines[bus], leg)
+      }
+    })
+    and (every bus in 0..timelines.size {
+      every leg in trips[bus].made.size..trips[bus].legs.size {
+        if trips[bus].grant_waited_for(lenders, timelines[bus], leg) is some(grant) {
+          any winner in 0..bus + 1 { trips[winner].id == grant.departure }
+        }
+      }
+    })
+    and every at in 0..lenders.size {
+      every start: Time {
+        if lenders[at].grants.get(start) is some(grant) {
+          any bus in 0..timelines.size { trips[bus].holds(timelines[bus], at, grant) }
+        }
+      }
+    }
+}
+
+// Plans the trips in order, and returns the crossings of each.
+pub fn follow_all(edit lenders: List<Lender>, trips: [Trip]) -> List<List<Time>> {
+  proved require every lender in lenders { lender.grants.is_empty() }
+  claim result.size == trips.size and is_plan(lenders, trips, result)
+  claim all_honor(lenders, old lenders)
+
+  var timelines = List<List<Time>>()
+  for done, trip in trips {
+    invariant timelines.size == done and is_plan(lenders, trips, timelines)
+    invariant all_honor(lenders, old lenders)
+
+    timelines.push(follow(edit lenders, trip))
+  }
+
+  timelines
 }
