@@ -1,10 +1,10 @@
 // The stored junctions and departures, in the form in which they're planned.
+import ./junction { Time }
 import ./ledger { is_record_of }
 import ./lender { Lender }
 import ./state { State }
 import ./timetable { Departure, Route }
 import ./trip { Leg, Trip }
-import ./junction
 
 // Every junction, at first with only the loans that can no longer be taken back.
 pub type Corridor {
@@ -12,6 +12,8 @@ pub type Corridor {
   pub readonly positions: Map<Text, Size> = Map(),             // of each junction in `lenders`
   pub readonly names: ProofOnly<List<Text>> = proof_only([]),  // of the junction at each position
 }
+
+pub spec fn Corridor.lender(self, name: Text) -> Lender? { @lenders.get(try @positions.get(name)) }
 
 // Whether it has one lender for each stored junction, with the stored grants that have begun.
 pub spec fn Corridor.stands_for(self, state: State) -> Bool {
@@ -24,7 +26,7 @@ pub spec fn Corridor.stands_for(self, state: State) -> Bool {
           and @names[at] == name
           and @lenders[at].now == state.now
           and state.junctions.row(name) == @lenders[at].signal.junction
-          and every start: junction.Time {
+          and every start: Time {
             if start <= state.now {
               is_record_of(
                 state.ledger(name).grant(start),

@@ -1,11 +1,16 @@
 // Shares the signals among the booked buses. Every change ends by planning the whole future again,
 // so the plan doesn't depend on which grants a bus happened to hold before.
+import server/store
 import ./corridor { Corridor }
 import ./grant { Grant }
 import ./junction { Time }
-import ./state { State }
+import ./lender { Lender }
+import ./state { DepartureIndexes, State }
 import ./timetable { Departure, outranks }
 import ./trip { follow_all }
+
+type Departures = store.Table<Text, Departure, store.InMemory, DepartureIndexes>
+type Grants = store.Table<(Text, Time), Grant>
 
 // The departures that have yet to finish, fullest first.
 fn ranked(state: State) -> List<(Text, Departure)> {
@@ -39,49 +44,165 @@ fn ranked(state: State) -> List<(Text, Departure)> {
 // Works out every crossing and grant after `state.now`, for the fullest bus first. Returns the ids
 // of the departures whose crossings or grants changed, in the order of booking.
 pub fn replan(edit state: State) -> List<Text> {
+  claim keeps_the_past(old state, state)
+
   var corridor = Corridor(state), changed = Set<Text>()
   unfinished = ranked(state)
   trips = corridor.trips(state, unfinished)
   timelines = follow_all(edit corridor.lenders, trips)
 
-  for bus, (id, departure) in unfinished {
-    if timelines[bus] != departure.crossings {
-      _ = state.departures.update(id, row => { row.crossings = timelines[bus] })
-      changed.add(id)
-    }
-  }
-
-  for name, position in corridor.positions {
-    save_grants(edit state, name, corridor.lenders[position].grants, edit changed)
-  }
-
+  save_crossings(edit state.departures, unfinished, timelines, edit changed)
+  save_all_grants(edit state.grants, corridor, edit changed)
   changed.keys().sorted()
 }
 
-// Makes `planned` a junction's grants for the cycles that haven't begun, writing only those that
-// differ. Adds each departure that gains or loses one to `changed`.
-fn save_grants(
-  edit state: State,
-  junction: Str,
-  planned: Map<Time, Grant>,
+// Whether the two have the same bookings, the same grants in the cycles that have begun, and the
+// crossings that were made.
+pub spec fn keeps_the_past(before: State, after: State) -> Bool {
+  (every name: Text {
+    every start: Time {
+      if start <= before.now {
+        identical(after.grants.row((name, start)), before.grants.row((name, start)))
+      }
+    }
+  })
+    and every id: Text {
+      match (before.departures.row(id), after.departures.row(id)) {
+        (some(was), some(becomes)) => becomes.booking == was.booking
+          and was.crossings_made(before.now).is_prefix_of(becomes.crossings)
+        (none, none) => true
+        else => false
+      }
+    }
+}
+
+fn save_crossings(
+  edit departures: Departures,
+  unfinished: [(Text, Departure)],
+  timelines: [List<Time>],
   edit changed: Set<Text>,
 ) {
-  var kept = Set<Time>(), lost = List<Time>()
-  for row in state.grants.all().under(junction).after((junction, state.now)) {
+  proved require timelines.size == unfinished.size
+  proved require every (id, departure) in unfinished { departures.row(id) == departure }
+  proved require every later in 0..unfinished.size {
+    every earlier in 0..later { unfinished[earlier].0 != unfinished[later].0 }
+  }
+
+  claim has_timelines(departures, old departures, unfinished, timelines)
+
+  for bus, (id, departure) in unfinished {
+    invariant has_timelines(departures, old departures, unfinished[..bus], timelines)
+
+    if timelines[bus] != departure.crossings {
+      _ = departures.update(id, row => { row.crossings = timelines[bus] })
+      changed.add(id)
+    }
+  }
+}
+
+spec fn has_timelines(
+  saved: Departures,
+  was: Departures,
+  planned: [(Text, Departure)],
+  timelines: [List<Time>],
+) -> Bool {
+  planned.size <= timelines.size
+    and (every bus, (id, departure) in planned {
+      saved.row(id) is some(row)
+        and row.booking == departure.booking
+        and row.crossings == timelines[bus]
+    })
+    and every id: Text {
+      saved.row(id) == was.row(id) or any (listed, _) in planned { listed == id }
+    }
+}
+
+// Whether a junction's grants for the cycles that haven't begun are now the lender's.
+spec fn has_grants(saved: Grants, was: Grants, name: Text, lender: Lender?) -> Bool {
+  every start: Time {
+    saved.row((name, start))
+      == if lender is some(it) and start > it.now {
+        it.grants.get(start)
+      } else {
+        was.row((name, start))
+      }
+  }
+}
+
+fn save_all_grants(edit grants: Grants, corridor: Corridor, edit changed: Set<Text>) {
+  claim every name: Text { has_grants(grants, old grants, name, corridor.lender(name)) }
+
+  for name, position in corridor.positions {
+    invariant every other: Text {
+      has_grants(
+        grants,
+        old grants,
+        other,
+        if _rest.has(other) { none } else { corridor.lender(other) },
+      )
+    }
+
+    save_grants(edit grants, name, corridor.lenders[position], edit changed)
+  }
+}
+
+// Writes only the grants that differ. Adds each departure that gains or loses one to `changed`.
+fn save_grants(edit grants: Grants, junction: Str, lender: Lender, edit changed: Set<Text>) {
+  claim every name: Text {
+    has_grants(grants, old grants, name, if name == junction { lender } else { none })
+  }
+
+  var kept = Set<Time>(), lost = Set<Time>()
+  for row in grants.all().under(junction).after((junction, lender.now)) {
+    invariant every key: (Text, Time) {
+      if _rest.rows_left().get(key) is some(left) {
+        key.0 == junction and key.1 > lender.now and grants.row(key) == left
+      }
+    }
+
+    invariant every start: Time {
+      if start > lender.now
+          and not _rest.rows_left().has((junction, start))
+          and grants.row((junction, start)) is some(seen) {
+        kept.has(start) == (lender.grants.get(start) == seen) and lost.has(start) != kept.has(start)
+      } else {
+        not kept.has(start) and not lost.has(start)
+      }
+    }
+
     (_, cycle_start) = row.key()
     stored = row.value()
-    if planned.get(cycle_start) == stored {
+    if lender.grants.get(cycle_start) == stored {
       kept.add(cycle_start)
     } else {
-      lost.push(cycle_start)
+      lost.add(cycle_start)
       changed.add(stored.departure)
     }
   }
 
-  for cycle_start in lost { state.grants.remove((junction, cycle_start)) }
-  for cycle_start, grant in planned {
+  for cycle_start in lost {
+    invariant every name: Text {
+      every start: Time {
+        is_removed = name == junction and lost.has(start) and not _rest.has(start)
+        grants.row((name, start)) == if is_removed { none } else { (old grants).row((name, start)) }
+      }
+    }
+
+    grants.remove((junction, cycle_start))
+  }
+
+  spec thinned = grants
+  for cycle_start, grant in lender.grants {
+    invariant every name: Text {
+      every start: Time {
+        is_added = name == junction and lender.grants.has(start) and not _rest.has(start)
+        grants.row((name, start))
+          == if is_added { lender.grants.get(start) } else { thinned.row((name, start)) }
+      }
+    }
+
     if kept.has(cycle_start) { continue }
-    state.grants.insert((junction, cycle_start), grant)
+    grants.insert((junction, cycle_start), grant)
     changed.add(grant.departure)
   }
 }

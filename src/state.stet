@@ -159,7 +159,8 @@ pub State is saved_state.Stored {
       cycle_start > present or (becomes is none and cycle_start < after.oldest_kept())
     })
 
-    tx.guard_rule("a cycle that has begun keeps its grant", only_ahead)
+    kept_only_ahead = tx.keeps_rule("a cycle that has begun keeps its grant", only_ahead)
+    proved require kept_only_ahead
 
     crossings_stay = departures.all_changes(before.departures, (_, was, becomes) => {
       (some(earlier), some(later)) = (was, becomes) else return true
@@ -167,7 +168,8 @@ pub State is saved_state.Stored {
       later.crossings.first_items(made.size) == made
     })
 
-    tx.guard_rule("a crossing that was made stays as it was", crossings_stay)
+    kept_crossings_stay = tx.keeps_rule("a crossing that was made stays as it was", crossings_stay)
+    proved require kept_crossings_stay
 
     tx.guard_rule("grants are repaid in time and leave every walk whole", grants_fit(before, after))
 

@@ -70,12 +70,22 @@ data TimetableForm is Json { departures: BookingForms }
 // `booked` has the new ids, in the order of the form.
 data Booked is Json { booked: List<Text>, replanned: List<Text> }
 
+fn add_all(edit state: State, edit tx: Tx, forms: [BookingForm]) -> List<Text> {
+  forms.map(form => {
+    invariant every id: Text {
+      if (old state).departures.row(id) is some(booked) { state.departures.row(id) == booked }
+    }
+
+    add(edit state, edit tx, form)
+  })
+}
+
 // Books all of a timetable or none of it, and plans only once.
 fn book_all(caller: SignedIn<Text>, request: Request, form: TimetableForm) -> Response {
   database.write(request, caller, (state, tx) => {
     access.permit(state, tx.user_id, :set_timetable)
     state.advance_to(tx.now)
-    booked = form.departures.map(departure => add(edit state, edit tx, departure))
+    booked = add_all(edit state, edit tx, form.departures)
     quotas.check_timetable(state)
     new = Set.of(booked)
     replanned = schedule.replan(edit state).filter(id => not new.has(id))
