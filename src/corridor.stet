@@ -88,18 +88,26 @@ fn Corridor.legs(self, route: Route) -> List<Leg> {
   })
 }
 
-pub spec fn Corridor.is_trip_of(self, state: State, trip: Trip, departure: Departure) -> Bool {
+spec fn Corridor.is_trip_of(self, state: State, trip: Trip, departure: Departure) -> Bool {
   trip.departs == departure.booking.departs
     and trip.made == departure.crossings_made(state.now)
     and state.routes.row(departure.booking.route) is some(route)
     and @has_legs(route, trip.legs)
 }
 
-pub fn Corridor.trips(self, state: State, departures: [(Text, Departure)]) -> List<Trip> {
-  claim result.size == departures.size
-  claim every bus, (id, departure) in departures {
-    result[bus].id == id and @is_trip_of(state, result[bus], departure)
+pub spec fn Corridor.are_trips_of(
+  self,
+  state: State,
+  trips: [Trip],
+  departures: [(Text, Departure)],
+) -> Bool {
+  trips.size == departures.size and every bus, (id, departure) in departures {
+    trips[bus].id == id and @is_trip_of(state, trips[bus], departure)
   }
+}
+
+pub fn Corridor.trips(self, state: State, departures: [(Text, Departure)]) -> List<Trip> {
+  claim @are_trips_of(state, result, departures)
 
   var trips = List<Trip>(), routes = Map<Text, List<Leg>>()
   for done, (id, departure) in departures {

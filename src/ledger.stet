@@ -2,9 +2,9 @@
 import server/store
 import ./grant { Grant }
 import ./junction { Junction, Time, is_time, longest_debt }
-import ./signal { Loan, Signal }
+import ./signal { Loan, Signal, loan_in, owed_in }
 
-pub spec data Ledger { grants: store.Table<(Text, Time), Grant>, name: Text, now: Time }
+pub data Ledger { grants: store.Table<(Text, Time), Grant>, name: Text, now: Time }
 
 // The grant of the cycle with this start, unless it has been repaid.
 pub spec fn Ledger.grant(self, start: Int) -> Grant? {
@@ -30,4 +30,66 @@ pub spec fn Ledger.is_entered_in(self, signal: Signal, through: Int) -> Bool {
       signal.loans.get(start),
     )
   }
+}
+
+// What the cycle with this start owes for the grants of the `count` cycles before it.
+spec fn Ledger.owed(self, junction: Junction, start: Int, count: Int) -> Int {
+  if count <= 0 { return 0 }
+  earlier = @grant(start - count * junction.cycle_length())
+  @owed(junction, start, count - 1)
+    + if earlier is some(grant) { grant.repayments.get(count - 1) else 0 } else { 0 }
+}
+
+// Whether the corridor has green at this second, going by the stored rows alone.
+pub spec fn Ledger.is_green(self, junction: Junction, time: Int) -> Bool {
+  opaque
+
+  if junction.changeover is some(changeover) and time < changeover.takes_effect {
+    return time < changeover.last.corridor_ends() or time >= changeover.last.ends()
+  }
+
+  start = junction.start_around(time)
+  time - start < junction.corridor.green - @owed(junction, start, junction.repay_within)
+    or (@grant(start) is some(grant) and grant.covers(time))
+}
+
+proof fn stored_debts_are_the_signals(
+  ledger: Ledger,
+  signal: Signal,
+  through: Int,
+  cycle: Int,
+  count: Int,
+) {
+  spec junction = signal.junction
+
+  require ledger.is_entered_in(signal, through) and junction.start(cycle) <= through
+
+  claim ledger.owed(junction, junction.start(cycle), count)
+    == owed_in(signal.loans, junction, cycle, count)
+
+  if count > 0 {
+    stored_debts_are_the_signals(ledger, signal, through, cycle, count - 1)
+    spec start = junction.start(cycle - count)
+    prove start == junction.start(cycle) - count * junction.cycle_length() and start <= through
+    prove is_record_of(
+      ledger.grant(start),
+      junction,
+      loan_in(signal.loans, junction, cycle - count),
+    )
+  }
+}
+
+// A junction's cycles are listed from such a signal, so they show the green that timelines rely on.
+pub proof fn stored_green_is_the_signals(ledger: Ledger, signal: Signal, through: Int, time: Int) {
+  require ledger.is_entered_in(signal, through) and time <= through
+  claim ledger.is_green(signal.junction, time) == signal.is_green(time)
+
+  spec junction = signal.junction
+  spec cycle = junction.place(time).0
+  stored_debts_are_the_signals(ledger, signal, through, cycle, junction.repay_within)
+  prove is_record_of(
+    ledger.grant(junction.start(cycle)),
+    junction,
+    loan_in(signal.loans, junction, cycle),
+  )
 }

@@ -1,32 +1,39 @@
 // Shares the signals among the booked buses. Every change ends by planning the whole future again,
 // so the plan doesn't depend on which grants a bus happened to hold before.
+part proofs/schedule
+
 import server/store
 import ./corridor { Corridor }
 import ./grant { Grant }
+import ./guarantees {
+  can_be_planned, is_planned, is_used, may_win_over, passage, timelines_are_whole,
+}
 import ./junction { Time }
+import ./ledger { stored_green_is_the_signals }
 import ./lender { Lender }
 import ./state { DepartureIndexes, State }
 import ./timetable { Departure, outranks }
-import ./trip { follow_all }
+import ./trip { Trip, follow_all, is_plan }
 
 type Departures = store.Table<Text, Departure, store.InMemory, DepartureIndexes>
 type Grants = store.Table<(Text, Time), Grant>
 
-// The departures that have yet to finish, fullest first.
-fn ranked(state: State) -> List<(Text, Departure)> {
-  claim every (id, departure) in result {
-    state.departures.row(id) == departure and departure.finishes() > state.now
-  }
-
-  claim every id: Text {
-    if state.departures.row(id) is some(departure) and departure.finishes() > state.now {
-      any (listed, _) in result { listed == id }
+// Whether it lists the departures that have yet to finish, each once and the fullest first.
+spec fn is_ranking(listed: [(Text, Departure)], state: State) -> Bool {
+  (every (id, departure) in listed { state.departures.row(id) == departure })
+    and (every id: Text {
+      if state.departures.row(id) is some(departure) and departure.finishes() > state.now {
+        any (other, _) in listed { other == id }
+      }
+    })
+    and every later in 0..listed.size {
+      every earlier in 0..later { outranks(listed[earlier], listed[later]) }
     }
-  }
+}
 
-  claim every later in 0..result.size {
-    every earlier in 0..later { outranks(result[earlier], result[later]) }
-  }
+fn ranked(state: State) -> List<(Text, Departure)> {
+  claim is_ranking(result, state)
+  claim every (_, departure) in result { departure.finishes() > state.now }
 
   // Going through a Map tells the proof that no departure is listed twice.
   by_id = state.departures.all_by(it => it.finishes).after(state.now).to_map()
@@ -45,6 +52,7 @@ fn ranked(state: State) -> List<(Text, Departure)> {
 // of the departures whose crossings or grants changed, in the order of booking.
 pub fn replan(edit state: State) -> List<Text> {
   claim keeps_the_past(old state, state)
+  claim if can_be_planned(old state) { is_planned(state) }
 
   var corridor = Corridor(state), changed = Set<Text>()
   unfinished = ranked(state)
@@ -53,6 +61,17 @@ pub fn replan(edit state: State) -> List<Text> {
 
   save_crossings(edit state.departures, unfinished, timelines, edit changed)
   save_all_grants(edit state.grants, corridor, edit changed)
+  prove if can_be_planned(old state) { is_planned(state) } by {
+    the_saved_plan_is_right(Run {
+      before: old state,
+      unfinished,
+      trips,
+      timelines,
+      corridor,
+      after: state,
+    })
+  }
+
   changed.keys().sorted()
 }
 

@@ -72,12 +72,12 @@ fn cycle_in(cycles: Map<Int, Cycle>, number: Int) -> Cycle { cycles.get(number) 
 // When a cycle's lights change, in seconds from its usual start.
 pub data Lights { corridor_ends: Int, cross_starts: Int, cross_ends: Int, corridor_returns: Int }
 
-spec fn loan_in(loans: SpecMap<Time, Loan>, junction: Junction, cycle: Int) -> Loan? {
+pub spec fn loan_in(loans: SpecMap<Time, Loan>, junction: Junction, cycle: Int) -> Loan? {
   if is_time(junction.start(cycle)) { loans.get(junction.start(cycle)) } else { none }
 }
 
 // What a cycle owes for the loans of the `count` cycles before it.
-spec fn owed_in(loans: SpecMap<Time, Loan>, junction: Junction, cycle: Int, count: Int) -> Int {
+pub spec fn owed_in(loans: SpecMap<Time, Loan>, junction: Junction, cycle: Int, count: Int) -> Int {
   if count <= 0 { return 0 }
   owed_in(loans, junction, cycle, count - 1)
     + if loan_in(loans, junction, cycle - count) is some(loan) { loan.repaid_in(cycle) } else { 0 }
