@@ -3,7 +3,7 @@
 import ./grant { Grant }
 import ./junction { Time, is_time }
 import ./state { State }
-import ./timetable { outranks }
+import ./timetable { Departure, outranks }
 
 // A departure at one of its junctions.
 pub spec data Passage { junction: Text, arrives: Int, crosses: Int }
@@ -90,6 +90,7 @@ pub spec fn is_used(state: State, name: Text, grant: Grant) -> Bool {
   any leg: Int {
     passage(state, grant.departure, leg) is some(it)
       and it.junction == name
+      and it.crosses > state.now
       and grant.covers(it.crosses)
   }
 }
@@ -136,3 +137,21 @@ pub spec fn is_planned(state: State) -> Bool {
 }
 
 pub proof fn a_new_store_is_planned() { claim is_planned(State()) }
+
+pub proof fn crossings_are_in_order(
+  state: State,
+  id: Text,
+  departure: Departure,
+  leg: Int,
+  later: Int,
+) {
+  require can_be_planned(state) and state.departures.row(id) == departure
+  require 0 <= leg <= later < departure.crossings.size
+  claim departure.crossings[leg] <= departure.crossings[later]
+  decreases later
+
+  if leg < later {
+    crossings_are_in_order(state, id, departure, leg, later - 1)
+    prove passage(state, id, later) is some(it) and it.crosses >= it.arrives
+  }
+}

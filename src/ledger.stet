@@ -33,10 +33,10 @@ pub spec fn Ledger.is_entered_in(self, signal: Signal, through: Int) -> Bool {
 }
 
 // What the cycle with this start owes for the grants of the `count` cycles before it.
-spec fn Ledger.owed(self, junction: Junction, start: Int, count: Int) -> Int {
+spec fn Ledger.owed(self, length: Int, start: Int, count: Int) -> Int {
   if count <= 0 { return 0 }
-  earlier = @grant(start - count * junction.cycle_length())
-  @owed(junction, start, count - 1)
+  earlier = @grant(start - count * length)
+  @owed(length, start, count - 1)
     + if earlier is some(grant) { grant.repayments.get(count - 1) else 0 } else { 0 }
 }
 
@@ -49,7 +49,8 @@ pub spec fn Ledger.is_green(self, junction: Junction, time: Int) -> Bool {
   }
 
   start = junction.start_around(time)
-  time - start < junction.corridor.green - @owed(junction, start, junction.repay_within)
+  time - start
+      < junction.corridor.green - @owed(junction.cycle_length(), start, junction.repay_within)
     or (@grant(start) is some(grant) and grant.covers(time))
 }
 
@@ -64,7 +65,7 @@ proof fn stored_debts_are_the_signals(
 
   require ledger.is_entered_in(signal, through) and junction.start(cycle) <= through
 
-  claim ledger.owed(junction, junction.start(cycle), count)
+  claim ledger.owed(junction.cycle_length(), junction.start(cycle), count)
     == owed_in(signal.loans, junction, cycle, count)
 
   if count > 0 {
@@ -91,5 +92,41 @@ pub proof fn stored_green_is_the_signals(ledger: Ledger, signal: Signal, through
     ledger.grant(junction.start(cycle)),
     junction,
     loan_in(signal.loans, junction, cycle),
+  )
+}
+
+proof fn the_same_grants_owe_the_same(
+  one: Ledger,
+  other: Ledger,
+  length: Int,
+  start: Int,
+  count: Int,
+) {
+  require length > 0 and every earlier: Time {
+    if earlier <= start { one.grant(earlier) == other.grant(earlier) }
+  }
+
+  claim one.owed(length, start, count) == other.owed(length, start, count)
+
+  if count > 0 {
+    the_same_grants_owe_the_same(one, other, length, start, count - 1)
+  }
+}
+
+pub proof fn the_same_grants_give_the_same_green(
+  one: Ledger,
+  other: Ledger,
+  junction: Junction,
+  time: Int,
+) {
+  require every start: Time { one.grant(start) == other.grant(start) }
+  claim one.is_green(junction, time) == other.is_green(junction, time)
+
+  the_same_grants_owe_the_same(
+    one,
+    other,
+    junction.cycle_length(),
+    junction.start_around(time),
+    junction.repay_within,
   )
 }

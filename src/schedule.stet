@@ -6,7 +6,8 @@ import server/store
 import ./corridor { Corridor }
 import ./grant { Grant }
 import ./guarantees {
-  can_be_planned, is_planned, is_used, may_win_over, passage, timelines_are_whole,
+  can_be_planned, crossings_are_in_order, is_planned, is_used, may_win_over, passage,
+  timelines_are_whole,
 }
 import ./junction { Time }
 import ./ledger { stored_green_is_the_signals }
@@ -53,6 +54,14 @@ fn ranked(state: State) -> List<(Text, Departure)> {
 pub fn replan(edit state: State) -> List<Text> {
   claim keeps_the_past(old state, state)
   claim if can_be_planned(old state) { is_planned(state) }
+  claim every name: Text {
+    every start: Time {
+      if state.grants.row((name, start)) is some(grant)
+          and (old state).grants.row((name, start)) != grant {
+        state.junctions.row(name) is some(junction) and grant.seconds <= junction.lendable
+      }
+    }
+  }
 
   var corridor = Corridor(state), changed = Set<Text>()
   unfinished = ranked(state)

@@ -2,6 +2,7 @@
 import server/saved_state { Tx }
 import server/store
 import ./grant { Grant }
+import ./guarantees { is_planned }
 import ./junction { Junction, Time, longest_debt }
 import ./ledger { Ledger }
 import ./signal { ShownCycle, Signal }
@@ -49,7 +50,7 @@ pub fn State.time_at(self, clock: Moment) -> Time { max(@now, clock.seconds()) }
 
 pub fn State.advance_to(edit self, clock: Moment) { @now = @time_at(clock) }
 
-const history_length = 24h * 30
+pub const history_length = 24h * 30
 
 // Departures that finished before this time, and grants from before it, may be deleted.
 pub fn State.oldest_kept(self) -> Time { @now - history_length.seconds() }
@@ -162,6 +163,15 @@ pub State is saved_state.Stored {
     kept_only_ahead = tx.keeps_rule("a cycle that has begun keeps its grant", only_ahead)
     proved require kept_only_ahead
 
+    within_lendable = grants.all_changes(before.grants, ((name, _), _, becomes) => {
+      grant = becomes else return true
+      junctions.get(name) is some(junction) and grant.seconds <= junction.lendable
+    })
+
+    kept_within_lendable =
+      tx.keeps_rule("a new grant is within the lendable seconds", within_lendable)
+    proved require kept_within_lendable
+
     crossings_stay = departures.all_changes(before.departures, (_, was, becomes) => {
       (some(earlier), some(later)) = (was, becomes) else return true
       made = earlier.crossings_made(present)
@@ -183,6 +193,11 @@ pub State is saved_state.Stored {
     })
 
     tx.guard_rule("a cycle that has begun keeps its lights", lights_stay)
+
+    // This reads every timeline, so it's too slow to test at each save as well.
+    if not tx.skips_proof {
+      proved require if is_planned(before) { is_planned(after) }
+    }
   }
 }
 

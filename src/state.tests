@@ -95,6 +95,17 @@ test "stored grants are repaid in time and leave every walk whole" {
     == rule
 }
 
+test "a new grant is within the lendable seconds" {
+  expect broken_by_planner(state => state.grants.put(("a", 180), longer_green(180, 8, [8]))) is none
+  expect broken_by_planner(state => state.grants.put(("a", 180), longer_green(180, 9, [9])))
+    == "a new grant is within the lendable seconds"
+
+  // The cycle that has begun keeps the six seconds that were allowed then.
+  stopped = Junction { ..minute_junction, lendable: 0 }
+  expect broken_rule(after_a_crossing(), "elena", state => state.junctions.put("a", stopped))
+    is none
+}
+
 test "a stored grant is in step with its junction" {
   fair = longer_green(180, 6, [6])
   (cycle_start, grant) = each(

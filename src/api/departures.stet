@@ -5,6 +5,7 @@ import time { Timestamp }
 import server/http { Request, Response, SignedIn }
 import server/saved_state { Tx }
 import server/verbs { Verbs }
+import ../guarantees { can_be_planned }
 import ../schedule
 import ../state { database, State }
 import ../timetable { Booking, Departure, Name, Passengers }
@@ -72,6 +73,7 @@ data Booked is Json { booked: List<Text>, replanned: List<Text> }
 
 fn add_all(edit state: State, edit tx: Tx, forms: [BookingForm]) -> List<Text> {
   forms.map(form => {
+    invariant if can_be_planned(old state) { can_be_planned(state) }
     invariant every id: Text {
       if (old state).departures.row(id) is some(booked) { state.departures.row(id) == booked }
     }

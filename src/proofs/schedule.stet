@@ -46,24 +46,6 @@ proof fn saved_grants_are_the_signals_loans(run: Run, name: Text, lender: Lender
   }
 }
 
-proof fn crossings_are_in_order(
-  state: State,
-  id: Text,
-  departure: Departure,
-  leg: Int,
-  later: Int,
-) {
-  require can_be_planned(state) and state.departures.row(id) == departure
-  require 0 <= leg <= later < departure.crossings.size
-  claim departure.crossings[leg] <= departure.crossings[later]
-  decreases later
-
-  if leg < later {
-    crossings_are_in_order(state, id, departure, leg, later - 1)
-    prove passage(state, id, later) is some(it) and it.crosses >= it.arrives
-  }
-}
-
 // The guarantees, for one leg of one departure.
 spec fn is_right(state: State, id: Text, leg: Int) -> Bool {
   it = passage(state, id, leg) else return true
