@@ -109,6 +109,12 @@ pub spec fn grants_are_allowed_and_used(state: State) -> Bool {
   }
 }
 
+pub spec fn grants_are_safe(state: State) -> Bool {
+  every name: Text {
+    if state.junctions.row(name) is some(junction) { state.ledger(name).is_safe_for(junction) }
+  }
+}
+
 // What `schedule.replan` needs of a state that a route has just changed.
 pub spec fn can_be_planned(state: State) -> Bool {
   buses_arrive_before_they_cross(state)

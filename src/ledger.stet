@@ -32,6 +32,13 @@ pub spec fn Ledger.is_entered_in(self, signal: Signal, through: Int) -> Bool {
   }
 }
 
+// Whether the grants are repaid in time and leave every walk whole, as any Signal's loans do.
+pub spec fn Ledger.is_safe_for(self, junction: Junction) -> Bool {
+  any signal: Signal {
+    signal.junction == junction and @is_entered_in(signal, Int.max_value())
+  }
+}
+
 // What the cycle with this start owes for the grants of the `count` cycles before it.
 spec fn Ledger.owed(self, length: Int, start: Int, count: Int) -> Int {
   if count <= 0 { return 0 }

@@ -6,8 +6,8 @@ import server/store
 import ./corridor { Corridor }
 import ./grant { Grant }
 import ./guarantees {
-  can_be_planned, crossings_are_in_order, is_planned, is_used, may_win_over, passage,
-  timelines_are_whole,
+  can_be_planned, crossings_are_in_order, grants_are_safe, is_planned, is_used, may_win_over,
+  passage, timelines_are_whole,
 }
 import ./junction { Time }
 import ./ledger { stored_green_is_the_signals }
@@ -53,6 +53,7 @@ fn ranked(state: State) -> List<(Text, Departure)> {
 // of the departures whose crossings or grants changed, in the order of booking.
 pub fn replan(edit state: State) -> List<Text> {
   claim keeps_the_past(old state, state)
+  claim grants_are_safe(state)
   claim if can_be_planned(old state) { is_planned(state) }
   claim every name: Text {
     every start: Time {
@@ -70,16 +71,11 @@ pub fn replan(edit state: State) -> List<Text> {
 
   save_crossings(edit state.departures, unfinished, timelines, edit changed)
   save_all_grants(edit state.grants, corridor, edit changed)
-  prove if can_be_planned(old state) { is_planned(state) } by {
-    the_saved_plan_is_right(Run {
-      before: old state,
-      unfinished,
-      trips,
-      timelines,
-      corridor,
-      after: state,
-    })
-  }
+
+  spec run = Run { before: old state, unfinished, trips, timelines, corridor, after: state }
+  prove run.is_sound()
+  prove if can_be_planned(old state) { is_planned(state) } by { the_saved_plan_is_right(run) }
+  proof saved_grants_are_safe(run)
 
   changed.keys().sorted()
 }

@@ -1,4 +1,6 @@
 // One junction's cycles, with what each lends and repays. All lending goes through this module.
+part proofs/signal
+
 import ./junction { Junction, LastCycle, Time, cycles_are_in_step, is_time, rest_of_cycle }
 
 // Either way the seconds come from the cycle's cross green: a longer corridor green takes them from
@@ -91,7 +93,9 @@ pub type Signal {
   claim every _, cycle in @cycles { cycle.is_safe_at(@junction) }
   claim every start: Time {
     if @loans.get(start) is some(loan) {
-      @junction.start(loan.cycle) == start and loan.is_repaid_within(@junction.repay_within)
+      @junction.start(loan.cycle) == start
+        and loan.is_repaid_within(@junction.repay_within)
+        and if @junction.changeover is some(changeover) { start >= changeover.takes_effect }
     }
   }
 
@@ -125,13 +129,17 @@ pub proof fn the_cross_street_gets_what_it_is_owed(signal: Signal, cycle: Int) {
 }
 
 pub fn Signal.new(junction: Junction) -> Signal {
-  claim result.junction == junction and result.has_no_loans()
+  claim result.junction == junction and result.has_no_loans() and result.has_no_buses()
 
   Signal { junction, cycles: Map(), loans: proof_only(SpecMap<Time, Loan>()) }
 }
 
 pub spec fn Signal.has_no_loans(self) -> Bool {
   every start: Time { @loans.get(start) is none }
+}
+
+pub spec fn Signal.has_no_buses(self) -> Bool {
+  every number: Int { @cycle(number).promised == 0 }
 }
 
 fn Signal.cycle(self, number: Int) -> Cycle { cycle_in(@cycles, number) }
@@ -276,7 +284,7 @@ fn Signal.may_lend(self, cycle: Int) -> Bool {
   @cycle(cycle).shift is :usual and @junction.changeover_at(@junction.start_of(cycle)) is none
 }
 
-spec fn Signal.fits(self, loan: Loan) -> Bool {
+pub spec fn Signal.fits(self, loan: Loan) -> Bool {
   starts = @junction.start(loan.cycle)
   @cycle(loan.cycle).shift is :usual
     and (if @junction.changeover is some(changeover) { starts >= changeover.takes_effect })
@@ -303,20 +311,12 @@ spec fn Signal.loans_with(self, loan: Loan) -> SpecMap<Time, Loan> {
   if is_time(start) { @loans.with_entry(start, loan) } else { @loans }
 }
 
-proof fn a_loan_adds_its_repayments(signal: Signal, loan: Loan, cycle: Int, count: Int) {
-  require signal.fits(loan) and is_time(signal.junction.start(loan.cycle)) and count >= 0
-  claim owed_in(signal.loans_with(loan), signal.junction, cycle, count)
-    == owed_in(signal.loans, signal.junction, cycle, count)
-      + if cycle - count <= loan.cycle { loan.repaid_in(cycle) } else { 0 }
-
-  if count > 0 { a_loan_adds_its_repayments(signal, loan, cycle, count - 1) }
-}
-
 // Enters a loan along with its repayments. Returns false, and changes nothing, if it isn't safe or
 // isn't repaid in full.
 pub fn Signal.enter(edit self, loan: Loan) -> Bool {
   claim result == (old self).fits(loan)
   claim @honors(old self) and @is_as_busy_as(old self)
+  claim if (old self).has_no_buses() { @has_no_buses() }
   claim every number: Int {
     number == loan.cycle or @cycle(number).lent() == (old self).cycle(number).lent()
   }
@@ -449,26 +449,6 @@ spec fn Signal.is_as_busy_as(self, earlier: Signal) -> Bool {
   }
 }
 
-proof fn room_only_shrinks(signal: Signal, earlier: Signal, cycle: Int, count: Int) {
-  require signal.is_as_busy_as(earlier)
-  claim 0 <= signal.room_after(cycle, count) <= earlier.room_after(cycle, count)
-
-  if count > 0 { room_only_shrinks(signal, earlier, cycle, count - 1) }
-}
-
-proof fn red_stays_red(signal: Signal, earlier: Signal, time: Time, now: Time) {
-  spec cycle = signal.junction.place(time).0
-
-  require signal.is_as_busy_as(earlier) and earlier.stays_red(time, now)
-  require if earlier.is_spent(cycle, now) {
-    signal.any_cycle(cycle).lent() == earlier.any_cycle(cycle).lent()
-  }
-
-  claim signal.stays_red(time, now)
-
-  room_only_shrinks(signal, earlier, cycle, signal.junction.repay_within)
-}
-
 // The first second, from `ready` on, at which the corridor has green.
 fn Signal.next_green(self, ready: Time) -> Time {
   claim result >= ready and @is_green(result)
@@ -504,17 +484,6 @@ spec fn Signal.room_after(self, cycle: Int, count: Int) -> Int {
   last = cycle + count
   exists = Int.min_value() <= last <= Int.max_value()
   @room_after(cycle, count - 1) + if exists { @room_to_repay(last) } else { 0 }
-}
-
-proof fn repayments_need_room(signal: Signal, loan: Loan, count: Int) {
-  require signal.fits(loan) and 0 <= count <= loan.repayments.size
-  require loan.cycle + count <= Int.max_value()
-  claim loan.repayments[..count].sum() <= signal.room_after(loan.cycle, count)
-
-  if count > 0 {
-    repayments_need_room(signal, loan, count - 1)
-    prove loan.repaid_in(loan.cycle + count) == loan.repayments[count - 1]
-  }
 }
 
 // The most that this cycle can lend and still be repaid in time.

@@ -2,10 +2,10 @@
 import server/saved_state { Tx }
 import server/store
 import ./grant { Grant }
-import ./guarantees { is_planned }
+import ./guarantees { grants_are_safe, is_planned }
 import ./junction { Junction, Time, longest_debt }
 import ./ledger { Ledger }
-import ./signal { ShownCycle, Signal }
+import ./signal { ShownCycle, Signal, a_missing_loan_fits }
 import ./timetable { Booking, Departure, Route }
 
 // The role that the accounts library gives the admin.
@@ -91,9 +91,11 @@ pub fn State.signal(self, name: Str, junction: Junction, through: Time) -> Signa
     signal.junction == junction and @ledger(name).is_entered_in(signal, through)
   }
 
+  claim if @ledger(name).is_safe_for(junction) { result is not none }
+
   var signal = Signal(junction)
   for row in @grants.all().under(name).from((name, @now - longest_debt)).through((name, through)) {
-    invariant signal.junction == junction
+    invariant signal.junction == junction and signal.has_no_buses()
     invariant every key: (Text, Time) {
       if _rest.rows_left().get(key) is some(stored) {
         key.0 == name and @now - longest_debt <= key.1 <= through and @grants.row(key) == stored
@@ -114,7 +116,17 @@ pub fn State.signal(self, name: Str, junction: Junction, through: Time) -> Signa
     prove @grants.row((name, cycle_start)) == grant
     if grant.settles(cycle_start) <= @now { continue }
 
-    if not signal.enter(try grant.loan(junction, cycle_start)) { return none }
+    prove @ledger(name).grant(cycle_start) == grant and signal.loans.get(cycle_start) is none
+    loan = try grant.loan(junction, cycle_start)
+    prove every whole: Signal {
+      if whole.junction == junction and @ledger(name).is_entered_in(whole, Int.max_value()) {
+        signal.fits(loan)
+      }
+    } by {
+      a_missing_loan_fits(signal, whole, cycle_start, loan)
+    }
+
+    if not signal.enter(loan) { return none }
   }
 
   signal
@@ -181,7 +193,16 @@ pub State is saved_state.Stored {
     kept_crossings_stay = tx.keeps_rule("a crossing that was made stays as it was", crossings_stay)
     proved require kept_crossings_stay
 
-    tx.guard_rule("grants are repaid in time and leave every walk whole", grants_fit(before, after))
+    junctions_stay = junctions.all_changes(before.junctions, (_, _, becomes) => becomes is not none)
+    kept_junctions_stay = tx.keeps_rule("a junction is never deleted", junctions_stay)
+    proved require kept_junctions_stay
+
+    lends_as_before = junctions.all_changes(before.junctions, (_, _, _) => false)
+      and grants.all_changes(before.grants, (_, _, becomes) => becomes is none)
+    safe_grants = lends_as_before or after.grants_fit(touched_junctions(before, after))
+    kept_safe_grants =
+      tx.keeps_rule("grants are repaid in time and leave every walk whole", safe_grants)
+    proved require kept_safe_grants
 
     lights_stay = junctions.all_changes(before.junctions, (name, _, _) => {
       running = before.cycle_shown(name, present) else return true
@@ -206,9 +227,8 @@ fn State.cycle_shown(self, name: Str, time: Time) -> ShownCycle? {
   signal.shown_at(time)
 }
 
-// A Signal only takes loans that are safe, so this enters the stored grants in a new one, for each
-// junction that was changed or has a new grant.
-fn grants_fit(before: State, after: State) -> Bool {
+// The junctions that were changed or have a new grant.
+fn touched_junctions(before: State, after: State) -> Set<Text> {
   var touched = Set<Text>()
   _ = after.junctions.all_changes(before.junctions, (name, _, _) => {
     touched.add(name)
@@ -220,8 +240,16 @@ fn grants_fit(before: State, after: State) -> Bool {
     true
   })
 
-  touched.all(name => {
-    junction = after.junctions.get(name) else return false
-    after.signal(name, junction, through: Int.max_value()) is not none
+  touched
+}
+
+// A Signal only takes loans that are safe, so this enters each junction's stored grants in a new
+// one.
+fn State.grants_fit(self, names: Set<Text>) -> Bool {
+  claim if grants_are_safe(self) { result }
+
+  names.all(name => {
+    junction = @junctions.get(name) else return true
+    @signal(name, junction, through: Int.max_value()) is not none
   })
 }

@@ -106,6 +106,13 @@ test "a new grant is within the lendable seconds" {
     is none
 }
 
+test "every grant has its junction" {
+  expect broken_by_planner(state => state.grants.put(("b", 180), longer_green(180, 6, [6])))
+    == "a new grant is within the lendable seconds"
+  expect broken_rule(after_a_crossing(), "elena", state => state.junctions.remove("a"))
+    == "a junction is never deleted"
+}
+
 test "a stored grant is in step with its junction" {
   fair = longer_green(180, 6, [6])
   (cycle_start, grant) = each(

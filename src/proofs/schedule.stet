@@ -12,8 +12,7 @@ spec data Run {
 }
 
 spec fn Run.is_sound(self) -> Bool {
-  can_be_planned(@before)
-    and is_ranking(@unfinished, @before)
+  is_ranking(@unfinished, @before)
     and @corridor.stands_for(@before)
     and @corridor.are_trips_of(@before, @trips, @unfinished)
     and @timelines.size == @trips.size
@@ -46,6 +45,21 @@ proof fn saved_grants_are_the_signals_loans(run: Run, name: Text, lender: Lender
   }
 }
 
+proof fn saved_grants_are_safe(run: Run) {
+  require run.is_sound()
+  claim grants_are_safe(run.after)
+
+  prove every name: Text {
+    if run.after.junctions.row(name) is some(junction) {
+      run.after.ledger(name).is_safe_for(junction)
+    }
+  } by {
+    if run.corridor.lender(name) is some(lender) {
+      saved_grants_are_the_signals_loans(run, name, lender)
+    }
+  }
+}
+
 // The guarantees, for one leg of one departure.
 spec fn is_right(state: State, id: Text, leg: Int) -> Bool {
   it = passage(state, id, leg) else return true
@@ -55,7 +69,7 @@ spec fn is_right(state: State, id: Text, leg: Int) -> Bool {
 }
 
 proof fn a_planned_leg_is_right(run: Run, bus: Int, leg: Int) {
-  require run.is_sound() and 0 <= bus < run.trips.size
+  require can_be_planned(run.before) and run.is_sound() and 0 <= bus < run.trips.size
   require run.trips[bus].made.size <= leg < run.trips[bus].legs.size
   claim is_right(run.after, run.trips[bus].id, leg)
 
@@ -90,7 +104,7 @@ proof fn a_planned_leg_is_right(run: Run, bus: Int, leg: Int) {
 }
 
 proof fn every_leg_is_right(run: Run, id: Text, leg: Int) {
-  require run.is_sound()
+  require can_be_planned(run.before) and run.is_sound()
   claim is_right(run.after, id, leg)
 
   if passage(run.after, id, leg) is some(it) and run.before.departures.row(id) is some(was) {
@@ -112,7 +126,7 @@ proof fn every_leg_is_right(run: Run, id: Text, leg: Int) {
 }
 
 proof fn a_saved_grant_is_used(run: Run, name: Text, start: Time) {
-  require run.is_sound() and start > run.after.now
+  require can_be_planned(run.before) and run.is_sound() and start > run.after.now
   claim if run.after.grants.row((name, start)) is some(grant) {
     run.after.junctions.row(name) is some(junction)
       and grant.seconds <= junction.lendable
@@ -139,7 +153,7 @@ proof fn a_saved_grant_is_used(run: Run, name: Text, start: Time) {
 }
 
 proof fn the_saved_plan_is_right(run: Run) {
-  require run.is_sound()
+  require can_be_planned(run.before) and run.is_sound()
   claim is_planned(run.after)
 
   prove timelines_are_whole(run.after)
