@@ -126,10 +126,14 @@ spec fn Junction.has_phases_of(self, other: Junction) -> Bool {
   @corridor == other.corridor and @cross == other.cross and @repay_within == other.repay_within
 }
 
+// Whether every second falls at the same point of the same cycle of lights in both.
+pub spec fn Junction.has_timing_of(self, other: Junction) -> Bool {
+  @has_phases_of(other) and every time: Int { @place(time).1 == other.place(time).1 }
+}
+
 // Whether the two differ in nothing but how much they lend.
 pub fn Junction.is_timed_like(self, other: Junction) -> Bool {
-  claim result
-    == (@has_phases_of(other) and every time: Int { @place(time).1 == other.place(time).1 })
+  claim result == @has_timing_of(other)
 
   prove other.place(other.first_cycle).1 == 0 and @place(@first_cycle).1 == 0
   prove every time: Int {
@@ -168,8 +172,31 @@ pub spec fn Junction.phases_at(self, cycle_start: Int) -> (Phase, Phase) {
   }
 }
 
+spec fn Junction.has_last_cycle(self, last: LastCycle, now: Time) -> Bool {
+  if @changeover is some(waiting) and now < waiting.takes_effect { return last == waiting.last }
+
+  last.starts == @start_around(now)
+    and last.corridor == @corridor
+    and last.cross == @cross
+    and last.corridor_starts
+      == if @changeover is some(latest) and latest.takes_effect == last.starts {
+        latest.last.ends()
+      } else {
+        last.starts
+      }
+}
+
+// Whether this timing waits for the cycle of `earlier` that has begun.
+pub spec fn Junction.waits_for(self, earlier: Junction, now: Time) -> Bool {
+  @changeover is some(changeover)
+    and changeover.takes_effect > now
+    and earlier.has_last_cycle(changeover.last, now)
+}
+
 // The latest cycle to have begun.
 pub fn Junction.last_cycle(self, now: Time) -> LastCycle {
+  claim @has_last_cycle(result, now)
+
   if @changeover_at(now) is some(waiting) { return waiting.last }
 
   starts = @start_of(@cycle_at(now))
@@ -184,6 +211,8 @@ pub fn Junction.changed_to(self, wanted: Junction, now: Time) -> Junction {
 
   // A change that isn't a retiming leaves a waiting timing to take effect when it would have.
   claim if wanted.is_timed_like(self) { result.changeover == @changeover }
+
+  claim if not wanted.is_timed_like(self) { result.waits_for(self, now) }
 
   // A new timing takes effect at the first of its cycle starts that it can.
   claim if not wanted.is_timed_like(self) {

@@ -1,8 +1,10 @@
 // What one junction's stored grants mean. Only claims use this module.
+part proofs/ledger
+
 import server/store
-import ./grant { Grant }
-import ./junction { Junction, Time, is_time, longest_debt }
-import ./signal { Loan, Signal, loan_in, owed_in }
+import ./grant { Grant, no_debt_outlasts_the_longest }
+import ./junction { Junction, Time, cycles_are_in_step, is_time, longest_debt }
+import ./signal { Kind, Loan, ShownCycle, Signal, loan_in, owed_in }
 
 pub data Ledger { grants: store.Table<(Text, Time), Grant>, name: Text, now: Time }
 
@@ -61,79 +63,47 @@ pub spec fn Ledger.is_green(self, junction: Junction, time: Int) -> Bool {
     or (@grant(start) is some(grant) and grant.covers(time))
 }
 
-proof fn stored_debts_are_the_signals(
-  ledger: Ledger,
-  signal: Signal,
-  through: Int,
-  cycle: Int,
-  count: Int,
-) {
-  spec junction = signal.junction
-
-  require ledger.is_entered_in(signal, through) and junction.start(cycle) <= through
-
-  claim ledger.owed(junction.cycle_length(), junction.start(cycle), count)
-    == owed_in(signal.loans, junction, cycle, count)
-
-  if count > 0 {
-    stored_debts_are_the_signals(ledger, signal, through, cycle, count - 1)
-    spec start = junction.start(cycle - count)
-    prove start == junction.start(cycle) - count * junction.cycle_length() and start <= through
-    prove is_record_of(
-      ledger.grant(start),
-      junction,
-      loan_in(signal.loans, junction, cycle - count),
-    )
-  }
+spec fn Ledger.lent(self, start: Int, kind: Kind) -> Int {
+  if @grant(start) is some(grant) and grant.kind == kind { grant.seconds } else { 0 }
 }
 
-// A junction's cycles are listed from such a signal, so they show the green that timelines rely on.
-pub proof fn stored_green_is_the_signals(ledger: Ledger, signal: Signal, through: Int, time: Int) {
-  require ledger.is_entered_in(signal, through) and time <= through
-  claim ledger.is_green(signal.junction, time) == signal.is_green(time)
-
-  spec junction = signal.junction
-  spec cycle = junction.place(time).0
-  stored_debts_are_the_signals(ledger, signal, through, cycle, junction.repay_within)
-  prove is_record_of(
-    ledger.grant(junction.start(cycle)),
-    junction,
-    loan_in(signal.loans, junction, cycle),
-  )
-}
-
-proof fn the_same_grants_owe_the_same(
-  one: Ledger,
-  other: Ledger,
-  length: Int,
-  start: Int,
-  count: Int,
-) {
-  require length > 0 and every earlier: Time {
-    if earlier <= start { one.grant(earlier) == other.grant(earlier) }
+// Whether these are the lights of a cycle of the junction's timing, going by the stored rows alone.
+spec fn Ledger.has_lights(self, junction: Junction, cycle: ShownCycle) -> Bool {
+  (start, length) = (cycle.starts, junction.cycle_length())
+  (longer, earlier) = (@lent(start, :longer_green), @lent(start, :earlier_green))
+  corridor_starts = if junction.changeover is some(changeover)
+      and changeover.takes_effect == start {
+    changeover.last.ends()
+  } else {
+    start - @lent(start - length, :earlier_green)
   }
 
-  claim one.owed(length, start, count) == other.owed(length, start, count)
-
-  if count > 0 {
-    the_same_grants_owe_the_same(one, other, length, start, count - 1)
-  }
+  cycle.lent == longer + earlier
+    and cycle.repaid == @owed(length, start, junction.repay_within)
+    and cycle.corridor_starts == corridor_starts
+    and cycle.corridor_ends == start + junction.corridor.green + longer - cycle.repaid
+    and cycle.cross_starts == cycle.corridor_ends + junction.corridor.clearance
+    and cycle.cross_ends == start + length - earlier - junction.cross.clearance
+    and cycle.ends == start + length
 }
 
-pub proof fn the_same_grants_give_the_same_green(
-  one: Ledger,
-  other: Ledger,
-  junction: Junction,
-  time: Int,
-) {
-  require every start: Time { one.grant(start) == other.grant(start) }
-  claim one.is_green(junction, time) == other.is_green(junction, time)
+// Whether this is the cycle that's running now, or the one that the corridor is holding green for.
+pub spec fn Ledger.is_running(self, junction: Junction, cycle: ShownCycle) -> Bool {
+  if junction.changeover is some(changeover) and @now < changeover.takes_effect {
+    if @now < changeover.last.ends() { return cycle.shows(changeover.last) }
+    return cycle.starts == changeover.takes_effect
+      and cycle.corridor_starts == changeover.last.ends()
+  }
 
-  the_same_grants_owe_the_same(
-    one,
-    other,
-    junction.cycle_length(),
-    junction.start_around(time),
-    junction.repay_within,
-  )
+  cycle.starts == junction.start_around(@now) and @has_lights(junction, cycle)
+}
+
+pub spec fn Ledger.is_in_debt(self) -> Bool {
+  any start: Time { start <= @now and @grant(start) is not none }
+}
+
+// Whether a junction can become `next` without any change to the lights that have begun.
+pub spec fn Ledger.allows(self, junction: Junction, next: Junction) -> Bool {
+  (next.has_timing_of(junction) and next.changeover == junction.changeover)
+    or (next.waits_for(junction, @now) and not @is_in_debt())
 }

@@ -179,7 +179,20 @@ pub data ShownCycle {
   repaid: Int = 0,
 }
 
+pub spec fn ShownCycle.shows(self, last: LastCycle) -> Bool {
+  @starts == last.starts
+    and @corridor_starts == last.corridor_starts
+    and @corridor_ends == @starts + last.corridor.green
+    and @cross_starts == @corridor_ends + last.corridor.clearance
+    and @cross_ends == @cross_starts + last.cross.green
+    and @ends == @cross_ends + last.cross.clearance
+    and @lent == 0
+    and @repaid == 0
+}
+
 fn ShownCycle.of(last: LastCycle) -> ShownCycle {
+  claim result.shows(last)
+
   ShownCycle {
     starts: last.starts,
     corridor_starts: last.corridor_starts,
@@ -188,6 +201,13 @@ fn ShownCycle.of(last: LastCycle) -> ShownCycle {
     cross_ends: last.ends() - last.cross.clearance,
     ends: last.ends(),
   }
+}
+
+// Whether the lights that have begun in `running` go on as they were. During a hold that's only the
+// corridor's green, since the cycle itself has yet to begin.
+pub fn ShownCycle.carries_on(self, running: ShownCycle, now: Time) -> Bool {
+  if running.starts <= now { return self == running }
+  @starts > now and @corridor_starts == running.corridor_starts
 }
 
 fn Signal.shown(self, cycle: Int) -> ShownCycle {

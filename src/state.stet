@@ -4,7 +4,7 @@ import server/store
 import ./grant { Grant }
 import ./guarantees { grants_are_safe, is_planned }
 import ./junction { Junction, Time, longest_debt }
-import ./ledger { Ledger }
+import ./ledger { Ledger, an_allowed_change_keeps_the_lights, the_cycle_shown_is_running }
 import ./signal { ShownCycle, Signal, a_missing_loan_fits }
 import ./timetable { Booking, Departure, Route }
 
@@ -63,7 +63,7 @@ pub spec fn State.ledger(self, name: Str) -> Ledger { Ledger { grants: @grants, 
 
 // Whether a junction has lent seconds in a cycle that has begun, and is still to finish repaying.
 pub fn State.is_in_debt(self, name: Str) -> Bool {
-  claim result == any start: Time { start <= @now and @ledger(name).grant(start) is not none }
+  claim result == @ledger(name).is_in_debt()
 
   begun =
     @grants.all().under(name).from((name, @now - longest_debt)).through((name, @now)).to_list()
@@ -204,16 +204,12 @@ pub State is saved_state.Stored {
       tx.keeps_rule("grants are repaid in time and leave every walk whole", safe_grants)
     proved require kept_safe_grants
 
-    lights_stay = junctions.all_changes(before.junctions, (name, _, _) => {
-      running = before.cycle_shown(name, present) else return true
-      kept = after.cycle_shown(name, present) else return false
-      if running.starts <= present { return kept == running }
-
-      // The corridor is holding green for a cycle that has yet to begin, so only that has to go on.
-      kept.starts > present and kept.corridor_starts == running.corridor_starts
-    })
-
-    tx.guard_rule("a cycle that has begun keeps its lights", lights_stay)
+    lights_stay = junctions.all_changes(
+      before.junctions,
+      (name, _, _) => keeps_lights(before, after, name, present),
+    )
+    kept_lights_stay = tx.keeps_rule("a cycle that has begun keeps its lights", lights_stay)
+    proved require kept_lights_stay
 
     // This reads every timeline, so it's too slow to test at each save as well.
     if not tx.skips_proof {
@@ -223,8 +219,58 @@ pub State is saved_state.Stored {
 }
 
 fn State.cycle_shown(self, name: Str, time: Time) -> ShownCycle? {
+  claim if result is some(cycle) and time >= @now {
+    @junctions.row(name) is some(junction)
+      and Ledger { ..@ledger(name), now: time }.is_running(junction, cycle)
+  }
+
+  claim if grants_are_safe(self) and @junctions.row(name) is not none { result is not none }
+
   signal = try @signal(name, try @junctions.get(name), through: time)
-  signal.shown_at(time)
+  cycle = signal.shown_at(time)
+  prove if time >= @now {
+    Ledger { ..@ledger(name), now: time }.is_running(signal.junction, cycle)
+  } by {
+    the_cycle_shown_is_running(@ledger(name), signal, time)
+  }
+
+  cycle
+}
+
+spec fn is_allowed_change(before: State, after: State, name: Str) -> Bool {
+  before.now <= after.now
+    and grants_are_safe(after)
+    and (every start: Time {
+      if start <= after.now {
+        after.grants.row((name, start)) == before.grants.row((name, start))
+      }
+    })
+    and if before.junctions.row(name) is some(junction) {
+      after.junctions.row(name) is some(next) and after.ledger(name).allows(junction, next)
+    }
+}
+
+fn keeps_lights(before: State, after: State, name: Str, present: Time) -> Bool {
+  claim if present == after.now and is_allowed_change(before, after, name) { result }
+
+  running = before.cycle_shown(name, present) else return true
+  kept = after.cycle_shown(name, present) else return false
+  prove if present == after.now and is_allowed_change(before, after, name) {
+    kept.carries_on(running, present)
+  } by {
+    if before.junctions.row(name) is some(junction) and after.junctions.row(name) is some(next) {
+      an_allowed_change_keeps_the_lights(
+        Ledger { ..before.ledger(name), now: present },
+        after.ledger(name),
+        junction,
+        next,
+        running,
+        kept,
+      )
+    }
+  }
+
+  kept.carries_on(running, present)
 }
 
 // The junctions that were changed or have a new grant.
