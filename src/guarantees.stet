@@ -140,6 +140,7 @@ pub spec fn is_planned(state: State) -> Bool {
     and buses_take_the_first_green(state)
     and fuller_buses_win(state)
     and grants_are_allowed_and_used(state)
+    and grants_are_safe(state)
 }
 
 pub proof fn a_new_store_is_planned() { claim is_planned(State()) }

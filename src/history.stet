@@ -2,7 +2,7 @@
 part proofs/history
 
 import ./guarantees {
-  crossings_are_in_order, is_planned, is_used, passage, timelines_are_whole,
+  crossings_are_in_order, grants_are_safe, is_planned, is_used, passage, timelines_are_whole,
   buses_arrive_before_they_cross, buses_take_the_first_green, fuller_buses_win,
   grants_are_allowed_and_used,
 }

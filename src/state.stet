@@ -193,6 +193,13 @@ pub State is saved_state.Stored {
     kept_crossings_stay = tx.keeps_rule("a crossing that was made stays as it was", crossings_stay)
     proved require kept_crossings_stay
 
+    // Arrivals are worked out from the route, so editing one would change timelines, even past
+    // ones.
+    routes_stay =
+      routes.all_changes(before.routes, (_, was, becomes) => was is none or becomes is none)
+    kept_routes_stay = tx.keeps_rule("a route is never edited", routes_stay)
+    proved require kept_routes_stay
+
     junctions_stay = junctions.all_changes(before.junctions, (_, _, becomes) => becomes is not none)
     kept_junctions_stay = tx.keeps_rule("a junction is never deleted", junctions_stay)
     proved require kept_junctions_stay

@@ -78,6 +78,9 @@ test "the past can't be changed" {
   expect broken_by_planner(state => _ =
       state.departures.update("bus", bus => { bus.crossings = [120] }))
     == "a crossing that was made stays as it was"
+
+  quicker = Route { legs: [RouteLeg { junction: "a", travel_seconds: 34 }] }
+  expect broken_by_planner(state => state.routes.put("B10", quicker)) == "a route is never edited"
 }
 
 test "stored grants are repaid in time and leave every walk whole" {

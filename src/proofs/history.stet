@@ -58,4 +58,11 @@ proof fn a_sweep_leaves_the_plan(before: State, after: State) {
   prove buses_take_the_first_green(after)
   prove grants_are_allowed_and_used(after)
   prove fuller_buses_win(after)
+  prove every name: Text {
+    every start: Time {
+      after.ledger(name).grant(start) == before.ledger(name).grant(start)
+    }
+  }
+
+  prove grants_are_safe(after)
 }
