@@ -2,7 +2,8 @@
 import format
 import json { Json }
 import ../grant { Grant }
-import ../junction { Time }
+import ../guarantees
+import ../junction { Time, is_time }
 import ../signal { Kind }
 import ../state { State }
 import ../timetable { Departure }
@@ -66,8 +67,22 @@ pub data Plan { summary: format.Flat<Summary>, timeline: List<Passage> }
 pub Plan is Json
 
 pub fn Plan.new(state: State, id: Str, departure: Departure) -> Plan {
+  proved require state.departures.row(id) == departure
+  claim state.routes.row(departure.booking.route)?.legs.size == result.timeline.size
+  claim every leg, shown in result.timeline {
+    guarantees.passage(state, id, leg) is some(stored)
+      and is_time(stored.arrives)
+      and shown.junction == stored.junction
+      and shown.arrives_at == in_bogota(stored.arrives)
+      and shown.crosses_at == in_bogota(stored.crosses)
+      and shown.wait_seconds == stored.crosses - stored.arrives
+  }
+
   var timeline = List<Passage>(), left = departure.booking.departs
   for at, leg in state.route_of(departure.booking).legs {
+    invariant timeline.size == at and at <= departure.crossings.size
+    invariant left == if at == 0 { departure.booking.departs } else { departure.crossings[at - 1] }
+
     (arrives, crosses) = (left + leg.travel_seconds, departure.crossings[at])
     timeline.push(Passage {
       junction: leg.junction,
