@@ -175,14 +175,30 @@ pub State is saved_state.Stored {
     kept_only_ahead = tx.keeps_rule("a cycle that has begun keeps its grant", only_ahead)
     proved require kept_only_ahead
 
+    // A change may replace every grant, so this pass also notes the junctions for the next rule.
+    var touched = Set<Text>()
     within_lendable = grants.all_changes(before.grants, ((name, _), _, becomes) => {
       grant = becomes else return true
+      touched.add(name)
       junctions.get(name) is some(junction) and grant.seconds <= junction.lendable
     })
 
     kept_within_lendable =
       tx.keeps_rule("a new grant is within the lendable seconds", within_lendable)
     proved require kept_within_lendable
+
+    _ = junctions.all_changes(before.junctions, (name, _, _) => {
+      touched.add(name)
+      true
+    })
+
+    // The proof can't see what's in `touched`, so it's told when that's empty.
+    lends_as_before = junctions.all_changes(before.junctions, (_, _, _) => false)
+      and grants.all_changes(before.grants, (_, _, becomes) => becomes is none)
+    safe_grants = lends_as_before or after.grants_fit(touched)
+    kept_safe_grants =
+      tx.keeps_rule("grants are repaid in time and leave every walk whole", safe_grants)
+    proved require kept_safe_grants
 
     crossings_stay = departures.all_changes(before.departures, (_, was, becomes) => {
       (some(earlier), some(later)) = (was, becomes) else return true
@@ -193,8 +209,7 @@ pub State is saved_state.Stored {
     kept_crossings_stay = tx.keeps_rule("a crossing that was made stays as it was", crossings_stay)
     proved require kept_crossings_stay
 
-    // Arrivals are worked out from the route, so editing one would change timelines, even past
-    // ones.
+    // Arrivals are worked out from the route, so an edit would change even past timelines.
     routes_stay =
       routes.all_changes(before.routes, (_, was, becomes) => was is none or becomes is none)
     kept_routes_stay = tx.keeps_rule("a route is never edited", routes_stay)
@@ -203,13 +218,6 @@ pub State is saved_state.Stored {
     junctions_stay = junctions.all_changes(before.junctions, (_, _, becomes) => becomes is not none)
     kept_junctions_stay = tx.keeps_rule("a junction is never deleted", junctions_stay)
     proved require kept_junctions_stay
-
-    lends_as_before = junctions.all_changes(before.junctions, (_, _, _) => false)
-      and grants.all_changes(before.grants, (_, _, becomes) => becomes is none)
-    safe_grants = lends_as_before or after.grants_fit(touched_junctions(before, after))
-    kept_safe_grants =
-      tx.keeps_rule("grants are repaid in time and leave every walk whole", safe_grants)
-    proved require kept_safe_grants
 
     lights_stay = junctions.all_changes(
       before.junctions,
@@ -280,24 +288,7 @@ fn keeps_lights(before: State, after: State, name: Str, present: Time) -> Bool {
   kept.carries_on(running, present)
 }
 
-// The junctions that were changed or have a new grant.
-fn touched_junctions(before: State, after: State) -> Set<Text> {
-  var touched = Set<Text>()
-  _ = after.junctions.all_changes(before.junctions, (name, _, _) => {
-    touched.add(name)
-    true
-  })
-
-  _ = after.grants.all_changes(before.grants, ((name, _), _, becomes) => {
-    if becomes is not none { touched.add(name) }
-    true
-  })
-
-  touched
-}
-
-// A Signal only takes loans that are safe, so this enters each junction's stored grants in a new
-// one.
+// A Signal only takes loans that are safe, so this enters each junction's grants in a new one.
 fn State.grants_fit(self, names: Set<Text>) -> Bool {
   claim if grants_are_safe(self) { result }
 
