@@ -307,7 +307,27 @@ test "cycles are listed from any time in a changeover, with the grants that come
   })
 }
 
-test "through any retimings, every cycle runs whole and every bus crosses on green" (seed: u64) {
+// Cancels or recounts the bus that was booked last, unless it has finished.
+fn change_latest(planner: TestClient, edit buses: List<Text>, edit rng: random.Rng) {
+  path = "/departures/{buses[buses.size - 1]}"
+  is_cancelled = rng.below(3) == 0
+  reply = if is_cancelled {
+    planner.delete(path)
+  } else {
+    planner.patch(path, json.object().put("passengers", rng.below(4)).finish())
+  }
+
+  if reply.status() != 200 {
+    expect reply.text_at("error") == "finished"
+    expect planner.get(path).text_at("finishes_at") <= times.in_bogota(Clock.now().seconds())
+  } else if is_cancelled {
+    _ = buses.pop()
+  }
+}
+
+test "through any changes, cycles run whole, debts are repaid and buses cross on green" (
+  seed: u64,
+) {
   set_time_limit(5m)
   with_server(() => {
     (elena, pablo) = open_corridor()
@@ -321,6 +341,8 @@ test "through any retimings, every cycle runs whole and every bus crosses on gre
         continue
       }
 
+      if not buses.is_empty() and rng.below(2) == 0 { change_latest(pablo, edit buses, edit rng) }
+
       timing = any_junction(edit rng)
       reply = elena.put("/junctions/calle-45", form_for(timing))
       if reply.status() == 200 {
@@ -332,6 +354,7 @@ test "through any retimings, every cycle runs whole and every bus crosses on gre
 
     for _ in 0..4 { watcher.watch(elena, seconds: 30) }
     watcher.expect_whole_walks_and_clearances()
+    watcher.expect_debts_to_be_repaid()
     for id in buses {
       crosses = pablo.get("/departures/{id}").text_at("timeline.0.crosses_at")
       expect watcher.saw_corridor_green(time.parse(crosses) else panic("it's a time"))
@@ -470,6 +493,23 @@ test "the fullest bus wins when planners book at the same time" {
     planners = [open_corridor().1, hire("paula", "planner"), hire("pedro", "planner")]
     replies = simulate(only: [], () => tasks.map_index(3, i => book_rival(planners[i], i)))
     expect_fullest_rival_wins(planners[0], replies)
+  })
+}
+
+test "a recount, a cancellation and a lower limit at the same time give one plan" {
+  with_server(() => {
+    (elena, pablo) = open_corridor()
+    (loser, winner) = (book(pablo, "07:00:00", 80), book(pablo, "06:59:56", 160))
+    third = book(pablo, "06:59:58", 40)
+    replies = simulate(only: [], () => tasks.map_index(3, change => match change {
+      0 => pablo.patch("/departures/{third}", `{"passengers":81}`)
+      1 => pablo.delete("/departures/{winner}")
+      else => elena.put("/junctions/calle-53", junction_form(lendable: 5))
+    }))
+
+    expect replies.all(reply => reply.status() == 200)
+    expect crossings(pablo, third) == ["07:00:33", "07:01:13"]
+    expect crossings(pablo, loser) == ["07:01:00", "07:01:55"]
   })
 }
 

@@ -39,6 +39,18 @@ pub fn Watcher.expect_whole_walks_and_clearances(self) {
   }
 }
 
+// Adds up what the cross street has lost and gained, going by the length of its green alone.
+pub fn Watcher.expect_debts_to_be_repaid(self) {
+  var due = Deque<Int>()  // For each second that's owed, the last cycle that may repay it.
+  for at, (cycle, timing) in @seen {
+    lent = timing.cross.green - cycle.cross_green.seconds
+    expect lent <= timing.lendable
+    for _ in 0..lent { due.push_back(at + timing.repay_within) }
+    for _ in 0..-lent { expect due.pop_front() is not none }
+    expect due.all(last => last > at)
+  }
+}
+
 pub fn Watcher.saw_corridor_green(self, time: Moment) -> Bool {
   @seen.any(((cycle, _)) => cycle.corridor_green.from <= time < cycle.corridor_green.ends())
 }
