@@ -90,7 +90,7 @@ pub type Signal {
   cycles: Map<Int, Cycle>,                             // A cycle that isn't here is a usual one.
   pub readonly loans: ProofOnly<SpecMap<Time, Loan>>,  // by the start of the cycle that lends
 }
-  claim every _, cycle in @cycles { cycle.is_safe_at(@junction) }
+  claim every number: Int { cycle_in(@cycles, number).is_safe_at(@junction) }
   claim every start: Time {
     if @loans.get(start) is some(loan) {
       @junction.start(loan.cycle) == start
@@ -278,6 +278,8 @@ pub proof fn a_retiming_leaves_the_lights_that_have_begun(
 
   spec cycle = before.junction.cycle_at(now)
   cycles_are_in_step(before.junction, now)
+  nothing_is_owed_without_loans(before, cycle, before.junction.repay_within)
+  prove before.cycle(cycle).lent() == 0 and before.cycle(cycle).repaid() == 0
   prove before.cycle(cycle).shift is :usual
   prove after.junction.changeover is some(changeover) and now < changeover.takes_effect
   prove after.junction.changeover is some(changeover)
