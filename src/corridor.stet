@@ -110,12 +110,7 @@ pub fn Corridor.trips(self, state: State, departures: [(Text, Departure)]) -> Li
   claim @are_trips_of(state, result, departures)
 
   var trips = List<Trip>(), routes = Map<Text, List<Leg>>()
-  for done, (id, departure) in departures {
-    invariant trips.size == done
-    invariant every bus in 0..done {
-      trips[bus].id == departures[bus].0 and @is_trip_of(state, trips[bus], departures[bus].1)
-    }
-
+  for (id, departure) in departures {
     invariant every name: Text {
       if routes.get(name) is some(known) {
         state.routes.row(name) is some(route) and @has_legs(route, known)

@@ -157,8 +157,5 @@ pub proof fn crossings_are_in_order(
   claim departure.crossings[leg] <= departure.crossings[later]
   decreases later
 
-  if leg < later {
-    crossings_are_in_order(state, id, departure, leg, later - 1)
-    prove passage(state, id, later) is some(it) and it.crosses >= it.arrives
-  }
+  if leg < later { crossings_are_in_order(state, id, departure, leg, later - 1) }
 }

@@ -135,7 +135,6 @@ pub spec fn Junction.has_timing_of(self, other: Junction) -> Bool {
 pub fn Junction.is_timed_like(self, other: Junction) -> Bool {
   claim result == @has_timing_of(other)
 
-  prove other.place(other.first_cycle).1 == 0 and @place(@first_cycle).1 == 0
   prove every time: Int {
     if @has_phases_of(other) and (@first_cycle - other.first_cycle) % @cycle_length() == 0 {
       @place(time).1 == other.place(time).1

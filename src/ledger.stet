@@ -3,7 +3,7 @@ part proofs/ledger
 
 import server/store
 import ./grant { Grant, no_debt_outlasts_the_longest }
-import ./junction { Junction, Time, cycles_are_in_step, is_time, longest_debt }
+import ./junction { Junction, Time, is_time, longest_debt }
 import ./signal { Kind, Loan, ShownCycle, Signal, loan_in, owed_in }
 
 pub data Ledger { grants: store.Table<(Text, Time), Grant>, name: Text, now: Time }

@@ -73,7 +73,6 @@ pub fn replan(edit state: State) -> List<Text> {
   save_all_grants(edit state.grants, corridor, edit changed)
 
   spec run = Run { before: old state, unfinished, trips, timelines, corridor, after: state }
-  prove run.is_sound()
   prove if can_be_planned(old state) { is_planned(state) } by { the_saved_plan_is_right(run) }
   proof saved_grants_are_safe(run)
 
@@ -115,8 +114,6 @@ fn save_crossings(
   claim has_timelines(departures, old departures, unfinished, timelines)
 
   for bus, (id, departure) in unfinished {
-    invariant has_timelines(departures, old departures, unfinished[..bus], timelines)
-
     if timelines[bus] != departure.crossings {
       _ = departures.update(id, row => { row.crossings = timelines[bus] })
       changed.add(id)

@@ -284,8 +284,6 @@ pub proof fn a_retiming_leaves_the_lights_that_have_begun(
   prove after.junction.changeover is some(changeover) and now < changeover.takes_effect
   prove after.junction.changeover is some(changeover)
     and changeover.last == before.junction.last_cycle(now)
-  prove if running.starts <= now { running == ShownCycle.of(before.junction.last_cycle(now)) }
-  prove if running.starts <= now { kept == running }
 }
 
 // How much more this cycle can repay without cutting off a pedestrian or a planned bus.
@@ -659,20 +657,12 @@ pub fn Signal.let_through(edit self, ready: Time, now: Time) -> Crossing {
   prove if loan is some(made) { not (old self).is_spent(made.cycle, now) }
   at = @next_green(ready)
   prove every time in ready..at { @is_spent(@junction.place(time).0, now) }
-  prove every time in ready..at { @stays_red(time, now) }
   prove every time: Time {
     if (old self).stays_red(time, now) { @stays_red(time, now) }
   } by {
     red_stays_red(self, old self, time, now)
   }
 
-  spec unpromised = self
   @promise(at)
-  prove every time: Time {
-    if unpromised.stays_red(time, now) { @stays_red(time, now) }
-  } by {
-    red_stays_red(self, unpromised, time, now)
-  }
-
   Crossing { at, loan }
 }

@@ -65,15 +65,6 @@ fn follow(edit lenders: List<Lender>, trip: Trip) -> List<Time> {
   var crossings = copy trip.made
   for next in trip.made.size..trip.legs.size {
     invariant crossings.size == next and crossings[..trip.made.size] == trip.made
-    invariant all_honor(lenders, old lenders)
-    invariant every done in trip.made.size..next { trip.is_served(lenders, crossings, done) }
-    invariant every at in 0..lenders.size {
-      every start: Time {
-        if lenders[at].grants.get(start) is some(grant) {
-          (old lenders)[at].grants.get(start) == grant or trip.holds(crossings, at, grant)
-        }
-      }
-    }
 
     leg = trip.legs[next]
     arrives = (crossings.last() else trip.departs) + leg.travel

@@ -80,7 +80,6 @@ pub fn Plan.new(state: State, id: Str, departure: Departure) -> Plan {
 
   var timeline = List<Passage>(), left = departure.booking.departs
   for at, leg in state.route_of(departure.booking).legs {
-    invariant timeline.size == at and at <= departure.crossings.size
     invariant left == if at == 0 { departure.booking.departs } else { departure.crossings[at - 1] }
 
     (arrives, crosses) = (left + leg.travel_seconds, departure.crossings[at])

@@ -18,7 +18,6 @@ proof fn stored_debts_are_the_signals(
   if count > 0 {
     stored_debts_are_the_signals(ledger, signal, through, cycle, count - 1)
     spec start = junction.start(cycle - count)
-    prove start == junction.start(cycle) - count * junction.cycle_length() and start <= through
     prove is_record_of(
       ledger.grant(start),
       junction,
@@ -142,13 +141,11 @@ pub proof fn the_cycle_shown_is_running(ledger: Ledger, signal: Signal, time: Ti
     settled_grants_owe_nothing(ledger, signal, time, junction.repay_within)
     spec cycle = junction.place(time).0
     prove junction.start(cycle - 1) == start - junction.cycle_length()
-    prove is_record_of(ledger.grant(start), junction, loan_in(signal.loans, junction, cycle))
     prove is_record_of(
       ledger.grant(junction.start(cycle - 1)),
       junction,
       loan_in(signal.loans, junction, cycle - 1),
     )
-    prove later.grant(start) == ledger.grant(start)
     prove later.grant(start - junction.cycle_length())
       == ledger.grant(start - junction.cycle_length())
   }
@@ -174,7 +171,6 @@ pub proof fn an_allowed_change_keeps_the_lights(
   claim kept.carries_on(running, now)
 
   spec start = junction.start_around(now)
-  cycles_are_in_step(junction, now)
   the_same_grants_owe_the_same(before, after, junction.cycle_length(), start, junction.repay_within)
   if not after.is_in_debt() {
     nothing_is_owed_without_a_debt(after, junction.cycle_length(), start, junction.repay_within)

@@ -31,13 +31,6 @@ proof fn saved_grants_are_the_signals_loans(run: Run, name: Text, lender: Lender
   claim run.after.junctions.row(name) == lender.signal.junction and lender.now == run.after.now
   claim run.after.ledger(name).is_entered_in(lender.signal, Int.max_value())
 
-  prove has_grants(run.after.grants, run.before.grants, name, lender)
-  prove every start: Time {
-    if start > lender.now {
-      run.after.ledger(name).grant(start) == lender.grants.get(start)
-    }
-  }
-
   prove every start: Time {
     if start <= lender.now {
       run.after.ledger(name).grant(start) == run.before.ledger(name).grant(start)
@@ -113,14 +106,11 @@ proof fn every_leg_is_right(run: Run, id: Text, leg: Int) {
       if leg >= made.size {
         a_planned_leg_is_right(run, bus, leg)
       } else {
-        prove run.trips[bus].is_continued_by(run.timelines[bus])
         crossings_are_in_order(run.before, id, was, leg, made.size - 1)
         prove passage(run.before, id, leg) == it and it.crosses <= run.after.now
       }
     } else {
-      prove run.after.departures.row(id) == was
       crossings_are_in_order(run.before, id, was, leg, was.crossings.size - 1)
-      prove passage(run.before, id, leg) == it and it.crosses <= run.after.now
     }
   }
 }

@@ -42,10 +42,7 @@ proof fn repayments_need_room(signal: Signal, loan: Loan, count: Int) {
   require loan.cycle + count <= Int.max_value()
   claim loan.repayments[..count].sum() <= signal.room_after(loan.cycle, count)
 
-  if count > 0 {
-    repayments_need_room(signal, loan, count - 1)
-    prove loan.repaid_in(loan.cycle + count) == loan.repayments[count - 1]
-  }
+  if count > 0 { repayments_need_room(signal, loan, count - 1) }
 }
 
 pub spec fn Signal.has_every_loan_of(self, other: Signal) -> Bool {
@@ -82,9 +79,6 @@ pub proof fn a_missing_loan_fits(partial: Signal, whole: Signal, start: Time, lo
   }
 
   prove partial.cycle(loan.cycle).shift is :usual
-  prove every number: Int {
-    if partial.cycle(number).shift is :lends(_, _) { whole.cycle(number).repaid() == 0 }
-  }
 
   prove every number: Int { loan.repaid_in(number) <= partial.room_to_repay(number) }
 }
