@@ -83,6 +83,21 @@ test "the past can't be changed" {
   expect broken_by_planner(state => state.routes.put("B10", quicker)) == "a route is never edited"
 }
 
+test "a cycle and a crossing are in the past from their first second" {
+  early = each(0, 1)
+  var state = after_a_crossing()
+  state.now = 60 - early
+  expect broken_rule(state, "pablo", after => after.grants.remove(("a", 60)))
+    == if early == 0 { "a cycle that has begun keeps its grant" } else { none }
+
+  state.now = 95 - early
+  broken = broken_rule(state, "pablo", after => {
+    _ = after.departures.update("bus", bus => { bus.crossings = [120] })
+  })
+
+  expect broken == if early == 0 { "a crossing that was made stays as it was" } else { none }
+}
+
 test "stored grants are repaid in time and leave every walk whole" {
   rule = "grants are repaid in time and leave every walk whole"
   expect broken_by_planner(state => state.grants.put(("a", 180), longer_green(180, 6, [6]))) is none

@@ -26,6 +26,11 @@ pub data Departure { booking: Booking, crossings: List<Time> }
 pub fn Departure.finishes(self) -> Time { @crossings.last() else @booking.departs }
 
 pub fn Departure.crossings_made(self, now: Time) -> [Time] {
+  claim result.is_prefix_of(@crossings)
+  claim if @crossings.is_sorted() {
+    every leg, crossing in @crossings { (leg < result.size) == (crossing <= now) }
+  }
+
   @crossings[..@crossings.partition_point(crossing => crossing <= now)]
 }
 
