@@ -411,6 +411,33 @@ test "a junction's cycles show the borrowed green and its repayment" {
   })
 }
 
+test "a repayment is shown in the cycles that the fuller buses leave room in" {
+  with_server(() => {
+    (_, pablo) = open_corridor()
+    (fuller, expected) =
+      each(("07:00:52", "2 at 07:01:00, 4 at 07:02:00"), ("07:00:54", "6 at 07:02:00"))
+    _ = book(pablo, fuller, 160)
+    plan = pablo.get("/departures/{book(pablo, "07:00:00", 80)}")
+    path = "timeline.0.grant.repayments"
+    shown = List.filled_by(plan.int_at("{path}.size"), i => {
+      "{plan.int_at("{path}.{i}.seconds")} at {plan.text_at("{path}.{i}.cycle_starts_at")[11..19]}"
+    })
+
+    expect shown.join(", ") == expected
+  })
+}
+
+test "a timeline shows a grant only for a crossing in its borrowed seconds" {
+  with_server(() => {
+    (_, pablo) = open_corridor()
+    _ = book(pablo, "07:00:20", 160)
+    (departs, is_borrowed) = each(("07:00:24", true), ("07:00:25", false), ("06:59:54", false))
+    plan = pablo.get("/departures/{book(pablo, departs, 80)}")
+    expect plan.int_at("timeline.0.wait_seconds") == 0
+    expect plan.json_at("timeline.0").contains("grant") == is_borrowed
+  })
+}
+
 test "a cancelled bus's debt is still repaid if its cycle had begun, and its later grants go" {
   with_server(() => {
     (elena, pablo) = open_corridor()
