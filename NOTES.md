@@ -6,6 +6,9 @@
   corridor's walk during a hold can end that green sooner than the earlier walk would have allowed.
 - **Is moving `cycle_starts_at` by a whole number of cycles a retiming?** For now it isn't, since it
   names the same timing. It's never refused as `still_repaying`, and leaves `takes_effect_at` as it was.
+- **Should the service record the time between changes?** For now it only saves the time with each
+  change to a junction or a departure. If the machine's clock is set back, a cycle that ran since the
+  last change looks as if it hasn't begun, and the next change may plan it again.
 
 ## Rules that must always hold
 1. No walk or clearance is ever cut short, on either street, even across a retiming.
@@ -16,7 +19,7 @@
    repaying one that has.
 5. A timeline can be driven: the bus crosses each junction on a green that the junction's cycles
    show, and each arrival follows from the crossing before it, whatever grants it has won or lost
-   since it was booked.
+   since it was booked. A cycle that hasn't begun lends only to a bus that's to cross in those seconds.
 6. The past stays as it was. A cycle that has begun keeps its grant and is still repaid, even if
    the bus is cancelled. A retiming never changes its lights.
 7. Only engineers change junctions, and only planners change routes and departures.
@@ -39,7 +42,8 @@
   whole second.
 - Any planner may change or cancel any departure until it crosses its last junction (409 `finished`).
   A cancelled departure is deleted, though a grant that it keeps still shows its id.
-- If the machine's clock is set back, the service's time stands still until the clock catches up.
+- If the machine's clock is set back to before the last change to a junction or a departure, the
+  service's time stands still at that change until the clock catches up.
 - Departures and grants are kept for 30 days, counted back from the last change to a junction or a
   departure, and then deleted.
 - Sizes: a name has 1 to 64 ASCII letters, digits and hyphens. A green, walk or clearance is at most

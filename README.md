@@ -103,28 +103,50 @@ server used under 400 MB. So load a day's buses with `/timetables`. NOTES.md has
 
 ## What's checked
 
-**Proved,** for any junction and any buses. The proofs leave out times so large that they overflow,
-which the API refuses.
-- No grant or repayment takes either street's green below its walk, or changes a clearance.
-- Across a retiming too, each cycle's greens last for the walks of the timing that it runs in, and
-  each is followed by its whole clearance.
-- Retiming a junction that owes nothing leaves the running cycle as it was, or lets the hold go on.
-  The new timing takes effect at the first of its cycle starts that it can, and nothing is lent
-  until then.
-- Each second that a cross street lends comes back to its green within the set number of cycles,
-  and no cycle both lends and repays.
-- A new grant is within the lendable seconds, is in a cycle that hasn't begun, and gets its bus
-  across that junction sooner.
-- A bus is planned through each junction ahead of it on a green of that junction's cycles, which may
-  be a hold, and no sooner than it can get there.
-- Planning a bus never turns red a second at which a bus planned before it crosses.
+**Proved of the stored data, after every route and job.** src/guarantees.stet states these. Nothing
+tests them as the server runs, and the proof starts from an empty store.
+- Every timeline has a crossing for each leg, no sooner than the bus arrives from the one before.
+- At each junction ahead, the bus crosses on the first green that the stored grants give it. So when
+  it wins or loses a grant, all its later arrivals follow.
+- No bus waits in a cycle that lends to an emptier bus, or to one as full with a later id, unless that
+  cycle has begun.
+- A grant in a cycle that hasn't begun is within the junction's lendable seconds, and its bus crosses
+  in the borrowed green. None is left over from an earlier timeline.
 
-**Checked at every save:** the stored grants leave every walk whole and are repaid in time, past
-grants and crossings are unchanged, a change to a junction leaves the lights of its running cycle or
-its hold alone, and the change was made by the right role.
+**Proved for every route and job, and also checked at each save.** These are in `State.rules`.
+- The stored grants are repaid in full within the set number of cycles, and leave every walk whole.
+  No cycle both lends and repays, and a new grant is within the lendable seconds.
+- A cycle that has begun keeps its grant, and a departure keeps the crossings that it has made, for as
+  long as they're stored. No route is edited, and no junction is deleted.
+- A change to a junction leaves the lights of its running cycle as they were, or lets its hold go on.
+- The change was made by the right role.
 
-**Only tested:** that fuller buses are planned first, that each gets the best grant left, that a bus
-that loses one is planned again, and that the plan is stored as it was worked out. Those are compared
-with a slow, separate planner on random corridors, through random retimings. Which changes count as
-a retiming, the refusal while a junction repays, the replies (including the list of cycles), who may
-read, simultaneous bookings, crashes and the largest timetable are tested through the server.
+**Proved of the planner and the lights,** for any junction and any buses.
+- Every unfinished bus is planned again, fullest first. Planning one never takes away the green on
+  which an earlier one crosses, even to repay a loan.
+- A bus gets the best grant left when its turn comes: no other gets it across that junction sooner,
+  or as soon with fewer seconds. It only borrows if that helps, and only in a cycle that hasn't begun.
+- Each cycle's greens last for the walks of the timing that it runs in, and each is followed by its
+  whole clearance, across a retiming too. The cross street's green is shorter by exactly what the
+  cycle lends, and longer by what it repays.
+- A loan reads back from the store as it was made. A junction's lights are worked out from exactly
+  those stored grants that aren't yet repaid, and it's in debt just when one of those has begun.
+- A change is a retiming just when it alters a phase or `repay_within_cycles`, or moves the cycles'
+  starts. The new timing takes effect at the first of its cycle starts that it can, and nothing is
+  lent until then.
+- The timeline that's built for a reply has the stored junctions, arrivals, crossings and waits.
+
+The proofs take the store library's word for what its tables do. They leave out times so large that
+they overflow, which the API refuses, and don't show that a request is accepted or never panics.
+
+**Only tested:**
+- That valid requests are accepted and stored as they were sent, that others get the right refusal,
+  and who may read.
+- That ids are in the order of booking, that a debt is repaid as early as there's room, and that old
+  rows do get deleted.
+- The rest of each reply: how times are written, how a grant and its repayments are shown, which grant
+  a timeline shows, which cycles are listed, and `replanned`.
+- Simultaneous changes, crashes and the largest timetable.
+
+The whole plan is also compared with a slow, separate planner on random corridors, through bookings,
+recounts, cancellations and retimings. Another test watches the API's lights through such changes.
