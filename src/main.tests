@@ -239,6 +239,44 @@ test "a retiming during a hold replaces the waiting one, and the hold goes on" {
   })
 }
 
+// A cycle of 37 seconds, whose corridor green and walk are both 7.
+fn brisk_form(starts: Str) -> Text {
+  junction_form().replace("00:00:00", starts).replace(`"green":30,"walk":20`, `"green":7,"walk":7`)
+}
+
+test "a retiming during a hold lets the people who began to cross with it finish" {
+  with_server(() => {
+    (elena, _) = open_corridor()
+    _ = retime(elena, now: "07:00:35", starts: "07:00:35")
+
+    // The hold's walk of 20 seconds ends at 07:01:20, even if another timing came in between.
+    set_clock("07:01:00")
+    if each(false, true) {
+      expect elena.put("/junctions/calle-45", brisk_form("07:01:30")).status() == 200
+      kill()
+      start([])
+    }
+
+    (starts, expected) = each(
+      ("07:01:02", "07:01:39: corridor 07:01:00 for 46, cross 07:01:49 for 24"),
+      ("07:01:12", "07:01:49: corridor 07:01:00 for 56, cross 07:01:59 for 24"),
+      ("07:01:13", "07:01:13: corridor 07:01:00 for 20, cross 07:01:23 for 24"),
+    )
+    expect elena.put("/junctions/calle-45", brisk_form(starts)).status() == 200
+    expect cycles(elena, 1) == [expected]
+  })
+}
+
+test "a shorter walk counts for a hold that has yet to begin" {
+  with_server(() => {
+    (elena, _) = open_corridor()
+    _ = retime(elena, now: "07:00:35", starts: "07:00:35")
+    set_clock("07:00:59")
+    expect elena.put("/junctions/calle-45", brisk_form("07:01:02")).status() == 200
+    expect cycles(elena, 2)[1] == "07:01:02: corridor 07:01:00 for 9, cross 07:01:12 for 24"
+  })
+}
+
 test "a cycle that followed a hold keeps its early green through the next retiming" {
   with_server(() => {
     (elena, _) = open_corridor()
