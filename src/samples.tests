@@ -12,9 +12,12 @@ pub const minute_junction = Junction {
   repay_within: 2,
 }
 
-// Short cycles, so that buses and repayments often get in each other's way.
+// Short cycles, so that buses and repayments often get in each other's way. Some have a
+// corridor walk that's longer than another's whole cycle.
 pub fn any_junction(edit rng: random.Rng) -> Junction {
-  corridor = Phase { green: 3 + rng.below(6), walk: 1 + rng.below(3), clearance: rng.below(3) }
+  extra = if rng.below(3) == 0 { rng.below(25) } else { 0 }
+  (green, walk) = (3 + rng.below(6) + extra, 1 + rng.below(3) + extra)
+  corridor = Phase { green, walk, clearance: rng.below(3) }
   cross = Phase { green: 3 + rng.below(8), walk: 1 + rng.below(3), clearance: rng.below(3) }
   Junction {
     first_cycle: rng.below(100),

@@ -1,4 +1,5 @@
-import ./samples { minute_junction }
+import random
+import ./samples { any_junction, minute_junction }
 
 fn longer(cycle: Int, seconds: Int, take repayments: List<Int>) -> Loan {
   Loan { cycle, kind: :longer_green, seconds, repayments }
@@ -88,4 +89,21 @@ test "a cycle that has begun doesn't lend" {
   var signal = Signal(minute_junction)
   expect signal.let_through(30, now: 0) == Crossing { at: 60, loan: none }
   expect signal.let_through(30, now: -1).at == 30
+}
+
+test "through any retimings, the corridor's green lasts for the walk that it began with" (
+  seed: u64,
+) {
+  var rng = random.new(seed), junction = any_junction(edit rng)
+  var walk_ends: Time? = none  // for those who are crossing with the corridor's green
+  var was_green = true
+  for now in 0..300 {
+    cycle = Signal(junction).shown_at(now)
+    is_green = cycle.corridor_starts <= now < cycle.corridor_ends
+    if is_green and not was_green { walk_ends = now + junction.corridor.walk }
+    if walk_ends is some(ends) and now < ends { expect is_green }
+    was_green = is_green
+
+    while rng.below(6) == 0 { junction = junction.changed_to(any_junction(edit rng), now) }
+  }
 }

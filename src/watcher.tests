@@ -12,6 +12,7 @@ fn Green.ends(self) -> Moment { @from + 1s * @seconds }
 pub data Watcher {
   timing: Junction,                    // The one that the engineers last entered.
   seen: List<(Cycle, Junction)> = [],  // Each with the timing in which it began.
+  walks: Map<Moment, Int> = Map(),     // The corridor's walk as each of its greens began.
 }
 
 // Lets up to 30 seconds pass, in which nobody changes anything.
@@ -19,6 +20,9 @@ pub fn Watcher.watch(edit self, client: TestClient, seconds: Int) {
   listing = json.decode<Listing>(client.get("/junctions/calle-45/cycles?limit=8").body)
   scenarios.move_clock(1s * seconds)
   for cycle in listing.cycles {
+    began = cycle.corridor_green.from
+    if began <= Clock.now() and not @walks.has(began) { @walks[began] = @timing.corridor.walk }
+
     if @seen.last() is some((running, _)) and cycle.starts_at <= running.starts_at {
       expect cycle == running
     } else if cycle.starts_at <= Clock.now() {
@@ -31,6 +35,7 @@ pub fn Watcher.expect_whole_walks_and_clearances(self) {
   for at, (cycle, timing) in @seen {
     (corridor, cross) = (cycle.corridor_green, cycle.cross_green)
     expect corridor.seconds >= timing.corridor.walk
+    expect corridor.seconds >= (@walks.get(corridor.from) else panic("the green has begun"))
     expect cross.from - corridor.ends() == 1s * timing.corridor.clearance
     expect cross.seconds >= timing.cross.walk
     if @seen.get(at + 1) is some((next, _)) {
