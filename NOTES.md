@@ -1,9 +1,10 @@
 # Notes
 
 ## Open questions for the owner
-- **Which walk does a hold owe, if the timing that it waits for is replaced?** For now it's the newest
-  timing's, since the hold is the start of that timing's first green. So an engineer who lowers the
-  corridor's walk during a hold can end that green sooner than the earlier walk would have allowed.
+- **May a retiming wait for the people who began to cross with a hold?** Two of your rules disagree if
+  the corridor's green is shortened early in a hold: that no walk is ever cut short, and that a timing
+  takes effect at its next cycle start. For now the walk wins, and the timing waits whole cycles, so
+  the cross street waits longer. The alternative can end a 20-second walk after a few seconds.
 - **Is moving `cycle_starts_at` by a whole number of cycles a retiming?** For now it isn't, since it
   names the same timing. It's never refused as `still_repaying`, and leaves `takes_effect_at` as it was.
 - **Should the service record the time between changes?** For now it only saves the time with each
@@ -12,6 +13,7 @@
 
 ## Rules that must always hold
 1. No walk or clearance is ever cut short, on either street, even across a retiming.
+   A green lasts for the walk that was in force when it began, and so does a hold.
 2. Every second borrowed from a cross street is repaid within the junction's set number of cycles.
    A cycle that repays doesn't lend, so a debt is never rolled over.
 3. A cycle never lends more seconds than the engineers allowed when it began.

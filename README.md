@@ -74,6 +74,8 @@ retiming, which never cuts into a cycle:
   while it's still to come, and otherwise null.
 - Another retiming before then replaces the waiting one, and the running cycle or the hold goes on
   until the newest takes effect.
+- A hold that has begun keeps its walk. If a new timing would end the corridor's green sooner than
+  that, it waits for the first of its cycle starts that wouldn't.
 
 ## The API
 
@@ -118,7 +120,8 @@ tests them as the server runs, and the proof starts from an empty store.
   No cycle both lends and repays, and a new grant is within the lendable seconds.
 - A cycle that has begun keeps its grant, and a departure keeps the crossings that it has made, for as
   long as they're stored. No route is edited, and no junction is deleted.
-- A change to a junction leaves the lights of its running cycle as they were, or lets its hold go on.
+- A change to a junction leaves the lights of its running cycle as they were, or lets its hold go on
+  with the walk that it began with.
 - The change was made by the right role.
 
 **Proved of the planner and the lights,** for any junction and any buses.
@@ -129,6 +132,8 @@ tests them as the server runs, and the proof starts from an empty store.
 - Each cycle's greens last for the walks of the timing that it runs in, and each is followed by its
   whole clearance, across a retiming too. The cross street's green is shorter by exactly what the
   cycle lends, and longer by what it repays.
+- The green that's shown during a hold lasts for the hold's walk. That rests on a check that runs
+  whenever a junction is changed.
 - A loan reads back from the store as it was made. A junction's lights are worked out from exactly
   those stored grants that aren't yet repaid, and it's in debt just when one of those has begun.
 - A change is a retiming just when it alters a phase or `repay_within_cycles`, or moves the cycles'

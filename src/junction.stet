@@ -48,7 +48,14 @@ pub fn LastCycle.ends(self) -> Time { @starts + @corridor.length() + @cross.leng
 // How the lights get to a new timing:
 //
 //     | last cycle | hold, in which the corridor has green | first cycle of the new timing |
-pub data Changeover { last: LastCycle, takes_effect: Time } where last.ends() <= takes_effect
+pub data Changeover {
+  last: LastCycle,
+  takes_effect: Time,
+  hold_walk: Walk? = none,  // The walk that the hold began with, if that timing has been replaced.
+} where last.ends() <= takes_effect
+
+// The corridor's green goes on from the hold into the first cycle, and mustn't end before this.
+pub fn Changeover.walk_ends(self) -> Time { @last.ends() + (@hold_walk else 0) }
 
 pub data Junction {
   first_cycle: Time,  // When cycle 0 starts. Earlier cycles have negative numbers.
@@ -61,6 +68,7 @@ pub data Junction {
   where lendable <= cross.spare(),
     if changeover is some(latest) {
       (latest.takes_effect - first_cycle).floor_mod(corridor.length() + cross.length()) == 0
+        and latest.takes_effect + corridor.green >= latest.walk_ends()
     }
 
 pub fn Junction.cycle_length(self) -> Int { @corridor.length() + @cross.length() }
@@ -162,6 +170,13 @@ pub fn Junction.hold_before(self, cycle_start: Time) -> Time? {
   if changeover.takes_effect == cycle_start { changeover.last.ends() } else { none }
 }
 
+// The walk that the hold began with, if the corridor is holding green at this time.
+pub fn Junction.hold_walk_at(self, time: Time) -> Walk? {
+  waiting = try @changeover_at(time)
+  if time < waiting.last.ends() { return none }
+  waiting.hold_walk else @corridor.walk
+}
+
 // The corridor's and the cross street's turns in the cycle with this start.
 pub spec fn Junction.phases_at(self, cycle_start: Int) -> (Phase, Phase) {
   if @changeover is some(changeover) and cycle_start < changeover.takes_effect {
@@ -212,17 +227,22 @@ pub fn Junction.changed_to(self, wanted: Junction, now: Time) -> Junction {
   claim if wanted.is_timed_like(self) { result.changeover == @changeover }
 
   claim if not wanted.is_timed_like(self) { result.waits_for(self, now) }
+  claim result.hold_walk_at(now) == @hold_walk_at(now)
 
-  // A new timing takes effect at the first of its cycle starts that it can.
+  // A new timing takes effect at the first of its cycle starts that it can. The one before it has
+  // passed, or would cut into the last cycle, or would end the hold's green before its walk.
   claim if not wanted.is_timed_like(self) {
     result.changeover is some(changeover)
       and changeover.takes_effect > now
-      and changeover.takes_effect - wanted.cycle_length() < max(now + 1, changeover.last.ends())
+      and changeover.hold_walk == @hold_walk_at(now)
+      and changeover.takes_effect - wanted.cycle_length()
+        < max(max(now + 1, changeover.last.ends()), changeover.walk_ends() - wanted.corridor.green)
   }
 
   if wanted.is_timed_like(self) { return Junction { ..wanted, changeover: @changeover } }
 
-  last = @last_cycle(now)
-  takes_effect = wanted.start_of(wanted.cycle_at(max(now, last.ends() - 1)) + 1)
-  Junction { ..wanted, changeover: Changeover { last, takes_effect } }
+  (last, hold_walk) = (@last_cycle(now), @hold_walk_at(now))
+  least_hold = max((hold_walk else 0) - wanted.corridor.green, 0)
+  takes_effect = wanted.start_of(wanted.cycle_at(max(now, last.ends() + least_hold - 1)) + 1)
+  Junction { ..wanted, changeover: Changeover { last, takes_effect, hold_walk } }
 }

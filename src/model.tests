@@ -15,7 +15,8 @@ pub data Bus {
 pub data Swap { bus: Text, junction: Int, cycle_start: Int, borrowed: List<Int>, repaid: List<Int> }
 
 // Until a new timing takes effect, the corridor has green at every second but those in `red`.
-pub data Wait { red: List<Int>, cycle_ends: Int, until: Int }
+// `walk` is what people get if they begin to cross at `cycle_ends`.
+pub data Wait { red: List<Int>, cycle_ends: Int, walk: Int, until: Int }
 
 pub data Model {
   junctions: List<Junction>,
@@ -124,9 +125,20 @@ pub fn Model.change(edit self, at: Int, junction: Junction, now: Int) {
   if not is_same {
     ends = @wait(at, now)?.cycle_ends else (cycle_start(before, now) + length(before))
     red = seconds(now, max(ends - now, 0)).filter(time => not @is_green(at, time))
+    walk = if @wait(at, now) is some(held) and ends <= now {
+      held.walk
+    } else {
+      junction.corridor.walk
+    }
+
     var until = now + 1
-    while until < ends or cycle_start(junction, until) != until { until += 1 }
-    @waits[at] = Wait { red, cycle_ends: ends, until }
+    while until < ends
+        or until + junction.corridor.green < ends + walk
+        or cycle_start(junction, until) != until {
+      until += 1
+    }
+
+    @waits[at] = Wait { red, cycle_ends: ends, walk, until }
   }
 
   @junctions[at] = junction

@@ -257,6 +257,19 @@ pub proof fn no_walk_or_clearance_is_cut_short_by_a_retiming(signal: Signal, tim
   cycles_are_in_step(signal.junction, cycle.starts)
 }
 
+// The green that's shown during a hold lasts for the walk that the hold began with.
+pub proof fn a_hold_lasts_for_its_walk(signal: Signal, time: Time) {
+  spec cycle = signal.shown_at(time)
+  claim if signal.junction.hold_walk_at(time) is some(walk) {
+    cycle.corridor_ends - cycle.corridor_starts >= walk
+  }
+
+  if signal.junction.changeover is some(changeover) {
+    spec first = signal.junction.place(changeover.takes_effect).0
+    the_first_cycle_owes_nothing(signal, first, signal.junction.repay_within)
+  }
+}
+
 // `before` has no loans, since a junction that's in debt isn't retimed. `after` may have any.
 pub proof fn a_retiming_leaves_the_lights_that_have_begun(
   before: Signal,

@@ -226,6 +226,14 @@ pub State is saved_state.Stored {
     kept_lights_stay = tx.keeps_rule("a cycle that has begun keeps its lights", lights_stay)
     proved require kept_lights_stay
 
+    walks_stay = junctions.all_changes(before.junctions, (_, was, becomes) => {
+      (some(earlier), some(later)) = (was, becomes) else return true
+      later.hold_walk_at(present) == earlier.hold_walk_at(present)
+    })
+
+    kept_walks_stay = tx.keeps_rule("a hold keeps the walk that it began with", walks_stay)
+    proved require kept_walks_stay
+
     // This reads every timeline, so it's too slow to test at each save as well.
     if not tx.skips_proof {
       proved require if is_planned(before) { is_planned(after) }

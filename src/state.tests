@@ -191,3 +191,24 @@ test "a hold goes on until a cycle begins" {
   expect broken_rule(state, "elena", after => after.junctions.put("a", wanted))
     == "a cycle that has begun keeps its lights"
 }
+
+test "a hold keeps the walk that it began with" {
+  holding = minute_junction.changed_to(Junction { ..minute_junction, first_cycle: 35 }, now: 35)
+  var state = staffed()
+  state.junctions.put("a", holding)
+  state.now = 61
+
+  brisk = Junction {
+    ..minute_junction,
+    first_cycle: 62,
+    corridor: Phase { green: 7, walk: 7, clearance: 3 },
+  }
+
+  replaced = holding.changed_to(brisk, now: 61)
+  expect broken_rule(state, "elena", after => after.junctions.put("a", replaced)) is none
+
+  // This would have been right before the hold began.
+  hasty = holding.changed_to(brisk, now: 59)
+  expect broken_rule(state, "elena", after => after.junctions.put("a", hasty))
+    == "a hold keeps the walk that it began with"
+}
