@@ -128,6 +128,20 @@ test "an emptier bus shares a green that a fuller one won" {
   })
 }
 
+test "a bus that shares a green is listed as replanned when that grant changes" {
+  with_server(() => {
+    (_, pablo) = open_corridor()
+    (sharer, holder) = (book(pablo, "07:00:00", 10), book(pablo, "07:00:00", 80))
+    before = pablo.get("/departures/{sharer}").json_at("timeline")
+
+    // One takes the cycle for a longer green, and the other moves the repayment.
+    fullest = pablo.post("/departures", booking_form(each("07:00:02", "07:00:54"), 160))
+    expect crossings(pablo, sharer) == ["07:00:35", "07:01:15"]
+    expect pablo.get("/departures/{sharer}").json_at("timeline") != before
+    expect fullest.json_at("replanned") == json.encode([sharer, holder])
+  })
+}
+
 test "a booking needs a planner, a route and a time in the coming year" {
   with_server(() => {
     (elena, pablo) = open_corridor()
