@@ -60,20 +60,6 @@ pub fn Model.is_in_debt(self, at: Int, now: Int) -> Bool {
   })
 }
 
-// The buses whose crossings or swaps differ from an earlier plan's, including any that have gone.
-pub fn Model.changed_since(self, earlier: Model) -> List<Text> {
-  var ids = Set<Text>()
-  for bus in @buses {
-    if not earlier.buses.has(bus) { ids.add(bus.id) }
-  }
-
-  for swap in @swaps + earlier.swaps {
-    if @swaps.has(swap) != earlier.swaps.has(swap) { ids.add(swap.bus) }
-  }
-
-  ids.keys().sorted()
-}
-
 // The cycle's start for each second of green that could repay a loan from this one, soonest first.
 fn Model.spare_green(self, at: Int, start: Int, used: [(Int, Int)]) -> List<Int> {
   junction = @junctions[at]

@@ -58,10 +58,21 @@ test "a cycle that has begun keeps its grant, even if the clock is set back" {
   expect holders(state) == ["a@60: 1", "b@120: 2"]
 }
 
-// Books a bus on a route of its own, which may pass a junction twice.
+// Books a bus on a route of its own, which may pass a junction twice. Some run close behind the bus
+// before, so that they share its greens.
 fn book_any(edit state: State, edit model: Model, id: Str, edit rng: random.Rng) {
-  legs = List.filled_by(1 + rng.below(5), _ => (Int(rng.below(3)), 1 + rng.below(20)))
-  booking = Booking { route: id, departs: state.now + 1 + rng.below(60), passengers: rng.below(4) }
+  (legs, departs) = if model.buses.last() is some(ahead)
+      and ahead.departs > state.now
+      and rng.below(2) == 0 {
+    (copy ahead.legs, ahead.departs + rng.below(3))
+  } else {
+    (
+      List.filled_by(1 + rng.below(5), _ => (Int(rng.below(3)), 1 + rng.below(20))),
+      state.now + 1 + rng.below(60),
+    )
+  }
+
+  booking = Booking { route: id, departs, passengers: rng.below(4) }
   route_legs = legs.map(((at, travel)) => RouteLeg { junction: "{at}", travel_seconds: travel })
   state.routes.put(id, Route { legs: route_legs })
   state.departures.insert(id, Departure { booking, crossings: [] })
@@ -111,6 +122,24 @@ fn expect_same_lights(state: State, model: Model) {
   }
 }
 
+// All that a departure's timeline is made from: each crossing, with any grant that it's in.
+fn timeline(state: State, id: Str) -> List<(Time, List<((Text, Time), Grant)>)> {
+  departure = state.departures.get(id) else panic("it's booked")
+  legs = state.route_of(departure.booking).legs
+  List.filled_by(departure.crossings.size, leg => {
+    crosses = departure.crossings[leg]
+    grants = state.grants.all().under(legs[leg].junction).to_list()
+    (crosses, grants.filter(((_, it)) => 0 <= crosses - it.green_from < it.seconds))
+  })
+}
+
+fn expect_replan_to_list_changed_timelines(edit state: State) {
+  before = copy state
+  listed = replan(edit state).filter(id => state.departures.has(id))
+  ids = state.departures.all().keys()
+  expect listed == ids.filter(id => timeline(state, id) != timeline(before, id))
+}
+
 test "the plan matches a slow model's through every kind of change, as time passes" (seed: u64) {
   set_time_limit(5m)
   var rng = random.new(seed), state = State()
@@ -137,9 +166,8 @@ test "the plan matches a slow model's through every kind of change, as time pass
       else => book_any(edit state, edit model, step.zero_pad(2), edit rng)
     }
 
-    unplanned = copy model
     model.plan(state.now)
-    expect replan(edit state) == model.changed_since(unplanned)
+    expect_replan_to_list_changed_timelines(edit state)
     expect_same_plan(state, model)
 
     // Time alone changes nothing, so a stored plan stays right until the next change.
