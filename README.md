@@ -58,7 +58,8 @@ A cycle is `corridor green | clearance | cross green | clearance`, in whole seco
   `repay_within_cycles` isn't lent.
 - A cycle makes one grant at most, and none while it repays. Any bus may use the borrowed green.
 - Every change plans the whole future again. Crossings that were made, and cycles that have begun,
-  stay as they are. The reply's `replanned` lists the other departures that changed.
+  stay as they are. The reply's `replanned` lists the other departures whose timelines changed,
+  if only in a grant that they share with another bus.
 
 ## Retiming a junction
 

@@ -14,7 +14,7 @@ import ./ledger { stored_green_is_the_signals }
 import ./lender { Lender }
 import ./state { DepartureIndexes, State }
 import ./timetable { Departure, outranks }
-import ./trip { Trip, follow_all, is_plan }
+import ./trip { BorrowedGreen, Trip, buses_crossing_in, follow_all, is_plan }
 
 type Departures = store.Table<Text, Departure, store.InMemory, DepartureIndexes>
 type Grants = store.Table<(Text, Time), Grant>
@@ -50,7 +50,8 @@ fn ranked(state: State) -> List<(Text, Departure)> {
 }
 
 // Works out every crossing and grant after `state.now`, for the fullest bus first. Returns the ids
-// of the departures whose crossings or grants changed, in the order of booking.
+// of the departures whose timelines changed, in the order of booking. A timeline has its crossings
+// and the grants that they're in, whichever bus won those.
 pub fn replan(edit state: State) -> List<Text> {
   claim keeps_the_past(old state, state)
   claim grants_are_safe(state)
@@ -70,7 +71,8 @@ pub fn replan(edit state: State) -> List<Text> {
   timelines = follow_all(edit corridor.lenders, trips)
 
   save_crossings(edit state.departures, unfinished, timelines, edit changed)
-  save_all_grants(edit state.grants, corridor, edit changed)
+  altered = save_all_grants(edit state.grants, corridor)
+  for bus in buses_crossing_in(altered, trips, timelines) { changed.add(trips[bus].id) }
 
   spec run = Run { before: old state, unfinished, trips, timelines, corridor, after: state }
   prove if can_be_planned(old state) { is_planned(state) } by { the_saved_plan_is_right(run) }
@@ -150,9 +152,11 @@ spec fn has_grants(saved: Grants, was: Grants, name: Text, lender: Lender?) -> B
   }
 }
 
-fn save_all_grants(edit grants: Grants, corridor: Corridor, edit changed: Set<Text>) {
+// Returns the green of each grant that was removed or added.
+fn save_all_grants(edit grants: Grants, corridor: Corridor) -> List<BorrowedGreen> {
   claim every name: Text { has_grants(grants, old grants, name, corridor.lender(name)) }
 
+  var altered = List<BorrowedGreen>()
   for name, position in corridor.positions {
     invariant every other: Text {
       has_grants(
@@ -163,17 +167,21 @@ fn save_all_grants(edit grants: Grants, corridor: Corridor, edit changed: Set<Te
       )
     }
 
-    save_grants(edit grants, name, corridor.lenders[position], edit changed)
+    for (from, seconds) in save_grants(edit grants, name, corridor.lenders[position]) {
+      altered.push(BorrowedGreen { lender: position, from, seconds })
+    }
   }
+
+  altered
 }
 
-// Writes only the grants that differ. Adds each departure that gains or loses one to `changed`.
-fn save_grants(edit grants: Grants, junction: Str, lender: Lender, edit changed: Set<Text>) {
+// Writes only the grants that differ. Returns the first second and the length of each one's green.
+fn save_grants(edit grants: Grants, junction: Str, lender: Lender) -> List<(Time, Int)> {
   claim every name: Text {
     has_grants(grants, old grants, name, if name == junction { lender } else { none })
   }
 
-  var kept = Set<Time>(), lost = Set<Time>()
+  var kept = Set<Time>(), lost = Set<Time>(), altered = List<(Time, Int)>()
   for row in grants.all().under(junction).after((junction, lender.now)) {
     invariant every key: (Text, Time) {
       if _rest.rows_left().get(key) is some(left) {
@@ -197,7 +205,7 @@ fn save_grants(edit grants: Grants, junction: Str, lender: Lender, edit changed:
       kept.add(cycle_start)
     } else {
       lost.add(cycle_start)
-      changed.add(stored.departure)
+      altered.push((stored.green_from, stored.seconds))
     }
   }
 
@@ -224,6 +232,8 @@ fn save_grants(edit grants: Grants, junction: Str, lender: Lender, edit changed:
 
     if kept.has(cycle_start) { continue }
     grants.insert((junction, cycle_start), grant)
-    changed.add(grant.departure)
+    altered.push((grant.green_from, grant.seconds))
   }
+
+  altered
 }

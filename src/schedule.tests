@@ -135,7 +135,7 @@ fn timeline(state: State, id: Str) -> List<(Time, List<((Text, Time), Grant)>)> 
 
 fn expect_replan_to_list_changed_timelines(edit state: State) {
   before = copy state
-  listed = replan(edit state).filter(id => state.departures.has(id))
+  listed = replan(edit state)
   ids = state.departures.all().keys()
   expect listed == ids.filter(id => timeline(state, id) != timeline(before, id))
 }

@@ -123,3 +123,30 @@ pub fn follow_all(edit lenders: List<Lender>, trips: [Trip]) -> List<List<Time>>
 
   timelines
 }
+
+pub data BorrowedGreen { lender: Size, from: Time, seconds: Int }
+
+// The positions of the trips that cross in any of these greens.
+pub fn buses_crossing_in(
+  greens: [BorrowedGreen],
+  trips: [Trip],
+  timelines: [List<Time>],
+) -> Set<Int> {
+  var crossings = List<((Int, Time), Int)>()
+  for bus, trip in trips {
+    for leg, time in timelines[bus] { crossings.push(((trip.legs[leg].lender, time), bus)) }
+  }
+
+  crossings.sort()
+
+  var buses = Set<Int>()
+  for green in greens {
+    first = crossings.partition_point(((at, _)) => at < (green.lender, green.from))
+    for (at, bus) in crossings[first..] {
+      if at >= (green.lender, green.from + green.seconds) { break }
+      buses.add(bus)
+    }
+  }
+
+  buses
+}

@@ -41,15 +41,10 @@ fn add(edit state: State, edit tx: Tx, form: BookingForm) -> Text {
   id
 }
 
-// Replans after a change to one departure. Returns the others whose crossings or grants changed.
-fn replan_around(edit state: State, id: Str) -> List<Text> {
-  schedule.replan(edit state).filter(other => other != id)
-}
-
 data Outcome is Json { departure: Plan, replanned: List<Text> }
 
 fn replan_for(edit state: State, id: Str) -> Outcome {
-  replanned = replan_around(edit state, id)
+  replanned = schedule.replan(edit state).filter(other => other != id)
   departure = state.departures.get(id) else panic("planning removes no departure")
   Outcome { departure: Plan(state, id, departure), replanned }
 }
@@ -138,6 +133,6 @@ fn cancel(caller: SignedIn<Text>, request: Request, id: Str) -> Response {
     state.advance_to(tx.now)
     check_unfinished(state, id)
     state.departures.remove(id)
-    http.json_of(200, Cancelled { replanned: replan_around(edit state, id) })
+    http.json_of(200, Cancelled { replanned: schedule.replan(edit state) })
   })
 }
