@@ -9,7 +9,18 @@
   names the same timing. It's never refused as `still_repaying`, and leaves `takes_effect_at` as it was.
 - **Should the service record the time between changes?** For now it only saves the time with each
   change to a junction or a departure. If the machine's clock is set back, a cycle that ran since the
-  last change looks as if it hasn't begun, and the next change may plan it again.
+  last change looks as if it hasn't begun, and the next change may plan it again. The cross street
+  then never gets back what that cycle borrowed. Recording the time every few minutes would narrow
+  this, but would set off the next problem even when nobody changes anything.
+- **Should the service distrust a clock that jumps ahead?** For now it believes it. If a change is
+  saved while the clock is a year fast, the booked buses count as finished and are deleted. Once the
+  clock is put right, that year's bookings are refused as `too_late`, and only a backup undoes it. The
+  alternative is to refuse changes after a long gap, until the admin confirms the date.
+- **Should a cycle be final a few seconds before it begins?** For now a change is judged at the second
+  that it starts, and the old plan is shown until it's saved. With a full timetable that takes up to
+  four seconds, so a cycle that's already shown as running can still gain or lose its grant, or be
+  retimed. A margin of five seconds would prevent that, but a cycle could no longer change until it
+  begins, as you asked.
 
 ## Rules that must always hold
 1. No walk or clearance is ever cut short, on either street, even across a retiming.
@@ -23,7 +34,8 @@
    show, and each arrival follows from the crossing before it, whatever grants it has won or lost
    since it was booked. A cycle that hasn't begun lends only to a bus that's to cross in those seconds.
 6. The past stays as it was. A cycle that has begun keeps its grant and is still repaid, even if
-   the bus is cancelled. A retiming never changes its lights.
+   the bus is cancelled. A retiming never changes its lights. The questions above about time say
+   where this can fail.
 7. Only engineers change junctions, and only planners change routes and departures.
 
 ## Other rules

@@ -102,7 +102,9 @@ A refusal has an `error` code and a `message`. Send an `idempotency-key` header 
 
 Up to 10,000 unfinished departures may be booked, with 200,000 junction crossings between them. At
 that size a change took about half a second, or two to four if it moved every grant, and the
-server used under 400 MB. So load a day's buses with `/timetables`. NOTES.md has the smaller rules.
+server used about 400 MB. So load a day's buses with `/timetables`. Finished buses aren't in the quota,
+and stay in memory for 30 days, so allow up to 50 MB more for each such timetable that's run in that
+time. NOTES.md has the smaller rules.
 
 ## What's checked
 
@@ -144,6 +146,9 @@ tests them as the server runs, and the proof starts from an empty store.
 
 The proofs take the store library's word for what its tables do. They leave out times so large that
 they overflow, which the API refuses, and don't show that a request is accepted or never panics.
+They judge what has begun by the machine's clock as a change starts. So a cycle that begins while a
+change is being saved can still be altered by it, and so can one that ran before the clock was set
+back. NOTES.md asks the owner about both.
 
 **Only tested:**
 - That valid requests are accepted and stored as they were sent, that others get the right refusal,
