@@ -1,17 +1,6 @@
 # Notes
 
 ## Open questions for the owner
-- **May a retiming wait for the people who began to cross with a hold?** Two of your rules disagree if
-  the corridor's green is shortened early in a hold: that no walk is ever cut short, and that a timing
-  takes effect at its next cycle start. For now the walk wins, and the timing waits whole cycles, so
-  the cross street waits longer. The alternative can end a 20-second walk after a few seconds.
-- **Is moving `cycle_starts_at` by a whole number of cycles a retiming?** For now it isn't, since it
-  names the same timing. It's never refused as `still_repaying`, and leaves `takes_effect_at` as it was.
-- **Should the service record the time between changes?** For now it only saves the time with each
-  change to a junction or a departure. If the machine's clock is set back, a cycle that ran since the
-  last change looks as if it hasn't begun, and the next change may plan it again. The cross street
-  then never gets back what that cycle borrowed. Recording the time every few minutes would narrow
-  this, but would set off the next problem even when nobody changes anything.
 - **Should the service distrust a clock that jumps ahead?** For now it believes it. If a change is
   saved while the clock is a year fast, the booked buses count as finished and are deleted. Once the
   clock is put right, that year's bookings are refused as `too_late`, and only a backup undoes it. The
@@ -24,7 +13,8 @@
 
 ## Rules that must always hold
 1. No walk or clearance is ever cut short, on either street, even across a retiming.
-   A green lasts for the walk that was in force when it began, and so does a hold.
+   A green lasts for the walk that was in force when it began, and so does a hold. A retiming
+   waits for that walk, by whole cycles if it has to.
 2. Every second borrowed from a cross street is repaid within the junction's set number of cycles.
    A cycle that repays doesn't lend, so a debt is never rolled over.
 3. A cycle never lends more seconds than the engineers allowed when it began.
@@ -34,8 +24,8 @@
    show, and each arrival follows from the crossing before it, whatever grants it has won or lost
    since it was booked. A cycle that hasn't begun lends only to a bus that's to cross in those seconds.
 6. The past stays as it was. A cycle that has begun keeps its grant and is still repaid, even if
-   the bus is cancelled. A retiming never changes its lights. The questions above about time say
-   where this can fail.
+   the bus is cancelled. A retiming never changes its lights. The questions above, and README.md's
+   limits on the clock, say where this can fail.
 7. Only engineers change junctions, and only planners change routes and departures.
 
 ## Other rules
@@ -48,6 +38,8 @@
 - `lendable_seconds` can't be more than the cross street's green less its walk (400 `shortens_walk`).
 - A retiming is refused while the junction is repaying a cycle that has begun (409
   `still_repaying`). Setting `lendable_seconds` to 0 lets that debt run out.
+- Moving `cycle_starts_at` by whole cycles isn't a retiming. It's never refused as `still_repaying`,
+  and leaves `takes_effect_at` as it was.
 - A junction can't be deleted, and a route can't be edited. Enter a new route under another name.
 - A leg's travel time is fixed and includes its stations. Buses don't queue behind each other, both
   directions share the corridor green, and a route may pass a junction twice.

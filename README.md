@@ -63,8 +63,8 @@ A cycle is `corridor green | clearance | cross green | clearance`, in whole seco
 
 ## Retiming a junction
 
-A new junction, or a change to `lendable_seconds` alone, counts at once. Any other change is a
-retiming, which never cuts into a cycle:
+A new junction, a change to `lendable_seconds` alone, or moving `cycle_starts_at` by whole cycles
+counts at once. Any other change is a retiming, which never cuts into a cycle:
 
 - The cycle that has begun runs to its end as it was. The new timing takes effect at the first of its
   own cycle starts that's after now and not before that end.
@@ -77,6 +77,12 @@ retiming, which never cuts into a cycle:
   until the newest takes effect.
 - A hold that has begun keeps its walk. If a new timing would end the corridor's green sooner than
   that, it waits for the first of its cycle starts that wouldn't.
+
+## The clock
+
+The service goes by the machine's clock, and saves the time with each change to a junction or a
+departure. The time between changes isn't recorded. So if the clock is set back, a cycle that ran
+since the last change may be planned again, and what it borrowed may then never be repaid.
 
 ## The API
 
@@ -148,7 +154,7 @@ The proofs take the store library's word for what its tables do. They leave out 
 they overflow, which the API refuses, and don't show that a request is accepted or never panics.
 They judge what has begun by the machine's clock as a change starts. So a cycle that begins while a
 change is being saved can still be altered by it, and so can one that ran before the clock was set
-back. NOTES.md asks the owner about both.
+back.
 
 **Only tested:**
 - That valid requests are accepted and stored as they were sent, that others get the right refusal,
