@@ -606,6 +606,67 @@ test "whatever fails, an acknowledged booking is kept and a retry doesn't book i
   })
 }
 
+// Starts a change at `starts` that takes three seconds to save. Returns what `look` sees two
+// seconds into that, and again four seconds later.
+fn look_during_and_after<T: Owned>(
+  starts: Str,
+  change: concurrent fn() -> Reply,
+  look: concurrent fn() -> T,
+) -> (T, T) {
+  set_clock(starts)
+  scenarios.set_disk_fault(:slow(3s))
+  (reply, during, after) = tasks.all(
+    change,
+    () => {
+      scenarios.wait(2s)
+      look()
+    },
+    () => {
+      scenarios.wait(6s)
+      look()
+    },
+  )
+  scenarios.set_disk_fault(:ok)
+  expect 200 <= reply.status() <= 201
+  (during, after)
+}
+
+test "a cycle that begins while a cancellation is being saved is never shown with the grant" {
+  with_server(() => {
+    (elena, pablo) = open_corridor()
+    id = book(pablo, "07:00:00", 80)
+    (during, after) = look_during_and_after(
+      "06:59:59",
+      () => pablo.delete("/departures/{id}"),
+      () => {
+        tasks.map(["cycles", "grants"], list => elena.get("/junctions/calle-45/{list}"))
+      },
+    )
+
+    for seen in [during, after] {
+      expect seen[0].text_at("cycles.0.starts_at") == at("07:00:00")
+      expect seen[0].int_at("cycles.0.corridor_green.seconds") == 30
+      expect seen[0].int_at("cycles.0.lent_seconds") == 0
+      expect seen[1].int_at("items.size") == 0
+    }
+  })
+}
+
+test "a cycle that begins while a retiming is being saved is only shown with the new timing" {
+  with_server(() => {
+    (elena, pablo) = open_corridor()
+    _ = book(pablo, "07:00:00", 80)
+    form = brisk_form("07:00:00").replace(`"green":7,"walk":7`, `"green":5,"walk":5`)
+    (during, after) = look_during_and_after(
+      "06:59:59",
+      () => elena.put("/junctions/calle-45", form),
+      () => cycles(elena, 1),
+    )
+    expect during == ["07:00:00: corridor 07:00:00 for 5, cross 07:00:08 for 24"]
+    expect after == during
+  })
+}
+
 // An engineer and a planner, who send the requests that are hard to guess.
 fn set_up_team(name: Str) -> Customer {
   (engineer, planner) = (hire("{name}-e", "engineer"), hire("{name}-p", "planner"))
