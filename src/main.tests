@@ -667,6 +667,126 @@ test "a cycle that begins while a retiming is being saved is only shown with the
   })
 }
 
+test "a bus that crosses while a change is being saved is only shown with its new time" {
+  with_server(() => {
+    (elena, pablo) = open_corridor()
+    id = book(pablo, "07:00:00", 80)
+    set_clock("06:59:59")
+
+    // The save outlasts the engineer's patience, and a request's time limit.
+    scenarios.set_disk_fault(:slow(40s))
+    (_, too_soon, seen) = tasks.all(
+      () => elena.with_timeout(1s).put("/junctions/calle-45", junction_form(lendable: 0)),
+      () => {
+        scenarios.wait(2s)
+        pablo.with_timeout(1m).get("/departures/{id}")
+      },
+      () => {
+        scenarios.wait(36s)
+        crossings(pablo, id)
+      },
+    )
+    expect seen == ["07:01:00", "07:01:52"]
+    expect too_soon.status() == 504
+  })
+}
+
+const change_kinds = 6
+
+// Makes one of the changes that replan. Each can alter the cycle in which `id` borrows at calle-45.
+fn make_change(kind: Int, engineer: TestClient, planner: TestClient, id: Str) -> Reply {
+  rival = booking_form(times.in_bogota(Clock.now().seconds() + 20)[11..19], 160)
+  match kind {
+    0 => planner.post("/departures", rival)
+    1 => planner.post("/timetables", timetable_form([rival]))
+    2 => planner.patch("/departures/{id}", `{"passengers":200}`)
+    3 => planner.delete("/departures/{id}")
+    4 => engineer.put("/junctions/calle-45", junction_form(lendable: 0))
+    else => engineer.put("/junctions/calle-45", brisk_form("07:00:00").replace(":24", ":47"))
+  }
+}
+
+// Calls every route that reads, all at once, so that none is held back by waiting for another.
+fn read_everything(client: TestClient, id: Str) -> List<Text> {
+  patterns = scenarios.served_routes().filter(((method, _)) => method == "GET")
+  tasks.map(patterns, ((_, pattern)) => {
+    name = if pattern.starts_with("/routes") { "B10" } else { "calle-45" }
+    client.get(pattern.replace(":name", name).replace(":id", id)).body
+  })
+}
+
+test "once a cycle or a hold has begun, every read shows every change from before it" {
+  set_time_limit(5m)
+  with_server(() => {
+    (elena, pablo) = open_corridor()
+    id = book(pablo, "07:00:00", 80)
+    if each(false, true) { _ = retime(elena, now: "06:59:30", starts: "07:00:30") }
+
+    kind = each(0..change_kinds)
+    set_clock("07:00:00")
+    unchanged = read_everything(elena, id)
+    (during, after) = look_during_and_after(
+      "06:59:59",
+      () => make_change(kind, elena, pablo, id),
+      () => read_everything(elena, id),
+    )
+    expect during == after and after != unchanged
+  })
+}
+
+test "a cycle is shown alike from its first second, while changes queue for a slow disk" (
+  seed: u64,
+) {
+  set_time_limit(5m)
+  with_server(() => {
+    (elena, pablo) = open_corridor()
+    id = book(pablo, "07:00:00", 80)
+    var rng = random.new(seed)
+    changes = List.filled_by(4, _ => (1ms * rng.below(4000), Int(rng.below(change_kinds))))
+    looks = List.filled_by(4, _ => 2501ms + 1ms * rng.below(3000))
+
+    set_clock("06:59:57")
+    scenarios.set_disk_fault(:slow(1ms * (1 + rng.below(3000))), optional: true)
+    (_, seen) = tasks.all(
+      () => tasks.map(changes, ((delay, kind)) => {
+        scenarios.wait(delay)
+        make_change(kind, elena, pablo, id)
+      }),
+      () => tasks.map(looks, delay => {
+        scenarios.wait(delay)
+        cycles(elena, 1)
+      }),
+    )
+
+    settled = cycles(elena, 1)
+    expect settled[0].starts_with("07:00:00") and seen.all(shown => shown == settled)
+  })
+}
+
+test "whatever fails during a change, a cycle that's been shown as begun keeps its lights" {
+  set_time_limit(5m)
+  with_server(() => {
+    (elena, pablo) = open_corridor()
+    id = book(pablo, "07:00:00", 80)
+    set_clock("06:59:59")
+    scenarios.set_disk_fault(:slow(3s), optional: true)
+    path = "/junctions/calle-45/grants"
+    (_, seen) = simulate(
+      () => tasks.all(
+        () => pablo.delete("/departures/{id}"),
+        () => {
+          scenarios.wait(2s)
+          elena.get(path)
+        },
+      )
+    )
+
+    settled = elena.get(path)
+    expect settled.status() == 200
+    if seen.end is :status(200) { expect seen.body == settled.body }
+  })
+}
+
 // An engineer and a planner, who send the requests that are hard to guess.
 fn set_up_team(name: Str) -> Customer {
   (engineer, planner) = (hire("{name}-e", "engineer"), hire("{name}-p", "planner"))
