@@ -5,11 +5,6 @@
   saved while the clock is a year fast, the booked buses count as finished and are deleted. Once the
   clock is put right, that year's bookings are refused as `too_late`, and only a backup undoes it. The
   alternative is to refuse changes after a long gap, until the admin confirms the date.
-- **Should a cycle be final a few seconds before it begins?** For now a change is judged at the second
-  that it starts, and the old plan is shown until it's saved. With a full timetable that takes up to
-  four seconds, so a cycle that's already shown as running can still gain or lose its grant, or be
-  retimed. A margin of five seconds would prevent that, but a cycle could no longer change until it
-  begins, as you asked.
 
 ## Rules that must always hold
 1. No walk or clearance is ever cut short, on either street, even across a retiming.
@@ -24,8 +19,9 @@
    show, and each arrival follows from the crossing before it, whatever grants it has won or lost
    since it was booked. A cycle that hasn't begun lends only to a bus that's to cross in those seconds.
 6. The past stays as it was. A cycle that has begun keeps its grant and is still repaid, even if
-   the bus is cancelled. A retiming never changes its lights. The questions above, and README.md's
-   limits on the clock, say where this can fail.
+   the bus is cancelled. A retiming never changes its lights. Unless the clock is set back, a cycle
+   that's been shown as begun keeps those lights, and a crossing that's been shown as made keeps its
+   time, however long a change takes to save.
 7. Only engineers change junctions, and only planners change routes and departures.
 
 ## Other rules
@@ -34,7 +30,9 @@
   the next red.
 - A repayment may delay an emptier bus, even beyond the time that the bus would take with no priority
   at all. It never cuts off a fuller one.
-- A cycle may change until the second it begins.
+- A cycle may change until the second it begins, with no margin.
+- A read that has waited 30 seconds for a change gets 504, and never the old plan. Reading routes
+  doesn't wait.
 - `lendable_seconds` can't be more than the cross street's green less its walk (400 `shortens_walk`).
 - A retiming is refused while the junction is repaying a cycle that has begun (409
   `still_repaying`). Setting `lendable_seconds` to 0 lets that debt run out.

@@ -80,6 +80,10 @@ counts at once. Any other change is a retiming, which never cuts into a cycle:
 
 ## The clock
 
+A change is judged at the second that it starts, and may take a few seconds to save. A read of
+cycles, grants, junctions or departures waits for the changes that were under way when it was made.
+So whatever had begun by then is shown as it will stay.
+
 The service goes by the machine's clock, and saves the time with each change to a junction or a
 departure. The time between changes isn't recorded. So if the clock is set back, a cycle that ran
 since the last change may be planned again, and what it borrowed may then never be repaid.
@@ -152,9 +156,8 @@ tests them as the server runs, and the proof starts from an empty store.
 
 The proofs take the store library's word for what its tables do. They leave out times so large that
 they overflow, which the API refuses, and don't show that a request is accepted or never panics.
-They judge what has begun by the machine's clock as a change starts. So a cycle that begins while a
-change is being saved can still be altered by it, and so can one that ran before the clock was set
-back.
+They judge what has begun by the machine's clock as a change starts, and say nothing of when a read
+sees that change.
 
 **Only tested:**
 - That valid requests are accepted and stored as they were sent, that others get the right refusal,
@@ -163,6 +166,7 @@ back.
   rows do get deleted.
 - The rest of each reply: how times are written, how a grant and its repayments are shown, which grant
   a timeline shows, which cycles are listed, and `replanned`.
+- That a read waits for a change that's being saved, so that what it shows as past is final.
 - Simultaneous changes, crashes and the largest timetable.
 
 The whole plan is also compared with a slow, separate planner on random corridors, through bookings,

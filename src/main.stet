@@ -13,6 +13,7 @@ import server/saved_state
 import ./api/accounts
 import ./api/departures
 import ./api/junctions
+import ./api/present
 import ./api/routes
 import ./api/signal_plans
 import ./api/staff
@@ -46,7 +47,7 @@ fn main() {
 
   // Check the settings first, since opening the data may upgrade it, and that can't be undone.
   http_config.validate(host)
-  with saved_state.Store = database.open() {
+  with saved_state.Store = database.open(), present.Changes = present.Unsaved() {
     members.add_admin_from_env("ADMIN_NAME", "ADMIN_PASSWORD", database, admin_role)
     cores.each(config.core_count(port), _ => {
       http.serve(

@@ -675,7 +675,7 @@ test "a bus that crosses while a change is being saved is only shown with its ne
 
     // The save outlasts the engineer's patience, and a request's time limit.
     scenarios.set_disk_fault(:slow(40s))
-    (_, too_soon, seen) = tasks.all(
+    (_, too_soon, seen, _) = tasks.all(
       () => elena.with_timeout(1s).put("/junctions/calle-45", junction_form(lendable: 0)),
       () => {
         scenarios.wait(2s)
@@ -684,6 +684,10 @@ test "a bus that crosses while a change is being saved is only shown with its ne
       () => {
         scenarios.wait(36s)
         crossings(pablo, id)
+      },
+      () => {
+        scenarios.wait(40s)
+        scenarios.set_disk_fault(:ok)
       },
     )
     expect seen == ["07:01:00", "07:01:52"]

@@ -7,10 +7,10 @@ import server/saved_state { Tx }
 import server/verbs { Verbs }
 import ../guarantees { can_be_planned }
 import ../schedule
-import ../state { database, State }
+import ../state { State }
 import ../timetable { Booking, Departure, Name, Passengers }
-import ./access
 import ./paging { Page, WantedSince }
+import ./present
 import ./quotas { max_departures }
 import ./timeline { Plan, Summary }
 import ./times
@@ -50,9 +50,7 @@ fn replan_for(edit state: State, id: Str) -> Outcome {
 }
 
 fn book(caller: SignedIn<Text>, request: Request, form: BookingForm) -> Response {
-  database.write(request, caller, (state, tx) => {
-    access.permit(state, tx.user_id, :set_timetable)
-    state.advance_to(tx.now)
+  present.change_timetable(request, caller, (state, tx) => {
     id = add(edit state, edit tx, form)
     quotas.check_timetable(state)
     http.json_of(201, replan_for(edit state, id))
@@ -79,9 +77,7 @@ fn add_all(edit state: State, edit tx: Tx, forms: [BookingForm]) -> List<Text> {
 
 // Books all of a timetable or none of it, and plans only once.
 fn book_all(caller: SignedIn<Text>, request: Request, form: TimetableForm) -> Response {
-  database.write(request, caller, (state, tx) => {
-    access.permit(state, tx.user_id, :set_timetable)
-    state.advance_to(tx.now)
+  present.change_timetable(request, caller, (state, tx) => {
     booked = add_all(edit state, edit tx, form.departures)
     quotas.check_timetable(state)
     new = Set.of(booked)
@@ -91,8 +87,7 @@ fn book_all(caller: SignedIn<Text>, request: Request, form: TimetableForm) -> Re
 }
 
 fn list(caller: SignedIn<Text>, request: Request, wanted: WantedSince) -> Page<Summary> {
-  database.read(request, state => {
-    access.permit(state, caller.id, :look)
+  present.read(request, caller, (state, _) => {
     rows = state.departures.all_by(it => it.departs).from(wanted.earliest())
     page = rows.page(wanted.from, wanted.limit, (id, departure) => Summary(id, departure))
     Page { items: page.items, next: page.next }
@@ -100,8 +95,7 @@ fn list(caller: SignedIn<Text>, request: Request, wanted: WantedSince) -> Page<S
 }
 
 fn show(caller: SignedIn<Text>, request: Request, id: Str) -> Plan {
-  database.read(request, state => {
-    access.permit(state, caller.id, :look)
+  present.read(request, caller, (state, _) => {
     Plan(state, id, error.found(state.departures.get(id)))
   })
 }
@@ -116,9 +110,7 @@ fn check_unfinished(state: State, id: Str) {
 data Recount is Json { passengers: Passengers }
 
 fn recount(caller: SignedIn<Text>, request: Request, id: Str, form: Recount) -> Response {
-  database.write(request, caller, (state, tx) => {
-    access.permit(state, tx.user_id, :set_timetable)
-    state.advance_to(tx.now)
+  present.change_timetable(request, caller, (state, _) => {
     check_unfinished(state, id)
     _ = state.departures.update(id, departure => { departure.booking.passengers = form.passengers })
     http.json_of(200, replan_for(edit state, id))
@@ -128,9 +120,7 @@ fn recount(caller: SignedIn<Text>, request: Request, id: Str, form: Recount) -> 
 data Cancelled is Json { replanned: List<Text> }
 
 fn cancel(caller: SignedIn<Text>, request: Request, id: Str) -> Response {
-  database.write(request, caller, (state, tx) => {
-    access.permit(state, tx.user_id, :set_timetable)
-    state.advance_to(tx.now)
+  present.change_timetable(request, caller, (state, _) => {
     check_unfinished(state, id)
     state.departures.remove(id)
     http.json_of(200, Cancelled { replanned: schedule.replan(edit state) })

@@ -6,10 +6,9 @@ import server/http { Request, Response, SignedIn }
 import server/verbs { Verbs }
 import ../junction { Junction, Phase, RepaymentCycles, Seconds, Time }
 import ../schedule
-import ../state { database }
 import ../timetable { Name }
-import ./access
 import ./paging { Page, Wanted }
+import ./present
 import ./times
 import ./quotas
 
@@ -68,10 +67,7 @@ fn view(name: Str, junction: Junction, now: Time) -> JunctionView {
 }
 
 fn list(caller: SignedIn<Text>, request: Request, wanted: Wanted) -> Page<JunctionView> {
-  clock = Clock.now()
-  database.read(request, state => {
-    access.permit(state, caller.id, :look)
-    now = state.time_at(clock)
+  present.read(request, caller, (state, now) => {
     page =
       state.junctions.all().page(wanted.from, wanted.limit, (name, row) => view(name, row, now))
     Page { items: page.items, next: page.next }
@@ -79,20 +75,16 @@ fn list(caller: SignedIn<Text>, request: Request, wanted: Wanted) -> Page<Juncti
 }
 
 fn show(caller: SignedIn<Text>, request: Request, name: Name) -> JunctionView {
-  clock = Clock.now()
-  database.read(request, state => {
-    access.permit(state, caller.id, :look)
-    view(name, error.found(state.junctions.get(name)), state.time_at(clock))
+  present.read(request, caller, (state, now) => {
+    view(name, error.found(state.junctions.get(name)), now)
   })
 }
 
 data Outcome is Json { junction: JunctionView, replanned: List<Text> }
 
 fn set(caller: SignedIn<Text>, request: Request, name: Name, form: JunctionForm) -> Response {
-  database.write(request, caller, (state, tx) => {
-    access.permit(state, tx.user_id, :set_junctions)
+  present.change_junction(request, caller, (state, _) => {
     wanted = form.junction()
-    state.advance_to(tx.now)
 
     // A debt is repaid under the timing that it was made for. Lending can be stopped at any time.
     stored = state.junctions.get(name)

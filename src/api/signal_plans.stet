@@ -6,10 +6,9 @@ import server/http { Request, SignedIn }
 import server/verbs { Verbs }
 import ../junction { Time }
 import ../signal { ShownCycle }
-import ../state { database }
 import ../timetable { Name }
-import ./access
 import ./paging { Page, PageSize, WantedSince }
+import ./present
 import ./timeline { GrantView }
 import ./times { in_bogota }
 
@@ -52,11 +51,8 @@ fn list_cycles(
   name: Name,
   wanted: WantedCycles,
 ) -> Cycles {
-  clock = Clock.now()
-  database.read(request, state => {
-    access.permit(state, caller.id, :look)
+  present.read(request, caller, (state, now) => {
     junction = error.found(state.junctions.get(name))
-    now = state.time_at(clock)
     from = if wanted.at is some(at) { times.upcoming("at", at, now) } else { now }
     in_effect = junction.changeover_at(from)?.takes_effect else from
     through = in_effect + wanted.limit * junction.cycle_length()
@@ -79,8 +75,7 @@ fn list_grants(
   name: Name,
   wanted: WantedSince,
 ) -> Page<GrantView> {
-  database.read(request, state => {
-    access.permit(state, caller.id, :look)
+  present.read(request, caller, (state, _) => {
     if not state.junctions.has(name) { fail error.not_found() }
 
     rows = state.grants.all().under(name).from((name, wanted.earliest()))

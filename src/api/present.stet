@@ -1,0 +1,107 @@
+// Every read and change of the junctions, departures and grants goes through here, so that they
+// agree on what has happened. A change is judged as it starts, but is only seen once it's saved,
+// and a cycle may begin in between. So a read waits for the changes that were under way when it
+// looked at the clock. Any other change is judged after that, and leaves alone what had begun.
+import error
+import tasks
+import server/http { Request, Response, SignedIn }
+import server/rules
+import server/saved_state { Tx }
+import ../junction { Time }
+import ../state { database, State }
+import ./access { Action }
+
+// The changes that are under way, numbered as they arrive.
+pub type Unsaved { numbers: Set<Int> = Set(), next: Int = 0 }
+
+pub fn Unsaved.new() -> Unsaved { Unsaved {} }
+
+pub locked port Changes = Unsaved { begin, end, next_number, have_ended_before }
+
+const change_ended = tasks.Notify.new()
+
+unique type Change { number: Int } cleanup end_stopped_change(number)
+
+fn Unsaved.begin(edit self) -> Int {
+  @numbers.add(@next)
+  @next += 1
+  @next - 1
+}
+
+fn Unsaved.end(edit self, number: Int) {
+  @numbers.swap_remove(number)
+  change_ended.wake_all()
+}
+
+fn Unsaved.next_number(self) -> Int { @next }
+
+fn Unsaved.have_ended_before(self, number: Int) -> Bool { @numbers.all(other => other >= number) }
+
+fn Change.end(take self) {
+  Changes.end(@number)
+  @cancel_cleanup()
+}
+
+// The store still saves a change whose request is stopped by a limit after handing it over. An
+// empty change ends after that one, whether or not they're saved.
+fn end_stopped_change(number: Int) {
+  tasks.uncanceled(forever, () => database.change(rules.no_caller(), (_, _) => {})) catch _ {}
+  Changes.end(number)
+}
+
+type Edit = saved_state.Edit<State, Response>
+
+inline fn save(request: Request, caller: SignedIn<Text>, make: Edit) -> Response {
+  under_way = Change { number: Changes.begin() }
+  response = database.write(request, caller, make) catch e {
+    under_way.end()
+    fail e
+  }
+
+  under_way.end()
+  response
+}
+
+// Checks the caller's role, and brings `state.now` up to the clock.
+fn start(edit state: State, tx: Tx, action: Action) {
+  access.permit(state, tx.user_id, action)
+  state.advance_to(tx.now)
+}
+
+// There's one of these for each action, since a rule's proof can't see what a closure captures.
+pub inline fn change_junction(request: Request, caller: SignedIn<Text>, make: Edit) -> Response {
+  save(request, caller, (state, tx) => {
+    start(edit state, tx, :set_junctions)
+    make(edit state, edit tx)
+  })
+}
+
+pub inline fn change_timetable(request: Request, caller: SignedIn<Text>, make: Edit) -> Response {
+  save(request, caller, (state, tx) => {
+    start(edit state, tx, :set_timetable)
+    make(edit state, edit tx)
+  })
+}
+
+// Later changes aren't waited for, so a stream of them can't hold up a read for good.
+fn wait_for_changes() {
+  first_later = Changes.next_number()
+  if not change_ended.wait_until(forever, () => Changes.have_ended_before(first_later)) {
+    fail error.unavailable("a change is still being saved")
+  }
+}
+
+// Checks the caller's role, and gives `show` the state and the time. Whatever has begun by that
+// time is final.
+pub fn read<T: Copy + Owned>(
+  request: Request,
+  caller: SignedIn<Text>,
+  show: pure fn(State, Time) -> T fails error.Error,
+) -> T {
+  clock = Clock.now()
+  wait_for_changes()
+  database.read(request, state => {
+    access.permit(state, caller.id, :look)
+    show(state, state.time_at(clock))
+  })
+}
