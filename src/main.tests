@@ -791,6 +791,30 @@ test "whatever fails during a change, a cycle that's been shown as begun keeps i
   })
 }
 
+test "a change under a wrong date is refused, and the timetable is there when it's put right" {
+  with_server(() => {
+    (_, pablo) = open_corridor()
+    id = book(pablo, "07:00:00", 80)
+    plan = pablo.get("/departures/{id}").body
+
+    // Sessions end with the jump, so both log in again.
+    set_clock("04:00:00", days_later: 365)
+    refusals = [
+      log_in("elena").put("/junctions/calle-45", junction_form()),
+      log_in("pablo").post("/departures", booking_form("08:00:00", 80)),
+    ]
+
+    scenarios.wait(11m, jumps: 11)
+    set_clock("05:00:00")
+    planner = log_in("pablo")
+    expect planner.get("/departures/{id}").body == plan
+    expect planner.post("/departures", booking_form("08:00:00", 80)).status() == 201
+    for refusal in refusals {
+      expect refusal.status() == 409 and refusal.text_at("error") == "check_clock"
+    }
+  })
+}
+
 // An engineer and a planner, who send the requests that are hard to guess.
 fn set_up_team(name: Str) -> Customer {
   (engineer, planner) = (hire("{name}-e", "engineer"), hire("{name}-p", "planner"))

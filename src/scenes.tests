@@ -83,10 +83,9 @@ pub fn crossings(client: TestClient, id: Str) -> List<Text> {
 }
 
 // This aims at the middle of the second, since the clock only moves by whole milliseconds.
-pub fn set_clock(time_of_day: Str) {
-  scenarios.move_clock(
-    (time.parse(at(time_of_day)) else panic("it's a time")) + 500ms - Clock.now()
-  )
+pub fn set_clock(time_of_day: Str, days_later: Int = 0) {
+  wanted = (time.parse(at(time_of_day)) else panic("it's a time")) + scenarios.day * days_later
+  scenarios.move_clock(wanted + 500ms - Clock.now())
 }
 
 // Sets the clock, and enters calle-45 with a cycle that starts at another time of day.
