@@ -699,7 +699,8 @@ const change_kinds = 6
 
 // Makes one of the changes that replan. Each can alter the cycle in which `id` borrows at calle-45.
 fn make_change(kind: Int, engineer: TestClient, planner: TestClient, id: Str) -> Reply {
-  rival = booking_form(times.in_bogota(Clock.now().seconds() + 20)[11..19], 160)
+  soon = times.in_bogota(Clock.now().seconds() + 20)
+  rival = booking_form("07:00:00", 160).replace(at("07:00:00"), soon)
   match kind {
     0 => planner.post("/departures", rival)
     1 => planner.post("/timetables", timetable_form([rival]))
@@ -811,6 +812,25 @@ test "a change under a wrong date is refused, and the timetable is there when it
     expect planner.post("/departures", booking_form("08:00:00", 80)).status() == 201
     for refusal in refusals {
       expect refusal.status() == 409 and refusal.text_at("error") == "check_clock"
+    }
+  })
+}
+
+test "every kind of change is made up to 10 days after the last, and is refused a second later" {
+  set_time_limit(5m)
+  with_server(() => {
+    (elena, pablo) = open_corridor()
+    id = pablo.post("/departures", booking_form("07:00:00", 80).replace("03-01", "03-11"))
+      .text_at("departure.id")
+    (now, is_believed) = each(("04:00:00", true), ("04:00:01", false))
+    set_clock(now, days_later: 10)
+    before = read_everything(elena, id)
+    reply = make_change(each(0..change_kinds), elena, pablo, id)
+    if is_believed {
+      expect 200 <= reply.status() <= 201
+    } else {
+      expect reply.status() == 409 and reply.text_at("error") == "check_clock"
+      expect read_everything(elena, id) == before
     }
   })
 }

@@ -50,6 +50,10 @@ pub fn State.time_at(self, clock: Moment) -> Time { max(@now, clock.seconds()) }
 
 pub fn State.advance_to(edit self, clock: Moment) { @now = @time_at(clock) }
 
+// A clock that's further than this past the last change may be wrong, so the admin has to confirm
+// it.
+pub const longest_gap = 240h
+
 pub const history_length = 24h * 30
 
 // Departures that finished before this time, and grants from before it, may be deleted.
@@ -157,8 +161,7 @@ pub State is saved_state.Stored {
 
     by_planner = routes.all_changes(before.routes, (_, _, _) => role == :planner)
       and departures.all_changes(before.departures, (_, was, becomes) => {
-        is_swept = becomes is none and was is some(gone) and gone.finishes() < after.oldest_kept()
-        role == :planner or was?.booking == becomes?.booking or is_swept
+        role == :planner or was?.booking == becomes?.booking or after.sweeps(was, becomes)
       })
 
     kept_by_planner = tx.keeps_rule("only a planner changes the timetable", by_planner)
@@ -167,6 +170,26 @@ pub State is saved_state.Stored {
     present = after.time_at(tx.now)
     kept_time_order = tx.keeps_rule("time doesn't go back", now >= before.now)
     proved require kept_time_order
+
+    believed_until = if before.now == 0 {
+      Int.max_value()
+    } else {
+      before.now + longest_gap.seconds()
+    }
+
+    no_leap = now <= believed_until or tx.role >= admin_role
+    kept_no_leap = tx.keeps_rule("only the admin moves time on by more than 10 days", no_leap)
+    proved require kept_no_leap
+
+    // `now` is what the next change is measured from, so each has to save its time there.
+    is_timely = (now == present and present <= believed_until)
+      or (junctions.all_changes(before.junctions, (_, _, _) => false)
+        and departures.all_changes(
+          before.departures,
+          (_, was, becomes) => after.sweeps(was, becomes),
+        ))
+    kept_timely = tx.keeps_rule("a change is dated, within 10 days of the last", is_timely)
+    proved require kept_timely
 
     only_ahead = grants.all_changes(before.grants, ((_, cycle_start), _, becomes) => {
       cycle_start > present or (becomes is none and cycle_start < after.oldest_kept())
@@ -239,6 +262,11 @@ pub State is saved_state.Stored {
       proved require if is_planned(before) { is_planned(after) }
     }
   }
+}
+
+// Whether a change to a departure only deletes one that's too old to keep.
+fn State.sweeps(self, was: Departure?, becomes: Departure?) -> Bool {
+  becomes is none and was is some(gone) and gone.finishes() < @oldest_kept()
 }
 
 fn State.cycle_shown(self, name: Str, time: Time) -> ShownCycle? {

@@ -13,9 +13,9 @@ fn staffed() -> State {
 }
 
 // Returns the rule that `member` would break by this edit, if any.
-fn broken_rule(before: State, member: Str, make_edit: fn(edit State)) -> Text? {
+fn broken_rule(before: State, member: Str, clock: Time = 0, make_edit: fn(edit State)) -> Text? {
   role = if member == "admin" { admin_role } else { 0 }
-  var after = copy before, tx = saved_state.fake_tx(member, Moment.epoch(), role)
+  var after = copy before, tx = saved_state.fake_tx(member, Moment.from_seconds(clock), role)
   make_edit(edit after)
   saved_state.run_rules(before, after, edit tx)
   tx.broken_rule.map(rule => "{rule.text()}")
@@ -81,6 +81,39 @@ test "the past can't be changed" {
 
   quicker = Route { legs: [RouteLeg { junction: "a", travel_seconds: 34 }] }
   expect broken_by_planner(state => state.routes.put("B10", quicker)) == "a route is never edited"
+}
+
+const ten_days = 864_000
+
+test "only the admin moves time on by more than 10 days" {
+  (member, over) = (each("elena", "pablo", "", "admin"), each(0, 1))
+  broken = broken_rule(after_a_crossing(), member, state => state.now += ten_days + over)
+  expect broken
+    == if over == 0 or member == "admin" {
+      none
+    } else {
+      "only the admin moves time on by more than 10 days"
+    }
+
+  expect broken_rule(staffed(), member, state => state.now = ten_days + over) is none
+}
+
+test "a change is dated, within 10 days of the last" {
+  var before = after_a_crossing()
+  before.roles.put("admin", each(Role.all))
+  (over, is_dated) = (each(0, 1), each(true, false))
+  clock = before.now + ten_days + over
+  broken = broken_rule(before, "admin", clock, state => {
+    if is_dated { state.now = clock }
+    if state.roles.get("admin") == :engineer {
+      state.junctions.put("b", minute_junction)
+    } else {
+      state.departures.remove("bus")
+    }
+  })
+
+  expect broken
+    == if over == 0 and is_dated { none } else { "a change is dated, within 10 days of the last" }
 }
 
 test "a cycle and a crossing are in the past from their first second" {
