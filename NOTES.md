@@ -1,10 +1,7 @@
 # Notes
 
 ## Open questions for the owner
-- **Should the service distrust a clock that jumps ahead?** For now it believes it. If a change is
-  saved while the clock is a year fast, the booked buses count as finished and are deleted. Once the
-  clock is put right, that year's bookings are refused as `too_late`, and only a backup undoes it. The
-  alternative is to refuse changes after a long gap, until the admin confirms the date.
+There are none.
 
 ## Rules that must always hold
 1. No walk or clearance is ever cut short, on either street, even across a retiming.
@@ -23,6 +20,8 @@
    that's been shown as begun keeps those lights, and a crossing that's been shown as made keeps its
    time, however long a change takes to save.
 7. Only engineers change junctions, and only planners change routes and departures.
+8. No junction or departure is changed more than 10 days after the last such change or
+   confirmation, and only the admin confirms. Deleting what's past its 30 days isn't such a change.
 
 ## Other rules
 - A cycle makes one grant, even if the winner leaves some of its seconds unused.
@@ -46,10 +45,16 @@
   whole second.
 - Any planner may change or cancel any departure until it crosses its last junction (409 `finished`).
   A cancelled departure is deleted, though a grant that it keeps still shows its id.
-- If the machine's clock is set back to before the last change to a junction or a departure, the
-  service's time stands still at that change until the clock catches up.
+- If the machine's clock is set back to before the last change to a junction or a departure, or the
+  last confirmation, the service's time stands still there until the clock catches up. The 10 days
+  count from there too, and a confirmation doesn't move it back.
+- The 10 days and the 300 seconds are counted in whole seconds, and a fraction is dropped.
+- A confirmation may be made at any time. One that's made before the very first change starts the
+  10 days for it.
+- `check_clock` comes after the check of the caller's role, and before any other check of the change
+  but that its fields are well formed.
 - Departures and grants are kept for 30 days, counted back from the last change to a junction or a
-  departure, and then deleted.
+  departure, or the last confirmation, and then deleted.
 - Sizes: a name has 1 to 64 ASCII letters, digits and hyphens. A green, walk or clearance is at most
   600 seconds, and a debt is repaid within 1 to 10 cycles. A route has 1 to 100 legs, each of 1 to
   7,200 seconds. A bus carries 0 to 1,000 passengers.

@@ -88,6 +88,18 @@ The service goes by the machine's clock, and saves the time with each change to 
 departure. The time between changes isn't recorded. So if the clock is set back, a cycle that ran
 since the last change may be planned again, and what it borrowed may then never be repaid.
 
+If the clock is more than 10 days (240 hours) after the last such change, any further one gets 409
+`check_clock`, and nothing is changed or deleted. The very first change never does. Put the clock
+right, or if it is right, have the admin confirm it, with the time from another clock:
+
+    call $admin POST /clock '{"now": "2027-03-21T04:00:00-05:00"}'
+
+If that's within 300 seconds of the machine's clock, the reply is 204. It counts as a change made at
+the clock's time, and alters no timeline. Otherwise the reply is 409 `clock_differs`.
+
+A clock that's up to 10 days fast is believed. After a change under it, the buses before that time
+count as finished, and bookings before it get `too_late`, even once the clock is put right.
+
 ## The API
 
 Times are RFC 3339, and replies give them in Bogotá time. Engineers and planners may read everything.
@@ -96,6 +108,7 @@ Times are RFC 3339, and replies give them in Bogotá time. Engineers and planner
 |-|-|-|
 | `POST /join`, `/login`, `/logout`, `DELETE /me` | anyone | Accounts. A new one has no role, and sees nothing |
 | `PUT /staff/:name` | admin | Sets `role` to `engineer`, `planner` or null |
+| `POST /clock` | admin | Confirms the machine's clock |
 | `PUT /junctions/:name` | engineer | Enters or changes a junction |
 | `GET /junctions`, `/junctions/:name` | either | The junctions |
 | `GET /junctions/:name/cycles?at=&limit=` | either | What the lights will do, from now or from `at` |
@@ -136,6 +149,9 @@ tests them as the server runs, and the proof starts from an empty store.
 - A change to a junction leaves the lights of its running cycle as they were, or lets its hold go on
   with the walk that it began with.
 - The change was made by the right role.
+- After the very first change, a junction or a departure is only changed within 10 days of the saved
+  time, and that saves the new time. Deleting old history is the exception. Only the admin moves
+  the saved time on by more.
 
 **Proved of the planner and the lights,** for any junction and any buses.
 - Every unfinished bus is planned again, fullest first. Planning one never takes away the green on
@@ -166,6 +182,7 @@ sees that change.
   rows do get deleted.
 - The rest of each reply: how times are written, how a grant and its repayments are shown, which grant
   a timeline shows, which cycles are listed, and `replanned`.
+- That a confirmation is within 300 seconds of the clock, and alters no timeline.
 - That a read waits for a change that's being saved, so that what it shows as past is final.
 - Simultaneous changes, crashes and the largest timetable.
 

@@ -8,5 +8,5 @@ limits src/main.stet
   may edit ($DATA or data) including $MORE_DATA
   nobody may use saved_state.Tx.skip_proof
   // A read of the plan waits for the changes that are being saved, so both go through `present`.
-  only src/api/present may use src/state.State.advance_to
+  only src/api/present, src/api/clock_check may use src/state.State.advance_to
   only src/api/present, src/api/routes may use saved_state.Database.state

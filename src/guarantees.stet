@@ -1,7 +1,10 @@
 // What's true of the stored plan after every change. `State.rules` has this proved for each route
 // and job, so none of it runs.
+part proofs/guarantees
+
 import ./grant { Grant }
 import ./junction { Time, is_time }
+import ./ledger { settled_grants_leave_the_green }
 import ./state { State }
 import ./timetable { Departure, outranks }
 
@@ -103,6 +106,7 @@ pub spec fn grants_are_allowed_and_used(state: State) -> Bool {
       if start > state.now and state.grants.row((name, start)) is some(grant) {
         state.junctions.row(name) is some(junction)
           and grant.seconds <= junction.lendable
+          and grant.green_from >= start
           and is_used(state, name, grant)
       }
     }

@@ -34,10 +34,19 @@ pub spec fn Ledger.is_entered_in(self, signal: Signal, through: Int) -> Bool {
   }
 }
 
+// The same, but the signal may have other loans too, such as those that have since been repaid.
+pub spec fn Ledger.is_among(self, signal: Signal, through: Int) -> Bool {
+  every start: Time {
+    if start <= through and @grant(start) is some(grant) {
+      is_record_of(grant, signal.junction, signal.loans.get(start))
+    }
+  }
+}
+
 // Whether the grants are repaid in time and leave every walk whole, as any Signal's loans do.
 pub spec fn Ledger.is_safe_for(self, junction: Junction) -> Bool {
   any signal: Signal {
-    signal.junction == junction and @is_entered_in(signal, Int.max_value())
+    signal.junction == junction and @is_among(signal, Int.max_value())
   }
 }
 

@@ -11,6 +11,7 @@ import server/jobs
 import server/members
 import server/saved_state
 import ./api/accounts
+import ./api/clock_check
 import ./api/departures
 import ./api/junctions
 import ./api/present
@@ -23,6 +24,7 @@ import ./history
 fn add_routes(edit router: http.Router<Text>) {
   accounts.add_routes(edit router)
   staff.add_routes(edit router)
+  clock_check.add_routes(edit router)
   junctions.add_routes(edit router)
   routes.add_routes(edit router)
   departures.add_routes(edit router)

@@ -9,8 +9,8 @@ import server/scenarios { Reply, TestClient, anonymous, kill, start }
 import ./api/times
 import ./samples { any_junction, minute_junction }
 import ./scenes {
-  at, book, booking_form, crossings, cycles, form_for, hire, junction_form, log_in, open_corridor,
-  retime, route_form, set_clock, sign_up,
+  at, book, booking_form, confirm_clock, crossings, cycles, form_for, hire, junction_form, log_in,
+  open_corridor, retime, route_form, set_clock, sign_up,
 }
 import ./watcher { Watcher }
 
@@ -545,6 +545,7 @@ test "departures and grants are kept for 30 days" {
 
     set_clock("08:00:00")
     scenarios.move_clock(scenarios.day * 30)
+    expect confirm_clock(log_in("admin"), times.in_bogota(Clock.now().seconds())).status() == 204
     elena = log_in("elena")
     expect elena.put("/junctions/calle-45", junction_form()).status() == 200
     scenarios.wait(11m, jumps: 11)
@@ -835,6 +836,74 @@ test "every kind of change is made up to 10 days after the last, and is refused 
   })
 }
 
+test "after a long gap, nothing in the plan is changed until the admin confirms the date" {
+  with_server(() => {
+    (elena, pablo) = open_corridor()
+    id = book(pablo, "07:00:00", 80)
+    set_clock("04:00:00", days_later: 10)
+    expect elena.put("/junctions/calle-45", junction_form()).status() == 200
+
+    set_clock("04:00:01", days_later: 20)
+    refusal = elena.put("/junctions/calle-45", junction_form())
+    expect refusal.status() == 409 and refusal.text_at("error") == "check_clock"
+    for part in [at("04:00:00", days_later: 10), at("04:00:01", days_later: 20), "POST /clock"] {
+      expect refusal.text_at("message").contains(part)
+    }
+
+    expect pablo.get("/departures/{id}").status() == 200
+    expect pablo.post("/routes", route_form.replace("B10", "B11")).status() == 201
+    expect pablo.put("/junctions/calle-45", junction_form()).status() == 403
+    expect confirm_clock(elena, at("04:00:01", days_later: 20)).status() == 403
+
+    admin = log_in("admin")
+    (too_far, near_enough) = each(("04:05:02", "04:05:01"), ("03:55:00", "03:55:01"))
+    for wrong in [at(too_far, days_later: 20), "0000-01-01T00:00:00Z", "9999-12-31T23:59:59.5Z"] {
+      differs = confirm_clock(admin, wrong)
+      expect differs.status() == 409 and differs.text_at("error") == "clock_differs"
+    }
+
+    expect elena.put("/junctions/calle-45", junction_form()).text_at("error") == "check_clock"
+    expect confirm_clock(admin, at(near_enough, days_later: 20)).status() == 204
+    kill()
+    start([])
+    expect elena.put("/junctions/calle-45", junction_form()).status() == 200
+  })
+}
+
+test "a confirmation alters no timeline, and the next gap is measured from the clock's time" {
+  with_server(() => {
+    (elena, pablo) = open_corridor()
+    id = book(pablo, "07:00:20", 80)
+    _ = book(pablo, "07:00:30", 40)
+    now = each("06:00:00", "07:00:56", "07:02:00")
+    set_clock(now)
+    before = read_everything(elena, id)
+    ahead = times.in_bogota(Clock.now().seconds() + 200).replace("-05:00", ".25-05:00")
+    expect confirm_clock(log_in("admin"), ahead).status() == 204
+    expect read_everything(elena, id) == before
+
+    set_clock(now, days_later: 10)
+    over = each(0, 1)
+    scenarios.move_clock(1s * over)
+    expect elena.put("/junctions/calle-45", junction_form()).status()
+      == if over == 0 { 200 } else { 409 }
+  })
+}
+
+test "the very first change is never refused for its date, unless a confirmation came before it" {
+  with_server(() => {
+    elena = hire("elena", "engineer")
+    is_confirmed = each(false, true)
+    if is_confirmed {
+      expect confirm_clock(log_in("admin"), at("04:00:00")).status() == 204
+    }
+
+    set_clock("04:00:00", days_later: 20)
+    expect elena.put("/junctions/calle-45", junction_form()).status()
+      == if is_confirmed { 409 } else { 200 }
+  })
+}
+
 // An engineer and a planner, who send the requests that are hard to guess.
 fn set_up_team(name: Str) -> Customer {
   (engineer, planner) = (hire("{name}-e", "engineer"), hire("{name}-p", "planner"))
@@ -857,10 +926,13 @@ fn set_up_team(name: Str) -> Customer {
     _ = planner.get("{query}={at("07:00:00")}")
   }
 
+  admin = log_in("admin")
+  _ = confirm_clock(admin, at("04:00:00"))
+
   Customer {
     people: [engineer, planner],
-    staff: [log_in("admin")],
-    staff_only: ["/staff/*"],
+    staff: [admin],
+    staff_only: ["/staff/*", "/clock"],
     refused: [
       (planner, "PUT /junctions/*"),
       (engineer, "POST DELETE /routes/*"),

@@ -21,8 +21,12 @@ pub fn hire(name: Str, role: Str) -> TestClient {
   member
 }
 
-// A time of day in Bogotá, on the day when a scene runs. Each begins just after 04:00.
-pub fn at(time_of_day: Str) -> Text { "2027-03-01T{time_of_day}-05:00" }
+// A time of day in Bogotá, on the day when a scene runs or a later one. Each begins just after
+// 04:00.
+pub fn at(time_of_day: Str, days_later: Int = 0) -> Text {
+  day = time.Date { year: 2027, month: 3, day: 1 }.plus_days(days_later) else panic("it's a date")
+  "{day}T{time_of_day}-05:00"
+}
 
 // The body that enters `minute_junction`, with a cycle that starts on each minute.
 pub fn junction_form(lendable: Int = 8) -> Text {
@@ -84,8 +88,12 @@ pub fn crossings(client: TestClient, id: Str) -> List<Text> {
 
 // This aims at the middle of the second, since the clock only moves by whole milliseconds.
 pub fn set_clock(time_of_day: Str, days_later: Int = 0) {
-  wanted = (time.parse(at(time_of_day)) else panic("it's a time")) + scenarios.day * days_later
+  wanted = time.parse(at(time_of_day, days_later)) else panic("it's a time")
   scenarios.move_clock(wanted + 500ms - Clock.now())
+}
+
+pub fn confirm_clock(client: TestClient, now: Str) -> Reply {
+  client.post("/clock", json.object().put("now", now).finish())
 }
 
 // Sets the clock, and enters calle-45 with a cycle that starts at another time of day.

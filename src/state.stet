@@ -35,7 +35,8 @@ pub type State {
   pub departures: store.Table<Text, Departure, store.InMemory, DepartureIndexes> = store.Table(),
   pub grants: store.Table<(Text, Time), Grant> = store.Table(),  // by junction and start of cycle
 
-  // When the plan was last made. Whatever had happened by then is final.
+  // When the plan was last made or the clock confirmed, or 0 if neither has happened yet. Whatever
+  // had happened by then is final.
   pub readonly now: Time = 0,
 }
 
@@ -123,7 +124,7 @@ pub fn State.signal(self, name: Str, junction: Junction, through: Time) -> Signa
     prove @ledger(name).grant(cycle_start) == grant and signal.loans.get(cycle_start) is none
     loan = try grant.loan(junction, cycle_start)
     prove every whole: Signal {
-      if whole.junction == junction and @ledger(name).is_entered_in(whole, Int.max_value()) {
+      if whole.junction == junction and @ledger(name).is_among(whole, Int.max_value()) {
         signal.fits(loan)
       }
     } by {

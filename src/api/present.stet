@@ -10,6 +10,7 @@ import server/saved_state { Tx }
 import ../junction { Time }
 import ../state { database, State }
 import ./access { Action }
+import ./clock_check
 
 // The changes that are under way, numbered as they arrive.
 pub type Unsaved { numbers: Set<Int> = Set(), next: Int = 0 }
@@ -62,9 +63,10 @@ inline fn save(request: Request, caller: SignedIn<Text>, make: Edit) -> Response
   response
 }
 
-// Checks the caller's role, and brings `state.now` up to the clock.
+// Checks the caller's role and the clock, and brings `state.now` up to it.
 fn start(edit state: State, tx: Tx, action: Action) {
   access.permit(state, tx.user_id, action)
+  clock_check.refuse_if_doubtful(state, tx.now.seconds())
   state.advance_to(tx.now)
 }
 

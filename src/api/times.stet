@@ -33,3 +33,17 @@ pub fn in_bogota(at: Time) -> Text {
 }
 
 expect in_bogota(0) == "1969-12-31T19:00:00-05:00"
+
+// The same for an error's message, which can have numbers in it but no text.
+pub fn in_message(at: Time) -> error.Sentence {
+  local = Moment.from_seconds(at) + 1m * bogota_offset_minutes
+  (date, clock) = (time.date(local), time.time_of_day(local))
+  day: error.Sentence = "{date.year}-{two_digits(date.month)}-{two_digits(date.day)}"
+  "{day}T{two_digits(clock.hour)}:{two_digits(clock.minute)}:{two_digits(clock.second)}-05:00"
+}
+
+fn two_digits(number: Int) -> error.Sentence { "{number / 10}{number % 10}" }
+
+test "a message writes a time as a reply does" (at: u32) {
+  expect "{in_message(at)}" == in_bogota(at)
+}

@@ -77,25 +77,65 @@ pub proof fn the_same_grants_give_the_same_green(
   )
 }
 
-proof fn settled_grants_owe_nothing(ledger: Ledger, signal: Signal, time: Time, count: Int) {
+proof fn settled_grants_owe_nothing(
+  ledger: Ledger,
+  signal: Signal,
+  now: Time,
+  time: Time,
+  count: Int,
+) {
   spec length = signal.junction.cycle_length()
   spec start = signal.junction.start_around(time)
 
-  require ledger.is_entered_in(signal, time) and ledger.now <= time
+  require ledger.is_among(signal, time) and ledger.now <= now <= time
 
-  claim Ledger { ..ledger, now: time }.owed(length, start, count)
-    == ledger.owed(length, start, count)
+  claim Ledger { ..ledger, now }.owed(length, start, count) == ledger.owed(length, start, count)
 
   if count > 0 {
-    settled_grants_owe_nothing(ledger, signal, time, count - 1)
+    settled_grants_owe_nothing(ledger, signal, now, time, count - 1)
     spec earlier = start - count * length
     if ledger.grant(earlier) is some(grant) {
       prove earlier <= time and is_record_of(grant, signal.junction, signal.loans.get(earlier))
       if count <= grant.repayments.size and signal.loans.get(earlier) is some(loan) {
-        prove grant.is_unsettled(earlier, time)
-        no_debt_outlasts_the_longest(grant, signal.junction, loan, time)
+        prove grant.is_unsettled(earlier, now)
+        no_debt_outlasts_the_longest(grant, signal.junction, loan, now)
       }
     }
+  }
+}
+
+proof fn settled_loans_leave_the_green(ledger: Ledger, signal: Signal, now: Time, time: Time) {
+  spec junction = signal.junction
+
+  require ledger.is_among(signal, Int.max_value()) and ledger.now <= now <= time
+
+  claim Ledger { ..ledger, now }.is_green(junction, time) == ledger.is_green(junction, time)
+
+  spec start = junction.start_around(time)
+  settled_grants_owe_nothing(ledger, signal, now, time, junction.repay_within)
+  if ledger.grant(start) is some(grant) {
+    prove is_record_of(grant, junction, signal.loans.get(start))
+    prove grant.is_unsettled(start, now)
+  }
+
+  prove Ledger { ..ledger, now }.grant(start) == ledger.grant(start)
+}
+
+pub proof fn settled_grants_leave_the_green(
+  ledger: Ledger,
+  junction: Junction,
+  now: Time,
+  time: Time,
+) {
+  require ledger.is_safe_for(junction) and ledger.now <= now <= time
+  claim Ledger { ..ledger, now }.is_green(junction, time) == ledger.is_green(junction, time)
+
+  prove every signal: Signal {
+    if signal.junction == junction and ledger.is_among(signal, Int.max_value()) {
+      Ledger { ..ledger, now }.is_green(junction, time) == ledger.is_green(junction, time)
+    }
+  } by {
+    settled_loans_leave_the_green(ledger, signal, now, time)
   }
 }
 
@@ -138,7 +178,7 @@ pub proof fn the_cycle_shown_is_running(ledger: Ledger, signal: Signal, time: Ti
   spec start = junction.start_around(time)
   if junction.changeover_at(time) is none {
     stored_lights_are_the_signals(ledger, signal, time, time)
-    settled_grants_owe_nothing(ledger, signal, time, junction.repay_within)
+    settled_grants_owe_nothing(ledger, signal, time, time, junction.repay_within)
     spec cycle = junction.place(time).0
     prove junction.start(cycle - 1) == start - junction.cycle_length()
     prove is_record_of(

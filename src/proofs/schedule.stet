@@ -120,6 +120,7 @@ proof fn a_saved_grant_is_used(run: Run, name: Text, start: Time) {
   claim if run.after.grants.row((name, start)) is some(grant) {
     run.after.junctions.row(name) is some(junction)
       and grant.seconds <= junction.lendable
+      and grant.green_from >= start
       and is_used(run.after, name, grant)
   }
 
@@ -158,6 +159,7 @@ proof fn the_saved_plan_is_right(run: Run) {
       if start > run.after.now and run.after.grants.row((name, start)) is some(grant) {
         run.after.junctions.row(name) is some(junction)
           and grant.seconds <= junction.lendable
+          and grant.green_from >= start
           and is_used(run.after, name, grant)
       }
     }
