@@ -537,6 +537,26 @@ test "a timetable is booked whole or not at all, and its order settles ties" {
   })
 }
 
+// A refusal's status, error code and field.
+fn refusal_in(reply: Reply) -> Text {
+  field = json.parse(reply.body).at("field").as_text() else "no field"
+  "{reply.status()} {reply.text_at("error")} {field}"
+}
+
+test "a refused timetable names the first departure that's at fault" {
+  with_server(() => {
+    (_, pablo) = open_corridor()
+    _ = book(pablo, "07:00:00", 80)
+    good = booking_form("08:00:00", 80)
+    (unknown, past) = (good.replace("B10", "B99"), good.replace("03-01", "02-28"))
+    expect refusal_in(pablo.post("/timetables", timetable_form([good, unknown, unknown])))
+      == "400 unknown_route departures[1].route"
+    expect refusal_in(pablo.post("/timetables", timetable_form([good, good, past])))
+      == "400 too_late departures[2].departs_at"
+    expect pablo.get("/departures").int_at("items.size") == 1
+  })
+}
+
 test "departures and grants are kept for 30 days" {
   with_server(() => {
     (_, pablo) = open_corridor()
