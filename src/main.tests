@@ -557,6 +557,46 @@ test "a refused timetable names the first departure that's at fault" {
   })
 }
 
+// Each way to spoil a well-formed booking, by putting `bad` in place of `good`.
+table Mistake   | good: Str | bad: Str | code: Str       | field: Str {
+  unknown_route | "B10"     | "B99"    | "unknown_route" | "route"
+  too_late      | "T08"     | "T03"    | "too_late"      | "departs_at"
+  too_early     | "2027"    | "2029"   | "too_early"     | "departs_at"
+  fraction      | ":00-"    | ":00.5-" | "bad_request"   | "departs_at"
+  before_1970   | "2027"    | "1969"   | "bad_request"   | "departs_at"
+}
+
+fn Mistake.form(self) -> Text { booking_form("08:00:00", 80).replace(@good, @bad) }
+
+test "whatever is wrong with a booking, the refusal has its field, and its row in a timetable" (
+  seed: u64,
+) {
+  set_time_limit(5m)
+  with_server(() => {
+    (_, pablo) = open_corridor()
+    var rng = random.new(seed)
+    for first in Mistake.all {
+      expect refusal_in(pablo.post("/departures", first.form())) == "400 {first.code} {first.field}"
+
+      good = List.filled(rng.below(12), booking_form("08:00:00", 80))
+      rest = List.filled_by(rng.below(3), _ => Mistake.all[rng.below(Mistake.all.size)].form())
+      expect refusal_in(pablo.post("/timetables", timetable_form(good + [first.form()] + rest)))
+        == "400 {first.code} departures[{good.size}].{first.field}"
+    }
+
+    expect pablo.get("/departures").int_at("items.size") == 0
+  })
+}
+
+test "a refused route names the first leg whose junction is unknown" {
+  with_server(() => {
+    (_, pablo) = open_corridor()
+    (mistyped, leg) = each(("calle-45", 0), ("calle-53", 1), ("calle", 0))
+    form = route_form.replace("B10", "B11").replace(mistyped, "carrera")
+    expect refusal_in(pablo.post("/routes", form)) == "400 unknown_junction legs[{leg}].junction"
+  })
+}
+
 test "departures and grants are kept for 30 days" {
   with_server(() => {
     (_, pablo) = open_corridor()
