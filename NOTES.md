@@ -43,6 +43,8 @@ There are none.
 - If a longer and an earlier green would do equally well, the bus gets the longer one.
 - A departure has to be in the future (400 `too_late`), within 366 days (400 `too_early`), and on a
   whole second.
+- A refusal names the first departure with an unknown route or a time that can't be booked, or the
+  first leg with an unknown junction. A field that isn't well formed is named before any of those.
 - Any planner may change or cancel any departure until it crosses its last junction (409 `finished`).
   A cancelled departure is deleted, though a grant that it keeps still shows its id.
 - If the machine's clock is set back to before the last change to a junction or a departure, or the

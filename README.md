@@ -121,7 +121,8 @@ Times are RFC 3339, and replies give them in Bogotá time. Engineers and planner
 | `GET /departures?since=`, `/departures/:id` | either | The timetable, or one bus's current timeline |
 
 A list has `items` and `next`. Pass `next` as `from` for the following page, and `limit` for its size.
-A refusal has an `error` code and a `message`. Send an `idempotency-key` header to retry a write safely.
+A refusal has an `error` code and a `message`, and may name the `field` at fault, such as
+`departures[1].route`. Send an `idempotency-key` header to retry a write safely.
 
 Up to 10,000 unfinished departures may be booked, with 200,000 junction crossings between them. At
 that size a change took about half a second, or two to four if it moved every grant, and the

@@ -28,13 +28,15 @@ pub fn add_routes(edit router: http.Router<Text>) {
 
 data BookingForm is Json { route: Name, departs_at: Timestamp, passengers: Passengers }
 
-// Adds a departure that has yet to be planned, and returns its id.
-fn add(edit state: State, edit tx: Tx, form: BookingForm) -> Text {
+// Adds a departure that has yet to be planned, and returns its id. A refusal puts `path`, which
+// says where the form is in the request, before the name of its field.
+fn add(edit state: State, edit tx: Tx, form: BookingForm, path: Str = "") -> Text {
   if not state.routes.has(form.route) {
-    fail error.bad_request("that route hasn't been entered", code: "unknown_route")
+    unknown = error.bad_request("that route hasn't been entered", code: "unknown_route")
+    fail error.with_field(unknown, "{path}route")
   }
 
-  departs = times.upcoming("departs_at", form.departs_at, state.now)
+  departs = times.upcoming("{path}departs_at", form.departs_at, state.now)
   id = tx.new_id()
   booking = Booking { route: form.route, departs, passengers: form.passengers }
   state.departures.insert(id, Departure { booking, crossings: [] })
@@ -65,13 +67,13 @@ data TimetableForm is Json { departures: BookingForms }
 data Booked is Json { booked: List<Text>, replanned: List<Text> }
 
 fn add_all(edit state: State, edit tx: Tx, forms: [BookingForm]) -> List<Text> {
-  forms.map(form => {
+  List.filled_by(forms.size, row => {
     invariant if can_be_planned(old state) { can_be_planned(state) }
     invariant every id: Text {
       if (old state).departures.row(id) is some(booked) { state.departures.row(id) == booked }
     }
 
-    add(edit state, edit tx, form)
+    add(edit state, edit tx, forms[row], path: "departures[{row}].")
   })
 }
 

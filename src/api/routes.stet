@@ -42,8 +42,9 @@ fn create(caller: SignedIn<Text>, request: Request, form: RouteForm) -> Response
       fail error.conflict("a route has that name", code: "route_exists")
     }
 
-    if not form.legs.all(leg => state.junctions.has(leg.junction)) {
-      fail error.bad_request("a leg's junction hasn't been entered", code: "unknown_junction")
+    if form.legs.find_where(leg => not state.junctions.has(leg.junction)) is some(leg) {
+      unknown = error.bad_request("a leg's junction hasn't been entered", code: "unknown_junction")
+      fail error.with_field(unknown, "legs[{leg}].junction")
     }
 
     state.routes.insert(form.name, Route { legs: form.legs })

@@ -18,11 +18,11 @@ const horizon = 24h * 366
 pub fn upcoming(field: Str, given: Timestamp, now: Time) -> Time {
   at = from_field(field, given)
   if at <= now {
-    fail error.bad_request("that time has passed", code: "too_late")
+    fail error.with_field(error.bad_request("that time has passed", code: "too_late"), field)
   }
 
   if at > now + horizon.seconds() {
-    fail error.bad_request("that's over a year away", code: "too_early")
+    fail error.with_field(error.bad_request("that's over a year away", code: "too_early"), field)
   }
 
   at
