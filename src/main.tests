@@ -28,6 +28,18 @@ test "only the admin appoints staff" {
   })
 }
 
+test "an empty form doesn't dismiss a member, and a null role does" {
+  with_server(() => {
+    (elena, admin) = (hire("elena", "engineer"), log_in("admin"))
+    refused = admin.put("/staff/elena", `{}`)
+    expect elena.put("/junctions/calle-45", junction_form()).status() == 200
+    expect refusal_in(refused) == "400 bad_request role"
+
+    expect admin.put("/staff/elena", `{"role": null}`).status() == 204
+    expect elena.put("/junctions/calle-45", junction_form()).status() == 403
+  })
+}
+
 test "an engineer enters a junction, which staff can read" {
   with_server(() => {
     (elena, pablo) = (hire("elena", "engineer"), hire("pablo", "planner"))
