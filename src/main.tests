@@ -627,6 +627,32 @@ test "departures and grants are kept for 30 days" {
   })
 }
 
+test "no field of any form may be left out" {
+  with_server(() => {
+    (elena, pablo) = open_corridor()
+    (admin, id) = (log_in("admin"), book(pablo, "07:00:00", 80))
+    booking = booking_form("08:00:00", 80)
+    (client, method, path, form) = each(
+      (admin, "PUT", "/staff/elena", json.object().put("role", "planner").finish()),
+      (admin, "POST", "/clock", json.object().put("now", at("04:00:00")).finish()),
+      (elena, "PUT", "/junctions/calle-45", junction_form()),
+      (pablo, "POST", "/routes", route_form.replace("B10", "B11")),
+      (pablo, "POST", "/departures", booking),
+      (pablo, "POST", "/timetables", timetable_form([booking])),
+      (pablo, "PATCH", "/departures/{id}", json.object().put("passengers", 1).finish()),
+    )
+    fields = json.decode<Map<Text, json.RawJson>>(form)
+    for left_out, _ in fields {
+      var rest = copy fields
+      _ = rest.swap_remove(left_out)
+      expect refusal_in(client.call(method, path, json.encode(rest)))
+        == "400 bad_request {left_out}"
+    }
+
+    expect 200 <= client.call(method, path, form).status() <= 204
+  })
+}
+
 // Three buses that want the same cycle at calle-45. The first to arrive is the fullest.
 fn book_rival(planner: TestClient, rival: Int) -> Reply {
   form = booking_form("06:59:5{6 + rival}", 100 - rival)
