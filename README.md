@@ -107,7 +107,7 @@ Times are RFC 3339, and replies give them in Bogotá time. Engineers and planner
 | Request | Who | What it does |
 |-|-|-|
 | `POST /join`, `/login`, `/logout`, `DELETE /me` | anyone | Accounts. A new one has no role, and sees nothing |
-| `PUT /staff/:name` | admin | Sets `role` to `engineer`, `planner` or null |
+| `PUT /staff/:name` | admin | Sets `role`, which has to be sent, to `engineer`, `planner` or null |
 | `POST /clock` | admin | Confirms the machine's clock |
 | `PUT /junctions/:name` | engineer | Enters or changes a junction |
 | `GET /junctions`, `/junctions/:name` | either | The junctions |

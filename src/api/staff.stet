@@ -7,13 +7,14 @@ import ../state { database, Role }
 
 pub fn add_routes(edit router: http.Router<Text>) { router.write("PUT /staff/:name", set_role) }
 
-// Without a role, the member loses the one that they had.
-data Appointment is Json { role: Role? }
+// `role` has to be sent. If it's null, the member loses the one that they had.
+data Appointment is Json { role: Role?? }
 
 fn set_role(admin: Staff<Text>, request: Request, name: Str, appointment: Appointment) -> Response {
+  given = error.check_field("role", appointment.role, "is needed")
   database.write(request, admin, (state, tx) => {
     member = error.found(tx.members.by_name(name))
-    match appointment.role {
+    match given {
       some(role) => state.roles.put(member.id, role)
       none => state.roles.remove(member.id)
     }
