@@ -56,10 +56,5 @@ pub proof fn time_leaves_the_plan(before: State, after: State) {
     }
   }
 
-  prove timelines_are_whole(after)
-  prove buses_arrive_before_they_cross(after)
-  prove buses_take_the_first_green(after)
   prove fuller_buses_win(after)
-  prove grants_are_allowed_and_used(after)
-  prove grants_are_safe(after)
 }

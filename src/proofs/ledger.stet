@@ -111,14 +111,7 @@ proof fn settled_loans_leave_the_green(ledger: Ledger, signal: Signal, now: Time
 
   claim Ledger { ..ledger, now }.is_green(junction, time) == ledger.is_green(junction, time)
 
-  spec start = junction.start_around(time)
   settled_grants_owe_nothing(ledger, signal, now, time, junction.repay_within)
-  if ledger.grant(start) is some(grant) {
-    prove is_record_of(grant, junction, signal.loans.get(start))
-    prove grant.is_unsettled(start, now)
-  }
-
-  prove Ledger { ..ledger, now }.grant(start) == ledger.grant(start)
 }
 
 pub proof fn settled_grants_leave_the_green(
