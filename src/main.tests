@@ -867,8 +867,8 @@ test "a cycle is shown alike from its first second, while changes queue for a sl
   })
 }
 
-test "whatever fails during a change, a cycle that's been shown as begun keeps its lights" {
-  set_time_limit(5m)
+// Without `replay`, it tries faults of every kind.
+fn expect_grants_to_stay_as_shown(replay: Str = "") {
   with_server(() => {
     (elena, pablo) = open_corridor()
     id = book(pablo, "07:00:00", 80)
@@ -876,19 +876,31 @@ test "whatever fails during a change, a cycle that's been shown as begun keeps i
     scenarios.set_disk_fault(:slow(3s), optional: true)
     path = "/junctions/calle-45/grants"
     (_, seen) = simulate(
+      replay: replay,
       () => tasks.all(
         () => pablo.delete("/departures/{id}"),
         () => {
           scenarios.wait(2s)
           elena.get(path)
         },
-      )
+      ),
     )
 
     settled = elena.get(path)
     expect settled.status() == 200
     if seen.end is :status(200) { expect seen.body == settled.body }
   })
+}
+
+test "whatever fails during a change, a cycle that's been shown as begun keeps its lights" {
+  set_time_limit(5m)
+  expect_grants_to_stay_as_shown()
+}
+
+test "a change that the disk could neither save nor undo doesn't alter what was shown" {
+  expect_grants_to_stay_as_shown(
+    "error(Disk.sync_yielding, 1, failed(other)), error(Disk.truncate_and_reopen, 1, failed(other)), restart(after_failed_sync, 1)"
+  )
 }
 
 test "a change under a wrong date is refused, and the timetable is there when it's put right" {
