@@ -1,7 +1,10 @@
 # Notes
 
 ## Open questions for the owner
-There are none.
+- **Should the plan be readable while the disk is failing?** A change that got 503 `unsure` may still
+  turn up after a restart. For now it counts as still being saved, so reads of the plan wait, and get
+  504, until the disk works again or the server is restarted. The alternative keeps answering, but
+  could show a running cycle that then changes. A disk that's only full holds up no read.
 
 ## Rules that must always hold
 1. No walk or clearance is ever cut short, on either street, even across a retiming.

@@ -82,7 +82,8 @@ counts at once. Any other change is a retiming, which never cuts into a cycle:
 
 A change is judged at the second that it starts, and may take a few seconds to save. A read of
 cycles, grants, junctions or departures waits for the changes that were under way when it was made.
-So whatever had begun by then is shown as it will stay.
+So whatever had begun by then is shown as it will stay. If the disk fails and leaves a change in doubt
+(503 `unsure`), those reads wait until it works again, and get 504 after 30 seconds.
 
 The service goes by the machine's clock, and saves the time with each change to a junction or a
 departure. The time between changes isn't recorded. So if the clock is set back, a cycle that ran

@@ -32,6 +32,7 @@ fn add_routes(edit router: http.Router<Text>) {
   router.background(
     () => jobs.every(database, "sweep", 10m, (state, _) => history.sweep(edit state))
   )
+  router.background(present.settle_doubts)
   router.health("/healthz", () => true)
 }
 

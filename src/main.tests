@@ -867,8 +867,8 @@ test "a cycle is shown alike from its first second, while changes queue for a sl
   })
 }
 
-// Without `replay`, it tries faults of every kind.
-fn expect_grants_to_stay_as_shown(replay: Str = "") {
+test "whatever fails during a change, a cycle that's been shown as begun keeps its lights" {
+  set_time_limit(5m)
   with_server(() => {
     (elena, pablo) = open_corridor()
     id = book(pablo, "07:00:00", 80)
@@ -876,14 +876,13 @@ fn expect_grants_to_stay_as_shown(replay: Str = "") {
     scenarios.set_disk_fault(:slow(3s), optional: true)
     path = "/junctions/calle-45/grants"
     (_, seen) = simulate(
-      replay: replay,
       () => tasks.all(
         () => pablo.delete("/departures/{id}"),
         () => {
           scenarios.wait(2s)
           elena.get(path)
         },
-      ),
+      )
     )
 
     settled = elena.get(path)
@@ -892,15 +891,39 @@ fn expect_grants_to_stay_as_shown(replay: Str = "") {
   })
 }
 
-test "whatever fails during a change, a cycle that's been shown as begun keeps its lights" {
-  set_time_limit(5m)
-  expect_grants_to_stay_as_shown()
+test "a change that the disk could neither save nor undo doesn't alter what was shown" {
+  with_server(() => {
+    (elena, pablo) = open_corridor()
+    id = book(pablo, "07:00:00", 80)
+    set_clock("06:59:59")
+    path = "/junctions/calle-45/grants"
+    faults = "error(Disk.sync_yielding, 1, failed(other)), error(Disk.truncate_and_reopen, 1, failed(other))"
+    seen = simulate(replay: faults, () => {
+      expect pablo.delete("/departures/{id}").text_at("error") == "unsure"
+      set_clock("07:00:01")
+      shown = elena.get(path)
+      kill()
+      start([])
+      shown
+    })
+
+    expect seen.status() == 200 and seen.body == elena.get(path).body
+  })
 }
 
-test "a change that the disk could neither save nor undo doesn't alter what was shown" {
-  expect_grants_to_stay_as_shown(
-    "error(Disk.sync_yielding, 1, failed(other)), error(Disk.truncate_and_reopen, 1, failed(other)), restart(after_failed_sync, 1)"
-  )
+test "reads go on at once if the disk is full, and wait for one that's failing to be mended" {
+  with_server(() => {
+    (elena, pablo) = open_corridor()
+    (fault, refusal, read) =
+      each((scenarios.DiskFault.full, 507, 200), (scenarios.DiskFault.error, 503, 504))
+    scenarios.set_disk_fault(fault)
+    expect elena.put("/junctions/calle-45", junction_form(lendable: 0)).status() == refusal
+    expect elena.with_timeout(1m).get("/junctions/calle-45").status() == read
+    expect pablo.get("/routes/B10").status() == 200
+
+    scenarios.set_disk_fault(:ok)
+    expect elena.get("/junctions/calle-45").int_at("lendable_seconds") == 8
+  })
 }
 
 test "a change under a wrong date is refused, and the timetable is there when it's put right" {

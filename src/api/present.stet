@@ -12,16 +12,18 @@ import ../state { database, State }
 import ./access { Action }
 import ./clock_check
 
-// The changes that are under way, numbered as they arrive.
-pub type Unsaved { numbers: Set<Int> = Set(), next: Int = 0 }
+// The changes that are under way, numbered as they arrive. One is in doubt if its request has ended
+// without learning whether it was saved, because the disk failed or a limit stopped it.
+pub type Unsaved { numbers: Set<Int> = Set(), in_doubt: Set<Int> = Set(), next: Int = 0 }
 
 pub fn Unsaved.new() -> Unsaved { Unsaved {} }
 
-pub locked port Changes = Unsaved { begin, end, next_number, have_ended_before }
+pub locked port Changes = Unsaved { begin, doubt, end, doubted, next_number, have_ended_before }
 
 const change_ended = tasks.Notify.new()
+const change_doubted = tasks.Notify.new()
 
-unique type Change { number: Int } cleanup end_stopped_change(number)
+unique type Change { number: Int } cleanup Changes.doubt(number)
 
 fn Unsaved.begin(edit self) -> Int {
   @numbers.add(@next)
@@ -29,10 +31,18 @@ fn Unsaved.begin(edit self) -> Int {
   @next - 1
 }
 
+fn Unsaved.doubt(edit self, number: Int) {
+  @in_doubt.add(number)
+  change_doubted.wake_all()
+}
+
 fn Unsaved.end(edit self, number: Int) {
   @numbers.swap_remove(number)
+  @in_doubt.swap_remove(number)
   change_ended.wake_all()
 }
+
+fn Unsaved.doubted(self) -> List<Int> { @in_doubt.keys() }
 
 fn Unsaved.next_number(self) -> Int { @next }
 
@@ -43,11 +53,16 @@ fn Change.end(take self) {
   @cancel_cleanup()
 }
 
-// The store still saves a change whose request is stopped by a limit after handing it over. An
-// empty change ends after that one, whether or not they're saved.
-fn end_stopped_change(number: Int) {
-  tasks.uncanceled(forever, () => database.change(rules.no_caller(), (_, _) => {})) catch _ {}
-  Changes.end(number)
+// The store only accepts an empty change once each earlier one has been saved or undone for good.
+pub fn settle_doubts() {
+  while change_doubted.wait_until(forever, () => not Changes.doubted().is_empty()) {
+    doubted = Changes.doubted()
+    database.change(rules.no_caller(), (_, _) => {}) catch _ {
+      if tasks.sleep(1s) is :woke { continue } else { return }
+    }
+
+    for number in doubted { Changes.end(number) }
+  }
 }
 
 type Edit = saved_state.Edit<State, Response>
@@ -55,7 +70,7 @@ type Edit = saved_state.Edit<State, Response>
 inline fn save(request: Request, caller: SignedIn<Text>, make: Edit) -> Response {
   under_way = Change { number: Changes.begin() }
   response = database.write(request, caller, make) catch e {
-    under_way.end()
+    if e.had_no_effect() { under_way.end() }
     fail e
   }
 

@@ -20,6 +20,7 @@ fn stop(_: Anyone<NoLimit>) {
 fn add_routes(edit router: http.Router<Text>) {
   router.write("POST /hand-over", hand_over)
   router.write("POST /stop", stop)
+  router.background(settle_doubts)
   router.read("GET /time", (_: Anyone) => {
     wait_for_changes()
     http.text(200, "{database.state().now}")
