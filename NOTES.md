@@ -1,10 +1,10 @@
 # Notes
 
 ## Open questions for the owner
-- **Should the plan be readable while the disk is failing?** A change that got 503 `unsure` may still
-  turn up after a restart. For now it counts as still being saved, so reads of the plan wait, and get
-  504, until the disk works again or the server is restarted. The alternative keeps answering, but
-  could show a running cycle that then changes. A disk that's only full holds up no read.
+- **Should a request in which no report is accepted count as a change to the clock?** The ticket says
+  both that the request is a change like any other, and that only accepted reports change anything.
+  For now it alters no timeline, but saves the time and so starts the 10 days again. So under a clock
+  that's up to 10 days fast, even stale reports make the buses before that time count as finished.
 
 ## Rules that must always hold
 1. No walk or clearance is ever cut short, on either street, even across a retiming.
@@ -16,15 +16,21 @@
 4. A fuller bus never loses a cycle to an emptier one, unless that cycle has already begun or is
    repaying one that has.
 5. A timeline can be driven: the bus crosses each junction on a green that the junction's cycles
-   show, and each arrival follows from the crossing before it, whatever grants it has won or lost
-   since it was booked. A cycle that hasn't begun lends only to a bus that's to cross in those seconds.
+   show, and each arrival follows from the crossing before it, by the route's travel time or the
+   reported one, whatever grants it has won or lost since it was booked. A cycle that hasn't begun
+   lends only to a bus that's to cross in those seconds, after a report too.
 6. The past stays as it was. A cycle that has begun keeps its grant and is still repaid, even if
    the bus is cancelled. A retiming never changes its lights. Unless the clock is set back, a cycle
    that's been shown as begun keeps those lights, and a crossing that's been shown as made keeps its
-   time, however long a change takes to save.
-7. Only engineers change junctions, and only planners change routes and departures.
+   time, however long a change takes to save. A report alters no cycle that has begun, and no
+   crossing that's been made, nor the arrival or the delay there.
+7. Only engineers change junctions, and only planners change routes and bookings. Only controllers
+   and planners report buses.
 8. No junction or departure is changed more than 10 days after the last such change or
-   confirmation, and only the admin confirms. Deleting what's past its 30 days isn't such a change.
+   confirmation, and only the admin confirms. Deleting what's past its 30 days isn't such a change,
+   and a request with reports is.
+9. A bus arrives exactly when its last accepted report for that leg has it arrive, through any later
+   change or restart.
 
 ## Other rules
 - A cycle makes one grant, even if the winner leaves some of its seconds unused.
@@ -34,15 +40,20 @@
   at all. It never cuts off a fuller one.
 - A cycle may change until the second it begins, with no margin.
 - A read that has waited 30 seconds for a change gets 504, and never the old plan. Reading routes
-  doesn't wait.
+  doesn't wait, and a disk that's only full holds up no read.
 - `lendable_seconds` can't be more than the cross street's green less its walk (400 `shortens_walk`).
 - A retiming is refused while the junction is repaying a cycle that has begun (409
   `still_repaying`). Setting `lendable_seconds` to 0 lets that debt run out.
 - Moving `cycle_starts_at` by whole cycles isn't a retiming. It's never refused as `still_repaying`,
   and leaves `takes_effect_at` as it was.
 - A junction can't be deleted, and a route can't be edited. Enter a new route under another name.
-- A leg's travel time is fixed and includes its stations. Buses don't queue behind each other, both
-  directions share the corridor green, and a route may pass a junction twice.
+- A leg's travel time includes its stations, and only a report changes it, for that bus alone. Buses
+  don't queue behind each other, both directions share the corridor green, and a route may pass a
+  junction twice.
+- A report for a leg that the route doesn't have is `not_next`. Any text that isn't a departure's id
+  is `not_found`, and any whole second up to now is `too_late`, even one before 1970.
+- A report that's carried forward replaces an earlier one for the next leg, and its delay is shown on
+  that leg.
 - If a longer and an earlier green would do equally well, the bus gets the longer one.
 - A departure has to be in the future (400 `too_late`), within 366 days (400 `too_early`), and on a
   whole second.
