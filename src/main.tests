@@ -54,6 +54,24 @@ test "an engineer enters a junction, which staff can read" {
   })
 }
 
+test "a controller reads all that a planner does, and changes no junction, route or booking" {
+  with_server(() => {
+    (_, pablo) = open_corridor()
+    (carla, id) = (hire("carla", "controller"), book(pablo, "07:00:00", 80))
+    expect carla.get("/departures/{id}").status() == 200
+    expect read_everything(carla, id) == read_everything(pablo, id)
+    for refused in [
+      carla.post("/departures", booking_form("08:00:00", 80)),
+      carla.patch("/departures/{id}", `{"passengers":1}`),
+      carla.delete("/departures/{id}"),
+      carla.post("/routes", route_form.replace("B10", "B11")),
+      carla.put("/junctions/calle-45", junction_form()),
+    ] {
+      expect refused.status() == 403
+    }
+  })
+}
+
 test "a junction that would hurry pedestrians or never repay is refused" {
   with_server(() => {
     elena = hire("elena", "engineer")
@@ -1037,9 +1055,10 @@ test "the very first change is never refused for its date, unless a confirmation
   })
 }
 
-// An engineer and a planner, who send the requests that are hard to guess.
+// A member in each role. They send the requests that are hard to guess.
 fn set_up_team(name: Str) -> Customer {
   (engineer, planner) = (hire("{name}-e", "engineer"), hire("{name}-p", "planner"))
+  controller = hire("{name}-c", "controller")
   for junction in ["calle-45", "calle-53"] {
     _ = engineer.put("/junctions/{junction}", junction_form())
   }
@@ -1063,7 +1082,7 @@ fn set_up_team(name: Str) -> Customer {
   _ = confirm_clock(admin, at("04:00:00"))
 
   Customer {
-    people: [engineer, planner],
+    people: [engineer, planner, controller],
     staff: [admin],
     staff_only: ["/staff/*", "/clock"],
     refused: [
@@ -1071,6 +1090,10 @@ fn set_up_team(name: Str) -> Customer {
       (engineer, "POST DELETE /routes/*"),
       (engineer, "POST /timetables"),
       (engineer, "POST PATCH DELETE /departures/*"),
+      (controller, "PUT /junctions/*"),
+      (controller, "POST DELETE /routes/*"),
+      (controller, "POST /timetables"),
+      (controller, "POST PATCH DELETE /departures/*"),
       (sign_up("{name}-s"), "/* except /join /login /logout /me /healthz"),
     ],
   }

@@ -11,8 +11,8 @@ import ./timetable { Booking, Departure, Route }
 // The role that the accounts library gives the admin.
 pub const admin_role = 1
 
-// The library's roles each include the lower ones, and these two don't, so they have a table.
-pub type Role = engineer | planner
+// The library's roles each include the lower ones, and these don't, so they have a table.
+pub type Role = engineer | planner | controller
 
 pub data DepartureIndexes {
   route: store.Index<Text>,

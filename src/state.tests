@@ -9,6 +9,7 @@ fn staffed() -> State {
   var state = State {}
   state.roles.put("elena", :engineer)
   state.roles.put("pablo", :planner)
+  state.roles.put("carla", :controller)
   state
 }
 
@@ -30,7 +31,7 @@ test "only an admin gives a role or takes someone else's" {
 }
 
 test "only an engineer changes a junction" {
-  member = each("elena", "pablo", "admin", "")
+  member = each("elena", "pablo", "carla", "admin", "")
   broken = broken_rule(staffed(), member, state => state.junctions.put("a", minute_junction))
   expect broken == if member == "elena" { none } else { "only an engineer changes a junction" }
 }
@@ -40,7 +41,7 @@ fn short_route() -> Route {
 }
 
 test "only a planner changes a route" {
-  member = each("elena", "pablo", "admin", "")
+  member = each("elena", "pablo", "carla", "admin", "")
   broken = broken_rule(staffed(), member, state => state.routes.put("B10", short_route()))
   expect broken == if member == "pablo" { none } else { "only a planner changes the timetable" }
 }
@@ -67,7 +68,8 @@ fn broken_by_planner(make_edit: fn(edit State)) -> Text? {
 }
 
 test "only a planner changes a booking" {
-  expect broken_rule(after_a_crossing(), each("elena", ""), state => state.departures.remove("bus"))
+  member = each("elena", "carla", "")
+  expect broken_rule(after_a_crossing(), member, state => state.departures.remove("bus"))
     == "only a planner changes the timetable"
 }
 
@@ -100,7 +102,7 @@ test "only the admin moves time on by more than 10 days" {
 
 test "a change is dated, within 10 days of the last" {
   var before = after_a_crossing()
-  before.roles.put("admin", each(Role.all))
+  before.roles.put("admin", each(Role.engineer, Role.planner))
   (over, is_dated) = (each(0, 1), each(true, false))
   clock = before.now + ten_days + over
   broken = broken_rule(before, "admin", clock, state => {

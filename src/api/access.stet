@@ -1,5 +1,5 @@
-// Who may do what. Engineers and planners share one corridor, so both may read all of it. A member
-// whom the admin hasn't appointed may do nothing.
+// Who may do what. The staff share one corridor, so each of them may read all of it. A member whom
+// the admin hasn't appointed may do nothing.
 import error
 import ../state { Role, State }
 

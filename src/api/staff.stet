@@ -1,4 +1,4 @@
-// The admin says who is an engineer and who is a planner.
+// The admin says who is an engineer, a planner or a controller.
 import error
 import json { Json }
 import server/http { Request, Response, Staff }
