@@ -4,7 +4,7 @@ import ./ledger { is_record_of }
 import ./lender { Lender }
 import ./state { State }
 import ./timetable { Departure, Route }
-import ./trip { Leg, Trip }
+import ./trip { Leg, TravelSeconds, Trip }
 
 // Every junction, at first with only the loans that can no longer be taken back.
 pub type Corridor {
@@ -72,15 +72,15 @@ pub fn Corridor.new(state: State) -> Corridor {
   corridor
 }
 
-spec fn Corridor.has_legs(self, route: Route, legs: [Leg]) -> Bool {
+spec fn Corridor.has_legs(self, route: Route, travel_times: [TravelSeconds], legs: [Leg]) -> Bool {
   legs.size == route.legs.size and every at in 0..legs.size {
-    legs[at].travel == route.legs[at].travel_seconds
+    legs[at].travel == (travel_times.get(at) else route.legs[at].travel_seconds)
       and @positions.get(route.legs[at].junction) == legs[at].lender
   }
 }
 
 fn Corridor.legs(self, route: Route) -> List<Leg> {
-  claim @has_legs(route, result)
+  claim @has_legs(route, [], result)
 
   route.legs.map(leg => {
     lender = @positions.get(leg.junction) else panic("a route's junctions are stored")
@@ -92,7 +92,7 @@ spec fn Corridor.is_trip_of(self, state: State, trip: Trip, departure: Departure
   trip.departs == departure.booking.departs
     and trip.made == departure.crossings_made(state.now)
     and state.routes.row(departure.booking.route) is some(route)
-    and @has_legs(route, trip.legs)
+    and @has_legs(route, departure.travel_times, trip.legs)
 }
 
 pub spec fn Corridor.are_trips_of(
@@ -113,12 +113,13 @@ pub fn Corridor.trips(self, state: State, departures: [(Text, Departure)]) -> Li
   for (id, departure) in departures {
     invariant every name: Text {
       if routes.get(name) is some(known) {
-        state.routes.row(name) is some(route) and @has_legs(route, known)
+        state.routes.row(name) is some(route) and @has_legs(route, [], known)
       }
     }
 
     booking = departure.booking
-    legs = routes.get_or_insert_by(booking.route, () => @legs(state.route_of(booking)))
+    var legs = copy routes.get_or_insert_by(booking.route, () => @legs(state.route_of(booking)))
+    for at, travel in departure.travel_times { legs[at].travel = travel }
     trips.push(Trip {
       id,
       legs,

@@ -19,7 +19,7 @@ pub spec fn passage(state: State, id: Text, leg: Int) -> Passage? {
   left = if leg == 0 { departure.booking.departs } else { departure.crossings[leg - 1] }
   Passage {
     junction: route.legs[leg].junction,
-    arrives: left + route.legs[leg].travel_seconds,
+    arrives: left + (departure.travel_times.get(leg) else route.legs[leg].travel_seconds),
     crosses: departure.crossings[leg],
   }
 }

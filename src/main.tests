@@ -122,6 +122,7 @@ test "a booking gets a timeline with its grant and repayment, which outlasts a c
     expect plan.text_at("finishes_at") == at("07:01:15")
     expect plan.text_at("timeline.0.arrives_at") == at("07:00:35")
     expect plan.int_at("timeline.0.wait_seconds") == 0
+    expect plan.int_at("timeline.0.delay_seconds") == 0 and plan.int_at("delay_seconds") == 0
     expect plan.text_at("timeline.0.grant.departure") == id
     expect plan.text_at("timeline.0.grant.kind") == "longer_green"
     expect plan.text_at("timeline.0.grant.green_from") == at("07:00:30")

@@ -1,4 +1,5 @@
 import random
+import ./api/timeline { Plan }
 import ./junction { Junction }
 import ./model { Bus, Model }
 import ./samples { any_junction, minute_junction }
@@ -40,6 +41,18 @@ test "a bus that loses its grant to a fuller one is planned again from there" {
   expect book(edit state, "2", departs: 56, passengers: 41) == ["1", "2"]
   expect crossings(state, "1") == [120, 172]
   expect holders(state) == ["a@60: 2", "b@120: 1"]
+}
+
+test "a bus is planned and shown by its own travel times, and then by the route's" {
+  var state = two_junctions()
+  _ = book(edit state, "1", departs: 60, passengers: 40)
+  _ = book(edit state, "2", departs: 600, passengers: 40)
+  expect state.departures.update("1", row => { row.travel_times = [55] })
+  expect replan(edit state) == ["1"]
+  expect ["1", "2"].map(id => crossings(state, id)) == [[115, 155], [635, 675]]
+
+  plan = Plan(state, "1", state.departures.get("1") else panic("it's booked"))
+  expect plan.timeline.map(it => (it.wait_seconds, it.delay_seconds)) == [(0, 20), (0, 0)]
 }
 
 test "the earlier booking wins a tie" {

@@ -21,7 +21,24 @@ pub data Booking { route: Text, departs: Time, passengers: Passengers }
 
 // Once it's planned, it has a crossing for each leg of its route. Arrivals aren't stored, since
 // each is the crossing before it plus the leg's travel time.
-pub data Departure { booking: Booking, crossings: List<Time> }
+pub data Departure {
+  booking: Booking,
+  crossings: List<Time>,
+  travel_times: List<TravelSeconds> = [],  // of its legs, up to the last one that was reported
+}
+
+pub fn Departure.travel(self, route: Route, leg: Size) -> TravelSeconds {
+  require leg < route.legs.size
+
+  @travel_times.get(leg) else route.legs[leg].travel_seconds
+}
+
+// How much longer a leg takes than the route says.
+pub fn Departure.delay(self, route: Route, leg: Size) -> Int {
+  require leg < route.legs.size
+
+  @travel(route, leg) - route.legs[leg].travel_seconds
+}
 
 pub fn Departure.finishes(self) -> Time { @crossings.last() else @booking.departs }
 

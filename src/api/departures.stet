@@ -91,7 +91,7 @@ fn book_all(caller: SignedIn<Text>, request: Request, form: TimetableForm) -> Re
 fn list(caller: SignedIn<Text>, request: Request, wanted: WantedSince) -> Page<Summary> {
   present.read(request, caller, (state, _) => {
     rows = state.departures.all_by(it => it.departs).from(wanted.earliest())
-    page = rows.page(wanted.from, wanted.limit, (id, departure) => Summary(id, departure))
+    page = rows.page(wanted.from, wanted.limit, (id, departure) => Summary(state, id, departure))
     Page { items: page.items, next: page.next }
   })
 }

@@ -46,20 +46,35 @@ pub data Passage {
   arrives_at: Text,
   crosses_at: Text,
   wait_seconds: Int,
+  delay_seconds: Int,
   grant: GrantView?,
 }
 
-pub data Summary { id: Text, route: Text, passengers: Int, departs_at: Text, finishes_at: Text }
+pub data Summary {
+  id: Text,
+  route: Text,
+  passengers: Int,
+  departs_at: Text,
+  finishes_at: Text,
+  delay_seconds: Int,
+}
 
 pub Summary is Json
 
-pub fn Summary.new(id: Str, departure: Departure) -> Summary {
+fn total_delay(state: State, departure: Departure) -> Int {
+  if departure.travel_times.is_empty() { return 0 }
+  route = state.route_of(departure.booking)
+  List.filled_by(route.legs.size, leg => departure.delay(route, leg)).sum()
+}
+
+pub fn Summary.new(state: State, id: Str, departure: Departure) -> Summary {
   Summary {
     id,
     route: departure.booking.route,
     passengers: departure.booking.passengers,
     departs_at: in_bogota(departure.booking.departs),
     finishes_at: in_bogota(departure.finishes()),
+    delay_seconds: total_delay(state, departure),
   }
 }
 
@@ -78,23 +93,25 @@ pub fn Plan.new(state: State, id: Str, departure: Departure) -> Plan {
       and shown.wait_seconds == stored.crosses - stored.arrives
   }
 
+  route = state.route_of(departure.booking)
   var timeline = List<Passage>(), left = departure.booking.departs
-  for at, leg in state.route_of(departure.booking).legs {
+  for at, leg in route.legs {
     invariant left == if at == 0 { departure.booking.departs } else { departure.crossings[at - 1] }
 
-    (arrives, crosses) = (left + leg.travel_seconds, departure.crossings[at])
+    (arrives, crosses) = (left + departure.travel(route, at), departure.crossings[at])
     timeline.push(Passage {
       junction: leg.junction,
       arrives_at: in_bogota(arrives),
       crosses_at: in_bogota(crosses),
       wait_seconds: crosses - arrives,
+      delay_seconds: departure.delay(route, at),
       grant: grant_at(state, leg.junction, crosses),
     })
 
     left = crosses
   }
 
-  Plan { summary: format.Flat(Summary(id, departure)), timeline }
+  Plan { summary: format.Flat(Summary(state, id, departure)), timeline }
 }
 
 fn grant_at(state: State, junction: Str, time: Time) -> GrantView? {
