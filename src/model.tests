@@ -8,7 +8,18 @@ pub data Bus {
   departs: Int,
   passengers: Int,
   crossings: List<Int> = [],
+  reported: Map<Int, Int> = Map(),  // The arrival on each leg that has an accepted report.
 }
+
+fn Bus.sets_off(self, leg: Int) -> Int {
+  if leg == 0 { @departs } else { @crossings[leg - 1] }
+}
+
+pub fn Bus.arrival(self, leg: Int) -> Int {
+  @reported.get(leg) else (@sets_off(leg) + @legs[leg].1)
+}
+
+pub fn Bus.delay(self, leg: Int) -> Int { @arrival(leg) - @sets_off(leg) - @legs[leg].1 }
 
 // `borrowed` is the seconds that turn green for the corridor. `repaid` has, for each of them, the
 // start of the cycle that gives it back from the end of its corridor green.
@@ -130,19 +141,30 @@ pub fn Model.change(edit self, at: Int, junction: Junction, now: Int) {
   @junctions[at] = junction
 }
 
+pub fn Model.report(edit self, id: Str, leg: Int, time: Int, now: Int) -> Text {
+  edit bus = @buses.first_where(it => it.id == id) else return "not_found"
+  next = bus.crossings.find_where(crossing => crossing > now) else return "finished"
+  if leg > next { return "not_next" }
+  if time <= now { return "too_late" }
+
+  var arrives = time
+  for later in leg + 1..=next { arrives += bus.legs[later].1 }
+  if not (1 <= arrives - bus.sets_off(next) <= 7200) { return "out_of_range" }
+  bus.reported[next] = arrives
+  "accepted"
+}
+
 pub fn Model.plan(edit self, now: Int) {
   @swaps.retain(swap => swap.cycle_start <= now)
   var used = List<(Int, Int)>()
   for index in seconds(0, @buses.size).sorted_by(i => -@buses[i].passengers) {
-    var bus = @buses[index], time = bus.departs
+    var bus = @buses[index]
     bus.crossings.retain(crossing => crossing <= now)
-    for leg, (at, travel) in bus.legs {
+    for leg, (at, _) in bus.legs {
       if leg == bus.crossings.size {
-        bus.crossings.push(@cross(bus.id, at, max(time + travel, now), now, used))
+        bus.crossings.push(@cross(bus.id, at, max(bus.arrival(leg), now), now, used))
         used.push((at, bus.crossings[leg]))
       }
-
-      time = bus.crossings[leg]
     }
 
     @buses[index] = bus

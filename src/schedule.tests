@@ -1,7 +1,9 @@
 import random
 import ./api/timeline { Plan }
+import ./api/times { in_bogota }
 import ./junction { Junction }
 import ./model { Bus, Model }
+import ./report { Report }
 import ./samples { any_junction, minute_junction }
 import ./timetable { Booking, Departure, Route, RouteLeg }
 
@@ -100,6 +102,29 @@ fn recount_any(edit state: State, edit model: Model, edit rng: random.Rng) {
   expect state.departures.update(model.buses[at].id, row => { row.booking.passengers = passengers })
 }
 
+// Most are for a time that's near, but some are for the longest that a leg may take, give or take.
+fn any_report(model: Model, now: Time, edit rng: random.Rng) -> Report {
+  bus = model.buses[model.buses.size - 1 - rng.below(min(model.buses.size, 6))]
+  made = bus.crossings.filter(crossing => crossing <= now)
+  arrives = match rng.below(8) {
+    0 => (made.last() else bus.departs) + 7199 + rng.below(3)
+    1 => bus.departs + rng.below(3)
+    2 => now - 1 + rng.below(3)
+    else => now + rng.below(60)
+  }
+
+  leg = if rng.below(2) == 0 { made.size } else { rng.below(made.size + 2) }
+  Report { departure: if rng.below(20) == 0 { "unknown" } else { bus.id }, leg, arrives }
+}
+
+fn report_any(edit state: State, edit model: Model, edit rng: random.Rng) {
+  reports = List.filled_by(1 + rng.below(4), _ => any_report(model, state.now, edit rng))
+  for row, verdict in report.enter_all(edit state, reports) {
+    sent = reports[row]
+    expect verdict.name == model.report(sent.departure, sent.leg, sent.arrives, state.now)
+  }
+}
+
 fn change(edit state: State, edit model: Model, at: Int, wanted: Junction) {
   current = state.junctions.get("{at}") else panic("it's entered")
   state.junctions.put("{at}", current.changed_to(wanted, state.now))
@@ -120,6 +145,15 @@ fn expect_same_plan(state: State, model: Model) {
       expect seconds == cycles.count(cycle => cycle == after + 1)
     }
   }
+}
+
+fn expect_same_arrivals(state: State, bus: Bus) {
+  plan = Plan(state, bus.id, state.departures.get(bus.id) else panic("it's booked"))
+  for leg, shown in plan.timeline {
+    expect (shown.arrives_at, shown.delay_seconds) == (in_bogota(bus.arrival(leg)), bus.delay(leg))
+  }
+
+  expect plan.summary.value.delay_seconds == plan.timeline.sum(shown => shown.delay_seconds)
 }
 
 // The lights that the stored grants give each junction, for the next few cycles.
@@ -159,8 +193,8 @@ test "the plan matches a slow model's through every kind of change, as time pass
   var model = Model { junctions: List.filled_by(3, _ => any_junction(edit rng)) }
   for at, junction in model.junctions { state.junctions.put("{at}", junction) }
 
-  for step in 0..40 {
-    match rng.below(12) {
+  for step in 0..50 {
+    match rng.below(15) {
       0 if not model.buses.is_empty() => {
         state.departures.remove(model.buses.remove(rng.below(model.buses.size)).id)
       }
@@ -176,12 +210,14 @@ test "the plan matches a slow model's through every kind of change, as time pass
         }
       }
       4 | 5 if not model.buses.is_empty() => recount_any(edit state, edit model, edit rng)
+      6..=8 if not model.buses.is_empty() => report_any(edit state, edit model, edit rng)
       else => book_any(edit state, edit model, step.zero_pad(2), edit rng)
     }
 
     model.plan(state.now)
     expect_replan_to_list_changed_timelines(edit state)
     expect_same_plan(state, model)
+    for bus in model.buses { expect_same_arrivals(state, bus) }
 
     // Time alone changes nothing, so a stored plan stays right until the next change.
     state.advance_to(Moment.from_seconds(state.now + rng.below(15)))
