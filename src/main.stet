@@ -15,6 +15,7 @@ import ./api/clock_check
 import ./api/departures
 import ./api/junctions
 import ./api/present
+import ./api/reports
 import ./api/routes
 import ./api/signal_plans
 import ./api/staff
@@ -28,6 +29,7 @@ fn add_routes(edit router: http.Router<Text>) {
   junctions.add_routes(edit router)
   routes.add_routes(edit router)
   departures.add_routes(edit router)
+  reports.add_routes(edit router)
   signal_plans.add_routes(edit router)
   router.background(
     () => jobs.every(database, "sweep", 10m, (state, _) => history.sweep(edit state))

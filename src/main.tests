@@ -9,8 +9,9 @@ import server/scenarios { Reply, TestClient, anonymous, kill, start }
 import ./api/times
 import ./samples { any_junction, minute_junction }
 import ./scenes {
-  at, book, booking_form, confirm_clock, crossings, cycles, form_for, hire, junction_form, log_in,
-  open_corridor, retime, route_form, set_clock, sign_up,
+  batch_form, delays, grants, report, report_form, at, book, booking_form, confirm_clock, crossings,
+  cycles, form_for, hire, junction_form, log_in, open_corridor, retime, route_form, set_clock,
+  sign_up,
 }
 import ./watcher { Watcher }
 
@@ -646,6 +647,177 @@ test "departures and grants are kept for 30 days" {
   })
 }
 
+// Books a bus with 80 passengers for 07:00:00. Returns an engineer, a planner, a controller and
+// its id.
+fn open_control_room() -> (TestClient, TestClient, TestClient, Text) {
+  (elena, pablo) = open_corridor()
+  id = book(pablo, "07:00:00", 80)
+  (elena, pablo, hire("carla", "controller"), id)
+}
+
+const accepted_alone = `{"results":["accepted"],"replanned":[]}`
+
+test "a late bus gets other grants, which outlast a restart, until it's reported on time" {
+  with_server(() => {
+    (_, _, carla, id) = open_control_room()
+    first = carla.get("/departures/{id}").body
+    expect report(carla, now: "06:59:00", id, leg: 0, arrives: "07:00:55").body == accepted_alone
+    if each(false, true) {
+      kill()
+      start([])
+    }
+
+    expect crossings(carla, id) == ["07:00:55", "07:01:35"]
+    expect grants(carla, "calle-45") == ["07:00:00: earlier_green 5"]
+    expect grants(carla, "calle-53") == ["07:01:00: longer_green 6"]
+    expect delays(carla, id) == [20, 0, 20]
+    expect carla.get("/departures").int_at("items.0.delay_seconds") == 20
+    expect carla.get("/departures/{id}").text_at("departs_at") == at("07:00:00")
+
+    expect report(carla, now: "06:59:30", id, leg: 0, arrives: "07:00:35").body == accepted_alone
+    expect carla.get("/departures/{id}").body == first and delays(carla, id) == [0, 0, 0]
+  })
+}
+
+test "an early bus gives up the grant that it no longer needs" {
+  with_server(() => {
+    (_, _, carla, id) = open_control_room()
+    expect report(carla, now: "06:59:00", id, leg: 0, arrives: "07:00:20").body == accepted_alone
+    expect crossings(carla, id) == ["07:00:20", "07:01:00"]
+    expect delays(carla, id) == [-15, 0, -15]
+    expect grants(carla, "calle-45").is_empty() and grants(carla, "calle-53").is_empty()
+  })
+}
+
+test "a cycle that has begun still lends and is repaid, though its bus is reported late" {
+  with_server(() => {
+    (_, _, carla, id) = open_control_room()
+    expect report(carla, now: "07:00:10", id, leg: 0, arrives: "07:00:55").body == accepted_alone
+    lights = cycles(carla, 2)
+    expect lights == [
+      "07:00:00: corridor 07:00:00 for 36, cross 07:00:39 for 18",
+      "07:01:00: corridor 07:01:00 for 24, cross 07:01:27 for 30",
+    ]
+
+    expect crossings(carla, id) == ["07:01:00", "07:01:52"]
+    expect carla.get("/departures/{id}").text_at("timeline.1.arrives_at") == at("07:01:40")
+    expect grants(carla, "calle-53") == ["07:01:00: earlier_green 8"]
+
+    expect report(carla, now: "07:00:20", id, leg: 0, arrives: "07:01:26").body == accepted_alone
+    expect crossings(carla, id) == ["07:02:00", "07:02:52"]
+    expect grants(carla, "calle-53") == ["07:02:00: earlier_green 8"]
+    expect cycles(carla, 2) == lights
+  })
+}
+
+test "a report for a crossing that counts as made is carried forward to the next leg" {
+  with_server(() => {
+    (_, _, carla, id) = open_control_room()
+    made = carla.get("/departures/{id}").json_at("timeline.0")
+    now = each("07:00:35", "07:00:40")
+    expect report(carla, now, id, leg: 0, arrives: "07:00:52").body == accepted_alone
+
+    plan = carla.get("/departures/{id}")
+    expect plan.json_at("timeline.0") == made
+    expect plan.text_at("timeline.1.arrives_at") == at("07:01:32")
+    expect crossings(carla, id) == ["07:00:35", "07:01:32"]
+    expect grants(carla, "calle-53") == ["07:01:00: longer_green 3"]
+    expect delays(carla, id) == [0, 17, 17]
+  })
+}
+
+test "a late bus keeps its rank, and keeps its arrival when it's outranked" {
+  with_server(() => {
+    (_, pablo, carla, late) = open_control_room()
+    other = book(pablo, "07:03:00", 40)
+    first = carla.get("/departures/{other}").json_at("timeline")
+    expect crossings(carla, other) == ["07:03:35", "07:04:15"]
+
+    reply = report(carla, now: "06:59:00", late, leg: 0, arrives: "07:03:31")
+    expect reply.json_at("replanned") == json.encode([other])
+    expect grants(carla, "calle-45") == ["07:03:00: longer_green 2"]
+    expect crossings(carla, late) == ["07:03:31", "07:04:11"]
+    expect crossings(carla, other) == ["07:04:00", "07:04:52"]
+
+    set_clock("06:59:30")
+    expect pablo.patch("/departures/{other}", `{"passengers":90}`).status() == 200
+    expect carla.get("/departures/{other}").json_at("timeline") == first
+    expect crossings(carla, late) == ["07:03:31", "07:04:11"]
+    expect delays(carla, late) == [176, 0, 176]
+    plan = carla.get("/departures/{late}")
+    expect plan.text_at("timeline.0.grant.departure") == other
+    expect plan.int_at("timeline.0.grant.seconds") == 6
+  })
+}
+
+test "stale reports don't sink the rest, and the last accepted one counts" {
+  with_server(() => {
+    (_, _, carla, id) = open_control_room()
+    set_clock("06:59:00")
+    reply = carla.post("/reports", batch_form([
+      report_form("unknown", 0, "07:00:45"),
+      report_form(id, 0, "07:00:45"),
+      report_form(id, 0, "07:00:33"),
+      report_form(id, 1, "07:02:00"),
+      report_form(id, 0, "06:59:00"),
+      report_form(id, 0, "07:00:00"),
+      report_form(id, 0, "09:00:01"),
+    ]))
+
+    expect reply.json_at("results") == json.encode([
+      "not_found", "accepted", "accepted", "not_next", "too_late", "out_of_range", "out_of_range",
+    ])
+    expect crossings(carla, id) == ["07:00:33", "07:01:13"]
+    expect grants(carla, "calle-45") == ["07:00:00: longer_green 4"]
+    expect report(carla, now: "07:01:13", id, leg: 1, arrives: "07:02:00").text_at("results.0")
+      == "finished"
+  })
+}
+
+test "reports need a controller or a planner, and one that isn't well formed refuses them all" {
+  with_server(() => {
+    (elena, pablo, carla, id) = open_control_room()
+    (first, good) = (carla.get("/departures/{id}").body, report_form(id, 0, "07:00:55"))
+    set_clock("06:59:00")
+    for (bad, field) in [
+      (report_form(id, -1, "07:00:55"), "leg"),
+      (report_form(id, 100, "07:00:55"), "leg"),
+      (report_form(id, 0, "07:00:55.5"), "arrives_at"),
+      (report_form(id, 0, "noon"), "arrives_at"),
+      (good.replace(json.quote(id), "7"), "departure"),
+      (good.replace(`"leg":0,`, ""), "leg"),
+    ] {
+      expect refusal_in(carla.post("/reports", batch_form([good, bad])))
+        == "400 bad_request reports[1].{field}"
+    }
+
+    for count in [0, 1001] {
+      expect refusal_in(carla.post("/reports", batch_form(List.filled(count, good))))
+        == "400 bad_request reports"
+    }
+
+    expect elena.post("/reports", batch_form([good])).status() == 403
+    expect carla.get("/departures/{id}").body == first
+    expect pablo.post("/reports", batch_form([good])).body == accepted_alone
+    expect carla.post("/reports", batch_form(List.filled(1000, good))).int_at("results.size")
+      == 1000
+  })
+}
+
+test "a reported arrival outlasts a change to the junctions" {
+  with_server(() => {
+    (elena, _, carla, id) = open_control_room()
+    _ = report(carla, now: "06:59:00", id, leg: 0, arrives: "07:00:55")
+    set_clock("06:59:30")
+    for name in ["calle-45", "calle-53"] {
+      expect elena.put("/junctions/{name}", junction_form(lendable: 0)).status() == 200
+    }
+
+    expect carla.get("/departures/{id}").text_at("timeline.0.arrives_at") == at("07:00:55")
+    expect crossings(carla, id) == ["07:01:00", "07:02:00"]
+  })
+}
+
 test "no field of any form may be left out" {
   with_server(() => {
     (elena, pablo) = open_corridor()
@@ -1073,6 +1245,8 @@ fn set_up_team(name: Str) -> Customer {
     booking_form("06:59:56", 80).replace("B10", name),
   ]))
   _ = planner.patch("/departures/{booked.text_at("departure.id")}", `{"passengers":90}`)
+  late = report_form(booked.text_at("departure.id"), 0, "07:00:55")
+  _ = controller.post("/reports", batch_form([late]))
   for query in [
     "/departures?since", "/junctions/calle-45/grants?since", "/junctions/calle-45/cycles?at",
   ] {
@@ -1090,6 +1264,7 @@ fn set_up_team(name: Str) -> Customer {
       (planner, "PUT /junctions/*"),
       (engineer, "POST DELETE /routes/*"),
       (engineer, "POST /timetables"),
+      (engineer, "POST /reports"),
       (engineer, "POST PATCH DELETE /departures/*"),
       (controller, "PUT /junctions/*"),
       (controller, "POST DELETE /routes/*"),

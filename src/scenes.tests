@@ -86,6 +86,34 @@ pub fn crossings(client: TestClient, id: Str) -> List<Text> {
   List.filled_by(2, leg => "{plan.text_at("timeline.{leg}.crosses_at")[11..19]}")
 }
 
+pub fn report_form(id: Str, leg: Int, time_of_day: Str) -> Text {
+  json.object().put("departure", id).put("leg", leg).put("arrives_at", at(time_of_day)).finish()
+}
+
+pub fn batch_form(reports: [Text]) -> Text { `{"reports":[` + reports.join(",") + "]}" }
+
+// Sets the clock, and sends one report.
+pub fn report(client: TestClient, now: Str, id: Str, leg: Int, arrives: Str) -> Reply {
+  set_clock(now)
+  client.post("/reports", batch_form([report_form(id, leg, arrives)]))
+}
+
+// The `delay_seconds` of a departure's two legs, and then its own.
+pub fn delays(client: TestClient, id: Str) -> List<Int> {
+  plan = client.get("/departures/{id}")
+  ["timeline.0.", "timeline.1.", ""].map(part => plan.int_at("{part}delay_seconds"))
+}
+
+// Every grant at a junction, each as the start of its cycle, its kind and its seconds.
+pub fn grants(client: TestClient, junction: Str) -> List<Text> {
+  shown = client.get("/junctions/{junction}/grants?since={at("00:00:00")}")
+  List.filled_by(shown.int_at("items.size"), row => {
+    (starts, kind) =
+      (shown.text_at("items.{row}.cycle_starts_at"), shown.text_at("items.{row}.kind"))
+    "{starts[11..19]}: {kind} {shown.int_at("items.{row}.seconds")}"
+  })
+}
+
 // This aims at the middle of the second, since the clock only moves by whole milliseconds.
 pub fn set_clock(time_of_day: Str, days_later: Int = 0) {
   wanted = time.parse(at(time_of_day, days_later)) else panic("it's a time")

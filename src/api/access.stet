@@ -3,13 +3,14 @@
 import error
 import ../state { Role, State }
 
-pub type Action = look | set_junctions | set_timetable
+pub type Action = look | set_junctions | set_timetable | set_arrivals
 
 table allows(role: Role, action: Action) -> Bool {
-  _         | :look          => true
-  :engineer | :set_junctions => true
-  :planner  | :set_timetable => true
-  _         | _              => false
+  _                       | :look          => true
+  :engineer               | :set_junctions => true
+  :planner                | :set_timetable => true
+  :planner or :controller | :set_arrivals  => true
+  _                       | _              => false
 }
 
 pub fn permit(state: State, member: Str, action: Action) {

@@ -100,6 +100,13 @@ pub inline fn change_timetable(request: Request, caller: SignedIn<Text>, make: E
   })
 }
 
+pub inline fn change_arrivals(request: Request, caller: SignedIn<Text>, make: Edit) -> Response {
+  save(request, caller, (state, tx) => {
+    start(edit state, tx, :set_arrivals)
+    make(edit state, edit tx)
+  })
+}
+
 // Later changes aren't waited for, so a stream of them can't hold up a read for good.
 fn wait_for_changes() {
   first_later = Changes.next_number()
