@@ -409,6 +409,24 @@ fn change_latest(planner: TestClient, edit buses: List<Text>, edit rng: random.R
   }
 }
 
+// Has any of the buses reach calle-45 within 40 seconds. Notes the arrival, if that's to stand.
+fn report_any(
+  client: TestClient,
+  buses: [Text],
+  edit arrivals: Map<Text, Text>,
+  edit rng: random.Rng,
+) {
+  id = rng.choice(buses) else return
+  now = Clock.now().seconds()
+  is_ahead = client.get("/departures/{id}").text_at("timeline.0.crosses_at") > times.in_bogota(now)
+  arrives = times.in_bogota(now + 2 + rng.below(39))
+  reply = client.post("/reports", batch_form([report_form(id, 0, arrives[11..19])]))
+  if is_ahead {
+    expect reply.text_at("results.0") == "accepted"
+    arrivals[id] = arrives
+  }
+}
+
 test "through any changes, cycles run whole, debts are repaid and buses cross on green" (
   seed: u64,
 ) {
@@ -416,9 +434,11 @@ test "through any changes, cycles run whole, debts are repaid and buses cross on
   with_server(() => {
     (elena, pablo) = open_corridor()
     var rng = random.new(seed), watcher = Watcher { timing: minute_junction }, buses = List<Text>()
+    var arrivals = Map<Text, Text>()
     set_clock("07:00:00")
     for _ in 0..20 {
       watcher.watch(elena, seconds: rng.below(20))
+      if rng.below(3) == 0 { report_any(pablo, buses, edit arrivals, edit rng) }
       if rng.below(2) == 0 {
         departs = times.in_bogota(Clock.now().seconds() + 1)
         buses.push(book(pablo, departs[11..19], passengers: rng.below(4)))
@@ -440,7 +460,12 @@ test "through any changes, cycles run whole, debts are repaid and buses cross on
     watcher.expect_whole_walks_and_clearances()
     watcher.expect_debts_to_be_repaid()
     for id in buses {
-      crosses = pablo.get("/departures/{id}").text_at("timeline.0.crosses_at")
+      plan = pablo.get("/departures/{id}")
+      if arrivals.get(id) is some(reported) {
+        expect plan.text_at("timeline.0.arrives_at") == reported
+      }
+
+      crosses = plan.text_at("timeline.0.crosses_at")
       expect watcher.saw_corridor_green(time.parse(crosses) else panic("it's a time"))
     }
   })
@@ -818,6 +843,97 @@ test "a reported arrival outlasts a change to the junctions" {
   })
 }
 
+test "a bus that's waiting at a red can still be reported there" {
+  with_server(() => {
+    (_, pablo, carla, id) = open_control_room()
+    _ = book(pablo, "06:59:56", 160)
+    expect report(carla, now: "07:00:59", id, leg: 1, arrives: "07:02:00").text_at("results.0")
+      == "not_next"
+    expect report(carla, now: "07:00:59", id, leg: 0, arrives: "07:01:05").body == accepted_alone
+    expect crossings(carla, id)[0] == "07:01:05" and delays(carla, id) == [30, 0, 30]
+
+    expect report(carla, now: "07:01:05", id, leg: 1, arrives: "07:01:06").body == accepted_alone
+    set_clock("08:00:00")
+    expect delays(carla, id) == [30, -39, -9]
+  })
+}
+
+test "a bus whose own report is stale is still listed as replanned" {
+  with_server(() => {
+    (_, pablo, carla, late) = open_control_room()
+    other = book(pablo, "07:03:00", 40)
+    reports = [report_form(other, 1, "07:05:00"), report_form(late, 0, "07:03:31")]
+    expect carla.post("/reports", batch_form(reports)).json_at("replanned") == json.encode([other])
+  })
+}
+
+test "an odd but well-formed report is only stale, and alters nothing" {
+  with_server(() => {
+    (_, _, carla, id) = open_control_room()
+    (before, good) = (carla.get("/departures/{id}").body, report_form(id, 0, "07:00:55"))
+    for (odd, verdict) in [
+      (good.replace(id, ""), "not_found"),
+      (good.replace(id, "ñ".repeat(40_000)), "not_found"),
+      (report_form(id, 99, "07:00:55"), "not_next"),
+      (good.replace("2027", "0001"), "too_late"),
+      (good.replace("2027", "9999"), "out_of_range"),
+    ] {
+      expect carla.post("/reports", batch_form([odd])).text_at("results.0") == verdict
+    }
+
+    expect carla.get("/departures/{id}").body == before
+  })
+}
+
+test "a request with reports starts the 10 days again, even if they're all stale" {
+  with_server(() => {
+    (elena, _, carla, id) = open_control_room()
+    set_clock("04:00:00", days_later: 9)
+    expect carla.post("/reports", batch_form([report_form(id, 0, "07:00:55")])).text_at("results.0")
+      == "finished"
+    set_clock("04:00:00", days_later: 18)
+    expect elena.put("/junctions/calle-45", junction_form()).status() == 200
+  })
+}
+
+test "a report that's retried gets its first reply, and doesn't replace a later one" {
+  with_server(() => {
+    (_, _, carla, id) = open_control_room()
+    retrying = carla.with_header("idempotency-key", "first")
+    _ = report(retrying, now: "06:59:00", id, leg: 0, arrives: "07:00:55")
+    _ = report(carla, now: "06:59:10", id, leg: 0, arrives: "07:00:20")
+    now = each("06:59:20", "07:05:00")
+    expect report(retrying, now, id, leg: 0, arrives: "07:00:55").body == accepted_alone
+    expect delays(carla, id) == [-15, 0, -15]
+  })
+}
+
+test "whatever fails, two reports and a recount at the same time give one plan" {
+  set_time_limit(5m)
+  with_server(() => {
+    (_, pablo, carla, late) = open_control_room()
+    other = book(pablo, "07:03:00", 40)
+    changes = [
+      (carla, "POST", "/reports", batch_form([report_form(late, 0, "07:03:31")])),
+      (pablo, "POST", "/reports", batch_form([report_form(other, 0, "07:03:34")])),
+      (pablo, "PATCH", "/departures/{other}", json.object().put("passengers", 90).finish()),
+    ]
+
+    replies = simulate(() => tasks.map(changes, ((client, method, path, form)) => {
+      client.call(method, path, form)
+    }))
+
+    for row, (client, method, path, form) in changes {
+      if replies[row].end is not :status(200) {
+        expect client.call(method, path, form).status() == 200
+      }
+    }
+
+    expect [late, other].map(id => crossings(carla, id)[0]) == ["07:03:31", "07:03:34"]
+    expect grants(carla, "calle-45") == ["07:03:00: longer_green 5"]
+  })
+}
+
 test "no field of any form may be left out" {
   with_server(() => {
     (elena, pablo) = open_corridor()
@@ -830,6 +946,7 @@ test "no field of any form may be left out" {
       (pablo, "POST", "/routes", route_form.replace("B10", "B11")),
       (pablo, "POST", "/departures", booking),
       (pablo, "POST", "/timetables", timetable_form([booking])),
+      (pablo, "POST", "/reports", batch_form([report_form(id, 0, "07:00:55")])),
       (pablo, "PATCH", "/departures/{id}", json.object().put("passengers", 1).finish()),
     )
     fields = json.decode<Map<Text, json.RawJson>>(form)
@@ -985,18 +1102,20 @@ test "a bus that crosses while a change is being saved is only shown with its ne
   })
 }
 
-const change_kinds = 6
+const change_kinds = 7
 
 // Makes one of the changes that replan. Each can alter the cycle in which `id` borrows at calle-45.
 fn make_change(kind: Int, engineer: TestClient, planner: TestClient, id: Str) -> Reply {
   soon = times.in_bogota(Clock.now().seconds() + 20)
   rival = booking_form("07:00:00", 160).replace(at("07:00:00"), soon)
+  late = report_form(id, 0, "07:00:55").replace("2027-03-01", soon[..10])
   match kind {
     0 => planner.post("/departures", rival)
     1 => planner.post("/timetables", timetable_form([rival]))
     2 => planner.patch("/departures/{id}", `{"passengers":200}`)
     3 => planner.delete("/departures/{id}")
     4 => engineer.put("/junctions/calle-45", junction_form(lendable: 0))
+    5 => planner.post("/reports", batch_form([late]))
     else => engineer.put("/junctions/calle-45", brisk_form("07:00:00").replace(":24", ":47"))
   }
 }

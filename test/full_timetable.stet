@@ -67,6 +67,7 @@ fn set_junction(engineer: web.Client, number: Int, cross_green: Int = 40) {
 
 data Leg is json.Json { junction: Text, travel_seconds: Int }
 data Booking is json.Json { route: Text, departs_at: Moment, passengers: Int }
+data Report is json.Json { departure: Text, leg: Int, arrives_at: Moment }
 
 // The buses are twelve cycles apart, so every crossing wins a grant and takes ten cycles to repay
 // it. Doubling the first junction's cycle then moves each of those grants to another cycle.
@@ -94,6 +95,19 @@ fn try_full_timetable(leg_count: Int) {
   one_more = json.encode(bookings[0])
   refusal = planner.send("/departures", web.Request { method: "POST", body: :json(one_more) })
   if refusal.status() != some(409) { panic("the quota wasn't enforced") }
+
+  // Each of these buses is a cycle late, which moves all of its grants.
+  controller = hire(admin, "controller")
+  reports = List.filled_by(1000, number => {
+    departure = booked.at("booked").item(number).text()
+    Report { departure, leg: 0, arrives_at: bookings[number].departs_at + 50s + 66s }
+  })
+
+  batch = json.object().put("reports", reports).finish()
+  judged = timed("report", () => send(controller, "POST", "/reports", batch))
+  if judged.at("results").decode<List<Text>>() != List.filled(1000, "accepted") {
+    panic("a report wasn't accepted")
+  }
 
   timed("retime", () => set_junction(engineer, 0, cross_green: 106))
   _ = timed("cancel", () => send(planner, "DELETE", "/departures/{dropped}"))
