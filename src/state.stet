@@ -168,6 +168,14 @@ pub State is saved_state.Stored {
     kept_by_planner = tx.keeps_rule("only a planner changes the timetable", by_planner)
     proved require kept_by_planner
 
+    by_reporter = departures.all_changes(before.departures, (_, was, becomes) => {
+      later = becomes else return true
+      role == :controller or role == :planner or was?.travel_times == later.travel_times
+    })
+
+    kept_by_reporter = tx.keeps_rule("only a controller or a planner reports a bus", by_reporter)
+    proved require kept_by_reporter
+
     present = after.time_at(tx.now)
     kept_time_order = tx.keeps_rule("time doesn't go back", now >= before.now)
     proved require kept_time_order
@@ -233,6 +241,15 @@ pub State is saved_state.Stored {
     kept_crossings_stay = tx.keeps_rule("a crossing that was made stays as it was", crossings_stay)
     proved require kept_crossings_stay
 
+    // The next leg starts from a time that's final, so a reported arrival stays where it was put.
+    only_next_leg = departures.all_changes(before.departures, (_, was, becomes) => {
+      (some(earlier), some(later)) = (was, becomes) else return true
+      before.keeps_other_legs(earlier, later, present)
+    })
+
+    kept_only_next_leg = tx.keeps_rule("only a bus's next leg is given an arrival", only_next_leg)
+    proved require kept_only_next_leg
+
     // Arrivals are worked out from the route, so an edit would change even past timelines.
     routes_stay =
       routes.all_changes(before.routes, (_, was, becomes) => was is none or becomes is none)
@@ -268,6 +285,19 @@ pub State is saved_state.Stored {
 // Whether a change to a departure only deletes one that's too old to keep.
 fn State.sweeps(self, was: Departure?, becomes: Departure?) -> Bool {
   becomes is none and was is some(gone) and gone.finishes() < @oldest_kept()
+}
+
+// Whether a departure starts as it did, and at most its next leg has a new travel time.
+pub fn State.keeps_other_legs(self, earlier: Departure, later: Departure, now: Time) -> Bool {
+  if later.booking.route != earlier.booking.route { return false }
+  if later.booking.departs != earlier.booking.departs { return false }
+  if later.travel_times == earlier.travel_times { return true }
+
+  route = @routes.get(earlier.booking.route) else return false
+  next = earlier.crossings_made(now).size
+  next < route.legs.size
+    and later.travel_times.size == next + 1
+    and every leg in 0..next { later.travel_times[leg] == earlier.travel(route, leg) }
 }
 
 fn State.cycle_shown(self, name: Str, time: Time) -> ShownCycle? {

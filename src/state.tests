@@ -85,6 +85,47 @@ test "the past can't be changed" {
   expect broken_by_planner(state => state.routes.put("B10", quicker)) == "a route is never edited"
 }
 
+// The same bus has a second leg ahead, which has been reported to take 50 seconds.
+fn after_a_report() -> State {
+  var state = after_a_crossing()
+  state.routes.put("B10", Route { legs: List.filled(3, short_route().legs[0]) })
+  _ = state.departures.update("bus", bus => {
+    bus.crossings = [95, 145, 180]
+    bus.travel_times = [35, 50]
+  })
+
+  state
+}
+
+test "only a controller or a planner reports a bus" {
+  member = each("elena", "pablo", "carla", "admin", "")
+  broken = broken_rule(after_a_report(), member, state => {
+    _ = state.departures.update("bus", bus => { bus.travel_times = [35, 45] })
+  })
+
+  expect broken
+    == if member is "pablo" | "carla" {
+      none
+    } else {
+      "only a controller or a planner reports a bus"
+    }
+}
+
+test "only a bus's next leg is given an arrival" {
+  mistake = each(0..5)
+  broken = broken_rule(after_a_report(), "pablo", state => {
+    _ = state.departures.update("bus", bus => match mistake {
+      0 => bus.travel_times = [34, 50]
+      1 => bus.travel_times = [35, 50, 30]
+      2 => bus.travel_times = []
+      3 => bus.booking.departs = 59
+      else => bus.booking.route = "B11"
+    })
+  })
+
+  expect broken == "only a bus's next leg is given an arrival"
+}
+
 const ten_days = 864_000
 
 test "only the admin moves time on by more than 10 days" {
