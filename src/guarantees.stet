@@ -8,8 +8,8 @@ import ./ledger { settled_grants_leave_the_green }
 import ./state { State }
 import ./timetable { Departure, outranks }
 
-// A departure at one of its junctions.
-pub spec data Passage { junction: Text, arrives: Int, crosses: Int }
+// A departure at one of its junctions. `left` is when it departed, or crossed the one before.
+pub spec data Passage { junction: Text, left: Int, arrives: Int, crosses: Int }
 
 pub spec fn passage(state: State, id: Text, leg: Int) -> Passage? {
   departure = try state.departures.row(id)
@@ -19,6 +19,7 @@ pub spec fn passage(state: State, id: Text, leg: Int) -> Passage? {
   left = if leg == 0 { departure.booking.departs } else { departure.crossings[leg - 1] }
   Passage {
     junction: route.legs[leg].junction,
+    left,
     arrives: left + (departure.travel_times.get(leg) else route.legs[leg].travel_seconds),
     crosses: departure.crossings[leg],
   }
@@ -119,9 +120,16 @@ pub spec fn grants_are_safe(state: State) -> Bool {
   }
 }
 
-// What `schedule.replan` needs of a state that a route has just changed.
+// What `schedule.replan` needs of a state that a route has just changed. A report may have put an
+// arrival after a crossing that's still to come.
 pub spec fn can_be_planned(state: State) -> Bool {
-  buses_arrive_before_they_cross(state)
+  (every id: Text {
+    every leg: Int {
+      if passage(state, id, leg) is some(it) {
+        it.crosses > it.left and (it.crosses >= it.arrives or it.crosses > state.now)
+      }
+    }
+  })
     and (every id: Text {
       if state.departures.row(id) is some(departure) {
         is_new = departure.crossings.is_empty() and departure.booking.departs > state.now

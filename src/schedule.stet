@@ -81,8 +81,8 @@ pub fn replan(edit state: State) -> List<Text> {
   changed.keys().sorted()
 }
 
-// Whether the two have the same bookings, the same grants in the cycles that have begun, and the
-// crossings that were made.
+// Whether the two have the same bookings and reports, the same grants in the cycles that have
+// begun, and the crossings that were made.
 pub spec fn keeps_the_past(before: State, after: State) -> Bool {
   (every name: Text {
     every start: Time {
@@ -94,6 +94,7 @@ pub spec fn keeps_the_past(before: State, after: State) -> Bool {
     and every id: Text {
       match (before.departures.row(id), after.departures.row(id)) {
         (some(was), some(becomes)) => becomes.booking == was.booking
+          and becomes.travel_times == was.travel_times
           and was.crossings_made(before.now).is_prefix_of(becomes.crossings)
         (none, none) => true
         else => false
@@ -133,6 +134,7 @@ spec fn has_timelines(
     and (every bus, (id, departure) in planned {
       saved.row(id) is some(row)
         and row.booking == departure.booking
+        and row.travel_times == departure.travel_times
         and row.crossings == timelines[bus]
     })
     and every id: Text {

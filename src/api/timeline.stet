@@ -91,6 +91,8 @@ pub fn Plan.new(state: State, id: Str, departure: Departure) -> Plan {
       and shown.arrives_at == in_bogota(stored.arrives)
       and shown.crosses_at == in_bogota(stored.crosses)
       and shown.wait_seconds == stored.crosses - stored.arrives
+      and state.routes.row(departure.booking.route) is some(usual)
+      and shown.delay_seconds == stored.arrives - stored.left - usual.legs[leg].travel_seconds
   }
 
   route = state.route_of(departure.booking)
