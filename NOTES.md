@@ -52,6 +52,7 @@
   junction twice.
 - A report for a leg that the route doesn't have is `not_next`. Any text that isn't a departure's id
   is `not_found`, and any whole second up to now is `too_late`, even one before 1970.
+- A request's reports may take 1 MiB between them (413).
 - A report that's carried forward replaces an earlier one for the next leg, and its delay is shown on
   that leg.
 - If a longer and an earlier green would do equally well, the bus gets the longer one.

@@ -2,7 +2,8 @@
 
 An HTTP service that reserves extra green time for timetabled buses along a corridor. Engineers
 enter each junction's cycle and the seconds that it can lend. Planners book departures, and get back
-a timeline that shows each borrowed green and when the cross street is repaid.
+a timeline that shows each borrowed green and when the cross street is repaid. Controllers report the
+buses that run late or early.
 
 ## Running it
 
@@ -10,15 +11,16 @@ a timeline that shows each borrowed green and when the cross street is repaid.
     ADMIN_NAME=admin ADMIN_PASSWORD='a long password' tmp/main
 
 It listens on `HOST` and `PORT` (127.0.0.1:8080), and keeps its data in the folder `DATA` (data).
-In another shell, have the admin appoint an engineer and a planner:
+In another shell, have the admin appoint an engineer, a planner and a controller:
 
 ```sh
 token() { curl -s 127.0.0.1:8080/$1 -d "name=$2&password=a+long+password" | sed 's/.*"token":"\([^"]*\)".*/\1/'; }
 call() { curl -s -H "Authorization: Bearer $1" -X $2 "127.0.0.1:8080$3" --json "$4" -w '\n'; }
 
-admin=$(token login admin); elena=$(token join elena); pablo=$(token join pablo)
+admin=$(token login admin); elena=$(token join elena); pablo=$(token join pablo); carla=$(token join carla)
 call $admin PUT /staff/elena '{"role": "engineer"}'
 call $admin PUT /staff/pablo '{"role": "planner"}'
+call $admin PUT /staff/carla '{"role": "controller"}'
 ```
 
 Then enter two junctions and a route, and book a bus for tomorrow morning:
@@ -61,6 +63,43 @@ A cycle is `corridor green | clearance | cross green | clearance`, in whole seco
   stay as they are. The reply's `replanned` lists the other departures whose timelines changed,
   if only in a grant that they share with another bus.
 
+## Reporting a late or early bus
+
+Crossings are planned, and not observed. The service only knows where a bus is from its booking and
+its reports, so a crossing counts as made once its time has come, even if the real bus is stuck short
+of it. With the first bus's id in `$id`, this says that it will reach Calle 45 20 seconds late:
+
+```sh
+call $carla POST /reports '{"reports": [
+  {"departure": "'$id'", "leg": 0, "arrives_at": "'$(date -d tomorrow +%F)'T07:00:55-05:00"}]}'
+```
+
+The reply is `{"results":["accepted"],"replanned":[]}`. If it's the only bus, it now crosses at
+07:00:55 on an `earlier_green` of 5 seconds, and its longer green is gone.
+
+Legs count from 0, up to 99, and times are whole seconds. A bus's next leg is the first whose crossing
+is still to come, even if the bus hasn't departed, or is shown as waiting at that red.
+
+- A report for the next leg sets the arrival there, and replaces any earlier report for it.
+- A report for an earlier leg is carried forward. The bus reaches its next junction at the reported
+  time plus the route's travel times from the reported junction to that one.
+- Later legs take the route's travel times. The bus keeps its rank and its `departs_at`.
+- Each junction in a timeline has `delay_seconds`: how much longer that leg takes than the route says,
+  which is negative if the bus is early. The departure's own `delay_seconds` is their sum.
+
+A request has 1 to 1,000 reports, and a field that isn't well formed refuses them all. They're judged
+in order, at the same second, and then the plan is made once. `replanned` leaves out the departures
+with an accepted report. Each result is the first of these that applies:
+
+| Result | Meaning |
+|-|-|
+| `not_found` | There's no such departure |
+| `finished` | It has crossed its last junction |
+| `not_next` | The leg comes after its next leg |
+| `too_late` | The reported time isn't after now |
+| `out_of_range` | The next leg would take under 1 or over 7,200 seconds, from the crossing before it or from `departs_at` |
+| `accepted` | Only these change the plan, and for each bus the last one counts |
+
 ## Retiming a junction
 
 A new junction, a change to `lendable_seconds` alone, or moving `cycle_starts_at` by whole cycles
@@ -86,8 +125,9 @@ So whatever had begun by then is shown as it will stay. If the disk fails and le
 (503 `unsure`), those reads wait until it works again, and get 504 after 30 seconds.
 
 The service goes by the machine's clock, and saves the time with each change to a junction or a
-departure. The time between changes isn't recorded. So if the clock is set back, a cycle that ran
-since the last change may be planned again, and what it borrowed may then never be repaid.
+departure, and with each request of reports. The time between changes isn't recorded. So if the clock
+is set back, a cycle that ran since the last change may be planned again, and what it borrowed may
+then never be repaid.
 
 If the clock is more than 10 days (240 hours) after the last such change, any further one gets 409
 `check_clock`, and nothing is changed or deleted. The very first change never does. Put the clock
@@ -103,51 +143,57 @@ count as finished, and bookings before it get `too_late`, even once the clock is
 
 ## The API
 
-Times are RFC 3339, and replies give them in Bogotá time. Engineers and planners may read everything.
+Times are RFC 3339, and replies give them in Bogotá time. Engineers, planners and controllers are the
+staff, and may read everything.
 
 | Request | Who | What it does |
 |-|-|-|
 | `POST /join`, `/login`, `/logout`, `DELETE /me` | anyone | Accounts. A new one has no role, and sees nothing |
-| `PUT /staff/:name` | admin | Sets `role`, which has to be sent, to `engineer`, `planner` or null |
+| `PUT /staff/:name` | admin | Sets `role`, which has to be sent, to `engineer`, `planner`, `controller` or null |
 | `POST /clock` | admin | Confirms the machine's clock |
 | `PUT /junctions/:name` | engineer | Enters or changes a junction |
-| `GET /junctions`, `/junctions/:name` | either | The junctions |
-| `GET /junctions/:name/cycles?at=&limit=` | either | What the lights will do, from now or from `at` |
-| `GET /junctions/:name/grants?since=` | either | What it lends, to whom, and when that's repaid |
+| `GET /junctions`, `/junctions/:name` | staff | The junctions |
+| `GET /junctions/:name/cycles?at=&limit=` | staff | What the lights will do, from now or from `at` |
+| `GET /junctions/:name/grants?since=` | staff | What it lends, to whom, and when that's repaid |
 | `POST /routes`, `DELETE /routes/:name` | planner | Adds a route, or removes one with no departures |
-| `GET /routes`, `/routes/:name` | either | The routes |
+| `GET /routes`, `/routes/:name` | staff | The routes |
 | `POST /departures` | planner | Books a bus, and returns its timeline |
 | `POST /timetables` | planner | Books all of `{"departures": […]}`, or none |
 | `PATCH /departures/:id`, `DELETE /departures/:id` | planner | Changes `passengers`, or cancels |
-| `GET /departures?since=`, `/departures/:id` | either | The timetable, or one bus's current timeline |
+| `POST /reports` | controller, planner | Says when buses will reach their junctions |
+| `GET /departures?since=`, `/departures/:id` | staff | The timetable, or one bus's current timeline |
 
 A list has `items` and `next`. Pass `next` as `from` for the following page, and `limit` for its size.
 A refusal has an `error` code and a `message`, and may name the `field` at fault, such as
 `departures[1].route`. Send an `idempotency-key` header to retry a write safely.
 
 Up to 10,000 unfinished departures may be booked, with 200,000 junction crossings between them. At
-that size a change took about half a second, or two to four if it moved every grant, and the
-server used about 400 MB. So load a day's buses with `/timetables`. Finished buses aren't in the quota,
-and stay in memory for 30 days, so allow up to 50 MB more for each such timetable that's run in that
-time. NOTES.md has the smaller rules.
+that size a change took about half a second, or two to four if it moved every grant, and the server
+used about 400 MB. A request of 1,000 reports costs as much as another change that moves as many
+grants. So send reports together, and load a day's buses with `/timetables`. Finished buses aren't
+in the quota, and stay in memory for 30 days, so allow up to 50 MB more for each such timetable
+that's run in that time. NOTES.md has the smaller rules.
 
 ## What's checked
 
 **Proved of the stored data, after every route and job.** src/guarantees.stet states these. Nothing
 tests them as the server runs, and the proof starts from an empty store.
-- Every timeline has a crossing for each leg, no sooner than the bus arrives from the one before.
+- Every timeline has a crossing for each leg, no sooner than the bus arrives from the one before. A
+  leg takes its reported time if it has one, and otherwise the route's.
 - At each junction ahead, the bus crosses on the first green that the stored grants give it. So when
   it wins or loses a grant, all its later arrivals follow.
 - No bus waits in a cycle that lends to an emptier bus, or to one as full with a later id, unless that
   cycle has begun.
 - A grant in a cycle that hasn't begun is within the junction's lendable seconds, and its bus crosses
-  in the borrowed green. None is left over from an earlier timeline.
+  in the borrowed green. None is left over from an earlier timeline, or from before a report.
 
 **Proved for every route and job, and also checked at each save.** These are in `State.rules`.
 - The stored grants are repaid in full within the set number of cycles, and leave every walk whole.
   No cycle both lends and repays, and a new grant is within the lendable seconds.
 - A cycle that has begun keeps its grant, and a departure keeps the crossings that it has made, for as
   long as they're stored. No route is edited, and no junction is deleted.
+- A departure keeps its route and its `departs_at`, and only its next leg's travel time ever changes.
+  So the arrival and the delay at a crossing that's been made stay as they were.
 - A change to a junction leaves the lights of its running cycle as they were, or lets its hold go on
   with the walk that it began with.
 - The change was made by the right role.
@@ -158,6 +204,8 @@ tests them as the server runs, and the proof starts from an empty store.
 **Proved of the planner and the lights,** for any junction and any buses.
 - Every unfinished bus is planned again, fullest first. Planning one never takes away the green on
   which an earlier one crosses, even to repay a loan.
+- After a request's reports are judged, each bus arrives just when its last accepted one has it
+  arrive, and a bus with none is as it was. Planning again alters no reported travel time.
 - A bus gets the best grant left when its turn comes: no other gets it across that junction sooner,
   or as soon with fewer seconds. It only borrows if that helps, and only in a cycle that hasn't begun.
 - Each cycle's greens last for the walks of the timing that it runs in, and each is followed by its
@@ -170,7 +218,8 @@ tests them as the server runs, and the proof starts from an empty store.
 - A change is a retiming just when it alters a phase or `repay_within_cycles`, or moves the cycles'
   starts. The new timing takes effect at the first of its cycle starts that it can, and nothing is
   lent until then.
-- The timeline that's built for a reply has the stored junctions, arrivals, crossings and waits.
+- The timeline that's built for a reply has the stored junctions, arrivals, crossings and waits, and
+  each leg's delay.
 
 The proofs take the store library's word for what its tables do. They leave out times so large that
 they overflow, which the API refuses, and don't show that a request is accepted or never panics.
@@ -180,13 +229,15 @@ sees that change.
 **Only tested:**
 - That valid requests are accepted and stored as they were sent, that others get the right refusal,
   and who may read.
+- Which result a report gets, and that no request but a report sets a next leg's travel time.
 - That ids are in the order of booking, that a debt is repaid as early as there's room, and that old
   rows do get deleted.
 - The rest of each reply: how times are written, how a grant and its repayments are shown, which grant
-  a timeline shows, which cycles are listed, and `replanned`.
+  a timeline shows, which cycles are listed, a departure's total delay, and `replanned`.
 - That a confirmation is within 300 seconds of the clock, and alters no timeline.
 - That a read waits for a change that's being saved, so that what it shows as past is final.
 - Simultaneous changes, crashes and the largest timetable.
 
 The whole plan is also compared with a slow, separate planner on random corridors, through bookings,
-recounts, cancellations and retimings. Another test watches the API's lights through such changes.
+recounts, cancellations, reports and retimings. Another test watches the API's lights through such
+changes.
