@@ -1,10 +1,14 @@
 # Notes
 
 ## Open questions for the owner
-- **Should a request in which no report is accepted count as a change to the clock?** The ticket says
-  both that the request is a change like any other, and that only accepted reports change anything.
-  For now it alters no timeline, but saves the time and so starts the 10 days again. So under a clock
-  that's up to 10 days fast, even stale reports make the buses before that time count as finished.
+- **Should a bus that has crossed a junction be movable?** The ticket makes no exception, but the bus
+  would then depart after a crossing that it has made, against rules 5 and 6. For now that move gets
+  409 `under_way`.
+- **Should a move discard a bus's report?** The ticket doesn't say, and rule 9 keeps a reported
+  arrival through any change. So for now the bus still reaches its first junction when the report
+  says, and only its delay changes. If that leg would then take under 1 or over 7,200 seconds, the
+  move gets 409 `contradicts_report`. So to put off a reported bus by more than its first leg, report
+  the later arrival first, and then move it.
 
 ## Rules that must always hold
 1. No walk or clearance is ever cut short, on either street, even across a retiming.
@@ -22,15 +26,18 @@
 6. The past stays as it was. A cycle that has begun keeps its grant and is still repaid, even if
    the bus is cancelled. A retiming never changes its lights. Unless the clock is set back, a cycle
    that's been shown as begun keeps those lights, and a crossing that's been shown as made keeps its
-   time, however long a change takes to save. A report alters no cycle that has begun, and no
-   crossing that's been made, nor the arrival or the delay there.
+   time, however long a change takes to save. A report or a move alters no cycle that has begun, and
+   no crossing that's been made, nor the arrival or the delay there.
 7. Only engineers change junctions, and only planners change routes and bookings. Only controllers
    and planners report buses.
 8. No junction or departure is changed more than 10 days after the last such change or
-   confirmation, and only the admin confirms. Deleting what's past its 30 days isn't such a change,
-   and a request with reports is.
+   confirmation, and only the admin confirms. Deleting what's past its 30 days isn't such a change.
+   Nor is a request in which no report is accepted: it doesn't save the time or start the 10 days
+   again, though it gets `check_clock` when a change would.
 9. A bus arrives exactly when its last accepted report for that leg has it arrive, through any later
    change or restart.
+10. A moved bus keeps its id and its place in a tie.
+11. A refused request to change a departure changes neither field, and no timeline.
 
 ## Other rules
 - A cycle makes one grant, even if the winner leaves some of its seconds unused.
@@ -62,6 +69,10 @@
   first leg with an unknown junction. A field that isn't well formed is named before any of those.
 - Any planner may change or cancel any departure until it crosses its last junction (409 `finished`).
   A cancelled departure is deleted, though a grant that it keeps still shows its id.
+- A bus may be moved until it crosses its first junction, even once its `departs_at` has passed.
+  `finished` comes before the checks of the new time, and `under_way` and `contradicts_report` after
+  them. A `departs_at` that's sent is checked even if it's the one that the bus has.
+- A change to a departure that has neither field names `passengers` as the one at fault.
 - If the machine's clock is set back to before the last change to a junction or a departure, or the
   last confirmation, the service's time stands still there until the clock catches up. The 10 days
   count from there too, and a confirmation doesn't move it back.
