@@ -154,6 +154,16 @@ pub fn Model.report(edit self, id: Str, leg: Int, time: Int, now: Int) -> Text {
   "accepted"
 }
 
+pub fn Bus.move(edit self, departs: Int, now: Int) -> Text {
+  if @crossings.any(crossing => crossing <= now) { return "under_way" }
+  if @reported.get(0) is some(arrives) and not (1 <= arrives - departs <= 7200) {
+    return "contradicts_report"
+  }
+
+  @departs = departs
+  "moved"
+}
+
 pub fn Model.plan(edit self, now: Int) {
   @swaps.retain(swap => swap.cycle_start <= now)
   var used = List<(Int, Int)>()

@@ -64,6 +64,29 @@ test "the earlier booking wins a tie" {
   expect holders(state) == ["a@60: 1"]
 }
 
+test "a bus can be moved until the second that it crosses its first junction" {
+  var state = two_junctions()
+  _ = book(edit state, "1", departs: 60, passengers: 40)
+  (now, verdict, expected) = each((94, "moved", [215, 255]), (95, "under_way", [95, 135]))
+  state.advance_to(Moment.from_seconds(now))
+  expect move(edit state, "1", departs: 180) == verdict
+  _ = replan(edit state)
+  expect crossings(state, "1") == expected
+}
+
+test "a move keeps a reported arrival, and has to leave 1 to 7,200 seconds to get there" {
+  var state = two_junctions()
+  _ = book(edit state, "1", departs: 8950, passengers: 40)
+  expect report.enter_all(edit state, [Report { departure: "1", leg: 0, arrives: 9000 }])
+    == [:accepted]
+
+  travel = each(0, 1, 7200, 7201)
+  expect move(edit state, "1", departs: 9000 - travel)
+    == if travel is 1 | 7200 { "moved" } else { "contradicts_report" }
+  _ = replan(edit state)
+  expect crossings(state, "1") == [9000, 9052]
+}
+
 test "a cycle that has begun keeps its grant, even if the clock is set back" {
   var state = two_junctions()
   _ = book(edit state, "1", departs: 60, passengers: 40)
@@ -123,6 +146,27 @@ fn report_any(edit state: State, edit model: Model, edit rng: random.Rng) {
     sent = reports[row]
     expect verdict.name == model.report(sent.departure, sent.leg, sent.arrives, state.now)
   }
+}
+
+fn move(edit state: State, id: Str, departs: Time) -> Text {
+  _ = state.departures.update(id, row => { row = row.moved_to(departs, state.now) }) catch why {
+    return why.name
+  }
+
+  "moved"
+}
+
+// Some are to the last or the first second that leaves time for the first leg, give or take.
+fn move_any(edit state: State, edit model: Model, edit rng: random.Rng) {
+  edit bus = model.buses[model.buses.size - 1 - rng.below(min(model.buses.size, 6))]
+  wanted = match rng.below(4) {
+    0 => bus.arrival(0) - rng.below(3)
+    1 => bus.arrival(0) - 7199 - rng.below(3)
+    else => state.now + rng.below(60)
+  }
+
+  departs = max(wanted, state.now + 1)
+  expect move(edit state, bus.id, departs) == bus.move(departs, state.now)
 }
 
 fn change(edit state: State, edit model: Model, at: Int, wanted: Junction) {
@@ -193,8 +237,8 @@ test "the plan matches a slow model's through every kind of change, as time pass
   var model = Model { junctions: List.filled_by(3, _ => any_junction(edit rng)) }
   for at, junction in model.junctions { state.junctions.put("{at}", junction) }
 
-  for step in 0..50 {
-    match rng.below(15) {
+  for step in 0..60 {
+    match rng.below(18) {
       0 if not model.buses.is_empty() => {
         state.departures.remove(model.buses.remove(rng.below(model.buses.size)).id)
       }
@@ -211,6 +255,7 @@ test "the plan matches a slow model's through every kind of change, as time pass
       }
       4 | 5 if not model.buses.is_empty() => recount_any(edit state, edit model, edit rng)
       6..=8 if not model.buses.is_empty() => report_any(edit state, edit model, edit rng)
+      9..=11 if not model.buses.is_empty() => move_any(edit state, edit model, edit rng)
       else => book_any(edit state, edit model, step.zero_pad(2), edit rng)
     }
 
