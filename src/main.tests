@@ -10,8 +10,8 @@ import ./api/times
 import ./samples { any_junction, minute_junction }
 import ./scenes {
   batch_form, delays, grants, report, report_form, at, book, booking_form, confirm_clock, crossings,
-  cycles, form_for, hire, junction_form, log_in, open_corridor, retime, route_form, set_clock,
-  sign_up,
+  cycles, form_for, hire, junction_form, log_in, open_corridor, retime, route_form, set_clock, move,
+  move_form, sign_up,
 }
 import ./watcher { Watcher }
 
@@ -931,6 +931,168 @@ test "whatever fails, two reports and a recount at the same time give one plan" 
 
     expect [late, other].map(id => crossings(carla, id)[0]) == ["07:03:31", "07:03:34"]
     expect grants(carla, "calle-45") == ["07:03:00: longer_green 5"]
+  })
+}
+
+// The same as `open_control_room`, at 06:50:00.
+fn open_before_a_move() -> (TestClient, TestClient, TestClient, Text) {
+  opened = open_control_room()
+  set_clock("06:50:00")
+  opened
+}
+
+fn amendment_form(time_of_day: Str, passengers: Int) -> Text {
+  json.object().put("departs_at", at(time_of_day)).put("passengers", passengers).finish()
+}
+
+fn expect_plan_for_07_00_20(client: TestClient, id: Str) {
+  expect crossings(client, id) == ["07:00:55", "07:01:35"]
+  expect grants(client, "calle-45") == ["07:00:00: earlier_green 5"]
+  expect grants(client, "calle-53") == ["07:01:00: longer_green 6"]
+}
+
+test "a bus that's moved later gets other grants, which outlast a restart, until it's moved back" {
+  with_server(() => {
+    (_, pablo, _, id) = open_before_a_move()
+    first = pablo.get("/departures/{id}").body
+    moved = move(pablo, id, "07:00:20")
+    expect moved.status() == 200 and moved.json_at("replanned") == "[]"
+    expect moved.text_at("departure.id") == id and moved.text_at("departure.route") == "B10"
+    expect moved.text_at("departure.departs_at") == at("07:00:20")
+    expect moved.int_at("departure.passengers") == 80
+    expect moved.int_at("departure.delay_seconds") == 0
+    if each(false, true) {
+      kill()
+      start([])
+    }
+
+    expect pablo.get("/departures/{id}").body == moved.json_at("departure")
+    expect_plan_for_07_00_20(pablo, id)
+    expect move(pablo, id, "07:00:00").json_at("departure") == first
+  })
+}
+
+test "a bus that's moved earlier gives up the grant that it no longer needs" {
+  with_server(() => {
+    (_, pablo, _, id) = open_before_a_move()
+    expect move(pablo, id, "06:59:45").status() == 200
+    expect crossings(pablo, id) == ["07:00:20", "07:01:00"]
+    expect grants(pablo, "calle-45").is_empty() and grants(pablo, "calle-53").is_empty()
+  })
+}
+
+test "a moved bus counts from when it was first booked in a tie" {
+  with_server(() => {
+    (_, pablo, _, first) = open_before_a_move()
+    second = book(pablo, "07:03:20", 80)
+    expect crossings(pablo, second) == ["07:03:55", "07:04:35"]
+
+    expect move(pablo, first, "07:03:00").json_at("replanned") == json.encode([second])
+    expect crossings(pablo, first) == ["07:03:35", "07:04:15"]
+    expect crossings(pablo, second) == ["07:04:00", "07:04:52"]
+    expect grants(pablo, "calle-45") == ["07:03:00: longer_green 6"]
+    expect grants(pablo, "calle-53") == ["07:04:00: earlier_green 8"]
+
+    // Nor does the later booking get ahead by being moved.
+    expect move(pablo, second, "07:03:21").json_at("replanned") == "[]"
+    expect crossings(pablo, second) == ["07:04:00", "07:04:52"]
+  })
+}
+
+test "one request moves a bus and recounts it, and plans once" {
+  with_server(() => {
+    (_, pablo, _, first) = open_before_a_move()
+    second = book(pablo, "07:03:20", 80)
+    plan = pablo.get("/departures/{second}").body
+
+    both = pablo.patch("/departures/{first}", amendment_form("07:03:00", passengers: 40))
+    expect both.json_at("replanned") == "[]" and both.int_at("departure.passengers") == 40
+    expect pablo.get("/departures/{second}").body == plan
+    expect crossings(pablo, first) == ["07:03:55", "07:04:35"]
+    for leg in 0..2 {
+      expect both.text_at("departure.timeline.{leg}.grant.departure") == second
+    }
+  })
+}
+
+fn listed_ids(list: Reply) -> List<Text> {
+  List.filled_by(list.int_at("items.size"), row => list.text_at("items.{row}.id"))
+}
+
+test "departures are listed by their new times" {
+  with_server(() => {
+    (_, pablo, _, first) = open_before_a_move()
+    second = book(pablo, "07:03:20", 80)
+    expect move(pablo, first, "07:10:00").status() == 200
+    expect listed_ids(pablo.get("/departures")) == [second, first]
+    expect listed_ids(pablo.get("/departures?since={at("07:05:00")}")) == [first]
+  })
+}
+
+test "a refused request changes neither field, and no timeline" {
+  with_server(() => {
+    (elena, pablo, carla, id) = open_before_a_move()
+    (before, good) = (read_everything(pablo, id), amendment_form("07:00:20", passengers: 10))
+    for (bad, refusal) in [
+      (amendment_form("06:50:00", passengers: 10), "400 too_late departs_at"),
+      (good.replace(at("07:00:20"), at("06:50:00", days_later: 367)), "400 too_early departs_at"),
+      (amendment_form("07:00:20.5", passengers: 10), "400 bad_request departs_at"),
+      (amendment_form("07:00:20", passengers: 1001), "400 bad_request passengers"),
+      (`{}`, "400 bad_request passengers"),
+      (`{"departs_at": null, "passengers": 10}`, "400 bad_request departs_at"),
+      (good.replace(":10}", ":null}"), "400 bad_request passengers"),
+      (good.replace("}", `,"route":"B10"}`), "400 unknown_name route"),
+    ] {
+      expect refusal_in(pablo.patch("/departures/{id}", bad)) == refusal
+    }
+
+    expect [carla, elena].map(client => move(client, id, "07:00:20").status()) == [403, 403]
+    expect move(pablo, "unknown", "07:00:20").status() == 404
+    expect read_everything(pablo, id) == before
+  })
+}
+
+test "a bus is moved until it crosses its first junction, and a cycle that has begun still lends" {
+  with_server(() => {
+    (_, pablo, _, id) = open_control_room()
+    set_clock("07:00:34")
+    lights = cycles(pablo, 2)
+    expect move(pablo, id, "07:09:45").status() == 200
+    expect crossings(pablo, id) == ["07:10:20", "07:11:00"]
+    expect grants(pablo, "calle-45") == ["07:00:00: longer_green 6"] and cycles(pablo, 2) == lights
+  })
+}
+
+test "a bus that has crossed a junction can't be moved" {
+  with_server(() => {
+    (_, pablo, _, id) = open_control_room()
+    (now, refusal) =
+      each(("07:00:35", "409 under_way departs_at"), ("07:01:15", "409 finished no field"))
+    set_clock(now)
+    before = read_everything(pablo, id)
+    form = amendment_form("07:10:00", passengers: 10)
+    expect refusal_in(pablo.patch("/departures/{id}", form)) == refusal
+    expect read_everything(pablo, id) == before
+  })
+}
+
+test "a moved bus still arrives as it was reported, and can't depart after that" {
+  with_server(() => {
+    (_, pablo, carla, id) = open_control_room()
+    _ = report(carla, now: "06:50:00", id, leg: 0, arrives: "07:00:55")
+    for (departs, delay) in [("06:59:00", 80), ("07:00:54", -34), ("07:00:20", 0)] {
+      expect move(pablo, id, departs).text_at("departure.timeline.0.arrives_at") == at("07:00:55")
+      expect delays(pablo, id) == [delay, 0, delay]
+      expect_plan_for_07_00_20(pablo, id)
+    }
+
+    before = read_everything(pablo, id)
+    expect refusal_in(pablo.patch("/departures/{id}", amendment_form("07:00:55", passengers: 10)))
+      == "409 contradicts_report departs_at"
+    expect read_everything(pablo, id) == before
+
+    _ = report(carla, now: "06:51:00", id, leg: 0, arrives: "07:10:35")
+    expect move(pablo, id, "07:10:00").status() == 200 and delays(pablo, id) == [0, 0, 0]
   })
 }
 

@@ -80,6 +80,14 @@ pub fn book(planner: TestClient, time_of_day: Str, passengers: Int) -> Text {
   planner.post("/departures", booking_form(time_of_day, passengers)).text_at("departure.id")
 }
 
+pub fn move_form(time_of_day: Str) -> Text {
+  json.object().put("departs_at", at(time_of_day)).finish()
+}
+
+pub fn move(planner: TestClient, id: Str, time_of_day: Str) -> Reply {
+  planner.patch("/departures/{id}", move_form(time_of_day))
+}
+
 // The times of day at which a departure on B10 crosses its two junctions.
 pub fn crossings(client: TestClient, id: Str) -> List<Text> {
   plan = client.get("/departures/{id}")

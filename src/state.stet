@@ -241,7 +241,8 @@ pub State is saved_state.Stored {
     kept_crossings_stay = tx.keeps_rule("a crossing that was made stays as it was", crossings_stay)
     proved require kept_crossings_stay
 
-    // The next leg starts from a time that's final, so a reported arrival stays where it was put.
+    // A leg's start is final unless the bus is moved, which the next rule covers. So a reported
+    // arrival stays where it was put.
     only_next_leg = departures.all_changes(before.departures, (_, was, becomes) => {
       (some(earlier), some(later)) = (was, becomes) else return true
       before.keeps_other_legs(earlier, later, present)
@@ -249,6 +250,17 @@ pub State is saved_state.Stored {
 
     kept_only_next_leg = tx.keeps_rule("only a bus's next leg is given an arrival", only_next_leg)
     proved require kept_only_next_leg
+
+    moved_ahead = departures.all_changes(before.departures, (_, was, becomes) => {
+      (some(earlier), some(later)) = (was, becomes) else return true
+      later.booking.departs == earlier.booking.departs
+        or (later.booking.departs > present
+          and earlier.crossings_made(present).is_empty()
+          and later.first_reported_arrival() == earlier.first_reported_arrival())
+    })
+
+    kept_moved_ahead = tx.keeps_rule("a move keeps the past and a reported arrival", moved_ahead)
+    proved require kept_moved_ahead
 
     // Arrivals are worked out from the route, so an edit would change even past timelines.
     routes_stay =
@@ -287,10 +299,9 @@ fn State.sweeps(self, was: Departure?, becomes: Departure?) -> Bool {
   becomes is none and was is some(gone) and gone.finishes() < @oldest_kept()
 }
 
-// Whether a departure starts as it did, and at most its next leg has a new travel time.
+// Whether a departure keeps its route, and at most its next leg has a new travel time.
 pub fn State.keeps_other_legs(self, earlier: Departure, later: Departure, now: Time) -> Bool {
   if later.booking.route != earlier.booking.route { return false }
-  if later.booking.departs != earlier.booking.departs { return false }
   if later.travel_times == earlier.travel_times { return true }
 
   route = @routes.get(earlier.booking.route) else return false

@@ -4,6 +4,7 @@ import ./junction { Phase }
 import ./samples { minute_junction }
 import ./signal { Loan }
 import ./timetable { RouteLeg }
+import ./trip { TravelSeconds }
 
 fn staffed() -> State {
   var state = State {}
@@ -112,18 +113,44 @@ test "only a controller or a planner reports a bus" {
 }
 
 test "only a bus's next leg is given an arrival" {
-  mistake = each(0..5)
+  mistake = each(0..4)
   broken = broken_rule(after_a_report(), "pablo", state => {
     _ = state.departures.update("bus", bus => match mistake {
       0 => bus.travel_times = [34, 50]
       1 => bus.travel_times = [35, 50, 30]
       2 => bus.travel_times = []
-      3 => bus.booking.departs = 59
       else => bus.booking.route = "B11"
     })
   })
 
   expect broken == "only a bus's next leg is given an arrival"
+}
+
+test "a move keeps the past and a reported arrival" {
+  rule = "a move keeps the past and a reported arrival"
+  under_way = broken_rule(after_a_report(), "pablo", state => {
+    _ = state.departures.update("bus", bus => { bus.booking.departs = each(59, 101) })
+  })
+
+  expect under_way == rule
+
+  // It's second 100, and the bus is due to cross at second 150.
+  cases: List<(List<TravelSeconds>, Time, List<TravelSeconds>, Bool)> = [
+    ([], 101, [], true),
+    ([], 100, [], false),
+    ([], 110, [40], false),
+    ([35], 110, [40], true),
+    ([35], 110, [35], false),
+  ]
+
+  for (reported, departs, travel_times, is_allowed) in cases {
+    var before = after_a_crossing()
+    booking = Booking { route: "B10", departs: 115, passengers: 80 }
+    before.departures.put("bus", Departure { booking, crossings: [150], travel_times: reported })
+    moved = Departure { booking: Booking { ..booking, departs }, crossings: [150], travel_times }
+    expect broken_rule(before, "pablo", state => state.departures.put("bus", moved))
+      == if is_allowed { none } else { rule }
+  }
 }
 
 const ten_days = 864_000

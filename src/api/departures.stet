@@ -8,7 +8,7 @@ import server/verbs { Verbs }
 import ../guarantees { can_be_planned }
 import ../schedule
 import ../state { State }
-import ../timetable { Booking, Departure, Name, Passengers }
+import ../timetable { Booking, Departure, Immovable, Name, Passengers }
 import ./paging { Page, WantedSince }
 import ./present
 import ./quotas { max_departures }
@@ -20,7 +20,7 @@ pub fn add_routes(edit router: http.Router<Text>) {
   router.read("GET /departures/:id", show)
   router.with(quotas.replanning, group => {
     group.write("POST /departures", book)
-    group.write("PATCH /departures/:id", recount)
+    group.write("PATCH /departures/:id", amend)
     group.write("DELETE /departures/:id", cancel)
     group.with(http.Options { max_body: 4 << 20 }, bulk => bulk.write("POST /timetables", book_all))
   })
@@ -109,12 +109,41 @@ fn check_unfinished(state: State, id: Str) {
   }
 }
 
-data Recount is Json { passengers: Passengers }
+data Amendment { departs_at: Timestamp?, passengers: Passengers? }
+Amendment is Json { null_is_none = false }
 
-fn recount(caller: SignedIn<Text>, request: Request, id: Str, form: Recount) -> Response {
+fn refusal(why: Immovable) -> error.Error {
+  conflict = match why {
+    :under_way => error.conflict("that bus has crossed its first junction", code: "under_way")
+    :contradicts_report => error.conflict(
+      "must be 1 to 7,200 seconds before the bus's reported arrival",
+      code: "contradicts_report",
+    )
+  }
+
+  error.with_field(conflict, "departs_at")
+}
+
+// The departure keeps its id, and so its place in a tie.
+fn apply(edit state: State, id: Str, form: Amendment) {
+  var departure = error.found(state.departures.get(id))
+  if form.departs_at is some(given) {
+    departs = times.upcoming("departs_at", given, state.now)
+    departure = departure.moved_to(departs, state.now) catch why { fail refusal(why) }
+  }
+
+  if form.passengers is some(passengers) { departure.booking.passengers = passengers }
+  state.departures.put(id, departure)
+}
+
+fn amend(caller: SignedIn<Text>, request: Request, id: Str, form: Amendment) -> Response {
+  if form.departs_at is none {
+    _ = error.check_field("passengers", form.passengers, "is needed, unless departs_at is sent")
+  }
+
   present.change_timetable(request, caller, (state, _) => {
     check_unfinished(state, id)
-    _ = state.departures.update(id, departure => { departure.booking.passengers = form.passengers })
+    apply(edit state, id, form)
     http.json_of(200, replan_for(edit state, id))
   })
 }
