@@ -885,14 +885,57 @@ test "an odd but well-formed report is only stale, and alters nothing" {
   })
 }
 
-test "a request with reports starts the 10 days again, even if they're all stale" {
+test "a stale report under a fast clock doesn't finish a bus for good" {
   with_server(() => {
-    (elena, _, carla, id) = open_control_room()
-    set_clock("04:00:00", days_later: 9)
-    expect carla.post("/reports", batch_form([report_form(id, 0, "07:00:55")])).text_at("results.0")
-      == "finished"
-    set_clock("04:00:00", days_later: 18)
-    expect elena.put("/junctions/calle-45", junction_form()).status() == 200
+    (_, pablo, carla, id) = open_before_a_move()
+    set_clock("06:50:00", days_later: 3)
+    stale = carla.post("/reports", batch_form([report_form(id, 0, "07:00:55")]))
+    expect stale.status() == 200 and stale.body == `{"results":["finished"],"replanned":[]}`
+    if each(false, true) {
+      kill()
+      start([])
+    }
+
+    set_clock("06:51:00")
+    expect move(pablo, id, "07:00:20").status() == 200
+    expect_plan_for_07_00_20(pablo, id)
+  })
+}
+
+test "a request with reports starts the 10 days again only if one is accepted" {
+  with_server(() => {
+    (_, pablo, carla, _) = open_control_room()
+    later = pablo.post("/departures", booking_form("07:00:00", 80).replace("03-01", "03-08"))
+    stale = report_form("unknown", 0, "07:00:55")
+    fresh = report_form(later.text_at("departure.id"), 0, "07:00:55").replace("03-01", "03-08")
+
+    set_clock("04:00:00", days_later: 6)
+    has_fresh = each(false, true)
+    sent = carla.post("/reports", batch_form(if has_fresh { [stale, fresh] } else { [stale] }))
+    expect sent.json_at("results")
+      == if has_fresh { `["not_found","accepted"]` } else { `["not_found"]` }
+
+    set_clock("04:00:00", days_later: 11)
+    again = carla.post("/reports", batch_form([stale]))
+    if has_fresh {
+      expect again.json_at("results") == `["not_found"]`
+    } else {
+      expect refusal_in(again) == "409 check_clock no field"
+    }
+  })
+}
+
+test "a stale report that's retried gets its first reply, though it would now be accepted" {
+  with_server(() => {
+    (_, _, carla, id) = open_control_room()
+    retrying = carla.with_header("idempotency-key", "first")
+    for now in ["07:00:30", "07:00:40"] {
+      expect report(retrying, now, id, leg: 1, arrives: "07:01:20").text_at("results.0")
+        == "not_next"
+    }
+
+    expect delays(carla, id) == [0, 0, 0]
+    expect report(carla, now: "07:00:40", id, leg: 1, arrives: "07:01:20").body == accepted_alone
   })
 }
 

@@ -100,10 +100,19 @@ pub inline fn change_timetable(request: Request, caller: SignedIn<Text>, make: E
   })
 }
 
-pub inline fn change_arrivals(request: Request, caller: SignedIn<Text>, make: Edit) -> Response {
+// `make` also says whether it accepted a report. If it didn't, not even the time is saved. That
+// isn't left to `tx.rollback`, which would have a retry judged again, when it might be accepted.
+pub inline fn change_arrivals(
+  request: Request,
+  caller: SignedIn<Text>,
+  make: saved_state.Edit<State, (Response, Bool)>,
+) -> Response {
   save(request, caller, (state, tx) => {
+    unchanged = copy state
     start(edit state, tx, :set_arrivals)
-    make(edit state, edit tx)
+    (response, is_accepted) = make(edit state, edit tx)
+    if not is_accepted { state = unchanged }
+    response
   })
 }
 

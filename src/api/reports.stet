@@ -37,7 +37,11 @@ fn send(caller: SignedIn<Text>, request: Request, batch: BatchForm) -> Response 
       if verdict is :accepted { reported.add(reports[row].departure) }
     }
 
+    if reported.is_empty() {
+      return (http.json_of(200, Outcome { results, replanned: [] }), false)
+    }
+
     replanned = schedule.replan(edit state).filter(id => not reported.has(id))
-    http.json_of(200, Outcome { results, replanned })
+    (http.json_of(200, Outcome { results, replanned }), true)
   })
 }
