@@ -427,6 +427,23 @@ fn report_any(
   }
 }
 
+// Has any of the buses depart within 20 seconds, unless it's too late for that.
+fn move_any(planner: TestClient, buses: [Text], arrivals: Map<Text, Text>, edit rng: random.Rng) {
+  id = rng.choice(buses) else return
+  before = planner.get("/departures/{id}")
+  now = Clock.now().seconds()
+  departs = times.in_bogota(now + 2 + rng.below(19))
+  reply = move(planner, id, departs[11..19])
+  if before.text_at("timeline.0.crosses_at") <= times.in_bogota(now) {
+    has_finished = before.text_at("finishes_at") <= times.in_bogota(now)
+    expect reply.text_at("error") == if has_finished { "finished" } else { "under_way" }
+  } else if arrivals.get(id) is some(reported) and reported <= departs {
+    expect reply.text_at("error") == "contradicts_report"
+  } else {
+    expect reply.text_at("departure.departs_at") == departs
+  }
+}
+
 test "through any changes, cycles run whole, debts are repaid and buses cross on green" (
   seed: u64,
 ) {
@@ -439,6 +456,7 @@ test "through any changes, cycles run whole, debts are repaid and buses cross on
     for _ in 0..20 {
       watcher.watch(elena, seconds: rng.below(20))
       if rng.below(3) == 0 { report_any(pablo, buses, edit arrivals, edit rng) }
+      if rng.below(3) == 0 { move_any(pablo, buses, arrivals, edit rng) }
       if rng.below(2) == 0 {
         departs = times.in_bogota(Clock.now().seconds() + 1)
         buses.push(book(pablo, departs[11..19], passengers: rng.below(4)))
@@ -1139,6 +1157,35 @@ test "a moved bus still arrives as it was reported, and can't depart after that"
   })
 }
 
+test "whatever fails, two moves and a report at the same time give one plan" {
+  set_time_limit(5m)
+  with_server(() => {
+    (_, pablo, carla, first) = open_control_room()
+    second = book(pablo, "07:03:20", 80)
+    changes = [
+      (pablo, "PATCH", "/departures/{first}", move_form("07:03:00")),
+      (pablo, "PATCH", "/departures/{second}", amendment_form("07:03:10", passengers: 40)),
+      (carla, "POST", "/reports", batch_form([report_form(second, 0, "07:03:34")])),
+    ]
+
+    replies = simulate(() => tasks.map(changes, ((client, method, path, form)) => {
+      client.call(method, path, form)
+    }))
+
+    plan = pablo.get("/departures/{second}")
+    expect (plan.int_at("passengers") == 40) == (plan.text_at("departs_at") == at("07:03:10"))
+    for row, (client, method, path, form) in changes {
+      if replies[row].end is not :status(200) {
+        expect client.call(method, path, form).status() == 200
+      }
+    }
+
+    expect [first, second].map(id => crossings(carla, id)[0]) == ["07:03:35", "07:03:34"]
+    expect delays(carla, second) == [-11, 0, -11]
+    expect grants(carla, "calle-45") == ["07:03:00: longer_green 6"]
+  })
+}
+
 test "no field of any form may be left out" {
   with_server(() => {
     (elena, pablo) = open_corridor()
@@ -1307,7 +1354,7 @@ test "a bus that crosses while a change is being saved is only shown with its ne
   })
 }
 
-const change_kinds = 7
+const change_kinds = 8
 
 // Makes one of the changes that replan. Each can alter the cycle in which `id` borrows at calle-45.
 fn make_change(kind: Int, engineer: TestClient, planner: TestClient, id: Str) -> Reply {
@@ -1321,6 +1368,7 @@ fn make_change(kind: Int, engineer: TestClient, planner: TestClient, id: Str) ->
     3 => planner.delete("/departures/{id}")
     4 => engineer.put("/junctions/calle-45", junction_form(lendable: 0))
     5 => planner.post("/reports", batch_form([late]))
+    6 => planner.patch("/departures/{id}", json.object().put("departs_at", soon).finish())
     else => engineer.put("/junctions/calle-45", brisk_form("07:00:00").replace(":24", ":47"))
   }
 }
@@ -1569,6 +1617,7 @@ fn set_up_team(name: Str) -> Customer {
     booking_form("06:59:56", 80).replace("B10", name),
   ]))
   _ = planner.patch("/departures/{booked.text_at("departure.id")}", `{"passengers":90}`)
+  _ = move(planner, booked.text_at("departure.id"), "07:00:05")
   late = report_form(booked.text_at("departure.id"), 0, "07:00:55")
   _ = controller.post("/reports", batch_form([late]))
   for query in [

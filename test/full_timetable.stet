@@ -109,10 +109,18 @@ fn try_full_timetable(leg_count: Int) {
     panic("a report wasn't accepted")
   }
 
+  stale = json.object().put("reports", reports.map(it => Report { ..it, leg: 1 })).finish()
+  ignored = timed("stale reports", () => send(controller, "POST", "/reports", stale))
+  if ignored.at("results").decode<List<Text>>() != List.filled(1000, "not_next") {
+    panic("a report wasn't stale")
+  }
+
   timed("retime", () => set_junction(engineer, 0, cross_green: 106))
   _ = timed("cancel", () => send(planner, "DELETE", "/departures/{dropped}"))
   _ = timed("book", () => send(planner, "POST", "/departures", one_more))
   _ = timed("recount", () => send(planner, "PATCH", "/departures/{kept}", `{"passengers":1000}`))
+  earlier = json.object().put("departs_at", first - 132s).finish()
+  _ = timed("move", () => send(planner, "PATCH", "/departures/{kept}", earlier))
   _ = timed("list", () => planner.get("/departures?limit=200"))
   _ = timed("grants", () => planner.get("/junctions/{longest_name(1)}/grants?limit=200"))
   _ = timed(
