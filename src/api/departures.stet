@@ -126,6 +126,19 @@ fn refusal(why: Immovable) -> error.Error {
 
 // The departure keeps its id, and so its place in a tie.
 fn apply(edit state: State, id: Str, form: Amendment) {
+  claim if fails { identical(state, old state) }
+  claim state.departures.differs_only_at(old state.departures, id)
+  claim if succeeds {
+    (old state).departures.row(id) is some(was)
+      and state.departures.row(id) is some(becomes)
+      and becomes.booking.route == was.booking.route
+      and becomes.booking.passengers == (form.passengers else was.booking.passengers)
+      and match form.departs_at {
+        some(given) => becomes.booking.departs == given.to_parts().0
+        none => becomes.booking.departs == was.booking.departs
+      }
+  }
+
   var departure = error.found(state.departures.get(id))
   if form.departs_at is some(given) {
     departs = times.upcoming("departs_at", given, state.now)
