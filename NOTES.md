@@ -54,9 +54,9 @@
 - Moving `cycle_starts_at` by whole cycles isn't a retiming. It's never refused as `still_repaying`,
   and leaves `takes_effect_at` as it was.
 - A junction can't be deleted, and a route can't be edited. Enter a new route under another name.
-- A leg's travel time includes its stations, and only a report changes it, for that bus alone. Buses
-  don't queue behind each other, both directions share the corridor green, and a route may pass a
-  junction twice.
+- A leg's travel time includes its stations, and only a report changes it, or a move after a report,
+  for that bus alone. Buses don't queue behind each other, both directions share the corridor green,
+  and a route may pass a junction twice.
 - A report for a leg that the route doesn't have is `not_next`. Any text that isn't a departure's id
   is `not_found`, and any whole second up to now is `too_late`, even one before 1970.
 - A request's reports may take 1 MiB between them (413).

@@ -63,11 +63,31 @@ A cycle is `corridor green | clearance | cross green | clearance`, in whole seco
   stay as they are. The reply's `replanned` lists the other departures whose timelines changed,
   if only in a grant that they share with another bus.
 
+## Moving a departure
+
+With the first bus's id in `$id`, this has it depart 20 seconds later, and then moves it back:
+
+```sh
+call $pablo PATCH /departures/$id '{"departs_at": "'$(date -d tomorrow +%F)'T07:00:20-05:00"}'
+call $pablo PATCH /departures/$id '{"departs_at": "'$(date -d tomorrow +%F)'T07:00:00-05:00"}'
+```
+
+Each reply has `departure` and `replanned`. If it's the only bus, the first move has it cross Calle 45
+at 07:00:55 on an `earlier_green` of 5 seconds, and the second brings back its first timeline.
+
+Send `departs_at`, `passengers` or both, and no null. The new time is checked as a booking's is. The
+bus keeps its id, its route and its place in a tie, and is listed by its new time.
+
+- A bus that has crossed its first junction can't be moved (409 `under_way`).
+- A bus that's been reported still arrives as its report says, so a move only changes its delay. The
+  new time has to be 1 to 7,200 seconds before that arrival (409 `contradicts_report`). To change the
+  arrival, send another report.
+
 ## Reporting a late or early bus
 
 Crossings are planned, and not observed. The service only knows where a bus is from its booking and
 its reports, so a crossing counts as made once its time has come, even if the real bus is stuck short
-of it. With the first bus's id in `$id`, this says that it will reach Calle 45 20 seconds late:
+of it. This says that the first bus will reach Calle 45 20 seconds late:
 
 ```sh
 call $carla POST /reports '{"reports": [
@@ -125,7 +145,7 @@ So whatever had begun by then is shown as it will stay. If the disk fails and le
 (503 `unsure`), those reads wait until it works again, and get 504 after 30 seconds.
 
 The service goes by the machine's clock, and saves the time with each change to a junction or a
-departure, and with each request of reports. The time between changes isn't recorded. So if the clock
+departure, which includes an accepted report. The time between changes isn't recorded. So if the clock
 is set back, a cycle that ran since the last change may be planned again, and what it borrowed may
 then never be repaid.
 
@@ -140,6 +160,9 @@ the clock's time, and alters no timeline. Otherwise the reply is 409 `clock_diff
 
 A clock that's up to 10 days fast is believed. After a change under it, the buses before that time
 count as finished, and bookings before it get `too_late`, even once the clock is put right.
+
+A request in which no report is accepted changes nothing, so it doesn't save the time or start the 10
+days again. It still gets `check_clock` when a change would.
 
 ## The API
 
@@ -159,7 +182,7 @@ staff, and may read everything.
 | `GET /routes`, `/routes/:name` | staff | The routes |
 | `POST /departures` | planner | Books a bus, and returns its timeline |
 | `POST /timetables` | planner | Books all of `{"departures": […]}`, or none |
-| `PATCH /departures/:id`, `DELETE /departures/:id` | planner | Changes `passengers`, or cancels |
+| `PATCH /departures/:id`, `DELETE /departures/:id` | planner | Changes `departs_at` or `passengers`, or cancels |
 | `POST /reports` | controller, planner | Says when buses will reach their junctions |
 | `GET /departures?since=`, `/departures/:id` | staff | The timetable, or one bus's current timeline |
 
@@ -192,8 +215,10 @@ tests them as the server runs, and the proof starts from an empty store.
   No cycle both lends and repays, and a new grant is within the lendable seconds.
 - A cycle that has begun keeps its grant, and a departure keeps the crossings that it has made, for as
   long as they're stored. No route is edited, and no junction is deleted.
-- A departure keeps its route and its `departs_at`, and only its next leg's travel time ever changes.
-  So the arrival and the delay at a crossing that's been made stay as they were.
+- A departure keeps its route, and only its next leg's travel time ever changes. It's only moved to
+  a time that's ahead, before it has made a crossing. So the arrival and the delay at a crossing
+  that's been made stay as they were.
+- A moved bus keeps its reported arrival at its first junction, or still has none.
 - A change to a junction leaves the lights of its running cycle as they were, or lets its hold go on
   with the walk that it began with.
 - The change was made by the right role.
@@ -206,6 +231,8 @@ tests them as the server runs, and the proof starts from an empty store.
   which an earlier one crosses, even to repay a loan.
 - After a request's reports are judged, each bus arrives just when its last accepted one has it
   arrive, and a bus with none is as it was. Planning again alters no reported travel time.
+- A move or a recount stores the fields that were sent under the same id, and keeps the rest of that
+  booking and every other one. Ties go by id, so the bus keeps its place in them.
 - A bus gets the best grant left when its turn comes: no other gets it across that junction sooner,
   or as soon with fewer seconds. It only borrows if that helps, and only in a cycle that hasn't begun.
 - Each cycle's greens last for the walks of the timing that it runs in, and each is followed by its
@@ -229,7 +256,8 @@ sees that change.
 **Only tested:**
 - That valid requests are accepted and stored as they were sent, that others get the right refusal,
   and who may read.
-- Which result a report gets, and that no request but a report sets a next leg's travel time.
+- Which result a report gets, and that no request but a report or a move sets a next leg's travel time.
+- That a refused request changes nothing, and that one with no accepted report saves no time.
 - That ids are in the order of booking, that a debt is repaid as early as there's room, and that old
   rows do get deleted.
 - The rest of each reply: how times are written, how a grant and its repayments are shown, which grant
@@ -239,5 +267,5 @@ sees that change.
 - Simultaneous changes, crashes and the largest timetable.
 
 The whole plan is also compared with a slow, separate planner on random corridors, through bookings,
-recounts, cancellations, reports and retimings. Another test watches the API's lights through such
-changes.
+recounts, moves, cancellations, reports and retimings. Another test watches the API's lights through
+such changes.
