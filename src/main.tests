@@ -418,10 +418,13 @@ fn report_any(
 ) {
   id = rng.choice(buses) else return
   now = Clock.now().seconds()
-  is_ahead = client.get("/departures/{id}").text_at("timeline.0.crosses_at") > times.in_bogota(now)
+  plan = client.get("/departures/{id}")
+  is_ahead = plan.text_at("timeline.0.crosses_at") > times.in_bogota(now)
   arrives = times.in_bogota(now + 2 + rng.below(39))
   reply = client.post("/reports", batch_form([report_form(id, 0, arrives[11..19])]))
-  if is_ahead {
+  if is_ahead and arrives <= plan.text_at("departs_at") {
+    expect reply.text_at("results.0") == "out_of_range"
+  } else if is_ahead {
     expect reply.text_at("results.0") == "accepted"
     arrivals[id] = arrives
   }
