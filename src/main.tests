@@ -457,6 +457,8 @@ test "through any changes, cycles run whole, debts are repaid and buses cross on
     var arrivals = Map<Text, Text>()
     set_clock("07:00:00")
     for _ in 0..20 {
+      // Requests take time, so this keeps a second from ending in the middle of a step.
+      set_clock(times.in_bogota(Clock.now().seconds())[11..19])
       watcher.watch(elena, seconds: rng.below(20))
       if rng.below(3) == 0 { report_any(pablo, buses, edit arrivals, edit rng) }
       if rng.below(3) == 0 { move_any(pablo, buses, arrivals, edit rng) }
