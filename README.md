@@ -199,8 +199,8 @@ that's run in that time. NOTES.md has the smaller rules.
 
 ## What's checked
 
-**Proved of the stored data, after every route and job.** src/guarantees.stet states these. Nothing
-tests them as the server runs, and the proof starts from an empty store.
+**Proved of the stored plan, after every request and job.** src/guarantees.stet states these. The
+proof starts from an empty store, and the server doesn't check them as it runs.
 - Every timeline has a crossing for each leg, no sooner than the bus arrives from the one before. A
   leg takes its reported time if it has one, and otherwise the route's.
 - At each junction ahead, the bus crosses on the first green that the stored grants give it. So when
@@ -210,62 +210,67 @@ tests them as the server runs, and the proof starts from an empty store.
 - A grant in a cycle that hasn't begun is within the junction's lendable seconds, and its bus crosses
   in the borrowed green. None is left over from an earlier timeline, or from before a report.
 
-**Proved for every route and job, and also checked at each save.** These are in `State.rules`.
-- The stored grants are repaid in full within the set number of cycles, and leave every walk whole.
-  No cycle both lends and repays, and a new grant is within the lendable seconds.
-- A cycle that has begun keeps its grant, and a departure keeps the crossings that it has made, for as
-  long as they're stored. No route is edited, and no junction is deleted.
-- A departure keeps its route, and only its next leg's travel time ever changes. It's only moved to
-  a time that's ahead, before it has made a crossing. So the arrival and the delay at a crossing
-  that's been made stay as they were.
-- A moved bus keeps its reported arrival at its first junction, or still has none.
-- A change to a junction leaves the lights of its running cycle as they were, or lets its hold go on
-  with the walk that it began with.
-- The change was made by the right role.
+**Proved of every request and job, and also checked at each save.** These are in `State.rules`.
+- Every grant is planned to be repaid in full within the set number of cycles, and leaves every walk
+  whole. No cycle both lends and repays, and a new grant is within the lendable seconds.
+- A cycle that has begun keeps its grant until that's 30 days old. A departure keeps the crossings
+  that it has made, with their arrivals and delays, until it's cancelled or deleted as old.
+- A departure keeps its route, and only its next leg's travel time ever changes. No route is edited,
+  and no junction is deleted.
+- A bus is only moved to a time that's ahead, and before its first crossing. The move keeps any
+  reported arrival there, and adds none.
+- A change to a junction leaves the lights of its running cycle as they were. During a hold, the
+  corridor keeps its green.
+- Only engineers change junctions, and only planners change routes and bookings. Only controllers and
+  planners report buses, and only the admin gives roles.
 - After the very first change, a junction or a departure is only changed within 10 days of the saved
   time, and that saves the new time. Deleting old history is the exception. Only the admin moves
   the saved time on by more.
 
 **Proved of the planner and the lights,** for any junction and any buses.
-- Every unfinished bus is planned again, fullest first. Planning one never takes away the green on
-  which an earlier one crosses, even to repay a loan.
-- After a request's reports are judged, each bus arrives just when its last accepted one has it
-  arrive, and a bus with none is as it was. Planning again alters no reported travel time.
-- A move or a recount stores the fields that were sent under the same id, and keeps the rest of that
-  booking and every other one. Ties go by id, so the bus keeps its place in them.
-- A bus gets the best grant left when its turn comes: no other gets it across that junction sooner,
-  or as soon with fewer seconds. It only borrows if that helps, and only in a cycle that hasn't begun.
+- Every unfinished bus is planned again, fullest first. No bus's grant or repayment takes away the
+  green of one that was planned before it. But a grant whose cycle has begun is fixed, so repaying
+  it can hold up even the fullest bus.
+- When its turn comes, a bus gets the best grant that there's room to repay: no other gets it across
+  that junction sooner, or as soon with fewer seconds. It only borrows if that helps, and only in a
+  cycle that hasn't begun. Finding all the room to repay is only tested.
+- Judging reports has each bus arrive just when its last accepted one says, and leaves a bus with
+  none as it was. Planning again alters no reported travel time. Saving the result is only tested.
+- A change to `departs_at` or `passengers` sets just the fields that were sent, on just that booking.
+  The bus keeps its id, and ties go by id.
 - Each cycle's greens last for the walks of the timing that it runs in, and each is followed by its
   whole clearance, across a retiming too. The cross street's green is shorter by exactly what the
   cycle lends, and longer by what it repays.
-- The green that's shown during a hold lasts for the hold's walk. That rests on a check that runs
-  whenever a junction is changed.
-- A loan reads back from the store as it was made. A junction's lights are worked out from exactly
-  those stored grants that aren't yet repaid, and it's in debt just when one of those has begun.
-- A change is a retiming just when it alters a phase or `repay_within_cycles`, or moves the cycles'
-  starts. The new timing takes effect at the first of its cycle starts that it can, and nothing is
-  lent until then.
-- The timeline that's built for a reply has the stored junctions, arrivals, crossings and waits, and
-  each leg's delay.
+- A hold's green lasts for the hold's walk, which is also checked whenever a junction is changed.
+  That this is the walk in force when the hold began is only tested.
+- A junction's lights follow its stored grants. It counts as still repaying just when a grant's cycle
+  has begun and its last repayment hasn't ended.
+- A change is a retiming just when it alters a green, a walk, a clearance or `repay_within_cycles`, or
+  moves the cycles' starts. The new timing takes effect at the first of its cycle starts that it can,
+  and nothing is lent until then.
+- A timeline in a reply has the stored junctions, arrivals, crossings and waits, and each leg's delay.
 
-The proofs take the store library's word for what its tables do. They leave out times so large that
-they overflow, which the API refuses, and don't show that a request is accepted or never panics.
-They judge what has begun by the machine's clock as a change starts, and say nothing of when a read
-sees that change.
+**Where the proofs stop:**
+- They're about the plan. The service doesn't see the real lights or buses.
+- They judge what has begun by the machine's clock as a change starts. If that's set back, a cycle
+  that ran since the last change can lose its grant and go unrepaid (see "The clock").
+- They don't show that a request is accepted, or never panics.
+- They trust the store library, and leave out times so large that they overflow, which the API refuses.
 
-**Only tested:**
+**Only tested,** besides what's said above:
 - That valid requests are accepted and stored as they were sent, that others get the right refusal,
   and who may read.
 - Which result a report gets, and that no request but a report or a move sets a next leg's travel time.
 - That a refused request changes nothing, and that one with no accepted report saves no time.
 - That ids are in the order of booking, that a debt is repaid as early as there's room, and that old
   rows do get deleted.
+- That `/cycles` lists the right cycles, with every grant and repayment in them.
 - The rest of each reply: how times are written, how a grant and its repayments are shown, which grant
-  a timeline shows, which cycles are listed, a departure's total delay, and `replanned`.
+  a timeline shows, a departure's total delay, and `replanned`.
 - That a confirmation is within 300 seconds of the clock, and alters no timeline.
 - That a read waits for a change that's being saved, so that what it shows as past is final.
 - Simultaneous changes, crashes and the largest timetable.
 
 The whole plan is also compared with a slow, separate planner on random corridors, through bookings,
-recounts, moves, cancellations, reports and retimings. Another test watches the API's lights through
-such changes.
+passenger counts, moves, cancellations, reports and retimings. Another test watches the API's lights
+through such changes.
