@@ -285,6 +285,93 @@ test "a retiming during a hold replaces the waiting one, and the hold goes on" {
   })
 }
 
+// Has calle-45 hold green from 07:01:00, for a timing that takes effect at 07:01:39. The corridor's
+// green is then to end at 07:02:09. Returns an engineer and a planner.
+fn open_before_a_hold() -> (TestClient, TestClient) {
+  (elena, pablo) = open_corridor()
+  expect retime(elena, now: "07:00:40", starts: "07:01:39").status() == 200
+  (elena, pablo)
+}
+
+fn timing_form(starts: Str, corridor_green: Int) -> Text {
+  junction_form().replace("00:00:00", starts).replace(`"green":30`, "\"green\":{corridor_green}")
+}
+
+test "once a hold has begun, a retiming that would end the corridor's green later is refused" {
+  with_server(() => {
+    (elena, _) = open_before_a_hold()
+    (now, starts, green) = each(
+      ("07:01:10", "07:02:09", 30),
+      ("07:01:00", "07:01:40", 30),
+      ("07:01:10", "07:01:40", 30),
+      ("07:01:38", "07:01:40", 30),
+      ("07:01:10", "07:01:39", 31),
+    )
+    if each(false, true) {
+      kill()
+      start([])
+    }
+
+    set_clock(now)
+    before = (elena.get("/junctions/calle-45").body, cycles(elena, 3))
+    refusal = elena.put("/junctions/calle-45", timing_form(starts, green))
+    expect refusal.status() == 409 and refusal.text_at("error") == "still_holding"
+    expect refusal.text_at("message").contains(at("07:01:39"))
+    expect (elena.get("/junctions/calle-45").body, cycles(elena, 3)) == before
+    expect before.1[0] == "07:01:39: corridor 07:01:00 for 69, cross 07:02:12 for 24"
+  })
+}
+
+test "during a hold, a junction may be changed so that the corridor's green ends no later" {
+  with_server(() => {
+    (elena, _) = open_before_a_hold()
+    (form, takes_effect, lights) = each(
+      (timing_form("07:01:20", 30), "07:01:20", "for 50, cross 07:01:53"),
+      (timing_form("07:01:49", 20), "07:01:49", "for 69, cross 07:02:12"),
+      (
+        junction_form(lendable: 0).replace("00:00:00", "07:01:39"),
+        "07:01:39",
+        "for 69, cross 07:02:12",
+      ),
+    )
+    set_clock("07:01:10")
+    expect elena.put("/junctions/calle-45", form).text_at("junction.takes_effect_at")
+      == at(takes_effect)
+    expect cycles(elena, 1) == ["{takes_effect}: corridor 07:01:00 {lights} for 24"]
+  })
+}
+
+test "a retiming may put off a hold's end until it begins, and start another once it's over" {
+  with_server(() => {
+    (elena, _) = open_before_a_hold()
+    if each(false, true) {
+      expect retime(elena, now: "07:00:59", starts: "07:01:40").status() == 200
+      expect cycles(elena, 2)[1] == "07:01:40: corridor 07:01:00 for 70, cross 07:02:13 for 24"
+    } else {
+      expect retime(elena, now: "07:01:39", starts: "07:02:09").text_at("junction.takes_effect_at")
+        == at("07:03:09")
+      expect cycles(elena, 1) == ["07:01:39: corridor 07:01:00 for 69, cross 07:02:12 for 24"]
+    }
+  })
+}
+
+test "a grant doesn't count in whether a retiming would end a hold's green later" {
+  with_server(() => {
+    (elena, pablo) = open_before_a_hold()
+
+    // The first bus has a longer green of 6 under the waiting timing. The second has none, but gets
+    // one of 11 once the junction lends more.
+    (departs, starts, status, seconds) =
+      each(("07:01:39", "07:01:40", 409, 75), ("07:01:43", "07:01:38", 200, 79))
+    _ = book(pablo, departs, 80)
+    set_clock("07:01:10")
+    form = junction_form(lendable: 12).replace("00:00:00", starts)
+    expect elena.put("/junctions/calle-45", form).status() == status
+    expect elena.get("/junctions/calle-45/cycles").int_at("cycles.0.corridor_green.seconds")
+      == seconds
+  })
+}
+
 // A cycle of 37 seconds, whose corridor green and walk are both 7.
 fn brisk_form(starts: Str) -> Text {
   junction_form().replace("00:00:00", starts).replace(`"green":30,"walk":20`, `"green":7,"walk":7`)
