@@ -177,6 +177,13 @@ pub fn Junction.hold_walk_at(self, time: Time) -> Walk? {
   waiting.hold_walk else @corridor.walk
 }
 
+// When the corridor's green is to end, leaving out any grant, if it's being held at this time.
+pub fn Junction.held_green_ends(self, time: Time) -> Time? {
+  waiting = try @changeover_at(time)
+  if time < waiting.last.ends() { return none }
+  waiting.takes_effect + @corridor.green
+}
+
 // The corridor's and the cross street's turns in the cycle with this start.
 pub spec fn Junction.phases_at(self, cycle_start: Int) -> (Phase, Phase) {
   if @changeover is some(changeover) and cycle_start < changeover.takes_effect {

@@ -270,6 +270,21 @@ pub proof fn a_hold_lasts_for_its_walk(signal: Signal, time: Time) {
   }
 }
 
+// The green that's shown during a hold ends when the junction says, or after a longer green.
+pub proof fn a_held_green_ends_when_it_is_due(signal: Signal, time: Time) {
+  spec cycle = signal.shown_at(time)
+  claim if signal.junction.changeover is some(changeover)
+      and changeover.last.ends() <= time < changeover.takes_effect {
+    signal.junction.held_green_ends(time) is some(due)
+      and (cycle.corridor_ends == due or cycle.corridor_ends == due + cycle.lent)
+  }
+
+  if signal.junction.changeover is some(changeover) {
+    spec first = signal.junction.place(changeover.takes_effect).0
+    the_first_cycle_owes_nothing(signal, first, signal.junction.repay_within)
+  }
+}
+
 // `before` has no loans, since a junction that's in debt isn't retimed. `after` may have any.
 pub proof fn a_retiming_leaves_the_lights_that_have_begun(
   before: Signal,

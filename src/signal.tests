@@ -107,3 +107,16 @@ test "through any retimings, the corridor's green lasts for the walk that it beg
     while rng.below(6) == 0 { junction = junction.changed_to(any_junction(edit rng), now) }
   }
 }
+
+test "through any retimings, the corridor's green ends by when it was to as it began" (seed: u64) {
+  var rng = random.new(seed), junction = any_junction(edit rng)
+  var due: Time? = none
+  for now in 0..300 {
+    cycle = Signal(junction).shown_at(now)
+    is_green = cycle.corridor_starts <= now < cycle.corridor_ends
+    due = if is_green { due else cycle.corridor_ends } else { none }
+    if due is some(ends) { expect now < ends }
+
+    while rng.below(6) == 0 { junction = junction.changed_to(any_junction(edit rng), now) }
+  }
+}

@@ -287,6 +287,15 @@ pub State is saved_state.Stored {
     kept_walks_stay = tx.keeps_rule("a hold keeps the walk that it began with", walks_stay)
     proved require kept_walks_stay
 
+    holds_end = junctions.all_changes(before.junctions, (_, was, becomes) => {
+      (some(earlier), some(later)) = (was, becomes) else return true
+      due = earlier.held_green_ends(present) else return true
+      later.held_green_ends(present) is some(ends) and ends <= due
+    })
+
+    kept_holds_end = tx.keeps_rule("a hold's green is never made to end later", holds_end)
+    proved require kept_holds_end
+
     // This reads every timeline, so it's too slow to test at each save as well.
     if not tx.skips_proof {
       proved require if is_planned(before) { is_planned(after) }

@@ -1,6 +1,6 @@
 // These tests break each rule in `State.rules` on purpose. The routes never do, so nothing else
 // would notice if a rule were weakened or removed.
-import ./junction { Phase }
+import ./junction { Changeover, Phase }
 import ./samples { minute_junction }
 import ./signal { Loan }
 import ./timetable { RouteLeg }
@@ -314,4 +314,24 @@ test "a hold keeps the walk that it began with" {
   hasty = holding.changed_to(brisk, now: 59)
   expect broken_rule(state, "elena", after => after.junctions.put("a", hasty))
     == "a hold keeps the walk that it began with"
+}
+
+test "a hold's green is never made to end later" {
+  holding = minute_junction.changed_to(Junction { ..minute_junction, first_cycle: 35 }, now: 35)
+  var state = staffed()
+  state.junctions.put("a", holding)
+  state.now = each(60, 94)
+
+  waiting = holding.changeover else panic("it's retimed")
+  (later_start, more_green) = each((0, 0), (1, 0), (0, 1), (1, -1))
+  changed = Junction {
+    ..holding,
+    first_cycle: 35 + later_start,
+    corridor: Phase { ..holding.corridor, green: 30 + more_green },
+    cross: Phase { ..holding.cross, green: 24 - more_green },
+    changeover: Changeover { ..waiting, takes_effect: 95 + later_start },
+  }
+
+  expect broken_rule(state, "elena", after => after.junctions.put("a", changed))
+    == if later_start + more_green > 0 { "a hold's green is never made to end later" } else { none }
 }
