@@ -38,6 +38,8 @@
    change or restart.
 10. A moved bus keeps its id and its place in a tie.
 11. A refused request to change a departure changes neither field, and no timeline.
+12. Once a hold has begun, no retiming puts off the end of the corridor's green. Grants are left out
+    of that comparison.
 
 ## Other rules
 - A cycle makes one grant, even if the winner leaves some of its seconds unused.
@@ -51,8 +53,8 @@
 - `lendable_seconds` can't be more than the cross street's green less its walk (400 `shortens_walk`).
 - A retiming is refused while the junction is repaying a cycle that has begun (409
   `still_repaying`). Setting `lendable_seconds` to 0 lets that debt run out.
-- Moving `cycle_starts_at` by whole cycles isn't a retiming. It's never refused as `still_repaying`,
-  and leaves `takes_effect_at` as it was.
+- Moving `cycle_starts_at` by whole cycles isn't a retiming. It's never refused as `still_repaying`
+  or `still_holding`, and leaves `takes_effect_at` as it was.
 - A junction can't be deleted, and a route can't be edited. Enter a new route under another name.
 - A leg's travel time includes its stations, and only a report changes it, or a move after a report,
   for that bus alone. Buses don't queue behind each other, both directions share the corridor green,

@@ -136,6 +136,9 @@ counts at once. Any other change is a retiming, which never cuts into a cycle:
   until the newest takes effect.
 - A hold that has begun keeps its walk. If a new timing would end the corridor's green sooner than
   that, it waits for the first of its cycle starts that wouldn't.
+- From the second that a hold begins until the new timing takes effect, a retiming that would end the
+  corridor's green later than the waiting timing would gets 409 `still_holding`, and changes nothing.
+  Grants are left out of that comparison. The message says when the waiting timing takes effect.
 
 ## The clock
 
@@ -220,7 +223,7 @@ proof starts from an empty store, and the server doesn't check them as it runs.
 - A bus is only moved to a time that's ahead, and before its first crossing. The move keeps any
   reported arrival there, and adds none.
 - A change to a junction leaves the lights of its running cycle as they were. During a hold, the
-  corridor keeps its green.
+  corridor keeps its green, and that green is never made to end later, leaving grants aside.
 - Only engineers change junctions, and only planners change routes and bookings. Only controllers and
   planners report buses, and only the admin gives roles.
 - After the very first change, a junction or a departure is only changed within 10 days of the saved
@@ -247,7 +250,8 @@ proof starts from an empty store, and the server doesn't check them as it runs.
   has begun and its last repayment hasn't ended.
 - A change is a retiming just when it alters a green, a walk, a clearance or `repay_within_cycles`, or
   moves the cycles' starts. The new timing takes effect at the first of its cycle starts that it can,
-  and nothing is lent until then.
+  and nothing is lent until then. It's only refused as `still_holding` during a hold, and only if
+  none of those starts would end the green in time.
 - A timeline in a reply has the stored junctions, arrivals, crossings and waits, and each leg's delay.
 
 **Where the proofs stop:**

@@ -225,20 +225,29 @@ pub fn Junction.last_cycle(self, now: Time) -> LastCycle {
   LastCycle { starts, corridor_starts, corridor: @corridor, cross: @cross }
 }
 
+// The cross street is waiting for a hold's green to end, so a retiming may not put that off.
+pub data StillHolding { until: Time }
+
 // What the junction becomes when an engineer enters `wanted` in its place.
 pub fn Junction.changed_to(self, wanted: Junction, now: Time) -> Junction {
-  claim result.has_phases_of(wanted)
-  claim result.first_cycle == wanted.first_cycle and result.lendable == wanted.lendable
+  claim if succeeds {
+    result.has_phases_of(wanted)
+      and result.first_cycle == wanted.first_cycle
+      and result.lendable == wanted.lendable
+  }
 
   // A change that isn't a retiming leaves a waiting timing to take effect when it would have.
-  claim if wanted.is_timed_like(self) { result.changeover == @changeover }
+  claim if wanted.is_timed_like(self) { succeeds and result.changeover == @changeover }
 
-  claim if not wanted.is_timed_like(self) { result.waits_for(self, now) }
-  claim result.hold_walk_at(now) == @hold_walk_at(now)
+  claim if succeeds and not wanted.is_timed_like(self) { result.waits_for(self, now) }
+  claim if succeeds { result.hold_walk_at(now) == @hold_walk_at(now) }
+  claim if succeeds and @held_green_ends(now) is some(due) {
+    result.held_green_ends(now) is some(ends) and ends <= due
+  }
 
   // A new timing takes effect at the first of its cycle starts that it can. The one before it has
   // passed, or would cut into the last cycle, or would end the hold's green before its walk.
-  claim if not wanted.is_timed_like(self) {
+  claim if succeeds and not wanted.is_timed_like(self) {
     result.changeover is some(changeover)
       and changeover.takes_effect > now
       and changeover.hold_walk == @hold_walk_at(now)
@@ -246,10 +255,23 @@ pub fn Junction.changed_to(self, wanted: Junction, now: Time) -> Junction {
         < max(max(now + 1, changeover.last.ends()), changeover.walk_ends() - wanted.corridor.green)
   }
 
+  // It's only refused during a hold, and only if the last of its cycle starts that would end the
+  // green in time has passed, or would end it before the hold's walk.
+  claim if fails {
+    @changeover is some(waiting)
+      and @hold_walk_at(now) is some(walk)
+      and wanted.start_around(waiting.takes_effect + @corridor.green - wanted.corridor.green)
+        < max(now + 1, waiting.last.ends() + walk - wanted.corridor.green)
+  }
+
   if wanted.is_timed_like(self) { return Junction { ..wanted, changeover: @changeover } }
 
   (last, hold_walk) = (@last_cycle(now), @hold_walk_at(now))
   least_hold = max((hold_walk else 0) - wanted.corridor.green, 0)
   takes_effect = wanted.start_of(wanted.cycle_at(max(now, last.ends() + least_hold - 1)) + 1)
+  if @held_green_ends(now) is some(due) and takes_effect + wanted.corridor.green > due {
+    fail StillHolding { until: due - @corridor.green }
+  }
+
   Junction { ..wanted, changeover: Changeover { last, takes_effect, hold_walk } }
 }

@@ -279,9 +279,9 @@ test "a retiming during a hold replaces the waiting one, and the hold goes on" {
   with_server(() => {
     (elena, _) = open_corridor()
     _ = retime(elena, now: "07:00:35", starts: "07:00:35")
-    expect retime(elena, now: "07:01:10", starts: "07:00:10").text_at("junction.takes_effect_at")
-      == at("07:02:10")
-    expect cycles(elena, 1) == ["07:02:10: corridor 07:01:00 for 100, cross 07:02:43 for 24"]
+    expect retime(elena, now: "07:01:10", starts: "07:00:11").text_at("junction.takes_effect_at")
+      == at("07:01:11")
+    expect cycles(elena, 1) == ["07:01:11: corridor 07:01:00 for 41, cross 07:01:44 for 24"]
   })
 }
 
@@ -385,7 +385,7 @@ test "a retiming during a hold lets the people who began to cross with it finish
     // The hold's walk of 20 seconds ends at 07:01:20, even if another timing came in between.
     set_clock("07:01:00")
     if each(false, true) {
-      expect elena.put("/junctions/calle-45", brisk_form("07:01:30")).status() == 200
+      expect elena.put("/junctions/calle-45", brisk_form("07:01:49")).status() == 200
       kill()
       start([])
     }
@@ -562,7 +562,9 @@ test "through any changes, cycles run whole, debts are repaid and buses cross on
       if reply.status() == 200 {
         watcher.timing = timing
       } else {
-        expect reply.text_at("error") == "still_repaying"
+        next = elena.get("/junctions/calle-45/cycles").text_at("cycles.0.starts_at")
+        is_holding = next > times.in_bogota(Clock.now().seconds())
+        expect reply.text_at("error") == if is_holding { "still_holding" } else { "still_repaying" }
       }
     }
 

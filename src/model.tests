@@ -113,7 +113,8 @@ fn Model.cross(edit self, bus: Str, at: Int, ready: Int, now: Int, used: [(Int, 
   crosses
 }
 
-pub fn Model.change(edit self, at: Int, junction: Junction, now: Int) {
+// If the change is refused, returns when the waiting timing takes effect.
+pub fn Model.change(edit self, at: Int, junction: Junction, now: Int) -> Int? {
   before = @junctions[at]
   is_same = cycle_start(junction, now) == cycle_start(before, now)
     and Junction { ..junction, first_cycle: 0, lendable: 0 }
@@ -135,10 +136,15 @@ pub fn Model.change(edit self, at: Int, junction: Junction, now: Int) {
       until += 1
     }
 
+    if @wait(at, now) is some(held) and ends <= now {
+      if until + junction.corridor.green > held.until + before.corridor.green { return held.until }
+    }
+
     @waits[at] = Wait { red, cycle_ends: ends, walk, until }
   }
 
   @junctions[at] = junction
+  none
 }
 
 pub fn Model.report(edit self, id: Str, leg: Int, time: Int, now: Int) -> Text {

@@ -171,8 +171,14 @@ fn move_any(edit state: State, edit model: Model, edit rng: random.Rng) {
 
 fn change(edit state: State, edit model: Model, at: Int, wanted: Junction) {
   current = state.junctions.get("{at}") else panic("it's entered")
-  state.junctions.put("{at}", current.changed_to(wanted, state.now))
-  model.change(at, wanted, state.now)
+  refused_until = model.change(at, wanted, state.now)
+  changed = current.changed_to(wanted, state.now) catch hold {
+    expect refused_until == hold.until
+    return
+  }
+
+  expect refused_until is none
+  state.junctions.put("{at}", changed)
 }
 
 fn expect_same_plan(state: State, model: Model) {

@@ -91,6 +91,10 @@ test "a cycle that has begun doesn't lend" {
   expect signal.let_through(30, now: -1).at == 30
 }
 
+fn retime_any(edit junction: Junction, now: Time, edit rng: random.Rng) {
+  junction = junction.changed_to(any_junction(edit rng), now) catch _ { return }
+}
+
 test "through any retimings, the corridor's green lasts for the walk that it began with" (
   seed: u64,
 ) {
@@ -104,7 +108,7 @@ test "through any retimings, the corridor's green lasts for the walk that it beg
     if walk_ends is some(ends) and now < ends { expect is_green }
     was_green = is_green
 
-    while rng.below(6) == 0 { junction = junction.changed_to(any_junction(edit rng), now) }
+    while rng.below(6) == 0 { retime_any(edit junction, now, edit rng) }
   }
 }
 
@@ -117,6 +121,6 @@ test "through any retimings, the corridor's green ends by when it was to as it b
     due = if is_green { due else cycle.corridor_ends } else { none }
     if due is some(ends) { expect now < ends }
 
-    while rng.below(6) == 0 { junction = junction.changed_to(any_junction(edit rng), now) }
+    while rng.below(6) == 0 { retime_any(edit junction, now, edit rng) }
   }
 }

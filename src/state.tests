@@ -288,7 +288,7 @@ test "a hold goes on until a cycle begins" {
   state.junctions.put("a", holding)
   state.now = 70
 
-  wanted = Junction { ..minute_junction, first_cycle: each(10, 30) }
+  wanted = Junction { ..minute_junction, first_cycle: each(11, 30) }
   replaced = holding.changed_to(wanted, now: 70)
   expect broken_rule(state, "elena", after => after.junctions.put("a", replaced)) is none
   expect broken_rule(state, "elena", after => after.junctions.put("a", wanted))

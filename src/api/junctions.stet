@@ -4,7 +4,7 @@ import json { Json }
 import time { Timestamp }
 import server/http { Request, Response, SignedIn }
 import server/verbs { Verbs }
-import ../junction { Junction, Phase, RepaymentCycles, Seconds, Time }
+import ../junction { Junction, Phase, RepaymentCycles, Seconds, StillHolding, Time }
 import ../schedule
 import ../timetable { Name }
 import ./paging { Page, Wanted }
@@ -82,6 +82,13 @@ fn show(caller: SignedIn<Text>, request: Request, name: Name) -> JunctionView {
 
 data Outcome is Json { junction: JunctionView, replanned: List<Text> }
 
+fn refusal(hold: StillHolding) -> error.Error {
+  error.conflict(
+    "the corridor is holding green, so a retiming can't end that green later until the waiting timing takes effect at {times.in_message(hold.until)}",
+    code: "still_holding",
+  )
+}
+
 fn set(caller: SignedIn<Text>, request: Request, name: Name, form: JunctionForm) -> Response {
   present.change_junction(request, caller, (state, _) => {
     wanted = form.junction()
@@ -96,7 +103,12 @@ fn set(caller: SignedIn<Text>, request: Request, name: Name, form: JunctionForm)
       )
     }
 
-    junction = if stored is some(current) { current.changed_to(wanted, state.now) } else { wanted }
+    junction = if stored is some(current) {
+      current.changed_to(wanted, state.now) catch hold { fail refusal(hold) }
+    } else {
+      wanted
+    }
+
     state.junctions.put(name, junction)
     quotas.check_network(state)
     replanned = schedule.replan(edit state)
