@@ -92,6 +92,33 @@ test "a junction that would hurry pedestrians or never repay is refused" {
   })
 }
 
+fn clearance_form(corridor: Int, cross: Int) -> Text {
+  junction_form()
+    .replace(`"walk":20,"clearance":3`, "\"walk\":20,\"clearance\":{corridor}")
+    .replace(`"walk":12,"clearance":3`, "\"walk\":12,\"clearance\":{cross}")
+}
+
+test "a clearance is 1 to 600 seconds, at a new junction or one that's changed" {
+  with_server(() => {
+    (elena, _) = open_corridor()
+    before = elena.get("/junctions").body
+    for path in ["/junctions/calle-45", "/junctions/calle-57"] {
+      for seconds in [0, -1, 601] {
+        expect refusal_in(elena.put(path, clearance_form(corridor: seconds, cross: 3)))
+          == "400 bad_request corridor.clearance"
+        expect refusal_in(elena.put(path, clearance_form(corridor: 3, cross: seconds)))
+          == "400 bad_request cross.clearance"
+      }
+    }
+
+    expect elena.get("/junctions").body == before
+    for (seconds, cycle) in [(1, 56), (600, 1254)] {
+      entered = elena.put("/junctions/calle-{seconds}", clearance_form(seconds, seconds))
+      expect entered.int_at("junction.cycle_seconds") == cycle
+    }
+  })
+}
+
 test "a planner enters a route through known junctions" {
   with_server(() => {
     (elena, pablo) = open_corridor()
