@@ -272,6 +272,15 @@ pub State is saved_state.Stored {
     kept_junctions_stay = tx.keeps_rule("a junction is never deleted", junctions_stay)
     proved require kept_junctions_stay
 
+    // This isn't in the junction's type, because one that was saved with none still has to open.
+    streets_clear = junctions.all_changes(before.junctions, (_, _, becomes) => {
+      entered = becomes else return true
+      entered.corridor.clearance > 0 and entered.cross.clearance > 0
+    })
+
+    kept_streets_clear = tx.keeps_rule("a clearance follows each green", streets_clear)
+    proved require kept_streets_clear
+
     lights_stay = junctions.all_changes(
       before.junctions,
       (name, _, _) => keeps_lights(before, after, name, present),

@@ -37,6 +37,15 @@ test "only an engineer changes a junction" {
   expect broken == if member == "elena" { none } else { "only an engineer changes a junction" }
 }
 
+test "a clearance follows each green" {
+  (corridor, cross) = (each(0, 1), each(0, 1))
+  var junction = minute_junction
+  junction.corridor.clearance = corridor
+  junction.cross.clearance = cross
+  expect broken_rule(staffed(), "elena", state => state.junctions.put("a", junction))
+    == if corridor == 1 and cross == 1 { none } else { "a clearance follows each green" }
+}
+
 fn short_route() -> Route {
   Route { legs: [RouteLeg { junction: "a", travel_seconds: 35 }] }
 }
