@@ -9,11 +9,15 @@
   says, and only its delay changes. If that leg would then take under 1 or over 7,200 seconds, the
   move gets 409 `contradicts_report`. So to put off a reported bus by more than its first leg, report
   the later arrival first, and then move it.
+- **May a junction that's saved with a clearance of 0 be told to stop lending?** A change sends the
+  whole junction, and a clearance of 0 gets 400. So for now its only change is a retiming that gives
+  it clearances, and while it's repaying, that has to wait for a gap between its debts.
 
 ## Rules that must always hold
 1. No walk or clearance is ever cut short, on either street, even across a retiming.
    A green lasts for the walk that was in force when it began, and so does a hold. A retiming
-   waits for that walk, by whole cycles if it has to.
+   waits for that walk, by whole cycles if it has to. No junction is entered or changed to have a
+   clearance of 0.
 2. Every second borrowed from a cross street is repaid within the junction's set number of cycles.
    A cycle that repays doesn't lend, so a debt is never rolled over.
 3. A cycle never lends more seconds than the engineers allowed when it began.
@@ -85,7 +89,7 @@
   but that its fields are well formed.
 - Departures and grants are kept for 30 days, counted back from the last change to a junction or a
   departure, or the last confirmation, and then deleted.
-- Sizes: a name has 1 to 64 ASCII letters, digits and hyphens. A green, walk or clearance is at most
+- Sizes: a name has 1 to 64 ASCII letters, digits and hyphens. A green, walk or clearance is 1 to
   600 seconds, and a debt is repaid within 1 to 10 cycles. A route has 1 to 100 legs, each of 1 to
   7,200 seconds. A bus carries 0 to 1,000 passengers.
 - Quotas, besides those in README.md: 2,000 junctions and 10,000 routes (409 `over_quota`).

@@ -50,7 +50,9 @@ The bus reaches Calle 45 at 07:00:35, just after the green would have ended. Its
 ## How it plans
 
 A cycle is `corridor green | clearance | cross green | clearance`, in whole seconds. A street's
-`walk` is the least green that the pedestrians who cross alongside its traffic need.
+`walk` is the least green that the pedestrians who cross alongside its traffic need. A
+`clearance` is 1 to 600 seconds. A junction that an earlier release saved with 0 runs as it did until
+it's retimed.
 
 - Buses are planned one at a time, fullest first. The earlier booking wins a tie.
 - A bus that would meet a red gets a longer or an earlier green: whichever gets it across sooner, or
@@ -224,6 +226,7 @@ proof starts from an empty store, and the server doesn't check them as it runs.
   reported arrival there, and adds none.
 - A change to a junction leaves the lights of its running cycle as they were. During a hold, the
   corridor keeps its green, and that green is never made to end later, leaving grants aside.
+- A junction that's entered or changed has a clearance of at least a second after each green.
 - Only engineers change junctions, and only planners change routes and bookings. Only controllers and
   planners report buses, and only the admin gives roles.
 - After the very first change, a junction or a departure is only changed within 10 days of the saved

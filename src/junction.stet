@@ -15,13 +15,15 @@ const max_repayment_cycles = 10
 
 pub type Seconds = Int where 0 <= it <= max_seconds
 pub type Walk = Int where 1 <= it <= max_seconds
+pub type Clearance = Int where 1 <= it <= max_seconds
 pub type RepaymentCycles = Int where 1 <= it <= max_repayment_cycles
 
 // No loan is still being repaid this many seconds after its cycle starts, at any junction.
 pub const longest_debt = (1 + max_repayment_cycles) * 4 * max_seconds
 
 // One street's turn. `walk` is the least green that the pedestrians who cross alongside this
-// street's traffic need, and `clearance` is the amber and all-red that follow the green.
+// street's traffic need, and `clearance` is the amber and all-red that follow the green. Only
+// a junction that an earlier release saved can have a clearance of 0.
 pub data Phase { green: Seconds, walk: Walk, clearance: Seconds }
   where walk <= green, "walk can't be longer than green"
 

@@ -5,8 +5,11 @@ import tasks
 import time
 import server/access_test { Customer }
 import server/request_search
+import server/rules
 import server/scenarios { Reply, TestClient, anonymous, kill, start }
+import server/store
 import ./api/times
+import ./junction { Junction, Phase }
 import ./samples { any_junction, minute_junction }
 import ./scenes {
   batch_form, delays, grants, report, report_form, at, book, booking_form, confirm_clock, crossings,
@@ -116,6 +119,47 @@ test "a clearance is 1 to 600 seconds, at a new junction or one that's changed" 
       entered = elena.put("/junctions/calle-{seconds}", clearance_form(seconds, seconds))
       expect entered.int_at("junction.cycle_seconds") == cycle
     }
+  })
+}
+
+// Stands for a release that had no rule about clearances.
+type OlderState { junctions: store.Table<Text, Junction> = store.Table() }
+OlderState is store.Tables
+
+OlderState is saved_state.Stored {
+  fn rules(_before: OlderState, _after: OlderState, edit _tx: saved_state.Tx) {}
+}
+
+fn save_junction_with_no_clearance() {
+  var junction = minute_junction
+  junction.corridor = Phase { green: 33, walk: 20, clearance: 0 }
+  older = saved_state.Database<OlderState>.new()
+  with saved_state.Store = older.open_in("data") {
+    older.upkeep().run(() => {
+      older.change(rules.no_caller(), (state, _) => state.junctions.put("calle-45", junction))
+    })
+  }
+}
+
+test "a junction that was saved with no clearance runs as it did, until it's retimed" {
+  scenarios.run(main, autostart: false, settings: scenes.settings, () => {
+    scenarios.main_host().run_function(() => {
+      save_junction_with_no_clearance() catch _ { panic("it couldn't be saved") }
+    })
+
+    start([])
+    (elena, pablo) = (hire("elena", "engineer"), hire("pablo", "planner"))
+    expect elena.put("/junctions/calle-53", junction_form()).status() == 200
+    expect pablo.post("/routes", route_form).status() == 201
+    expect crossings(pablo, book(pablo, "07:00:00", 80)) == ["07:00:35", "07:01:15"]
+    set_clock("07:00:00")
+    expect cycles(elena, 1) == ["07:00:00: corridor 07:00:00 for 36, cross 07:00:36 for 21"]
+
+    expect retime(elena, now: "07:02:10", starts: "07:03:00").status() == 200
+    expect cycles(elena, 2) == [
+      "07:02:00: corridor 07:02:00 for 33, cross 07:02:33 for 24",
+      "07:03:00: corridor 07:03:00 for 30, cross 07:03:33 for 24",
+    ]
   })
 }
 
@@ -584,9 +628,11 @@ test "through any changes, cycles run whole, debts are repaid and buses cross on
 
       if not buses.is_empty() and rng.below(2) == 0 { change_latest(pablo, edit buses, edit rng) }
 
-      timing = any_junction(edit rng)
+      timing = any_junction(edit rng, least_clearance: if rng.below(4) == 0 { 0 } else { 1 })
       reply = elena.put("/junctions/calle-45", form_for(timing))
-      if reply.status() == 200 {
+      if timing.corridor.clearance == 0 or timing.cross.clearance == 0 {
+        expect reply.status() == 400 and reply.text_at("field").ends_with(".clearance")
+      } else if reply.status() == 200 {
         watcher.timing = timing
       } else {
         next = elena.get("/junctions/calle-45/cycles").text_at("cycles.0.starts_at")

@@ -13,12 +13,18 @@ pub const minute_junction = Junction {
 }
 
 // Short cycles, so that buses and repayments often get in each other's way. Some have a
-// corridor walk that's longer than another's whole cycle.
-pub fn any_junction(edit rng: random.Rng) -> Junction {
+// corridor walk that's longer than another's whole cycle. The API refuses a clearance of 0, but the
+// planner still meets one in a junction that an earlier release saved.
+pub fn any_junction(edit rng: random.Rng, least_clearance: Int = 0) -> Junction {
   extra = if rng.below(3) == 0 { rng.below(25) } else { 0 }
   (green, walk) = (3 + rng.below(6) + extra, 1 + rng.below(3) + extra)
-  corridor = Phase { green, walk, clearance: rng.below(3) }
-  cross = Phase { green: 3 + rng.below(8), walk: 1 + rng.below(3), clearance: rng.below(3) }
+  corridor = Phase { green, walk, clearance: least_clearance + rng.below(3) }
+  cross = Phase {
+    green: 3 + rng.below(8),
+    walk: 1 + rng.below(3),
+    clearance: least_clearance + rng.below(3),
+  }
+
   Junction {
     first_cycle: rng.below(100),
     corridor,

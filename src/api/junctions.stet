@@ -4,7 +4,9 @@ import json { Json }
 import time { Timestamp }
 import server/http { Request, Response, SignedIn }
 import server/verbs { Verbs }
-import ../junction { Junction, Phase, RepaymentCycles, Seconds, StillHolding, Time }
+import ../junction {
+  Clearance, Junction, Phase, RepaymentCycles, Seconds, StillHolding, Time, Walk,
+}
 import ../schedule
 import ../timetable { Name }
 import ./paging { Page, Wanted }
@@ -18,23 +20,29 @@ pub fn add_routes(edit router: http.Router<Text>) {
   router.with(quotas.replanning, group => group.write("PUT /junctions/:name", set))
 }
 
+data PhaseForm { green: Seconds, walk: Walk, clearance: Clearance }
+  where walk <= green, "walk can't be longer than green"
+
+fn PhaseForm.phase(self) -> Phase { Phase { green: @green, walk: @walk, clearance: @clearance } }
+
 data JunctionForm is Json {
   cycle_starts_at: Timestamp,
-  corridor: Phase,
-  cross: Phase,
+  corridor: PhaseForm,
+  cross: PhaseForm,
   lendable_seconds: Seconds,
   repay_within_cycles: RepaymentCycles,
 }
 
 fn JunctionForm.junction(self) -> Junction {
-  if @lendable_seconds > @cross.spare() {
+  (corridor, cross) = (@corridor.phase(), @cross.phase())
+  if @lendable_seconds > cross.spare() {
     fail error.bad_request("lending that much would shorten the walk", code: "shortens_walk")
   }
 
   Junction {
     first_cycle: times.from_field("cycle_starts_at", @cycle_starts_at),
-    corridor: @corridor,
-    cross: @cross,
+    corridor,
+    cross,
     lendable: @lendable_seconds,
     repay_within: @repay_within_cycles,
   }
