@@ -1304,23 +1304,46 @@ test "a bus that has crossed a junction can't be moved" {
   })
 }
 
-test "a moved bus still arrives as it was reported, and can't depart after that" {
+// The same as `open_control_room`, but at 06:00:00 the bus is reported to be 20 seconds late.
+fn open_after_a_report() -> (TestClient, Text) {
+  (_, pablo, carla, id) = open_control_room()
+  expect report(carla, now: "06:00:00", id, leg: 0, arrives: "07:00:55").body == accepted_alone
+  (pablo, id)
+}
+
+test "a move to another time drops the bus's report, and moving it back doesn't restore it" {
   with_server(() => {
-    (_, pablo, carla, id) = open_control_room()
-    _ = report(carla, now: "06:50:00", id, leg: 0, arrives: "07:00:55")
-    for (departs, delay) in [("06:59:00", 80), ("07:00:54", -34), ("07:00:20", 0)] {
-      expect move(pablo, id, departs).text_at("departure.timeline.0.arrives_at") == at("07:00:55")
-      expect delays(pablo, id) == [delay, 0, delay]
-      expect_plan_for_07_00_20(pablo, id)
+    (pablo, id) = open_after_a_report()
+    restarts = each(false, true)
+    for (departs, first, second) in [
+      ("07:02:00", "07:02:35", "07:03:15"),
+      ("06:30:00", "06:30:35", "06:31:15"),
+      ("07:00:00", "07:00:35", "07:01:15"),
+    ] {
+      expect move(pablo, id, departs).status() == 200
+      if restarts {
+        kill()
+        start([])
+      }
+
+      expect crossings(pablo, id) == [first, second] and delays(pablo, id) == [0, 0, 0]
+      expect grants(pablo, "calle-45") == ["{departs}: longer_green 6"]
+      expect grants(pablo, "calle-53").is_empty()
+    }
+  })
+}
+
+test "a bus keeps its report through a recount, the time that it has, and a refused move" {
+  with_server(() => {
+    (pablo, id) = open_after_a_report()
+    for form in [amendment_form("07:00:00", passengers: 90), `{"passengers":100}`] {
+      expect pablo.patch("/departures/{id}", form).status() == 200
+      expect crossings(pablo, id) == ["07:00:55", "07:01:35"] and delays(pablo, id) == [20, 0, 20]
     }
 
     before = read_everything(pablo, id)
-    expect refusal_in(pablo.patch("/departures/{id}", amendment_form("07:00:55", passengers: 10)))
-      == "409 contradicts_report departs_at"
+    expect refusal_in(move(pablo, id, "05:59:00")) == "400 too_late departs_at"
     expect read_everything(pablo, id) == before
-
-    _ = report(carla, now: "06:51:00", id, leg: 0, arrives: "07:10:35")
-    expect move(pablo, id, "07:10:00").status() == 200 and delays(pablo, id) == [0, 0, 0]
   })
 }
 
