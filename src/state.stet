@@ -242,10 +242,11 @@ pub State is saved_state.Stored {
     proved require kept_crossings_stay
 
     // A leg's start is final unless the bus is moved, which the next rule covers. So a reported
-    // arrival stays where it was put.
+    // arrival stays where it was put, and only a move drops one.
     only_next_leg = departures.all_changes(before.departures, (_, was, becomes) => {
       (some(earlier), some(later)) = (was, becomes) else return true
-      before.keeps_other_legs(earlier, later, present)
+      later.booking.departs != earlier.booking.departs
+        or before.keeps_other_legs(earlier, later, present)
     })
 
     kept_only_next_leg = tx.keeps_rule("only a bus's next leg is given an arrival", only_next_leg)
@@ -256,10 +257,11 @@ pub State is saved_state.Stored {
       later.booking.departs == earlier.booking.departs
         or (later.booking.departs > present
           and earlier.crossings_made(present).is_empty()
-          and later.first_reported_arrival() == earlier.first_reported_arrival())
+          and later.booking.route == earlier.booking.route
+          and later.travel_times.is_empty())
     })
 
-    kept_moved_ahead = tx.keeps_rule("a move keeps the past and a reported arrival", moved_ahead)
+    kept_moved_ahead = tx.keeps_rule("a move keeps the past and drops any report", moved_ahead)
     proved require kept_moved_ahead
 
     // Arrivals are worked out from the route, so an edit would change even past timelines.

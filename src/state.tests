@@ -135,8 +135,8 @@ test "only a bus's next leg is given an arrival" {
   expect broken == "only a bus's next leg is given an arrival"
 }
 
-test "a move keeps the past and a reported arrival" {
-  rule = "a move keeps the past and a reported arrival"
+test "a move keeps the past and drops any report" {
+  rule = "a move keeps the past and drops any report"
   under_way = broken_rule(after_a_report(), "pablo", state => {
     _ = state.departures.update("bus", bus => { bus.booking.departs = each(59, 101) })
   })
@@ -148,7 +148,8 @@ test "a move keeps the past and a reported arrival" {
     ([], 101, [], true),
     ([], 100, [], false),
     ([], 110, [40], false),
-    ([35], 110, [40], true),
+    ([35], 110, [], true),
+    ([35], 110, [40], false),
     ([35], 110, [35], false),
   ]
 
@@ -160,6 +161,21 @@ test "a move keeps the past and a reported arrival" {
     expect broken_rule(before, "pablo", state => state.departures.put("bus", moved))
       == if is_allowed { none } else { rule }
   }
+}
+
+test "a bus that isn't moved keeps its report, and one that is keeps its route" {
+  var before = after_a_crossing()
+  booking = Booking { route: "B10", departs: 115, passengers: 80 }
+  before.departures.put("bus", Departure { booking, crossings: [150], travel_times: [35] })
+  (changed, rule) = each(
+    (Booking { ..booking, passengers: 90 }, "only a bus's next leg is given an arrival"),
+    (
+      Booking { ..booking, route: "B11", departs: 110 },
+      "a move keeps the past and drops any report",
+    ),
+  )
+  unreported = Departure { booking: changed, crossings: [150] }
+  expect broken_rule(before, "pablo", state => state.departures.put("bus", unreported)) == rule
 }
 
 const ten_days = 864_000

@@ -40,10 +40,6 @@ pub fn Departure.delay(self, route: Route, leg: Size) -> Int {
   @travel(route, leg) - route.legs[leg].travel_seconds
 }
 
-pub fn Departure.first_reported_arrival(self) -> Int? {
-  @travel_times.first().map(travel => @booking.departs + travel)
-}
-
 pub fn Departure.finishes(self) -> Time { @crossings.last() else @booking.departs }
 
 pub fn Departure.crossings_made(self, now: Time) -> [Time] {

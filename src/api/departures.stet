@@ -137,6 +137,11 @@ fn apply(edit state: State, id: Str, form: Amendment) {
         some(given) => becomes.booking.departs == given.to_parts().0
         none => becomes.booking.departs == was.booking.departs
       }
+      and if becomes.booking.departs == was.booking.departs {
+        becomes.travel_times == was.travel_times
+      } else {
+        becomes.travel_times.is_empty()
+      }
   }
 
   var departure = error.found(state.departures.get(id))
