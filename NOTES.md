@@ -4,11 +4,6 @@
 - **Should a bus that has crossed a junction be movable?** The ticket makes no exception, but the bus
   would then depart after a crossing that it has made, against rules 5 and 6. For now that move gets
   409 `under_way`.
-- **Should a move discard a bus's report?** The ticket doesn't say, and rule 9 keeps a reported
-  arrival through any change. So for now the bus still reaches its first junction when the report
-  says, and only its delay changes. If that leg would then take under 1 or over 7,200 seconds, the
-  move gets 409 `contradicts_report`. So to put off a reported bus by more than its first leg, report
-  the later arrival first, and then move it.
 - **May a junction that's saved with a clearance of 0 be told to stop lending?** A change sends the
   whole junction, and a clearance of 0 gets 400. So for now its only change is a retiming that gives
   it clearances, and while it's repaying, that has to wait for a gap between its debts.
@@ -39,7 +34,7 @@
    Nor is a request in which no report is accepted: it doesn't save the time or start the 10 days
    again, though it gets `check_clock` when a change would.
 9. A bus arrives exactly when its last accepted report for that leg has it arrive, through any later
-   change or restart.
+   change or restart, unless a planner has since moved it to another time.
 10. A moved bus keeps its id and its place in a tie.
 11. A refused request to change a departure changes neither field, and no timeline.
 12. Once a hold has begun, no retiming puts off the end of the corridor's green. Grants are left out
@@ -60,9 +55,9 @@
 - Moving `cycle_starts_at` by whole cycles isn't a retiming. It's never refused as `still_repaying`
   or `still_holding`, and leaves `takes_effect_at` as it was.
 - A junction can't be deleted, and a route can't be edited. Enter a new route under another name.
-- A leg's travel time includes its stations, and only a report changes it, or a move after a report,
-  for that bus alone. Buses don't queue behind each other, both directions share the corridor green,
-  and a route may pass a junction twice.
+- A leg's travel time includes its stations, and only a report changes it, for that bus alone. Buses
+  don't queue behind each other, both directions share the corridor green, and a route may pass a
+  junction twice.
 - A report for a leg that the route doesn't have is `not_next`. Any text that isn't a departure's id
   is `not_found`, and any whole second up to now is `too_late`, even one before 1970.
 - A request's reports may take 1 MiB between them (413).
@@ -76,8 +71,8 @@
 - Any planner may change or cancel any departure until it crosses its last junction (409 `finished`).
   A cancelled departure is deleted, though a grant that it keeps still shows its id.
 - A bus may be moved until it crosses its first junction, even once its `departs_at` has passed.
-  `finished` comes before the checks of the new time, and `under_way` and `contradicts_report` after
-  them. A `departs_at` that's sent is checked even if it's the one that the bus has.
+  `finished` comes before the checks of the new time, and `under_way` after them. A `departs_at`
+  that's sent is checked even if it's the one that the bus has.
 - A change to a departure that has neither field names `passengers` as the one at fault.
 - If the machine's clock is set back to before the last change to a junction or a departure, or the
   last confirmation, the service's time stands still there until the clock catches up. The 10 days

@@ -81,9 +81,9 @@ Send `departs_at`, `passengers` or both, and no null. The new time is checked as
 bus keeps its id, its route and its place in a tie, and is listed by its new time.
 
 - A bus that has crossed its first junction can't be moved (409 `under_way`).
-- A bus that's been reported still arrives as its report says, so a move only changes its delay. The
-  new time has to be 1 to 7,200 seconds before that arrival (409 `contradicts_report`). To change the
-  arrival, send another report.
+- A move to another time drops the bus's report, so its first leg takes the route's time again.
+  Sending the `departs_at` that it already has, or `passengers` alone, keeps the report, and so does a
+  refused request.
 
 ## Reporting a late or early bus
 
@@ -222,8 +222,8 @@ proof starts from an empty store, and the server doesn't check them as it runs.
   that it has made, with their arrivals and delays, until it's cancelled or deleted as old.
 - A departure keeps its route, and only its next leg's travel time ever changes. No route is edited,
   and no junction is deleted.
-- A bus is only moved to a time that's ahead, and before its first crossing. The move keeps any
-  reported arrival there, and adds none.
+- A bus is only moved to a time that's ahead, and before its first crossing. The move drops any
+  report, and adds none. A bus that keeps its `departs_at` never goes back to having no report.
 - A change to a junction leaves the lights of its running cycle as they were. During a hold, the
   corridor keeps its green, and that green is never made to end later, leaving grants aside.
 - A junction that's entered or changed has a clearance of at least a second after each green.
@@ -243,7 +243,7 @@ proof starts from an empty store, and the server doesn't check them as it runs.
 - Judging reports has each bus arrive just when its last accepted one says, and leaves a bus with
   none as it was. Planning again alters no reported travel time. Saving the result is only tested.
 - A change to `departs_at` or `passengers` sets just the fields that were sent, on just that booking.
-  The bus keeps its id, and ties go by id.
+  The bus keeps its id, and its report unless it's moved to another time. Ties go by id.
 - Each cycle's greens last for the walks of the timing that it runs in, and each is followed by its
   whole clearance, across a retiming too. The cross street's green is shorter by exactly what the
   cycle lends, and longer by what it repays.

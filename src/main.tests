@@ -588,20 +588,26 @@ fn report_any(
   }
 }
 
-// Has any of the buses depart within 20 seconds, unless it's too late for that.
-fn move_any(planner: TestClient, buses: [Text], arrivals: Map<Text, Text>, edit rng: random.Rng) {
+// Has any of the buses depart within 20 seconds, unless it's too late for that. At another
+// time, it's to reach calle-45 by the route's 35 seconds.
+fn move_any(
+  planner: TestClient,
+  buses: [Text],
+  edit arrivals: Map<Text, Text>,
+  edit rng: random.Rng,
+) {
   id = rng.choice(buses) else return
   before = planner.get("/departures/{id}")
   now = Clock.now().seconds()
-  departs = times.in_bogota(now + 2 + rng.below(19))
+  new_time = now + 2 + rng.below(19)
+  departs = times.in_bogota(new_time)
   reply = move(planner, id, departs[11..19])
   if before.text_at("timeline.0.crosses_at") <= times.in_bogota(now) {
     has_finished = before.text_at("finishes_at") <= times.in_bogota(now)
     expect reply.text_at("error") == if has_finished { "finished" } else { "under_way" }
-  } else if arrivals.get(id) is some(reported) and reported <= departs {
-    expect reply.text_at("error") == "contradicts_report"
   } else {
     expect reply.text_at("departure.departs_at") == departs
+    if departs != before.text_at("departs_at") { arrivals[id] = times.in_bogota(new_time + 35) }
   }
 }
 
@@ -619,7 +625,7 @@ test "through any changes, cycles run whole, debts are repaid and buses cross on
       set_clock(times.in_bogota(Clock.now().seconds())[11..19])
       watcher.watch(elena, seconds: rng.below(20))
       if rng.below(3) == 0 { report_any(pablo, buses, edit arrivals, edit rng) }
-      if rng.below(3) == 0 { move_any(pablo, buses, arrivals, edit rng) }
+      if rng.below(3) == 0 { move_any(pablo, buses, edit arrivals, edit rng) }
       if rng.below(2) == 0 {
         departs = times.in_bogota(Clock.now().seconds() + 1)
         buses.push(book(pablo, departs[11..19], passengers: rng.below(4)))
@@ -646,8 +652,8 @@ test "through any changes, cycles run whole, debts are repaid and buses cross on
     watcher.expect_debts_to_be_repaid()
     for id in buses {
       plan = pablo.get("/departures/{id}")
-      if arrivals.get(id) is some(reported) {
-        expect plan.text_at("timeline.0.arrives_at") == reported
+      if arrivals.get(id) is some(arrives) {
+        expect plan.text_at("timeline.0.arrives_at") == arrives
       }
 
       crosses = plan.text_at("timeline.0.crosses_at")
@@ -1363,15 +1369,21 @@ test "whatever fails, two moves and a report at the same time give one plan" {
     }))
 
     plan = pablo.get("/departures/{second}")
-    expect (plan.int_at("passengers") == 40) == (plan.text_at("departs_at") == at("07:03:10"))
+    was_moved = plan.text_at("departs_at") == at("07:03:10")
+    expect (plan.int_at("passengers") == 40) == was_moved
+
+    // The report stands if it's saved after the move, which is only made once however it's retried.
+    is_reported =
+      replies[2].end is not :status(200) or (was_moved and plan.int_at("delay_seconds") != 0)
     for row, (client, method, path, form) in changes {
       if replies[row].end is not :status(200) {
         expect client.call(method, path, form).status() == 200
       }
     }
 
-    expect [first, second].map(id => crossings(carla, id)[0]) == ["07:03:35", "07:03:34"]
-    expect delays(carla, second) == [-11, 0, -11]
+    (crosses, delay) = if is_reported { ("07:03:34", -11) } else { ("07:04:00", 0) }
+    expect [first, second].map(id => crossings(carla, id)[0]) == ["07:03:35", crosses]
+    expect delays(carla, second) == [delay, 0, delay]
     expect grants(carla, "calle-45") == ["07:03:00: longer_green 6"]
   })
 }

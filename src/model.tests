@@ -162,10 +162,7 @@ pub fn Model.report(edit self, id: Str, leg: Int, time: Int, now: Int) -> Text {
 
 pub fn Bus.move(edit self, departs: Int, now: Int) -> Text {
   if @crossings.any(crossing => crossing <= now) { return "under_way" }
-  if @reported.get(0) is some(arrives) and not (1 <= arrives - departs <= 7200) {
-    return "contradicts_report"
-  }
-
+  if departs != @departs { @reported = Map() }
   @departs = departs
   "moved"
 }

@@ -74,17 +74,17 @@ test "a bus can be moved until the second that it crosses its first junction" {
   expect crossings(state, "1") == expected
 }
 
-test "a move keeps a reported arrival, and has to leave 1 to 7,200 seconds to get there" {
+test "a move by a second or by hours drops a report, and one to the same time keeps it" {
   var state = two_junctions()
   _ = book(edit state, "1", departs: 8950, passengers: 40)
   expect report.enter_all(edit state, [Report { departure: "1", leg: 0, arrives: 9000 }])
     == [:accepted]
 
-  travel = each(0, 1, 7200, 7201)
-  expect move(edit state, "1", departs: 9000 - travel)
-    == if travel is 1 | 7200 { "moved" } else { "contradicts_report" }
+  (departs, expected) =
+    each((8950, [9000, 9052]), (8949, [8992, 9032]), (9000, [9035, 9075]), (60, [95, 135]))
+  expect move(edit state, "1", departs) == "moved"
   _ = replan(edit state)
-  expect crossings(state, "1") == [9000, 9052]
+  expect crossings(state, "1") == expected
 }
 
 test "a cycle that has begun keeps its grant, even if the clock is set back" {
@@ -149,19 +149,19 @@ fn report_any(edit state: State, edit model: Model, edit rng: random.Rng) {
 }
 
 fn move(edit state: State, id: Str, departs: Time) -> Text {
-  _ = state.departures.update(id, row => { row = row.moved_to(departs, state.now) }) catch why {
-    return why.name
+  _ = state.departures.update(id, row => { row = row.moved_to(departs, state.now) }) catch _ {
+    return "under_way"
   }
 
   "moved"
 }
 
-// Some are to the last or the first second that leaves time for the first leg, give or take.
+// Some are to the time that the bus has, or to its arrival at the first junction, give or take.
 fn move_any(edit state: State, edit model: Model, edit rng: random.Rng) {
   edit bus = model.buses[model.buses.size - 1 - rng.below(min(model.buses.size, 6))]
   wanted = match rng.below(4) {
     0 => bus.arrival(0) - rng.below(3)
-    1 => bus.arrival(0) - 7199 - rng.below(3)
+    1 => bus.departs - 1 + rng.below(3)
     else => state.now + rng.below(60)
   }
 

@@ -51,22 +51,14 @@ pub fn Departure.crossings_made(self, now: Time) -> [Time] {
   @crossings[..@crossings.partition_point(crossing => crossing <= now)]
 }
 
-// Why a bus can't depart at another time.
-pub type Immovable = under_way | contradicts_report
+// A bus that has crossed a junction can't depart at another time.
+pub data UnderWay {}
 
-// It has no crossings until it's planned again. A report says when the bus will reach its first
-// junction, whenever it departs, so that leg is made longer or shorter to keep the arrival.
+// At another time, it has no report, and no crossings until it's planned again.
 pub fn Departure.moved_to(self, departs: Time, now: Time) -> Departure {
-  if not @crossings_made(now).is_empty() { fail Immovable.under_way }
-
-  var moved = Departure { booking: Booking { ..@booking, departs }, crossings: [] }
-  if @travel_times.first() is some(reported) {
-    arrives = @booking.departs + reported
-    travel = TravelSeconds.of(arrives - departs) else fail Immovable.contradicts_report
-    moved.travel_times = [travel]
-  }
-
-  moved
+  if departs == @booking.departs { return self }
+  if not @crossings_made(now).is_empty() { fail UnderWay {} }
+  Departure { booking: Booking { ..@booking, departs }, crossings: [] }
 }
 
 // Whether the first of two departures, each with its id, wins a cycle that both want.

@@ -8,7 +8,7 @@ import server/verbs { Verbs }
 import ../guarantees { can_be_planned }
 import ../schedule
 import ../state { State }
-import ../timetable { Booking, Departure, Immovable, Name, Passengers }
+import ../timetable { Booking, Departure, Name, Passengers }
 import ./paging { Page, WantedSince }
 import ./present
 import ./quotas { max_departures }
@@ -112,18 +112,6 @@ fn check_unfinished(state: State, id: Str) {
 data Amendment { departs_at: Timestamp?, passengers: Passengers? }
 Amendment is Json { null_is_none = false }
 
-fn refusal(why: Immovable) -> error.Error {
-  conflict = match why {
-    :under_way => error.conflict("that bus has crossed its first junction", code: "under_way")
-    :contradicts_report => error.conflict(
-      "must be 1 to 7,200 seconds before the bus's reported arrival",
-      code: "contradicts_report",
-    )
-  }
-
-  error.with_field(conflict, "departs_at")
-}
-
 // The departure keeps its id, and so its place in a tie.
 fn apply(edit state: State, id: Str, form: Amendment) {
   claim if fails { identical(state, old state) }
@@ -147,7 +135,10 @@ fn apply(edit state: State, id: Str, form: Amendment) {
   var departure = error.found(state.departures.get(id))
   if form.departs_at is some(given) {
     departs = times.upcoming("departs_at", given, state.now)
-    departure = departure.moved_to(departs, state.now) catch why { fail refusal(why) }
+    departure = departure.moved_to(departs, state.now) catch _ {
+      under_way = error.conflict("that bus has crossed its first junction", code: "under_way")
+      fail error.with_field(under_way, "departs_at")
+    }
   }
 
   if form.passengers is some(passengers) { departure.booking.passengers = passengers }
