@@ -3,47 +3,11 @@
 import exec
 import io
 import json
-import settings
 import web
+import ./support/api { Booking, Leg, Report, client, hire, send, start }
 
 const junction_count = 2_000
 const crossing_count = 200_000
-
-fn start() -> exec.Child {
-  program = settings.program("PROGRAM") else panic("PROGRAM isn't set")
-  options = exec.Start {
-    output: :pipe,
-    settings: [
-      exec.EnvVar { name: "ADMIN_NAME", value: "admin" },
-      exec.EnvVar { name: "ADMIN_PASSWORD", value: "a long password" },
-    ],
-    overrides: exec.any_environment(),
-  }
-
-  :started(server) = exec.start(program, options) else panic("the server didn't start")
-  if Exec.stream(server, :output)?.next() is none { panic("the server didn't start") }
-  server
-}
-
-fn client(path: Str, name: Str) -> web.Client {
-  url = settings.url("URL") else panic("URL isn't set")
-  var api = web.Client { site: web.site(url) }
-  login = json.object().put("name", name).put("password", "a long password").finish()
-  reply = send(api, "POST", "/{path}", login)
-  api.auth = web.bearer_from_secret(reply.at("token").text(), url)
-  api
-}
-
-fn send(api: web.Client, method: Str, path: Url, body: Str = "null") -> json.Doc {
-  json.parse(api.request(path, web.Request { method, body: :bytes("application/json", body) }).body)
-}
-
-fn hire(admin: web.Client, role: Str) -> web.Client {
-  member = client("join", role)
-  body = json.object().put("role", role).finish()
-  _ = admin.request("/staff/{role}", web.Request { method: "PUT", body: :json(body) })
-  member
-}
 
 fn timed<T, E>(step: Str, run: fn() -> T fails E) -> T {
   started = Clock.monotonic()
@@ -64,10 +28,6 @@ fn set_junction(engineer: web.Client, number: Int, cross_green: Int = 40) {
     .put("repay_within_cycles", 10)
   _ = send(engineer, "PUT", "/junctions/{longest_name(number)}", form.finish())
 }
-
-data Leg is json.Json { junction: Text, travel_seconds: Int }
-data Booking is json.Json { route: Text, departs_at: Moment, passengers: Int }
-data Report is json.Json { departure: Text, leg: Int, arrives_at: Moment }
 
 // The buses are twelve cycles apart, so every crossing wins a grant and takes ten cycles to repay
 // it. Doubling the first junction's cycle then moves each of those grants to another cycle.
