@@ -19,6 +19,10 @@ fn junction_form(cycle_starts_at: Moment) -> Text {
     .finish()
 }
 
+fn timetable_form(bookings: [Booking]) -> Text {
+  json.object().put("departures", bookings).finish()
+}
+
 data Corridor {
   engineer: web.Client,
   planner: web.Client,
@@ -40,7 +44,7 @@ fn Corridor.open() -> Corridor {
     Booking { route: "B10", departs_at: first + 61s * number, passengers: number * 37 % 250 }
   })
 
-  booked = send(planner, "POST", "/timetables", json.object().put("departures", bookings).finish())
+  booked = send(planner, "POST", "/timetables", timetable_form(bookings))
   Corridor { engineer, planner, bookings, ids: booked.at("booked").decode<List<Text>>() }
 }
 
@@ -81,9 +85,69 @@ fn try_single_reports(corridor: Corridor) {
   }
 }
 
+// The cancellations make room for the bookings, which fill the quota again.
+table Burst     | size: Size | status: Int {
+  reports       | 8          | 200
+  moves         | 8          | 200
+  recounts      | 8          | 200
+  retimings     | 8          | 200
+  cancellations | 16         | 200
+  bookings      | 8          | 201
+  timetables    | 8          | 201
+  refusals      | 40         | 409
+}
+
+fn Corridor.make(self, burst: Burst, number: Size) -> Int {
+  bus = departure_count - 1 - number
+  path: Url = "/departures/{@ids[bus]}"
+  booking = @bookings[bus]
+  match burst {
+    :reports => @report(bus)
+    :moves => {
+      later = json.object().put("departs_at", booking.departs_at + 9s).finish()
+      change(@planner, "PATCH", path, later)
+    }
+    :recounts => change(@planner, "PATCH", path, `{"passengers":1000}`)
+    :retimings =>
+      change(@engineer, "PUT", "/junctions/0", junction_form(Moment.from_seconds(7 + 7 * number)))
+    :cancellations => change(@planner, "DELETE", path, "")
+    :bookings => change(@planner, "POST", "/departures", json.encode(booking))
+    :timetables => change(@planner, "POST", "/timetables", timetable_form([booking]))
+    :refusals => change(@planner, "POST", "/timetables", timetable_form(@bookings))
+  }
+}
+
+// A slow machine makes a change slow too, so this counts the changes that end while reads wait.
+fn try_burst(corridor: Corridor, burst: Burst) {
+  paths: List<Url> = [
+    "/junctions",
+    "/junctions/0",
+    "/junctions/0/cycles",
+    "/junctions/0/grants",
+    "/departures",
+    "/departures/{corridor.ids[0]}",
+  ]
+
+  (ends, (asked, waited)) = tasks.all(
+    () => tasks.map_index(burst.size, number => {
+      if corridor.make(burst, number) != burst.status { panic("a change got the wrong reply") }
+      Clock.monotonic()
+    }),
+    () => {
+      _ = tasks.sleep(200ms)
+      (Clock.monotonic(), tasks.map(paths, path => corridor.time_read(path)).max() else 0s)
+    },
+  )
+
+  meanwhile = ends.count(ended => asked < ended < asked + waited)
+  Console.print("{burst.size} {burst.name}: reads took {waited}, in which {meanwhile} ended")
+  if waited > 500ms and meanwhile > 3 { panic("a read waited for the queue") }
+}
+
 fn main() {
   server = start()
   corridor = Corridor.open()
+  for burst in Burst.all { try_burst(corridor, burst) }
   try_single_reports(corridor)
   if exec.stop(server, :term, 30s) is not :exited(0) { panic("the server didn't stop cleanly") }
 }
