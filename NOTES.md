@@ -25,8 +25,8 @@
 6. The past stays as it was. A cycle that has begun keeps its grant and is still repaid, even if
    the bus is cancelled. A retiming never changes its lights. Unless the clock is set back, a cycle
    that's been shown as begun keeps those lights, and a crossing that's been shown as made keeps its
-   time, however long a change takes to save. A report or a move alters no cycle that has begun, and
-   no crossing that's been made, nor the arrival or the delay there.
+   time, however long a change takes to save and however many are waiting. A report or a move alters
+   no cycle that has begun, and no crossing that's been made, nor the arrival or the delay there.
 7. Only engineers change junctions, and only planners change routes and bookings. Only controllers
    and planners report buses.
 8. No junction or departure is changed more than 10 days after the last such change or

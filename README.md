@@ -144,10 +144,14 @@ counts at once. Any other change is a retiming, which never cuts into a cycle:
 
 ## The clock
 
-A change is judged at the second that it starts, and may take a few seconds to save. A read of
-cycles, grants, junctions or departures waits for the changes that were under way when it was made.
-So whatever had begun by then is shown as it will stay. If the disk fails and leaves a change in doubt
-(503 `unsure`), those reads wait until it works again, and get 504 after 30 seconds.
+A change is judged at the second that its turn comes, and may take a few seconds to save. A read of
+cycles, grants, junctions or departures waits for the changes that were being saved when it was made,
+and not for those that are queued behind them. So whatever had begun by then is shown as it will stay.
+If the disk fails and leaves a change in doubt (503 `unsure`), those reads wait until it works again,
+and get 504 after 30 seconds.
+
+Changes to a large timetable are saved one at a time, and those to a small one up to 64 together. One
+that has queued for 30 seconds gets 503, and isn't saved.
 
 The service goes by the machine's clock, and saves the time with each change to a junction or a
 departure, which includes an accepted report. The time between changes isn't recorded. So if the clock
@@ -275,7 +279,8 @@ proof starts from an empty store, and the server doesn't check them as it runs.
 - The rest of each reply: how times are written, how a grant and its repayments are shown, which grant
   a timeline shows, a departure's total delay, and `replanned`.
 - That a confirmation is within 300 seconds of the clock, and alters no timeline.
-- That a read waits for a change that's being saved, so that what it shows as past is final.
+- That a read waits for a change that's being saved, so that what it shows as past is final, and that
+  it doesn't wait for the queue behind that one.
 - Simultaneous changes, crashes and the largest timetable.
 
 The whole plan is also compared with a slow, separate planner on random corridors, through bookings,

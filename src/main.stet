@@ -2,6 +2,7 @@
 // always hold, and README.md says what checks each of them.
 
 import cores
+import semaphore
 import settings
 import system
 import server/auth
@@ -52,7 +53,9 @@ fn main() {
 
   // Check the settings first, since opening the data may upgrade it, and that can't be undone.
   http_config.validate(host)
-  with saved_state.Store = database.open(), present.Changes = present.Unsaved() {
+  with saved_state.Store = database.open(),
+      present.Changes = present.Unsaved(),
+      present.Queue = semaphore.Semaphore.new(1) {
     members.add_admin_from_env("ADMIN_NAME", "ADMIN_PASSWORD", database, admin_role)
     cores.each(config.core_count(port), _ => {
       http.serve(

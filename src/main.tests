@@ -16,6 +16,7 @@ import ./scenes {
   cycles, form_for, hire, junction_form, log_in, open_corridor, retime, route_form, set_clock, move,
   move_form, sign_up,
 }
+import ./timetable { RouteLeg }
 import ./watcher { Watcher }
 
 with scenarios
@@ -1629,6 +1630,78 @@ test "a cycle is shown alike from its first second, while changes queue for a sl
 
     settled = cycles(elena, 1)
     expect settled[0].starts_with("07:00:00") and seen.all(shown => shown == settled)
+  })
+}
+
+// Books so many crossings for tomorrow, at another junction, that changes are saved one by one.
+fn fill_timetable(planner: TestClient) {
+  legs = List.filled(100, RouteLeg { junction: "calle-53", travel_seconds: 60 })
+  expect planner.post("/routes", json.object().put("name", "B11").put("legs", legs).finish())
+      .status()
+    == 201
+  booking = booking_form("07:00:00", 1).replace("B10", "B11").replace("03-01", "03-02")
+  expect planner.post("/timetables", timetable_form(List.filled(501, booking))).status() == 201
+}
+
+test "a read doesn't wait for the changes that are queued, and they leave alone what it showed" {
+  set_time_limit(5m)
+  with_server(() => {
+    (elena, pablo) = open_corridor()
+    id = book(pablo, "07:00:00", 80)
+    fill_timetable(pablo)
+    set_clock("06:59:58")
+    scenarios.set_disk_fault(:slow(3s))
+
+    // All of these arrive before the cycle begins, but only the recount has its turn by then.
+    (_, _, seen) = tasks.all(
+      () => pablo.patch("/departures/{id}", `{"passengers":90}`),
+      () => {
+        scenarios.wait(1s)
+        tasks.map_index(change_kinds, kind => make_change(kind, elena, pablo, id))
+      },
+      () => {
+        scenarios.wait(2s)
+        cycles(elena.with_timeout(2s), 1)
+      },
+    )
+
+    expect seen == ["07:00:00: corridor 07:00:00 for 36, cross 07:00:39 for 18"]
+    expect cycles(elena, 1) == seen and pablo.get("/departures/{id}").status() == 404
+  })
+}
+
+test "a report that runs out of time in the queue gets 503, and isn't saved" {
+  set_time_limit(5m)
+  with_server(() => {
+    (_, pablo) = open_corridor()
+    ids = List.filled_by(6, hour => book(pablo, "1{hour}:00:00", 80))
+    fill_timetable(pablo)
+    scenarios.set_disk_fault(:slow(8s))
+    statuses = tasks.map_index(6, hour => {
+      late = report_form(ids[hour], 0, "1{hour}:00:55")
+      pablo.with_timeout(1m).post("/reports", batch_form([late])).status()
+    })
+
+    scenarios.set_disk_fault(:ok)
+    expect statuses.sorted() == [200, 200, 200, 200, 503, 503]
+    for hour, id in ids {
+      expect delays(pablo, id)[0] == if statuses[hour] == 200 { 20 } else { 0 }
+    }
+
+    expect move(pablo, ids[0], "09:00:00").status() == 200
+  })
+}
+
+test "changes to a small timetable share their writes to a slow disk" {
+  set_time_limit(5m)
+  with_server(() => {
+    (_, pablo) = open_corridor()
+    scenarios.set_disk_fault(:slow(1s))
+    replies = tasks.map_index(100, passengers => {
+      pablo.with_timeout(6s).post("/departures", booking_form("07:00:00", passengers))
+    })
+
+    expect replies.all(reply => reply.status() == 201)
   })
 }
 

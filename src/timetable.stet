@@ -10,7 +10,9 @@ pub type Name = Text
 pub data RouteLeg { junction: Name, travel_seconds: TravelSeconds }
 pub RouteLeg is Json
 
-pub type RouteLegs = List<RouteLeg> where 1 <= it.size <= 100
+pub const max_legs = 100
+
+pub type RouteLegs = List<RouteLeg> where 1 <= it.size <= max_legs
 
 // A route never changes, because its departures' timelines are read against it.
 pub data Route { legs: RouteLegs }

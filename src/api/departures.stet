@@ -52,7 +52,7 @@ fn replan_for(edit state: State, id: Str) -> Outcome {
 }
 
 fn book(caller: SignedIn<Text>, request: Request, form: BookingForm) -> Response {
-  present.change_timetable(request, caller, (state, tx) => {
+  present.change_timetable(request, caller, books: 1, (state, tx) => {
     id = add(edit state, edit tx, form)
     quotas.check_timetable(state)
     http.json_of(201, replan_for(edit state, id))
@@ -79,7 +79,7 @@ fn add_all(edit state: State, edit tx: Tx, forms: [BookingForm]) -> List<Text> {
 
 // Books all of a timetable or none of it, and plans only once.
 fn book_all(caller: SignedIn<Text>, request: Request, form: TimetableForm) -> Response {
-  present.change_timetable(request, caller, (state, tx) => {
+  present.change_timetable(request, caller, books: form.departures.size, (state, tx) => {
     booked = add_all(edit state, edit tx, form.departures)
     quotas.check_timetable(state)
     new = Set.of(booked)

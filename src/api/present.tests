@@ -13,7 +13,7 @@ fn hand_over(_: Anyone<NoLimit>) {
 }
 
 fn stop(_: Anyone<NoLimit>) {
-  _under_way = Change { number: Changes.begin() }
+  _under_way = Change { number: Changes.begin(0) }
   panic("it's over its limit")
 }
 
