@@ -6,7 +6,7 @@ import time
 import server/access_test { Customer }
 import server/request_search
 import server/rules
-import server/scenarios { Reply, TestClient, anonymous, kill, start }
+import server/scenarios { Reply, TestClient, anonymous, becomes_true, kill, start }
 import server/store
 import ./api/times
 import ./junction { Junction, Phase }
@@ -42,6 +42,38 @@ test "an empty form doesn't dismiss a member, and a null role does" {
 
     expect admin.put("/staff/elena", `{"role": null}`).status() == 204
     expect elena.put("/junctions/calle-45", junction_form()).status() == 403
+  })
+}
+
+// Restarts the server with a new ADMIN_NAME, and returns that admin.
+fn add_admin(name: Str) -> TestClient {
+  start(["ADMIN_NAME={name}", "ADMIN_PASSWORD={name} password"])
+  log_in(name)
+}
+
+test "an admin may only leave while there's another" {
+  with_server(() => {
+    (pablo, first) = (hire("pablo", "planner"), log_in("admin"))
+    expect refusal_in(first.delete("/me")) == "409 last_admin no field"
+    expect first.put("/staff/pablo", `{"role":"engineer"}`).status() == 204
+    expect pablo.delete("/me").status() == 204
+
+    second = add_admin("second")
+    expect first.delete("/me").status() == 204
+    expect refusal_in(second.delete("/me")) == "409 last_admin no field"
+    expect [first, pablo].map(gone => gone.get("/junctions").status()) == [401, 401]
+  })
+}
+
+test "ten minutes after logging in, a member has to send their password to leave" {
+  with_server(() => {
+    pablo = hire("pablo", "planner")
+    scenarios.move_clock(11m)
+    expect refusal_in(pablo.delete("/me")) == "403 bad_password no field"
+    expect refusal_in(pablo.call("DELETE", "/me", "password=wrong+password", :form))
+      == "403 bad_password no field"
+    expect pablo.call("DELETE", "/me", "password=pablo+password", :form).status() == 204
+    expect becomes_true(1m, () => scenarios.stored_rows("roles").is_empty())
   })
 }
 
