@@ -65,6 +65,21 @@ test "an admin may only leave while there's another" {
   })
 }
 
+test "whatever fails, one admin is left when they all leave at the same time" {
+  set_time_limit(5m)
+  with_server(() => {
+    admins = [log_in("admin"), add_admin("second"), add_admin("third")]
+    _ = sign_up("stranger")
+    _ = simulate(() => tasks.map(admins, admin => admin.delete("/me")))
+
+    retries = admins.map(admin => admin.delete("/me").status())
+    expect retries.count(status => status == 409) == 1
+    expect admins.map(
+      admin => confirm_clock(admin, times.in_bogota(Clock.now().seconds())).status()
+    ) == retries.map(status => if status == 409 { 204 } else { 401 })
+  })
+}
+
 test "ten minutes after logging in, a member has to send their password to leave" {
   with_server(() => {
     pablo = hire("pablo", "planner")
