@@ -39,6 +39,7 @@
 11. A refused request to change a departure changes neither field, and no timeline.
 12. Once a hold has begun, no retiming puts off the end of the corridor's green. Grants are left out
     of that comparison.
+13. The only admin can't leave, even if several try at once.
 
 ## Other rules
 - A cycle makes one grant, even if the winner leaves some of its seconds unused.

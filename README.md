@@ -47,6 +47,10 @@ The bus reaches Calle 45 at 07:00:35, just after the green would have ended. Its
 07:01:15. Book a fuller bus for 06:59:56, and that one takes the cycle. The first then waits until
 07:01:00, meets a red at Calle 53, and gets an `earlier_green` there instead.
 
+To add another admin, restart the server with a new `ADMIN_NAME` and its `ADMIN_PASSWORD`. Each name
+works only once, and mustn't be a member's already. An admin may leave while there's another, but the
+only admin's `DELETE /me` gets 409 `last_admin`.
+
 ## How it plans
 
 A cycle is `corridor green | clearance | cross green | clearance`, in whole seconds. A street's
@@ -278,6 +282,7 @@ proof starts from an empty store, and the server doesn't check them as it runs.
 - That `/cycles` lists the right cycles, with every grant and repayment in them.
 - The rest of each reply: how times are written, how a grant and its repayments are shown, which grant
   a timeline shows, a departure's total delay, and `replanned`.
+- That an admin always remains.
 - That a confirmation is within 300 seconds of the clock, and alters no timeline.
 - That a read waits for a change that's being saved, so that what it shows as past is final, and that
   it doesn't wait for the queue behind that one.
