@@ -1,9 +1,6 @@
 # Notes
 
 ## Open questions for the owner
-- **Should a bus that has crossed a junction be movable?** The ticket makes no exception, but the bus
-  would then depart after a crossing that it has made, against rules 5 and 6. For now that move gets
-  409 `under_way`.
 - **May a junction that's saved with a clearance of 0 be told to stop lending?** A change sends the
   whole junction, and a clearance of 0 gets 400. So for now its only change is a retiming that gives
   it clearances, and while it's repaying, that has to wait for a gap between its debts.
@@ -46,7 +43,8 @@
 - A grant helps if it gets its bus across that junction sooner, even if the bus then waits longer at
   the next red.
 - A repayment may delay an emptier bus, even beyond the time that the bus would take with no priority
-  at all. It never cuts off a fuller one.
+  at all. It never cuts off a fuller one while the cycle that lends has yet to begin.
+- The repayment of a cycle that has begun is fixed, and may hold up a fuller bus.
 - A cycle may change until the second it begins, with no margin.
 - A read that has waited 30 seconds for a change gets 504, and never the old plan. Reading routes
   doesn't wait, and a disk that's only full holds up no read.
@@ -71,9 +69,9 @@
   first leg with an unknown junction. A field that isn't well formed is named before any of those.
 - Any planner may change or cancel any departure until it crosses its last junction (409 `finished`).
   A cancelled departure is deleted, though a grant that it keeps still shows its id.
-- A bus may be moved until it crosses its first junction, even once its `departs_at` has passed.
-  `finished` comes before the checks of the new time, and `under_way` after them. A `departs_at`
-  that's sent is checked even if it's the one that the bus has.
+- A bus that has crossed a junction can't be moved. Until then it may be, even once its `departs_at`
+  has passed. `finished` comes before the checks of the new time, and `under_way` after them. A
+  `departs_at` that's sent is checked even if it's the one that the bus has.
 - A change to a departure that has neither field names `passengers` as the one at fault.
 - If the machine's clock is set back to before the last change to a junction or a departure, or the
   last confirmation, the service's time stands still there until the clock catches up. The 10 days

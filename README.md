@@ -66,8 +66,9 @@ it's retimed.
   `repay_within_cycles` isn't lent.
 - A cycle makes one grant at most, and none while it repays. Any bus may use the borrowed green.
 - Every change plans the whole future again. Crossings that were made, and cycles that have begun,
-  stay as they are. The reply's `replanned` lists the other departures whose timelines changed,
-  if only in a grant that they share with another bus.
+  stay as they are. So does such a cycle's repayment, which may hold up a fuller bus. The reply's
+  `replanned` lists the other departures whose timelines changed, if only in a grant that they share
+  with another bus.
 
 ## Moving a departure
 
@@ -201,7 +202,8 @@ staff, and may read everything.
 
 A list has `items` and `next`. Pass `next` as `from` for the following page, and `limit` for its size.
 A refusal has an `error` code and a `message`, and may name the `field` at fault, such as
-`departures[1].route`. Send an `idempotency-key` header to retry a write safely.
+`departures[1].route`. Send an `idempotency-key` header to retry a write safely. A key lasts a day,
+and after that the same request is done again.
 
 Up to 10,000 unfinished departures may be booked, with 200,000 junction crossings between them. At
 that size a change took about half a second, or two to four if it moved every grant, and the server

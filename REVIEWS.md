@@ -82,3 +82,9 @@ last two are the server library's defaults.
 4. **The only admin can leave.** After their `DELETE /me` (204), a restart with the same `ADMIN_NAME`
    added no admin. Eleven days later an engineer's change got `check_clock`, with nobody to confirm
    the date. A restart with a new `ADMIN_NAME` mended it, which the log says and README.md doesn't.
+
+## 2027-01-08: the owner's answers
+
+All ten gaps above are settled. Four were mended, and README.md has their rules: moving a reported
+bus, retimings during a hold, reads in a burst, and the only admin's leaving. The other six stay as
+built.

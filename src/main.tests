@@ -1501,6 +1501,20 @@ test "a recount, a cancellation and a lower limit at the same time give one plan
   })
 }
 
+test "an idempotency key lasts a day" {
+  with_server(() => {
+    (_, pablo) = open_corridor()
+    (retrying, form) = (pablo.with_header("idempotency-key", "first"), booking_form("07:00:00", 80))
+    (now, count) = each(("03:59:00", 1), ("04:01:00", 2))
+    for _ in 0..2 {
+      expect retrying.post("/departures", form.replace("03-01", "03-08")).status() == 201
+      set_clock(now, days_later: 1)
+    }
+
+    expect pablo.get("/departures").int_at("items.size") == count
+  })
+}
+
 test "whatever fails, an acknowledged booking is kept and a retry doesn't book it twice" {
   set_time_limit(5m)
   with_server(() => {
