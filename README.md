@@ -132,6 +132,8 @@ with an accepted report. Each result is the first of these that applies:
 A new junction, a change to `lendable_seconds` alone, or moving `cycle_starts_at` by whole cycles
 counts at once. Any other change is a retiming, which never cuts into a cycle:
 
+- While the junction is repaying a cycle that has begun, a retiming gets 409 `still_repaying`.
+  Setting `lendable_seconds` to 0 lets that debt run out.
 - The cycle that has begun runs to its end as it was. The new timing takes effect at the first of its
   own cycle starts that's after now and not before that end.
 - In any gap between the two, the corridor holds green. That's no loan: buses cross without a grant,
@@ -152,8 +154,8 @@ counts at once. Any other change is a retiming, which never cuts into a cycle:
 A change is judged at the second that its turn comes, and may take a few seconds to save. A read of
 cycles, grants, junctions or departures waits for the changes that were being saved when it was made,
 and not for those that are queued behind them. So whatever had begun by then is shown as it will stay.
-If the disk fails and leaves a change in doubt (503 `unsure`), those reads wait until it works again,
-and get 504 after 30 seconds.
+If the disk fails and leaves a change in doubt (503 `unsure`), those reads wait until it works again.
+A read that has waited 30 seconds gets 504, and never the old plan.
 
 Changes to a large timetable are saved one at a time, and those to a small one up to 64 together. One
 that has queued for 30 seconds gets 503, and isn't saved.
@@ -199,6 +201,8 @@ staff, and may read everything.
 | `PATCH /departures/:id`, `DELETE /departures/:id` | planner | Changes `departs_at` or `passengers`, or cancels |
 | `POST /reports` | controller, planner | Says when buses will reach their junctions |
 | `GET /departures?since=`, `/departures/:id` | staff | The timetable, or one bus's current timeline |
+
+A junction can't be deleted, and a route can't be edited, so enter a new route under another name.
 
 A list has `items` and `next`. Pass `next` as `from` for the following page, and `limit` for its size.
 A refusal has an `error` code and a `message`, and may name the `field` at fault, such as
