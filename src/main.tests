@@ -6,7 +6,7 @@ import time
 import server/access_test { Customer }
 import server/request_search
 import server/rules
-import server/scenarios { Reply, TestClient, anonymous, becomes_true, kill, start }
+import server/scenarios { Reply, TestClient, anonymous, becomes_true, start }
 import server/store
 import ./api/times
 import ./junction { Junction, Phase }
@@ -14,7 +14,7 @@ import ./samples { any_junction, minute_junction }
 import ./scenes {
   batch_form, delays, grants, report, report_form, at, book, booking_form, confirm_clock, crossings,
   cycles, form_for, hire, junction_form, log_in, open_corridor, retime, route_form, set_clock, move,
-  move_form, sign_up,
+  move_form, sign_up, clock_time, crash_and_restart, from_now,
 }
 import ./timetable { RouteLeg }
 import ./watcher { Watcher }
@@ -74,9 +74,8 @@ test "whatever fails, one admin is left when they all leave at the same time" {
 
     retries = admins.map(admin => admin.delete("/me").status())
     expect retries.count(status => status == 409) == 1
-    expect admins.map(
-      admin => confirm_clock(admin, times.in_bogota(Clock.now().seconds())).status()
-    ) == retries.map(status => if status == 409 { 204 } else { 401 })
+    expect admins.map(admin => confirm_clock(admin, from_now()).status())
+      == retries.map(status => if status == 409 { 204 } else { 401 })
   })
 }
 
@@ -235,8 +234,7 @@ test "a booking gets a timeline with its grant and repayment, which outlasts a c
     id = booked.text_at("departure.id")
     expect booked.status() == 201
 
-    kill()
-    start([])
+    crash_and_restart()
     plan = elena.get("/departures/{id}")
     expect plan.json_at("timeline") == booked.json_at("departure.timeline")
     expect plan.text_at("finishes_at") == at("07:01:15")
@@ -426,10 +424,7 @@ test "once a hold has begun, a retiming that would end the corridor's green late
       ("07:01:38", "07:01:40", 30),
       ("07:01:10", "07:01:39", 31),
     )
-    if each(false, true) {
-      kill()
-      start([])
-    }
+    if each(false, true) { crash_and_restart() }
 
     set_clock(now)
     before = (elena.get("/junctions/calle-45").body, cycles(elena, 3))
@@ -505,8 +500,7 @@ test "a retiming during a hold lets the people who began to cross with it finish
     set_clock("07:01:00")
     if each(false, true) {
       expect elena.put("/junctions/calle-45", brisk_form("07:01:49")).status() == 200
-      kill()
-      start([])
+      crash_and_restart()
     }
 
     (starts, expected) = each(
@@ -561,8 +555,7 @@ test "a hold outlasts a change to the lendable seconds and a restart, until the 
       elena.put("/junctions/calle-45", junction_form(lendable: 0).replace("00:00:00", "07:00:35"))
     expect stopped.text_at("junction.takes_effect_at") == at("07:01:35")
 
-    kill()
-    start([])
+    crash_and_restart()
     (now, waiting) = each(("07:01:34", json.quote(at("07:01:35"))), ("07:01:35", "null"))
     set_clock(now)
     expect elena.get("/junctions/calle-45").json_at("takes_effect_at") == waiting
@@ -609,7 +602,7 @@ fn change_latest(planner: TestClient, edit buses: List<Text>, edit rng: random.R
 
   if reply.status() != 200 {
     expect reply.text_at("error") == "finished"
-    expect planner.get(path).text_at("finishes_at") <= times.in_bogota(Clock.now().seconds())
+    expect planner.get(path).text_at("finishes_at") <= from_now()
   } else if is_cancelled {
     _ = buses.pop()
   }
@@ -627,7 +620,7 @@ fn report_any(
   plan = client.get("/departures/{id}")
   is_ahead = plan.text_at("timeline.0.crosses_at") > times.in_bogota(now)
   arrives = times.in_bogota(now + 2 + rng.below(39))
-  reply = client.post("/reports", batch_form([report_form(id, 0, arrives[11..19])]))
+  reply = client.post("/reports", batch_form([report_form(id, 0, clock_time(arrives))]))
   if is_ahead and arrives <= plan.text_at("departs_at") {
     expect reply.text_at("results.0") == "out_of_range"
   } else if is_ahead {
@@ -649,7 +642,7 @@ fn move_any(
   now = Clock.now().seconds()
   new_time = now + 2 + rng.below(19)
   departs = times.in_bogota(new_time)
-  reply = move(planner, id, departs[11..19])
+  reply = move(planner, id, clock_time(departs))
   if before.text_at("timeline.0.crosses_at") <= times.in_bogota(now) {
     has_finished = before.text_at("finishes_at") <= times.in_bogota(now)
     expect reply.text_at("error") == if has_finished { "finished" } else { "under_way" }
@@ -670,13 +663,13 @@ test "through any changes, cycles run whole, debts are repaid and buses cross on
     set_clock("07:00:00")
     for _ in 0..20 {
       // Requests take time, so this keeps a second from ending in the middle of a step.
-      set_clock(times.in_bogota(Clock.now().seconds())[11..19])
+      set_clock(clock_time(from_now()))
       watcher.watch(elena, seconds: rng.below(20))
       if rng.below(3) == 0 { report_any(pablo, buses, edit arrivals, edit rng) }
       if rng.below(3) == 0 { move_any(pablo, buses, edit arrivals, edit rng) }
       if rng.below(2) == 0 {
-        departs = times.in_bogota(Clock.now().seconds() + 1)
-        buses.push(book(pablo, departs[11..19], passengers: rng.below(4)))
+        departs = from_now(1s)
+        buses.push(book(pablo, clock_time(departs), passengers: rng.below(4)))
         continue
       }
 
@@ -690,7 +683,7 @@ test "through any changes, cycles run whole, debts are repaid and buses cross on
         watcher.timing = timing
       } else {
         next = elena.get("/junctions/calle-45/cycles").text_at("cycles.0.starts_at")
-        is_holding = next > times.in_bogota(Clock.now().seconds())
+        is_holding = next > from_now()
         expect reply.text_at("error") == if is_holding { "still_holding" } else { "still_repaying" }
       }
     }
@@ -768,7 +761,8 @@ test "a repayment is shown in the cycles that the fuller buses leave room in" {
     plan = pablo.get("/departures/{book(pablo, "07:00:00", 80)}")
     path = "timeline.0.grant.repayments"
     shown = List.filled_by(plan.int_at("{path}.size"), i => {
-      "{plan.int_at("{path}.{i}.seconds")} at {plan.text_at("{path}.{i}.cycle_starts_at")[11..19]}"
+      starts = clock_time(plan.text_at("{path}.{i}.cycle_starts_at"))
+      "{plan.int_at("{path}.{i}.seconds")} at {starts}"
     })
 
     expect shown.join(", ") == expected
@@ -901,7 +895,7 @@ test "departures and grants are kept for 30 days" {
 
     set_clock("08:00:00")
     scenarios.move_clock(scenarios.day * 30)
-    expect confirm_clock(log_in("admin"), times.in_bogota(Clock.now().seconds())).status() == 204
+    expect confirm_clock(log_in("admin"), from_now()).status() == 204
     elena = log_in("elena")
     expect elena.put("/junctions/calle-45", junction_form()).status() == 200
     scenarios.wait(11m, jumps: 11)
@@ -926,10 +920,7 @@ test "a late bus gets other grants, which outlast a restart, until it's reported
     (_, _, carla, id) = open_control_room()
     first = carla.get("/departures/{id}").body
     expect report(carla, now: "06:59:00", id, leg: 0, arrives: "07:00:55").body == accepted_alone
-    if each(false, true) {
-      kill()
-      start([])
-    }
+    if each(false, true) { crash_and_restart() }
 
     expect crossings(carla, id) == ["07:00:55", "07:01:35"]
     expect grants(carla, "calle-45") == ["07:00:00: earlier_green 5"]
@@ -1130,10 +1121,7 @@ test "a stale report under a fast clock doesn't finish a bus for good" {
     set_clock("06:50:00", days_later: 3)
     stale = carla.post("/reports", batch_form([report_form(id, 0, "07:00:55")]))
     expect stale.status() == 200 and stale.body == `{"results":["finished"],"replanned":[]}`
-    if each(false, true) {
-      kill()
-      start([])
-    }
+    if each(false, true) { crash_and_restart() }
 
     set_clock("06:51:00")
     expect move(pablo, id, "07:00:20").status() == 200
@@ -1243,10 +1231,7 @@ test "a bus that's moved later gets other grants, which outlast a restart, until
     expect moved.text_at("departure.departs_at") == at("07:00:20")
     expect moved.int_at("departure.passengers") == 80
     expect moved.int_at("departure.delay_seconds") == 0
-    if each(false, true) {
-      kill()
-      start([])
-    }
+    if each(false, true) { crash_and_restart() }
 
     expect pablo.get("/departures/{id}").body == moved.json_at("departure")
     expect_plan_for_07_00_20(pablo, id)
@@ -1375,10 +1360,7 @@ test "a move to another time drops the bus's report, and moving it back doesn't 
       ("07:00:00", "07:00:35", "07:01:15"),
     ] {
       expect move(pablo, id, departs).status() == 200
-      if restarts {
-        kill()
-        start([])
-      }
+      if restarts { crash_and_restart() }
 
       expect crossings(pablo, id) == [first, second] and delays(pablo, id) == [0, 0, 0]
       expect grants(pablo, "calle-45") == ["{departs}: longer_green 6"]
@@ -1622,7 +1604,7 @@ const change_kinds = 8
 
 // Makes one of the changes that replan. Each can alter the cycle in which `id` borrows at calle-45.
 fn make_change(kind: Int, engineer: TestClient, planner: TestClient, id: Str) -> Reply {
-  soon = times.in_bogota(Clock.now().seconds() + 20)
+  soon = from_now(20s)
   rival = booking_form("07:00:00", 160).replace(at("07:00:00"), soon)
   late = report_form(id, 0, "07:00:55").replace("2027-03-01", soon[..10])
   match kind {
@@ -1801,8 +1783,7 @@ test "a change that the disk could neither save nor undo doesn't alter what was 
       expect pablo.delete("/departures/{id}").text_at("error") == "unsure"
       set_clock("07:00:01")
       shown = elena.get(path)
-      kill()
-      start([])
+      crash_and_restart()
       shown
     })
 
@@ -1896,8 +1877,7 @@ test "after a long gap, nothing in the plan is changed until the admin confirms 
 
     expect elena.put("/junctions/calle-45", junction_form()).text_at("error") == "check_clock"
     expect confirm_clock(admin, at(near_enough, days_later: 20)).status() == 204
-    kill()
-    start([])
+    crash_and_restart()
     expect elena.put("/junctions/calle-45", junction_form()).status() == 200
   })
 }
@@ -1910,7 +1890,7 @@ test "a confirmation alters no timeline, and the next gap is measured from the c
     now = each("06:00:00", "07:00:56", "07:02:00")
     set_clock(now)
     before = read_everything(elena, id)
-    ahead = times.in_bogota(Clock.now().seconds() + 200).replace("-05:00", ".25-05:00")
+    ahead = from_now(200s).replace("-05:00", ".25-05:00")
     expect confirm_clock(log_in("admin"), ahead).status() == 204
     expect read_everything(elena, id) == before
 

@@ -1,11 +1,17 @@
 // Helpers for the tests that run the real server on a simulated network, disk and clock.
 import json
 import time
-import server/scenarios { Reply, TestClient, anonymous, as_user }
+import server/scenarios { Reply, TestClient, anonymous, as_user, kill, start }
+import ./api/times
 import ./junction { Junction }
 import ./samples { minute_junction }
 
 pub const settings: List<Text> = ["ADMIN_NAME=admin", "ADMIN_PASSWORD=admin password"]
+
+pub fn crash_and_restart() {
+  kill()
+  start([])
+}
 
 pub fn sign_up(name: Str) -> TestClient { enter("/join", name) }
 pub fn log_in(name: Str) -> TestClient { enter("/login", name) }
@@ -27,6 +33,12 @@ pub fn at(time_of_day: Str, days_later: Int = 0) -> Text {
   day = time.Date { year: 2027, month: 3, day: 1 }.plus_days(days_later) else panic("it's a date")
   "{day}T{time_of_day}-05:00"
 }
+
+// The time of day in one of the API's timestamps, such as "07:00:35".
+pub fn clock_time(timestamp: Str) -> Text { timestamp[11..19] }
+
+// The scene's time, or a later one, as the API writes it.
+pub fn from_now(later: Duration = 0s) -> Text { times.in_bogota((Clock.now() + later).seconds()) }
 
 // The body that enters `minute_junction`, with a cycle that starts on each minute.
 pub fn junction_form(lendable: Int = 8) -> Text {
@@ -91,7 +103,7 @@ pub fn move(planner: TestClient, id: Str, time_of_day: Str) -> Reply {
 // The times of day at which a departure on B10 crosses its two junctions.
 pub fn crossings(client: TestClient, id: Str) -> List<Text> {
   plan = client.get("/departures/{id}")
-  List.filled_by(2, leg => "{plan.text_at("timeline.{leg}.crosses_at")[11..19]}")
+  List.filled_by(2, leg => clock_time(plan.text_at("timeline.{leg}.crosses_at")))
 }
 
 pub fn report_form(id: Str, leg: Int, time_of_day: Str) -> Text {
@@ -118,7 +130,7 @@ pub fn grants(client: TestClient, junction: Str) -> List<Text> {
   List.filled_by(shown.int_at("items.size"), row => {
     (starts, kind) =
       (shown.text_at("items.{row}.cycle_starts_at"), shown.text_at("items.{row}.kind"))
-    "{starts[11..19]}: {kind} {shown.int_at("items.{row}.seconds")}"
+    "{clock_time(starts)}: {kind} {shown.int_at("items.{row}.seconds")}"
   })
 }
 
@@ -144,9 +156,9 @@ pub fn cycles(client: TestClient, count: Int) -> List<Text> {
   List.filled_by(count, cycle => {
     greens = ["corridor", "cross"].map(street => {
       green = "cycles.{cycle}.{street}_green"
-      "{street} {shown.text_at("{green}.from")[11..19]} for {shown.int_at("{green}.seconds")}"
+      "{street} {clock_time(shown.text_at("{green}.from"))} for {shown.int_at("{green}.seconds")}"
     })
 
-    "{shown.text_at("cycles.{cycle}.starts_at")[11..19]}: {greens.join(", ")}"
+    "{clock_time(shown.text_at("cycles.{cycle}.starts_at"))}: {greens.join(", ")}"
   })
 }
