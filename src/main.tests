@@ -13,7 +13,7 @@ import ./junction { Junction, Phase }
 import ./samples { any_junction, minute_junction }
 import ./scenes {
   batch_form, delays, grants, report, report_form, at, book, booking_form, confirm_clock, crossings,
-  cycles, form_for, hire, junction_form, log_in, open_corridor, retime, route_form, set_clock, move,
+  cycles, hire, junction_form, log_in, open_corridor, retime, route_form, set_clock, move,
   move_form, sign_up, clock_time, crash_and_restart, from_now,
 }
 import ./timetable { RouteLeg }
@@ -128,24 +128,18 @@ test "a junction that would hurry pedestrians or never repay is refused" {
     elena = hire("elena", "engineer")
     expect elena.put("/junctions/a", junction_form(lendable: 13)).text_at("error")
       == "shortens_walk"
-    for (good, bad) in [
-      (`"walk":20`, `"walk":31`),
-      (`"walk":12`, `"walk":0`),
-      (`"repay_within_cycles":2`, `"repay_within_cycles":0`),
-      ("00:00:00-", "00:00:00.5-"),
-      ("2027-03-01T00:00:00-05:00", "0000-01-01T00:00:00Z"),
+    for bad in [
+      junction_form(corridor_walk: 31),
+      junction_form(cross_walk: 0),
+      junction_form(repay_within: 0),
+      junction_form(starts: at("00:00:00.5")),
+      junction_form(starts: "0000-01-01T00:00:00Z"),
     ] {
-      expect elena.put("/junctions/a", junction_form().replace(good, bad)).status() == 400
+      expect elena.put("/junctions/a", bad).status() == 400
     }
 
     expect elena.put("/junctions/a", junction_form(lendable: 12)).status() == 200
   })
-}
-
-fn clearance_form(corridor: Int, cross: Int) -> Text {
-  junction_form()
-    .replace(`"walk":20,"clearance":3`, "\"walk\":20,\"clearance\":{corridor}")
-    .replace(`"walk":12,"clearance":3`, "\"walk\":12,\"clearance\":{cross}")
 }
 
 test "a clearance is 1 to 600 seconds, at a new junction or one that's changed" {
@@ -154,16 +148,17 @@ test "a clearance is 1 to 600 seconds, at a new junction or one that's changed" 
     before = elena.get("/junctions").body
     for path in ["/junctions/calle-45", "/junctions/calle-57"] {
       for seconds in [0, -1, 601] {
-        expect refusal_in(elena.put(path, clearance_form(corridor: seconds, cross: 3)))
+        expect refusal_in(elena.put(path, junction_form(corridor_clearance: seconds)))
           == "400 bad_request corridor.clearance"
-        expect refusal_in(elena.put(path, clearance_form(corridor: 3, cross: seconds)))
+        expect refusal_in(elena.put(path, junction_form(cross_clearance: seconds)))
           == "400 bad_request cross.clearance"
       }
     }
 
     expect elena.get("/junctions").body == before
     for (seconds, cycle) in [(1, 56), (600, 1254)] {
-      entered = elena.put("/junctions/calle-{seconds}", clearance_form(seconds, seconds))
+      form = junction_form(corridor_clearance: seconds, cross_clearance: seconds)
+      entered = elena.put("/junctions/calle-{seconds}", form)
       expect entered.int_at("junction.cycle_seconds") == cycle
     }
   })
@@ -307,7 +302,7 @@ test "retiming a junction replans its buses, once it has repaid what it owes" {
   with_server(() => {
     (elena, pablo) = open_corridor()
     (first, second) = (book(pablo, "07:00:00", 80), book(pablo, "07:10:00", 80))
-    retimed = junction_form().replace("00:00:00", "00:00:10")
+    retimed = junction_form(starts: at("00:00:10"))
 
     set_clock("07:01:58")
     expect elena.put("/junctions/calle-45", retimed).text_at("error") == "still_repaying"
@@ -381,7 +376,7 @@ test "a cycle has begun in its first second, and a timing that starts as it ends
   with_server(() => {
     (elena, _) = open_corridor()
     set_clock("07:00:00")
-    form = junction_form().replace("00:00:00", "07:01:00").replace(`"green":24`, `"green":54`)
+    form = junction_form(starts: at("07:01:00"), cross_green: 54)
     retimed = elena.put("/junctions/calle-45", form)
     expect retimed.text_at("junction.takes_effect_at") == at("07:01:00")
     expect retimed.int_at("junction.cross.green") == 54
@@ -410,10 +405,6 @@ fn open_before_a_hold() -> (TestClient, TestClient) {
   (elena, pablo)
 }
 
-fn timing_form(starts: Str, corridor_green: Int) -> Text {
-  junction_form().replace("00:00:00", starts).replace(`"green":30`, "\"green\":{corridor_green}")
-}
-
 test "once a hold has begun, a retiming that would end the corridor's green later is refused" {
   with_server(() => {
     (elena, _) = open_before_a_hold()
@@ -428,7 +419,8 @@ test "once a hold has begun, a retiming that would end the corridor's green late
 
     set_clock(now)
     before = (elena.get("/junctions/calle-45").body, cycles(elena, 3))
-    refusal = elena.put("/junctions/calle-45", timing_form(starts, green))
+    refusal =
+      elena.put("/junctions/calle-45", junction_form(starts: at(starts), corridor_green: green))
     expect refusal.status() == 409 and refusal.text_at("error") == "still_holding"
     expect refusal.text_at("message").contains(at("07:01:39"))
     expect (elena.get("/junctions/calle-45").body, cycles(elena, 3)) == before
@@ -440,13 +432,13 @@ test "during a hold, a junction may be changed so that the corridor's green ends
   with_server(() => {
     (elena, _) = open_before_a_hold()
     (form, takes_effect, lights) = each(
-      (timing_form("07:01:20", 30), "07:01:20", "for 50, cross 07:01:53"),
-      (timing_form("07:01:49", 20), "07:01:49", "for 69, cross 07:02:12"),
+      (junction_form(starts: at("07:01:20")), "07:01:20", "for 50, cross 07:01:53"),
       (
-        junction_form(lendable: 0).replace("00:00:00", "07:01:39"),
-        "07:01:39",
+        junction_form(starts: at("07:01:49"), corridor_green: 20),
+        "07:01:49",
         "for 69, cross 07:02:12",
       ),
+      (junction_form(starts: at("07:01:39"), lendable: 0), "07:01:39", "for 69, cross 07:02:12"),
     )
     set_clock("07:01:10")
     expect elena.put("/junctions/calle-45", form).text_at("junction.takes_effect_at")
@@ -479,16 +471,11 @@ test "a grant doesn't count in whether a retiming would end a hold's green later
       each(("07:01:39", "07:01:40", 409, 75), ("07:01:43", "07:01:38", 200, 79))
     _ = book(pablo, departs, 80)
     set_clock("07:01:10")
-    form = junction_form(lendable: 12).replace("00:00:00", starts)
+    form = junction_form(starts: at(starts), lendable: 12)
     expect elena.put("/junctions/calle-45", form).status() == status
     expect elena.get("/junctions/calle-45/cycles").int_at("cycles.0.corridor_green.seconds")
       == seconds
   })
-}
-
-// A cycle of 37 seconds, whose corridor green and walk are both 7.
-fn brisk_form(starts: Str) -> Text {
-  junction_form().replace("00:00:00", starts).replace(`"green":30,"walk":20`, `"green":7,"walk":7`)
 }
 
 test "a retiming during a hold lets the people who began to cross with it finish" {
@@ -499,7 +486,8 @@ test "a retiming during a hold lets the people who began to cross with it finish
     // The hold's walk of 20 seconds ends at 07:01:20, even if another timing came in between.
     set_clock("07:01:00")
     if each(false, true) {
-      expect elena.put("/junctions/calle-45", brisk_form("07:01:49")).status() == 200
+      brisk = junction_form(starts: at("07:01:49"), corridor_green: 7, corridor_walk: 7)
+      expect elena.put("/junctions/calle-45", brisk).status() == 200
       crash_and_restart()
     }
 
@@ -508,7 +496,8 @@ test "a retiming during a hold lets the people who began to cross with it finish
       ("07:01:12", "07:01:49: corridor 07:01:00 for 56, cross 07:01:59 for 24"),
       ("07:01:13", "07:01:13: corridor 07:01:00 for 20, cross 07:01:23 for 24"),
     )
-    expect elena.put("/junctions/calle-45", brisk_form(starts)).status() == 200
+    brisk = junction_form(starts: at(starts), corridor_green: 7, corridor_walk: 7)
+    expect elena.put("/junctions/calle-45", brisk).status() == 200
     expect cycles(elena, 1) == [expected]
   })
 }
@@ -518,7 +507,8 @@ test "a shorter walk counts for a hold that has yet to begin" {
     (elena, _) = open_corridor()
     _ = retime(elena, now: "07:00:35", starts: "07:00:35")
     set_clock("07:00:59")
-    expect elena.put("/junctions/calle-45", brisk_form("07:01:02")).status() == 200
+    brisk = junction_form(starts: at("07:01:02"), corridor_green: 7, corridor_walk: 7)
+    expect elena.put("/junctions/calle-45", brisk).status() == 200
     expect cycles(elena, 2)[1] == "07:01:02: corridor 07:01:00 for 9, cross 07:01:12 for 24"
   })
 }
@@ -551,8 +541,7 @@ test "a hold outlasts a change to the lendable seconds and a restart, until the 
     (elena, _) = open_corridor()
     _ = retime(elena, now: "07:00:35", starts: "07:00:35")
     set_clock("07:01:10")
-    stopped =
-      elena.put("/junctions/calle-45", junction_form(lendable: 0).replace("00:00:00", "07:00:35"))
+    stopped = elena.put("/junctions/calle-45", junction_form(starts: at("07:00:35"), lendable: 0))
     expect stopped.text_at("junction.takes_effect_at") == at("07:01:35")
 
     crash_and_restart()
@@ -570,7 +559,7 @@ test "a new junction, its lendable seconds and another start of the same cycle c
     for form in [
       junction_form(),
       junction_form(lendable: 0),
-      junction_form().replace("T00", "T05"),
+      junction_form(starts: at("05:00:00")),
     ] {
       expect elena.put("/junctions/calle-45", form).json_at("junction.takes_effect_at") == "null"
     }
@@ -588,6 +577,23 @@ test "cycles are listed from any time in a changeover, with the grants that come
     expect shown.text_at("cycles.{count - 1}.starts_at") == at("07:01:59")
     expect shown.int_at("cycles.{count - 1}.lent_seconds") == 1
   })
+}
+
+fn enter_timing(engineer: TestClient, timing: Junction) -> Reply {
+  engineer.put(
+    "/junctions/calle-45",
+    junction_form(
+      starts: "{Moment.from_seconds(timing.first_cycle)}",
+      corridor_green: timing.corridor.green,
+      corridor_walk: timing.corridor.walk,
+      corridor_clearance: timing.corridor.clearance,
+      cross_green: timing.cross.green,
+      cross_walk: timing.cross.walk,
+      cross_clearance: timing.cross.clearance,
+      lendable: timing.lendable,
+      repay_within: timing.repay_within,
+    ),
+  )
 }
 
 // Cancels or recounts the bus that was booked last, unless it has finished.
@@ -676,7 +682,7 @@ test "through any changes, cycles run whole, debts are repaid and buses cross on
       if not buses.is_empty() and rng.below(2) == 0 { change_latest(pablo, edit buses, edit rng) }
 
       timing = any_junction(edit rng, least_clearance: if rng.below(4) == 0 { 0 } else { 1 })
-      reply = elena.put("/junctions/calle-45", form_for(timing))
+      reply = enter_timing(elena, timing)
       if timing.corridor.clearance == 0 or timing.cross.clearance == 0 {
         expect reply.status() == 400 and reply.text_at("field").ends_with(".clearance")
       } else if reply.status() == 200 {
@@ -1561,7 +1567,7 @@ test "a cycle that begins while a retiming is being saved is only shown with the
   with_server(() => {
     (elena, pablo) = open_corridor()
     _ = book(pablo, "07:00:00", 80)
-    form = brisk_form("07:00:00").replace(`"green":7,"walk":7`, `"green":5,"walk":5`)
+    form = junction_form(starts: at("07:00:00"), corridor_green: 5, corridor_walk: 5)
     (during, after) = look_during_and_after(
       "06:59:59",
       () => elena.put("/junctions/calle-45", form),
@@ -1615,7 +1621,10 @@ fn make_change(kind: Int, engineer: TestClient, planner: TestClient, id: Str) ->
     4 => engineer.put("/junctions/calle-45", junction_form(lendable: 0))
     5 => planner.post("/reports", batch_form([late]))
     6 => planner.patch("/departures/{id}", json.object().put("departs_at", soon).finish())
-    else => engineer.put("/junctions/calle-45", brisk_form("07:00:00").replace(":24", ":47"))
+    else => engineer.put(
+      "/junctions/calle-45",
+      junction_form(starts: at("07:00:00"), corridor_green: 7, corridor_walk: 7, cross_green: 47),
+    )
   }
 }
 

@@ -3,8 +3,6 @@ import json
 import time
 import server/scenarios { Reply, TestClient, anonymous, as_user, kill, start }
 import ./api/times
-import ./junction { Junction }
-import ./samples { minute_junction }
 
 pub const settings: List<Text> = ["ADMIN_NAME=admin", "ADMIN_PASSWORD=admin password"]
 
@@ -40,24 +38,31 @@ pub fn clock_time(timestamp: Str) -> Text { timestamp[11..19] }
 // The scene's time, or a later one, as the API writes it.
 pub fn from_now(later: Duration = 0s) -> Text { times.in_bogota((Clock.now() + later).seconds()) }
 
-// The body that enters `minute_junction`, with a cycle that starts on each minute.
-pub fn junction_form(lendable: Int = 8) -> Text {
-  json.object()
-    .put("cycle_starts_at", at("00:00:00"))
-    .put("corridor", minute_junction.corridor)
-    .put("cross", minute_junction.cross)
-    .put("lendable_seconds", lendable)
-    .put("repay_within_cycles", 2)
-    .finish()
-}
+data PhaseForm is json.Json { green: Int, walk: Int, clearance: Int }
 
-pub fn form_for(junction: Junction) -> Text {
+// The body that enters a junction. By default it's README.md's, whose cycles start on each minute.
+// The numbers are plain Ints, so that a test can send ones that the API refuses.
+pub fn junction_form(
+  starts: Str = "2027-03-01T00:00:00-05:00",
+  corridor_green: Int = 30,
+  corridor_walk: Int = 20,
+  corridor_clearance: Int = 3,
+  cross_green: Int = 24,
+  cross_walk: Int = 12,
+  cross_clearance: Int = 3,
+  lendable: Int = 8,
+  repay_within: Int = 2,
+) -> Text {
   json.object()
-    .put("cycle_starts_at", Moment.from_seconds(junction.first_cycle))
-    .put("corridor", junction.corridor)
-    .put("cross", junction.cross)
-    .put("lendable_seconds", junction.lendable)
-    .put("repay_within_cycles", junction.repay_within)
+    .put("cycle_starts_at", starts)
+    .put("corridor", PhaseForm {
+      green: corridor_green,
+      walk: corridor_walk,
+      clearance: corridor_clearance,
+    })
+    .put("cross", PhaseForm { green: cross_green, walk: cross_walk, clearance: cross_clearance })
+    .put("lendable_seconds", lendable)
+    .put("repay_within_cycles", repay_within)
     .finish()
 }
 
@@ -147,7 +152,7 @@ pub fn confirm_clock(client: TestClient, now: Str) -> Reply {
 // Sets the clock, and enters calle-45 with a cycle that starts at another time of day.
 pub fn retime(engineer: TestClient, now: Str, starts: Str) -> Reply {
   set_clock(now)
-  engineer.put("/junctions/calle-45", junction_form().replace("00:00:00", starts))
+  engineer.put("/junctions/calle-45", junction_form(starts: at(starts)))
 }
 
 // The next cycles at calle-45, each as its start and then when each green begins and its length.
