@@ -14,9 +14,8 @@ import ./samples { any_junction, minute_junction }
 import ./scenes {
   batch_form, delays, grants, report, report_form, at, book, booking_form, confirm_clock, crossings,
   cycles, hire, junction_form, log_in, open_corridor, retime, route_form, set_clock, move,
-  move_form, sign_up, clock_time, crash_and_restart, from_now,
+  amendment_form, timetable_form, sign_up, clock_time, crash_and_restart, from_now,
 }
-import ./timetable { RouteLeg }
 import ./watcher { Watcher }
 
 with scenarios
@@ -112,10 +111,10 @@ test "a controller reads all that a planner does, and changes no junction, route
     expect carla.get("/departures/{id}").status() == 200
     expect read_everything(carla, id) == read_everything(pablo, id)
     for refused in [
-      carla.post("/departures", booking_form("08:00:00", 80)),
+      carla.post("/departures", booking_form(at("08:00:00"), 80)),
       carla.patch("/departures/{id}", `{"passengers":1}`),
       carla.delete("/departures/{id}"),
-      carla.post("/routes", route_form.replace("B10", "B11")),
+      carla.post("/routes", route_form("B11")),
       carla.put("/junctions/calle-45", junction_form()),
     ] {
       expect refused.status() == 403
@@ -192,7 +191,7 @@ test "a junction that was saved with no clearance runs as it did, until it's ret
     start([])
     (elena, pablo) = (hire("elena", "engineer"), hire("pablo", "planner"))
     expect elena.put("/junctions/calle-53", junction_form()).status() == 200
-    expect pablo.post("/routes", route_form).status() == 201
+    expect pablo.post("/routes", route_form()).status() == 201
     expect crossings(pablo, book(pablo, "07:00:00", 80)) == ["07:00:35", "07:01:15"]
     set_clock("07:00:00")
     expect cycles(elena, 1) == ["07:00:00: corridor 07:00:00 for 36, cross 07:00:36 for 21"]
@@ -209,14 +208,15 @@ test "a planner enters a route through known junctions" {
   with_server(() => {
     (elena, pablo) = open_corridor()
     expect elena.get("/routes/B10").text_at("legs.1.junction") == "calle-53"
-    expect pablo.post("/routes", route_form).text_at("error") == "route_exists"
+    expect pablo.post("/routes", route_form()).text_at("error") == "route_exists"
     expect elena.delete("/routes/B10").status() == 403
     expect pablo.delete("/routes/B10").status() == 204
 
-    expect elena.post("/routes", route_form).status() == 403
-    expect pablo.post("/routes", route_form.replace("53", "54")).text_at("error")
-      == "unknown_junction"
-    expect pablo.post("/routes", route_form.replace("35", "0")).status() == 400
+    expect elena.post("/routes", route_form()).status() == 403
+    unknown = route_form(legs: [("calle-45", 35), ("calle-54", 40)])
+    expect pablo.post("/routes", unknown).text_at("error") == "unknown_junction"
+    instant = route_form(legs: [("calle-45", 0), ("calle-53", 40)])
+    expect pablo.post("/routes", instant).status() == 400
     expect pablo.post("/routes", `{"name":"B10","legs":[]}`).status() == 400
     expect pablo.get("/routes").int_at("items.size") == 0
   })
@@ -225,7 +225,7 @@ test "a planner enters a route through known junctions" {
 test "a booking gets a timeline with its grant and repayment, which outlasts a crash" {
   with_server(() => {
     (elena, pablo) = open_corridor()
-    booked = pablo.post("/departures", booking_form("07:00:00", 80))
+    booked = pablo.post("/departures", booking_form(at("07:00:00"), 80))
     id = booked.text_at("departure.id")
     expect booked.status() == 201
 
@@ -251,7 +251,7 @@ test "a fuller bus takes a contested cycle, and the loser's later arrivals and g
   with_server(() => {
     (_, pablo) = open_corridor()
     emptier = book(pablo, "07:00:00", 80)
-    fuller = pablo.post("/departures", booking_form("06:59:56", 160))
+    fuller = pablo.post("/departures", booking_form(at("06:59:56"), 160))
     expect fuller.json_at("replanned") == json.encode([emptier])
 
     plan = pablo.get("/departures/{emptier}")
@@ -279,7 +279,7 @@ test "a bus that shares a green is listed as replanned when that grant changes" 
     before = pablo.get("/departures/{sharer}").json_at("timeline")
 
     // One takes the cycle for a longer green, and the other moves the repayment.
-    fullest = pablo.post("/departures", booking_form(each("07:00:02", "07:00:54"), 160))
+    fullest = pablo.post("/departures", booking_form(at(each("07:00:02", "07:00:54")), 160))
     expect crossings(pablo, sharer) == ["07:00:35", "07:01:15"]
     expect pablo.get("/departures/{sharer}").json_at("timeline") != before
     expect fullest.json_at("replanned") == json.encode([sharer, holder])
@@ -289,12 +289,16 @@ test "a bus that shares a green is listed as replanned when that grant changes" 
 test "a booking needs a planner, a route and a time in the coming year" {
   with_server(() => {
     (elena, pablo) = open_corridor()
-    form = booking_form("07:00:00", 80)
-    expect elena.post("/departures", form).status() == 403
-    expect pablo.post("/departures", form.replace("B10", "B11")).text_at("error") == "unknown_route"
-    expect pablo.post("/departures", form.replace("T07", "T03")).text_at("error") == "too_late"
-    expect pablo.post("/departures", form.replace("2027", "9999")).text_at("error") == "too_early"
-    expect pablo.post("/departures", booking_form("07:00:00", -1)).status() == 400
+    expect elena.post("/departures", booking_form(at("07:00:00"), 80)).status() == 403
+    for (form, code) in [
+      (booking_form(at("07:00:00"), 80, route: "B11"), "unknown_route"),
+      (booking_form(at("03:00:00"), 80), "too_late"),
+      (booking_form("9999-03-01T07:00:00-05:00", 80), "too_early"),
+    ] {
+      expect pablo.post("/departures", form).text_at("error") == code
+    }
+
+    expect pablo.post("/departures", booking_form(at("07:00:00"), -1)).status() == 400
   })
 }
 
@@ -341,11 +345,11 @@ test "a retiming lets the people who are crossing finish, and then holds the cor
 test "buses cross in a hold without a grant, and the first new cycle lends as usual" {
   with_server(() => {
     (elena, pablo) = open_corridor()
-    expect pablo.post("/routes", route_form.replace("B10", "B11").replace("35", "1")).status()
+    expect pablo.post("/routes", route_form("B11", [("calle-45", 1), ("calle-53", 40)])).status()
       == 201
     _ = retime(elena, now: "07:00:35", starts: "07:00:35")
     plans = ["07:00:39", "07:01:31", "07:02:06"].map(departs => {
-      pablo.post("/departures", booking_form(departs, 80).replace("B10", "B11"))
+      pablo.post("/departures", booking_form(at(departs), 80, route: "B11"))
     })
 
     first = "departure.timeline.0"
@@ -603,7 +607,7 @@ fn change_latest(planner: TestClient, edit buses: List<Text>, edit rng: random.R
   reply = if is_cancelled {
     planner.delete(path)
   } else {
-    planner.patch(path, json.object().put("passengers", rng.below(4)).finish())
+    planner.patch(path, amendment_form(passengers: rng.below(4)))
   }
 
   if reply.status() != 200 {
@@ -626,7 +630,7 @@ fn report_any(
   plan = client.get("/departures/{id}")
   is_ahead = plan.text_at("timeline.0.crosses_at") > times.in_bogota(now)
   arrives = times.in_bogota(now + 2 + rng.below(39))
-  reply = client.post("/reports", batch_form([report_form(id, 0, clock_time(arrives))]))
+  reply = client.post("/reports", batch_form([report_form(id, 0, arrives)]))
   if is_ahead and arrives <= plan.text_at("departs_at") {
     expect reply.text_at("results.0") == "out_of_range"
   } else if is_ahead {
@@ -815,14 +819,12 @@ test "departures and grants are listed in order of time, a page at a time" {
   })
 }
 
-fn timetable_form(bookings: [Text]) -> Text { `{"departures":[` + bookings.join(",") + "]}" }
-
 test "a timetable is booked whole or not at all, and its order settles ties" {
   with_server(() => {
     (_, pablo) = open_corridor()
     earlier = book(pablo, "07:00:01", 10)
-    bookings: List<Text> = [booking_form("06:59:56", 80), booking_form("07:00:00", 80)]
-    late = pablo.post("/timetables", timetable_form(bookings + [booking_form("03:00:00", 80)]))
+    bookings: List<Text> = [booking_form(at("06:59:56"), 80), booking_form(at("07:00:00"), 80)]
+    late = pablo.post("/timetables", timetable_form(bookings + [booking_form(at("03:00:00"), 80)]))
     expect late.text_at("error") == "too_late"
     expect pablo.get("/departures").int_at("items.size") == 1
 
@@ -843,8 +845,9 @@ test "a refused timetable names the first departure that's at fault" {
   with_server(() => {
     (_, pablo) = open_corridor()
     _ = book(pablo, "07:00:00", 80)
-    good = booking_form("08:00:00", 80)
-    (unknown, past) = (good.replace("B10", "B99"), good.replace("03-01", "02-28"))
+    good = booking_form(at("08:00:00"), 80)
+    unknown = booking_form(at("08:00:00"), 80, route: "B99")
+    past = booking_form(at("08:00:00", days_later: -1), 80)
     expect refusal_in(pablo.post("/timetables", timetable_form([good, unknown, unknown])))
       == "400 unknown_route departures[1].route"
     expect refusal_in(pablo.post("/timetables", timetable_form([good, good, past])))
@@ -862,7 +865,7 @@ table Mistake   | good: Str | bad: Str | code: Str       | field: Str {
   before_1970   | "2027"    | "1969"   | "bad_request"   | "departs_at"
 }
 
-fn Mistake.form(self) -> Text { booking_form("08:00:00", 80).replace(@good, @bad) }
+fn Mistake.form(self) -> Text { booking_form(at("08:00:00"), 80).replace(@good, @bad) }
 
 test "whatever is wrong with a booking, the refusal has its field, and its row in a timetable" (
   seed: u64,
@@ -874,7 +877,7 @@ test "whatever is wrong with a booking, the refusal has its field, and its row i
     for first in Mistake.all {
       expect refusal_in(pablo.post("/departures", first.form())) == "400 {first.code} {first.field}"
 
-      good = List.filled(rng.below(12), booking_form("08:00:00", 80))
+      good = List.filled(rng.below(12), booking_form(at("08:00:00"), 80))
       rest = List.filled_by(rng.below(3), _ => Mistake.all[rng.below(Mistake.all.size)].form())
       expect refusal_in(pablo.post("/timetables", timetable_form(good + [first.form()] + rest)))
         == "400 {first.code} departures[{good.size}].{first.field}"
@@ -887,8 +890,9 @@ test "whatever is wrong with a booking, the refusal has its field, and its row i
 test "a refused route names the first leg whose junction is unknown" {
   with_server(() => {
     (_, pablo) = open_corridor()
-    (mistyped, leg) = each(("calle-45", 0), ("calle-53", 1), ("calle", 0))
-    form = route_form.replace("B10", "B11").replace(mistyped, "carrera")
+    (first, second, leg) =
+      each(("carrera", "calle-53", 0), ("calle-45", "carrera", 1), ("carrera-45", "carrera-53", 0))
+    form = route_form("B11", [(first, 35), (second, 40)])
     expect refusal_in(pablo.post("/routes", form)) == "400 unknown_junction legs[{leg}].junction"
   })
 }
@@ -1016,13 +1020,13 @@ test "stale reports don't sink the rest, and the last accepted one counts" {
     (_, _, carla, id) = open_control_room()
     set_clock("06:59:00")
     reply = carla.post("/reports", batch_form([
-      report_form("unknown", 0, "07:00:45"),
-      report_form(id, 0, "07:00:45"),
-      report_form(id, 0, "07:00:33"),
-      report_form(id, 1, "07:02:00"),
-      report_form(id, 0, "06:59:00"),
-      report_form(id, 0, "07:00:00"),
-      report_form(id, 0, "09:00:01"),
+      report_form("unknown", 0, at("07:00:45")),
+      report_form(id, 0, at("07:00:45")),
+      report_form(id, 0, at("07:00:33")),
+      report_form(id, 1, at("07:02:00")),
+      report_form(id, 0, at("06:59:00")),
+      report_form(id, 0, at("07:00:00")),
+      report_form(id, 0, at("09:00:01")),
     ]))
 
     expect reply.json_at("results") == json.encode([
@@ -1038,13 +1042,13 @@ test "stale reports don't sink the rest, and the last accepted one counts" {
 test "reports need a controller or a planner, and one that isn't well formed refuses them all" {
   with_server(() => {
     (elena, pablo, carla, id) = open_control_room()
-    (first, good) = (carla.get("/departures/{id}").body, report_form(id, 0, "07:00:55"))
+    (first, good) = (carla.get("/departures/{id}").body, report_form(id, 0, at("07:00:55")))
     set_clock("06:59:00")
     for (bad, field) in [
-      (report_form(id, -1, "07:00:55"), "leg"),
-      (report_form(id, 100, "07:00:55"), "leg"),
-      (report_form(id, 0, "07:00:55.5"), "arrives_at"),
-      (report_form(id, 0, "noon"), "arrives_at"),
+      (report_form(id, -1, at("07:00:55")), "leg"),
+      (report_form(id, 100, at("07:00:55")), "leg"),
+      (report_form(id, 0, at("07:00:55.5")), "arrives_at"),
+      (report_form(id, 0, at("noon")), "arrives_at"),
       (good.replace(json.quote(id), "7"), "departure"),
       (good.replace(`"leg":0,`, ""), "leg"),
     ] {
@@ -1098,7 +1102,7 @@ test "a bus whose own report is stale is still listed as replanned" {
   with_server(() => {
     (_, pablo, carla, late) = open_control_room()
     other = book(pablo, "07:03:00", 40)
-    reports = [report_form(other, 1, "07:05:00"), report_form(late, 0, "07:03:31")]
+    reports = [report_form(other, 1, at("07:05:00")), report_form(late, 0, at("07:03:31"))]
     expect carla.post("/reports", batch_form(reports)).json_at("replanned") == json.encode([other])
   })
 }
@@ -1106,13 +1110,13 @@ test "a bus whose own report is stale is still listed as replanned" {
 test "an odd but well-formed report is only stale, and alters nothing" {
   with_server(() => {
     (_, _, carla, id) = open_control_room()
-    (before, good) = (carla.get("/departures/{id}").body, report_form(id, 0, "07:00:55"))
+    before = carla.get("/departures/{id}").body
     for (odd, verdict) in [
-      (good.replace(id, ""), "not_found"),
-      (good.replace(id, "ñ".repeat(40_000)), "not_found"),
-      (report_form(id, 99, "07:00:55"), "not_next"),
-      (good.replace("2027", "0001"), "too_late"),
-      (good.replace("2027", "9999"), "out_of_range"),
+      (report_form("", 0, at("07:00:55")), "not_found"),
+      (report_form("ñ".repeat(40_000), 0, at("07:00:55")), "not_found"),
+      (report_form(id, 99, at("07:00:55")), "not_next"),
+      (report_form(id, 0, "0001-03-01T07:00:55-05:00"), "too_late"),
+      (report_form(id, 0, "9999-03-01T07:00:55-05:00"), "out_of_range"),
     ] {
       expect carla.post("/reports", batch_form([odd])).text_at("results.0") == verdict
     }
@@ -1125,7 +1129,7 @@ test "a stale report under a fast clock doesn't finish a bus for good" {
   with_server(() => {
     (_, pablo, carla, id) = open_before_a_move()
     set_clock("06:50:00", days_later: 3)
-    stale = carla.post("/reports", batch_form([report_form(id, 0, "07:00:55")]))
+    stale = carla.post("/reports", batch_form([report_form(id, 0, at("07:00:55"))]))
     expect stale.status() == 200 and stale.body == `{"results":["finished"],"replanned":[]}`
     if each(false, true) { crash_and_restart() }
 
@@ -1138,9 +1142,9 @@ test "a stale report under a fast clock doesn't finish a bus for good" {
 test "a request with reports starts the 10 days again only if one is accepted" {
   with_server(() => {
     (_, pablo, carla, _) = open_control_room()
-    later = pablo.post("/departures", booking_form("07:00:00", 80).replace("03-01", "03-08"))
-    stale = report_form("unknown", 0, "07:00:55")
-    fresh = report_form(later.text_at("departure.id"), 0, "07:00:55").replace("03-01", "03-08")
+    later = pablo.post("/departures", booking_form(at("07:00:00", days_later: 7), 80))
+    stale = report_form("unknown", 0, at("07:00:55"))
+    fresh = report_form(later.text_at("departure.id"), 0, at("07:00:55", days_later: 7))
 
     set_clock("04:00:00", days_later: 6)
     has_fresh = each(false, true)
@@ -1190,9 +1194,9 @@ test "whatever fails, two reports and a recount at the same time give one plan" 
     (_, pablo, carla, late) = open_control_room()
     other = book(pablo, "07:03:00", 40)
     changes = [
-      (carla, "POST", "/reports", batch_form([report_form(late, 0, "07:03:31")])),
-      (pablo, "POST", "/reports", batch_form([report_form(other, 0, "07:03:34")])),
-      (pablo, "PATCH", "/departures/{other}", json.object().put("passengers", 90).finish()),
+      (carla, "POST", "/reports", batch_form([report_form(late, 0, at("07:03:31"))])),
+      (pablo, "POST", "/reports", batch_form([report_form(other, 0, at("07:03:34"))])),
+      (pablo, "PATCH", "/departures/{other}", amendment_form(passengers: 90)),
     ]
 
     replies = simulate(() => tasks.map(changes, ((client, method, path, form)) => {
@@ -1215,10 +1219,6 @@ fn open_before_a_move() -> (TestClient, TestClient, TestClient, Text) {
   opened = open_control_room()
   set_clock("06:50:00")
   opened
-}
-
-fn amendment_form(time_of_day: Str, passengers: Int) -> Text {
-  json.object().put("departs_at", at(time_of_day)).put("passengers", passengers).finish()
 }
 
 fn expect_plan_for_07_00_20(client: TestClient, id: Str) {
@@ -1278,7 +1278,7 @@ test "one request moves a bus and recounts it, and plans once" {
     second = book(pablo, "07:03:20", 80)
     plan = pablo.get("/departures/{second}").body
 
-    both = pablo.patch("/departures/{first}", amendment_form("07:03:00", passengers: 40))
+    both = pablo.patch("/departures/{first}", amendment_form(at("07:03:00"), passengers: 40))
     expect both.json_at("replanned") == "[]" and both.int_at("departure.passengers") == 40
     expect pablo.get("/departures/{second}").body == plan
     expect crossings(pablo, first) == ["07:03:55", "07:04:35"]
@@ -1305,12 +1305,12 @@ test "departures are listed by their new times" {
 test "a refused request changes neither field, and no timeline" {
   with_server(() => {
     (elena, pablo, carla, id) = open_before_a_move()
-    (before, good) = (read_everything(pablo, id), amendment_form("07:00:20", passengers: 10))
+    (before, good) = (read_everything(pablo, id), amendment_form(at("07:00:20"), passengers: 10))
     for (bad, refusal) in [
-      (amendment_form("06:50:00", passengers: 10), "400 too_late departs_at"),
-      (good.replace(at("07:00:20"), at("06:50:00", days_later: 367)), "400 too_early departs_at"),
-      (amendment_form("07:00:20.5", passengers: 10), "400 bad_request departs_at"),
-      (amendment_form("07:00:20", passengers: 1001), "400 bad_request passengers"),
+      (amendment_form(at("06:50:00"), passengers: 10), "400 too_late departs_at"),
+      (amendment_form(at("06:50:00", days_later: 367), passengers: 10), "400 too_early departs_at"),
+      (amendment_form(at("07:00:20.5"), passengers: 10), "400 bad_request departs_at"),
+      (amendment_form(at("07:00:20"), passengers: 1001), "400 bad_request passengers"),
       (`{}`, "400 bad_request passengers"),
       (`{"departs_at": null, "passengers": 10}`, "400 bad_request departs_at"),
       (good.replace(":10}", ":null}"), "400 bad_request passengers"),
@@ -1343,7 +1343,7 @@ test "a bus that has crossed a junction can't be moved" {
       each(("07:00:35", "409 under_way departs_at"), ("07:01:15", "409 finished no field"))
     set_clock(now)
     before = read_everything(pablo, id)
-    form = amendment_form("07:10:00", passengers: 10)
+    form = amendment_form(at("07:10:00"), passengers: 10)
     expect refusal_in(pablo.patch("/departures/{id}", form)) == refusal
     expect read_everything(pablo, id) == before
   })
@@ -1378,7 +1378,7 @@ test "a move to another time drops the bus's report, and moving it back doesn't 
 test "a bus keeps its report through a recount, the time that it has, and a refused move" {
   with_server(() => {
     (pablo, id) = open_after_a_report()
-    for form in [amendment_form("07:00:00", passengers: 90), `{"passengers":100}`] {
+    for form in [amendment_form(at("07:00:00"), passengers: 90), `{"passengers":100}`] {
       expect pablo.patch("/departures/{id}", form).status() == 200
       expect crossings(pablo, id) == ["07:00:55", "07:01:35"] and delays(pablo, id) == [20, 0, 20]
     }
@@ -1395,9 +1395,9 @@ test "whatever fails, two moves and a report at the same time give one plan" {
     (_, pablo, carla, first) = open_control_room()
     second = book(pablo, "07:03:20", 80)
     changes = [
-      (pablo, "PATCH", "/departures/{first}", move_form("07:03:00")),
-      (pablo, "PATCH", "/departures/{second}", amendment_form("07:03:10", passengers: 40)),
-      (carla, "POST", "/reports", batch_form([report_form(second, 0, "07:03:34")])),
+      (pablo, "PATCH", "/departures/{first}", amendment_form(at("07:03:00"))),
+      (pablo, "PATCH", "/departures/{second}", amendment_form(at("07:03:10"), passengers: 40)),
+      (carla, "POST", "/reports", batch_form([report_form(second, 0, at("07:03:34"))])),
     ]
 
     replies = simulate(() => tasks.map(changes, ((client, method, path, form)) => {
@@ -1428,16 +1428,16 @@ test "no field of any form may be left out" {
   with_server(() => {
     (elena, pablo) = open_corridor()
     (admin, id) = (log_in("admin"), book(pablo, "07:00:00", 80))
-    booking = booking_form("08:00:00", 80)
+    booking = booking_form(at("08:00:00"), 80)
     (client, method, path, form) = each(
       (admin, "PUT", "/staff/elena", json.object().put("role", "planner").finish()),
       (admin, "POST", "/clock", json.object().put("now", at("04:00:00")).finish()),
       (elena, "PUT", "/junctions/calle-45", junction_form()),
-      (pablo, "POST", "/routes", route_form.replace("B10", "B11")),
+      (pablo, "POST", "/routes", route_form("B11")),
       (pablo, "POST", "/departures", booking),
       (pablo, "POST", "/timetables", timetable_form([booking])),
-      (pablo, "POST", "/reports", batch_form([report_form(id, 0, "07:00:55")])),
-      (pablo, "PATCH", "/departures/{id}", json.object().put("passengers", 1).finish()),
+      (pablo, "POST", "/reports", batch_form([report_form(id, 0, at("07:00:55"))])),
+      (pablo, "PATCH", "/departures/{id}", amendment_form(passengers: 1)),
     )
     fields = json.decode<Map<Text, json.RawJson>>(form)
     for left_out, _ in fields {
@@ -1453,7 +1453,7 @@ test "no field of any form may be left out" {
 
 // Three buses that want the same cycle at calle-45. The first to arrive is the fullest.
 fn book_rival(planner: TestClient, rival: Int) -> Reply {
-  form = booking_form("06:59:5{6 + rival}", 100 - rival)
+  form = booking_form(at("06:59:5{6 + rival}"), 100 - rival)
   planner.with_header("idempotency-key", "rival-{rival}").post("/departures", form)
 }
 
@@ -1492,10 +1492,11 @@ test "a recount, a cancellation and a lower limit at the same time give one plan
 test "an idempotency key lasts a day" {
   with_server(() => {
     (_, pablo) = open_corridor()
-    (retrying, form) = (pablo.with_header("idempotency-key", "first"), booking_form("07:00:00", 80))
+    retrying = pablo.with_header("idempotency-key", "first")
+    form = booking_form(at("07:00:00", days_later: 7), 80)
     (now, count) = each(("03:59:00", 1), ("04:01:00", 2))
     for _ in 0..2 {
-      expect retrying.post("/departures", form.replace("03-01", "03-08")).status() == 201
+      expect retrying.post("/departures", form).status() == 201
       set_clock(now, days_later: 1)
     }
 
@@ -1611,8 +1612,8 @@ const change_kinds = 8
 // Makes one of the changes that replan. Each can alter the cycle in which `id` borrows at calle-45.
 fn make_change(kind: Int, engineer: TestClient, planner: TestClient, id: Str) -> Reply {
   soon = from_now(20s)
-  rival = booking_form("07:00:00", 160).replace(at("07:00:00"), soon)
-  late = report_form(id, 0, "07:00:55").replace("2027-03-01", soon[..10])
+  rival = booking_form(soon, 160)
+  late = report_form(id, 0, soon.replace(clock_time(soon), "07:00:55"))
   match kind {
     0 => planner.post("/departures", rival)
     1 => planner.post("/timetables", timetable_form([rival]))
@@ -1620,7 +1621,7 @@ fn make_change(kind: Int, engineer: TestClient, planner: TestClient, id: Str) ->
     3 => planner.delete("/departures/{id}")
     4 => engineer.put("/junctions/calle-45", junction_form(lendable: 0))
     5 => planner.post("/reports", batch_form([late]))
-    6 => planner.patch("/departures/{id}", json.object().put("departs_at", soon).finish())
+    6 => planner.patch("/departures/{id}", amendment_form(soon))
     else => engineer.put(
       "/junctions/calle-45",
       junction_form(starts: at("07:00:00"), corridor_green: 7, corridor_walk: 7, cross_green: 47),
@@ -1687,11 +1688,9 @@ test "a cycle is shown alike from its first second, while changes queue for a sl
 
 // Books so many crossings for tomorrow, at another junction, that changes are saved one by one.
 fn fill_timetable(planner: TestClient) {
-  legs = List.filled(100, RouteLeg { junction: "calle-53", travel_seconds: 60 })
-  expect planner.post("/routes", json.object().put("name", "B11").put("legs", legs).finish())
-      .status()
-    == 201
-  booking = booking_form("07:00:00", 1).replace("B10", "B11").replace("03-01", "03-02")
+  route = route_form("B11", legs: List.filled(100, ("calle-53"[..], 60)))
+  expect planner.post("/routes", route).status() == 201
+  booking = booking_form(at("07:00:00", days_later: 1), 1, route: "B11")
   expect planner.post("/timetables", timetable_form(List.filled(501, booking))).status() == 201
 }
 
@@ -1730,7 +1729,7 @@ test "a report that runs out of time in the queue gets 503, and isn't saved" {
     fill_timetable(pablo)
     scenarios.set_disk_fault(:slow(8s))
     statuses = tasks.map_index(6, hour => {
-      late = report_form(ids[hour], 0, "1{hour}:00:55")
+      late = report_form(ids[hour], 0, at("1{hour}:00:55"))
       pablo.with_timeout(1m).post("/reports", batch_form([late])).status()
     })
 
@@ -1750,7 +1749,7 @@ test "changes to a small timetable share their writes to a slow disk" {
     (_, pablo) = open_corridor()
     scenarios.set_disk_fault(:slow(1s))
     replies = tasks.map_index(100, passengers => {
-      pablo.with_timeout(6s).post("/departures", booking_form("07:00:00", passengers))
+      pablo.with_timeout(6s).post("/departures", booking_form(at("07:00:00"), passengers))
     })
 
     expect replies.all(reply => reply.status() == 201)
@@ -1825,14 +1824,14 @@ test "a change under a wrong date is refused, and the timetable is there when it
     set_clock("04:00:00", days_later: 365)
     refusals = [
       log_in("elena").put("/junctions/calle-45", junction_form()),
-      log_in("pablo").post("/departures", booking_form("08:00:00", 80)),
+      log_in("pablo").post("/departures", booking_form(at("08:00:00"), 80)),
     ]
 
     scenarios.wait(11m, jumps: 11)
     set_clock("05:00:00")
     planner = log_in("pablo")
     expect planner.get("/departures/{id}").body == plan
-    expect planner.post("/departures", booking_form("08:00:00", 80)).status() == 201
+    expect planner.post("/departures", booking_form(at("08:00:00"), 80)).status() == 201
     for refusal in refusals {
       expect refusal.status() == 409 and refusal.text_at("error") == "check_clock"
     }
@@ -1843,7 +1842,7 @@ test "every kind of change is made up to 10 days after the last, and is refused 
   set_time_limit(5m)
   with_server(() => {
     (elena, pablo) = open_corridor()
-    id = pablo.post("/departures", booking_form("07:00:00", 80).replace("03-01", "03-11"))
+    id = pablo.post("/departures", booking_form(at("07:00:00", days_later: 10), 80))
       .text_at("departure.id")
     (now, is_believed) = each(("04:00:00", true), ("04:00:01", false))
     set_clock(now, days_later: 10)
@@ -1873,7 +1872,7 @@ test "after a long gap, nothing in the plan is changed until the admin confirms 
     }
 
     expect pablo.get("/departures/{id}").status() == 200
-    expect pablo.post("/routes", route_form.replace("B10", "B11")).status() == 201
+    expect pablo.post("/routes", route_form("B11")).status() == 201
     expect pablo.put("/junctions/calle-45", junction_form()).status() == 403
     expect confirm_clock(elena, at("04:00:01", days_later: 20)).status() == 403
 
@@ -1933,17 +1932,13 @@ fn set_up_team(name: Str) -> Customer {
     _ = engineer.put("/junctions/{junction}", junction_form())
   }
 
-  for route in ["{name}", "{name}-spare"] {
-    _ = planner.post("/routes", route_form.replace("B10", route))
-  }
+  for route in ["{name}", "{name}-spare"] { _ = planner.post("/routes", route_form(route)) }
 
-  booked = planner.post("/departures", booking_form("07:00:00", 80).replace("B10", name))
-  _ = planner.post("/timetables", timetable_form([
-    booking_form("06:59:56", 80).replace("B10", name),
-  ]))
+  booked = planner.post("/departures", booking_form(at("07:00:00"), 80, route: name))
+  _ = planner.post("/timetables", timetable_form([booking_form(at("06:59:56"), 80, route: name)]))
   _ = planner.patch("/departures/{booked.text_at("departure.id")}", `{"passengers":90}`)
   _ = move(planner, booked.text_at("departure.id"), "07:00:05")
-  late = report_form(booked.text_at("departure.id"), 0, "07:00:55")
+  late = report_form(booked.text_at("departure.id"), 0, at("07:00:55"))
   _ = controller.post("/reports", batch_form([late]))
   for query in [
     "/departures?since", "/junctions/calle-45/grants?since", "/junctions/calle-45/cycles?at",

@@ -66,12 +66,16 @@ pub fn junction_form(
     .finish()
 }
 
-pub const route_form = """
-  \{"name": "B10", "legs": [
-    \{"junction": "calle-45", "travel_seconds": 35},
-    \{"junction": "calle-53", "travel_seconds": 40}
-  ]}
-  """
+data LegForm is json.Json { junction: Text, travel_seconds: Int }
+
+// Each leg is a junction and the seconds that it takes to reach it.
+pub fn route_form(
+  name: Str = "B10",
+  legs: [(Str, Int)] = [("calle-45", 35), ("calle-53", 40)],
+) -> Text {
+  forms = legs.map(((junction, travel_seconds)) => LegForm { junction, travel_seconds })
+  json.object().put("name", name).put("legs", forms).finish()
+}
 
 // Enters the route B10 and its two junctions. Returns an engineer and a planner.
 pub fn open_corridor() -> (TestClient, TestClient) {
@@ -80,29 +84,34 @@ pub fn open_corridor() -> (TestClient, TestClient) {
     expect elena.put("/junctions/{name}", junction_form()).status() == 200
   }
 
-  expect pablo.post("/routes", route_form).status() == 201
+  expect pablo.post("/routes", route_form()).status() == 201
   (elena, pablo)
 }
 
-pub fn booking_form(time_of_day: Str, passengers: Int) -> Text {
+pub fn booking_form(departs: Str, passengers: Int, route: Str = "B10") -> Text {
   json.object()
-    .put("route", "B10")
-    .put("departs_at", at(time_of_day))
+    .put("route", route)
+    .put("departs_at", departs)
     .put("passengers", passengers)
     .finish()
 }
 
+pub fn timetable_form(bookings: [Text]) -> Text { `{"departures":[` + bookings.join(",") + "]}" }
+
 // Returns the departure's id.
 pub fn book(planner: TestClient, time_of_day: Str, passengers: Int) -> Text {
-  planner.post("/departures", booking_form(time_of_day, passengers)).text_at("departure.id")
+  planner.post("/departures", booking_form(at(time_of_day), passengers)).text_at("departure.id")
 }
 
-pub fn move_form(time_of_day: Str) -> Text {
-  json.object().put("departs_at", at(time_of_day)).finish()
+data AmendmentForm is json.Json { departs_at: Text?, passengers: Int? }
+
+// A field that isn't given is left out.
+pub fn amendment_form(departs: Str? = none, passengers: Int? = none) -> Text {
+  json.encode(AmendmentForm { departs_at: departs, passengers })
 }
 
 pub fn move(planner: TestClient, id: Str, time_of_day: Str) -> Reply {
-  planner.patch("/departures/{id}", move_form(time_of_day))
+  planner.patch("/departures/{id}", amendment_form(at(time_of_day)))
 }
 
 // The times of day at which a departure on B10 crosses its two junctions.
@@ -111,8 +120,8 @@ pub fn crossings(client: TestClient, id: Str) -> List<Text> {
   List.filled_by(2, leg => clock_time(plan.text_at("timeline.{leg}.crosses_at")))
 }
 
-pub fn report_form(id: Str, leg: Int, time_of_day: Str) -> Text {
-  json.object().put("departure", id).put("leg", leg).put("arrives_at", at(time_of_day)).finish()
+pub fn report_form(id: Str, leg: Int, arrives: Str) -> Text {
+  json.object().put("departure", id).put("leg", leg).put("arrives_at", arrives).finish()
 }
 
 pub fn batch_form(reports: [Text]) -> Text { `{"reports":[` + reports.join(",") + "]}" }
@@ -120,7 +129,7 @@ pub fn batch_form(reports: [Text]) -> Text { `{"reports":[` + reports.join(",") 
 // Sets the clock, and sends one report.
 pub fn report(client: TestClient, now: Str, id: Str, leg: Int, arrives: Str) -> Reply {
   set_clock(now)
-  client.post("/reports", batch_form([report_form(id, leg, arrives)]))
+  client.post("/reports", batch_form([report_form(id, leg, at(arrives))]))
 }
 
 // The `delay_seconds` of a departure's two legs, and then its own.
