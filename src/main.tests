@@ -1645,9 +1645,13 @@ test "once a cycle or a hold has begun, every read shows every change from befor
     id = book(pablo, "07:00:00", 80)
     if each(false, true) { _ = retime(elena, now: "06:59:30", starts: "07:00:30") }
 
-    kind = each(0..change_kinds)
+    // This looks ahead and then sets the clock back. The store's time wouldn't go back with it if
+    // the sweep saved anything meanwhile, so the sweep is left to catch up first.
+    scenarios.wait(2s)
     set_clock("07:00:00")
     unchanged = read_everything(elena, id)
+
+    kind = each(0..change_kinds)
     (during, after) = look_during_and_after(
       "06:59:59",
       () => make_change(kind, elena, pablo, id),
