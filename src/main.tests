@@ -12,9 +12,9 @@ import ./api/times
 import ./junction { Junction, Phase }
 import ./samples { any_junction, minute_junction }
 import ./scenes {
-  batch_form, delays, grants, report, report_form, at, book, booking_form, confirm_clock, crossings,
-  cycles, hire, junction_form, log_in, open_corridor, retime, route_form, set_clock, move,
-  amendment_form, timetable_form, sign_up, clock_time, crash_and_restart, from_now,
+  Staff, batch_form, delays, grants, report, report_form, at, book, booking_form, confirm_clock,
+  crossings, cycles, hire, junction_form, log_in, open_corridor, retime, route_form, set_clock,
+  move, amendment_form, timetable_form, sign_up, clock_time, crash_and_restart, from_now,
 }
 import ./watcher { Watcher }
 
@@ -106,8 +106,8 @@ test "an engineer enters a junction, which staff can read" {
 
 test "a controller reads all that a planner does, and changes no junction, route or booking" {
   with_server(() => {
-    (_, pablo) = open_corridor()
-    (carla, id) = (hire("carla", "controller"), book(pablo, "07:00:00", 80))
+    Staff { pablo, carla, .. } = open_corridor()
+    id = book(pablo, "07:00:00", 80)
     expect carla.get("/departures/{id}").status() == 200
     expect read_everything(carla, id) == read_everything(pablo, id)
     for refused in [
@@ -143,7 +143,7 @@ test "a junction that would hurry pedestrians or never repay is refused" {
 
 test "a clearance is 1 to 600 seconds, at a new junction or one that's changed" {
   with_server(() => {
-    (elena, _) = open_corridor()
+    Staff { elena, .. } = open_corridor()
     before = elena.get("/junctions").body
     for path in ["/junctions/calle-45", "/junctions/calle-57"] {
       for seconds in [0, -1, 601] {
@@ -206,7 +206,7 @@ test "a junction that was saved with no clearance runs as it did, until it's ret
 
 test "a planner enters a route through known junctions" {
   with_server(() => {
-    (elena, pablo) = open_corridor()
+    Staff { elena, pablo, .. } = open_corridor()
     expect elena.get("/routes/B10").text_at("legs.1.junction") == "calle-53"
     expect pablo.post("/routes", route_form()).text_at("error") == "route_exists"
     expect elena.delete("/routes/B10").status() == 403
@@ -224,7 +224,7 @@ test "a planner enters a route through known junctions" {
 
 test "a booking gets a timeline with its grant and repayment, which outlasts a crash" {
   with_server(() => {
-    (elena, pablo) = open_corridor()
+    Staff { elena, pablo, .. } = open_corridor()
     booked = pablo.post("/departures", booking_form(at("07:00:00"), 80))
     id = booked.text_at("departure.id")
     expect booked.status() == 201
@@ -249,7 +249,7 @@ test "a booking gets a timeline with its grant and repayment, which outlasts a c
 
 test "a fuller bus takes a contested cycle, and the loser's later arrivals and grants change" {
   with_server(() => {
-    (_, pablo) = open_corridor()
+    Staff { pablo, .. } = open_corridor()
     emptier = book(pablo, "07:00:00", 80)
     fuller = pablo.post("/departures", booking_form(at("06:59:56"), 160))
     expect fuller.json_at("replanned") == json.encode([emptier])
@@ -265,7 +265,7 @@ test "a fuller bus takes a contested cycle, and the loser's later arrivals and g
 
 test "an emptier bus shares a green that a fuller one won" {
   with_server(() => {
-    (_, pablo) = open_corridor()
+    Staff { pablo, .. } = open_corridor()
     (emptier, fuller) = (book(pablo, "06:59:56", 80), book(pablo, "07:00:00", 160))
     expect crossings(pablo, emptier) == ["07:00:31", "07:01:11"]
     expect pablo.get("/departures/{emptier}").text_at("timeline.0.grant.departure") == fuller
@@ -274,7 +274,7 @@ test "an emptier bus shares a green that a fuller one won" {
 
 test "a bus that shares a green is listed as replanned when that grant changes" {
   with_server(() => {
-    (_, pablo) = open_corridor()
+    Staff { pablo, .. } = open_corridor()
     (sharer, holder) = (book(pablo, "07:00:00", 10), book(pablo, "07:00:00", 80))
     before = pablo.get("/departures/{sharer}").json_at("timeline")
 
@@ -288,7 +288,7 @@ test "a bus that shares a green is listed as replanned when that grant changes" 
 
 test "a booking needs a planner, a route and a time in the coming year" {
   with_server(() => {
-    (elena, pablo) = open_corridor()
+    Staff { elena, pablo, .. } = open_corridor()
     expect elena.post("/departures", booking_form(at("07:00:00"), 80)).status() == 403
     for (form, code) in [
       (booking_form(at("07:00:00"), 80, route: "B11"), "unknown_route"),
@@ -304,7 +304,7 @@ test "a booking needs a planner, a route and a time in the coming year" {
 
 test "retiming a junction replans its buses, once it has repaid what it owes" {
   with_server(() => {
-    (elena, pablo) = open_corridor()
+    Staff { elena, pablo, .. } = open_corridor()
     (first, second) = (book(pablo, "07:00:00", 80), book(pablo, "07:10:00", 80))
     retimed = junction_form(starts: at("00:00:10"))
 
@@ -326,7 +326,7 @@ test "retiming a junction replans its buses, once it has repaid what it owes" {
 
 test "a retiming lets the people who are crossing finish, and then holds the corridor green" {
   with_server(() => {
-    (elena, _) = open_corridor()
+    Staff { elena, .. } = open_corridor()
     retimed = retime(elena, now: "07:00:35", starts: "07:00:35")
     expect retimed.status() == 200
     expect cycles(elena, 3) == [
@@ -344,7 +344,7 @@ test "a retiming lets the people who are crossing finish, and then holds the cor
 
 test "buses cross in a hold without a grant, and the first new cycle lends as usual" {
   with_server(() => {
-    (elena, pablo) = open_corridor()
+    Staff { elena, pablo, .. } = open_corridor()
     expect pablo.post("/routes", route_form("B11", [("calle-45", 1), ("calle-53", 40)])).status()
       == 201
     _ = retime(elena, now: "07:00:35", starts: "07:00:35")
@@ -366,7 +366,7 @@ test "buses cross in a hold without a grant, and the first new cycle lends as us
 
 test "a retiming during the corridor's green leaves both streets their turn" {
   with_server(() => {
-    (elena, _) = open_corridor()
+    Staff { elena, .. } = open_corridor()
     expect retime(elena, now: "07:00:05", starts: "06:59:32").text_at("junction.takes_effect_at")
       == at("07:01:32")
     expect cycles(elena, 2) == [
@@ -378,7 +378,7 @@ test "a retiming during the corridor's green leaves both streets their turn" {
 
 test "a cycle has begun in its first second, and a timing that starts as it ends needs no hold" {
   with_server(() => {
-    (elena, _) = open_corridor()
+    Staff { elena, .. } = open_corridor()
     set_clock("07:00:00")
     form = junction_form(starts: at("07:01:00"), cross_green: 54)
     retimed = elena.put("/junctions/calle-45", form)
@@ -393,7 +393,7 @@ test "a cycle has begun in its first second, and a timing that starts as it ends
 
 test "a retiming during a hold replaces the waiting one, and the hold goes on" {
   with_server(() => {
-    (elena, _) = open_corridor()
+    Staff { elena, .. } = open_corridor()
     _ = retime(elena, now: "07:00:35", starts: "07:00:35")
     expect retime(elena, now: "07:01:10", starts: "07:00:11").text_at("junction.takes_effect_at")
       == at("07:01:11")
@@ -402,16 +402,15 @@ test "a retiming during a hold replaces the waiting one, and the hold goes on" {
 }
 
 // Has calle-45 hold green from 07:01:00, for a timing that takes effect at 07:01:39. The corridor's
-// green is then to end at 07:02:09. Returns an engineer and a planner.
-fn open_before_a_hold() -> (TestClient, TestClient) {
-  (elena, pablo) = open_corridor()
-  expect retime(elena, now: "07:00:40", starts: "07:01:39").status() == 200
-  (elena, pablo)
+// green is then to end at 07:02:09.
+fn schedule_a_hold(engineer: TestClient) {
+  expect retime(engineer, now: "07:00:40", starts: "07:01:39").status() == 200
 }
 
 test "once a hold has begun, a retiming that would end the corridor's green later is refused" {
   with_server(() => {
-    (elena, _) = open_before_a_hold()
+    Staff { elena, .. } = open_corridor()
+    schedule_a_hold(elena)
     (now, starts, green) = each(
       ("07:01:10", "07:02:09", 30),
       ("07:01:00", "07:01:40", 30),
@@ -434,7 +433,8 @@ test "once a hold has begun, a retiming that would end the corridor's green late
 
 test "during a hold, a junction may be changed so that the corridor's green ends no later" {
   with_server(() => {
-    (elena, _) = open_before_a_hold()
+    Staff { elena, .. } = open_corridor()
+    schedule_a_hold(elena)
     (form, takes_effect, lights) = each(
       (junction_form(starts: at("07:01:20")), "07:01:20", "for 50, cross 07:01:53"),
       (
@@ -453,7 +453,8 @@ test "during a hold, a junction may be changed so that the corridor's green ends
 
 test "a retiming may put off a hold's end until it begins, and start another once it's over" {
   with_server(() => {
-    (elena, _) = open_before_a_hold()
+    Staff { elena, .. } = open_corridor()
+    schedule_a_hold(elena)
     if each(false, true) {
       expect retime(elena, now: "07:00:59", starts: "07:01:40").status() == 200
       expect cycles(elena, 2)[1] == "07:01:40: corridor 07:01:00 for 70, cross 07:02:13 for 24"
@@ -467,7 +468,8 @@ test "a retiming may put off a hold's end until it begins, and start another onc
 
 test "a grant doesn't count in whether a retiming would end a hold's green later" {
   with_server(() => {
-    (elena, pablo) = open_before_a_hold()
+    Staff { elena, pablo, .. } = open_corridor()
+    schedule_a_hold(elena)
 
     // The first bus has a longer green of 6 under the waiting timing. The second has none, but gets
     // one of 11 once the junction lends more.
@@ -484,7 +486,7 @@ test "a grant doesn't count in whether a retiming would end a hold's green later
 
 test "a retiming during a hold lets the people who began to cross with it finish" {
   with_server(() => {
-    (elena, _) = open_corridor()
+    Staff { elena, .. } = open_corridor()
     _ = retime(elena, now: "07:00:35", starts: "07:00:35")
 
     // The hold's walk of 20 seconds ends at 07:01:20, even if another timing came in between.
@@ -508,7 +510,7 @@ test "a retiming during a hold lets the people who began to cross with it finish
 
 test "a shorter walk counts for a hold that has yet to begin" {
   with_server(() => {
-    (elena, _) = open_corridor()
+    Staff { elena, .. } = open_corridor()
     _ = retime(elena, now: "07:00:35", starts: "07:00:35")
     set_clock("07:00:59")
     brisk = junction_form(starts: at("07:01:02"), corridor_green: 7, corridor_walk: 7)
@@ -519,7 +521,7 @@ test "a shorter walk counts for a hold that has yet to begin" {
 
 test "a cycle that followed a hold keeps its early green through the next retiming" {
   with_server(() => {
-    (elena, _) = open_corridor()
+    Staff { elena, .. } = open_corridor()
     _ = retime(elena, now: "07:00:35", starts: "07:00:35")
     _ = retime(elena, now: "07:01:35", starts: "07:00:00")
     expect cycles(elena, 2) == [
@@ -531,7 +533,7 @@ test "a cycle that followed a hold keeps its early green through the next retimi
 
 test "putting the old timing back before the cycle ends leaves every cycle as it was" {
   with_server(() => {
-    (elena, _) = open_corridor()
+    Staff { elena, .. } = open_corridor()
     _ = retime(elena, now: "07:00:35", starts: "07:00:35")
     expect retime(elena, now: "07:00:45", starts: "00:00:00").text_at("junction.takes_effect_at")
       == at("07:01:00")
@@ -542,7 +544,7 @@ test "putting the old timing back before the cycle ends leaves every cycle as it
 
 test "a hold outlasts a change to the lendable seconds and a restart, until the timing takes effect" {
   with_server(() => {
-    (elena, _) = open_corridor()
+    Staff { elena, .. } = open_corridor()
     _ = retime(elena, now: "07:00:35", starts: "07:00:35")
     set_clock("07:01:10")
     stopped = elena.put("/junctions/calle-45", junction_form(starts: at("07:00:35"), lendable: 0))
@@ -572,7 +574,7 @@ test "a new junction, its lendable seconds and another start of the same cycle c
 
 test "cycles are listed from any time in a changeover, with the grants that come after it" {
   with_server(() => {
-    (elena, pablo) = open_corridor()
+    Staff { elena, pablo, .. } = open_corridor()
     _ = retime(elena, now: "07:00:05", starts: "07:00:59")
     _ = book(pablo, "07:01:54", 80)
     (from, count) = each(("07:00:06", 2), ("07:00:59", 2), ("07:01:00", 1), ("07:01:59", 1))
@@ -667,7 +669,7 @@ test "through any changes, cycles run whole, debts are repaid and buses cross on
 ) {
   set_time_limit(5m)
   with_server(() => {
-    (elena, pablo) = open_corridor()
+    Staff { elena, pablo, .. } = open_corridor()
     var rng = random.new(seed), watcher = Watcher { timing: minute_junction }, buses = List<Text>()
     var arrivals = Map<Text, Text>()
     set_clock("07:00:00")
@@ -715,7 +717,7 @@ test "through any changes, cycles run whole, debts are repaid and buses cross on
 
 test "a bus wins its cycle back when it fills up, or when the winner is cancelled" {
   with_server(() => {
-    (elena, pablo) = open_corridor()
+    Staff { elena, pablo, .. } = open_corridor()
     (loser, winner) = (book(pablo, "07:00:00", 80), book(pablo, "06:59:56", 160))
     (method, id, body) = each(("PATCH", loser, `{"passengers":161}`), ("DELETE", winner, ""))
     expect elena.call(method, "/departures/{id}", body).status() == 403
@@ -728,7 +730,7 @@ test "a bus wins its cycle back when it fills up, or when the winner is cancelle
 
 test "a bus on its way keeps the crossings that it has made, and can lose a grant ahead" {
   with_server(() => {
-    (_, pablo) = open_corridor()
+    Staff { pablo, .. } = open_corridor()
     (ahead, behind) = (book(pablo, "07:00:20", 80), book(pablo, "07:00:30", 40))
     expect crossings(pablo, ahead) == ["07:00:55", "07:01:35"]
 
@@ -744,7 +746,7 @@ test "a bus on its way keeps the crossings that it has made, and can lose a gran
 
 test "a junction's cycles show the borrowed green and its repayment" {
   with_server(() => {
-    (elena, pablo) = open_corridor()
+    Staff { elena, pablo, .. } = open_corridor()
     _ = book(pablo, "07:00:20", 80)
     shown = elena.get("/junctions/calle-45/cycles?at={at("07:00:10")}&limit=3")
     for (field, expected) in [
@@ -764,7 +766,7 @@ test "a junction's cycles show the borrowed green and its repayment" {
 
 test "a repayment is shown in the cycles that the fuller buses leave room in" {
   with_server(() => {
-    (_, pablo) = open_corridor()
+    Staff { pablo, .. } = open_corridor()
     (fuller, expected) =
       each(("07:00:52", "2 at 07:01:00, 4 at 07:02:00"), ("07:00:54", "6 at 07:02:00"))
     _ = book(pablo, fuller, 160)
@@ -781,7 +783,7 @@ test "a repayment is shown in the cycles that the fuller buses leave room in" {
 
 test "a timeline shows a grant only for a crossing in its borrowed seconds" {
   with_server(() => {
-    (_, pablo) = open_corridor()
+    Staff { pablo, .. } = open_corridor()
     _ = book(pablo, "07:00:20", 160)
     (departs, is_borrowed) = each(("07:00:24", true), ("07:00:25", false), ("06:59:54", false))
     plan = pablo.get("/departures/{book(pablo, departs, 80)}")
@@ -792,7 +794,7 @@ test "a timeline shows a grant only for a crossing in its borrowed seconds" {
 
 test "a cancelled bus's debt is still repaid if its cycle had begun, and its later grants go" {
   with_server(() => {
-    (elena, pablo) = open_corridor()
+    Staff { elena, pablo, .. } = open_corridor()
     id = book(pablo, "07:00:20", 80)
     expect elena.get("/junctions/calle-53/grants").int_at("items.size") == 1
 
@@ -808,7 +810,7 @@ test "a cancelled bus's debt is still repaid if its cycle had begun, and its lat
 
 test "departures and grants are listed in order of time, a page at a time" {
   with_server(() => {
-    (_, pablo) = open_corridor()
+    Staff { pablo, .. } = open_corridor()
     ids = ["09:00:00", "08:00:00", "07:00:00"].map(time => book(pablo, time, 80))
     for (path, field) in [("/departures", "id"), ("/junctions/calle-45/grants", "departure")] {
       query = "{path}?since={at("08:00:00")}&limit=1"
@@ -821,7 +823,7 @@ test "departures and grants are listed in order of time, a page at a time" {
 
 test "a timetable is booked whole or not at all, and its order settles ties" {
   with_server(() => {
-    (_, pablo) = open_corridor()
+    Staff { pablo, .. } = open_corridor()
     earlier = book(pablo, "07:00:01", 10)
     bookings: List<Text> = [booking_form(at("06:59:56"), 80), booking_form(at("07:00:00"), 80)]
     late = pablo.post("/timetables", timetable_form(bookings + [booking_form(at("03:00:00"), 80)]))
@@ -843,7 +845,7 @@ fn refusal_in(reply: Reply) -> Text {
 
 test "a refused timetable names the first departure that's at fault" {
   with_server(() => {
-    (_, pablo) = open_corridor()
+    Staff { pablo, .. } = open_corridor()
     _ = book(pablo, "07:00:00", 80)
     good = booking_form(at("08:00:00"), 80)
     unknown = booking_form(at("08:00:00"), 80, route: "B99")
@@ -872,7 +874,7 @@ test "whatever is wrong with a booking, the refusal has its field, and its row i
 ) {
   set_time_limit(5m)
   with_server(() => {
-    (_, pablo) = open_corridor()
+    Staff { pablo, .. } = open_corridor()
     var rng = random.new(seed)
     for first in Mistake.all {
       expect refusal_in(pablo.post("/departures", first.form())) == "400 {first.code} {first.field}"
@@ -889,7 +891,7 @@ test "whatever is wrong with a booking, the refusal has its field, and its row i
 
 test "a refused route names the first leg whose junction is unknown" {
   with_server(() => {
-    (_, pablo) = open_corridor()
+    Staff { pablo, .. } = open_corridor()
     (first, second, leg) =
       each(("carrera", "calle-53", 0), ("calle-45", "carrera", 1), ("carrera-45", "carrera-53", 0))
     form = route_form("B11", [(first, 35), (second, 40)])
@@ -899,7 +901,7 @@ test "a refused route names the first leg whose junction is unknown" {
 
 test "departures and grants are kept for 30 days" {
   with_server(() => {
-    (_, pablo) = open_corridor()
+    Staff { pablo, .. } = open_corridor()
     _ = book(pablo, "07:00:00", 80)
     newer = book(pablo, "09:00:00", 80)
 
@@ -915,19 +917,12 @@ test "departures and grants are kept for 30 days" {
   })
 }
 
-// Books a bus with 80 passengers for 07:00:00. Returns an engineer, a planner, a controller and
-// its id.
-fn open_control_room() -> (TestClient, TestClient, TestClient, Text) {
-  (elena, pablo) = open_corridor()
-  id = book(pablo, "07:00:00", 80)
-  (elena, pablo, hire("carla", "controller"), id)
-}
-
 const accepted_alone = `{"results":["accepted"],"replanned":[]}`
 
 test "a late bus gets other grants, which outlast a restart, until it's reported on time" {
   with_server(() => {
-    (_, _, carla, id) = open_control_room()
+    Staff { pablo, carla, .. } = open_corridor()
+    id = book(pablo, "07:00:00", 80)
     first = carla.get("/departures/{id}").body
     expect report(carla, now: "06:59:00", id, leg: 0, arrives: "07:00:55").body == accepted_alone
     if each(false, true) { crash_and_restart() }
@@ -946,7 +941,8 @@ test "a late bus gets other grants, which outlast a restart, until it's reported
 
 test "an early bus gives up the grant that it no longer needs" {
   with_server(() => {
-    (_, _, carla, id) = open_control_room()
+    Staff { pablo, carla, .. } = open_corridor()
+    id = book(pablo, "07:00:00", 80)
     expect report(carla, now: "06:59:00", id, leg: 0, arrives: "07:00:20").body == accepted_alone
     expect crossings(carla, id) == ["07:00:20", "07:01:00"]
     expect delays(carla, id) == [-15, 0, -15]
@@ -956,7 +952,8 @@ test "an early bus gives up the grant that it no longer needs" {
 
 test "a cycle that has begun still lends and is repaid, though its bus is reported late" {
   with_server(() => {
-    (_, _, carla, id) = open_control_room()
+    Staff { pablo, carla, .. } = open_corridor()
+    id = book(pablo, "07:00:00", 80)
     expect report(carla, now: "07:00:10", id, leg: 0, arrives: "07:00:55").body == accepted_alone
     lights = cycles(carla, 2)
     expect lights == [
@@ -977,7 +974,8 @@ test "a cycle that has begun still lends and is repaid, though its bus is report
 
 test "a report for a crossing that counts as made is carried forward to the next leg" {
   with_server(() => {
-    (_, _, carla, id) = open_control_room()
+    Staff { pablo, carla, .. } = open_corridor()
+    id = book(pablo, "07:00:00", 80)
     made = carla.get("/departures/{id}").json_at("timeline.0")
     now = each("07:00:35", "07:00:40")
     expect report(carla, now, id, leg: 0, arrives: "07:00:52").body == accepted_alone
@@ -993,7 +991,8 @@ test "a report for a crossing that counts as made is carried forward to the next
 
 test "a late bus keeps its rank, and keeps its arrival when it's outranked" {
   with_server(() => {
-    (_, pablo, carla, late) = open_control_room()
+    Staff { pablo, carla, .. } = open_corridor()
+    late = book(pablo, "07:00:00", 80)
     other = book(pablo, "07:03:00", 40)
     first = carla.get("/departures/{other}").json_at("timeline")
     expect crossings(carla, other) == ["07:03:35", "07:04:15"]
@@ -1017,7 +1016,8 @@ test "a late bus keeps its rank, and keeps its arrival when it's outranked" {
 
 test "stale reports don't sink the rest, and the last accepted one counts" {
   with_server(() => {
-    (_, _, carla, id) = open_control_room()
+    Staff { pablo, carla, .. } = open_corridor()
+    id = book(pablo, "07:00:00", 80)
     set_clock("06:59:00")
     reply = carla.post("/reports", batch_form([
       report_form("unknown", 0, at("07:00:45")),
@@ -1041,7 +1041,8 @@ test "stale reports don't sink the rest, and the last accepted one counts" {
 
 test "reports need a controller or a planner, and one that isn't well formed refuses them all" {
   with_server(() => {
-    (elena, pablo, carla, id) = open_control_room()
+    Staff { elena, pablo, carla } = open_corridor()
+    id = book(pablo, "07:00:00", 80)
     (first, good) = (carla.get("/departures/{id}").body, report_form(id, 0, at("07:00:55")))
     set_clock("06:59:00")
     for (bad, field) in [
@@ -1071,7 +1072,8 @@ test "reports need a controller or a planner, and one that isn't well formed ref
 
 test "a reported arrival outlasts a change to the junctions" {
   with_server(() => {
-    (elena, _, carla, id) = open_control_room()
+    Staff { elena, pablo, carla } = open_corridor()
+    id = book(pablo, "07:00:00", 80)
     _ = report(carla, now: "06:59:00", id, leg: 0, arrives: "07:00:55")
     set_clock("06:59:30")
     for name in ["calle-45", "calle-53"] {
@@ -1085,7 +1087,8 @@ test "a reported arrival outlasts a change to the junctions" {
 
 test "a bus that's waiting at a red can still be reported there" {
   with_server(() => {
-    (_, pablo, carla, id) = open_control_room()
+    Staff { pablo, carla, .. } = open_corridor()
+    id = book(pablo, "07:00:00", 80)
     _ = book(pablo, "06:59:56", 160)
     expect report(carla, now: "07:00:59", id, leg: 1, arrives: "07:02:00").text_at("results.0")
       == "not_next"
@@ -1100,7 +1103,8 @@ test "a bus that's waiting at a red can still be reported there" {
 
 test "a bus whose own report is stale is still listed as replanned" {
   with_server(() => {
-    (_, pablo, carla, late) = open_control_room()
+    Staff { pablo, carla, .. } = open_corridor()
+    late = book(pablo, "07:00:00", 80)
     other = book(pablo, "07:03:00", 40)
     reports = [report_form(other, 1, at("07:05:00")), report_form(late, 0, at("07:03:31"))]
     expect carla.post("/reports", batch_form(reports)).json_at("replanned") == json.encode([other])
@@ -1109,7 +1113,8 @@ test "a bus whose own report is stale is still listed as replanned" {
 
 test "an odd but well-formed report is only stale, and alters nothing" {
   with_server(() => {
-    (_, _, carla, id) = open_control_room()
+    Staff { pablo, carla, .. } = open_corridor()
+    id = book(pablo, "07:00:00", 80)
     before = carla.get("/departures/{id}").body
     for (odd, verdict) in [
       (report_form("", 0, at("07:00:55")), "not_found"),
@@ -1127,7 +1132,9 @@ test "an odd but well-formed report is only stale, and alters nothing" {
 
 test "a stale report under a fast clock doesn't finish a bus for good" {
   with_server(() => {
-    (_, pablo, carla, id) = open_before_a_move()
+    Staff { pablo, carla, .. } = open_corridor()
+    id = book(pablo, "07:00:00", 80)
+    set_clock("06:50:00")
     set_clock("06:50:00", days_later: 3)
     stale = carla.post("/reports", batch_form([report_form(id, 0, at("07:00:55"))]))
     expect stale.status() == 200 and stale.body == `{"results":["finished"],"replanned":[]}`
@@ -1141,7 +1148,8 @@ test "a stale report under a fast clock doesn't finish a bus for good" {
 
 test "a request with reports starts the 10 days again only if one is accepted" {
   with_server(() => {
-    (_, pablo, carla, _) = open_control_room()
+    Staff { pablo, carla, .. } = open_corridor()
+    _ = book(pablo, "07:00:00", 80)
     later = pablo.post("/departures", booking_form(at("07:00:00", days_later: 7), 80))
     stale = report_form("unknown", 0, at("07:00:55"))
     fresh = report_form(later.text_at("departure.id"), 0, at("07:00:55", days_later: 7))
@@ -1164,7 +1172,8 @@ test "a request with reports starts the 10 days again only if one is accepted" {
 
 test "a stale report that's retried gets its first reply, though it would now be accepted" {
   with_server(() => {
-    (_, _, carla, id) = open_control_room()
+    Staff { pablo, carla, .. } = open_corridor()
+    id = book(pablo, "07:00:00", 80)
     retrying = carla.with_header("idempotency-key", "first")
     for now in ["07:00:30", "07:00:40"] {
       expect report(retrying, now, id, leg: 1, arrives: "07:01:20").text_at("results.0")
@@ -1178,7 +1187,8 @@ test "a stale report that's retried gets its first reply, though it would now be
 
 test "a report that's retried gets its first reply, and doesn't replace a later one" {
   with_server(() => {
-    (_, _, carla, id) = open_control_room()
+    Staff { pablo, carla, .. } = open_corridor()
+    id = book(pablo, "07:00:00", 80)
     retrying = carla.with_header("idempotency-key", "first")
     _ = report(retrying, now: "06:59:00", id, leg: 0, arrives: "07:00:55")
     _ = report(carla, now: "06:59:10", id, leg: 0, arrives: "07:00:20")
@@ -1191,7 +1201,8 @@ test "a report that's retried gets its first reply, and doesn't replace a later 
 test "whatever fails, two reports and a recount at the same time give one plan" {
   set_time_limit(5m)
   with_server(() => {
-    (_, pablo, carla, late) = open_control_room()
+    Staff { pablo, carla, .. } = open_corridor()
+    late = book(pablo, "07:00:00", 80)
     other = book(pablo, "07:03:00", 40)
     changes = [
       (carla, "POST", "/reports", batch_form([report_form(late, 0, at("07:03:31"))])),
@@ -1214,13 +1225,6 @@ test "whatever fails, two reports and a recount at the same time give one plan" 
   })
 }
 
-// The same as `open_control_room`, at 06:50:00.
-fn open_before_a_move() -> (TestClient, TestClient, TestClient, Text) {
-  opened = open_control_room()
-  set_clock("06:50:00")
-  opened
-}
-
 fn expect_plan_for_07_00_20(client: TestClient, id: Str) {
   expect crossings(client, id) == ["07:00:55", "07:01:35"]
   expect grants(client, "calle-45") == ["07:00:00: earlier_green 5"]
@@ -1229,7 +1233,9 @@ fn expect_plan_for_07_00_20(client: TestClient, id: Str) {
 
 test "a bus that's moved later gets other grants, which outlast a restart, until it's moved back" {
   with_server(() => {
-    (_, pablo, _, id) = open_before_a_move()
+    Staff { pablo, .. } = open_corridor()
+    id = book(pablo, "07:00:00", 80)
+    set_clock("06:50:00")
     first = pablo.get("/departures/{id}").body
     moved = move(pablo, id, "07:00:20")
     expect moved.status() == 200 and moved.json_at("replanned") == "[]"
@@ -1247,7 +1253,9 @@ test "a bus that's moved later gets other grants, which outlast a restart, until
 
 test "a bus that's moved earlier gives up the grant that it no longer needs" {
   with_server(() => {
-    (_, pablo, _, id) = open_before_a_move()
+    Staff { pablo, .. } = open_corridor()
+    id = book(pablo, "07:00:00", 80)
+    set_clock("06:50:00")
     expect move(pablo, id, "06:59:45").status() == 200
     expect crossings(pablo, id) == ["07:00:20", "07:01:00"]
     expect grants(pablo, "calle-45").is_empty() and grants(pablo, "calle-53").is_empty()
@@ -1256,7 +1264,9 @@ test "a bus that's moved earlier gives up the grant that it no longer needs" {
 
 test "a moved bus counts from when it was first booked in a tie" {
   with_server(() => {
-    (_, pablo, _, first) = open_before_a_move()
+    Staff { pablo, .. } = open_corridor()
+    first = book(pablo, "07:00:00", 80)
+    set_clock("06:50:00")
     second = book(pablo, "07:03:20", 80)
     expect crossings(pablo, second) == ["07:03:55", "07:04:35"]
 
@@ -1274,7 +1284,9 @@ test "a moved bus counts from when it was first booked in a tie" {
 
 test "one request moves a bus and recounts it, and plans once" {
   with_server(() => {
-    (_, pablo, _, first) = open_before_a_move()
+    Staff { pablo, .. } = open_corridor()
+    first = book(pablo, "07:00:00", 80)
+    set_clock("06:50:00")
     second = book(pablo, "07:03:20", 80)
     plan = pablo.get("/departures/{second}").body
 
@@ -1294,7 +1306,9 @@ fn listed_ids(list: Reply) -> List<Text> {
 
 test "departures are listed by their new times" {
   with_server(() => {
-    (_, pablo, _, first) = open_before_a_move()
+    Staff { pablo, .. } = open_corridor()
+    first = book(pablo, "07:00:00", 80)
+    set_clock("06:50:00")
     second = book(pablo, "07:03:20", 80)
     expect move(pablo, first, "07:10:00").status() == 200
     expect listed_ids(pablo.get("/departures")) == [second, first]
@@ -1304,7 +1318,9 @@ test "departures are listed by their new times" {
 
 test "a refused request changes neither field, and no timeline" {
   with_server(() => {
-    (elena, pablo, carla, id) = open_before_a_move()
+    Staff { elena, pablo, carla } = open_corridor()
+    id = book(pablo, "07:00:00", 80)
+    set_clock("06:50:00")
     (before, good) = (read_everything(pablo, id), amendment_form(at("07:00:20"), passengers: 10))
     for (bad, refusal) in [
       (amendment_form(at("06:50:00"), passengers: 10), "400 too_late departs_at"),
@@ -1327,7 +1343,8 @@ test "a refused request changes neither field, and no timeline" {
 
 test "a bus is moved until it crosses its first junction, and a cycle that has begun still lends" {
   with_server(() => {
-    (_, pablo, _, id) = open_control_room()
+    Staff { pablo, .. } = open_corridor()
+    id = book(pablo, "07:00:00", 80)
     set_clock("07:00:34")
     lights = cycles(pablo, 2)
     expect move(pablo, id, "07:09:45").status() == 200
@@ -1338,7 +1355,8 @@ test "a bus is moved until it crosses its first junction, and a cycle that has b
 
 test "a bus that has crossed a junction can't be moved" {
   with_server(() => {
-    (_, pablo, _, id) = open_control_room()
+    Staff { pablo, .. } = open_corridor()
+    id = book(pablo, "07:00:00", 80)
     (now, refusal) =
       each(("07:00:35", "409 under_way departs_at"), ("07:01:15", "409 finished no field"))
     set_clock(now)
@@ -1349,16 +1367,11 @@ test "a bus that has crossed a junction can't be moved" {
   })
 }
 
-// The same as `open_control_room`, but at 06:00:00 the bus is reported to be 20 seconds late.
-fn open_after_a_report() -> (TestClient, Text) {
-  (_, pablo, carla, id) = open_control_room()
-  expect report(carla, now: "06:00:00", id, leg: 0, arrives: "07:00:55").body == accepted_alone
-  (pablo, id)
-}
-
 test "a move to another time drops the bus's report, and moving it back doesn't restore it" {
   with_server(() => {
-    (pablo, id) = open_after_a_report()
+    Staff { pablo, carla, .. } = open_corridor()
+    id = book(pablo, "07:00:00", 80)
+    expect report(carla, now: "06:00:00", id, leg: 0, arrives: "07:00:55").body == accepted_alone
     restarts = each(false, true)
     for (departs, first, second) in [
       ("07:02:00", "07:02:35", "07:03:15"),
@@ -1377,7 +1390,9 @@ test "a move to another time drops the bus's report, and moving it back doesn't 
 
 test "a bus keeps its report through a recount, the time that it has, and a refused move" {
   with_server(() => {
-    (pablo, id) = open_after_a_report()
+    Staff { pablo, carla, .. } = open_corridor()
+    id = book(pablo, "07:00:00", 80)
+    expect report(carla, now: "06:00:00", id, leg: 0, arrives: "07:00:55").body == accepted_alone
     for form in [amendment_form(at("07:00:00"), passengers: 90), `{"passengers":100}`] {
       expect pablo.patch("/departures/{id}", form).status() == 200
       expect crossings(pablo, id) == ["07:00:55", "07:01:35"] and delays(pablo, id) == [20, 0, 20]
@@ -1392,7 +1407,8 @@ test "a bus keeps its report through a recount, the time that it has, and a refu
 test "whatever fails, two moves and a report at the same time give one plan" {
   set_time_limit(5m)
   with_server(() => {
-    (_, pablo, carla, first) = open_control_room()
+    Staff { pablo, carla, .. } = open_corridor()
+    first = book(pablo, "07:00:00", 80)
     second = book(pablo, "07:03:20", 80)
     changes = [
       (pablo, "PATCH", "/departures/{first}", amendment_form(at("07:03:00"))),
@@ -1426,7 +1442,7 @@ test "whatever fails, two moves and a report at the same time give one plan" {
 
 test "no field of any form may be left out" {
   with_server(() => {
-    (elena, pablo) = open_corridor()
+    Staff { elena, pablo, .. } = open_corridor()
     (admin, id) = (log_in("admin"), book(pablo, "07:00:00", 80))
     booking = booking_form(at("08:00:00"), 80)
     (client, method, path, form) = each(
@@ -1466,7 +1482,7 @@ fn expect_fullest_rival_wins(client: TestClient, replies: [Reply]) {
 
 test "the fullest bus wins when planners book at the same time" {
   with_server(() => {
-    planners = [open_corridor().1, hire("paula", "planner"), hire("pedro", "planner")]
+    planners = [open_corridor().pablo, hire("paula", "planner"), hire("pedro", "planner")]
     replies = simulate(only: [], () => tasks.map_index(3, i => book_rival(planners[i], i)))
     expect_fullest_rival_wins(planners[0], replies)
   })
@@ -1474,7 +1490,7 @@ test "the fullest bus wins when planners book at the same time" {
 
 test "a recount, a cancellation and a lower limit at the same time give one plan" {
   with_server(() => {
-    (elena, pablo) = open_corridor()
+    Staff { elena, pablo, .. } = open_corridor()
     (loser, winner) = (book(pablo, "07:00:00", 80), book(pablo, "06:59:56", 160))
     third = book(pablo, "06:59:58", 40)
     replies = simulate(only: [], () => tasks.map_index(3, change => match change {
@@ -1491,7 +1507,7 @@ test "a recount, a cancellation and a lower limit at the same time give one plan
 
 test "an idempotency key lasts a day" {
   with_server(() => {
-    (_, pablo) = open_corridor()
+    Staff { pablo, .. } = open_corridor()
     retrying = pablo.with_header("idempotency-key", "first")
     form = booking_form(at("07:00:00", days_later: 7), 80)
     (now, count) = each(("03:59:00", 1), ("04:01:00", 2))
@@ -1507,7 +1523,7 @@ test "an idempotency key lasts a day" {
 test "whatever fails, an acknowledged booking is kept and a retry doesn't book it twice" {
   set_time_limit(5m)
   with_server(() => {
-    (_, pablo) = open_corridor()
+    Staff { pablo, .. } = open_corridor()
     for reply in simulate(() => tasks.map_index(3, i => book_rival(pablo, i))) {
       if reply.end is :status(201) {
         expect pablo.get("/departures/{reply.text_at("departure.id")}").status() == 200
@@ -1545,7 +1561,7 @@ fn look_during_and_after<T: Owned>(
 
 test "a cycle that begins while a cancellation is being saved is never shown with the grant" {
   with_server(() => {
-    (elena, pablo) = open_corridor()
+    Staff { elena, pablo, .. } = open_corridor()
     id = book(pablo, "07:00:00", 80)
     (during, after) = look_during_and_after(
       "06:59:59",
@@ -1566,7 +1582,7 @@ test "a cycle that begins while a cancellation is being saved is never shown wit
 
 test "a cycle that begins while a retiming is being saved is only shown with the new timing" {
   with_server(() => {
-    (elena, pablo) = open_corridor()
+    Staff { elena, pablo, .. } = open_corridor()
     _ = book(pablo, "07:00:00", 80)
     form = junction_form(starts: at("07:00:00"), corridor_green: 5, corridor_walk: 5)
     (during, after) = look_during_and_after(
@@ -1581,7 +1597,7 @@ test "a cycle that begins while a retiming is being saved is only shown with the
 
 test "a bus that crosses while a change is being saved is only shown with its new time" {
   with_server(() => {
-    (elena, pablo) = open_corridor()
+    Staff { elena, pablo, .. } = open_corridor()
     id = book(pablo, "07:00:00", 80)
     set_clock("06:59:59")
 
@@ -1641,7 +1657,7 @@ fn read_everything(client: TestClient, id: Str) -> List<Text> {
 test "once a cycle or a hold has begun, every read shows every change from before it" {
   set_time_limit(5m)
   with_server(() => {
-    (elena, pablo) = open_corridor()
+    Staff { elena, pablo, .. } = open_corridor()
     id = book(pablo, "07:00:00", 80)
     if each(false, true) { _ = retime(elena, now: "06:59:30", starts: "07:00:30") }
 
@@ -1666,7 +1682,7 @@ test "a cycle is shown alike from its first second, while changes queue for a sl
 ) {
   set_time_limit(5m)
   with_server(() => {
-    (elena, pablo) = open_corridor()
+    Staff { elena, pablo, .. } = open_corridor()
     id = book(pablo, "07:00:00", 80)
     var rng = random.new(seed)
     changes = List.filled_by(4, _ => (1ms * rng.below(4000), Int(rng.below(change_kinds))))
@@ -1701,7 +1717,7 @@ fn fill_timetable(planner: TestClient) {
 test "a read doesn't wait for the changes that are queued, and they leave alone what it showed" {
   set_time_limit(5m)
   with_server(() => {
-    (elena, pablo) = open_corridor()
+    Staff { elena, pablo, .. } = open_corridor()
     id = book(pablo, "07:00:00", 80)
     fill_timetable(pablo)
     set_clock("06:59:58")
@@ -1728,7 +1744,7 @@ test "a read doesn't wait for the changes that are queued, and they leave alone 
 test "a report that runs out of time in the queue gets 503, and isn't saved" {
   set_time_limit(5m)
   with_server(() => {
-    (_, pablo) = open_corridor()
+    Staff { pablo, .. } = open_corridor()
     ids = List.filled_by(6, hour => book(pablo, "1{hour}:00:00", 80))
     fill_timetable(pablo)
     scenarios.set_disk_fault(:slow(8s))
@@ -1750,7 +1766,7 @@ test "a report that runs out of time in the queue gets 503, and isn't saved" {
 test "changes to a small timetable share their writes to a slow disk" {
   set_time_limit(5m)
   with_server(() => {
-    (_, pablo) = open_corridor()
+    Staff { pablo, .. } = open_corridor()
     scenarios.set_disk_fault(:slow(1s))
     replies = tasks.map_index(100, passengers => {
       pablo.with_timeout(6s).post("/departures", booking_form(at("07:00:00"), passengers))
@@ -1763,7 +1779,7 @@ test "changes to a small timetable share their writes to a slow disk" {
 test "whatever fails during a change, a cycle that's been shown as begun keeps its lights" {
   set_time_limit(5m)
   with_server(() => {
-    (elena, pablo) = open_corridor()
+    Staff { elena, pablo, .. } = open_corridor()
     id = book(pablo, "07:00:00", 80)
     set_clock("06:59:59")
     scenarios.set_disk_fault(:slow(3s), optional: true)
@@ -1786,7 +1802,7 @@ test "whatever fails during a change, a cycle that's been shown as begun keeps i
 
 test "a change that the disk could neither save nor undo doesn't alter what was shown" {
   with_server(() => {
-    (elena, pablo) = open_corridor()
+    Staff { elena, pablo, .. } = open_corridor()
     id = book(pablo, "07:00:00", 80)
     set_clock("06:59:59")
     path = "/junctions/calle-45/grants"
@@ -1805,7 +1821,7 @@ test "a change that the disk could neither save nor undo doesn't alter what was 
 
 test "reads go on at once if the disk is full, and wait for one that's failing to be mended" {
   with_server(() => {
-    (elena, pablo) = open_corridor()
+    Staff { elena, pablo, .. } = open_corridor()
     (fault, refusal, read) =
       each((scenarios.DiskFault.full, 507, 200), (scenarios.DiskFault.error, 503, 504))
     scenarios.set_disk_fault(fault)
@@ -1820,7 +1836,7 @@ test "reads go on at once if the disk is full, and wait for one that's failing t
 
 test "a change under a wrong date is refused, and the timetable is there when it's put right" {
   with_server(() => {
-    (_, pablo) = open_corridor()
+    Staff { pablo, .. } = open_corridor()
     id = book(pablo, "07:00:00", 80)
     plan = pablo.get("/departures/{id}").body
 
@@ -1845,7 +1861,7 @@ test "a change under a wrong date is refused, and the timetable is there when it
 test "every kind of change is made up to 10 days after the last, and is refused a second later" {
   set_time_limit(5m)
   with_server(() => {
-    (elena, pablo) = open_corridor()
+    Staff { elena, pablo, .. } = open_corridor()
     id = pablo.post("/departures", booking_form(at("07:00:00", days_later: 10), 80))
       .text_at("departure.id")
     (now, is_believed) = each(("04:00:00", true), ("04:00:01", false))
@@ -1863,7 +1879,7 @@ test "every kind of change is made up to 10 days after the last, and is refused 
 
 test "after a long gap, nothing in the plan is changed until the admin confirms the date" {
   with_server(() => {
-    (elena, pablo) = open_corridor()
+    Staff { elena, pablo, .. } = open_corridor()
     id = book(pablo, "07:00:00", 80)
     set_clock("04:00:00", days_later: 10)
     expect elena.put("/junctions/calle-45", junction_form()).status() == 200
@@ -1896,7 +1912,7 @@ test "after a long gap, nothing in the plan is changed until the admin confirms 
 
 test "a confirmation alters no timeline, and the next gap is measured from the clock's time" {
   with_server(() => {
-    (elena, pablo) = open_corridor()
+    Staff { elena, pablo, .. } = open_corridor()
     id = book(pablo, "07:00:20", 80)
     _ = book(pablo, "07:00:30", 40)
     now = each("06:00:00", "07:00:56", "07:02:00")

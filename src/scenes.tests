@@ -77,15 +77,18 @@ pub fn route_form(
   json.object().put("name", name).put("legs", forms).finish()
 }
 
-// Enters the route B10 and its two junctions. Returns an engineer and a planner.
-pub fn open_corridor() -> (TestClient, TestClient) {
+// As in README.md, Elena is an engineer, Pablo a planner and Carla a controller.
+pub data Staff { elena: TestClient, pablo: TestClient, carla: TestClient }
+
+// Hires the staff, and enters the route B10 and its two junctions.
+pub fn open_corridor() -> Staff {
   (elena, pablo) = (hire("elena", "engineer"), hire("pablo", "planner"))
   for name in ["calle-45", "calle-53"] {
     expect elena.put("/junctions/{name}", junction_form()).status() == 200
   }
 
   expect pablo.post("/routes", route_form()).status() == 201
-  (elena, pablo)
+  Staff { elena, pablo, carla: hire("carla", "controller") }
 }
 
 pub fn booking_form(departs: Str, passengers: Int, route: Str = "B10") -> Text {
