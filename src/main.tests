@@ -1623,22 +1623,31 @@ test "a bus that crosses while a change is being saved is only shown with its ne
   })
 }
 
-const change_kinds = 8
+// Each kind of change that plans the future again.
+type Change =
+  | booking
+  | timetable
+  | recount
+  | cancellation
+  | lending_stop
+  | late_report
+  | move
+  | retiming
 
-// Makes one of the changes that replan. Each can alter the cycle in which `id` borrows at calle-45.
-fn make_change(kind: Int, engineer: TestClient, planner: TestClient, id: Str) -> Reply {
+// Each can alter the cycle in which `id` borrows at calle-45.
+fn make_change(kind: Change, engineer: TestClient, planner: TestClient, id: Str) -> Reply {
   soon = from_now(20s)
   rival = booking_form(soon, 160)
   late = report_form(id, 0, soon.replace(clock_time(soon), "07:00:55"))
   match kind {
-    0 => planner.post("/departures", rival)
-    1 => planner.post("/timetables", timetable_form([rival]))
-    2 => planner.patch("/departures/{id}", `{"passengers":200}`)
-    3 => planner.delete("/departures/{id}")
-    4 => engineer.put("/junctions/calle-45", junction_form(lendable: 0))
-    5 => planner.post("/reports", batch_form([late]))
-    6 => planner.patch("/departures/{id}", amendment_form(soon))
-    else => engineer.put(
+    :booking => planner.post("/departures", rival)
+    :timetable => planner.post("/timetables", timetable_form([rival]))
+    :recount => planner.patch("/departures/{id}", `{"passengers":200}`)
+    :cancellation => planner.delete("/departures/{id}")
+    :lending_stop => engineer.put("/junctions/calle-45", junction_form(lendable: 0))
+    :late_report => planner.post("/reports", batch_form([late]))
+    :move => planner.patch("/departures/{id}", amendment_form(soon))
+    :retiming => engineer.put(
       "/junctions/calle-45",
       junction_form(starts: at("07:00:00"), corridor_green: 7, corridor_walk: 7, cross_green: 47),
     )
@@ -1667,7 +1676,7 @@ test "once a cycle or a hold has begun, every read shows every change from befor
     set_clock("07:00:00")
     unchanged = read_everything(elena, id)
 
-    kind = each(0..change_kinds)
+    kind = each(Change.all)
     (during, after) = look_during_and_after(
       "06:59:59",
       () => make_change(kind, elena, pablo, id),
@@ -1685,7 +1694,8 @@ test "a cycle is shown alike from its first second, while changes queue for a sl
     Staff { elena, pablo, .. } = open_corridor()
     id = book(pablo, "07:00:00", 80)
     var rng = random.new(seed)
-    changes = List.filled_by(4, _ => (1ms * rng.below(4000), Int(rng.below(change_kinds))))
+    changes =
+      List.filled_by(4, _ => (1ms * rng.below(4000), Change.all[rng.below(Change.all.size)]))
     looks = List.filled_by(4, _ => 2501ms + 1ms * rng.below(3000))
 
     set_clock("06:59:57")
@@ -1728,7 +1738,7 @@ test "a read doesn't wait for the changes that are queued, and they leave alone 
       () => pablo.patch("/departures/{id}", `{"passengers":90}`),
       () => {
         scenarios.wait(1s)
-        tasks.map_index(change_kinds, kind => make_change(kind, elena, pablo, id))
+        tasks.map(Change.all, kind => make_change(kind, elena, pablo, id))
       },
       () => {
         scenarios.wait(2s)
@@ -1867,7 +1877,7 @@ test "every kind of change is made up to 10 days after the last, and is refused 
     (now, is_believed) = each(("04:00:00", true), ("04:00:01", false))
     set_clock(now, days_later: 10)
     before = read_everything(elena, id)
-    reply = make_change(each(0..change_kinds), elena, pablo, id)
+    reply = make_change(each(Change.all), elena, pablo, id)
     if is_believed {
       expect 200 <= reply.status() <= 201
     } else {
