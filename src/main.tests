@@ -6,21 +6,36 @@ import time
 import server/access_test { Customer }
 import server/request_search
 import server/rules
-import server/scenarios { Reply, TestClient, anonymous, becomes_true, start }
+import server/saved_state
+import server/scenarios { Reply, TestClient, anonymous, becomes_true, kill, start }
 import server/store
 import ./api/times
 import ./junction { Junction, Phase }
 import ./samples { any_junction, minute_junction }
-import ./scenes {
-  Staff, batch_form, delays, grants, report, report_form, at, book, booking_form, confirm_clock,
-  crossings, cycles, hire, junction_form, log_in, open_corridor, retime, route_form, set_clock,
-  move, amendment_form, timetable_form, sign_up, clock_time, crash_and_restart, from_now,
+import ./scenes/support/dates { at, clock_time, from_now, set_clock }
+import ./scenes/support/forms {
+  amendment_form, batch_form, booking_form, junction_form, report_form, route_form, timetable_form,
 }
-import ./watcher { Watcher }
+import ./scenes/support/people { Staff, hire, log_in, open_corridor, sign_up }
+import ./scenes/support/readings {
+  accepted_alone, crossings, cycles, delays, expect_plan_for_07_00_20, grants, read_everything,
+  refusal_in,
+}
+import ./scenes/support/requests { Change, book, confirm_clock, make_change, move, report, retime }
+import ./scenes/support/watcher { Watcher }
 
 with scenarios
 
-fn with_server(scene: fn()) { scenarios.run(main, settings: scenes.settings, scene) }
+// If `autostart` is false, the scene has to start the server itself.
+pub fn with_server(autostart: Bool = true, scene: fn()) {
+  admin: List<Text> = ["ADMIN_NAME=admin", "ADMIN_PASSWORD=admin password"]
+  scenarios.run(main, autostart, settings: admin, scene)
+}
+
+pub fn crash_and_restart() {
+  kill()
+  start([])
+}
 
 test "only the admin appoints staff" {
   with_server(() => {
@@ -183,7 +198,7 @@ fn save_junction_with_no_clearance() {
 }
 
 test "a junction that was saved with no clearance runs as it did, until it's retimed" {
-  scenarios.run(main, autostart: false, settings: scenes.settings, () => {
+  with_server(autostart: false, () => {
     scenarios.main_host().run_function(() => {
       save_junction_with_no_clearance() catch _ { panic("it couldn't be saved") }
     })
@@ -837,12 +852,6 @@ test "a timetable is booked whole or not at all, and its order settles ties" {
   })
 }
 
-// A refusal's status, error code and field.
-fn refusal_in(reply: Reply) -> Text {
-  field = json.parse(reply.body).at("field").as_text() else "no field"
-  "{reply.status()} {reply.text_at("error")} {field}"
-}
-
 test "a refused timetable names the first departure that's at fault" {
   with_server(() => {
     Staff { pablo, .. } = open_corridor()
@@ -916,8 +925,6 @@ test "departures and grants are kept for 30 days" {
     }
   })
 }
-
-const accepted_alone = `{"results":["accepted"],"replanned":[]}`
 
 test "a late bus gets other grants, which outlast a restart, until it's reported on time" {
   with_server(() => {
@@ -1223,12 +1230,6 @@ test "whatever fails, two reports and a recount at the same time give one plan" 
     expect [late, other].map(id => crossings(carla, id)[0]) == ["07:03:31", "07:03:34"]
     expect grants(carla, "calle-45") == ["07:03:00: longer_green 5"]
   })
-}
-
-fn expect_plan_for_07_00_20(client: TestClient, id: Str) {
-  expect crossings(client, id) == ["07:00:55", "07:01:35"]
-  expect grants(client, "calle-45") == ["07:00:00: earlier_green 5"]
-  expect grants(client, "calle-53") == ["07:01:00: longer_green 6"]
 }
 
 test "a bus that's moved later gets other grants, which outlast a restart, until it's moved back" {
@@ -1623,46 +1624,6 @@ test "a bus that crosses while a change is being saved is only shown with its ne
   })
 }
 
-// Each kind of change that plans the future again.
-type Change =
-  | booking
-  | timetable
-  | recount
-  | cancellation
-  | lending_stop
-  | late_report
-  | move
-  | retiming
-
-// Each can alter the cycle in which `id` borrows at calle-45.
-fn make_change(kind: Change, engineer: TestClient, planner: TestClient, id: Str) -> Reply {
-  soon = from_now(20s)
-  rival = booking_form(soon, 160)
-  late = report_form(id, 0, soon.replace(clock_time(soon), "07:00:55"))
-  match kind {
-    :booking => planner.post("/departures", rival)
-    :timetable => planner.post("/timetables", timetable_form([rival]))
-    :recount => planner.patch("/departures/{id}", `{"passengers":200}`)
-    :cancellation => planner.delete("/departures/{id}")
-    :lending_stop => engineer.put("/junctions/calle-45", junction_form(lendable: 0))
-    :late_report => planner.post("/reports", batch_form([late]))
-    :move => planner.patch("/departures/{id}", amendment_form(soon))
-    :retiming => engineer.put(
-      "/junctions/calle-45",
-      junction_form(starts: at("07:00:00"), corridor_green: 7, corridor_walk: 7, cross_green: 47),
-    )
-  }
-}
-
-// Calls every route that reads, all at once, so that none is held back by waiting for another.
-fn read_everything(client: TestClient, id: Str) -> List<Text> {
-  patterns = scenarios.served_routes().filter(((method, _)) => method == "GET")
-  tasks.map(patterns, ((_, pattern)) => {
-    name = if pattern.starts_with("/routes") { "B10" } else { "calle-45" }
-    client.get(pattern.replace(":name", name).replace(":id", id)).body
-  })
-}
-
 test "once a cycle or a hold has begun, every read shows every change from before it" {
   set_time_limit(5m)
   with_server(() => {
@@ -2000,10 +1961,10 @@ fn set_up_team(name: Str) -> Customer {
 
 test "each route refuses the roles that it isn't for" {
   set_time_limit(5m)
-  access_test.run(with_server, set_up_team, [:shared("/*")])
+  access_test.run(scene => with_server(scene), set_up_team, [:shared("/*")])
 }
 
 test "no sequence of requests breaks a rule" (seed: request_search.Seed) {
   set_time_limit(10m)
-  request_search.run(with_server, seed, set_up_team)
+  request_search.run(scene => with_server(scene), seed, set_up_team)
 }

@@ -1,7 +1,7 @@
 // Stands at calle-45 and writes down each cycle as it begins. It knows only what the API shows.
 import json { Json }
 import server/scenarios { TestClient }
-import ./junction { Junction }
+import ../../junction { Junction }
 
 data Green { from: Moment, seconds: Int }
 data Cycle { starts_at: Moment, corridor_green: Green, cross_green: Green }
