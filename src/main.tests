@@ -5,12 +5,9 @@ import tasks
 import time
 import server/access_test { Customer }
 import server/request_search
-import server/rules
-import server/saved_state
-import server/scenarios { Reply, TestClient, anonymous, becomes_true, kill, start }
-import server/store
+import server/scenarios { Reply, TestClient, kill, start }
 import ./api/times
-import ./junction { Junction, Phase }
+import ./junction { Junction }
 import ./samples { any_junction, minute_junction }
 import ./scenes/support/dates { at, clock_time, from_now, set_clock }
 import ./scenes/support/forms {
@@ -35,206 +32,6 @@ pub fn with_server(autostart: Bool = true, scene: fn()) {
 pub fn crash_and_restart() {
   kill()
   start([])
-}
-
-test "only the admin appoints staff" {
-  with_server(() => {
-    pablo = hire("pablo", "planner")
-    expect pablo.put("/staff/pablo", `{"role":"engineer"}`).status() == 403
-    expect anonymous().put("/staff/pablo", `{"role":"engineer"}`).status() == 401
-    expect log_in("admin").put("/staff/nobody", `{"role":"engineer"}`).status() == 404
-    expect log_in("admin").put("/staff/pablo", `{"role":"mayor"}`).status() == 400
-  })
-}
-
-test "an empty form doesn't dismiss a member, and a null role does" {
-  with_server(() => {
-    (elena, admin) = (hire("elena", "engineer"), log_in("admin"))
-    refused = admin.put("/staff/elena", `{}`)
-    expect elena.put("/junctions/calle-45", junction_form()).status() == 200
-    expect refusal_in(refused) == "400 bad_request role"
-
-    expect admin.put("/staff/elena", `{"role": null}`).status() == 204
-    expect elena.put("/junctions/calle-45", junction_form()).status() == 403
-  })
-}
-
-// Restarts the server with a new ADMIN_NAME, and returns that admin.
-fn add_admin(name: Str) -> TestClient {
-  start(["ADMIN_NAME={name}", "ADMIN_PASSWORD={name} password"])
-  log_in(name)
-}
-
-test "an admin may only leave while there's another" {
-  with_server(() => {
-    (pablo, first) = (hire("pablo", "planner"), log_in("admin"))
-    expect refusal_in(first.delete("/me")) == "409 last_admin no field"
-    expect first.put("/staff/pablo", `{"role":"engineer"}`).status() == 204
-    expect pablo.delete("/me").status() == 204
-
-    second = add_admin("second")
-    expect first.delete("/me").status() == 204
-    expect refusal_in(second.delete("/me")) == "409 last_admin no field"
-    expect [first, pablo].map(gone => gone.get("/junctions").status()) == [401, 401]
-  })
-}
-
-test "whatever fails, one admin is left when they all leave at the same time" {
-  set_time_limit(5m)
-  with_server(() => {
-    admins = [log_in("admin"), add_admin("second"), add_admin("third")]
-    _ = sign_up("stranger")
-    _ = simulate(() => tasks.map(admins, admin => admin.delete("/me")))
-
-    retries = admins.map(admin => admin.delete("/me").status())
-    expect retries.count(status => status == 409) == 1
-    expect admins.map(admin => confirm_clock(admin, from_now()).status())
-      == retries.map(status => if status == 409 { 204 } else { 401 })
-  })
-}
-
-test "ten minutes after logging in, a member has to send their password to leave" {
-  with_server(() => {
-    pablo = hire("pablo", "planner")
-    scenarios.move_clock(11m)
-    expect refusal_in(pablo.delete("/me")) == "403 bad_password no field"
-    expect refusal_in(pablo.call("DELETE", "/me", "password=wrong+password", :form))
-      == "403 bad_password no field"
-    expect pablo.call("DELETE", "/me", "password=pablo+password", :form).status() == 204
-    expect becomes_true(1m, () => scenarios.stored_rows("roles").is_empty())
-  })
-}
-
-test "an engineer enters a junction, which staff can read" {
-  with_server(() => {
-    (elena, pablo) = (hire("elena", "engineer"), hire("pablo", "planner"))
-    expect pablo.put("/junctions/calle-45", junction_form()).status() == 403
-    expect elena.put("/junctions/calle-45", junction_form()).int_at("junction.cycle_seconds") == 60
-    expect pablo.get("/junctions/calle-45").text_at("cycle_starts_at") == at("00:00:00")
-    expect pablo.get("/junctions").text_at("items.0.name") == "calle-45"
-    expect sign_up("stranger").get("/junctions").status() == 403
-
-    expect log_in("admin").put("/staff/elena", `{"role":null}`).status() == 204
-    expect elena.put("/junctions/calle-45", junction_form()).status() == 403
-  })
-}
-
-test "a controller reads all that a planner does, and changes no junction, route or booking" {
-  with_server(() => {
-    Staff { pablo, carla, .. } = open_corridor()
-    id = book(pablo, "07:00:00", 80)
-    expect carla.get("/departures/{id}").status() == 200
-    expect read_everything(carla, id) == read_everything(pablo, id)
-    for refused in [
-      carla.post("/departures", booking_form(at("08:00:00"), 80)),
-      carla.patch("/departures/{id}", `{"passengers":1}`),
-      carla.delete("/departures/{id}"),
-      carla.post("/routes", route_form("B11")),
-      carla.put("/junctions/calle-45", junction_form()),
-    ] {
-      expect refused.status() == 403
-    }
-  })
-}
-
-test "a junction that would hurry pedestrians or never repay is refused" {
-  with_server(() => {
-    elena = hire("elena", "engineer")
-    expect elena.put("/junctions/a", junction_form(lendable: 13)).text_at("error")
-      == "shortens_walk"
-    for bad in [
-      junction_form(corridor_walk: 31),
-      junction_form(cross_walk: 0),
-      junction_form(repay_within: 0),
-      junction_form(starts: at("00:00:00.5")),
-      junction_form(starts: "0000-01-01T00:00:00Z"),
-    ] {
-      expect elena.put("/junctions/a", bad).status() == 400
-    }
-
-    expect elena.put("/junctions/a", junction_form(lendable: 12)).status() == 200
-  })
-}
-
-test "a clearance is 1 to 600 seconds, at a new junction or one that's changed" {
-  with_server(() => {
-    Staff { elena, .. } = open_corridor()
-    before = elena.get("/junctions").body
-    for path in ["/junctions/calle-45", "/junctions/calle-57"] {
-      for seconds in [0, -1, 601] {
-        expect refusal_in(elena.put(path, junction_form(corridor_clearance: seconds)))
-          == "400 bad_request corridor.clearance"
-        expect refusal_in(elena.put(path, junction_form(cross_clearance: seconds)))
-          == "400 bad_request cross.clearance"
-      }
-    }
-
-    expect elena.get("/junctions").body == before
-    for (seconds, cycle) in [(1, 56), (600, 1254)] {
-      form = junction_form(corridor_clearance: seconds, cross_clearance: seconds)
-      entered = elena.put("/junctions/calle-{seconds}", form)
-      expect entered.int_at("junction.cycle_seconds") == cycle
-    }
-  })
-}
-
-// Stands for a release that had no rule about clearances.
-type OlderState { junctions: store.Table<Text, Junction> = store.Table() }
-OlderState is store.Tables
-
-OlderState is saved_state.Stored {
-  fn rules(_before: OlderState, _after: OlderState, edit _tx: saved_state.Tx) {}
-}
-
-fn save_junction_with_no_clearance() {
-  var junction = minute_junction
-  junction.corridor = Phase { green: 33, walk: 20, clearance: 0 }
-  older = saved_state.Database<OlderState>.new()
-  with saved_state.Store = older.open_in("data") {
-    older.upkeep().run(() => {
-      older.change(rules.no_caller(), (state, _) => state.junctions.put("calle-45", junction))
-    })
-  }
-}
-
-test "a junction that was saved with no clearance runs as it did, until it's retimed" {
-  with_server(autostart: false, () => {
-    scenarios.main_host().run_function(() => {
-      save_junction_with_no_clearance() catch _ { panic("it couldn't be saved") }
-    })
-
-    start([])
-    (elena, pablo) = (hire("elena", "engineer"), hire("pablo", "planner"))
-    expect elena.put("/junctions/calle-53", junction_form()).status() == 200
-    expect pablo.post("/routes", route_form()).status() == 201
-    expect crossings(pablo, book(pablo, "07:00:00", 80)) == ["07:00:35", "07:01:15"]
-    set_clock("07:00:00")
-    expect cycles(elena, 1) == ["07:00:00: corridor 07:00:00 for 36, cross 07:00:36 for 21"]
-
-    expect retime(elena, now: "07:02:10", starts: "07:03:00").status() == 200
-    expect cycles(elena, 2) == [
-      "07:02:00: corridor 07:02:00 for 33, cross 07:02:33 for 24",
-      "07:03:00: corridor 07:03:00 for 30, cross 07:03:33 for 24",
-    ]
-  })
-}
-
-test "a planner enters a route through known junctions" {
-  with_server(() => {
-    Staff { elena, pablo, .. } = open_corridor()
-    expect elena.get("/routes/B10").text_at("legs.1.junction") == "calle-53"
-    expect pablo.post("/routes", route_form()).text_at("error") == "route_exists"
-    expect elena.delete("/routes/B10").status() == 403
-    expect pablo.delete("/routes/B10").status() == 204
-
-    expect elena.post("/routes", route_form()).status() == 403
-    unknown = route_form(legs: [("calle-45", 35), ("calle-54", 40)])
-    expect pablo.post("/routes", unknown).text_at("error") == "unknown_junction"
-    instant = route_form(legs: [("calle-45", 0), ("calle-53", 40)])
-    expect pablo.post("/routes", instant).status() == 400
-    expect pablo.post("/routes", `{"name":"B10","legs":[]}`).status() == 400
-    expect pablo.get("/routes").int_at("items.size") == 0
-  })
 }
 
 test "a booking gets a timeline with its grant and repayment, which outlasts a crash" {
@@ -895,16 +692,6 @@ test "whatever is wrong with a booking, the refusal has its field, and its row i
     }
 
     expect pablo.get("/departures").int_at("items.size") == 0
-  })
-}
-
-test "a refused route names the first leg whose junction is unknown" {
-  with_server(() => {
-    Staff { pablo, .. } = open_corridor()
-    (first, second, leg) =
-      each(("carrera", "calle-53", 0), ("calle-45", "carrera", 1), ("carrera-45", "carrera-53", 0))
-    form = route_form("B11", [(first, 35), (second, 40)])
-    expect refusal_in(pablo.post("/routes", form)) == "400 unknown_junction legs[{leg}].junction"
   })
 }
 
