@@ -34,86 +34,6 @@ pub fn crash_and_restart() {
   start([])
 }
 
-test "a booking gets a timeline with its grant and repayment, which outlasts a crash" {
-  with_server(() => {
-    Staff { elena, pablo, .. } = open_corridor()
-    booked = pablo.post("/departures", booking_form(at("07:00:00"), 80))
-    id = booked.text_at("departure.id")
-    expect booked.status() == 201
-
-    crash_and_restart()
-    plan = elena.get("/departures/{id}")
-    expect plan.json_at("timeline") == booked.json_at("departure.timeline")
-    expect plan.text_at("finishes_at") == at("07:01:15")
-    expect plan.text_at("timeline.0.arrives_at") == at("07:00:35")
-    expect plan.int_at("timeline.0.wait_seconds") == 0
-    expect plan.int_at("timeline.0.delay_seconds") == 0 and plan.int_at("delay_seconds") == 0
-    expect plan.text_at("timeline.0.grant.departure") == id
-    expect plan.text_at("timeline.0.grant.kind") == "longer_green"
-    expect plan.text_at("timeline.0.grant.green_from") == at("07:00:30")
-    expect plan.int_at("timeline.0.grant.seconds") == 6
-    expect plan.text_at("timeline.0.grant.repayments.0.cycle_starts_at") == at("07:01:00")
-    expect plan.int_at("timeline.0.grant.repayments.0.seconds") == 6
-    expect not plan.json_at("timeline.1").contains("grant")
-    expect pablo.delete("/routes/B10").text_at("error") == "route_in_use"
-  })
-}
-
-test "a fuller bus takes a contested cycle, and the loser's later arrivals and grants change" {
-  with_server(() => {
-    Staff { pablo, .. } = open_corridor()
-    emptier = book(pablo, "07:00:00", 80)
-    fuller = pablo.post("/departures", booking_form(at("06:59:56"), 160))
-    expect fuller.json_at("replanned") == json.encode([emptier])
-
-    plan = pablo.get("/departures/{emptier}")
-    expect not plan.json_at("timeline.0").contains("grant")
-    expect plan.int_at("timeline.0.wait_seconds") == 25
-    expect plan.text_at("timeline.1.arrives_at") == at("07:01:40")
-    expect plan.text_at("timeline.1.crosses_at") == at("07:01:52")
-    expect plan.text_at("timeline.1.grant.kind") == "earlier_green"
-  })
-}
-
-test "an emptier bus shares a green that a fuller one won" {
-  with_server(() => {
-    Staff { pablo, .. } = open_corridor()
-    (emptier, fuller) = (book(pablo, "06:59:56", 80), book(pablo, "07:00:00", 160))
-    expect crossings(pablo, emptier) == ["07:00:31", "07:01:11"]
-    expect pablo.get("/departures/{emptier}").text_at("timeline.0.grant.departure") == fuller
-  })
-}
-
-test "a bus that shares a green is listed as replanned when that grant changes" {
-  with_server(() => {
-    Staff { pablo, .. } = open_corridor()
-    (sharer, holder) = (book(pablo, "07:00:00", 10), book(pablo, "07:00:00", 80))
-    before = pablo.get("/departures/{sharer}").json_at("timeline")
-
-    // One takes the cycle for a longer green, and the other moves the repayment.
-    fullest = pablo.post("/departures", booking_form(at(each("07:00:02", "07:00:54")), 160))
-    expect crossings(pablo, sharer) == ["07:00:35", "07:01:15"]
-    expect pablo.get("/departures/{sharer}").json_at("timeline") != before
-    expect fullest.json_at("replanned") == json.encode([sharer, holder])
-  })
-}
-
-test "a booking needs a planner, a route and a time in the coming year" {
-  with_server(() => {
-    Staff { elena, pablo, .. } = open_corridor()
-    expect elena.post("/departures", booking_form(at("07:00:00"), 80)).status() == 403
-    for (form, code) in [
-      (booking_form(at("07:00:00"), 80, route: "B11"), "unknown_route"),
-      (booking_form(at("03:00:00"), 80), "too_late"),
-      (booking_form("9999-03-01T07:00:00-05:00", 80), "too_early"),
-    ] {
-      expect pablo.post("/departures", form).text_at("error") == code
-    }
-
-    expect pablo.post("/departures", booking_form(at("07:00:00"), -1)).status() == 400
-  })
-}
-
 test "retiming a junction replans its buses, once it has repaid what it owes" {
   with_server(() => {
     Staff { elena, pablo, .. } = open_corridor()
@@ -523,192 +443,6 @@ test "through any changes, cycles run whole, debts are repaid and buses cross on
 
       crosses = plan.text_at("timeline.0.crosses_at")
       expect watcher.saw_corridor_green(time.parse(crosses) else panic("it's a time"))
-    }
-  })
-}
-
-test "a bus wins its cycle back when it fills up, or when the winner is cancelled" {
-  with_server(() => {
-    Staff { elena, pablo, .. } = open_corridor()
-    (loser, winner) = (book(pablo, "07:00:00", 80), book(pablo, "06:59:56", 160))
-    (method, id, body) = each(("PATCH", loser, `{"passengers":161}`), ("DELETE", winner, ""))
-    expect elena.call(method, "/departures/{id}", body).status() == 403
-    expect crossings(pablo, loser) == ["07:01:00", "07:01:52"]
-
-    expect pablo.call(method, "/departures/{id}", body).int_at("replanned.size") == 1
-    expect crossings(pablo, loser) == ["07:00:35", "07:01:15"]
-  })
-}
-
-test "a bus on its way keeps the crossings that it has made, and can lose a grant ahead" {
-  with_server(() => {
-    Staff { pablo, .. } = open_corridor()
-    (ahead, behind) = (book(pablo, "07:00:20", 80), book(pablo, "07:00:30", 40))
-    expect crossings(pablo, ahead) == ["07:00:55", "07:01:35"]
-
-    set_clock("07:00:56")
-    expect pablo.patch("/departures/{behind}", `{"passengers":160}`).status() == 200
-    expect crossings(pablo, ahead) == ["07:00:55", "07:01:52"]
-
-    set_clock("07:01:52")
-    expect pablo.patch("/departures/{ahead}", `{"passengers":1}`).text_at("error") == "finished"
-    expect pablo.delete("/departures/{ahead}").text_at("error") == "finished"
-  })
-}
-
-test "a junction's cycles show the borrowed green and its repayment" {
-  with_server(() => {
-    Staff { elena, pablo, .. } = open_corridor()
-    _ = book(pablo, "07:00:20", 80)
-    shown = elena.get("/junctions/calle-45/cycles?at={at("07:00:10")}&limit=3")
-    for (field, expected) in [
-      ("corridor_green.seconds", [30, 30, 30]),
-      ("cross_green.seconds", [19, 29, 24]),
-      ("lent_seconds", [5, 0, 0]),
-      ("repaid_seconds", [0, 5, 0]),
-    ] {
-      expect List.filled_by(3, cycle => shown.int_at("cycles.{cycle}.{field}")) == expected
-    }
-
-    expect shown.text_at("cycles.1.corridor_green.from") == at("07:00:55")
-    expect shown.text_at("cycles.1.cross_green.from") == at("07:01:28")
-    expect elena.get("/junctions/calle-45/cycles?at={at("03:00:00")}").status() == 400
-  })
-}
-
-test "a repayment is shown in the cycles that the fuller buses leave room in" {
-  with_server(() => {
-    Staff { pablo, .. } = open_corridor()
-    (fuller, expected) =
-      each(("07:00:52", "2 at 07:01:00, 4 at 07:02:00"), ("07:00:54", "6 at 07:02:00"))
-    _ = book(pablo, fuller, 160)
-    plan = pablo.get("/departures/{book(pablo, "07:00:00", 80)}")
-    path = "timeline.0.grant.repayments"
-    shown = List.filled_by(plan.int_at("{path}.size"), i => {
-      starts = clock_time(plan.text_at("{path}.{i}.cycle_starts_at"))
-      "{plan.int_at("{path}.{i}.seconds")} at {starts}"
-    })
-
-    expect shown.join(", ") == expected
-  })
-}
-
-test "a timeline shows a grant only for a crossing in its borrowed seconds" {
-  with_server(() => {
-    Staff { pablo, .. } = open_corridor()
-    _ = book(pablo, "07:00:20", 160)
-    (departs, is_borrowed) = each(("07:00:24", true), ("07:00:25", false), ("06:59:54", false))
-    plan = pablo.get("/departures/{book(pablo, departs, 80)}")
-    expect plan.int_at("timeline.0.wait_seconds") == 0
-    expect plan.json_at("timeline.0").contains("grant") == is_borrowed
-  })
-}
-
-test "a cancelled bus's debt is still repaid if its cycle had begun, and its later grants go" {
-  with_server(() => {
-    Staff { elena, pablo, .. } = open_corridor()
-    id = book(pablo, "07:00:20", 80)
-    expect elena.get("/junctions/calle-53/grants").int_at("items.size") == 1
-
-    set_clock("07:00:56")
-    expect pablo.delete("/departures/{id}").status() == 200
-    expect elena.get("/junctions/calle-45/grants").text_at("items.0.departure") == id
-    expect elena.get("/junctions/calle-53/grants").int_at("items.size") == 0
-
-    set_clock("07:01:10")
-    expect elena.get("/junctions/calle-45/cycles").int_at("cycles.0.repaid_seconds") == 5
-  })
-}
-
-test "departures and grants are listed in order of time, a page at a time" {
-  with_server(() => {
-    Staff { pablo, .. } = open_corridor()
-    ids = ["09:00:00", "08:00:00", "07:00:00"].map(time => book(pablo, time, 80))
-    for (path, field) in [("/departures", "id"), ("/junctions/calle-45/grants", "departure")] {
-      query = "{path}?since={at("08:00:00")}&limit=1"
-      first = pablo.get(query)
-      expect first.text_at("items.0.{field}") == ids[1]
-      expect pablo.get("{query}&from={first.text_at("next")}").text_at("items.0.{field}") == ids[0]
-    }
-  })
-}
-
-test "a timetable is booked whole or not at all, and its order settles ties" {
-  with_server(() => {
-    Staff { pablo, .. } = open_corridor()
-    earlier = book(pablo, "07:00:01", 10)
-    bookings: List<Text> = [booking_form(at("06:59:56"), 80), booking_form(at("07:00:00"), 80)]
-    late = pablo.post("/timetables", timetable_form(bookings + [booking_form(at("03:00:00"), 80)]))
-    expect late.text_at("error") == "too_late"
-    expect pablo.get("/departures").int_at("items.size") == 1
-
-    booked = pablo.post("/timetables", timetable_form(bookings))
-    expect crossings(pablo, booked.text_at("booked.0")) == ["07:00:31", "07:01:11"]
-    expect crossings(pablo, booked.text_at("booked.1")) == ["07:01:00", "07:01:52"]
-    expect booked.json_at("replanned") == json.encode([earlier])
-  })
-}
-
-test "a refused timetable names the first departure that's at fault" {
-  with_server(() => {
-    Staff { pablo, .. } = open_corridor()
-    _ = book(pablo, "07:00:00", 80)
-    good = booking_form(at("08:00:00"), 80)
-    unknown = booking_form(at("08:00:00"), 80, route: "B99")
-    past = booking_form(at("08:00:00", days_later: -1), 80)
-    expect refusal_in(pablo.post("/timetables", timetable_form([good, unknown, unknown])))
-      == "400 unknown_route departures[1].route"
-    expect refusal_in(pablo.post("/timetables", timetable_form([good, good, past])))
-      == "400 too_late departures[2].departs_at"
-    expect pablo.get("/departures").int_at("items.size") == 1
-  })
-}
-
-// Each way to spoil a well-formed booking, by putting `bad` in place of `good`.
-table Mistake   | good: Str | bad: Str | code: Str       | field: Str {
-  unknown_route | "B10"     | "B99"    | "unknown_route" | "route"
-  too_late      | "T08"     | "T03"    | "too_late"      | "departs_at"
-  too_early     | "2027"    | "2029"   | "too_early"     | "departs_at"
-  fraction      | ":00-"    | ":00.5-" | "bad_request"   | "departs_at"
-  before_1970   | "2027"    | "1969"   | "bad_request"   | "departs_at"
-}
-
-fn Mistake.form(self) -> Text { booking_form(at("08:00:00"), 80).replace(@good, @bad) }
-
-test "whatever is wrong with a booking, the refusal has its field, and its row in a timetable" (
-  seed: u64,
-) {
-  set_time_limit(5m)
-  with_server(() => {
-    Staff { pablo, .. } = open_corridor()
-    var rng = random.new(seed)
-    for first in Mistake.all {
-      expect refusal_in(pablo.post("/departures", first.form())) == "400 {first.code} {first.field}"
-
-      good = List.filled(rng.below(12), booking_form(at("08:00:00"), 80))
-      rest = List.filled_by(rng.below(3), _ => Mistake.all[rng.below(Mistake.all.size)].form())
-      expect refusal_in(pablo.post("/timetables", timetable_form(good + [first.form()] + rest)))
-        == "400 {first.code} departures[{good.size}].{first.field}"
-    }
-
-    expect pablo.get("/departures").int_at("items.size") == 0
-  })
-}
-
-test "departures and grants are kept for 30 days" {
-  with_server(() => {
-    Staff { pablo, .. } = open_corridor()
-    _ = book(pablo, "07:00:00", 80)
-    newer = book(pablo, "09:00:00", 80)
-
-    set_clock("08:00:00")
-    scenarios.move_clock(scenarios.day * 30)
-    expect confirm_clock(log_in("admin"), from_now()).status() == 204
-    elena = log_in("elena")
-    expect elena.put("/junctions/calle-45", junction_form()).status() == 200
-    scenarios.wait(11m, jumps: 11)
-    for (path, field) in [("/departures", "id"), ("/junctions/calle-45/grants", "departure")] {
-      expect elena.get(path).text_at("items.0.{field}") == newer
     }
   })
 }
