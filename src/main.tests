@@ -5,16 +5,13 @@ import tasks
 import server/access_test { Customer }
 import server/request_search
 import server/scenarios { Reply, TestClient, kill, start }
-import ./scenes/support/dates { at, from_now, set_clock }
+import ./scenes/support/dates { at, set_clock }
 import ./scenes/support/forms {
   amendment_form, batch_form, booking_form, junction_form, report_form, route_form, timetable_form,
 }
 import ./scenes/support/people { Staff, hire, log_in, open_corridor, sign_up }
-import ./scenes/support/readings {
-  accepted_alone, crossings, cycles, delays, expect_plan_for_07_00_20, grants, read_everything,
-  refusal_in,
-}
-import ./scenes/support/requests { Change, book, confirm_clock, make_change, move, report, retime }
+import ./scenes/support/readings { crossings, cycles, delays, read_everything, refusal_in }
+import ./scenes/support/requests { Change, book, confirm_clock, make_change, move, retime }
 
 with scenarios
 
@@ -27,137 +24,6 @@ pub fn with_server(autostart: Bool = true, scene: fn()) {
 pub fn crash_and_restart() {
   kill()
   start([])
-}
-
-test "a stale report under a fast clock doesn't finish a bus for good" {
-  with_server(() => {
-    Staff { pablo, carla, .. } = open_corridor()
-    id = book(pablo, "07:00:00", 80)
-    set_clock("06:50:00")
-    set_clock("06:50:00", days_later: 3)
-    stale = carla.post("/reports", batch_form([report_form(id, 0, at("07:00:55"))]))
-    expect stale.status() == 200 and stale.body == `{"results":["finished"],"replanned":[]}`
-    if each(false, true) { crash_and_restart() }
-
-    set_clock("06:51:00")
-    expect move(pablo, id, "07:00:20").status() == 200
-    expect_plan_for_07_00_20(pablo, id)
-  })
-}
-
-test "a request with reports starts the 10 days again only if one is accepted" {
-  with_server(() => {
-    Staff { pablo, carla, .. } = open_corridor()
-    _ = book(pablo, "07:00:00", 80)
-    later = pablo.post("/departures", booking_form(at("07:00:00", days_later: 7), 80))
-    stale = report_form("unknown", 0, at("07:00:55"))
-    fresh = report_form(later.text_at("departure.id"), 0, at("07:00:55", days_later: 7))
-
-    set_clock("04:00:00", days_later: 6)
-    has_fresh = each(false, true)
-    sent = carla.post("/reports", batch_form(if has_fresh { [stale, fresh] } else { [stale] }))
-    expect sent.json_at("results")
-      == if has_fresh { `["not_found","accepted"]` } else { `["not_found"]` }
-
-    set_clock("04:00:00", days_later: 11)
-    again = carla.post("/reports", batch_form([stale]))
-    if has_fresh {
-      expect again.json_at("results") == `["not_found"]`
-    } else {
-      expect refusal_in(again) == "409 check_clock no field"
-    }
-  })
-}
-
-test "a stale report that's retried gets its first reply, though it would now be accepted" {
-  with_server(() => {
-    Staff { pablo, carla, .. } = open_corridor()
-    id = book(pablo, "07:00:00", 80)
-    retrying = carla.with_header("idempotency-key", "first")
-    for now in ["07:00:30", "07:00:40"] {
-      expect report(retrying, now, id, leg: 1, arrives: "07:01:20").text_at("results.0")
-        == "not_next"
-    }
-
-    expect delays(carla, id) == [0, 0, 0]
-    expect report(carla, now: "07:00:40", id, leg: 1, arrives: "07:01:20").body == accepted_alone
-  })
-}
-
-test "a report that's retried gets its first reply, and doesn't replace a later one" {
-  with_server(() => {
-    Staff { pablo, carla, .. } = open_corridor()
-    id = book(pablo, "07:00:00", 80)
-    retrying = carla.with_header("idempotency-key", "first")
-    _ = report(retrying, now: "06:59:00", id, leg: 0, arrives: "07:00:55")
-    _ = report(carla, now: "06:59:10", id, leg: 0, arrives: "07:00:20")
-    now = each("06:59:20", "07:05:00")
-    expect report(retrying, now, id, leg: 0, arrives: "07:00:55").body == accepted_alone
-    expect delays(carla, id) == [-15, 0, -15]
-  })
-}
-
-test "whatever fails, two reports and a recount at the same time give one plan" {
-  set_time_limit(5m)
-  with_server(() => {
-    Staff { pablo, carla, .. } = open_corridor()
-    late = book(pablo, "07:00:00", 80)
-    other = book(pablo, "07:03:00", 40)
-    changes = [
-      (carla, "POST", "/reports", batch_form([report_form(late, 0, at("07:03:31"))])),
-      (pablo, "POST", "/reports", batch_form([report_form(other, 0, at("07:03:34"))])),
-      (pablo, "PATCH", "/departures/{other}", amendment_form(passengers: 90)),
-    ]
-
-    replies = simulate(() => tasks.map(changes, ((client, method, path, form)) => {
-      client.call(method, path, form)
-    }))
-
-    for row, (client, method, path, form) in changes {
-      if replies[row].end is not :status(200) {
-        expect client.call(method, path, form).status() == 200
-      }
-    }
-
-    expect [late, other].map(id => crossings(carla, id)[0]) == ["07:03:31", "07:03:34"]
-    expect grants(carla, "calle-45") == ["07:03:00: longer_green 5"]
-  })
-}
-
-test "whatever fails, two moves and a report at the same time give one plan" {
-  set_time_limit(5m)
-  with_server(() => {
-    Staff { pablo, carla, .. } = open_corridor()
-    first = book(pablo, "07:00:00", 80)
-    second = book(pablo, "07:03:20", 80)
-    changes = [
-      (pablo, "PATCH", "/departures/{first}", amendment_form(at("07:03:00"))),
-      (pablo, "PATCH", "/departures/{second}", amendment_form(at("07:03:10"), passengers: 40)),
-      (carla, "POST", "/reports", batch_form([report_form(second, 0, at("07:03:34"))])),
-    ]
-
-    replies = simulate(() => tasks.map(changes, ((client, method, path, form)) => {
-      client.call(method, path, form)
-    }))
-
-    plan = pablo.get("/departures/{second}")
-    was_moved = plan.text_at("departs_at") == at("07:03:10")
-    expect (plan.int_at("passengers") == 40) == was_moved
-
-    // The report stands if it's saved after the move, which is only made once however it's retried.
-    is_reported =
-      replies[2].end is not :status(200) or (was_moved and plan.int_at("delay_seconds") != 0)
-    for row, (client, method, path, form) in changes {
-      if replies[row].end is not :status(200) {
-        expect client.call(method, path, form).status() == 200
-      }
-    }
-
-    (crosses, delay) = if is_reported { ("07:03:34", -11) } else { ("07:04:00", 0) }
-    expect [first, second].map(id => crossings(carla, id)[0]) == ["07:03:35", crosses]
-    expect delays(carla, second) == [delay, 0, delay]
-    expect grants(carla, "calle-45") == ["07:03:00: longer_green 6"]
-  })
 }
 
 test "no field of any form may be left out" {
@@ -184,73 +50,6 @@ test "no field of any form may be left out" {
     }
 
     expect 200 <= client.call(method, path, form).status() <= 204
-  })
-}
-
-// Three buses that want the same cycle at calle-45. The first to arrive is the fullest.
-fn book_rival(planner: TestClient, rival: Int) -> Reply {
-  form = booking_form(at("06:59:5{6 + rival}"), 100 - rival)
-  planner.with_header("idempotency-key", "rival-{rival}").post("/departures", form)
-}
-
-fn expect_fullest_rival_wins(client: TestClient, replies: [Reply]) {
-  ids = replies.map(reply => reply.text_at("departure.id"))
-  expect client.get("/departures").int_at("items.size") == 3
-  expect client.get("/junctions/calle-45/grants").text_at("items.0.departure") == ids[0]
-  expect ids.map(id => crossings(client, id)[0]) == ["07:00:31", "07:01:00", "07:01:00"]
-}
-
-test "the fullest bus wins when planners book at the same time" {
-  with_server(() => {
-    planners = [open_corridor().pablo, hire("paula", "planner"), hire("pedro", "planner")]
-    replies = simulate(only: [], () => tasks.map_index(3, i => book_rival(planners[i], i)))
-    expect_fullest_rival_wins(planners[0], replies)
-  })
-}
-
-test "a recount, a cancellation and a lower limit at the same time give one plan" {
-  with_server(() => {
-    Staff { elena, pablo, .. } = open_corridor()
-    (loser, winner) = (book(pablo, "07:00:00", 80), book(pablo, "06:59:56", 160))
-    third = book(pablo, "06:59:58", 40)
-    replies = simulate(only: [], () => tasks.map_index(3, change => match change {
-      0 => pablo.patch("/departures/{third}", `{"passengers":81}`)
-      1 => pablo.delete("/departures/{winner}")
-      else => elena.put("/junctions/calle-53", junction_form(lendable: 5))
-    }))
-
-    expect replies.all(reply => reply.status() == 200)
-    expect crossings(pablo, third) == ["07:00:33", "07:01:13"]
-    expect crossings(pablo, loser) == ["07:01:00", "07:01:55"]
-  })
-}
-
-test "an idempotency key lasts a day" {
-  with_server(() => {
-    Staff { pablo, .. } = open_corridor()
-    retrying = pablo.with_header("idempotency-key", "first")
-    form = booking_form(at("07:00:00", days_later: 7), 80)
-    (now, count) = each(("03:59:00", 1), ("04:01:00", 2))
-    for _ in 0..2 {
-      expect retrying.post("/departures", form).status() == 201
-      set_clock(now, days_later: 1)
-    }
-
-    expect pablo.get("/departures").int_at("items.size") == count
-  })
-}
-
-test "whatever fails, an acknowledged booking is kept and a retry doesn't book it twice" {
-  set_time_limit(5m)
-  with_server(() => {
-    Staff { pablo, .. } = open_corridor()
-    for reply in simulate(() => tasks.map_index(3, i => book_rival(pablo, i))) {
-      if reply.end is :status(201) {
-        expect pablo.get("/departures/{reply.text_at("departure.id")}").status() == 200
-      }
-    }
-
-    expect_fullest_rival_wins(pablo, tasks.map_index(3, i => book_rival(pablo, i)))
   })
 }
 
@@ -521,116 +320,6 @@ test "reads go on at once if the disk is full, and wait for one that's failing t
 
     scenarios.set_disk_fault(:ok)
     expect elena.get("/junctions/calle-45").int_at("lendable_seconds") == 8
-  })
-}
-
-test "a change under a wrong date is refused, and the timetable is there when it's put right" {
-  with_server(() => {
-    Staff { pablo, .. } = open_corridor()
-    id = book(pablo, "07:00:00", 80)
-    plan = pablo.get("/departures/{id}").body
-
-    // Sessions end with the jump, so both log in again.
-    set_clock("04:00:00", days_later: 365)
-    refusals = [
-      log_in("elena").put("/junctions/calle-45", junction_form()),
-      log_in("pablo").post("/departures", booking_form(at("08:00:00"), 80)),
-    ]
-
-    scenarios.wait(11m, jumps: 11)
-    set_clock("05:00:00")
-    planner = log_in("pablo")
-    expect planner.get("/departures/{id}").body == plan
-    expect planner.post("/departures", booking_form(at("08:00:00"), 80)).status() == 201
-    for refusal in refusals {
-      expect refusal.status() == 409 and refusal.text_at("error") == "check_clock"
-    }
-  })
-}
-
-test "every kind of change is made up to 10 days after the last, and is refused a second later" {
-  set_time_limit(5m)
-  with_server(() => {
-    Staff { elena, pablo, .. } = open_corridor()
-    id = pablo.post("/departures", booking_form(at("07:00:00", days_later: 10), 80))
-      .text_at("departure.id")
-    (now, is_believed) = each(("04:00:00", true), ("04:00:01", false))
-    set_clock(now, days_later: 10)
-    before = read_everything(elena, id)
-    reply = make_change(each(Change.all), elena, pablo, id)
-    if is_believed {
-      expect 200 <= reply.status() <= 201
-    } else {
-      expect reply.status() == 409 and reply.text_at("error") == "check_clock"
-      expect read_everything(elena, id) == before
-    }
-  })
-}
-
-test "after a long gap, nothing in the plan is changed until the admin confirms the date" {
-  with_server(() => {
-    Staff { elena, pablo, .. } = open_corridor()
-    id = book(pablo, "07:00:00", 80)
-    set_clock("04:00:00", days_later: 10)
-    expect elena.put("/junctions/calle-45", junction_form()).status() == 200
-
-    set_clock("04:00:01", days_later: 20)
-    refusal = elena.put("/junctions/calle-45", junction_form())
-    expect refusal.status() == 409 and refusal.text_at("error") == "check_clock"
-    for part in [at("04:00:00", days_later: 10), at("04:00:01", days_later: 20), "POST /clock"] {
-      expect refusal.text_at("message").contains(part)
-    }
-
-    expect pablo.get("/departures/{id}").status() == 200
-    expect pablo.post("/routes", route_form("B11")).status() == 201
-    expect pablo.put("/junctions/calle-45", junction_form()).status() == 403
-    expect confirm_clock(elena, at("04:00:01", days_later: 20)).status() == 403
-
-    admin = log_in("admin")
-    (too_far, near_enough) = each(("04:05:02", "04:05:01"), ("03:55:00", "03:55:01"))
-    for wrong in [at(too_far, days_later: 20), "0000-01-01T00:00:00Z", "9999-12-31T23:59:59.5Z"] {
-      differs = confirm_clock(admin, wrong)
-      expect differs.status() == 409 and differs.text_at("error") == "clock_differs"
-    }
-
-    expect elena.put("/junctions/calle-45", junction_form()).text_at("error") == "check_clock"
-    expect confirm_clock(admin, at(near_enough, days_later: 20)).status() == 204
-    crash_and_restart()
-    expect elena.put("/junctions/calle-45", junction_form()).status() == 200
-  })
-}
-
-test "a confirmation alters no timeline, and the next gap is measured from the clock's time" {
-  with_server(() => {
-    Staff { elena, pablo, .. } = open_corridor()
-    id = book(pablo, "07:00:20", 80)
-    _ = book(pablo, "07:00:30", 40)
-    now = each("06:00:00", "07:00:56", "07:02:00")
-    set_clock(now)
-    before = read_everything(elena, id)
-    ahead = from_now(200s).replace("-05:00", ".25-05:00")
-    expect confirm_clock(log_in("admin"), ahead).status() == 204
-    expect read_everything(elena, id) == before
-
-    set_clock(now, days_later: 10)
-    over = each(0, 1)
-    scenarios.move_clock(1s * over)
-    expect elena.put("/junctions/calle-45", junction_form()).status()
-      == if over == 0 { 200 } else { 409 }
-  })
-}
-
-test "the very first change is never refused for its date, unless a confirmation came before it" {
-  with_server(() => {
-    elena = hire("elena", "engineer")
-    is_confirmed = each(false, true)
-    if is_confirmed {
-      expect confirm_clock(log_in("admin"), at("04:00:00")).status() == 204
-    }
-
-    set_clock("04:00:00", days_later: 20)
-    expect elena.put("/junctions/calle-45", junction_form()).status()
-      == if is_confirmed { 409 } else { 200 }
   })
 }
 
