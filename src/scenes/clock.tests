@@ -158,3 +158,16 @@ test "a request with reports starts the 10 days again only if one is accepted" {
     }
   })
 }
+
+test "the clock is checked after a change's fields, and before its route or its id" {
+  with_server(() => {
+    Staff { pablo, .. } = open_corridor()
+    set_clock("04:00:00", days_later: 11)
+    departs = at("07:00:00", days_later: 11)
+    expect refusal_in(pablo.post("/departures", booking_form(departs, 80, route: "B99")))
+      == "409 check_clock no field"
+    expect refusal_in(pablo.delete("/departures/unknown")) == "409 check_clock no field"
+    expect refusal_in(pablo.post("/departures", booking_form(departs, 1001)))
+      == "400 bad_request passengers"
+  })
+}

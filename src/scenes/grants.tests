@@ -1,11 +1,11 @@
 // Which bus gets a cycle, how that is repaid, and how both are shown.
 import json
-import server/scenarios
+import server/scenarios { TestClient }
 import ../main { with_server }
 import ./support/dates { at, clock_time, set_clock }
-import ./support/forms { booking_form }
+import ./support/forms { booking_form, route_form }
 import ./support/people { Staff, open_corridor }
-import ./support/readings { crossings }
+import ./support/readings { crossings, grants }
 import ./support/requests { book }
 
 with scenarios
@@ -98,20 +98,25 @@ test "a junction's cycles show the borrowed green and its repayment" {
   })
 }
 
+// How the grant at a departure's first junction is repaid: the seconds, and the start of each
+// cycle.
+fn repayments(client: TestClient, id: Str) -> Text {
+  (plan, path) = (client.get("/departures/{id}"), "timeline.0.grant.repayments")
+  shown = List.filled_by(plan.int_at("{path}.size"), row => {
+    starts = clock_time(plan.text_at("{path}.{row}.cycle_starts_at"))
+    "{plan.int_at("{path}.{row}.seconds")} at {starts}"
+  })
+
+  shown.join(", ")
+}
+
 test "a repayment is shown in the cycles that the fuller buses leave room in" {
   with_server(() => {
     Staff { pablo, .. } = open_corridor()
     (fuller, expected) =
       each(("07:00:52", "2 at 07:01:00, 4 at 07:02:00"), ("07:00:54", "6 at 07:02:00"))
     _ = book(pablo, fuller, 160)
-    plan = pablo.get("/departures/{book(pablo, "07:00:00", 80)}")
-    path = "timeline.0.grant.repayments"
-    shown = List.filled_by(plan.int_at("{path}.size"), i => {
-      starts = clock_time(plan.text_at("{path}.{i}.cycle_starts_at"))
-      "{plan.int_at("{path}.{i}.seconds")} at {starts}"
-    })
-
-    expect shown.join(", ") == expected
+    expect repayments(pablo, book(pablo, "07:00:00", 80)) == expected
   })
 }
 
@@ -139,5 +144,44 @@ test "a cancelled bus's debt is still repaid if its cycle had begun, and its lat
 
     set_clock("07:01:10")
     expect elena.get("/junctions/calle-45/cycles").int_at("cycles.0.repaid_seconds") == 5
+  })
+}
+
+test "a route may pass a junction twice, and its bus may then meet its own repayment" {
+  with_server(() => {
+    Staff { pablo, .. } = open_corridor()
+    travel = each(120, 50)
+    route = route_form("B11", [("calle-45", 35), ("calle-45", travel)])
+    expect pablo.post("/routes", route).status() == 201
+
+    booked = pablo.post("/departures", booking_form(at("07:00:00"), 80, route: "B11"))
+    id = booked.text_at("departure.id")
+    if travel == 120 {
+      expect crossings(pablo, id) == ["07:00:35", "07:02:35"]
+      expect grants(pablo, "calle-45") == ["07:00:00: longer_green 6", "07:02:00: longer_green 6"]
+    } else {
+      expect crossings(pablo, id) == ["07:00:35", "07:02:00"]
+      expect grants(pablo, "calle-45") == ["07:00:00: longer_green 6"]
+      expect booked.int_at("departure.timeline.1.wait_seconds") == 35
+      expect not booked.json_at("departure.timeline.1").contains("grant")
+    }
+  })
+}
+
+test "a repayment gives way to a fuller bus until the cycle that lends has begun" {
+  with_server(() => {
+    Staff { pablo, .. } = open_corridor()
+    emptier = book(pablo, "07:00:00", 80)
+    has_begun = each(false, true)
+    set_clock(if has_begun { "07:00:01" } else { "06:59:59" })
+    fuller = book(pablo, "07:00:50", 250)
+    if has_begun {
+      expect repayments(pablo, emptier) == "6 at 07:01:00"
+      expect crossings(pablo, fuller) == ["07:02:00", "07:02:52"]
+      expect grants(pablo, "calle-53") == ["07:02:00: earlier_green 8"]
+    } else {
+      expect repayments(pablo, emptier) == "4 at 07:01:00, 2 at 07:02:00"
+      expect crossings(pablo, fuller) == ["07:01:25", "07:02:05"]
+    }
   })
 }

@@ -77,24 +77,32 @@ OlderState is saved_state.Stored {
   fn rules(_before: OlderState, _after: OlderState, edit _tx: saved_state.Tx) {}
 }
 
-fn save_junction_with_no_clearance() {
-  var junction = minute_junction
-  junction.corridor = Phase { green: 33, walk: 20, clearance: 0 }
+fn save_as_older_release(junctions: [(Text, Junction)]) {
   older = saved_state.Database<OlderState>.new()
   with saved_state.Store = older.open_in("data") {
-    older.upkeep().run(() => {
-      older.change(rules.no_caller(), (state, _) => state.junctions.put("calle-45", junction))
-    })
+    older.upkeep().run(() => older.change(rules.no_caller(), (state, _) => {
+      for (name, junction) in junctions { state.junctions.put(name, junction) }
+    }))
   }
+}
+
+// Starts the server on data that has these junctions, each with its name.
+fn start_with_saved(junctions: [(Text, Junction)]) {
+  scenarios.main_host().run_function(() => {
+    save_as_older_release(junctions) catch _ { panic("they couldn't be saved") }
+  })
+
+  start([])
+}
+
+const with_no_clearance = Junction {
+  ..minute_junction,
+  corridor: Phase { green: 33, walk: 20, clearance: 0 },
 }
 
 test "a junction that was saved with no clearance runs as it did, until it's retimed" {
   with_server(autostart: false, () => {
-    scenarios.main_host().run_function(() => {
-      save_junction_with_no_clearance() catch _ { panic("it couldn't be saved") }
-    })
-
-    start([])
+    start_with_saved([("calle-45", with_no_clearance)])
     (elena, pablo) = (hire("elena", "engineer"), hire("pablo", "planner"))
     expect elena.put("/junctions/calle-53", junction_form()).status() == 200
     expect pablo.post("/routes", route_form()).status() == 201
@@ -107,5 +115,32 @@ test "a junction that was saved with no clearance runs as it did, until it's ret
       "07:02:00: corridor 07:02:00 for 33, cross 07:02:33 for 24",
       "07:03:00: corridor 07:03:00 for 30, cross 07:03:33 for 24",
     ]
+  })
+}
+
+test "a junction that was saved with no clearance needs one even to stop lending" {
+  with_server(autostart: false, () => {
+    start_with_saved([("calle-45", with_no_clearance)])
+    elena = hire("elena", "engineer")
+    before = elena.get("/junctions/calle-45")
+    starts = before.text_at("cycle_starts_at")
+    stopped = junction_form(starts, corridor_green: 33, corridor_clearance: 0, lendable: 0)
+    expect refusal_in(elena.put("/junctions/calle-45", stopped))
+      == "400 bad_request corridor.clearance"
+    expect elena.get("/junctions/calle-45").body == before.body
+  })
+}
+
+test "with 2,000 junctions, another is refused, and one that's there may still be changed" {
+  with_server(autostart: false, () => {
+    start_with_saved(List.filled_by(1998, number => ("carrera-{number}", minute_junction)))
+    Staff { elena, .. } = open_corridor()
+    expect refusal_in(elena.put("/junctions/calle-57", junction_form()))
+      == "409 over_quota no field"
+    for part in ["", "/cycles", "/grants"] {
+      expect elena.get("/junctions/calle-57{part}").status() == 404
+    }
+
+    expect elena.put("/junctions/calle-45", junction_form(lendable: 0)).status() == 200
   })
 }

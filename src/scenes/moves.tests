@@ -185,3 +185,18 @@ test "a bus keeps its report through a recount, the time that it has, and a refu
     expect read_everything(pablo, id) == before
   })
 }
+
+test "a bus that has departed may be recounted, unless the time that it had is sent too" {
+  with_server(() => {
+    Staff { pablo, .. } = open_corridor()
+    id = book(pablo, "07:00:00", 80)
+    set_clock("07:00:01")
+    refused = pablo.patch("/departures/{id}", amendment_form(at("07:00:00"), passengers: 90))
+    expect refusal_in(refused) == "400 too_late departs_at"
+    expect pablo.get("/departures/{id}").int_at("passengers") == 80
+
+    recounted = pablo.patch("/departures/{id}", amendment_form(passengers: 90))
+    expect recounted.status() == 200 and recounted.int_at("departure.passengers") == 90
+    expect crossings(pablo, id) == ["07:00:35", "07:01:15"]
+  })
+}

@@ -220,3 +220,18 @@ test "an odd but well-formed report is only stale, and alters nothing" {
     expect carla.get("/departures/{id}").body == before
   })
 }
+
+test "a request's reports may take 1 MiB between them" {
+  with_server(() => {
+    Staff { pablo, carla, .. } = open_corridor()
+    id = book(pablo, "07:00:00", 80)
+    letters = each(1_000_000, 1_100_000)
+    reports = [id, "x".repeat(letters)].map(departure => report_form(departure, 0, at("07:00:55")))
+    reply = carla.post("/reports", batch_form(reports))
+    if letters == 1_000_000 {
+      expect reply.json_at("results") == `["accepted","not_found"]`
+    } else {
+      expect reply.status() == 413 and crossings(carla, id)[0] == "07:00:35"
+    }
+  })
+}

@@ -5,7 +5,7 @@ import ../main { crash_and_restart, with_server }
 import ./support/dates { at, set_clock }
 import ./support/forms { booking_form, junction_form, route_form }
 import ./support/people { Staff, hire, open_corridor }
-import ./support/readings { crossings, cycles }
+import ./support/readings { crossings, cycles, refusal_in }
 import ./support/requests { book, retime }
 
 with scenarios
@@ -290,5 +290,27 @@ test "cycles are listed from any time in a changeover, with the grants that come
     expect shown.int_at("cycles.size") == count
     expect shown.text_at("cycles.{count - 1}.starts_at") == at("07:01:59")
     expect shown.int_at("cycles.{count - 1}.lent_seconds") == 1
+  })
+}
+
+test "a junction that's repaying may have its cycles' start moved, but only by whole cycles" {
+  with_server(() => {
+    Staff { elena, pablo, .. } = open_corridor()
+    _ = book(pablo, "07:00:00", 80)
+    moved = retime(elena, now: "07:00:01", starts: "08:00:00")
+    expect moved.status() == 200 and moved.json_at("junction.takes_effect_at") == "null"
+    expect moved.json_at("replanned") == "[]"
+    expect refusal_in(retime(elena, now: "07:00:01", starts: "08:00:01"))
+      == "409 still_repaying no field"
+  })
+}
+
+test "moving the cycles' start by whole cycles leaves a hold as it is" {
+  with_server(() => {
+    Staff { elena, .. } = open_corridor()
+    schedule_a_hold(elena)
+    moved = retime(elena, now: "07:01:10", starts: "08:01:39")
+    expect moved.status() == 200 and moved.text_at("junction.takes_effect_at") == at("07:01:39")
+    expect cycles(elena, 1) == ["07:01:39: corridor 07:01:00 for 69, cross 07:02:12 for 24"]
   })
 }
