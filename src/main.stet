@@ -15,11 +15,12 @@ import ./api/accounts
 import ./api/clock_check
 import ./api/departures
 import ./api/junctions
-import ./api/present
+import ./api/queue
 import ./api/reports
 import ./api/routes
 import ./api/signal_plans
 import ./api/staff
+import ./api/unsaved
 import ./state { admin_role, database }
 import ./history
 
@@ -35,7 +36,7 @@ fn add_routes(edit router: http.Router<Text>) {
   router.background(
     () => jobs.every(database, "sweep", 10m, (state, _) => history.sweep(edit state))
   )
-  router.background(present.settle_doubts)
+  router.background(unsaved.settle_doubts)
   router.health("/healthz", () => true)
 }
 
@@ -54,8 +55,8 @@ fn main() {
   // Check the settings first, since opening the data may upgrade it, and that can't be undone.
   http_config.validate(host)
   with saved_state.Store = database.open(),
-      present.Changes = present.Unsaved(),
-      present.Queue = semaphore.Semaphore.new(1) {
+      unsaved.Changes = unsaved.Unsaved(),
+      queue.Front = semaphore.Semaphore.new(1) {
     members.add_admin_from_env("ADMIN_NAME", "ADMIN_PASSWORD", database, admin_role)
     cores.each(config.core_count(port), _ => {
       http.serve(

@@ -3,6 +3,7 @@ import cores
 import sim
 import server/http { Anyone, NoLimit }
 import server/members
+import server/saved_state
 import server/scenarios { anonymous, wait }
 import server/verbs { Verbs }
 
@@ -13,7 +14,7 @@ fn hand_over(_: Anyone<NoLimit>) {
 }
 
 fn stop(_: Anyone<NoLimit>) {
-  _under_way = Change { number: Changes.begin(0) }
+  _under_way = Change.begin(0)
   panic("it's over its limit")
 }
 
