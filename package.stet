@@ -7,9 +7,9 @@ limits src/main.stet
   // `including` lets an operator link a subfolder to another disk, which they name in MORE_DATA.
   may edit ($DATA or data) including $MORE_DATA
   nobody may use saved_state.Tx.skip_proof
-  // A read of the plan waits for the changes that are being saved, so both go through `present`.
-  only src/api/present, src/api/clock_check may use src/state.State.advance_to
-  only src/api/present, src/api/queue, src/api/routes may use saved_state.Database.state
+  // A read of the plan waits for the changes that are being saved, so both go through `stored_plan`.
+  only src/api/stored_plan, src/api/clock_check may use src/state.State.advance_to
+  only src/api/stored_plan, src/api/queue, src/api/routes may use saved_state.Database.state
   // An admin always remains, so an account only ends where that's checked.
   only src/api/accounts may use members.remove_account
   nobody may use members.delete_account, members.disable, members.set_role

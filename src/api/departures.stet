@@ -10,7 +10,7 @@ import ../schedule
 import ../state { State }
 import ../timetable { Booking, Departure, Name, Passengers }
 import ./paging { Page, WantedSince }
-import ./present
+import ./stored_plan
 import ./quotas { max_departures }
 import ./timeline { Plan, Summary }
 import ./times
@@ -52,7 +52,7 @@ fn replan_for(edit state: State, id: Str) -> Outcome {
 }
 
 fn book(caller: SignedIn<Text>, request: Request, form: BookingForm) -> Response {
-  present.change_timetable(request, caller, books: 1, (state, tx) => {
+  stored_plan.change_timetable(request, caller, books: 1, (state, tx) => {
     id = add(edit state, edit tx, form)
     quotas.check_timetable(state)
     http.json_of(201, replan_for(edit state, id))
@@ -79,7 +79,7 @@ fn add_all(edit state: State, edit tx: Tx, forms: [BookingForm]) -> List<Text> {
 
 // Books all of a timetable or none of it, and plans only once.
 fn book_all(caller: SignedIn<Text>, request: Request, form: TimetableForm) -> Response {
-  present.change_timetable(request, caller, books: form.departures.size, (state, tx) => {
+  stored_plan.change_timetable(request, caller, books: form.departures.size, (state, tx) => {
     booked = add_all(edit state, edit tx, form.departures)
     quotas.check_timetable(state)
     new = Set.of(booked)
@@ -89,7 +89,7 @@ fn book_all(caller: SignedIn<Text>, request: Request, form: TimetableForm) -> Re
 }
 
 fn list(caller: SignedIn<Text>, request: Request, wanted: WantedSince) -> Page<Summary> {
-  present.read(request, caller, (state, _) => {
+  stored_plan.read(request, caller, (state, _) => {
     rows = state.departures.all_by(it => it.departs).from(wanted.earliest())
     page = rows.page(wanted.from, wanted.limit, (id, departure) => Summary(state, id, departure))
     Page { items: page.items, next: page.next }
@@ -97,7 +97,7 @@ fn list(caller: SignedIn<Text>, request: Request, wanted: WantedSince) -> Page<S
 }
 
 fn show(caller: SignedIn<Text>, request: Request, id: Str) -> Plan {
-  present.read(request, caller, (state, _) => {
+  stored_plan.read(request, caller, (state, _) => {
     Plan(state, id, error.found(state.departures.get(id)))
   })
 }
@@ -150,7 +150,7 @@ fn amend(caller: SignedIn<Text>, request: Request, id: Str, form: Amendment) -> 
     _ = error.check_field("passengers", form.passengers, "is needed, unless departs_at is sent")
   }
 
-  present.change_timetable(request, caller, (state, _) => {
+  stored_plan.change_timetable(request, caller, (state, _) => {
     check_unfinished(state, id)
     apply(edit state, id, form)
     http.json_of(200, replan_for(edit state, id))
@@ -160,7 +160,7 @@ fn amend(caller: SignedIn<Text>, request: Request, id: Str, form: Amendment) -> 
 data Cancelled is Json { replanned: List<Text> }
 
 fn cancel(caller: SignedIn<Text>, request: Request, id: Str) -> Response {
-  present.change_timetable(request, caller, (state, _) => {
+  stored_plan.change_timetable(request, caller, (state, _) => {
     check_unfinished(state, id)
     state.departures.remove(id)
     http.json_of(200, Cancelled { replanned: schedule.replan(edit state) })

@@ -10,7 +10,7 @@ import ../junction {
 import ../schedule
 import ../timetable { Name }
 import ./paging { Page, Wanted }
-import ./present
+import ./stored_plan
 import ./times
 import ./quotas
 
@@ -75,7 +75,7 @@ fn view(name: Str, junction: Junction, now: Time) -> JunctionView {
 }
 
 fn list(caller: SignedIn<Text>, request: Request, wanted: Wanted) -> Page<JunctionView> {
-  present.read(request, caller, (state, now) => {
+  stored_plan.read(request, caller, (state, now) => {
     page =
       state.junctions.all().page(wanted.from, wanted.limit, (name, row) => view(name, row, now))
     Page { items: page.items, next: page.next }
@@ -83,7 +83,7 @@ fn list(caller: SignedIn<Text>, request: Request, wanted: Wanted) -> Page<Juncti
 }
 
 fn show(caller: SignedIn<Text>, request: Request, name: Name) -> JunctionView {
-  present.read(request, caller, (state, now) => {
+  stored_plan.read(request, caller, (state, now) => {
     view(name, error.found(state.junctions.get(name)), now)
   })
 }
@@ -98,7 +98,7 @@ fn refusal(hold: StillHolding) -> error.Error {
 }
 
 fn set(caller: SignedIn<Text>, request: Request, name: Name, form: JunctionForm) -> Response {
-  present.change_junction(request, caller, (state, _) => {
+  stored_plan.change_junction(request, caller, (state, _) => {
     wanted = form.junction()
 
     // A debt is repaid under the timing that it was made for. Lending can be stopped at any time.

@@ -5,7 +5,7 @@ import server/http { Request, Response, SignedIn }
 import server/verbs { Verbs }
 import ../report { Report, Verdict }
 import ../schedule
-import ./present
+import ./stored_plan
 import ./quotas
 
 pub fn add_routes(edit router: http.Router<Text>) {
@@ -30,7 +30,7 @@ data Outcome is Json { results: List<Verdict>, replanned: List<Text> }
 
 fn send(caller: SignedIn<Text>, request: Request, batch: BatchForm) -> Response {
   reports = batch.reports.map(form => form.report())
-  present.change_arrivals(request, caller, (state, _) => {
+  stored_plan.change_arrivals(request, caller, (state, _) => {
     results = report.enter_all(edit state, reports)
     var reported = Set<Text>()
     for row, verdict in results {

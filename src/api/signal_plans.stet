@@ -8,7 +8,7 @@ import ../junction { Time }
 import ../signal { ShownCycle }
 import ../timetable { Name }
 import ./paging { Page, PageSize, WantedSince }
-import ./present
+import ./stored_plan
 import ./timeline { GrantView }
 import ./times { in_bogota }
 
@@ -51,7 +51,7 @@ fn list_cycles(
   name: Name,
   wanted: WantedCycles,
 ) -> Cycles {
-  present.read(request, caller, (state, now) => {
+  stored_plan.read(request, caller, (state, now) => {
     junction = error.found(state.junctions.get(name))
     from = if wanted.at is some(at) { times.upcoming("at", at, now) } else { now }
     in_effect = junction.changeover_at(from)?.takes_effect else from
@@ -75,7 +75,7 @@ fn list_grants(
   name: Name,
   wanted: WantedSince,
 ) -> Page<GrantView> {
-  present.read(request, caller, (state, _) => {
+  stored_plan.read(request, caller, (state, _) => {
     if not state.junctions.has(name) { fail error.not_found() }
 
     rows = state.grants.all().under(name).from((name, wanted.earliest()))
