@@ -3,8 +3,9 @@
 import error
 import semaphore
 import tasks
-import ../state { database, State }
+import ../state { database }
 import ../timetable { max_legs }
+import ./quotas
 import ./unsaved { Change, Changes, room_freed }
 
 // It has one permit, for the change that's first in the queue.
@@ -15,17 +16,12 @@ pub locked port Front = semaphore.Semaphore
 const max_changes_together = 64
 const max_crossings_together = 100_000
 
-fn crossings_ahead(state: State) -> Int {
-  unfinished = state.departures.all_by(it => it.finishes).after(state.now)
-  unfinished.map(row => row.value().crossings.size).sum()
-}
-
 fn has_room(most_new_crossings: Int) -> Bool {
   others = Changes.crossings_being_added()
   if others.is_empty() { return true }
 
   together = others.size + 1
-  crossings = crossings_ahead(database.state()) + others.sum() + most_new_crossings
+  crossings = quotas.booked_ahead(database.state()).crossings + others.sum() + most_new_crossings
   together <= max_changes_together and together * crossings <= max_crossings_together
 }
 

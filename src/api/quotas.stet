@@ -18,10 +18,28 @@ pub fn check_network(state: State) {
   if state.routes.size() > max_routes { fail over("there are too many routes") }
 }
 
+pub data Load { departures: Int = 0, crossings: Int = 0 }
+
+// What each change has to plan again: the unfinished departures, and all of their crossings.
+pub fn booked_ahead(state: State) -> Load {
+  var load = Load {}
+  for row in state.departures.all_by(it => it.finishes).after(state.now) {
+    departure = row.value()
+    is_planned = not departure.crossings.is_empty()
+    load.departures += 1
+    load.crossings += if is_planned {
+      departure.crossings.size
+    } else {
+      state.route_of(departure.booking).legs.size
+    }
+  }
+
+  load
+}
+
 pub fn check_timetable(state: State) {
-  unfinished = state.departures.all_by(it => it.finishes).after(state.now).values()
-  crossings = unfinished.sum(departure => state.route_of(departure.booking).legs.size)
-  if unfinished.size > max_departures or crossings > max_crossings {
+  load = booked_ahead(state)
+  if load.departures > max_departures or load.crossings > max_crossings {
     fail over("too much is booked ahead")
   }
 }
