@@ -3,7 +3,6 @@ import error
 import json { Json }
 import time { Timestamp }
 import server/http { Request, Response, SignedIn }
-import server/saved_state { Tx }
 import server/verbs { Verbs }
 import ../guarantees { can_be_planned }
 import ../schedule
@@ -28,19 +27,17 @@ pub fn add_routes(edit router: http.Router<Text>) {
 
 data BookingForm is Json { route: Name, departs_at: Timestamp, passengers: Passengers }
 
-// Adds a departure that has yet to be planned, and returns its id. A refusal puts `path`, which
-// says where the form is in the request, before the name of its field.
-fn add(edit state: State, edit tx: Tx, form: BookingForm, path: Str = "") -> Text {
+// Adds a departure that has yet to be planned. A refusal puts `path`, which says where the form is
+// in the request, before the name of its field.
+fn add(edit state: State, id: Str, form: BookingForm, path: Str = "") {
   if not state.routes.has(form.route) {
     unknown = error.bad_request("that route hasn't been entered", code: "unknown_route")
     fail error.with_field(unknown, "{path}route")
   }
 
   departs = times.upcoming("{path}departs_at", form.departs_at, state.now)
-  id = tx.new_id()
   booking = Booking { route: form.route, departs, passengers: form.passengers }
   state.departures.insert(id, Departure { booking, crossings: [] })
-  id
 }
 
 data Outcome is Json { departure: Plan, replanned: List<Text> }
@@ -52,10 +49,10 @@ fn replan_for(edit state: State, id: Str) -> Outcome {
 }
 
 fn book(caller: SignedIn<Text>, request: Request, form: BookingForm) -> Response {
-  stored_plan.change_timetable(request, caller, books: 1, (state, tx) => {
-    id = add(edit state, edit tx, form)
+  stored_plan.book(request, caller, count: 1, (state, ids) => {
+    add(edit state, ids[0], form)
     quotas.check_timetable(state)
-    http.json_of(201, replan_for(edit state, id))
+    http.json_of(201, replan_for(edit state, ids[0]))
   })
 }
 
@@ -66,21 +63,21 @@ data TimetableForm is Json { departures: BookingForms }
 // `booked` has the new ids, in the order of the form.
 data Booked is Json { booked: List<Text>, replanned: List<Text> }
 
-fn add_all(edit state: State, edit tx: Tx, forms: [BookingForm]) -> List<Text> {
-  List.filled_by(forms.size, row => {
+fn add_all(edit state: State, ids: [Text], forms: [BookingForm]) {
+  for row, form in forms {
     invariant if can_be_planned(old state) { can_be_planned(state) }
     invariant every id: Text {
       if (old state).departures.row(id) is some(booked) { state.departures.row(id) == booked }
     }
 
-    add(edit state, edit tx, forms[row], path: "departures[{row}].")
-  })
+    add(edit state, ids[row], form, path: "departures[{row}].")
+  }
 }
 
 // Books all of a timetable or none of it, and plans only once.
 fn book_all(caller: SignedIn<Text>, request: Request, form: TimetableForm) -> Response {
-  stored_plan.change_timetable(request, caller, books: form.departures.size, (state, tx) => {
-    booked = add_all(edit state, edit tx, form.departures)
+  stored_plan.book(request, caller, count: form.departures.size, (state, booked) => {
+    add_all(edit state, booked, form.departures)
     quotas.check_timetable(state)
     new = Set.of(booked)
     replanned = schedule.replan(edit state).filter(id => not new.has(id))
@@ -150,7 +147,7 @@ fn amend(caller: SignedIn<Text>, request: Request, id: Str, form: Amendment) -> 
     _ = error.check_field("passengers", form.passengers, "is needed, unless departs_at is sent")
   }
 
-  stored_plan.change_timetable(request, caller, (state, _) => {
+  stored_plan.change_departure(request, caller, state => {
     check_unfinished(state, id)
     apply(edit state, id, form)
     http.json_of(200, replan_for(edit state, id))
@@ -160,7 +157,7 @@ fn amend(caller: SignedIn<Text>, request: Request, id: Str, form: Amendment) -> 
 data Cancelled is Json { replanned: List<Text> }
 
 fn cancel(caller: SignedIn<Text>, request: Request, id: Str) -> Response {
-  stored_plan.change_timetable(request, caller, (state, _) => {
+  stored_plan.change_departure(request, caller, state => {
     check_unfinished(state, id)
     state.departures.remove(id)
     http.json_of(200, Cancelled { replanned: schedule.replan(edit state) })

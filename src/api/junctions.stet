@@ -98,7 +98,7 @@ fn refusal(hold: StillHolding) -> error.Error {
 }
 
 fn set(caller: SignedIn<Text>, request: Request, name: Name, form: JunctionForm) -> Response {
-  stored_plan.change_junction(request, caller, (state, _) => {
+  stored_plan.change_junction(request, caller, state => {
     wanted = form.junction()
 
     // A debt is repaid under the timing that it was made for. Lending can be stopped at any time.

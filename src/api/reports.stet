@@ -30,7 +30,7 @@ data Outcome is Json { results: List<Verdict>, replanned: List<Text> }
 
 fn send(caller: SignedIn<Text>, request: Request, batch: BatchForm) -> Response {
   reports = batch.reports.map(form => form.report())
-  stored_plan.change_arrivals(request, caller, (state, _) => {
+  stored_plan.change_arrivals(request, caller, state => {
     results = report.enter_all(edit state, reports)
     var reported = Set<Text>()
     for row, verdict in results {
@@ -38,10 +38,10 @@ fn send(caller: SignedIn<Text>, request: Request, batch: BatchForm) -> Response 
     }
 
     if reported.is_empty() {
-      return (http.json_of(200, Outcome { results, replanned: [] }), false)
+      return :all_stale(http.json_of(200, Outcome { results, replanned: [] }))
     }
 
     replanned = schedule.replan(edit state).filter(id => not reported.has(id))
-    (http.json_of(200, Outcome { results, replanned }), true)
+    :accepted(http.json_of(200, Outcome { results, replanned }))
   })
 }

@@ -13,10 +13,13 @@ import ./clock_check
 import ./queue
 import ./unsaved
 
-type Edit = saved_state.Edit<State, Response>
-
-inline fn save(request: Request, caller: SignedIn<Text>, books: Size, make: Edit) -> Response {
-  under_way = queue.take_turn(new_departures: books)
+inline fn save(
+  request: Request,
+  caller: SignedIn<Text>,
+  new_departures: Size,
+  make: saved_state.Edit<State, Response>,
+) -> Response {
+  under_way = queue.take_turn(new_departures)
   response = database.write(request, caller, make) catch e {
     if e.had_no_effect() { under_way.end() }
     fail e
@@ -33,40 +36,66 @@ fn start(edit state: State, tx: Tx, action: Action) {
   state.advance_to(tx.now)
 }
 
-// There's one of these for each action, since a rule's proof can't see what a closure captures.
-pub inline fn change_junction(request: Request, caller: SignedIn<Text>, make: Edit) -> Response {
-  save(request, caller, books: 0, (state, tx) => {
-    start(edit state, tx, :set_junctions)
-    make(edit state, edit tx)
-  })
-}
+// A route's part of a change. It isn't given the Tx, so only `book` can supply a departure's id.
+type Edit<R> = pure fn(edit State) -> R fails error.Error
 
-// `books` is how many departures `make` adds.
-pub inline fn change_timetable(
+// There's one of these for each action, since a rule's proof can't see what a closure captures.
+pub inline fn change_junction(
   request: Request,
   caller: SignedIn<Text>,
-  books: Size = 0,
-  make: Edit,
+  make: Edit<Response>,
 ) -> Response {
-  save(request, caller, books, (state, tx) => {
-    start(edit state, tx, :set_timetable)
-    make(edit state, edit tx)
+  save(request, caller, new_departures: 0, (state, tx) => {
+    start(edit state, tx, :set_junctions)
+    make(edit state)
   })
 }
 
-// `make` also says whether it accepted a report. If it didn't, not even the time is saved. That
-// isn't left to `tx.rollback`, which would have a retry judged again, when it might be accepted.
+// Changes or cancels a departure that's already booked.
+pub inline fn change_departure(
+  request: Request,
+  caller: SignedIn<Text>,
+  make: Edit<Response>,
+) -> Response {
+  save(request, caller, new_departures: 0, (state, tx) => {
+    start(edit state, tx, :set_timetable)
+    make(edit state)
+  })
+}
+
+// Gives `make` an id for each of `count` new departures, which the queue has made room for.
+pub inline fn book(
+  request: Request,
+  caller: SignedIn<Text>,
+  count: Size,
+  make: pure fn(edit State, List<Text>) -> Response fails error.Error,
+) -> Response {
+  save(request, caller, new_departures: count, (state, tx) => {
+    start(edit state, tx, :set_timetable)
+    make(edit state, List.filled_by(count, _ => tx.new_id()))
+  })
+}
+
+// The reply to a request's reports, by whether any of them was accepted.
+pub type Judged = accepted(Response) | all_stale(Response)
+
+// If the reports are all stale, not even the time is saved. That isn't left to `tx.rollback`, which
+// would have a retry judged again, when it might be accepted.
 pub inline fn change_arrivals(
   request: Request,
   caller: SignedIn<Text>,
-  make: saved_state.Edit<State, (Response, Bool)>,
+  judge: Edit<Judged>,
 ) -> Response {
-  save(request, caller, books: 0, (state, tx) => {
+  save(request, caller, new_departures: 0, (state, tx) => {
     unchanged = copy state
     start(edit state, tx, :set_arrivals)
-    (response, is_accepted) = make(edit state, edit tx)
-    if not is_accepted { state = unchanged }
-    response
+    match judge(edit state) {
+      :accepted(response) => response
+      :all_stale(response) => {
+        state = unchanged
+        response
+      }
+    }
   })
 }
 
