@@ -122,13 +122,12 @@ test "only a controller or a planner reports a bus" {
 }
 
 test "only a bus's next leg is given an arrival" {
-  mistake = each(0..4)
+  mistake = each(0..3)
   broken = broken_rule(after_a_report(), "pablo", state => {
     _ = state.departures.update("bus", bus => match mistake {
       0 => bus.travel_times = [34, 50]
       1 => bus.travel_times = [35, 50, 30]
-      2 => bus.travel_times = []
-      else => bus.booking.route = "B11"
+      else => bus.travel_times = []
     })
   })
 
@@ -163,19 +162,39 @@ test "a move keeps the past and drops any report" {
   }
 }
 
-test "a bus that isn't moved keeps its report, and one that is keeps its route" {
-  var before = after_a_crossing()
+// It's second 100, and the bus has yet to depart, but its first leg has been reported.
+fn before_departing() -> State {
+  var state = after_a_crossing()
   booking = Booking { route: "B10", departs: 115, passengers: 80 }
-  before.departures.put("bus", Departure { booking, crossings: [150], travel_times: [35] })
-  (changed, rule) = each(
-    (Booking { ..booking, passengers: 90 }, "only a bus's next leg is given an arrival"),
-    (
-      Booking { ..booking, route: "B11", departs: 110 },
-      "a move keeps the past and drops any report",
-    ),
-  )
-  unreported = Departure { booking: changed, crossings: [150] }
-  expect broken_rule(before, "pablo", state => state.departures.put("bus", unreported)) == rule
+  state.departures.put("bus", Departure { booking, crossings: [150], travel_times: [35] })
+  state
+}
+
+test "a bus that isn't moved keeps its report" {
+  broken = broken_rule(before_departing(), "pablo", state => {
+    _ = state.departures.update("bus", bus => {
+      bus.booking.passengers = 90
+      bus.travel_times = []
+    })
+  })
+
+  expect broken == "only a bus's next leg is given an arrival"
+}
+
+test "a departure keeps its route, whether or not it's moved" {
+  is_moved = each(false, true)
+  before = if is_moved { before_departing() } else { after_a_report() }
+  broken = broken_rule(before, "pablo", state => {
+    _ = state.departures.update("bus", bus => {
+      bus.booking.route = "B11"
+      if is_moved {
+        bus.booking.departs = 110
+        bus.travel_times = []
+      }
+    })
+  })
+
+  expect broken == "a departure keeps its route"
 }
 
 const ten_days = 864_000

@@ -8,6 +8,14 @@ inline fn check_timetable(before: State, after: State, edit tx: Tx) {
   kept_routes_stay = tx.keeps_rule("a route is never edited", routes_stay)
   proved require kept_routes_stay
 
+  on_route = after.departures.all_changes(before.departures, (_, was, becomes) => {
+    (some(earlier), some(later)) = (was, becomes) else return true
+    later.booking.route == earlier.booking.route
+  })
+
+  kept_on_route = tx.keeps_rule("a departure keeps its route", on_route)
+  proved require kept_on_route
+
   present = after.time_at(tx.now)
   crossings_stay = after.departures.all_changes(before.departures, (_, was, becomes) => {
     (some(earlier), some(later)) = (was, becomes) else return true
@@ -34,7 +42,6 @@ inline fn check_timetable(before: State, after: State, edit tx: Tx) {
     later.booking.departs == earlier.booking.departs
       or (later.booking.departs > present
         and earlier.crossings_made(present).is_empty()
-        and later.booking.route == earlier.booking.route
         and later.travel_times.is_empty())
   })
 
@@ -42,9 +49,8 @@ inline fn check_timetable(before: State, after: State, edit tx: Tx) {
   proved require kept_moved_ahead
 }
 
-// Whether a departure keeps its route, and at most its next leg has a new travel time.
+// Whether at most a departure's next leg has a new travel time.
 pub fn State.keeps_other_legs(self, earlier: Departure, later: Departure, now: Time) -> Bool {
-  if later.booking.route != earlier.booking.route { return false }
   if later.travel_times == earlier.travel_times { return true }
 
   route = @routes.get(earlier.booking.route) else return false
