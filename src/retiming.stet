@@ -37,18 +37,25 @@ pub fn Junction.is_timed_like(self, other: Junction) -> Bool {
     and (@first_cycle - other.first_cycle) % @cycle_length() == 0
 }
 
-// The walk that the hold began with, if the corridor is holding green at this time.
-pub fn Junction.hold_walk_at(self, time: Time) -> Walk? {
-  waiting = try @changeover_at(time)
-  if time < waiting.last.ends() { return none }
-  waiting.hold_walk else @corridor.walk
+// The corridor's green between the end of the last cycle and the start of a waiting timing.
+pub data Hold {
+  walk: Walk,            // The one that was in force when it began.
+  until: Time,           // When the waiting timing takes effect.
+  green_after: Seconds,  // The green goes on into that timing's first cycle, for this long.
 }
 
-// When the corridor's green is to end, leaving out any grant, if it's being held at this time.
-pub fn Junction.held_green_ends(self, time: Time) -> Time? {
+// This leaves out any grant.
+pub fn Hold.green_ends(self) -> Time { @until + @green_after }
+
+// It's none unless the corridor is holding green at this time.
+pub fn Junction.hold_at(self, time: Time) -> Hold? {
   waiting = try @changeover_at(time)
   if time < waiting.last.ends() { return none }
-  waiting.takes_effect + @corridor.green
+  Hold {
+    walk: waiting.hold_walk else @corridor.walk,
+    until: waiting.takes_effect,
+    green_after: @corridor.green,
+  }
 }
 
 spec fn Junction.has_last_cycle(self, last: LastCycle, now: Time) -> Bool {
@@ -83,6 +90,23 @@ pub fn Junction.last_cycle(self, now: Time) -> LastCycle {
   LastCycle { starts, corridor_starts, corridor: @corridor, cross: @cross }
 }
 
+// The first second at which this timing could take over from the lights that are running.
+fn Junction.earliest_start(self, last: LastCycle, hold: Hold?, now: Time) -> Time {
+  next_second = now + 1  // A cycle that starts at `now` has already begun.
+  earliest = max(next_second, last.ends())
+  running = hold else return earliest
+
+  // The hold's green goes on into this timing's first cycle, and has to last for the hold's walk.
+  walk_ends = last.ends() + running.walk
+  max(earliest, walk_ends - @corridor.green)
+}
+
+// The first of this timing's cycle starts that isn't before `time`.
+fn Junction.first_start_from(self, time: Time) -> Time {
+  cycle = @cycle_at(time)
+  if @start_of(cycle) == time { time } else { @start_of(cycle + 1) }
+}
+
 // The cross street is waiting for a hold's green to end, so a retiming may not put that off.
 pub data StillHolding { until: Time }
 
@@ -98,9 +122,9 @@ pub fn Junction.changed_to(self, wanted: Junction, now: Time) -> Junction {
   claim if wanted.is_timed_like(self) { succeeds and result.changeover == @changeover }
 
   claim if succeeds and not wanted.is_timed_like(self) { result.waits_for(self, now) }
-  claim if succeeds { result.hold_walk_at(now) == @hold_walk_at(now) }
-  claim if succeeds and @held_green_ends(now) is some(due) {
-    result.held_green_ends(now) is some(ends) and ends <= due
+  claim if succeeds { result.hold_at(now)?.walk == @hold_at(now)?.walk }
+  claim if succeeds and @hold_at(now) is some(hold) {
+    result.hold_at(now) is some(kept) and kept.green_ends() <= hold.green_ends()
   }
 
   // A new timing takes effect at the first of its cycle starts that it can. The one before it has
@@ -108,7 +132,7 @@ pub fn Junction.changed_to(self, wanted: Junction, now: Time) -> Junction {
   claim if succeeds and not wanted.is_timed_like(self) {
     result.changeover is some(changeover)
       and changeover.takes_effect > now
-      and changeover.hold_walk == @hold_walk_at(now)
+      and changeover.hold_walk == @hold_at(now)?.walk
       and changeover.takes_effect - wanted.cycle_length()
         < max(max(now + 1, changeover.last.ends()), changeover.walk_ends() - wanted.corridor.green)
   }
@@ -117,19 +141,18 @@ pub fn Junction.changed_to(self, wanted: Junction, now: Time) -> Junction {
   // green in time has passed, or would end it before the hold's walk.
   claim if fails {
     @changeover is some(waiting)
-      and @hold_walk_at(now) is some(walk)
+      and @hold_at(now)?.walk is some(walk)
       and wanted.start_around(waiting.takes_effect + @corridor.green - wanted.corridor.green)
         < max(now + 1, waiting.last.ends() + walk - wanted.corridor.green)
   }
 
   if wanted.is_timed_like(self) { return Junction { ..wanted, changeover: @changeover } }
 
-  (last, hold_walk) = (@last_cycle(now), @hold_walk_at(now))
-  least_hold = max((hold_walk else 0) - wanted.corridor.green, 0)
-  takes_effect = wanted.start_of(wanted.cycle_at(max(now, last.ends() + least_hold - 1)) + 1)
-  if @held_green_ends(now) is some(due) and takes_effect + wanted.corridor.green > due {
-    fail StillHolding { until: due - @corridor.green }
+  (last, hold) = (@last_cycle(now), @hold_at(now))
+  takes_effect = wanted.first_start_from(wanted.earliest_start(last, hold, now))
+  if hold is some(running) and takes_effect + wanted.corridor.green > running.green_ends() {
+    fail StillHolding { until: running.until }
   }
 
-  Junction { ..wanted, changeover: Changeover { last, takes_effect, hold_walk } }
+  Junction { ..wanted, changeover: Changeover { last, takes_effect, hold_walk: hold?.walk } }
 }

@@ -260,8 +260,8 @@ pub proof fn no_walk_or_clearance_is_cut_short_by_a_retiming(signal: Signal, tim
 // The green that's shown during a hold lasts for the walk that the hold began with.
 pub proof fn a_hold_lasts_for_its_walk(signal: Signal, time: Time) {
   spec cycle = signal.shown_at(time)
-  claim if signal.junction.hold_walk_at(time) is some(walk) {
-    cycle.corridor_ends - cycle.corridor_starts >= walk
+  claim if signal.junction.hold_at(time) is some(hold) {
+    cycle.corridor_ends - cycle.corridor_starts >= hold.walk
   }
 
   if signal.junction.changeover is some(changeover) {
@@ -275,7 +275,7 @@ pub proof fn a_held_green_ends_when_it_is_due(signal: Signal, time: Time) {
   spec cycle = signal.shown_at(time)
   claim if signal.junction.changeover is some(changeover)
       and changeover.last.ends() <= time < changeover.takes_effect {
-    signal.junction.held_green_ends(time) is some(due)
+    signal.junction.hold_at(time)?.green_ends() is some(due)
       and (cycle.corridor_ends == due or cycle.corridor_ends == due + cycle.lent)
   }
 

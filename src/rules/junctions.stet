@@ -26,7 +26,7 @@ inline fn check_junctions(before: State, after: State, edit tx: Tx) {
 
   walks_stay = after.junctions.all_changes(before.junctions, (_, was, becomes) => {
     (some(earlier), some(later)) = (was, becomes) else return true
-    later.hold_walk_at(present) == earlier.hold_walk_at(present)
+    later.hold_at(present)?.walk == earlier.hold_at(present)?.walk
   })
 
   kept_walks_stay = tx.keeps_rule("a hold keeps the walk that it began with", walks_stay)
@@ -34,8 +34,8 @@ inline fn check_junctions(before: State, after: State, edit tx: Tx) {
 
   holds_end = after.junctions.all_changes(before.junctions, (_, was, becomes) => {
     (some(earlier), some(later)) = (was, becomes) else return true
-    due = earlier.held_green_ends(present) else return true
-    later.held_green_ends(present) is some(ends) and ends <= due
+    hold = earlier.hold_at(present) else return true
+    later.hold_at(present) is some(kept) and kept.green_ends() <= hold.green_ends()
   })
 
   kept_holds_end = tx.keeps_rule("a hold's green is never made to end later", holds_end)
