@@ -107,11 +107,13 @@ fn Junction.first_start_from(self, time: Time) -> Time {
   if @start_of(cycle) == time { time } else { @start_of(cycle + 1) }
 }
 
-// The cross street is waiting for a hold's green to end, so a retiming may not put that off.
-pub data StillHolding { until: Time }
+// A debt is repaid under the timing that it was made for, so a retiming has to wait for it. And the
+// cross street is waiting for a hold's green to end, so a retiming may not put that off.
+pub type RetimingRefusal = still_repaying | still_holding(until: Time)
 
-// What the junction becomes when an engineer enters `wanted` in its place.
-pub fn Junction.changed_to(self, wanted: Junction, now: Time) -> Junction {
+// What the junction becomes when an engineer enters `wanted` in its place. It's in debt if it has
+// lent in a cycle that has begun, and is still to finish repaying.
+pub fn Junction.changed_to(self, wanted: Junction, now: Time, is_in_debt: Bool) -> Junction {
   claim if succeeds {
     result.has_phases_of(wanted)
       and result.first_cycle == wanted.first_cycle
@@ -121,6 +123,7 @@ pub fn Junction.changed_to(self, wanted: Junction, now: Time) -> Junction {
   // A change that isn't a retiming leaves a waiting timing to take effect when it would have.
   claim if wanted.is_timed_like(self) { succeeds and result.changeover == @changeover }
 
+  claim (fails :still_repaying) == (is_in_debt and not wanted.is_timed_like(self))
   claim if succeeds and not wanted.is_timed_like(self) { result.waits_for(self, now) }
   claim if succeeds { result.hold_at(now)?.walk == @hold_at(now)?.walk }
   claim if succeeds and @hold_at(now) is some(hold) {
@@ -137,9 +140,9 @@ pub fn Junction.changed_to(self, wanted: Junction, now: Time) -> Junction {
         < max(max(now + 1, changeover.last.ends()), changeover.walk_ends() - wanted.corridor.green)
   }
 
-  // It's only refused during a hold, and only if the last of its cycle starts that would end the
-  // green in time has passed, or would end it before the hold's walk.
-  claim if fails {
+  // Without a debt, it's only refused during a hold, and only if the last of its cycle starts that
+  // would end the green in time has passed, or would end it before the hold's walk.
+  claim if fails and not is_in_debt {
     @changeover is some(waiting)
       and @hold_at(now)?.walk is some(walk)
       and wanted.start_around(waiting.takes_effect + @corridor.green - wanted.corridor.green)
@@ -147,11 +150,12 @@ pub fn Junction.changed_to(self, wanted: Junction, now: Time) -> Junction {
   }
 
   if wanted.is_timed_like(self) { return Junction { ..wanted, changeover: @changeover } }
+  if is_in_debt { fail RetimingRefusal.still_repaying }
 
   (last, hold) = (@last_cycle(now), @hold_at(now))
   takes_effect = wanted.first_start_from(wanted.earliest_start(last, hold, now))
   if hold is some(running) and takes_effect + wanted.corridor.green > running.green_ends() {
-    fail StillHolding { until: running.until }
+    fail RetimingRefusal.still_holding(until: running.until)
   }
 
   Junction { ..wanted, changeover: Changeover { last, takes_effect, hold_walk: hold?.walk } }

@@ -172,8 +172,8 @@ fn move_any(edit state: State, edit model: Model, edit rng: random.Rng) {
 fn change(edit state: State, edit model: Model, at: Int, wanted: Junction) {
   current = state.junctions.get("{at}") else panic("it's entered")
   refused_until = model.change(at, wanted, state.now)
-  changed = current.changed_to(wanted, state.now) catch hold {
-    expect refused_until == hold.until
+  changed = current.changed_to(wanted, state.now, state.is_in_debt("{at}")) catch refusal {
+    expect refusal is :still_holding(until) and refused_until == until
     return
   }
 

@@ -293,7 +293,7 @@ pub proof fn a_retiming_leaves_the_lights_that_have_begun(
   now: Time,
 ) {
   require before.has_no_loans() and not wanted.is_timed_like(before.junction)
-  require after.junction == before.junction.changed_to(wanted, now)
+  require after.junction == before.junction.changed_to(wanted, now, is_in_debt: false)
 
   spec running = before.shown_at(now)
   spec kept = after.shown_at(now)

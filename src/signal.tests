@@ -92,7 +92,7 @@ test "a cycle that has begun doesn't lend" {
 }
 
 fn retime_any(edit junction: Junction, now: Time, edit rng: random.Rng) {
-  junction = junction.changed_to(any_junction(edit rng), now) catch _ { return }
+  junction = junction.changed_to(any_junction(edit rng), now, is_in_debt: false) catch _ { return }
 }
 
 test "through any retimings, the corridor's green lasts for the walk that it began with" (

@@ -326,21 +326,27 @@ test "a cycle that has begun keeps its lights" {
     == "a cycle that has begun keeps its lights"
 }
 
+// It holds green from second 60, for a timing that takes effect at second 95.
+fn holding_junction() -> Junction {
+  wanted = Junction { ..minute_junction, first_cycle: 35 }
+  minute_junction.changed_to(wanted, now: 35, is_in_debt: false)
+}
+
 test "a hold goes on until a cycle begins" {
-  holding = minute_junction.changed_to(Junction { ..minute_junction, first_cycle: 35 }, now: 35)
+  holding = holding_junction()
   var state = staffed()
   state.junctions.put("a", holding)
   state.now = 70
 
   wanted = Junction { ..minute_junction, first_cycle: each(11, 30) }
-  replaced = holding.changed_to(wanted, now: 70)
+  replaced = holding.changed_to(wanted, now: 70, is_in_debt: false)
   expect broken_rule(state, "elena", after => after.junctions.put("a", replaced)) is none
   expect broken_rule(state, "elena", after => after.junctions.put("a", wanted))
     == "a cycle that has begun keeps its lights"
 }
 
 test "a hold keeps the walk that it began with" {
-  holding = minute_junction.changed_to(Junction { ..minute_junction, first_cycle: 35 }, now: 35)
+  holding = holding_junction()
   var state = staffed()
   state.junctions.put("a", holding)
   state.now = 61
@@ -351,17 +357,17 @@ test "a hold keeps the walk that it began with" {
     corridor: Phase { green: 7, walk: 7, clearance: 3 },
   }
 
-  replaced = holding.changed_to(brisk, now: 61)
+  replaced = holding.changed_to(brisk, now: 61, is_in_debt: false)
   expect broken_rule(state, "elena", after => after.junctions.put("a", replaced)) is none
 
   // This would have been right before the hold began.
-  hasty = holding.changed_to(brisk, now: 59)
+  hasty = holding.changed_to(brisk, now: 59, is_in_debt: false)
   expect broken_rule(state, "elena", after => after.junctions.put("a", hasty))
     == "a hold keeps the walk that it began with"
 }
 
 test "a hold's green is never made to end later" {
-  holding = minute_junction.changed_to(Junction { ..minute_junction, first_cycle: 35 }, now: 35)
+  holding = holding_junction()
   var state = staffed()
   state.junctions.put("a", holding)
   state.now = each(60, 94)

@@ -5,7 +5,7 @@ import time { Timestamp }
 import server/http { Request, Response, SignedIn }
 import server/verbs { Verbs }
 import ../junction {
-  Clearance, Junction, Phase, RepaymentCycles, Seconds, StillHolding, Time, Walk,
+  Clearance, Junction, Phase, RepaymentCycles, RetimingRefusal, Seconds, Time, Walk,
 }
 import ../schedule
 import ../timetable { Name }
@@ -20,6 +20,8 @@ pub fn add_routes(edit router: http.Router<Text>) {
   router.with(quotas.replanning, group => group.write("PUT /junctions/:name", set))
 }
 
+// This is Phase but for its clearance, which can't be 0. Phase has to allow that, so that a
+// junction which an earlier release saved with none still opens.
 data PhaseForm { green: Seconds, walk: Walk, clearance: Clearance }
   where walk <= green, "walk can't be longer than green"
 
@@ -90,29 +92,24 @@ fn show(caller: SignedIn<Text>, request: Request, name: Name) -> JunctionView {
 
 data Outcome is Json { junction: JunctionView, replanned: List<Text> }
 
-fn refusal(hold: StillHolding) -> error.Error {
-  error.conflict(
-    "the corridor is holding green, so a retiming can't end that green later until the waiting timing takes effect at {times.in_message(hold.until)}",
-    code: "still_holding",
-  )
+fn conflict(refusal: RetimingRefusal) -> error.Error {
+  match refusal {
+    :still_repaying => error.conflict(
+      "the junction is still repaying, so set lendable_seconds to 0 and retime it afterward",
+      code: "still_repaying",
+    )
+    :still_holding(until) => error.conflict(
+      "the corridor is holding green, so a retiming can't end that green later until the waiting timing takes effect at {times.in_message(until)}",
+      code: "still_holding",
+    )
+  }
 }
 
 fn set(caller: SignedIn<Text>, request: Request, name: Name, form: JunctionForm) -> Response {
   stored_plan.change_junction(request, caller, state => {
     wanted = form.junction()
-
-    // A debt is repaid under the timing that it was made for. Lending can be stopped at any time.
-    stored = state.junctions.get(name)
-    is_retimed = stored is some(current) and not wanted.is_timed_like(current)
-    if is_retimed and state.is_in_debt(name) {
-      fail error.conflict(
-        "the junction is still repaying, so set lendable_seconds to 0 and retime it afterward",
-        code: "still_repaying",
-      )
-    }
-
-    junction = if stored is some(current) {
-      current.changed_to(wanted, state.now) catch hold { fail refusal(hold) }
+    junction = if state.junctions.get(name) is some(current) {
+      current.changed_to(wanted, state.now, state.is_in_debt(name)) catch e { fail conflict(e) }
     } else {
       wanted
     }
