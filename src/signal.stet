@@ -1,5 +1,5 @@
 // One junction's cycles, with what each lends and repays. All lending goes through this module.
-part proofs/signal
+part shown_cycle, proofs/retiming, proofs/signal
 
 import ./junction { Junction, LastCycle, Time, cycles_are_in_step, is_time, rest_of_cycle }
 
@@ -167,153 +167,6 @@ pub fn Signal.lights(self, cycle: Int) -> Lights {
   }
 }
 
-// A cycle as the street sees it. Its corridor green may begin before it starts.
-pub data ShownCycle {
-  starts: Time,
-  corridor_starts: Time,
-  corridor_ends: Time,
-  cross_starts: Time,
-  cross_ends: Time,
-  ends: Time,
-  lent: Int = 0,
-  repaid: Int = 0,
-}
-
-pub spec fn ShownCycle.shows(self, last: LastCycle) -> Bool {
-  @starts == last.starts
-    and @corridor_starts == last.corridor_starts
-    and @corridor_ends == @starts + last.corridor.green
-    and @cross_starts == @corridor_ends + last.corridor.clearance
-    and @cross_ends == @cross_starts + last.cross.green
-    and @ends == @cross_ends + last.cross.clearance
-    and @lent == 0
-    and @repaid == 0
-}
-
-fn ShownCycle.of(last: LastCycle) -> ShownCycle {
-  claim result.shows(last)
-
-  ShownCycle {
-    starts: last.starts,
-    corridor_starts: last.corridor_starts,
-    corridor_ends: last.corridor_ends(),
-    cross_starts: last.corridor_ends() + last.corridor.clearance,
-    cross_ends: last.ends() - last.cross.clearance,
-    ends: last.ends(),
-  }
-}
-
-// Whether the lights that have begun in `running` go on as they were. During a hold that's only the
-// corridor's green, since the cycle itself has yet to begin.
-pub fn ShownCycle.carries_on(self, running: ShownCycle, now: Time) -> Bool {
-  if running.starts <= now { return self == running }
-  @starts > now and @corridor_starts == running.corridor_starts
-}
-
-fn Signal.shown(self, cycle: Int) -> ShownCycle {
-  (starts, length, lights) = (@junction.start_of(cycle), @junction.cycle_length(), @lights(cycle))
-  ShownCycle {
-    starts,
-    // An earlier green begins in the cycle before, which is the one that lends it.
-    corridor_starts: @junction.hold_before(starts)
-      else (starts - length + @lights(cycle - 1).corridor_returns),
-    corridor_ends: starts + lights.corridor_ends,
-    cross_starts: starts + lights.cross_starts,
-    cross_ends: starts + lights.cross_ends,
-    ends: starts + length,
-    lent: @cycle(cycle).lent(),
-    repaid: @cycle(cycle).repaid(),
-  }
-}
-
-// The cycle that a time falls in, or during a hold, the one that follows it. The time mustn't be
-// from before the latest retiming, since earlier timings aren't kept.
-pub fn Signal.shown_at(self, time: Time) -> ShownCycle {
-  claim match @junction.changeover_at(time) {
-    none => result.starts <= time < result.ends
-    some(changeover) if time < changeover.last.ends() => result.starts == changeover.last.starts
-    some(changeover) => result.starts == changeover.takes_effect
-  }
-
-  changeover = @junction.changeover_at(time) else return @shown(@junction.cycle_at(time))
-  if time < changeover.last.ends() {
-    ShownCycle.of(changeover.last)
-  } else {
-    @shown(@junction.cycle_at(changeover.takes_effect))
-  }
-}
-
-// Each green that's shown lasts for its walk, and the next one begins a whole clearance later.
-pub proof fn no_walk_or_clearance_is_cut_short_by_a_retiming(signal: Signal, time: Time) {
-  spec cycle = signal.shown_at(time)
-  spec corridor = signal.junction.phases_at(cycle.starts).0
-  spec cross = signal.junction.phases_at(cycle.starts).1
-  claim cycle.corridor_ends - cycle.corridor_starts >= corridor.walk
-  claim cycle.cross_starts - cycle.corridor_ends == corridor.clearance
-  claim cycle.cross_ends - cycle.cross_starts >= cross.walk
-  claim signal.shown_at(cycle.ends).corridor_starts - cycle.cross_ends == cross.clearance
-
-  cycles_are_in_step(signal.junction, time)
-  cycles_are_in_step(signal.junction, cycle.starts)
-}
-
-// The green that's shown during a hold lasts for the walk that the hold began with.
-pub proof fn a_hold_lasts_for_its_walk(signal: Signal, time: Time) {
-  spec cycle = signal.shown_at(time)
-  claim if signal.junction.hold_at(time) is some(hold) {
-    cycle.corridor_ends - cycle.corridor_starts >= hold.walk
-  }
-
-  if signal.junction.changeover is some(changeover) {
-    spec first = signal.junction.place(changeover.takes_effect).0
-    the_first_cycle_owes_nothing(signal, first, signal.junction.repay_within)
-  }
-}
-
-// The green that's shown during a hold ends when the junction says, or after a longer green.
-pub proof fn a_held_green_ends_when_it_is_due(signal: Signal, time: Time) {
-  spec cycle = signal.shown_at(time)
-  claim if signal.junction.changeover is some(changeover)
-      and changeover.last.ends() <= time < changeover.takes_effect {
-    signal.junction.hold_at(time)?.green_ends() is some(due)
-      and (cycle.corridor_ends == due or cycle.corridor_ends == due + cycle.lent)
-  }
-
-  if signal.junction.changeover is some(changeover) {
-    spec first = signal.junction.place(changeover.takes_effect).0
-    the_first_cycle_owes_nothing(signal, first, signal.junction.repay_within)
-  }
-}
-
-// `before` has no loans, since a junction that's in debt isn't retimed. `after` may have any.
-pub proof fn a_retiming_leaves_the_lights_that_have_begun(
-  before: Signal,
-  after: Signal,
-  wanted: Junction,
-  now: Time,
-) {
-  require before.has_no_loans() and not wanted.is_timed_like(before.junction)
-  require after.junction == before.junction.changed_to(wanted, now, is_in_debt: false)
-
-  spec running = before.shown_at(now)
-  spec kept = after.shown_at(now)
-  claim if running.starts <= now {
-    kept == running
-      and after.junction.phases_at(kept.starts) == before.junction.phases_at(running.starts)
-  } else {
-    kept.starts > now and kept.corridor_starts == running.corridor_starts
-  }
-
-  spec cycle = before.junction.cycle_at(now)
-  cycles_are_in_step(before.junction, now)
-  nothing_is_owed_without_loans(before, cycle, before.junction.repay_within)
-  prove before.cycle(cycle).lent() == 0 and before.cycle(cycle).repaid() == 0
-  prove before.cycle(cycle).shift is :usual
-  prove after.junction.changeover is some(changeover) and now < changeover.takes_effect
-  prove after.junction.changeover is some(changeover)
-    and changeover.last == before.junction.last_cycle(now)
-}
-
 // How much more this cycle can repay without cutting off a pedestrian or a planned bus.
 fn Signal.room_to_repay(self, number: Int) -> Int {
   claim result >= 0
@@ -432,22 +285,6 @@ pub spec fn Signal.is_green(self, time: Int) -> Bool {
       position < green or position >= @junction.cycle_length() - seconds
     :repays(seconds) => position < green - seconds
   }
-}
-
-// An earlier green or a hold is shown as the start of the next cycle's corridor green.
-pub proof fn green_is_what_the_lights_show(signal: Signal, time: Time) {
-  require if signal.junction.changeover is some(changeover) { time >= changeover.last.starts }
-
-  spec cycle = signal.shown_at(time)
-  spec next = signal.shown_at(cycle.ends)
-  claim signal.is_green(time) == (cycle.has_corridor_green(time) or next.has_corridor_green(time))
-
-  cycles_are_in_step(signal.junction, time)
-  cycles_are_in_step(signal.junction, cycle.starts)
-}
-
-spec fn ShownCycle.has_corridor_green(self, time: Int) -> Bool {
-  @corridor_starts <= time < @corridor_ends
 }
 
 // Whether this second is green, and no later loan or repayment can turn it red.

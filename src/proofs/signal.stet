@@ -1,20 +1,6 @@
 // The inductions behind the claims about lending.
 part of signal
 
-proof fn nothing_is_owed_without_loans(signal: Signal, cycle: Int, count: Int) {
-  require signal.has_no_loans()
-  claim owed_in(signal.loans, signal.junction, cycle, count) == 0
-
-  if count > 0 { nothing_is_owed_without_loans(signal, cycle, count - 1) }
-}
-
-proof fn the_first_cycle_owes_nothing(signal: Signal, cycle: Int, count: Int) {
-  require signal.junction.changeover?.takes_effect == signal.junction.start(cycle)
-  claim owed_in(signal.loans, signal.junction, cycle, count) == 0
-
-  if count > 0 { the_first_cycle_owes_nothing(signal, cycle, count - 1) }
-}
-
 proof fn a_loan_adds_its_repayments(signal: Signal, loan: Loan, cycle: Int, count: Int) {
   require signal.fits(loan) and is_time(signal.junction.start(loan.cycle)) and count >= 0
   claim owed_in(signal.loans_with(loan), signal.junction, cycle, count)
