@@ -345,6 +345,19 @@ test "a hold goes on until a cycle begins" {
     == "a cycle that has begun keeps its lights"
 }
 
+test "a hold keeps the second at which it began" {
+  holding = holding_junction()
+  var state = staffed()
+  state.junctions.put("a", holding)
+  state.now = 70
+
+  var waiting = holding.changeover else panic("it's retimed")
+  waiting.last.starts += 1
+  shifted = Junction { ..holding, changeover: waiting }
+  expect broken_rule(state, "elena", after => after.junctions.put("a", shifted))
+    == "a cycle that has begun keeps its lights"
+}
+
 test "a hold keeps the walk that it began with" {
   holding = holding_junction()
   var state = staffed()
