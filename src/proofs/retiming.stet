@@ -61,7 +61,4 @@ pub proof fn a_retiming_leaves_the_running_cycle_its_phases(
   }
 
   cycles_are_in_step(before.junction, now)
-  prove after.junction.changeover is some(changeover) and now < changeover.takes_effect
-  prove after.junction.changeover is some(changeover)
-    and changeover.last == before.junction.last_cycle(now)
 }
