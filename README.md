@@ -1,17 +1,25 @@
 # Borrowed Seconds of Green
 
-An HTTP service that reserves extra green time for timetabled buses along a corridor. Engineers
-enter each junction's cycle and the seconds that it can lend. Planners book departures, and get back
-a timeline that shows each borrowed green and when the cross street is repaid. Controllers report the
-buses that run late or early.
+This is an HTTP service that gives Bogotá's timetabled buses priority at traffic lights, while it
+protects the streets that cross their corridor. When a bus would meet a red, the service borrows a
+few seconds of green from the cross street, and repays them in the following cycles. Such a loan is
+called a grant.
+
+Engineers enter each junction's cycle and the seconds that it can lend. Planners book departures, and
+get back a timeline that shows each grant and when it's repaid. Controllers report the buses that run
+late or early. The service only makes the plan, and doesn't drive or watch the real lights.
 
 ## Running it
+
+Build the server and start it:
 
     stet build
     ADMIN_NAME=admin ADMIN_PASSWORD='a long password' tmp/main
 
 It listens on `HOST` and `PORT` (127.0.0.1:8080), and keeps its data in the folder `DATA` (data).
-In another shell, have the admin appoint an engineer, a planner and a controller:
+
+The examples on this page follow on from each other, so run them in order in a second shell. They
+need curl and GNU date. First have the admin appoint an engineer, a planner and a controller:
 
 ```sh
 token() { curl -s 127.0.0.1:8080/$1 -d "name=$2&password=a+long+password" | sed 's/.*"token":"\([^"]*\)".*/\1/'; }
@@ -38,25 +46,64 @@ call $pablo POST /routes '{"name": "B10", "legs": [
   {"junction": "calle-45", "travel_seconds": 35},
   {"junction": "calle-53", "travel_seconds": 40}]}'
 
-call $pablo POST /departures \
-  '{"route": "B10", "passengers": 80, "departs_at": "'$(date -d tomorrow +%F)'T07:00:00-05:00"}'
+day=$(date -d tomorrow +%F)
+booked=$(call $pablo POST /departures \
+  '{"route": "B10", "passengers": 80, "departs_at": "'$day'T07:00:00-05:00"}')
+id=$(echo "$booked" | sed 's/.*"id":"\([^"]*\)".*/\1/')
+echo "$booked"
 ```
 
-The bus reaches Calle 45 at 07:00:35, just after the green would have ended. Its timeline shows a
-`longer_green` of 6 seconds there, repaid in the 07:01 cycle, and then Calle 53 on green at
-07:01:15. Book a fuller bus for 06:59:56, and that one takes the cycle. The first then waits until
-07:01:00, meets a red at Calle 53, and gets an `earlier_green` there instead.
+The reply has the bus's timeline. It's indented here, and your id and date will differ:
 
-To add another admin, restart the server with a new `ADMIN_NAME` and its `ADMIN_PASSWORD`. Each name
-works only once, and mustn't be a member's already. An admin may leave while there's another, but the
-only admin's `DELETE /me` gets 409 `last_admin`.
+```json
+{
+  "departure": {
+    "id": "06649611fc10e0c77189ff7c973b43ce",
+    "route": "B10",
+    "passengers": 80,
+    "departs_at": "2027-01-09T07:00:00-05:00",
+    "finishes_at": "2027-01-09T07:01:15-05:00",
+    "delay_seconds": 0,
+    "timeline": [
+      {
+        "junction": "calle-45",
+        "arrives_at": "2027-01-09T07:00:35-05:00",
+        "crosses_at": "2027-01-09T07:00:35-05:00",
+        "wait_seconds": 0,
+        "delay_seconds": 0,
+        "grant": {
+          "departure": "06649611fc10e0c77189ff7c973b43ce",
+          "kind": "longer_green",
+          "cycle_starts_at": "2027-01-09T07:00:00-05:00",
+          "green_from": "2027-01-09T07:00:30-05:00",
+          "seconds": 6,
+          "repayments": [{"cycle_starts_at": "2027-01-09T07:01:00-05:00", "seconds": 6}]
+        }
+      },
+      {
+        "junction": "calle-53",
+        "arrives_at": "2027-01-09T07:01:15-05:00",
+        "crosses_at": "2027-01-09T07:01:15-05:00",
+        "wait_seconds": 0,
+        "delay_seconds": 0
+      }
+    ]
+  },
+  "replanned": []
+}
+```
+
+The bus reaches Calle 45 at 07:00:35, just after the green would have ended. So it gets a longer
+green of 6 seconds, which the 07:01 cycle repays, and then reaches Calle 53 on green. If a fuller bus
+were booked for 06:59:56, it would take that cycle. The first would then wait until 07:01:00, meet a
+red at Calle 53, and get an `earlier_green` there instead.
 
 ## How it plans
 
 A cycle is `corridor green | clearance | cross green | clearance`, in whole seconds. A street's
 `walk` is the least green that the pedestrians who cross alongside its traffic need. A
-`clearance` is 1 to 600 seconds. A junction that an earlier release saved with 0 runs as it did until
-it's retimed.
+`clearance` is the amber and all-red after a green, and is 1 to 600 seconds. A junction that an
+earlier release saved with 0 runs as it did until it's retimed.
 
 - Buses are planned one at a time, fullest first. The earlier booking wins a tie.
 - A bus that would meet a red gets a longer or an earlier green: whichever gets it across sooner, or
@@ -72,15 +119,15 @@ it's retimed.
 
 ## Moving a departure
 
-With the first bus's id in `$id`, this has it depart 20 seconds later, and then moves it back:
+This has the bus depart 20 seconds later, and then moves it back:
 
 ```sh
-call $pablo PATCH /departures/$id '{"departs_at": "'$(date -d tomorrow +%F)'T07:00:20-05:00"}'
-call $pablo PATCH /departures/$id '{"departs_at": "'$(date -d tomorrow +%F)'T07:00:00-05:00"}'
+call $pablo PATCH /departures/$id '{"departs_at": "'$day'T07:00:20-05:00"}'
+call $pablo PATCH /departures/$id '{"departs_at": "'$day'T07:00:00-05:00"}'
 ```
 
-Each reply has `departure` and `replanned`. If it's the only bus, the first move has it cross Calle 45
-at 07:00:55 on an `earlier_green` of 5 seconds, and the second brings back its first timeline.
+Each reply has `departure` and `replanned`. The first move has the bus cross Calle 45 at 07:00:55 on
+an `earlier_green` of 5 seconds, and the second brings back its first timeline.
 
 Send `departs_at`, `passengers` or both, and no null. The new time is checked as a booking's is. The
 bus keeps its id, its route and its place in a tie, and is listed by its new time.
@@ -94,15 +141,19 @@ bus keeps its id, its route and its place in a tie, and is listed by its new tim
 
 Crossings are planned, and not observed. The service only knows where a bus is from its booking and
 its reports, so a crossing counts as made once its time has come, even if the real bus is stuck short
-of it. This says that the first bus will reach Calle 45 20 seconds late:
+of it. This says that the bus will reach Calle 45 20 seconds late:
 
 ```sh
 call $carla POST /reports '{"reports": [
-  {"departure": "'$id'", "leg": 0, "arrives_at": "'$(date -d tomorrow +%F)'T07:00:55-05:00"}]}'
+  {"departure": "'$id'", "leg": 0, "arrives_at": "'$day'T07:00:55-05:00"}]}'
 ```
 
-The reply is `{"results":["accepted"],"replanned":[]}`. If it's the only bus, it now crosses at
-07:00:55 on an `earlier_green` of 5 seconds, and its longer green is gone.
+The reply is `{"results":["accepted"],"replanned":[]}`. The bus now crosses at 07:00:55 on an
+`earlier_green` of 5 seconds, and its longer green is gone, as its timeline shows:
+
+```sh
+call $carla GET /departures/$id
+```
 
 Legs count from 0, up to 99, and times are whole seconds. A bus's next leg is the first whose crossing
 is still to come, even if the bus hasn't departed, or is shown as waiting at that red.
@@ -167,18 +218,46 @@ then never be repaid.
 
 If the clock is more than 10 days (240 hours) after the last such change, any further one gets 409
 `check_clock`, and nothing is changed or deleted. The very first change never does. Put the clock
-right, or if it is right, have the admin confirm it, with the time from another clock:
+right, or if it is right, have the admin confirm it by sending the true time. This example takes that
+from `date`, so in earnest, check it against another clock first:
 
-    call $admin POST /clock '{"now": "2027-03-21T04:00:00-05:00"}'
+```sh
+call $admin POST /clock '{"now": "'$(date -u +%FT%TZ)'"}'
+```
 
 If that's within 300 seconds of the machine's clock, the reply is 204. It counts as a change made at
 the clock's time, and alters no timeline. Otherwise the reply is 409 `clock_differs`.
 
-A clock that's up to 10 days fast is believed. After a change under it, the buses before that time
-count as finished, and bookings before it get `too_late`, even once the clock is put right.
+A clock that's up to 10 days fast is believed, and so is any date at the very first change. After a
+change under such a clock, the buses before its time count as finished, and bookings before it get
+`too_late`, even once the clock is put right.
 
 A request in which no report is accepted changes nothing, so it doesn't save the time or start the 10
 days again. It still gets `check_clock` when a change would.
+
+## Admins
+
+To add another admin, restart the server with a new `ADMIN_NAME` and its `ADMIN_PASSWORD`. Each name
+works only once, and mustn't be a member's already. An admin may leave while there's another, but the
+only admin's `DELETE /me` gets 409 `last_admin`.
+
+## Backups
+
+Everything that the service saves, including the accounts, is in the folder `DATA`. If the journal
+in that folder is damaged, the server says so and won't start, so keep copies on another machine.
+
+- **To back up,** stop the server with SIGTERM, and wait for it to exit. Copy the whole folder, as in
+  `cp -a data backup`, and start the server again. Keep the copy private, since it has the password
+  hashes and the sessions.
+- **To restore,** stop the server and set the folder aside, as in `mv data data.damaged`. Put the
+  copy in its place with `cp -a backup data`, and start the server.
+
+Whatever was saved after the copy is lost, so a member who has since logged out is logged in again.
+Set `DATA_THERE=1` once there's data, and the server will refuse to start on a missing folder, and
+not begin a new one.
+
+These steps were tried by hand, on a small timetable whose journal had one bit flipped. Copying the
+folder while the server runs wasn't tried, and nor was the backup tool that the server's log suggests.
 
 ## The API
 
