@@ -219,7 +219,7 @@ then never be repaid.
 If the clock is more than 10 days (240 hours) after the last such change, any further one gets 409
 `check_clock`, and nothing is changed or deleted. The very first change never does. Put the clock
 right, or if it is right, have the admin confirm it by sending the true time. This example takes that
-from `date`, so in earnest, check it against another clock first:
+from `date`, so check that against another clock first:
 
 ```sh
 call $admin POST /clock '{"now": "'$(date -u +%FT%TZ)'"}'
@@ -295,84 +295,81 @@ grants. So send reports together, and load a day's buses with `/timetables`. Fin
 in the quota, and stay in memory for 30 days, so allow up to 50 MB more for each such timetable
 that's run in that time. NOTES.md has the smaller rules.
 
-## What's checked
+## What's proved and what's tested
 
-**Proved of the stored plan, after every request and job.** src/guarantees.stet states these. The
-proof starts from an empty store, and the server doesn't check them as it runs.
-- Every timeline has a crossing for each leg, no sooner than the bus arrives from the one before. A
-  leg takes its reported time if it has one, and otherwise the route's.
-- At each junction ahead, the bus crosses on the first green that the stored grants give it. So when
-  it wins or loses a grant, all its later arrivals follow.
-- No bus waits in a cycle that lends to an emptier bus, or to one as full with a later id, unless that
-  cycle has begun.
-- A grant in a cycle that hasn't begun is within the junction's lendable seconds, and its bus crosses
-  in the borrowed green. None is left over from an earlier timeline, or from before a report.
+`stet prove --thorough` checks the proofs, which cover every input. `stet test --thorough --scripts`
+runs the tests, which only try some.
 
-**Proved of every request and job, and also checked at each save.** These are in `State.rules`.
-- Every grant is planned to be repaid in full within the set number of cycles, and leaves every walk
-  whole. No cycle both lends and repays, and a new grant is within the lendable seconds.
-- A cycle that has begun keeps its grant until that's 30 days old. A departure keeps the crossings
-  that it has made, with their arrivals and delays, until it's cancelled or deleted as old.
-- A departure keeps its route, and only its next leg's travel time ever changes. No route is edited,
-  and no junction is deleted.
-- A bus is only moved to a time that's ahead, and before its first crossing. The move drops any
-  report, and adds none. A bus that keeps its `departs_at` never goes back to having no report.
-- A change to a junction leaves the lights of its running cycle as they were. During a hold, the
-  corridor keeps its green, and that green is never made to end later, leaving grants aside.
-- A junction that's entered or changed has a clearance of at least a second after each green.
-- Only engineers change junctions, and only planners change routes and bookings. Only controllers and
-  planners report buses, and only the admin gives roles.
-- After the very first change, a junction or a departure is only changed within 10 days of the saved
-  time, and that saves the new time. Deleting old history is the exception. Only the admin moves
-  the saved time on by more.
+### The three promises in SPEC.md
 
-**Proved of the planner and the lights,** for any junction and any buses.
-- Every unfinished bus is planned again, fullest first. No bus's grant or repayment takes away the
-  green of one that was planned before it. But a grant whose cycle has begun is fixed, so repaying
-  it can hold up even the fullest bus.
-- When its turn comes, a bus gets the best grant that there's room to repay: no other gets it across
-  that junction sooner, or as soon with fewer seconds. It only borrows if that helps, and only in a
-  cycle that hasn't begun. Finding all the room to repay is only tested.
-- Judging reports has each bus arrive just when its last accepted one says, and leaves a bus with
-  none as it was. Planning again alters no reported travel time. Saving the result is only tested.
-- A change to `departs_at` or `passengers` sets just the fields that were sent, on just that booking.
-  The bus keeps its id, and its report unless it's moved to another time. Ties go by id.
-- Each cycle's greens last for the walks of the timing that it runs in, and each is followed by its
-  whole clearance, across a retiming too. The cross street's green is shorter by exactly what the
-  cycle lends, and longer by what it repays.
-- A hold's green lasts for the hold's walk, which is also checked whenever a junction is changed.
-  That this is the walk in force when the hold began is only tested.
-- A junction's lights follow its stored grants. It counts as still repaying just when a grant's cycle
-  has begun and its last repayment hasn't ended.
-- A change is a retiming just when it alters a green, a walk, a clearance or `repay_within_cycles`, or
-  moves the cycles' starts. The new timing takes effect at the first of its cycle starts that it can,
-  and nothing is lent until then. It's only refused as `still_holding` during a hold, and only if
-  none of those starts would end the green in time.
-- A timeline in a reply has the stored junctions, arrivals, crossings and waits, and each leg's delay.
+**Pedestrian crossing time is never shortened.** It's proved that each green lasts for its walk and is
+followed by its whole clearance, whatever is lent or repaid, and across a retiming too. It's also
+proved that changing a junction leaves its running cycle's lights alone. The server checks the grants
+and those lights again at each save. A hold is proved to last for the walk that's noted for it, but
+that this was the walk in force when the hold began is only tested.
 
-**Where the proofs stop:**
+**Every borrowed second is repaid within the set number of cycles.** It's proved that each grant is
+planned to be repaid in full and in time, and that no cycle both lends and repays. A cycle that has
+begun keeps its grant until that's 30 days old. The server checks these again at each save. The cross
+street's green is proved to be shorter by just what a cycle lends, and longer by what it repays. That
+a debt is repaid as early as there's room is only tested.
+
+**When a bus loses a grant, all its later arrivals and grants are worked out again.** It's proved that
+after every request, each arrival follows from the crossing before it, by the route's travel time or
+the reported one. At each junction ahead, the bus crosses on the first green that the stored grants
+give it. A cycle that hasn't begun lends only to a bus that crosses in those seconds, so no grant is
+left over from an old timeline. This proof starts from an empty store, and the server doesn't check it
+as it runs. Which buses a reply lists as `replanned` is only tested.
+
+### What else is proved
+
+- **Fuller buses win.** No bus waits in a cycle that lends to an emptier one, or to one as full with
+  a later id, and none loses its green to such a bus's repayment. The exception is a grant whose cycle
+  has begun. That ids are in the order of booking is only tested.
+- **A bus gets the best grant that's left.** It only borrows if that helps, within the lendable
+  seconds, and in a cycle that hasn't begun. No other grant that there's room to repay would get it
+  across sooner, or as soon for less. Finding all that room is only tested.
+- **A departure keeps its route and its past crossings,** with their arrivals and delays, until it's
+  cancelled or deleted as old. No route is edited, and no junction is deleted.
+- **A move or a recount sets just the fields that were sent,** on just that booking. A bus is only
+  moved to a time that's ahead, and before its first crossing. A move drops its report, and nothing
+  else does.
+- **A bus arrives when its last accepted report says.** Only a next leg's travel time is ever set,
+  and planning again doesn't alter it. Which result a report gets, that the request saves it, and that
+  no other request sets such a time, are only tested.
+- **A retiming takes effect at the first cycle start that it can,** and nothing is lent until then.
+  Which changes are retimings is proved, and so is when a junction counts as repaying. A hold's green
+  is never made to end later, leaving grants aside, and `still_holding` is only given if no start would
+  end it in time. No change saves a clearance of 0.
+- **Each role changes only its own part.** Engineers change junctions, planners change routes and
+  bookings, controllers and planners report buses, and the admin gives roles.
+- **A change is made within 10 days of the saved time,** and saves its own. The very first change and
+  deleting old history are the exceptions. Only the admin moves that time on by more.
+- **A reply's timeline has the stored junctions, arrivals, crossings, waits and each leg's delay.**
+
+At each save, the server also checks the rules in src/rules/, which cover the roles, the 10 days, the
+past, moves and holds. A change that broke one wouldn't be saved.
+
+### Where the proofs stop
+
 - They're about the plan. The service doesn't see the real lights or buses.
 - They judge what has begun by the machine's clock as a change starts. If that's set back, a cycle
   that ran since the last change can lose its grant and go unrepaid (see "The clock").
 - They don't show that a request is accepted, or never panics.
 - They trust the store library, and leave out times so large that they overflow, which the API refuses.
 
-**Only tested,** besides what's said above:
-- That valid requests are accepted and stored as they were sent, that others get the right refusal,
-  and who may read.
-- Which result a report gets, and that no request but a report or a move sets a next leg's travel time.
-- That a refused request changes nothing, and that one with no accepted report saves no time.
-- That ids are in the order of booking, that a debt is repaid as early as there's room, and that old
-  rows do get deleted.
-- That `/cycles` lists the right cycles, with every grant and repayment in them.
-- The rest of each reply: how times are written, how a grant and its repayments are shown, which grant
-  a timeline shows, a departure's total delay, and `replanned`.
-- That an admin always remains.
-- That a confirmation is within 300 seconds of the clock, and alters no timeline.
-- That a read waits for a change that's being saved, so that what it shows as past is final, and that
-  it doesn't wait for the queue behind that one.
-- Simultaneous changes, crashes and the largest timetable.
+### What else is only tested
 
-The whole plan is also compared with a slow, separate planner on random corridors, through bookings,
-passenger counts, moves, cancellations, reports and retimings. Another test watches the API's lights
-through such changes.
+- Valid requests are accepted and stored as they were sent. Others get the right refusal and change
+  nothing, and a request with no accepted report saves no time.
+- `/cycles` lists the right cycles. Replies show times, grants, repayments and a departure's total
+  delay correctly.
+- Only the staff may read, and an admin always remains.
+- A confirmation has to be within 300 seconds of the clock, and alters no timeline. Old departures
+  and grants do get deleted.
+- A read waits for a change that's being saved, so what it shows as past is final. It doesn't wait
+  for the queue behind that change.
+- The service copes with simultaneous changes, crashes, a failing disk and the largest timetable.
+
+One test compares the whole plan with a slow, separate planner on random corridors, through every
+kind of change. Another watches the lights that the API shows through such changes.
