@@ -1,5 +1,5 @@
-// These tests break each rule in `State.rules` on purpose. The routes never do, so nothing else
-// would notice if a rule were weakened or removed.
+// These tests break each rule in rules/ on purpose. The routes never do, so nothing else would
+// notice if a rule were weakened or removed.
 import ./junction { Changeover, Phase }
 import ./samples { minute_junction }
 import ./signal { Loan }
