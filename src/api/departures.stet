@@ -4,10 +4,10 @@ import json { Json }
 import time { Timestamp }
 import server/http { Request, Response, SignedIn }
 import server/verbs { Verbs }
-import ../guarantees { can_be_planned }
 import ../schedule
 import ../state { State }
-import ../timetable { Booking, Departure, Name, Passengers }
+import ../timetable { Passengers }
+import ./booking_form { BookingForm }
 import ./paging { Page, WantedSince }
 import ./stored_plan
 import ./quotas { max_departures }
@@ -25,21 +25,6 @@ pub fn add_routes(edit router: http.Router<Text>) {
   })
 }
 
-data BookingForm is Json { route: Name, departs_at: Timestamp, passengers: Passengers }
-
-// Adds a departure that has yet to be planned. A refusal puts `path`, which says where the form is
-// in the request, before the name of its field.
-fn add(edit state: State, id: Str, form: BookingForm, path: Str = "") {
-  if not state.routes.has(form.route) {
-    unknown = error.bad_request("that route hasn't been entered", code: "unknown_route")
-    fail error.with_field(unknown, "{path}route")
-  }
-
-  departs = times.upcoming("{path}departs_at", form.departs_at, state.now)
-  booking = Booking { route: form.route, departs, passengers: form.passengers }
-  state.departures.insert(id, Departure { booking, crossings: [] })
-}
-
 data Outcome is Json { departure: Plan, replanned: List<Text> }
 
 fn replan_for(edit state: State, id: Str) -> Outcome {
@@ -49,8 +34,7 @@ fn replan_for(edit state: State, id: Str) -> Outcome {
 }
 
 fn book(caller: SignedIn<Text>, request: Request, form: BookingForm) -> Response {
-  stored_plan.book(request, caller, count: 1, (state, ids) => {
-    add(edit state, ids[0], form)
+  stored_plan.book(request, caller, [form], (state, ids) => {
     quotas.check_timetable(state)
     http.json_of(201, replan_for(edit state, ids[0]))
   })
@@ -63,21 +47,9 @@ data TimetableForm is Json { departures: BookingForms }
 // `booked` has the new ids, in the order of the form.
 data Booked is Json { booked: List<Text>, replanned: List<Text> }
 
-fn add_all(edit state: State, ids: [Text], forms: [BookingForm]) {
-  for row, form in forms {
-    invariant if can_be_planned(old state) { can_be_planned(state) }
-    invariant every id: Text {
-      if (old state).departures.row(id) is some(booked) { state.departures.row(id) == booked }
-    }
-
-    add(edit state, ids[row], form, path: "departures[{row}].")
-  }
-}
-
 // Books all of a timetable or none of it, and plans only once.
 fn book_all(caller: SignedIn<Text>, request: Request, form: TimetableForm) -> Response {
-  stored_plan.book(request, caller, count: form.departures.size, (state, booked) => {
-    add_all(edit state, booked, form.departures)
+  stored_plan.book(request, caller, form.departures, list: "departures", (state, booked) => {
     quotas.check_timetable(state)
     new = Set.of(booked)
     replanned = schedule.replan(edit state).filter(id => not new.has(id))

@@ -9,6 +9,7 @@ import server/saved_state { Tx }
 import ../junction { Time }
 import ../state { database, State }
 import ./access { Action }
+import ./booking_form { BookingForm }
 import ./clock_check
 import ./queue
 import ./unsaved
@@ -36,7 +37,8 @@ fn start(edit state: State, tx: Tx, action: Action) {
   state.advance_to(tx.now)
 }
 
-// A route's part of a change. It isn't given the Tx, so only `book` can supply a departure's id.
+// A route's part of a change. It isn't given the Tx, so only `book` can make a departure's id,
+// and the queue is told of every departure that's added.
 type Edit<R> = pure fn(edit State) -> R fails error.Error
 
 // There's one of these for each action, since a rule's proof can't see what a closure captures.
@@ -63,16 +65,18 @@ pub inline fn change_departure(
   })
 }
 
-// Gives `make` an id for each of `count` new departures, which the queue has made room for.
+// Adds a departure for each form, as `booking_form.add_all` does, and gives `make` their ids.
 pub inline fn book(
   request: Request,
   caller: SignedIn<Text>,
-  count: Size,
+  forms: [BookingForm],
+  list: Str? = none,
   make: pure fn(edit State, List<Text>) -> Response fails error.Error,
 ) -> Response {
-  save(request, caller, new_departures: count, (state, tx) => {
+  save(request, caller, new_departures: forms.size, (state, tx) => {
     start(edit state, tx, :set_timetable)
-    make(edit state, List.filled_by(count, _ => tx.new_id()))
+    ids = booking_form.add_all(edit state, edit tx, forms, list)
+    make(edit state, ids)
   })
 }
 
