@@ -233,12 +233,18 @@ test "whatever fails during a change, a cycle that's been shown as begun keeps i
     set_clock("06:59:59")
     scenarios.set_disk_fault(:slow(3s), optional: true)
     path = "/junctions/calle-45/grants"
-    (_, seen) = simulate(
+    (_, seen, _) = simulate(
       () => tasks.all(
         () => pablo.delete("/departures/{id}"),
         () => {
           scenarios.wait(2s)
           elena.get(path)
+        },
+        // The disk is slow for long enough to save the change or undo it. A restart after a power
+        // cut syncs so often that, at this speed, it would outlast a simulated stop's 30 seconds.
+        () => {
+          scenarios.wait(10s)
+          scenarios.set_disk_fault(:ok)
         },
       )
     )
